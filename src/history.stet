@@ -1,0 +1,35 @@
+// A server's history: how many records it has, and in which era each of them was written.
+import json { Json }
+
+// A count of records.
+pub type Position = Int where it >= 0
+
+pub type EraNumber = Int where it >= 1
+
+// One primary's time in charge. It wrote the records that come after position `after`.
+pub data Era is Json { number: EraNumber, after: Position }
+
+// The eras are listed oldest first.
+pub data History is Json { eras: List<Era>, position: Position }
+  where eras.size > 0 and eras[0].after == 0, "the first era has to begin after position 0",
+    every i in 1..eras.size {
+      eras[i - 1].number < eras[i].number and eras[i - 1].after <= eras[i].after
+    }, "the eras have to be in order",
+    every era in eras { era.after <= position }, "an era begins past the position"
+
+// The number of the latest era.
+pub fn History.era(self) -> EraNumber { @eras[@eras.size - 1].number }
+
+// Whether this history has diverged from `line`: it has an era that `line` doesn't, or it stayed in
+// an era after `line` had left it. Being further along in the latest era of `line` isn't diverging,
+// since two servers are never asked at quite the same moment.
+pub fn History.has_diverged_from(self, line: History) -> Bool {
+  count = @eras.size
+  if count > line.eras.size or @eras != line.eras[..count] { return true }
+  count < line.eras.size and @position > line.eras[count].after
+}
+
+// Whether this history has every era and every record of `earlier`.
+pub fn History.continues(self, earlier: History) -> Bool {
+  not earlier.has_diverged_from(self) and earlier.position <= @position
+}
