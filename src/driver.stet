@@ -1,0 +1,57 @@
+// The operator's program, which is the steward's only way to reach a server.
+import cli
+import exec { any_argument }
+import tasks
+import ./poll { Answer, Name, Poll, Report }
+
+pub data Driver { program: cli.Setting, poll_timeout: Duration }
+
+// More than this could run out of processes or open files.
+pub const max_commands_at_once = 64
+
+// The driver may leave a process running on purpose, such as a shared SSH connection. But if it's
+// stopped, all that it started is stopped too.
+fn start_options() -> exec.Start {
+  exec.Start { group: :tree_until_exit, overrides: exec.any_environment() }
+}
+
+// Asks all the servers at once, so that one that hangs costs just one timeout.
+pub fn Driver.poll(self, servers: [Name]) -> Poll {
+  reports = tasks.map(servers, max_tasks: max_commands_at_once, server => {
+    Report { server, answer: @ask(server) }
+  })
+
+  // After a cancel every server looks silent, and nothing may be concluded from that.
+  if tasks.is_canceled() { fail NoAnswer {} }
+  Poll { reports }
+}
+
+fn Driver.ask(self, server: Name) -> Answer {
+  program = @program.setting()
+  result = exec.run(
+    "{program} status {any_argument(server)}",
+    exec.Start { ..start_options(), has_side_effects: false },
+    timeout: @poll_timeout,
+    stop: exec.StopOptions { grace: 0s, read_after: 200ms },
+  ) catch e {
+    e.result
+  }
+
+  // Output that was cut short isn't valid JSON, so it can't pass for an answer.
+  if result.status is :exited(0) { return poll.parse_answer(result.unchecked_output) }
+  reason = describe_ending(result.status)
+  errors = result.error.utf8_lossy()
+  :silent(if errors.trim().lines().last() is some(line) { "{reason}: {line}" } else { reason })
+}
+
+fn describe_ending(status: exec.ExitStatus) -> Text {
+  match status {
+    :exited(code) => "the driver exited with {code}"
+    :killed(signal) => "the driver was killed by signal {signal}"
+    :timed_out => "the driver timed out"
+    :not_runnable => "the driver isn't a program"
+    :failed(cause) => "the driver couldn't be run: {cause}"
+    :needs_terminal => "the driver needed a terminal"
+    :too_large | :canceled => "the driver was stopped"
+  }
+}

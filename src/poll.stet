@@ -1,0 +1,45 @@
+// What the servers say about themselves in one round of questions.
+import json { Json }
+import ./history { History }
+
+// A server's name. It's passed to the driver as an argument, so it mustn't look like an option.
+pub type Name = Text
+  where is_name(it), "has to be letters, digits and . _ : -, and not begin with -"
+
+fn is_name(text: Str) -> Bool {
+  not text.is_empty()
+    and not text.starts_with("-")
+    and text.bytes.all(byte => byte.is_letter() or byte.is_digit() or ".:_-".has(byte))
+}
+
+pub type Status = primary(Primary) | replica(Replica)
+
+pub Status is Json {
+  tag = :member("role")
+  replica as "copy"
+}
+
+// A server that accepts writes.
+pub data Primary { history: History }
+
+// A copy. (`copy` is a reserved word.)
+pub data Replica {
+  history: History,  // This counts all that it has received.
+  applied: history.Position,
+  source: Text?,     // the server that it's set to follow
+  in_contact: Bool,  // whether it's connected to that server
+} where applied <= history.position, "applied is past the position"
+
+pub fn Replica.follows(self, server: Str) -> Bool { @source is some(source) and source == server }
+
+pub type Answer = answered(Status) | silent(why: Text)
+
+pub data Report { server: Name, answer: Answer }
+
+// It has one report for each server, in the order that the operator listed them.
+pub data Poll { reports: List<Report> }
+
+// An answer that can't be understood counts as no answer.
+pub fn parse_answer(output: [u8]) -> Answer {
+  :answered(json.decode<Status>(output) catch e { return :silent("its status is invalid: {e}") })
+}

@@ -1,0 +1,116 @@
+// Simulated database servers, and the driver that reaches them. They keep every record, so they
+// know the truth without the steward's arithmetic on eras.
+import io
+import tasks
+
+pub data Server {
+  name: Text,
+  is_primary: Bool = false,
+  source: Text? = none,
+  records: List<Int> = [],            // Every record in the world is a different number.
+  eras: List<(Int, Int)> = [(1, 0)],  // each era's number, and the position that it began after
+  applied: Int = 0,
+  is_up: Bool = true,
+  is_reachable: Bool = true,  // by the steward
+  is_linked: Bool = true,     // to the other servers
+  is_applying: Bool = true,
+}
+
+pub type Reply = printed(Text) | refused | hung
+
+pub shared port World = Servers { server, put, write, respond }
+
+pub type Servers { servers: Map<Text, Server>, written: Int = 0 }
+
+// db1 is the primary, and the others follow it.
+pub fn Servers.new(count: Int) -> Servers {
+  var servers: Map<Text, Server> = Map.of_pairs([("db1", Server { name: "db1", is_primary: true })])
+  for n in 2..=count { servers["db{n}"] = Server { name: "db{n}", source: "db1" } }
+  Servers { servers }
+}
+
+fn Servers.server(self, name: Str) -> Server { @servers[name] }
+
+fn Servers.put(edit self, server: Server) {
+  @servers[server.name] = server
+  @replicate()
+}
+
+// Every server that accepts writes gets this many.
+fn Servers.write(edit self, count: Int) {
+  for name in @servers.keys() {
+    if not @servers[name].accepts_writes() { continue }
+    for _ in 0..count {
+      @written += 1
+      @servers[name].records.push(@written)
+    }
+  }
+
+  @replicate()
+}
+
+fn Server.accepts_writes(self) -> Bool { @is_up and @is_primary }
+
+// Whether this server could carry on from the other's log.
+fn Server.fits(self, other: Server) -> Bool {
+  other.records.first_items(@records.size) == @records
+    and other.eras.first_items(@eras.size) == @eras
+}
+
+fn Servers.is_in_contact(self, server: Server) -> Bool {
+  source = @servers.get(server.source else return false) else return false
+  server.is_up and server.is_linked and source.is_up and source.is_linked and server.fits(source)
+}
+
+fn Servers.replicate(edit self) {
+  for name in @servers.keys() {
+    var server = @servers[name]
+    if @is_in_contact(server) and server.source is some(source) {
+      server.records = @servers[source].records
+      server.eras = @servers[source].eras
+    }
+
+    if server.is_up and server.is_applying { server.applied = server.records.size }
+    @servers[name] = server
+  }
+}
+
+fn Servers.respond(edit self, words: [Text]) -> Reply {
+  server = @servers[words[1]]
+  if not server.is_reachable { return :hung }
+  if not server.is_up { return :refused }
+  :printed(@status_of(server))
+}
+
+fn Servers.status_of(self, server: Server) -> Text {
+  eras = server.eras.map(((number, after)) => "\{\"number\":{number},\"after\":{after}}").join(",")
+  history = "\"history\":\{\"eras\":[{eras}],\"position\":{server.records.size}}"
+  if server.is_primary { return "\{\"role\":\"primary\",{history}}" }
+
+  source = if server.source is some(name) { "\"{name}\"" } else { "null" }
+  contact = "\"source\":{source},\"in_contact\":{@is_in_contact(server)}"
+  "\{\"role\":\"copy\",{history},\"applied\":{server.applied},{contact}}"
+}
+
+pub fn change(name: Str, how: fn(edit Server)) {
+  var server = World.server(name)
+  how(edit server)
+  World.put(server)
+}
+
+pub fn crash(name: Str) { change(name, (edit server) => server.is_up = false) }
+
+// The driver's main.
+pub fn drive() -> u8 {
+  match World.respond(Env.args().map(word => "{word}")) {
+    :printed(text) => {
+      Console.print(text)
+      0
+    }
+    :refused => io.report(1, "connection refused")
+    :hung => {
+      _ = tasks.sleep(1h)
+      1
+    }
+  }
+}
