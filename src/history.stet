@@ -33,3 +33,8 @@ pub fn History.has_diverged_from(self, line: History) -> Bool {
 pub fn History.continues(self, earlier: History) -> Bool {
   not earlier.has_diverged_from(self) and earlier.position <= @position
 }
+
+// Adds records to the latest era, unless it reaches that position already.
+pub fn History.extended_to(self, position: Position) -> History {
+  History { eras: @eras, position: max(@position, position) }
+}

@@ -39,6 +39,19 @@ pub data Report { server: Name, answer: Answer }
 // It has one report for each server, in the order that the operator listed them.
 pub data Poll { reports: List<Report> }
 
+pub fn Poll.has(self, server: Str) -> Bool { @reports.any(report => report.server == server) }
+
+// The servers that say that they accept writes.
+pub fn Poll.writers(self) -> List<Name> {
+  @reports.filter(report => report.answer is :answered(:primary(_))).map(report => report.server)
+}
+
+// Returns none unless the server says that it accepts writes.
+pub fn Poll.history_as_primary(self, server: Str) -> History? {
+  report = try @reports.first_where(report => report.server == server)
+  if report.answer is :answered(:primary(primary)) { primary.history } else { none }
+}
+
 // An answer that can't be understood counts as no answer.
 pub fn parse_answer(output: [u8]) -> Answer {
   :answered(json.decode<Status>(output) catch e { return :silent("its status is invalid: {e}") })

@@ -1,0 +1,56 @@
+import ./samples { copy_of, first_era, history_of, poll_of, silent, writer }
+
+fn cluster_at(known: History) -> Cluster { Cluster { primary: "db1", known } }
+
+test "the first primary is the only server that accepts writes" {
+  one = writer(first_era(5))
+  expect Cluster.discover(poll_of([one, silent()])) == cluster_at(first_era(5))
+  expect Cluster.discover(poll_of([one, one])) is none
+  expect Cluster.discover(poll_of([silent(), copy_of("db1", first_era(5))])) is none
+}
+
+test "the last known position is the furthest that anyone has reported" {
+  var cluster = cluster_at(first_era(5))
+  cluster.observe(poll_of([writer(first_era(8)), copy_of("db1", first_era(6))]))
+  expect cluster == cluster_at(first_era(8))
+
+  cluster.observe(poll_of([writer(first_era(9)), copy_of("db1", first_era(10))]))
+  expect cluster == cluster_at(first_era(10))
+
+  cluster.observe(poll_of([silent(), copy_of("db1", first_era(3))]))
+  expect cluster == cluster_at(first_era(10))
+}
+
+test "a copy that has diverged is set aside until it's rebuilt, and its position doesn't count" {
+  known = history_of([(1, 0), (2, 10)], 12)
+  var cluster = cluster_at(known)
+  cluster.observe(poll_of([writer(known), copy_of("db1", first_era(50))]))
+  cluster.observe(poll_of([writer(known), silent()]))
+  expect cluster.set_aside.get("db2") == :diverged and cluster.known == known
+
+  cluster.observe(poll_of([writer(known), copy_of("db1", first_era(10))]))
+  expect cluster == cluster_at(known)
+}
+
+test "a second primary is set aside until it's taken off the list" {
+  var cluster = cluster_at(first_era(5))
+  cluster.observe(poll_of([silent(), silent(), writer(first_era(9))]))
+  expect cluster.set_aside.get("db3") == :second_primary and cluster.known == first_era(5)
+
+  cluster.observe(poll_of([silent(), silent()]))
+  expect cluster == cluster_at(first_era(5))
+}
+
+test "a primary that has lost records stays set aside, however much it then writes" {
+  var cluster = cluster_at(first_era(5))
+  cluster.observe(poll_of([writer(first_era(4))]))
+  cluster.observe(poll_of([each(writer(first_era(50)), copy_of("db2", first_era(50)))]))
+  expect cluster.set_aside.get("db1") == :diverged and cluster.known == first_era(5)
+}
+
+test "the primary may begin a new era by itself" {
+  later = history_of([(1, 0), (2, 6)], 7)
+  var cluster = Cluster { primary: "db2", known: first_era(5) }
+  cluster.observe(poll_of([copy_of("db2", later), writer(later)]))
+  expect cluster == Cluster { primary: "db2", known: later }
+}
