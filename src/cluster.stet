@@ -52,5 +52,15 @@ fn Cluster.observe_copy(edit self, server: Name, replica: Replica) {
   }
 
   @set_aside.swap_remove(server)
-  @known = @known.extended_to(replica.history.position)
+  @known.extend_to(replica.history.position)
+}
+
+// Whether the primary accepts writes, and every other server is a sound copy in contact with it.
+pub fn Cluster.is_well(self, poll: Poll) -> Bool {
+  @set_aside.is_empty() and poll.reports.all(report => match report.answer {
+    :silent(_) => false
+    :answered(:primary(_)) => report.server == @primary
+    :answered(:replica(replica)) =>
+      report.server != @primary and replica.is_in_contact_with(@primary)
+  })
 }

@@ -35,6 +35,4 @@ pub fn History.continues(self, earlier: History) -> Bool {
 }
 
 // Adds records to the latest era, unless it reaches that position already.
-pub fn History.extended_to(self, position: Position) -> History {
-  History { eras: @eras, position: max(@position, position) }
-}
+pub fn History.extend_to(edit self, position: Position) { @position = max(@position, position) }

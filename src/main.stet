@@ -1,27 +1,33 @@
 // The command line.
 import cli
 import io
-import printf
+import sockets
 import ./driver { Driver }
 import ./poll { Name }
-import ./wording
+import ./status
+import ./steward { Config }
 
 // Watches a primary database and its copies, and replaces the primary if it fails.
 data Options {
+  state: cli.File,            // where the steward keeps what it knows
   driver: cli.Setting,        // the program that reaches the servers
   servers: Servers,           // a server, whatever its role: give this once for each
+  interval: Period = 1s,      // the pause between polls
   poll_timeout: Period = 3s,  // how long a server has to answer
   command: Action,
 }
 
 Options is cli.Cli {
+  state as "--state FOLDER"
   driver as "--driver PROGRAM"
   servers as "-s --server NAME"
+  interval as "--interval DURATION"
   poll_timeout as "--poll-timeout DURATION"
   command as "COMMAND"
 }
 
 type Action =
+  | watch   // keep watching, until a signal arrives
   | status  // ask the servers once, and change nothing
 
 type Servers = List<Name>
@@ -30,18 +36,30 @@ type Servers = List<Name>
 
 type Period = Duration where it > 0s, "has to be longer than 0s"
 
-fn print_status(driver: Driver, servers: [Name]) -> u8 {
-  for report in driver.poll(servers).reports {
-    Console.print(printf.replace_control_chars(wording.describe_report_in_full(report)))
-  }
+// The exit code of `status` when something needs attention.
+const unwell = 3
 
+fn watch(config: Config) -> u8 {
+  (_, received) = sockets.until_signal([:int, :term, :hup], 10s, () => steward.watch(config))
+  if received is some(signal) { Signals.exit_with_signal(signal) }
   0
 }
 
 fn main() -> u8 {
   options = cli.read<Options>("steward") catch e { return cli.report(e) }
-  driver = Driver { program: options.driver, poll_timeout: options.poll_timeout }
-  match options.command {
-    :status => print_status(driver, options.servers) catch e { io.report(1, "steward: {e}") }
+  config = Config {
+    folder: options.state.path(),
+    driver: Driver { program: options.driver, poll_timeout: options.poll_timeout },
+    servers: options.servers,
+    interval: options.interval,
+  }
+
+  run(options.command, config) catch e { io.report(1, "steward: {e}") }
+}
+
+fn run(command: Action, config: Config) -> u8 {
+  match command {
+    :watch => watch(config)
+    :status => if status.print(config) { 0 } else { unwell }
   }
 }

@@ -1,13 +1,29 @@
 // These tests run the real main on a simulated machine, against the servers in world.tests.
-import server/scenarios { CommandResult, checkpoint, run_command }
+import server/scenarios {
+  CommandResult, HostProcess, checkpoint, read_file, run_command, set_disk_fault, start_command,
+  wait, write_file,
+}
 import ./world { World, change, crash }
 
 with World = world.Servers.new(3)
 
-const options = "--driver ./driver -s db1 -s db2 -s db3"
+const options = "--state state --driver ./driver -s db1 -s db2 -s db3"
 
 fn with_tool(scene: fn()) {
   scenarios.run(main, autostart: false, other_programs: _ => world.drive(), scene)
+}
+
+// Starts a steward, and lets it see the servers as they are.
+fn start_steward(more_options: Str = "") -> HostProcess {
+  process = start_command("{options} {more_options} watch")
+  wait(2s)
+  process
+}
+
+// Its log, without the times.
+fn log_of(process: HostProcess) -> Text {
+  log = process.stderr()
+  log.lines().map(line => line.cut(' ').1 else line).join("\n")
 }
 
 test "status prints what each server says" with scenarios {
@@ -19,6 +35,8 @@ test "status prints what each server says" with scenarios {
         db1 accepts writes (era 1, position 7)
         db2 follows db1 (era 1, position 7, applied 7)
         db3 follows db1 (era 1, position 7, applied 0)
+        the primary is db1, in era 1
+        the last known position is 7
 
         """,
     }
@@ -34,6 +52,7 @@ test "servers that hang are waited for together" with scenarios {
       db1 doesn't answer: the driver exited with 1: connection refused
       db2 doesn't answer: the driver timed out
       db3 doesn't answer: the driver timed out
+      no primary is known, until exactly one server accepts writes
 
       """
     expect checkpoint().at - began < 4000
@@ -43,6 +62,63 @@ test "servers that hang are waited for together" with scenarios {
 test "a wrong command line is refused" with scenarios {
   with_tool(() => {
     arguments = each("-s db1", "-s db1 -s db1", "-s db1 -s a/b", "-s db1 -s db2 --poll-timeout 0s")
-    expect run_command("--driver ./driver {arguments} status").exit_code == 2
+    expect run_command("--state state --driver ./driver {arguments} status").exit_code == 2
+  })
+}
+
+test "watch reports each change once" with scenarios {
+  with_tool(() => {
+    process = start_steward()
+    World.write(3)
+    change("db3", (edit server) => server.eras.push((2, 3)))
+    wait(5s)
+    expect run_command("{options} status").exit_code == 3
+    change("db3", (edit server) => server.eras.truncate(1))
+    wait(5s)
+    expect run_command("{options} status").exit_code == 0
+    expect log_of(process) == """
+      db1 accepts writes
+      db2 follows db1
+      db3 follows db1
+      the primary is db1, in era 1
+      db3 has lost contact with db1
+      db3 is set aside: its history has diverged
+      db3 follows db1
+      """
+  })
+}
+
+test "the last known position outlasts the steward and the primary" with scenarios {
+  with_tool(() => {
+    change("db1", (edit server) => server.is_linked = false)
+    World.write(9)
+    process = start_steward()
+    process.signal(:term)
+    expect process.wait_for_exit(1s) == 143
+    crash("db1")
+    expect run_command("{options} status").stdout.contains("the last known position is 9\n")
+  })
+}
+
+test "a second steward refuses to start" with scenarios {
+  with_tool(() => {
+    _ = start_steward()
+    expect run_command("{options} watch")
+      == CommandResult { exit_code: 1, stderr: "steward: another steward is using state\n" }
+  })
+}
+
+test "a steward refuses to start on a damaged state, or without its primary" with scenarios {
+  with_tool(() => {
+    start_steward().signal(:kill)
+    expect run_command("--state state --driver ./driver -s db2 -s db3 watch") == CommandResult {
+      exit_code: 1,
+      stderr: "steward: the primary, db1, has to be one of the servers\n",
+    }
+
+    write_file("state/state.json", "\{")
+    result = run_command("{options} watch")
+    expect result.exit_code == 1 and result.stderr.contains("is damaged")
+    expect read_file("state/state.json") == "\{"
   })
 }

@@ -32,6 +32,8 @@ pub data Replica {
 
 pub fn Replica.follows(self, server: Str) -> Bool { @source is some(source) and source == server }
 
+pub fn Replica.is_in_contact_with(self, server: Str) -> Bool { @follows(server) and @in_contact }
+
 pub type Answer = answered(Status) | silent(why: Text)
 
 pub data Report { server: Name, answer: Answer }

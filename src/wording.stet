@@ -1,4 +1,5 @@
 // The sentences that the operator reads.
+import ./cluster { Cluster, Fault }
 import ./history { History }
 import ./poll { Report }
 
@@ -31,3 +32,19 @@ pub fn describe_report_in_full(report: Report) -> Text {
 }
 
 fn describe_history(history: History) -> Text { "era {history.era()}, position {history.position}" }
+
+pub const no_primary = "no primary is known, until exactly one server accepts writes"
+
+pub fn describe_cluster(cluster: Cluster) -> List<Text> {
+  var lines: List<Text> = ["the primary is {cluster.primary}, in era {cluster.known.era()}"]
+  for server, fault in cluster.set_aside {
+    lines.push("{server} is set aside: {describe_fault(fault)}")
+  }
+
+  lines
+}
+
+table describe_fault(fault: Fault) -> Str {
+  :diverged       => "its history has diverged"
+  :second_primary => "it has accepted writes, and isn't the primary"
+}

@@ -13,9 +13,14 @@ esac
 END
 chmod +x driver
 
-"$PROGRAM" --driver ./driver -s db1 -s db2 -s db3 --poll-timeout 2s status > out
+code=0
+"$PROGRAM" --state state --driver ./driver -s db1 -s db2 -s db3 --poll-timeout 2s status > out ||
+  code=$?
+test $code = 3
 diff - out <<'END'
 db1 accepts writes (era 1, position 7)
 db2 doesn't answer: the driver timed out
 db3 doesn't answer: the driver exited with 3: no route to host
+the primary is db1, in era 1
+the last known position is 7
 END

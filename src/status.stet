@@ -1,0 +1,25 @@
+// The status command. It only reads, so it takes no lock and can run beside a watching steward.
+import printf
+import ./cluster { Cluster }
+import ./steward { Config }
+import ./wording
+
+// Returns whether all is well.
+pub fn print(config: Config) -> Bool {
+  // The state has to be older than the poll, or the primary could seem to have lost records.
+  saved = steward.load(config)
+  poll = config.driver.poll(config.servers)
+  for report in poll.reports { print_line(wording.describe_report_in_full(report)) }
+
+  var cluster = saved else Cluster.discover(poll) else {
+    print_line(wording.no_primary)
+    return false
+  }
+
+  cluster.observe(poll)
+  for line in wording.describe_cluster(cluster) { print_line(line) }
+  print_line("the last known position is {cluster.known.position}")
+  cluster.is_well(poll)
+}
+
+fn print_line(line: Str) { Console.print(printf.replace_control_chars(line)) }
