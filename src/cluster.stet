@@ -1,7 +1,7 @@
 // What the steward knows about the servers, and how each poll adds to that.
 import json { Json }
 import ./history { History }
-import ./poll { Name, Poll, Replica, Report }
+import ./poll { Name, Poll, Replica, Report, Standby }
 
 // Why a server is set aside.
 pub type Fault = diverged | second_primary
@@ -63,4 +63,31 @@ pub fn Cluster.is_well(self, poll: Poll) -> Bool {
     :answered(:replica(replica)) =>
       report.server != @primary and replica.is_in_contact_with(@primary)
   })
+}
+
+// Whether this server counts as one of the primary's copies, even if it doesn't answer.
+pub fn Cluster.is_in_service(self, server: Name) -> Bool {
+  server != @primary and not @set_aside.has(server)
+}
+
+// The copies that answered, and that may be repointed or promoted.
+pub fn Cluster.sound_copies(self, poll: Poll) -> List<Standby> {
+  poll.copies().filter(
+    each => @is_in_service(each.server) and not each.replica.history.has_diverged_from(@known)
+  )
+}
+
+pub fn Cluster.is_primary_working(self, poll: Poll) -> Bool {
+  poll.writers().has(@primary) and not @set_aside.has(@primary)
+}
+
+pub fn Cluster.has_second_primary(self) -> Bool {
+  @set_aside.any((_, fault) => fault is :second_primary)
+}
+
+// Whether there's a sign that the primary shouldn't be followed, as when a person has replaced it.
+pub fn Cluster.is_primary_in_doubt(self, poll: Poll) -> Bool {
+  if @is_primary_working(poll) { return false }
+  has_stepped_down = poll.copies().any(each => each.server == @primary)
+  has_stepped_down or @set_aside.has(@primary) or @has_second_primary()
 }

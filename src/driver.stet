@@ -4,7 +4,10 @@ import exec { any_argument }
 import tasks
 import ./poll { Answer, Name, Poll, Report }
 
-pub data Driver { program: cli.Setting, poll_timeout: Duration }
+pub data Driver { program: cli.Setting, poll_timeout: Duration, command_timeout: Duration }
+
+// A command that failed may still have taken effect, so each has to be safe to repeat.
+pub type Outcome = done | failed(why: Text)
 
 // More than this could run out of processes or open files.
 pub const max_commands_at_once = 64
@@ -42,6 +45,24 @@ fn Driver.ask(self, server: Name) -> Answer {
   reason = describe_ending(result.status)
   errors = result.error.utf8_lossy()
   :silent(if errors.trim().lines().last() is some(line) { "{reason}: {line}" } else { reason })
+}
+
+pub fn Driver.repoint(self, server: Name, primary: Name) -> Outcome {
+  @command(["repoint", server, primary])
+}
+
+// What the command prints on standard error goes to the steward's log.
+fn Driver.command(self, words: [Text]) -> Outcome {
+  program = @program.setting()
+  result = exec.run(
+    "{program} {any_argument(words)}",
+    exec.Start { ..start_options(), output: :discard, error: :inherit },
+    timeout: @command_timeout,
+  ) catch e {
+    e.result
+  }
+
+  if result.status is :exited(0) { :done } else { :failed(describe_ending(result.status)) }
 }
 
 fn describe_ending(status: exec.ExitStatus) -> Text {

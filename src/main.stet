@@ -9,11 +9,12 @@ import ./steward { Config }
 
 // Watches a primary database and its copies, and replaces the primary if it fails.
 data Options {
-  state: cli.File,            // where the steward keeps what it knows
-  driver: cli.Setting,        // the program that reaches the servers
-  servers: Servers,           // a server, whatever its role: give this once for each
-  interval: Period = 1s,      // the pause between polls
-  poll_timeout: Period = 3s,  // how long a server has to answer
+  state: cli.File,               // where the steward keeps what it knows
+  driver: cli.Setting,           // the program that reaches the servers
+  servers: Servers,              // a server, whatever its role: give this once for each
+  interval: Period = 1s,         // the pause between polls
+  poll_timeout: Period = 3s,     // how long a server has to answer
+  command_timeout: Period = 1m,  // how long any other command may take
   command: Action,
 }
 
@@ -23,6 +24,7 @@ Options is cli.Cli {
   servers as "-s --server NAME"
   interval as "--interval DURATION"
   poll_timeout as "--poll-timeout DURATION"
+  command_timeout as "--command-timeout DURATION"
   command as "COMMAND"
 }
 
@@ -49,7 +51,11 @@ fn main() -> u8 {
   options = cli.read<Options>("steward") catch e { return cli.report(e) }
   config = Config {
     folder: options.state.path(),
-    driver: Driver { program: options.driver, poll_timeout: options.poll_timeout },
+    driver: Driver {
+      program: options.driver,
+      poll_timeout: options.poll_timeout,
+      command_timeout: options.command_timeout,
+    },
     servers: options.servers,
     interval: options.interval,
   }

@@ -122,3 +122,34 @@ test "a steward refuses to start on a damaged state, or without its primary" wit
     expect read_file("state/state.json") == "\{"
   })
 }
+
+test "a copy that follows the wrong server is repointed, until that works" with scenarios {
+  with_tool(() => {
+    change("db3", (edit server) => {
+      server.source = "db2"
+      server.refuses = ["repoint"]
+    })
+
+    process = start_steward()
+    expect log_of(process).count("couldn't repoint db3: the driver exited with 1") == 1
+    change("db3", (edit server) => server.refuses = [])
+    wait(2s)
+    expect World.server("db3").source == "db1"
+    expect World.commands().all(command => command == "repoint db3 db1")
+  })
+}
+
+test "nothing is done while the state can't be saved" with scenarios {
+  with_tool(() => {
+    process = start_steward()
+    set_disk_fault(:full)
+    change("db3", (edit server) => server.source = none)
+    wait(5s)
+    expect World.commands().is_empty()
+    expect log_of(process).contains("can't act until the state is saved")
+
+    set_disk_fault(:ok)
+    wait(2s)
+    expect World.commands() == ["repoint db3 db1"]
+  })
+}

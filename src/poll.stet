@@ -48,6 +48,19 @@ pub fn Poll.writers(self) -> List<Name> {
   @reports.filter(report => report.answer is :answered(:primary(_))).map(report => report.server)
 }
 
+pub data Standby { server: Name, replica: Replica }
+
+// The servers that say that they're copies.
+pub fn Poll.copies(self) -> List<Standby> {
+  @reports.filter_map(report => {
+    if report.answer is :answered(:replica(replica)) {
+      Standby { server: report.server, replica }
+    } else {
+      none
+    }
+  })
+}
+
 // Returns none unless the server says that it accepts writes.
 pub fn Poll.history_as_primary(self, server: Str) -> History? {
   report = try @reports.first_where(report => report.server == server)

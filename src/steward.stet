@@ -1,9 +1,10 @@
-// The loop. Each round polls the servers, and saves what it has learned.
+// The loop. Each round polls the servers, decides what to do, saves that, and then does it.
 import error
 import tasks
 import ./cluster { Cluster }
-import ./driver { Driver }
+import ./driver { Driver, Outcome, max_commands_at_once }
 import ./journal { Journal }
+import ./plan { Plan }
 import ./poll { Name }
 import ./store
 import ./wording
@@ -49,12 +50,31 @@ fn Steward.run_round(edit self) {
   for report in poll.reports { @journal.say(wording.describe_report(report)) }
 
   if @cluster is none { @cluster = Cluster.discover(poll) }
-  edit cluster = @cluster else return @journal.say(wording.no_primary)
+  var cluster = @cluster else return @journal.say(wording.no_primary)
   cluster.observe(poll)
+  next = plan.decide(cluster, poll)
+  @cluster = cluster
   for line in wording.describe_cluster(cluster) { @journal.say(line) }
 
-  if @saved != cluster {
-    store.save(@config.folder, cluster)
-    @saved = cluster
-  }
+  if next.has_commands() or @saved != cluster { @save(cluster) }
+  @repoint(next.repoint, cluster.primary)
+}
+
+fn Steward.save(edit self, cluster: Cluster) {
+  store.save(@config.folder, cluster)
+  @saved = cluster
+}
+
+fn Steward.repoint(edit self, servers: [Name], primary: Name) {
+  for server in servers { @journal.say("repointing {server} to {primary}") }
+  outcomes = tasks.map(
+    servers,
+    max_tasks: max_commands_at_once,
+    server => @config.driver.repoint(server, primary),
+  )
+  for index, outcome in outcomes { @report_failure("repoint {servers[index]}", outcome) }
+}
+
+fn Steward.report_failure(edit self, attempt: Str, outcome: Outcome) {
+  if outcome is :failed(why) { @journal.say("couldn't {attempt}: {why}") }
 }

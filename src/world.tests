@@ -14,13 +14,14 @@ pub data Server {
   is_reachable: Bool = true,  // by the steward
   is_linked: Bool = true,     // to the other servers
   is_applying: Bool = true,
+  refuses: List<Text> = [],  // the driver's commands that fail on it
 }
 
 pub type Reply = printed(Text) | refused | hung
 
-pub shared port World = Servers { server, put, write, respond }
+pub shared port World = Servers { server, put, write, respond, commands }
 
-pub type Servers { servers: Map<Text, Server>, written: Int = 0 }
+pub type Servers { servers: Map<Text, Server>, written: Int = 0, log: List<Text> = [] }
 
 // db1 is the primary, and the others follow it.
 pub fn Servers.new(count: Int) -> Servers {
@@ -30,6 +31,9 @@ pub fn Servers.new(count: Int) -> Servers {
 }
 
 fn Servers.server(self, name: Str) -> Server { @servers[name] }
+
+// All the commands so far, apart from status.
+fn Servers.commands(self) -> List<Text> { @log }
 
 fn Servers.put(edit self, server: Server) {
   @servers[server.name] = server
@@ -75,11 +79,24 @@ fn Servers.replicate(edit self) {
   }
 }
 
+// The steward's rules are checked here, at each command.
 fn Servers.respond(edit self, words: [Text]) -> Reply {
   server = @servers[words[1]]
+  if words[0] != "status" { @log.push(words.join(" ")) }
   if not server.is_reachable { return :hung }
-  if not server.is_up { return :refused }
-  :printed(@status_of(server))
+  if not server.is_up or server.refuses.has(words[0]) { return :refused }
+  match words {
+    ["status", _] => return :printed(@status_of(server))
+    ["repoint", _, source] => @repoint(server, source)
+    else => panic("the driver has no such command")
+  }
+
+  :printed("")
+}
+
+fn Servers.repoint(edit self, server: Server, source: Text) {
+  expect not server.is_primary and server.fits(@servers[source])
+  @put(Server { ..server, source })
 }
 
 fn Servers.status_of(self, server: Server) -> Text {

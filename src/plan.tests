@@ -1,0 +1,30 @@
+import ./poll { Answer }
+import ./samples { copy_of, first_era, history_of, poll_of, silent, writer }
+
+// The plan for a cluster whose primary, db1, was last seen at position 100.
+fn plan_for(answers: [Answer]) -> Plan {
+  var cluster = Cluster { primary: "db1", known: first_era(100) }
+  poll = poll_of(answers)
+  cluster.observe(poll)
+  decide(cluster, poll)
+}
+
+fn stray() -> Answer { copy_of("elsewhere", first_era(90)) }
+
+test "only a sound copy that follows someone else is repointed" {
+  diverged = copy_of("elsewhere", history_of([(1, 0), (2, 90)], 95))
+  primary = each(writer(first_era(100)), silent())
+  expect plan_for([primary, stray(), diverged, copy_of("db1", first_era(90)), silent()]).repoint
+    == ["db2"]
+}
+
+test "nobody is repointed to a primary that has lost records, or has stepped down" {
+  primary = each(writer(first_era(99)), copy_of("db3", first_era(100)))
+  expect plan_for([primary, stray()]).repoint.is_empty()
+}
+
+test "a second primary stops the repointing only if the first is silent" {
+  rival = writer(first_era(100))
+  expect plan_for([silent(), stray(), rival]).repoint.is_empty()
+  expect plan_for([writer(first_era(100)), stray(), rival]).repoint == ["db2"]
+}
