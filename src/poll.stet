@@ -61,6 +61,10 @@ pub fn Poll.copies(self) -> List<Standby> {
   })
 }
 
+pub fn Poll.copy_in_contact_with(self, server: Str) -> Name? {
+  @copies().first_where(each => each.replica.is_in_contact_with(server))?.server
+}
+
 // Returns none unless the server says that it accepts writes.
 pub fn Poll.history_as_primary(self, server: Str) -> History? {
   report = try @reports.first_where(report => report.server == server)

@@ -1,0 +1,44 @@
+// When a failover may begin, who succeeds the primary, and when that copy may be promoted.
+import ./cluster { Cluster }
+import ./poll { Name, Poll, Standby }
+
+// How many records a successor may trail the last known position by.
+pub type Lag = Int where it >= 0
+
+// Why a failover can't begin, or can't go on.
+pub type Obstacle =
+  | copy_in_contact(Name)
+  | too_few_witnesses(agree: Int, needed: Int)
+  | second_primary
+  | no_fit_copy
+
+// What's wrong with the case against a primary that the steward has lost. It may only be the
+// steward that's cut off, so the copies have to have lost it too.
+pub fn doubt_about_failure(cluster: Cluster, poll: Poll) -> Obstacle? {
+  if poll.copy_in_contact_with(cluster.primary) is some(server) { return :copy_in_contact(server) }
+
+  // A copy that follows someone else knows nothing about the primary.
+  agree = cluster.sound_copies(poll).count(each => each.replica.follows(cluster.primary))
+  needed = poll.reports.count(report => cluster.is_in_service(report.server)) / 2 + 1
+  if agree < needed { :too_few_witnesses(agree, needed) } else { none }
+}
+
+// Shutting the primary out does only harm if nobody could then be promoted.
+pub fn obstacle_to_replacing(cluster: Cluster, poll: Poll, max_lag: Lag) -> Obstacle? {
+  if cluster.has_second_primary() { return :second_primary }
+  if best_copy(cluster, poll, max_lag) is none { :no_fit_copy } else { none }
+}
+
+// The sound copy with the most records, unless it trails too far. A tie goes to the later era, then
+// to the one that has applied more, and then to the first listed.
+pub fn best_copy(cluster: Cluster, poll: Poll, max_lag: Lag) -> Standby? {
+  best = try cluster.sound_copies(poll).max_by(each => {
+    (each.replica.history.position, each.replica.history.era(), each.replica.applied)
+  })
+
+  if trails_too_far(best, cluster, max_lag) { none } else { best }
+}
+
+fn trails_too_far(standby: Standby, cluster: Cluster, max_lag: Lag) -> Bool {
+  cluster.known.position - standby.replica.history.position > max_lag
+}

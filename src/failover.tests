@@ -1,0 +1,70 @@
+import ./history { History }
+import ./poll { Answer, Replica }
+import ./samples { copy_of, first_era, history_of, poll_of, silent, writer }
+
+// db1, the primary, was last seen in era 2 at position 100. It's silent, and these are the others.
+fn after_failure(others: [Answer]) -> (Cluster, Poll) {
+  var cluster = Cluster { primary: "db1", known: second_era(100) }
+  poll = poll_of([silent()] + others)
+  cluster.observe(poll)
+  (cluster, poll)
+}
+
+fn second_era(position: Int) -> History { history_of([(1, 0), (2, 90)], position) }
+
+fn cut_off(position: Int) -> Answer { copy_of("db1", second_era(position), in_contact: false) }
+
+fn diverged() -> Answer { copy_of("db1", first_era(500), in_contact: false) }
+
+fn doubt(others: [Answer]) -> Obstacle? {
+  (cluster, poll) = after_failure(others)
+  doubt_about_failure(cluster, poll)
+}
+
+fn best(others: [Answer], max_lag: Lag) -> Name? {
+  (cluster, poll) = after_failure(others)
+  best_copy(cluster, poll, max_lag)?.server
+}
+
+test "one copy that's in contact outweighs any number that aren't" {
+  in_contact = copy_of("db1", each(second_era(100), first_era(500)))
+  expect doubt([cut_off(100), cut_off(100), cut_off(100), in_contact]) == :copy_in_contact("db5")
+}
+
+test "more than half of the copies have to agree" {
+  expect doubt([cut_off(100)]) is none
+  expect doubt([silent()]) == :too_few_witnesses(0, 1)
+  expect doubt([cut_off(100), silent()]) == :too_few_witnesses(1, 2)
+  expect doubt([cut_off(100), cut_off(95), silent()]) is none
+  expect doubt([cut_off(100), cut_off(95), silent(), silent()]) == :too_few_witnesses(2, 3)
+}
+
+test "a diverged copy has no vote, and one that follows someone else abstains" {
+  expect doubt([cut_off(100), diverged()]) is none
+  expect doubt([diverged()]) == :too_few_witnesses(0, 1)
+  expect doubt([cut_off(100), copy_of("db2", second_era(100))]) == :too_few_witnesses(1, 2)
+}
+
+test "the copy with the most records is chosen, if it's within the limit" {
+  expect best([cut_off(95), cut_off(97), diverged()], 3) == "db3"
+  expect best([cut_off(95), cut_off(97), diverged()], 2) is none
+  expect best([cut_off(100), cut_off(101)], 0) == "db3"
+  expect best([silent(), diverged()], Int.max_value()) is none
+}
+
+test "ties are broken by era, by what's applied, and by the order of the list" {
+  expect best([copy_of("db1", first_era(90)), cut_off(90)], 10) == "db3"
+  slow = Replica { history: second_era(100), applied: 0, source: "db1", in_contact: false }
+  expect best([:answered(:replica(slow)), cut_off(100)], 0) == "db3"
+  expect best([:answered(:replica(slow)), cut_off(99)], 5) == "db2"
+  expect best([cut_off(100), cut_off(100)], 0) == "db2"
+}
+
+test "the primary can't be replaced beside a second one, or with nobody fit to follow it" {
+  (cluster, poll) = after_failure([cut_off(99), writer(second_era(100))])
+  expect obstacle_to_replacing(cluster, poll, 1) == :second_primary
+
+  (alone, answers) = after_failure([cut_off(99)])
+  expect obstacle_to_replacing(alone, answers, 0) == :no_fit_copy
+  expect obstacle_to_replacing(alone, answers, 1) is none
+}
