@@ -6,10 +6,15 @@ import ./poll { Name, Poll, Replica, Report, Standby }
 // Why a server is set aside.
 pub type Fault = diverged | second_primary
 
+// How far a failover has got. Until it ends, `Cluster.primary` is the old primary.
+pub type Phase = watching | shutting_out | choosing
+
 pub data Cluster {
   primary: Name,
   known: History,  // the primary's history, as far as any server has been seen to have it
+  phase: Phase = :watching,
   set_aside: Map<Name, Fault> = Map(),
+  shut_out: Set<Name> = Set(),  // the primaries that were shut out, and haven't rejoined
 }
 
 pub Cluster is Json { is_saved = true }
@@ -22,6 +27,7 @@ pub fn Cluster.discover(poll: Poll) -> Cluster? {
 
 pub fn Cluster.observe(edit self, poll: Poll) {
   @set_aside.retain((server, _) => poll.has(server))
+  @shut_out.retain(server => poll.has(server))
 
   // The primary comes first, since the others are judged by its history.
   if poll.history_as_primary(@primary) is some(history) { @observe_primary(history) }
@@ -39,7 +45,9 @@ fn Cluster.observe_report(edit self, report: Report) {
   server = report.server
   match report.answer {
     :silent(_) => {}
-    :answered(:primary(_)) => if server != @primary { @set_aside[server] = :second_primary }
+    :answered(:primary(_)) => if server != @primary and not @shut_out.has(server) {
+      @set_aside[server] = :second_primary
+    }
     :answered(:replica(replica)) => @observe_copy(server, replica)
   }
 }
@@ -53,21 +61,37 @@ fn Cluster.observe_copy(edit self, server: Name, replica: Replica) {
 
   @set_aside.swap_remove(server)
   @known.extend_to(replica.history.position)
+
+  // An old primary rejoins only once a person has brought it up to the present era.
+  if server != @primary and replica.history.era() == @known.era() { @shut_out.swap_remove(server) }
+}
+
+pub fn Cluster.note_shut_out(edit self, server: Name) {
+  @shut_out.add(server)
+  if server == @primary and @phase is :shutting_out { @phase = :choosing }
+}
+
+// The servers that were shut out, and yet say that they accept writes.
+pub fn Cluster.revived(self, poll: Poll) -> List<Name> {
+  poll.writers().filter(server => @shut_out.has(server))
 }
 
 // Whether the primary accepts writes, and every other server is a sound copy in contact with it.
 pub fn Cluster.is_well(self, poll: Poll) -> Bool {
-  @set_aside.is_empty() and poll.reports.all(report => match report.answer {
-    :silent(_) => false
-    :answered(:primary(_)) => report.server == @primary
-    :answered(:replica(replica)) =>
-      report.server != @primary and replica.is_in_contact_with(@primary)
-  })
+  @phase is :watching
+    and @set_aside.is_empty()
+    and @shut_out.is_empty()
+    and poll.reports.all(report => match report.answer {
+      :silent(_) => false
+      :answered(:primary(_)) => report.server == @primary
+      :answered(:replica(replica)) =>
+        report.server != @primary and replica.is_in_contact_with(@primary)
+    })
 }
 
 // Whether this server counts as one of the primary's copies, even if it doesn't answer.
 pub fn Cluster.is_in_service(self, server: Name) -> Bool {
-  server != @primary and not @set_aside.has(server)
+  server != @primary and not @set_aside.has(server) and not @shut_out.has(server)
 }
 
 // The copies that answered, and that may be repointed or promoted.

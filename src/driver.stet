@@ -47,6 +47,8 @@ fn Driver.ask(self, server: Name) -> Answer {
   :silent(if errors.trim().lines().last() is some(line) { "{reason}: {line}" } else { reason })
 }
 
+pub fn Driver.shut_out(self, server: Name) -> Outcome { @command(["shut-out", server]) }
+
 pub fn Driver.repoint(self, server: Name, primary: Name) -> Outcome {
   @command(["repoint", server, primary])
 }

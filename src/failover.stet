@@ -11,6 +11,12 @@ pub type Obstacle =
   | too_few_witnesses(agree: Int, needed: Int)
   | second_primary
   | no_fit_copy
+  | too_soon
+  | still_active(Name)  // It was shut out, but it accepts writes or feeds a copy.
+
+pub fn is_primary_lost(cluster: Cluster, poll: Poll) -> Bool {
+  not cluster.is_primary_working(poll) and doubt_about_failure(cluster, poll) is none
+}
 
 // What's wrong with the case against a primary that the steward has lost. It may only be the
 // steward that's cut off, so the copies have to have lost it too.

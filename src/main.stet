@@ -3,6 +3,7 @@ import cli
 import io
 import sockets
 import ./driver { Driver }
+import ./failover
 import ./poll { Name }
 import ./status
 import ./steward { Config }
@@ -12,6 +13,8 @@ data Options {
   state: cli.File,               // where the steward keeps what it knows
   driver: cli.Setting,           // the program that reaches the servers
   servers: Servers,              // a server, whatever its role: give this once for each
+  max_lag: failover.Lag = 0,     // how many records a successor may be missing
+  patience: Period = 10s,        // how long the primary has to stay lost
   interval: Period = 1s,         // the pause between polls
   poll_timeout: Period = 3s,     // how long a server has to answer
   command_timeout: Period = 1m,  // how long any other command may take
@@ -22,6 +25,8 @@ Options is cli.Cli {
   state as "--state FOLDER"
   driver as "--driver PROGRAM"
   servers as "-s --server NAME"
+  max_lag as "--max-lag RECORDS"
+  patience as "--patience DURATION"
   interval as "--interval DURATION"
   poll_timeout as "--poll-timeout DURATION"
   command_timeout as "--command-timeout DURATION"
@@ -47,7 +52,7 @@ fn watch(config: Config) -> u8 {
   0
 }
 
-fn main() -> u8 {
+pub fn main() -> u8 {
   options = cli.read<Options>("steward") catch e { return cli.report(e) }
   config = Config {
     folder: options.state.path(),
@@ -57,6 +62,8 @@ fn main() -> u8 {
       command_timeout: options.command_timeout,
     },
     servers: options.servers,
+    max_lag: options.max_lag,
+    patience: options.patience,
     interval: options.interval,
   }
 

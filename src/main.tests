@@ -3,28 +3,10 @@ import server/scenarios {
   CommandResult, HostProcess, checkpoint, read_file, run_command, set_disk_fault, start_command,
   wait, write_file,
 }
+import ./scenes { log_of, options, start_steward, with_tool }
 import ./world { World, change, crash }
 
 with World = world.Servers.new(3)
-
-const options = "--state state --driver ./driver -s db1 -s db2 -s db3"
-
-fn with_tool(scene: fn()) {
-  scenarios.run(main, autostart: false, other_programs: _ => world.drive(), scene)
-}
-
-// Starts a steward, and lets it see the servers as they are.
-fn start_steward(more_options: Str = "") -> HostProcess {
-  process = start_command("{options} {more_options} watch")
-  wait(2s)
-  process
-}
-
-// Its log, without the times.
-fn log_of(process: HostProcess) -> Text {
-  log = process.stderr()
-  log.lines().map(line => line.cut(' ').1 else line).join("\n")
-}
 
 test "status prints what each server says" with scenarios {
   with_tool(() => {

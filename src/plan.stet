@@ -1,14 +1,48 @@
 // Decides what to do after each poll. Nothing here touches the outside world.
 import ./cluster { Cluster }
+import ./failover { Lag, Obstacle }
 import ./poll { Name, Poll }
 
 pub data Plan {
+  shut_out: List<Name> = [],
   repoint: List<Name> = [],  // the copies to point at the primary
+  obstacle: Obstacle? = none,
 }
 
-pub fn Plan.has_commands(self) -> Bool { not @repoint.is_empty() }
+pub fn Plan.has_commands(self) -> Bool { not @shut_out.is_empty() or not @repoint.is_empty() }
 
-pub fn decide(cluster: Cluster, poll: Poll) -> Plan { Plan { repoint: strays(cluster, poll) } }
+// Moves the failover on, if there is one. The cluster has to have observed this poll, and has to be
+// saved before the plan is carried out. `has_waited` says that the primary has been lost for long
+// enough.
+pub fn decide(edit cluster: Cluster, poll: Poll, max_lag: Lag, has_waited: Bool) -> Plan {
+  match cluster.phase {
+    :watching => judge_primary(edit cluster, poll, max_lag, has_waited)
+    // Nothing is settled until the primary is shut out, so the failover can still be called off.
+    :shutting_out => judge_primary(edit cluster, poll, max_lag, has_waited: true)
+    :choosing => shut_out_again(cluster, poll) else Plan {}
+  }
+}
+
+fn judge_primary(edit cluster: Cluster, poll: Poll, max_lag: Lag, has_waited: Bool) -> Plan {
+  cluster.phase = :watching
+  upkeep = Plan { shut_out: cluster.revived(poll), repoint: strays(cluster, poll) }
+  if cluster.is_primary_working(poll) { return upkeep }
+
+  obstacle = failover.doubt_about_failure(cluster, poll)
+    else failover.obstacle_to_replacing(cluster, poll, max_lag)
+  if obstacle is not none { return Plan { ..upkeep, obstacle } }
+  if not has_waited { return Plan { ..upkeep, obstacle: :too_soon } }
+
+  cluster.phase = :shutting_out
+  Plan { shut_out: [cluster.primary] + upkeep.shut_out }
+}
+
+// The driver's word isn't enough. Returns none unless a server that was shut out is still active.
+fn shut_out_again(cluster: Cluster, poll: Poll) -> Plan? {
+  var active = cluster.revived(poll)
+  if poll.copy_in_contact_with(cluster.primary) is not none { active.push_unique(cluster.primary) }
+  Plan { obstacle: :still_active(try active.first()), shut_out: active }
+}
 
 // The copies that should follow the primary and don't. They're repointed even if the steward can't
 // reach the primary, since only then can they say whether it's really lost.

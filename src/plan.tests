@@ -6,7 +6,7 @@ fn plan_for(answers: [Answer]) -> Plan {
   var cluster = Cluster { primary: "db1", known: first_era(100) }
   poll = poll_of(answers)
   cluster.observe(poll)
-  decide(cluster, poll)
+  decide(edit cluster, poll, max_lag: 0, has_waited: true)
 }
 
 fn stray() -> Answer { copy_of("elsewhere", first_era(90)) }

@@ -3,18 +3,27 @@ import error
 import tasks
 import ./cluster { Cluster }
 import ./driver { Driver, Outcome, max_commands_at_once }
+import ./failover { Lag }
 import ./journal { Journal }
 import ./plan { Plan }
-import ./poll { Name }
+import ./poll { Name, Poll }
 import ./store
 import ./wording
 
-pub data Config { folder: Path, driver: Driver, servers: List<Name>, interval: Duration }
+pub data Config {
+  folder: Path,
+  driver: Driver,
+  servers: List<Name>,
+  max_lag: Lag,
+  patience: Duration,
+  interval: Duration,
+}
 
 type Steward {
   config: Config,
   cluster: Cluster?,
   saved: Cluster? = none,  // what this run last saved
+  lost_since: MonotonicTime? = none,
   journal: Journal = Journal.new(),
 }
 
@@ -52,17 +61,37 @@ fn Steward.run_round(edit self) {
   if @cluster is none { @cluster = Cluster.discover(poll) }
   var cluster = @cluster else return @journal.say(wording.no_primary)
   cluster.observe(poll)
-  next = plan.decide(cluster, poll)
+  has_waited = @time_loss(cluster, poll)
+  next = plan.decide(edit cluster, poll, @config.max_lag, has_waited)
   @cluster = cluster
   for line in wording.describe_cluster(cluster) { @journal.say(line) }
+  if next.obstacle is some(obstacle) { @journal.say(wording.describe_obstacle(obstacle)) }
 
   if next.has_commands() or @saved != cluster { @save(cluster) }
+  @shut_out(next.shut_out)
   @repoint(next.repoint, cluster.primary)
+}
+
+// Returns whether every poll has found the primary lost, for as long as the patience lasts.
+fn Steward.time_loss(edit self, cluster: Cluster, poll: Poll) -> Bool {
+  now = Clock.monotonic()
+  @lost_since = if failover.is_primary_lost(cluster, poll) { @lost_since else now } else { none }
+  @lost_since is some(since) and now - since >= @config.patience
 }
 
 fn Steward.save(edit self, cluster: Cluster) {
   store.save(@config.folder, cluster)
   @saved = cluster
+}
+
+fn Steward.shut_out(edit self, servers: [Name]) {
+  for server in servers { @journal.say("shutting out {server}") }
+  outcomes =
+    tasks.map(servers, max_tasks: max_commands_at_once, server => @config.driver.shut_out(server))
+  for index, outcome in outcomes {
+    @report_failure("shut out {servers[index]}", outcome)
+    if outcome is :done and edit @cluster is some(cluster) { cluster.note_shut_out(servers[index]) }
+  }
 }
 
 fn Steward.repoint(edit self, servers: [Name], primary: Name) {

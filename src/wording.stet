@@ -1,5 +1,6 @@
 // The sentences that the operator reads.
 import ./cluster { Cluster, Fault }
+import ./failover { Obstacle }
 import ./history { History }
 import ./poll { Report }
 
@@ -36,7 +37,8 @@ fn describe_history(history: History) -> Text { "era {history.era()}, position {
 pub const no_primary = "no primary is known, until exactly one server accepts writes"
 
 pub fn describe_cluster(cluster: Cluster) -> List<Text> {
-  var lines: List<Text> = ["the primary is {cluster.primary}, in era {cluster.known.era()}"]
+  var lines: List<Text> = [describe_phase(cluster)]
+  for server in cluster.shut_out { lines.push("{server} is shut out") }
   for server, fault in cluster.set_aside {
     lines.push("{server} is set aside: {describe_fault(fault)}")
   }
@@ -44,7 +46,28 @@ pub fn describe_cluster(cluster: Cluster) -> List<Text> {
   lines
 }
 
+fn describe_phase(cluster: Cluster) -> Text {
+  match cluster.phase {
+    :watching => "the primary is {cluster.primary}, in era {cluster.known.era()}"
+    :shutting_out | :choosing => "failing over from {cluster.primary}"
+  }
+}
+
 table describe_fault(fault: Fault) -> Str {
   :diverged       => "its history has diverged"
   :second_primary => "it has accepted writes, and isn't the primary"
+}
+
+pub fn describe_obstacle(obstacle: Obstacle) -> Text {
+  reason: Text = match obstacle {
+    :copy_in_contact(server) => "{server} is still in contact with the primary"
+    :too_few_witnesses(agree, needed) =>
+      "only {agree} of the {needed} copies needed have lost the primary"
+    :second_primary => "another server may be accepting writes"
+    :no_fit_copy => "no sound copy is close enough to the last known position"
+    :too_soon => "the primary is lost, but may yet come back"
+    :still_active(server) => "{server} was shut out, but is still active"
+  }
+
+  "waiting: {reason}"
 }

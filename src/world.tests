@@ -14,7 +14,8 @@ pub data Server {
   is_reachable: Bool = true,  // by the steward
   is_linked: Bool = true,     // to the other servers
   is_applying: Bool = true,
-  refuses: List<Text> = [],  // the driver's commands that fail on it
+  has_broken_switch: Bool = false,  // Shutting it out succeeds, and does nothing.
+  refuses: List<Text> = [],         // the driver's commands that fail on it
 }
 
 pub type Reply = printed(Text) | refused | hung
@@ -83,8 +84,16 @@ fn Servers.replicate(edit self) {
 fn Servers.respond(edit self, words: [Text]) -> Reply {
   server = @servers[words[1]]
   if words[0] != "status" { @log.push(words.join(" ")) }
+  if server.refuses.has(words[0]) { return :refused }
+
+  // This is a power switch, so it doesn't need the server's help.
+  if words[0] == "shut-out" {
+    if not server.has_broken_switch { @put(Server { ..server, is_up: false }) }
+    return :printed("")
+  }
+
   if not server.is_reachable { return :hung }
-  if not server.is_up or server.refuses.has(words[0]) { return :refused }
+  if not server.is_up { return :refused }
   match words {
     ["status", _] => return :printed(@status_of(server))
     ["repoint", _, source] => @repoint(server, source)
