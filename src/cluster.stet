@@ -1,17 +1,21 @@
 // What the steward knows about the servers, and how each poll adds to that.
 import json { Json }
-import ./history { History }
+import ./history { EraNumber, History }
 import ./poll { Name, Poll, Replica, Report, Standby }
 
 // Why a server is set aside.
 pub type Fault = diverged | second_primary
 
 // How far a failover has got. Until it ends, `Cluster.primary` is the old primary.
-pub type Phase = watching | shutting_out | choosing
+pub type Phase = watching | shutting_out | choosing | promoting(Successor)
+
+// The copy that was chosen, and the era that it's to begin.
+pub data Successor { server: Name, era: EraNumber }
 
 pub data Cluster {
   primary: Name,
   known: History,  // the primary's history, as far as any server has been seen to have it
+  newest_era: EraNumber = 1,  // the highest that has been seen or handed out, on any server
   phase: Phase = :watching,
   set_aside: Map<Name, Fault> = Map(),
   shut_out: Set<Name> = Set(),  // the primaries that were shut out, and haven't rejoined
@@ -28,10 +32,24 @@ pub fn Cluster.discover(poll: Poll) -> Cluster? {
 pub fn Cluster.observe(edit self, poll: Poll) {
   @set_aside.retain((server, _) => poll.has(server))
   @shut_out.retain(server => poll.has(server))
+  @newest_era = max(@newest_era, poll.newest_era())
+  @observe_promotion(poll)
 
   // The primary comes first, since the others are judged by its history.
   if poll.history_as_primary(@primary) is some(history) { @observe_primary(history) }
   for report in poll.reports { @observe_report(report) }
+}
+
+// A failover ends when the successor itself says that it accepts writes, in its new era.
+fn Cluster.observe_promotion(edit self, poll: Poll) {
+  :promoting(successor) = @phase else return
+  history = poll.history_as_primary(successor.server) else return
+  if history.era() < successor.era { return }
+
+  @primary = successor.server
+  @known = history
+  @set_aside.swap_remove(successor.server)
+  @phase = :watching
 }
 
 // A primary that lacks records that were seen in an earlier poll has been wiped or restored. It

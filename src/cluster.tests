@@ -1,6 +1,8 @@
 import ./samples { copy_of, first_era, history_of, poll_of, silent, writer }
 
-fn cluster_at(known: History) -> Cluster { Cluster { primary: "db1", known } }
+fn cluster_at(known: History) -> Cluster {
+  Cluster { primary: "db1", known, newest_era: known.era() }
+}
 
 test "the first primary is the only server that accepts writes" {
   one = writer(first_era(5))
@@ -52,5 +54,5 @@ test "the primary may begin a new era by itself" {
   later = history_of([(1, 0), (2, 6)], 7)
   var cluster = Cluster { primary: "db2", known: first_era(5) }
   cluster.observe(poll_of([copy_of("db2", later), writer(later)]))
-  expect cluster == Cluster { primary: "db2", known: later }
+  expect cluster == Cluster { primary: "db2", known: later, newest_era: 2 }
 }

@@ -2,6 +2,7 @@
 import cli
 import exec { any_argument }
 import tasks
+import ./history { EraNumber }
 import ./poll { Answer, Name, Poll, Report }
 
 pub data Driver { program: cli.Setting, poll_timeout: Duration, command_timeout: Duration }
@@ -48,6 +49,10 @@ fn Driver.ask(self, server: Name) -> Answer {
 }
 
 pub fn Driver.shut_out(self, server: Name) -> Outcome { @command(["shut-out", server]) }
+
+pub fn Driver.promote(self, server: Name, era: EraNumber) -> Outcome {
+  @command(["promote", server, "{era}"])
+}
 
 pub fn Driver.repoint(self, server: Name, primary: Name) -> Outcome {
   @command(["repoint", server, primary])

@@ -1,5 +1,6 @@
 // When a failover may begin, who succeeds the primary, and when that copy may be promoted.
-import ./cluster { Cluster }
+import ./cluster { Cluster, Successor }
+import ./history { EraNumber }
 import ./poll { Name, Poll, Standby }
 
 // How many records a successor may trail the last known position by.
@@ -13,6 +14,10 @@ pub type Obstacle =
   | no_fit_copy
   | too_soon
   | still_active(Name)  // It was shut out, but it accepts writes or feeds a copy.
+  | no_era_left
+  | successor_unavailable
+  | successor_trails
+  | catching_up
 
 pub fn is_primary_lost(cluster: Cluster, poll: Poll) -> Bool {
   not cluster.is_primary_working(poll) and doubt_about_failure(cluster, poll) is none
@@ -32,8 +37,12 @@ pub fn doubt_about_failure(cluster: Cluster, poll: Poll) -> Obstacle? {
 // Shutting the primary out does only harm if nobody could then be promoted.
 pub fn obstacle_to_replacing(cluster: Cluster, poll: Poll, max_lag: Lag) -> Obstacle? {
   if cluster.has_second_primary() { return :second_primary }
-  if best_copy(cluster, poll, max_lag) is none { :no_fit_copy } else { none }
+  if best_copy(cluster, poll, max_lag) is none { return :no_fit_copy }
+  if next_era(cluster) is none { :no_era_left } else { none }
 }
+
+// A number that no server has used, so that the new history can't be mistaken for another.
+pub fn next_era(cluster: Cluster) -> EraNumber? { try cluster.newest_era.checked_add(1) }
 
 // The sound copy with the most records, unless it trails too far. A tie goes to the later era, then
 // to the one that has applied more, and then to the first listed.
@@ -43,6 +52,22 @@ pub fn best_copy(cluster: Cluster, poll: Poll, max_lag: Lag) -> Standby? {
   })
 
   if trails_too_far(best, cluster, max_lag) { none } else { best }
+}
+
+// This is asked afresh before each attempt, since a server that was silent when the successor was
+// chosen may have shown more records since.
+pub fn obstacle_to_promoting(
+  successor: Successor,
+  cluster: Cluster,
+  poll: Poll,
+  max_lag: Lag,
+) -> Obstacle? {
+  if cluster.has_second_primary() { return :second_primary }
+  standby = cluster.sound_copies(poll).first_where(each => each.server == successor.server)
+    else return :successor_unavailable
+
+  if trails_too_far(standby, cluster, max_lag) { return :successor_trails }
+  if standby.replica.applied < standby.replica.history.position { :catching_up } else { none }
 }
 
 fn trails_too_far(standby: Standby, cluster: Cluster, max_lag: Lag) -> Bool {

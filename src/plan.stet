@@ -1,15 +1,18 @@
 // Decides what to do after each poll. Nothing here touches the outside world.
-import ./cluster { Cluster }
+import ./cluster { Cluster, Successor }
 import ./failover { Lag, Obstacle }
 import ./poll { Name, Poll }
 
 pub data Plan {
   shut_out: List<Name> = [],
   repoint: List<Name> = [],  // the copies to point at the primary
+  promote: Successor? = none,
   obstacle: Obstacle? = none,
 }
 
-pub fn Plan.has_commands(self) -> Bool { not @shut_out.is_empty() or not @repoint.is_empty() }
+pub fn Plan.has_commands(self) -> Bool {
+  not @shut_out.is_empty() or not @repoint.is_empty() or @promote is not none
+}
 
 // Moves the failover on, if there is one. The cluster has to have observed this poll, and has to be
 // saved before the plan is carried out. `has_waited` says that the primary has been lost for long
@@ -19,7 +22,9 @@ pub fn decide(edit cluster: Cluster, poll: Poll, max_lag: Lag, has_waited: Bool)
     :watching => judge_primary(edit cluster, poll, max_lag, has_waited)
     // Nothing is settled until the primary is shut out, so the failover can still be called off.
     :shutting_out => judge_primary(edit cluster, poll, max_lag, has_waited: true)
-    :choosing => shut_out_again(cluster, poll) else Plan {}
+    :choosing => shut_out_again(cluster, poll) else choose(edit cluster, poll, max_lag)
+    :promoting(successor) =>
+      shut_out_again(cluster, poll) else promote(successor, cluster, poll, max_lag)
   }
 }
 
@@ -42,6 +47,23 @@ fn shut_out_again(cluster: Cluster, poll: Poll) -> Plan? {
   var active = cluster.revived(poll)
   if poll.copy_in_contact_with(cluster.primary) is not none { active.push_unique(cluster.primary) }
   Plan { obstacle: :still_active(try active.first()), shut_out: active }
+}
+
+// The choice waits until the old primary is shut out, because until then the copies can still move.
+fn choose(edit cluster: Cluster, poll: Poll, max_lag: Lag) -> Plan {
+  if cluster.has_second_primary() { return Plan { obstacle: :second_primary } }
+  best = failover.best_copy(cluster, poll, max_lag) else return Plan { obstacle: :no_fit_copy }
+  era = failover.next_era(cluster) else return Plan { obstacle: :no_era_left }
+
+  successor = Successor { server: best.server, era }
+  cluster.newest_era = era
+  cluster.phase = :promoting(successor)
+  promote(successor, cluster, poll, max_lag)
+}
+
+fn promote(successor: Successor, cluster: Cluster, poll: Poll, max_lag: Lag) -> Plan {
+  obstacle = failover.obstacle_to_promoting(successor, cluster, poll, max_lag)
+  if obstacle is none { Plan { promote: successor } } else { Plan { obstacle } }
 }
 
 // The copies that should follow the primary and don't. They're repointed even if the steward can't

@@ -1,6 +1,6 @@
 // What the servers say about themselves in one round of questions.
 import json { Json }
-import ./history { History }
+import ./history { EraNumber, History }
 
 // A server's name. It's passed to the driver as an argument, so it mustn't look like an option.
 pub type Name = Text
@@ -17,6 +17,13 @@ pub type Status = primary(Primary) | replica(Replica)
 pub Status is Json {
   tag = :member("role")
   replica as "copy"
+}
+
+fn Status.history(self) -> read History {
+  match self {
+    :primary(primary) => primary.history
+    :replica(replica) => replica.history
+  }
 }
 
 // A server that accepts writes.
@@ -63,6 +70,15 @@ pub fn Poll.copies(self) -> List<Standby> {
 
 pub fn Poll.copy_in_contact_with(self, server: Str) -> Name? {
   @copies().first_where(each => each.replica.is_in_contact_with(server))?.server
+}
+
+pub fn Poll.newest_era(self) -> EraNumber {
+  var newest: EraNumber = 1
+  for report in @reports {
+    if report.answer is :answered(status) { newest = max(newest, status.history().era()) }
+  }
+
+  newest
 }
 
 // Returns none unless the server says that it accepts writes.

@@ -1,7 +1,7 @@
 // The loop. Each round polls the servers, decides what to do, saves that, and then does it.
 import error
 import tasks
-import ./cluster { Cluster }
+import ./cluster { Cluster, Successor }
 import ./driver { Driver, Outcome, max_commands_at_once }
 import ./failover { Lag }
 import ./journal { Journal }
@@ -44,11 +44,15 @@ pub fn watch(config: Config) {
   }
 }
 
-// A primary that isn't listed would never be asked, and would be taken for dead.
+// A primary or a successor that isn't listed would never be asked, and would be taken for dead.
 pub fn load(config: Config) -> Cluster? {
   cluster = try store.load(config.folder)
   if not config.servers.has(cluster.primary) {
     fail error.other("the primary, {cluster.primary}, has to be one of the servers")
+  }
+
+  if cluster.phase is :promoting(successor) and not config.servers.has(successor.server) {
+    fail error.other("the successor, {successor.server}, has to be one of the servers")
   }
 
   cluster
@@ -70,6 +74,7 @@ fn Steward.run_round(edit self) {
   if next.has_commands() or @saved != cluster { @save(cluster) }
   @shut_out(next.shut_out)
   @repoint(next.repoint, cluster.primary)
+  if next.promote is some(successor) { @promote(successor, cluster) }
 }
 
 // Returns whether every poll has found the primary lost, for as long as the patience lasts.
@@ -92,6 +97,21 @@ fn Steward.shut_out(edit self, servers: [Name]) {
     @report_failure("shut out {servers[index]}", outcome)
     if outcome is :done and edit @cluster is some(cluster) { cluster.note_shut_out(servers[index]) }
   }
+}
+
+// The old primary is shut out once more first. The earlier confirmation may be hours old, or from
+// before a restart, and someone may have switched that server back on since.
+fn Steward.promote(edit self, successor: Successor, cluster: Cluster) {
+  outcome = @config.driver.shut_out(cluster.primary)
+  if outcome is not :done {
+    return @report_failure("shut out {cluster.primary}", outcome)
+  }
+
+  @journal.say("promoting {successor.server}; the last known position is {cluster.known.position}")
+  @report_failure(
+    "promote {successor.server}",
+    @config.driver.promote(successor.server, successor.era),
+  )
 }
 
 fn Steward.repoint(edit self, servers: [Name], primary: Name) {

@@ -1,7 +1,7 @@
 // Failovers, from end to end.
-import server/scenarios { wait }
-import ./scenes { log_of, start_steward, with_tool }
-import ./world { World, change, crash }
+import server/scenarios { HostProcess, run_command, wait }
+import ./scenes { log_of, options, start_steward, with_tool }
+import ./world { Server, World, change, crash }
 
 with World = world.Servers.new(3)
 
@@ -72,5 +72,146 @@ test "a failover is called off if the primary comes back before it's shut out" w
     change("db1", (edit server) => server.refuses = [])
     wait(30s)
     expect World.server("db1").is_up and log_of(process).ends_with("the primary is db1, in era 1")
+  })
+}
+
+// db2 has 5 of the primary's 9 records, and db3 has 8.
+fn fall_behind() {
+  World.write(5)
+  change("db2", (edit server) => server.is_linked = false)
+  World.write(3)
+  change("db3", (edit server) => server.is_linked = false)
+  World.write(1)
+}
+
+// The steward has seen the primary's last position, and then the primary dies.
+fn lose_primary(more_options: Str = "--max-lag 4") -> HostProcess {
+  fall_behind()
+  process = start_steward(more_options)
+  crash("db1")
+  for name in ["db2", "db3"] { change(name, (edit server) => server.is_linked = true) }
+  process
+}
+
+test "the best copy is promoted, and the other is repointed" with scenarios {
+  with_tool(() => {
+    process = lose_primary("--max-lag 1")
+    wait(20s)
+    expect World.commands() == ["shut-out db1", "shut-out db1", "promote db3 2", "repoint db2 db3"]
+    expect World.server("db2").records.size == 8
+    expect log_of(process).ends_with("""
+      db1 doesn't answer: the driver exited with 1: connection refused
+      waiting: the primary is lost, but may yet come back
+      failing over from db1
+      shutting out db1
+      failing over from db1 to db3
+      db1 is shut out
+      promoting db3; the last known position is 9
+      db3 accepts writes
+      the primary is db3, in era 2
+      repointing db2 to db3
+      db2 follows db3
+      """)
+  })
+}
+
+test "the successor catches up first, and a restart doesn't change who it is" with scenarios {
+  with_tool(() => {
+    change("db3", (edit server) => server.is_applying = false)
+    process = lose_primary()
+    wait(20s)
+    expect log_of(process).ends_with("the successor is still applying its records")
+
+    // By now db2 would be the better choice, and then the only one.
+    process.signal(:kill)
+    change("db2", (edit server) => server.records = World.server("db3").records)
+    crash("db3")
+    again = start_steward("--max-lag 4")
+    wait(20s)
+    expect log_of(again).ends_with("the successor doesn't answer as a sound copy")
+
+    World.put(Server { ..World.server("db3"), is_up: true, is_applying: true })
+    wait(5s)
+    expect World.commands() == ["shut-out db1", "shut-out db1", "promote db3 2", "repoint db2 db3"]
+  })
+}
+
+test "an old primary that's switched back on holds up the promotion" with scenarios {
+  with_tool(() => {
+    change("db3", (edit server) => server.is_applying = false)
+    _ = lose_primary()
+    wait(20s)
+
+    // Either the steward sees it, or the copies do, or shutting it out fails.
+    match each(0..3) {
+      0 => change("db1", (edit server) => {
+        server.has_broken_switch = true
+        server.is_linked = false
+      })
+      1 => change("db1", (edit server) => {
+        server.has_broken_switch = true
+        server.is_reachable = false
+      })
+      else => World.put(Server {
+        ..World.server("db1"),
+        refuses: ["status", "shut-out"],
+        is_linked: false,
+      })
+    }
+
+    change("db1", (edit server) => server.is_up = true)
+    change("db3", (edit server) => server.is_applying = true)
+    wait(20s)
+    expect World.commands().all(command => command == "shut-out db1")
+
+    change("db1", (edit server) => {
+      server.has_broken_switch = false
+      server.refuses = []
+    })
+
+    wait(20s)
+    expect World.server("db3").is_primary and not World.server("db1").is_up
+  })
+}
+
+test "the old primary is kept out until it has been rebuilt" with scenarios {
+  with_tool(() => {
+    process = lose_primary()
+    wait(20s)
+    change("db1", (edit server) => server.is_up = true)
+    wait(2s)
+    expect not World.server("db1").is_up
+
+    World.put(Server { ..World.server("db1"), is_up: true, is_primary: false })
+    wait(2s)
+    expect log_of(process).ends_with("db1 is set aside: its history has diverged")
+    expect not World.commands().has("repoint db1 db3")
+
+    World.put(Server { name: "db1", source: "db3" })
+    wait(2s)
+    expect run_command("{options} status").exit_code == 0
+  })
+}
+
+test "a second failover follows the first" with scenarios {
+  with_tool(() => {
+    _ = lose_primary()
+    wait(20s)
+    World.write(2)
+    crash("db3")
+    wait(20s)
+    expect World.server("db2").eras == [(1, 0), (2, 8), (3, 10)]
+  })
+}
+
+test "a primary that comes back empty is replaced" with scenarios {
+  with_tool(() => {
+    World.write(5)
+    _ = start_steward()
+    World.put(Server { name: "db1", is_primary: true })
+    wait(2s)
+    World.write(20)
+    wait(20s)
+    expect World.server("db2").is_primary and World.server("db2").records.size == 5
   })
 }

@@ -50,6 +50,7 @@ fn describe_phase(cluster: Cluster) -> Text {
   match cluster.phase {
     :watching => "the primary is {cluster.primary}, in era {cluster.known.era()}"
     :shutting_out | :choosing => "failing over from {cluster.primary}"
+    :promoting(successor) => "failing over from {cluster.primary} to {successor.server}"
   }
 }
 
@@ -67,6 +68,10 @@ pub fn describe_obstacle(obstacle: Obstacle) -> Text {
     :no_fit_copy => "no sound copy is close enough to the last known position"
     :too_soon => "the primary is lost, but may yet come back"
     :still_active(server) => "{server} was shut out, but is still active"
+    :no_era_left => "the era numbers have run out"
+    :successor_unavailable => "the successor doesn't answer as a sound copy"
+    :successor_trails => "the successor trails the last known position too far"
+    :catching_up => "the successor is still applying its records"
   }
 
   "waiting: {reason}"

@@ -96,11 +96,25 @@ fn Servers.respond(edit self, words: [Text]) -> Reply {
   if not server.is_up { return :refused }
   match words {
     ["status", _] => return :printed(@status_of(server))
+    ["promote", _, era] => @promote(server, era.to_int() else panic("an era is a number"))
     ["repoint", _, source] => @repoint(server, source)
     else => panic("the driver has no such command")
   }
 
   :printed("")
+}
+
+fn Servers.promote(edit self, server: Server, era: Int) {
+  if server.is_primary { return }
+  expect not @servers.any((_, other) => other.accepts_writes())
+  expect server.applied == server.records.size
+  expect @servers.all((_, other) => other.eras.all(((number, _)) => number != era))
+  @put(Server {
+    ..server,
+    is_primary: true,
+    source: none,
+    eras: server.eras + [(era, server.records.size)],
+  })
 }
 
 fn Servers.repoint(edit self, server: Server, source: Text) {
