@@ -44,12 +44,15 @@ pub fn Cluster.observe(edit self, poll: Poll) {
 fn Cluster.observe_promotion(edit self, poll: Poll) {
   :promoting(successor) = @phase else return
   history = poll.history_as_primary(successor.server) else return
-  if history.era() < successor.era { return }
+  if history.era() >= successor.era { @install_primary(successor.server, history) }
+}
 
-  @primary = successor.server
+pub fn Cluster.install_primary(edit self, server: Name, history: History) {
+  @primary = server
   @known = history
-  @set_aside.swap_remove(successor.server)
   @phase = :watching
+  @set_aside.swap_remove(server)
+  @shut_out.swap_remove(server)
 }
 
 // A primary that lacks records that were seen in an earlier poll has been wiped or restored. It

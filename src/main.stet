@@ -2,11 +2,13 @@
 import cli
 import io
 import sockets
+import ./adopt
 import ./driver { Driver }
 import ./failover
 import ./poll { Name }
 import ./status
 import ./steward { Config }
+import ./wording
 
 // Watches a primary database and its copies, and replaces the primary if it fails.
 data Options {
@@ -34,8 +36,9 @@ Options is cli.Cli {
 }
 
 type Action =
-  | watch   // keep watching, until a signal arrives
-  | status  // ask the servers once, and change nothing
+  | watch                // keep watching, until a signal arrives
+  | status               // ask the servers once, and change nothing
+  | adopt(server: Name)  // take this server as the primary, and give up any failover
 
 type Servers = List<Name>
   where it.size >= 2, "has to be given at least twice",
@@ -74,5 +77,9 @@ fn run(command: Action, config: Config) -> u8 {
   match command {
     :watch => watch(config)
     :status => if status.print(config) { 0 } else { unwell }
+    :adopt(server) => {
+      for line in wording.describe_cluster(adopt.adopt(config, server)) { Console.print(line) }
+      0
+    }
   }
 }
