@@ -133,6 +133,5 @@ pub fn Cluster.has_second_primary(self) -> Bool {
 // Whether there's a sign that the primary shouldn't be followed, as when a person has replaced it.
 pub fn Cluster.is_primary_in_doubt(self, poll: Poll) -> Bool {
   if @is_primary_working(poll) { return false }
-  has_stepped_down = poll.copies().any(each => each.server == @primary)
-  has_stepped_down or @set_aside.has(@primary) or @has_second_primary()
+  poll.is_copy(@primary) or @set_aside.has(@primary) or @has_second_primary()
 }

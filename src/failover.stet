@@ -14,6 +14,7 @@ pub type Obstacle =
   | no_fit_copy
   | too_soon
   | still_active(Name)  // It was shut out, but it accepts writes or feeds a copy.
+  | silent_copy(Name)
   | no_era_left
   | successor_unavailable
   | successor_trails
@@ -52,6 +53,14 @@ pub fn best_copy(cluster: Cluster, poll: Poll, max_lag: Lag) -> Standby? {
   })
 
   if trails_too_far(best, cluster, max_lag) { none } else { best }
+}
+
+// A copy that didn't answer, if the best of those that did is missing records that it might have.
+pub fn copy_worth_waiting_for(best: Standby, cluster: Cluster, poll: Poll) -> Name? {
+  if best.replica.history.position >= cluster.known.position { return none }
+  poll.reports.first_where(
+    report => report.answer is :silent(_) and cluster.is_in_service(report.server)
+  )?.server
 }
 
 // This is asked afresh before each attempt, since a server that was silent when the successor was

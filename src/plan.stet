@@ -5,8 +5,8 @@ import ./poll { Name, Poll }
 
 pub data Plan {
   shut_out: List<Name> = [],
-  repoint: List<Name> = [],  // the copies to point at the primary
-  promote: Successor? = none,
+  repoint: List<Name> = [],    // the copies to point at the primary
+  promote: Successor? = none,  // only once all of `shut_out` has succeeded
   obstacle: Obstacle? = none,
 }
 
@@ -14,15 +14,23 @@ pub fn Plan.has_commands(self) -> Bool {
   not @shut_out.is_empty() or not @repoint.is_empty() or @promote is not none
 }
 
+// Whether the patience is running: for a lost primary to come back, or for a silent copy to answer.
+pub fn is_being_patient(cluster: Cluster, poll: Poll) -> Bool {
+  match cluster.phase {
+    :watching => failover.is_primary_lost(cluster, poll)
+    :choosing => true
+    :shutting_out | :promoting(_) => false
+  }
+}
+
 // Moves the failover on, if there is one. The cluster has to have observed this poll, and has to be
-// saved before the plan is carried out. `has_waited` says that the primary has been lost for long
-// enough.
+// saved before the plan is carried out. `has_waited` says that the patience has run out.
 pub fn decide(edit cluster: Cluster, poll: Poll, max_lag: Lag, has_waited: Bool) -> Plan {
   match cluster.phase {
     :watching => judge_primary(edit cluster, poll, max_lag, has_waited)
     // Nothing is settled until the primary is shut out, so the failover can still be called off.
     :shutting_out => judge_primary(edit cluster, poll, max_lag, has_waited: true)
-    :choosing => shut_out_again(cluster, poll) else choose(edit cluster, poll, max_lag)
+    :choosing => shut_out_again(cluster, poll) else choose(edit cluster, poll, max_lag, has_waited)
     :promoting(successor) =>
       shut_out_again(cluster, poll) else promote(successor, cluster, poll, max_lag)
   }
@@ -50,9 +58,13 @@ fn shut_out_again(cluster: Cluster, poll: Poll) -> Plan? {
 }
 
 // The choice waits until the old primary is shut out, because until then the copies can still move.
-fn choose(edit cluster: Cluster, poll: Poll, max_lag: Lag) -> Plan {
+fn choose(edit cluster: Cluster, poll: Poll, max_lag: Lag, has_waited: Bool) -> Plan {
   if cluster.has_second_primary() { return Plan { obstacle: :second_primary } }
   best = failover.best_copy(cluster, poll, max_lag) else return Plan { obstacle: :no_fit_copy }
+  if not has_waited and failover.copy_worth_waiting_for(best, cluster, poll) is some(server) {
+    return Plan { obstacle: :silent_copy(server) }
+  }
+
   era = failover.next_era(cluster) else return Plan { obstacle: :no_era_left }
 
   successor = Successor { server: best.server, era }
@@ -63,7 +75,12 @@ fn choose(edit cluster: Cluster, poll: Poll, max_lag: Lag) -> Plan {
 
 fn promote(successor: Successor, cluster: Cluster, poll: Poll, max_lag: Lag) -> Plan {
   obstacle = failover.obstacle_to_promoting(successor, cluster, poll, max_lag)
-  if obstacle is none { Plan { promote: successor } } else { Plan { obstacle } }
+  if obstacle is not none { return Plan { obstacle } }
+
+  // The primary of an earlier failover may have been switched on where the steward can't see it.
+  earlier =
+    cluster.shut_out.keys().filter(server => server != cluster.primary and not poll.is_copy(server))
+  Plan { shut_out: earlier, promote: successor }
 }
 
 // The copies that should follow the primary and don't. They're repointed even if the steward can't

@@ -68,6 +68,8 @@ pub fn Poll.copies(self) -> List<Standby> {
   })
 }
 
+pub fn Poll.is_copy(self, server: Str) -> Bool { @copies().any(each => each.server == server) }
+
 pub fn Poll.copy_in_contact_with(self, server: Str) -> Name? {
   @copies().first_where(each => each.replica.is_in_contact_with(server))?.server
 }

@@ -23,7 +23,7 @@ type Steward {
   config: Config,
   cluster: Cluster?,
   saved: Cluster? = none,  // what this run last saved
-  lost_since: MonotonicTime? = none,
+  patient_since: MonotonicTime? = none,
   journal: Journal = Journal.new(),
 }
 
@@ -65,23 +65,24 @@ fn Steward.run_round(edit self) {
   if @cluster is none { @cluster = Cluster.discover(poll) }
   var cluster = @cluster else return @journal.say(wording.no_primary)
   cluster.observe(poll)
-  has_waited = @time_loss(cluster, poll)
+  has_waited = @has_waited(cluster, poll)
   next = plan.decide(edit cluster, poll, @config.max_lag, has_waited)
+  if cluster.phase is :shutting_out { @patient_since = none }
   @cluster = cluster
   for line in wording.describe_cluster(cluster) { @journal.say(line) }
   if next.obstacle is some(obstacle) { @journal.say(wording.describe_obstacle(obstacle)) }
 
   if next.has_commands() or @saved != cluster { @save(cluster) }
-  @shut_out(next.shut_out)
+  are_all_out = @shut_out(next.shut_out)
   @repoint(next.repoint, cluster.primary)
-  if next.promote is some(successor) { @promote(successor, cluster) }
+  if are_all_out and next.promote is some(successor) { @promote(successor, cluster) }
 }
 
-// Returns whether every poll has found the primary lost, for as long as the patience lasts.
-fn Steward.time_loss(edit self, cluster: Cluster, poll: Poll) -> Bool {
+// Each phase gets the whole patience, and so does each fresh loss of the primary.
+fn Steward.has_waited(edit self, cluster: Cluster, poll: Poll) -> Bool {
   now = Clock.monotonic()
-  @lost_since = if failover.is_primary_lost(cluster, poll) { @lost_since else now } else { none }
-  @lost_since is some(since) and now - since >= @config.patience
+  @patient_since = if plan.is_being_patient(cluster, poll) { @patient_since else now } else { none }
+  @patient_since is some(since) and now - since >= @config.patience
 }
 
 fn Steward.save(edit self, cluster: Cluster) {
@@ -89,7 +90,8 @@ fn Steward.save(edit self, cluster: Cluster) {
   @saved = cluster
 }
 
-fn Steward.shut_out(edit self, servers: [Name]) {
+// Returns whether that was confirmed for all of them.
+fn Steward.shut_out(edit self, servers: [Name]) -> Bool {
   for server in servers { @journal.say("shutting out {server}") }
   outcomes =
     tasks.map(servers, max_tasks: max_commands_at_once, server => @config.driver.shut_out(server))
@@ -97,6 +99,8 @@ fn Steward.shut_out(edit self, servers: [Name]) {
     @report_failure("shut out {servers[index]}", outcome)
     if outcome is :done and edit @cluster is some(cluster) { cluster.note_shut_out(servers[index]) }
   }
+
+  outcomes.all(outcome => outcome is :done)
 }
 
 // The old primary is shut out once more first. The earlier confirmation may be hours old, or from

@@ -1,5 +1,5 @@
 // Failovers, from end to end.
-import server/scenarios { HostProcess, run_command, wait }
+import server/scenarios { HostProcess, becomes_true, run_command, wait }
 import ./scenes { log_of, options, start_steward, with_tool }
 import ./world { Server, World, change, crash }
 
@@ -136,6 +136,22 @@ test "the successor catches up first, and a restart doesn't change who it is" wi
   })
 }
 
+test "a silent copy that may be the best is waited for, until the patience runs out"
+    with scenarios {
+  with_tool(() => {
+    process = lose_primary()
+    expect becomes_true(20s, () => World.commands() == ["shut-out db1"])
+    crash("db3")
+    wait(8s)
+    expect log_of(process).ends_with("db3 may have more records than the copies that answered")
+
+    comes_back = each(true, false)
+    change("db3", (edit server) => server.is_up = comes_back)
+    wait(6s)
+    expect World.server(if comes_back { "db3" } else { "db2" }).is_primary
+  })
+}
+
 test "an old primary that's switched back on holds up the promotion" with scenarios {
   with_tool(() => {
     change("db3", (edit server) => server.is_applying = false)
@@ -174,6 +190,20 @@ test "an old primary that's switched back on holds up the promotion" with scenar
   })
 }
 
+test "a successor that turns out to trail too far is neither promoted nor replaced" with scenarios {
+  with_tool(() => {
+    change("db3", (edit server) => server.is_applying = false)
+    process = lose_primary()
+    wait(20s)
+    World.put(Server { ..World.server("db1"), is_up: true, is_linked: false })
+    World.write(4)
+    change("db3", (edit server) => server.is_applying = true)
+    wait(20s)
+    expect World.commands().all(command => command == "shut-out db1")
+    expect log_of(process).ends_with("the successor trails the last known position too far")
+  })
+}
+
 test "the old primary is kept out until it has been rebuilt" with scenarios {
   with_tool(() => {
     process = lose_primary()
@@ -201,6 +231,22 @@ test "a second failover follows the first" with scenarios {
     crash("db3")
     wait(20s)
     expect World.server("db2").eras == [(1, 0), (2, 8), (3, 10)]
+  })
+}
+
+test "an earlier primary that came back unseen is shut out before the next promotion"
+    with scenarios {
+  with_tool(() => {
+    _ = lose_primary()
+    wait(20s)
+    World.put(Server { ..World.server("db1"), is_up: true, refuses: ["status", "shut-out"] })
+    crash("db3")
+    wait(20s)
+    expect not World.server("db2").is_primary
+
+    change("db1", (edit server) => server.refuses = ["status"])
+    wait(5s)
+    expect World.server("db2").is_primary and not World.server("db1").is_up
   })
 }
 

@@ -68,6 +68,7 @@ pub fn describe_obstacle(obstacle: Obstacle) -> Text {
     :no_fit_copy => "no sound copy is close enough to the last known position"
     :too_soon => "the primary is lost, but may yet come back"
     :still_active(server) => "{server} was shut out, but is still active"
+    :silent_copy(server) => "{server} may have more records than the copies that answered"
     :no_era_left => "the era numbers have run out"
     :successor_unavailable => "the successor doesn't answer as a sound copy"
     :successor_trails => "the successor trails the last known position too far"

@@ -54,7 +54,7 @@ fn Servers.write(edit self, count: Int) {
   @replicate()
 }
 
-fn Server.accepts_writes(self) -> Bool { @is_up and @is_primary }
+pub fn Server.accepts_writes(self) -> Bool { @is_up and @is_primary }
 
 // Whether this server could carry on from the other's log.
 fn Server.fits(self, other: Server) -> Bool {
