@@ -30,6 +30,29 @@ pub fn Cluster.discover(poll: Poll) -> Cluster? {
 }
 
 pub fn Cluster.observe(edit self, poll: Poll) {
+  // A failover keeps its successor until that server is the primary.
+  claim (@phase == old @phase and @primary == old @primary)
+    or (old @phase is :promoting(successor)
+      and @phase is :watching
+      and @primary == successor.server)
+
+  // The last known position never goes back while the primary is the same.
+  claim if @phase == old @phase { @known.position >= old @known.position }
+
+  // It reaches at least as far as any other server that answered as a copy and hasn't diverged.
+  claim every report in poll.reports {
+    if report.answer is :answered(:replica(replica))
+        and report.server != @primary
+        and not replica.history.has_diverged_from(@known) {
+      replica.history.position <= @known.position
+    }
+  }
+
+  // And as far as the primary said, unless that is set aside.
+  claim if poll.history_as_primary(@primary) is some(history) and not @set_aside.has(@primary) {
+    history.position <= @known.position
+  }
+
   @set_aside.retain((server, _) => poll.has(server))
   @shut_out.retain(server => poll.has(server))
   @newest_era = max(@newest_era, poll.newest_era())

@@ -45,9 +45,26 @@ pub fn obstacle_to_replacing(cluster: Cluster, poll: Poll, max_lag: Lag) -> Obst
 // A number that no server has used, so that the new history can't be mistaken for another.
 pub fn next_era(cluster: Cluster) -> EraNumber? { try cluster.newest_era.checked_add(1) }
 
+// Whether this is what a copy has just said, and it shows that the copy could succeed the primary.
+pub spec fn is_fit(standby: Standby, cluster: Cluster, poll: Poll, max_lag: Int) -> Bool {
+  poll.copies().has(standby)
+    and standby.server != cluster.primary
+    and not cluster.set_aside.has(standby.server)
+    and not cluster.shut_out.has(standby.server)
+    and not standby.replica.history.has_diverged_from(cluster.known)
+    and standby.replica.history.position + max_lag >= cluster.known.position
+}
+
 // The sound copy with the most records, unless it trails too far. A tie goes to the later era, then
 // to the one that has applied more, and then to the first listed.
 pub fn best_copy(cluster: Cluster, poll: Poll, max_lag: Lag) -> Standby? {
+  claim if result is some(best) { is_fit(best, cluster, poll, max_lag) }
+  claim every other in poll.copies() {
+    if is_fit(other, cluster, poll, max_lag) {
+      result is some(best) and best.replica.history.position >= other.replica.history.position
+    }
+  }
+
   best = try cluster.sound_copies(poll).max_by(each => {
     (each.replica.history.position, each.replica.history.era(), each.replica.applied)
   })
@@ -71,7 +88,7 @@ pub fn obstacle_to_promoting(
   poll: Poll,
   max_lag: Lag,
 ) -> Obstacle? {
-  if cluster.has_second_primary() { return :second_primary }
+  if cluster.has_second_primary() or not poll.writers().is_empty() { return :second_primary }
   standby = cluster.sound_copies(poll).first_where(each => each.server == successor.server)
     else return :successor_unavailable
 

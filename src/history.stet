@@ -20,10 +20,24 @@ pub data History is Json { eras: List<Era>, position: Position }
 // The number of the latest era.
 pub fn History.era(self) -> EraNumber { @eras[@eras.size - 1].number }
 
+// Whether the era at this index wrote the record at this position.
+spec fn History.wrote(self, index: Int, record: Int) -> Bool {
+  0 <= index < @eras.size
+    and @eras[index].after < record <= @position
+    and (index + 1 == @eras.size or record <= @eras[index + 1].after)
+}
+
 // Whether this history has diverged from `line`: it has an era that `line` doesn't, or it stayed in
 // an era after `line` had left it. Being further along in the latest era of `line` isn't diverging,
 // since two servers are never asked at quite the same moment.
 pub fn History.has_diverged_from(self, line: History) -> Bool {
+  // If it hasn't, each record that both have was written in the same era.
+  claim every index: Int, record: Int {
+    if not result and @wrote(index, record) and record <= line.position {
+      line.wrote(index, record) and line.eras[index] == @eras[index]
+    }
+  }
+
   count = @eras.size
   if count > line.eras.size or @eras != line.eras[..count] { return true }
   count < line.eras.size and @position > line.eras[count].after

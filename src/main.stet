@@ -8,7 +8,18 @@ import ./failover
 import ./poll { Name }
 import ./status
 import ./steward { Config }
+import ./store
 import ./wording
+
+// A promotion begins only once the state that names its successor has been saved.
+claim before steward.Steward.promote(_, successor, cluster) inside steward.Steward.run_round {
+  last store.save(_, saved) returned _
+    and saved.phase == :promoting(successor)
+    and saved.primary == cluster.primary
+}
+
+claim never uses Driver.promote except [steward.Steward.promote]
+claim never uses programs except [Driver.poll, Driver.shut_out, Driver.promote, Driver.repoint]
 
 // Watches a primary database and its copies, and replaces the primary if it fails.
 data Options {

@@ -26,6 +26,68 @@ pub fn is_being_patient(cluster: Cluster, poll: Poll) -> Bool {
 // Moves the failover on, if there is one. The cluster has to have observed this poll, and has to be
 // saved before the plan is carried out. `has_waited` says that the patience has run out.
 pub fn decide(edit cluster: Cluster, poll: Poll, max_lag: Lag, has_waited: Bool) -> Plan {
+  // It changes nothing that was observed.
+  claim identical(cluster, Cluster {
+    ..old cluster,
+    phase: cluster.phase,
+    newest_era: cluster.newest_era,
+  })
+
+  // A successor is never replaced.
+  claim if old cluster.phase is :promoting(_) { cluster.phase == old cluster.phase }
+
+  // One is chosen only after the shut-out. It's fit, and no fit copy has more records.
+  claim if cluster.phase is :promoting(successor) and old cluster.phase is not :promoting(_) {
+    old cluster.phase is :choosing and any chosen in poll.copies() {
+      chosen.server == successor.server
+        and failover.is_fit(chosen, old cluster, poll, max_lag)
+        and every other in poll.copies() {
+          if failover.is_fit(other, old cluster, poll, max_lag) {
+            other.replica.history.position <= chosen.replica.history.position
+          }
+        }
+    }
+  }
+
+  // Only the successor is promoted, while it's still fit and has applied all that it has.
+  claim if result.promote is some(successor) {
+    cluster.phase == :promoting(successor) and any chosen in poll.copies() {
+      chosen.server == successor.server
+        and failover.is_fit(chosen, cluster, poll, max_lag)
+        and chosen.replica.applied == chosen.replica.history.position
+    }
+  }
+
+  // Nor is it promoted while any server says that it accepts writes, or is fed by the old primary.
+  claim if result.promote is not none {
+    (every report in poll.reports { report.answer is not :answered(:primary(_)) })
+      and every each in poll.copies() {
+        not (each.replica.in_contact and each.replica.source == cluster.primary)
+      }
+  }
+
+  // A server that has diverged is never repointed.
+  claim every server in result.repoint {
+    any each in poll.copies() {
+      each.server == server and not each.replica.history.has_diverged_from(cluster.known)
+    }
+  }
+
+  // Nobody is shut out for the first time but a primary that isn't working, and that no copy can
+  // reach.
+  claim every server in result.shut_out {
+    cluster.shut_out.has(server) or server == cluster.primary
+  }
+
+  claim if old cluster.phase is :watching | :shutting_out
+      and result.shut_out.has(cluster.primary)
+      and not cluster.shut_out.has(cluster.primary) {
+    (cluster.set_aside.has(cluster.primary) or not poll.writers().has(cluster.primary))
+      and every each in poll.copies() {
+        not (each.replica.in_contact and each.replica.source == cluster.primary)
+      }
+  }
+
   match cluster.phase {
     :watching => judge_primary(edit cluster, poll, max_lag, has_waited)
     // Nothing is settled until the primary is shut out, so the failover can still be called off.

@@ -106,6 +106,12 @@ fn Steward.shut_out(edit self, servers: [Name]) -> Bool {
 // The old primary is shut out once more first. The earlier confirmation may be hours old, or from
 // before a restart, and someone may have switched that server back on since.
 fn Steward.promote(edit self, successor: Successor, cluster: Cluster) {
+  claim before Driver.promote(_, server, era) {
+    last Driver.shut_out(_, cluster.primary) returned :done
+      and server == successor.server
+      and era == successor.era
+  }
+
   outcome = @config.driver.shut_out(cluster.primary)
   if outcome is not :done {
     return @report_failure("shut out {cluster.primary}", outcome)
