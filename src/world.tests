@@ -1,6 +1,7 @@
 // Simulated database servers, and the driver that reaches them. They keep every record, so they
 // know the truth without the steward's arithmetic on eras.
 import io
+import sim
 import tasks
 
 pub data Server {
@@ -84,6 +85,7 @@ fn Servers.replicate(edit self) {
 fn Servers.respond(edit self, words: [Text]) -> Reply {
   server = @servers[words[1]]
   if words[0] != "status" { @log.push(words.join(" ")) }
+  if sim.should_fail("the driver hangs") { return :hung }
   if server.refuses.has(words[0]) { return :refused }
 
   // This is a power switch, so it doesn't need the server's help.
