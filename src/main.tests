@@ -82,6 +82,21 @@ test "the last known position outlasts the steward and the primary" with scenari
   })
 }
 
+test "status says what holds up a failover, and changes nothing" with scenarios {
+  with_tool(() => {
+    start_steward().signal(:kill)
+    saved = read_file("state/state.json")
+    for name in ["db1", "db2"] { crash(name) }
+    result = run_command("{options} status")
+    expect result.exit_code == 3
+    expect result.stdout.ends_with("only 1 of the 2 copies needed have lost the primary\n")
+
+    change("db2", (edit server) => server.is_up = true)
+    expect run_command("{options} status").stdout.ends_with("the last known position is 0\n")
+    expect World.commands().is_empty() and read_file("state/state.json") == saved
+  })
+}
+
 test "a second steward refuses to start" with scenarios {
   with_tool(() => {
     _ = start_steward()

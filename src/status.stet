@@ -1,6 +1,7 @@
 // The status command. It only reads, so it takes no lock and can run beside a watching steward.
 import printf
 import ./cluster { Cluster }
+import ./plan
 import ./steward { Config }
 import ./wording
 
@@ -19,7 +20,12 @@ pub fn print(config: Config) -> Bool {
   cluster.observe(poll)
   for line in wording.describe_cluster(cluster) { print_line(line) }
   print_line("the last known position is {cluster.known.position}")
-  cluster.is_well(poll)
+  is_well = cluster.is_well(poll)
+
+  // This plan is neither saved nor carried out.
+  next = plan.decide(edit cluster, poll, config.max_lag, has_waited: true)
+  if next.obstacle is some(obstacle) { print_line(wording.describe_obstacle(obstacle)) }
+  is_well
 }
 
 fn print_line(line: Str) { Console.print(printf.replace_control_chars(line)) }
