@@ -19,4 +19,33 @@
 3. An interrupted failover resumes with the same successor.
 4. A server whose history has diverged is never promoted or repointed, and I'm told about it.
 5. A primary that is working, or that a copy can still reach, is never shut out.
-6. The successor is the copy with the most records, and has applied them all when it's promoted.
+6. Of the copies that answer, the one with the most records succeeds, and it has applied them all
+   when it's promoted.
+
+## Other rules that a user would notice
+- With no saved state, the primary is the only server that accepts writes. Until there's exactly
+  one, the steward does nothing.
+- The primary is lost if it's silent, says that it's a copy, or has been set aside. A failover begins
+  once the copies have agreed in every poll for `--patience`, and only if some copy is fit.
+- A copy is in service unless it's set aside or shut out. Only one that follows the primary can agree.
+- A failover is called off if its grounds go away before the shut-out is confirmed.
+- The successor is chosen after the shut-out, from the copies that answer. If the best of them is
+  missing records and another is silent, the choice waits for up to `--patience`.
+- A tie goes to the later era, then to the copy that has applied more, and then to the first listed.
+- Catching up has no time limit. A successor that turns out to trail too far holds up the failover.
+- Just before a promotion, the old primary is shut out again, and so is each earlier one that doesn't
+  answer as a copy. All have to be confirmed, so take a server that's gone for good off the list.
+- A server that was shut out is shut out again whenever it says that it accepts writes. It's never
+  repointed, and rejoins once it answers as a copy in the present era.
+- Any other second primary is set aside, and not shut out. No failover goes ahead until it answers
+  as a copy, is adopted or is taken off the list.
+- A diverged copy rejoins once its history fits again. A primary that has lost records stays set
+  aside until it's replaced or adopted. Give it a new era before you adopt it.
+- Every sound copy is pointed straight at the primary, so a chain of copies isn't kept. Nobody is
+  repointed during a failover, or to a primary that is set aside, has stepped down, or is silent
+  while there's a second one.
+- While the state can't be saved, the steward keeps polling and runs no other command.
+- It refuses to start on a damaged state, or if its primary or successor isn't listed.
+- One steward at a time may use a state folder. Stewards with different folders know nothing of each
+  other, so run only one for a cluster.
+- At most 64 of the driver's commands run at once, and the next poll waits for them all.
