@@ -56,3 +56,47 @@ test "the primary may begin a new era by itself" {
   cluster.observe(poll_of([copy_of("db2", later), writer(later)]))
   expect cluster == Cluster { primary: "db2", known: later, newest_era: 2 }
 }
+
+// db1 has been shut out at position 5, and db2 is to begin era 3.
+fn promoting_db2() -> Cluster {
+  Cluster {
+    ..cluster_at(first_era(5)),
+    newest_era: 3,
+    phase: :promoting(Successor { server: "db2", era: 3 }),
+    shut_out: Set.of(["db1"]),
+  }
+}
+
+test "a failover ends when the successor accepts writes in its era, or in a later one" {
+  promoted = history_of([(1, 0), (each(3, 4), 5)], 5)
+  var cluster = promoting_db2()
+  cluster.observe(poll_of([silent(), writer(promoted)]))
+  expect cluster.phase is :watching and cluster.primary == "db2" and cluster.known == promoted
+}
+
+test "a successor that accepts writes in an earlier era is a second primary" {
+  history = each(first_era(5), history_of([(1, 0), (2, 5)], 5))
+  var cluster = promoting_db2()
+  cluster.observe(poll_of([silent(), writer(history)]))
+  expect cluster.phase == promoting_db2().phase and cluster.primary == "db1"
+  expect cluster.set_aside.get("db2") == :second_primary
+}
+
+test "an era is remembered, whoever showed it and however far ahead it is" {
+  far_ahead = history_of([(1, 0), (700, 5)], 5)
+  var cluster = cluster_at(first_era(5))
+  cluster.observe(poll_of([silent(), each(writer(far_ahead), copy_of("db1", far_ahead))]))
+  cluster.observe(poll_of([silent(), copy_of("db1", first_era(5))]))
+  expect cluster.newest_era == 700
+}
+
+test "an old primary rejoins only as a copy in the present era" {
+  present = history_of([(1, 0), (3, 5)], 5)
+  var cluster = promoting_db2()
+  answer = each(silent(), writer(present), copy_of("db2", first_era(5)))
+  cluster.observe(poll_of([answer, writer(present)]))
+  expect cluster.shut_out.has("db1")
+
+  cluster.observe(poll_of([copy_of("db2", present), writer(present)]))
+  expect cluster == Cluster { primary: "db2", known: present, newest_era: 3 }
+}

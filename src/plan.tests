@@ -28,3 +28,28 @@ test "a second primary stops the repointing only if the first is silent" {
   expect plan_for([silent(), stray(), rival]).repoint.is_empty()
   expect plan_for([writer(first_era(100)), stray(), rival]).repoint == ["db2"]
 }
+
+// Plays one round in which db1 is silent, and confirms the shut-outs that it plans.
+fn play_round(edit cluster: Cluster, copies: [Answer]) -> Plan {
+  poll = poll_of([silent()] + copies)
+  cluster.observe(poll)
+  next = decide(edit cluster, poll, max_lag: 0, has_waited: true)
+  for server in next.shut_out { cluster.note_shut_out(server) }
+  next
+}
+
+fn cut_off() -> Answer { copy_of("db1", first_era(100), in_contact: false) }
+
+test "a second primary holds up each phase of a failover, even once it has gone silent" {
+  var cluster = Cluster { primary: "db1", known: first_era(100) }
+  for _ in 0..each(0..=2) { _ = play_round(edit cluster, [cut_off(), cut_off()]) }
+  phase = cluster.phase
+
+  for db3 in [writer(history_of([(1, 0), (7, 100)], 100)), silent()] {
+    expect play_round(edit cluster, [cut_off(), db3]) == Plan { obstacle: :second_primary }
+    expect cluster.phase == phase
+  }
+
+  _ = play_round(edit cluster, [cut_off(), cut_off()])
+  expect play_round(edit cluster, [cut_off(), cut_off()]).promote?.server == "db2"
+}
