@@ -1,5 +1,5 @@
 import server/scenarios { CommandResult, read_file, run_command, wait }
-import ./scenes { log_of, options, start_steward, with_tool }
+import ./scenes { adopt_by_hand, log_of, options, start_steward, with_tool }
 import ./world { Server, World, change, crash }
 
 with World = world.Servers.new(3)
@@ -26,7 +26,7 @@ test "a person ends a failover whose successor is gone for good" with scenarios 
       == refusal("the successor, db2, has to be one of the servers")
 
     promote_by_hand("db3", 3)
-    expect run_command("{options} adopt db3")
+    expect adopt_by_hand("db3")
       == CommandResult { stdout: "the primary is db3, in era 3\ndb1 is shut out\n" }
 
     change("db2", (edit server) => server.is_up = true)
@@ -43,10 +43,10 @@ test "a switch by hand is left alone until it's adopted" with scenarios {
     wait(30s)
     expect World.commands().is_empty()
     expect log_of(process).ends_with("another server may be accepting writes")
-    expect run_command("{options} adopt db2") == refusal("another steward is using state")
+    expect adopt_by_hand("db2") == refusal("another steward is using state")
 
     process.signal(:kill)
-    expect run_command("{options} adopt db2").exit_code == 0
+    expect adopt_by_hand("db2").exit_code == 0
     _ = start_steward()
     expect World.commands() == ["repoint db3 db2"]
   })
@@ -60,7 +60,7 @@ test "the old primary can be taken back after it was shut out" with scenarios {
     wait(20s)
     process.signal(:kill)
     change("db1", (edit server) => server.is_up = true)
-    expect run_command("{options} adopt db1").exit_code == 0
+    expect adopt_by_hand("db1").exit_code == 0
     _ = start_steward()
     expect run_command("{options} status").exit_code == 0
   })
@@ -68,12 +68,10 @@ test "the old primary can be taken back after it was shut out" with scenarios {
 
 test "only the one server that accepts writes can be adopted" with scenarios {
   with_tool(() => {
-    expect run_command("{options} adopt db4")
-      == refusal("can't adopt db4: it isn't one of the servers")
-    expect run_command("{options} adopt db2")
-      == refusal("can't adopt db2: it doesn't say that it accepts writes")
+    expect adopt_by_hand("db4") == refusal("can't adopt db4: it isn't one of the servers")
+    expect adopt_by_hand("db2") == refusal("can't adopt db2: it doesn't say that it accepts writes")
     promote_by_hand("db2", 2)
-    expect run_command("{options} adopt db2")
+    expect adopt_by_hand("db2")
       == refusal("can't adopt db2: db1 accepts writes too, so shut it out first")
     expect read_file("state/state.json") is none
   })

@@ -1,8 +1,8 @@
 // Failovers under kills, power cuts, a bad disk and failing commands, and random stories. The
-// servers in world.tests check each command as it arrives.
+// servers in world.tests and their referee check each command as it arrives.
 import sim
-import server/scenarios { power_loss, run_command, start_command, wait }
-import ./scenes { log_of, options, start_steward, with_tool }
+import server/scenarios { power_loss, wait }
+import ./scenes { launch_steward, log_of, start_steward, with_tool }
 import ./world { Server, World, change, crash }
 
 with World = world.Servers.new(3)
@@ -62,7 +62,7 @@ test "whatever fails as a failover ends, the next steward finishes it" with scen
 test "of three stewards that start together, one does the work" with scenarios {
   with_tool(() => {
     stewards = simulate(only: [], () => {
-      started = List.filled_by(3, _ => start_command("{options} {quick} watch"))
+      started = List.filled_by(3, _ => launch_steward(quick))
       wait(3s)
       started
     })
@@ -137,9 +137,7 @@ test "no story breaks a rule, and the cluster recovers once it's over" (story: S
     var process = start_steward(quick)
     for (event, seconds) in story {
       play(event)
-      if event is :kill_steward | :cut_steward_power {
-        process = start_command("{options} {quick} watch")
-      }
+      if event is :kill_steward | :cut_steward_power { process = launch_steward(quick) }
 
       wait(1s * seconds)
     }

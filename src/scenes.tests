@@ -1,7 +1,7 @@
 // Helpers for the tests that run the real main against the servers in world.tests.
-import server/scenarios { HostProcess, start_command, wait }
+import server/scenarios { CommandResult, HostProcess, run_command, start_command, wait }
 import ./main
-import ./world
+import ./world { World }
 
 pub const options = "--state state --driver ./driver -s db1 -s db2 -s db3"
 
@@ -9,11 +9,24 @@ pub fn with_tool(scene: fn()) {
   scenarios.run(main.main, autostart: false, other_programs: _ => world.drive(), scene)
 }
 
+// Starts a steward, and tells the referee its --max-lag.
+pub fn launch_steward(more_options: Str) -> HostProcess {
+  max_lag = more_options.cut_text("--max-lag ").1 else "0"
+  World.note_start(max_lag.cut(' ').0.to_int() else panic("a lag is a number"))
+  start_command("{options} {more_options} watch")
+}
+
 // Starts a steward, and lets it see the servers as they are.
 pub fn start_steward(more_options: Str = "") -> HostProcess {
-  process = start_command("{options} {more_options} watch")
+  process = launch_steward(more_options)
   wait(2s)
   process
+}
+
+pub fn adopt_by_hand(name: Str) -> CommandResult {
+  result = run_command("{options} adopt {name}")
+  if result.exit_code == 0 { World.note_adoption(name) }
+  result
 }
 
 // Its log, without the times.

@@ -3,6 +3,7 @@
 import io
 import sim
 import tasks
+import ./referee { Referee, Sighting }
 
 pub data Server {
   name: Text,
@@ -17,13 +18,19 @@ pub data Server {
   is_applying: Bool = true,
   has_broken_switch: Bool = false,  // Shutting it out succeeds, and does nothing.
   refuses: List<Text> = [],         // the driver's commands that fail on it
+  tamperings: Int = 0,              // how often a person has changed its role or its history
 }
 
 pub type Reply = printed(Text) | refused | hung
 
-pub shared port World = Servers { server, put, write, respond, commands }
+pub shared port World = Servers { server, put, write, respond, commands, note_start, note_adoption }
 
-pub type Servers { servers: Map<Text, Server>, written: Int = 0, log: List<Text> = [] }
+pub type Servers {
+  servers: Map<Text, Server>,
+  written: Int = 0,
+  log: List<Text> = [],
+  referee: Referee = Referee.new(),
+}
 
 // db1 is the primary, and the others follow it.
 pub fn Servers.new(count: Int) -> Servers {
@@ -37,7 +44,19 @@ fn Servers.server(self, name: Str) -> Server { @servers[name] }
 // All the commands so far, apart from status.
 fn Servers.commands(self) -> List<Text> { @log }
 
+fn Servers.note_start(edit self, max_lag: Int) { @referee.note_start(max_lag) }
+
+fn Servers.note_adoption(edit self, name: Str) { @referee.note_adoption(@servers[name]) }
+
+// A change that the test makes, and not the steward.
 fn Servers.put(edit self, server: Server) {
+  before = @servers[server.name]
+  is_tampering =
+    before.is_primary != server.is_primary or before.eras != server.eras or not before.fits(server)
+  @update(Server { ..server, tamperings: before.tamperings + if is_tampering { 1 } else { 0 } })
+}
+
+fn Servers.update(edit self, server: Server) {
   @servers[server.name] = server
   @replicate()
 }
@@ -57,8 +76,10 @@ fn Servers.write(edit self, count: Int) {
 
 pub fn Server.accepts_writes(self) -> Bool { @is_up and @is_primary }
 
+pub fn Server.era(self) -> Int { @eras[@eras.size - 1].0 }
+
 // Whether this server could carry on from the other's log.
-fn Server.fits(self, other: Server) -> Bool {
+pub fn Server.fits(self, other: Server) -> Bool {
   other.records.first_items(@records.size) == @records
     and other.eras.first_items(@eras.size) == @eras
 }
@@ -81,16 +102,37 @@ fn Servers.replicate(edit self) {
   }
 }
 
-// The steward's rules are checked here, at each command.
+// The referee judges each command as it arrives, even one that then fails.
 fn Servers.respond(edit self, words: [Text]) -> Reply {
-  server = @servers[words[1]]
+  name = words[1]
+  server = @servers[name]
   if words[0] != "status" { @log.push(words.join(" ")) }
+  match words {
+    ["shut-out", _] => @referee.judge_shut_out(server, @servers.values())
+    ["promote", _, era] => @referee.judge_promotion(name, parse_era(era))
+    ["repoint", _, source] => @referee.judge_repointing(source)
+    else => {}
+  }
+
+  reply = @carry_out(server, words)
+  if words[0] == "shut-out" and reply is :printed(_) { @referee.note_shut_out(name) }
+  if words[0] == "status" {
+    sighting = Sighting { server, is_in_contact: @is_in_contact(server) }
+    @referee.note_answer(name, if reply is :printed(_) { sighting } else { none })
+  }
+
+  reply
+}
+
+fn parse_era(word: Str) -> Int { word.to_int() else panic("an era is a number") }
+
+fn Servers.carry_out(edit self, server: Server, words: [Text]) -> Reply {
   if sim.should_fail("the driver hangs") { return :hung }
   if server.refuses.has(words[0]) { return :refused }
 
   // This is a power switch, so it doesn't need the server's help.
   if words[0] == "shut-out" {
-    if not server.has_broken_switch { @put(Server { ..server, is_up: false }) }
+    if not server.has_broken_switch { @update(Server { ..server, is_up: false }) }
     return :printed("")
   }
 
@@ -98,7 +140,7 @@ fn Servers.respond(edit self, words: [Text]) -> Reply {
   if not server.is_up { return :refused }
   match words {
     ["status", _] => return :printed(@status_of(server))
-    ["promote", _, era] => @promote(server, era.to_int() else panic("an era is a number"))
+    ["promote", _, era] => @promote(server, parse_era(era))
     ["repoint", _, source] => @repoint(server, source)
     else => panic("the driver has no such command")
   }
@@ -111,7 +153,7 @@ fn Servers.promote(edit self, server: Server, era: Int) {
   expect not @servers.any((_, other) => other.accepts_writes())
   expect server.applied == server.records.size
   expect @servers.all((_, other) => other.eras.all(((number, _)) => number != era))
-  @put(Server {
+  @update(Server {
     ..server,
     is_primary: true,
     source: none,
@@ -121,7 +163,7 @@ fn Servers.promote(edit self, server: Server, era: Int) {
 
 fn Servers.repoint(edit self, server: Server, source: Text) {
   expect not server.is_primary and server.fits(@servers[source])
-  @put(Server { ..server, source })
+  @update(Server { ..server, source })
 }
 
 fn Servers.status_of(self, server: Server) -> Text {

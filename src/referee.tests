@@ -1,0 +1,120 @@
+// Judges each of the steward's commands by the rules in NOTES.md. It goes by the records that the
+// servers really had when they answered, and shares no code with the steward.
+import ./world { Server }
+
+// A server, as it was when it answered.
+pub data Sighting { server: Server, is_in_contact: Bool }
+
+pub type Referee {
+  max_lag: Int = 0,
+  primary: Server = Server { name: "db1" },  // as it was when it took over
+  known: Server? = Server { name: "db1" },   // its log, as far as the steward has to know it
+  successor: (Text, Int)? = none,            // who was told to take over, and in which era
+  shut_out: Set<Text> = Set(),
+  latest: Map<Text, Sighting?> = Map(),  // It's none if the server didn't answer.
+  asked: Set<Text> = Set(),              // in this poll
+  unsaved: List<Server> = [],            // the answers that a kill could still lose
+}
+
+pub fn Referee.new() -> Referee { Referee {} }
+
+pub fn Referee.note_start(edit self, max_lag: Int) {
+  @max_lag = max_lag
+  @asked.clear()
+  @unsaved.clear()
+}
+
+pub fn Referee.note_shut_out(edit self, name: Text) { @shut_out.add(name) }
+
+pub fn Referee.note_adoption(edit self, server: Server) { @install(server, known: server) }
+
+pub fn Referee.note_answer(edit self, name: Text, sighting: Sighting?) {
+  if @asked.has(name) { @end_poll() }
+  @asked.add(name)
+  @latest[name] = sighting
+  if sighting is some(seen) { @unsaved.push(seen.server) }
+}
+
+// A steward that goes on to a command, or to another poll, has to remember this one.
+fn Referee.end_poll(edit self) {
+  @asked.clear()
+  answers = replace(edit @unsaved, [])
+  for server in answers {
+    if @successor is some((name, era)) and server.name == name and server.is_primary {
+      if server.era() >= era { @install(server, known: server) }
+    }
+  }
+
+  for server in answers {
+    known = @known else return
+    if server.name != @primary.name {
+      if not server.is_primary and known.fits(server) and known.era() == server.era() {
+        @known = server
+      }
+    } else if server.era() != known.era() {
+      @known = none  // A person gave it a new era, which the steward may or may not accept.
+    } else if server.tamperings == @primary.tamperings and known.fits(server) {
+      @known = server
+    }
+  }
+}
+
+fn Referee.install(edit self, server: Server, known: Server?) {
+  @primary = server
+  @known = known
+  @successor = none
+  @shut_out.swap_remove(server.name)
+}
+
+// A failover may have ended in a poll that a kill cut short, and the next command then shows it.
+fn Referee.expect_primary(edit self, name: Text) {
+  if name == @primary.name { return }
+  expect @successor?.0 == name
+  @install(Server { name }, known: none)
+}
+
+fn Referee.sightings(self) -> List<Sighting> { @latest.filter_map((_, sighting) => sighting) }
+
+fn Referee.last_answer(self, name: Str) -> Server? {
+  @sightings().first_where(seen => seen.server.name == name)?.server
+}
+
+// Rule 5: a primary that is working, or that a copy can still reach, is never shut out.
+pub fn Referee.judge_shut_out(edit self, target: Server, servers: [Server]) {
+  @end_poll()
+  if @shut_out.has(target.name) { return }
+  @expect_primary(target.name)
+  if @last_answer(target.name) is some(seen) {
+    expect not seen.is_primary or seen.tamperings != @primary.tamperings
+  }
+
+  followers = @sightings().filter(seen => seen.server.source == target.name)
+  expect not followers.is_empty() and followers.all(seen => not seen.is_in_contact)
+
+  // Once a person has stepped in, the logs no longer show which copies are in service.
+  if servers.any(server => server.tamperings > 0) { return }
+  expect followers.size * 2 > servers.count(server => not server.is_primary and server.fits(target))
+}
+
+pub fn Referee.judge_promotion(edit self, name: Text, era: Int) {
+  @end_poll()
+
+  // Rule 1: the old primary has been shut out.
+  expect @shut_out.has(@primary.name)
+
+  // Rule 3: nobody else has been told to take over from it.
+  expect @successor is none or @successor?.0 == name
+  @successor = (name, era)
+
+  // Rule 2: it has just answered, and lacked no more of the known records than is allowed.
+  seen = @last_answer(name) else panic("{name} didn't answer, and yet it's promoted")
+  expect not seen.is_primary
+  if @known is some(known) {
+    expect known.records.count(record => not seen.records.has(record)) <= @max_lag
+  }
+}
+
+pub fn Referee.judge_repointing(edit self, source: Text) {
+  @end_poll()
+  @expect_primary(source)
+}
