@@ -62,7 +62,7 @@ test "the old primary can be taken back after it was shut out" with scenarios {
     change("db1", (edit server) => server.is_up = true)
     expect adopt_by_hand("db1").exit_code == 0
     _ = start_steward()
-    expect run_command("{options} status").exit_code == 0
+    expect run_command("{options()} status").exit_code == 0
   })
 }
 

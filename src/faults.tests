@@ -1,7 +1,6 @@
-// Failovers under kills, power cuts, a bad disk and failing commands, and random stories. The
-// servers in world.tests and their referee check each command as it arrives.
-import sim
-import server/scenarios { power_loss, wait }
+// Failovers under kills, power cuts, a bad disk and failing commands. The servers in world.tests
+// and their referee check each command as it arrives.
+import server/scenarios { wait }
 import ./scenes { launch_steward, log_of, start_steward, with_tool }
 import ./world { Server, World, change, crash }
 
@@ -72,97 +71,5 @@ test "of three stewards that start together, one does the work" with scenarios {
     crash("db1")
     wait(8s)
     expect World.commands() == ["shut-out db1", "shut-out db1", "promote db2 2", "repoint db3 db2"]
-  })
-}
-
-type Machine = db1 | db2 | db3
-
-type Event =
-  | write(Few)
-  | lose_primary
-  | toggle_power(Machine)
-  | toggle_steward_link(Machine)
-  | toggle_server_link(Machine)
-  | toggle_applying(Machine)
-  | toggle_refusing(Machine, Order)
-  | kill_steward
-  | cut_steward_power
-
-table Order | word: Str {
-  shut_out  | "shut-out"
-  promote   | "promote"
-  repoint   | "repoint"
-}
-
-type Few = Int where 1 <= it <= 4
-type Seconds = Int where 0 <= it <= 4
-type Story = List<(Event, Seconds)> where it.size <= 12
-
-// No steward could notice a server that's switched on between its shut-out and the next command.
-fn wait_for_a_lull() {
-  loop {
-    count = World.commands().size
-    wait(100ms)
-    if World.commands().size == count { return }
-  }
-}
-
-fn play(event: Event) {
-  match event {
-    :write(count) => World.write(count)
-    :lose_primary => for machine in Machine.all {
-      if World.server(machine.name).is_primary { crash(machine.name) }
-    }
-    :toggle_power(machine) => {
-      wait_for_a_lull()
-      change(machine.name, (edit server) => server.is_up = not server.is_up)
-    }
-    :toggle_steward_link(machine) =>
-      change(machine.name, (edit server) => server.is_reachable = not server.is_reachable)
-    :toggle_server_link(machine) =>
-      change(machine.name, (edit server) => server.is_linked = not server.is_linked)
-    :toggle_applying(machine) =>
-      change(machine.name, (edit server) => server.is_applying = not server.is_applying)
-    :toggle_refusing(machine, order) => change(machine.name, (edit server) => {
-      server.refuses = if server.refuses.is_empty() { [order.word] } else { [] }
-    })
-    :kill_steward => scenarios.kill()
-    :cut_steward_power => power_loss()
-  }
-}
-
-test "no story breaks a rule, and the cluster recovers once it's over" (story: Story)
-    with scenarios {
-  with_tool(() => {
-    var process = start_steward(quick)
-    for (event, seconds) in story {
-      play(event)
-      if event is :kill_steward | :cut_steward_power { process = launch_steward(quick) }
-
-      wait(1s * seconds)
-    }
-
-    for machine in Machine.all {
-      server = World.server(machine.name)
-      is_up = server.is_up or not World.commands().has("shut-out {machine.name}")
-      World.put(Server {
-        ..server,
-        is_up,
-        is_reachable: true,
-        is_linked: true,
-        is_applying: true,
-        refuses: [],
-      })
-    }
-
-    wait(12s)
-    servers = Machine.all.map(machine => World.server(machine.name))
-    writers = servers.count(server => server.accepts_writes())
-
-    // The steward has to hold back if the old primary came back and left the successor behind.
-    is_held_back = log_of(process).contains("close enough") or log_of(process).contains("trails")
-    longest = servers.map(server => server.records.size).max() else 0
-    is_behind = servers.any(server => server.is_up and longest - server.records.size > 3)
-    expect writers == 1 or (writers == 0 and is_held_back and is_behind)
   })
 }

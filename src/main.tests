@@ -12,7 +12,7 @@ test "status prints what each server says" with scenarios {
   with_tool(() => {
     change("db3", (edit server) => server.is_applying = false)
     World.write(7)
-    expect run_command("{options} status") == CommandResult {
+    expect run_command("{options()} status") == CommandResult {
       stdout: """
         db1 accepts writes (era 1, position 7)
         db2 follows db1 (era 1, position 7, applied 7)
@@ -30,7 +30,7 @@ test "servers that hang are waited for together" with scenarios {
     crash("db1")
     for name in ["db2", "db3"] { change(name, (edit server) => server.is_reachable = false) }
     began = checkpoint().at
-    expect run_command("{options} status").stdout == """
+    expect run_command("{options()} status").stdout == """
       db1 doesn't answer: the driver exited with 1: connection refused
       db2 doesn't answer: the driver timed out
       db3 doesn't answer: the driver timed out
@@ -54,10 +54,10 @@ test "watch reports each change once" with scenarios {
     World.write(3)
     change("db3", (edit server) => server.eras.push((2, 3)))
     wait(5s)
-    expect run_command("{options} status").exit_code == 3
+    expect run_command("{options()} status").exit_code == 3
     change("db3", (edit server) => server.eras.truncate(1))
     wait(5s)
-    expect run_command("{options} status").exit_code == 0
+    expect run_command("{options()} status").exit_code == 0
     expect log_of(process) == """
       db1 accepts writes
       db2 follows db1
@@ -78,7 +78,7 @@ test "the last known position outlasts the steward and the primary" with scenari
     process.signal(:term)
     expect process.wait_for_exit(1s) == 143
     crash("db1")
-    expect run_command("{options} status").stdout.contains("the last known position is 9\n")
+    expect run_command("{options()} status").stdout.contains("the last known position is 9\n")
   })
 }
 
@@ -87,12 +87,12 @@ test "status says what holds up a failover, and changes nothing" with scenarios 
     start_steward().signal(:kill)
     saved = read_file("state/state.json")
     for name in ["db1", "db2"] { crash(name) }
-    result = run_command("{options} status")
+    result = run_command("{options()} status")
     expect result.exit_code == 3
     expect result.stdout.ends_with("only 1 of the 2 copies needed have lost the primary\n")
 
     change("db2", (edit server) => server.is_up = true)
-    expect run_command("{options} status").stdout.ends_with("the last known position is 0\n")
+    expect run_command("{options()} status").stdout.ends_with("the last known position is 0\n")
     expect World.commands().is_empty() and read_file("state/state.json") == saved
   })
 }
@@ -100,7 +100,7 @@ test "status says what holds up a failover, and changes nothing" with scenarios 
 test "a second steward refuses to start" with scenarios {
   with_tool(() => {
     _ = start_steward()
-    expect run_command("{options} watch")
+    expect run_command("{options()} watch")
       == CommandResult { exit_code: 1, stderr: "steward: another steward is using state\n" }
   })
 }
@@ -114,7 +114,7 @@ test "a steward refuses to start on a damaged state, or without its primary" wit
     }
 
     write_file("state/state.json", "\{")
-    result = run_command("{options} watch")
+    result = run_command("{options()} watch")
     expect result.exit_code == 1 and result.stderr.contains("is damaged")
     expect read_file("state/state.json") == "\{"
   })

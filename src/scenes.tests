@@ -3,7 +3,11 @@ import server/scenarios { CommandResult, HostProcess, run_command, start_command
 import ./main
 import ./world { World }
 
-pub const options = "--state state --driver ./driver -s db1 -s db2 -s db3"
+// The options that every command needs, with all the servers that there are.
+pub fn options() -> Text {
+  servers = World.servers().map(server => "-s {server.name}").join(" ")
+  "--state state --driver ./driver {servers}"
+}
 
 pub fn with_tool(scene: fn()) {
   scenarios.run(main.main, autostart: false, other_programs: _ => world.drive(), scene)
@@ -13,7 +17,7 @@ pub fn with_tool(scene: fn()) {
 pub fn launch_steward(more_options: Str) -> HostProcess {
   max_lag = more_options.cut_text("--max-lag ").1 else "0"
   World.note_start(max_lag.cut(' ').0.to_int() else panic("a lag is a number"))
-  start_command("{options} {more_options} watch")
+  start_command("{options()} {more_options} watch")
 }
 
 // Starts a steward, and lets it see the servers as they are.
@@ -24,7 +28,7 @@ pub fn start_steward(more_options: Str = "") -> HostProcess {
 }
 
 pub fn adopt_by_hand(name: Str) -> CommandResult {
-  result = run_command("{options} adopt {name}")
+  result = run_command("{options()} adopt {name}")
   if result.exit_code == 0 { World.note_adoption(name) }
   result
 }

@@ -219,7 +219,7 @@ test "the old primary is kept out until it has been rebuilt" with scenarios {
 
     World.put(Server { name: "db1", source: "db3" })
     wait(2s)
-    expect run_command("{options} status").exit_code == 0
+    expect run_command("{options()} status").exit_code == 0
   })
 }
 

@@ -23,10 +23,20 @@ pub data Server {
 
 pub type Reply = printed(Text) | refused | hung
 
-pub shared port World = Servers { server, put, write, respond, commands, note_start, note_adoption }
+pub shared port World = Servers {
+  server,
+  servers,
+  grow_to,
+  put,
+  write,
+  respond,
+  commands,
+  note_start,
+  note_adoption,
+}
 
 pub type Servers {
-  servers: Map<Text, Server>,
+  by_name: Map<Text, Server>,
   written: Int = 0,
   log: List<Text> = [],
   referee: Referee = Referee.new(),
@@ -34,40 +44,49 @@ pub type Servers {
 
 // db1 is the primary, and the others follow it.
 pub fn Servers.new(count: Int) -> Servers {
-  var servers: Map<Text, Server> = Map.of_pairs([("db1", Server { name: "db1", is_primary: true })])
-  for n in 2..=count { servers["db{n}"] = Server { name: "db{n}", source: "db1" } }
-  Servers { servers }
+  var servers = Servers { by_name: Map() }
+  servers.grow_to(count)
+  servers
 }
 
-fn Servers.server(self, name: Str) -> Server { @servers[name] }
+fn Servers.grow_to(edit self, count: Int) {
+  for n in @by_name.size + 1..=count {
+    source: Text? = if n == 1 { none } else { "db1" }
+    @by_name["db{n}"] = Server { name: "db{n}", is_primary: n == 1, source }
+  }
+}
+
+fn Servers.servers(self) -> List<Server> { @by_name.values() }
+
+fn Servers.server(self, name: Str) -> Server { @by_name[name] }
 
 // All the commands so far, apart from status.
 fn Servers.commands(self) -> List<Text> { @log }
 
 fn Servers.note_start(edit self, max_lag: Int) { @referee.note_start(max_lag) }
 
-fn Servers.note_adoption(edit self, name: Str) { @referee.note_adoption(@servers[name]) }
+fn Servers.note_adoption(edit self, name: Str) { @referee.note_adoption(@by_name[name]) }
 
 // A change that the test makes, and not the steward.
 fn Servers.put(edit self, server: Server) {
-  before = @servers[server.name]
+  before = @by_name[server.name]
   is_tampering =
     before.is_primary != server.is_primary or before.eras != server.eras or not before.fits(server)
   @update(Server { ..server, tamperings: before.tamperings + if is_tampering { 1 } else { 0 } })
 }
 
 fn Servers.update(edit self, server: Server) {
-  @servers[server.name] = server
+  @by_name[server.name] = server
   @replicate()
 }
 
 // Every server that accepts writes gets this many.
 fn Servers.write(edit self, count: Int) {
-  for name in @servers.keys() {
-    if not @servers[name].accepts_writes() { continue }
+  for name in @by_name.keys() {
+    if not @by_name[name].accepts_writes() { continue }
     for _ in 0..count {
       @written += 1
-      @servers[name].records.push(@written)
+      @by_name[name].records.push(@written)
     }
   }
 
@@ -85,30 +104,30 @@ pub fn Server.fits(self, other: Server) -> Bool {
 }
 
 fn Servers.is_in_contact(self, server: Server) -> Bool {
-  source = @servers.get(server.source else return false) else return false
+  source = @by_name.get(server.source else return false) else return false
   server.is_up and server.is_linked and source.is_up and source.is_linked and server.fits(source)
 }
 
 fn Servers.replicate(edit self) {
-  for name in @servers.keys() {
-    var server = @servers[name]
+  for name in @by_name.keys() {
+    var server = @by_name[name]
     if @is_in_contact(server) and server.source is some(source) {
-      server.records = @servers[source].records
-      server.eras = @servers[source].eras
+      server.records = @by_name[source].records
+      server.eras = @by_name[source].eras
     }
 
     if server.is_up and server.is_applying { server.applied = server.records.size }
-    @servers[name] = server
+    @by_name[name] = server
   }
 }
 
 // The referee judges each command as it arrives, even one that then fails.
 fn Servers.respond(edit self, words: [Text]) -> Reply {
   name = words[1]
-  server = @servers[name]
+  server = @by_name[name]
   if words[0] != "status" { @log.push(words.join(" ")) }
   match words {
-    ["shut-out", _] => @referee.judge_shut_out(server, @servers.values())
+    ["shut-out", _] => @referee.judge_shut_out(server, @servers())
     ["promote", _, era] => @referee.judge_promotion(name, parse_era(era))
     ["repoint", _, source] => @referee.judge_repointing(source)
     else => {}
@@ -150,9 +169,9 @@ fn Servers.carry_out(edit self, server: Server, words: [Text]) -> Reply {
 
 fn Servers.promote(edit self, server: Server, era: Int) {
   if server.is_primary { return }
-  expect not @servers.any((_, other) => other.accepts_writes())
+  expect not @by_name.any((_, other) => other.accepts_writes())
   expect server.applied == server.records.size
-  expect @servers.all((_, other) => other.eras.all(((number, _)) => number != era))
+  expect @by_name.all((_, other) => other.eras.all(((number, _)) => number != era))
   @update(Server {
     ..server,
     is_primary: true,
@@ -162,7 +181,7 @@ fn Servers.promote(edit self, server: Server, era: Int) {
 }
 
 fn Servers.repoint(edit self, server: Server, source: Text) {
-  expect not server.is_primary and server.fits(@servers[source])
+  expect not server.is_primary and server.fits(@by_name[source])
   @update(Server { ..server, source })
 }
 
