@@ -32,6 +32,8 @@
 - The successor is chosen after the shut-out, from the copies that answer. If the best of them is
   missing records and another is silent, the choice waits for up to `--patience`.
 - A tie goes to the later era, then to the copy that has applied more, and then to the first listed.
+- The successor's era is higher than any that a server has shown, or that an earlier failover was
+  given. If a person uses that number before the promotion, the successor gets a higher one.
 - Catching up has no time limit. A successor that turns out to trail too far holds up the failover.
 - Just before a promotion, the old primary is shut out again, and so is each earlier one that doesn't
   answer as a copy. All have to be confirmed, so take a server that's gone for good off the list.

@@ -1,14 +1,8 @@
 import server/scenarios { CommandResult, read_file, run_command, wait }
 import ./scenes { adopt_by_hand, log_of, options, start_steward, with_tool }
-import ./world { Server, World, change, crash }
+import ./world { World, change, crash, promote_by_hand }
 
 with World = world.Servers.new(3)
-
-fn promote_by_hand(name: Str, era: Int) {
-  server = World.server(name)
-  eras = server.eras + [(era, server.records.size)]
-  World.put(Server { ..server, is_up: true, is_primary: true, source: none, eras })
-}
 
 fn refusal(message: Str) -> CommandResult {
   CommandResult { exit_code: 1, stderr: "steward: {message}\n" }
@@ -63,6 +57,24 @@ test "the old primary can be taken back after it was shut out" with scenarios {
     expect adopt_by_hand("db1").exit_code == 0
     _ = start_steward()
     expect run_command("{options()} status").exit_code == 0
+  })
+}
+
+test "the era of a failover that was given up isn't handed out again" with scenarios {
+  with_tool(() => {
+    change("db2", (edit server) => server.refuses = ["promote"])
+    process = start_steward()
+    crash("db1")
+    wait(20s)
+    process.signal(:kill)
+    change("db1", (edit server) => server.is_up = true)
+    expect adopt_by_hand("db1").exit_code == 0
+
+    change("db2", (edit server) => server.refuses = [])
+    _ = start_steward()
+    crash("db1")
+    wait(20s)
+    expect World.server("db2").eras == [(1, 0), (3, 0)]
   })
 }
 

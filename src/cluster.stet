@@ -15,7 +15,7 @@ pub data Successor { server: Name, era: EraNumber }
 pub data Cluster {
   primary: Name,
   known: History,  // the primary's history, as far as any server has been seen to have it
-  newest_era: EraNumber = 1,  // the highest that has been seen or handed out, on any server
+  newest_era: EraNumber = 1,  // the highest that any server has shown, or an earlier failover had
   phase: Phase = :watching,
   set_aside: Map<Name, Fault> = Map(),
   shut_out: Set<Name> = Set(),  // the primaries that were shut out, and haven't rejoined
@@ -71,6 +71,8 @@ fn Cluster.observe_promotion(edit self, poll: Poll) {
 }
 
 pub fn Cluster.install_primary(edit self, server: Name, history: History) {
+  // A successor that's given up may have begun its era unseen.
+  if @phase is :promoting(successor) { @newest_era = max(@newest_era, successor.era) }
   @primary = server
   @known = history
   @phase = :watching

@@ -27,14 +27,18 @@ pub fn is_being_patient(cluster: Cluster, poll: Poll) -> Bool {
 // saved before the plan is carried out. `has_waited` says that the patience has run out.
 pub fn decide(edit cluster: Cluster, poll: Poll, max_lag: Lag, has_waited: Bool) -> Plan {
   // It changes nothing that was observed.
-  claim identical(cluster, Cluster {
-    ..old cluster,
-    phase: cluster.phase,
-    newest_era: cluster.newest_era,
-  })
+  claim identical(cluster, Cluster { ..old cluster, phase: cluster.phase })
 
-  // A successor is never replaced.
-  claim if old cluster.phase is :promoting(_) { cluster.phase == old cluster.phase }
+  // A successor is never replaced. It keeps its era too, unless a server has shown that one or a
+  // later one, and the successor is about to be promoted.
+  claim if old cluster.phase is :promoting(was) {
+    cluster.phase is :promoting(now)
+      and now.server == was.server
+      and (now.era == was.era or (was.era <= cluster.newest_era and result.promote == now))
+  }
+
+  // Nobody is promoted into an era that has been seen.
+  claim if result.promote is some(successor) { successor.era > cluster.newest_era }
 
   // One is chosen only after the shut-out. It's fit, and no fit copy has more records.
   claim if cluster.phase is :promoting(successor) and old cluster.phase is not :promoting(_) {
@@ -94,7 +98,7 @@ pub fn decide(edit cluster: Cluster, poll: Poll, max_lag: Lag, has_waited: Bool)
     :shutting_out => judge_primary(edit cluster, poll, max_lag, has_waited: true)
     :choosing => shut_out_again(cluster, poll) else choose(edit cluster, poll, max_lag, has_waited)
     :promoting(successor) =>
-      shut_out_again(cluster, poll) else promote(successor, cluster, poll, max_lag)
+      shut_out_again(cluster, poll) else promote(edit cluster, successor, poll, max_lag)
   }
 }
 
@@ -130,14 +134,19 @@ fn choose(edit cluster: Cluster, poll: Poll, max_lag: Lag, has_waited: Bool) -> 
   era = failover.next_era(cluster) else return Plan { obstacle: :no_era_left }
 
   successor = Successor { server: best.server, era }
-  cluster.newest_era = era
   cluster.phase = :promoting(successor)
-  promote(successor, cluster, poll, max_lag)
+  promote(edit cluster, successor, poll, max_lag)
 }
 
-fn promote(successor: Successor, cluster: Cluster, poll: Poll, max_lag: Lag) -> Plan {
-  obstacle = failover.obstacle_to_promoting(successor, cluster, poll, max_lag)
+fn promote(edit cluster: Cluster, chosen: Successor, poll: Poll, max_lag: Lag) -> Plan {
+  obstacle = failover.obstacle_to_promoting(chosen, cluster, poll, max_lag)
   if obstacle is not none { return Plan { obstacle } }
+
+  // A person may have given its era to another server since it was chosen. It can safely take a new
+  // one here, since it has just answered as a sound copy, and so no earlier attempt has worked.
+  era = failover.next_era(cluster) else return Plan { obstacle: :no_era_left }
+  successor = Successor { ..chosen, era: max(chosen.era, era) }
+  cluster.phase = :promoting(successor)
 
   // The primary of an earlier failover may have been switched on where the steward can't see it.
   earlier =

@@ -1,7 +1,7 @@
 // Failovers, from end to end.
 import server/scenarios { HostProcess, becomes_true, run_command, wait }
 import ./scenes { log_of, options, start_steward, with_tool }
-import ./world { Server, World, change, crash }
+import ./world { Server, World, change, crash, promote_by_hand }
 
 with World = world.Servers.new(3)
 
@@ -247,6 +247,29 @@ test "an earlier primary that came back unseen is shut out before the next promo
     change("db1", (edit server) => server.refuses = ["status"])
     wait(5s)
     expect World.server("db2").is_primary and not World.server("db1").is_up
+  })
+}
+
+test "the successor gets another era if a person has used its own meanwhile" with scenarios {
+  with_tool(() => {
+    for name in ["db2", "db3"] { change(name, (edit server) => server.is_applying = false) }
+    World.write(5)
+    process = start_steward()
+    crash("db1")
+    wait(20s)
+
+    // db3 takes writes in era 2 for a while, and is then made a copy again.
+    promote_by_hand("db3", 2)
+    World.write(3)
+    change("db3", (edit server) => server.is_primary = false)
+    wait(2s)
+    if each(false, true) { crash("db3") }
+    change("db2", (edit server) => server.is_applying = true)
+    wait(5s)
+    change("db3", (edit server) => server.is_up = true)
+    wait(5s)
+    expect World.commands() == ["shut-out db1", "shut-out db1", "promote db2 3"]
+    expect log_of(process).contains("db3 is set aside: its history has diverged")
   })
 }
 

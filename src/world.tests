@@ -203,6 +203,12 @@ pub fn change(name: Str, how: fn(edit Server)) {
 
 pub fn crash(name: Str) { change(name, (edit server) => server.is_up = false) }
 
+pub fn promote_by_hand(name: Str, era: Int) {
+  server = World.server(name)
+  eras = server.eras + [(era, server.records.size)]
+  World.put(Server { ..server, is_up: true, is_primary: true, source: none, eras })
+}
+
 // The driver's main.
 pub fn drive() -> u8 {
   match World.respond(Env.args().map(word => "{word}")) {
