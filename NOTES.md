@@ -43,6 +43,9 @@
   as a copy, is adopted or is taken off the list.
 - A diverged copy rejoins once its history fits again. A primary that has lost records stays set
   aside until it's replaced or adopted. Give it a new era before you adopt it.
+- A copy that's in contact with the primary while that is set aside is set aside too, since its
+  records may be the wrong ones. They still count toward the last known position. It rejoins once
+  the primary has been replaced or adopted, and it answers in the present era.
 - Every sound copy is pointed straight at the primary, so a chain of copies isn't kept. Nobody is
   repointed during a failover, or to a primary that is set aside, has stepped down, or is silent
   while there's a second one.

@@ -4,7 +4,10 @@ import ./history { EraNumber, History }
 import ./poll { Name, Poll, Replica, Report, Standby }
 
 // Why a server is set aside.
-pub type Fault = diverged | second_primary
+pub type Fault =
+  | diverged
+  | second_primary
+  | misled  // It was in contact with the primary while that was set aside.
 
 // How far a failover has got. Until it ends, `Cluster.primary` is the old primary.
 pub type Phase = watching | shutting_out | choosing | promoting(Successor)
@@ -100,16 +103,30 @@ fn Cluster.observe_report(edit self, report: Report) {
 
 fn Cluster.observe_copy(edit self, server: Name, replica: Replica) {
   if server == @primary and @set_aside.has(server) { return }
-  if replica.history.has_diverged_from(@known) {
+  has_diverged = replica.history.has_diverged_from(@known)
+
+  // A misled copy's records count too, since they may be true ones.
+  if not has_diverged { @known.extend_to(replica.history.position) }
+  if @is_misled(server, replica) {
+    @set_aside[server] = :misled
+  } else if has_diverged {
     @set_aside[server] = :diverged
-    return
+  } else {
+    @set_aside.swap_remove(server)
+
+    // An old primary rejoins only once a person has brought it up to the present era.
+    if server != @primary and replica.history.era() == @known.era() {
+      @shut_out.swap_remove(server)
+    }
   }
+}
 
-  @set_aside.swap_remove(server)
-  @known.extend_to(replica.history.position)
-
-  // An old primary rejoins only once a person has brought it up to the present era.
-  if server != @primary and replica.history.era() == @known.era() { @shut_out.swap_remove(server) }
+// A primary that has lost records writes others at the same positions. The numbers of a copy that
+// takes those look right, so only reaching the era of a sound primary can clear it.
+fn Cluster.is_misled(self, server: Name, replica: Replica) -> Bool {
+  was_misled = @set_aside.get(server) == :misled
+  if @set_aside.has(@primary) { return was_misled or replica.is_in_contact_with(@primary) }
+  was_misled and replica.history.era() != @known.era()
 }
 
 pub fn Cluster.note_shut_out(edit self, server: Name) {

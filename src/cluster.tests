@@ -50,6 +50,22 @@ test "a primary that has lost records stays set aside, however much it then writ
   expect cluster.set_aside.get("db1") == :diverged and cluster.known == first_era(5)
 }
 
+test "a copy in contact with a primary that has lost records is set aside until the next era" {
+  var cluster = cluster_at(first_era(5))
+  cut_off = copy_of("db1", first_era(4), in_contact: false)
+  cluster.observe(poll_of([writer(first_era(4)), copy_of("db1", first_era(4)), cut_off]))
+  cluster.observe(poll_of([silent(), cut_off, cut_off]))
+  expect cluster.set_aside.get("db2") == :misled and not cluster.set_aside.has("db3")
+
+  adopted = history_of([(1, 0), (2, 4)], 4)
+  cluster.install_primary("db1", adopted)
+  cluster.observe(poll_of([writer(adopted), cut_off, cut_off]))
+  expect cluster.set_aside.get("db2") == :misled
+
+  cluster.observe(poll_of([writer(adopted), copy_of("db1", adopted), cut_off]))
+  expect cluster == cluster_at(adopted)
+}
+
 test "the primary may begin a new era by itself" {
   later = history_of([(1, 0), (2, 6)], 7)
   var cluster = Cluster { primary: "db2", known: first_era(5) }

@@ -284,3 +284,34 @@ test "a primary that comes back empty is replaced" with scenarios {
     expect World.server("db2").is_primary and World.server("db2").records.size == 5
   })
 }
+
+// The primary is restored to its first 3 records, of 5, and writes this many others. db2 had only
+// those 3, so it carries on from there, and its numbers don't show what it has missed.
+fn mislead_db2(new_records: Int) -> HostProcess {
+  World.write(3)
+  backup = World.server("db1")
+  change("db2", (edit server) => server.is_linked = false)
+  World.write(2)
+  process = start_steward("--max-lag 1")
+  World.put(backup)
+  change("db2", (edit server) => server.is_linked = true)
+  wait(2s)
+  World.write(new_records)
+  wait(2s)
+  process
+}
+
+test "a copy that has followed a restored primary is neither promoted nor repointed"
+    with scenarios {
+  with_tool(() => {
+    process = mislead_db2(new_records: each(1..=3))
+    crash("db1")
+    wait(20s)
+    expect World.commands() == ["shut-out db1", "shut-out db1", "promote db3 2"]
+    expect log_of(process).contains("db2 is set aside: it has followed a primary that had diverged")
+
+    World.put(Server { name: "db2", source: "db3" })
+    wait(2s)
+    expect not run_command("{options()} status").stdout.contains("db2 is set aside")
+  })
+}
