@@ -47,8 +47,8 @@
   records may be the wrong ones. They still count toward the last known position. It rejoins once
   the primary has been replaced or adopted, and it answers in the present era.
 - Every sound copy is pointed straight at the primary, so a chain of copies isn't kept. Nobody is
-  repointed during a failover, or to a primary that is set aside, has stepped down, or is silent
-  while there's a second one.
+  repointed during a failover, or to a primary that is set aside, says that it's a copy, or is
+  silent while there's a second one.
 - While the state can't be saved, the steward keeps polling and runs no other command.
 - It refuses to start on a damaged state, or if its primary or successor isn't listed.
 - One steward at a time may use a state folder. Stewards with different folders know nothing of each

@@ -12,14 +12,18 @@ pub type Referee {
   successor: (Text, Int)? = none,            // who was told to take over, and in which era
   shut_out: Set<Text> = Set(),
   latest: Map<Text, Sighting?> = Map(),  // It's none if the server didn't answer.
-  asked: Set<Text> = Set(),              // in this poll
-  unsaved: List<Server> = [],            // the answers that a kill could still lose
+  asked: Set<Text> = Set(),  // in this poll
+  saved: Map<Text, Server> = Map(),  // each server's last answer that the steward has to remember
+  newest_era: Int = 1,  // in any of those, so far
+  unsaved: List<Server> = [],  // the answers that a kill could still lose
 }
 
 pub fn Referee.new() -> Referee { Referee {} }
 
-pub fn Referee.note_start(edit self, max_lag: Int) {
-  @max_lag = max_lag
+pub fn Referee.set_max_lag(edit self, max_lag: Int) { @max_lag = max_lag }
+
+// The program is started afresh, so its last run may have been killed before it saved a poll.
+pub fn Referee.note_start(edit self) {
   @asked.clear()
   @unsaved.clear()
 }
@@ -40,6 +44,8 @@ fn Referee.end_poll(edit self) {
   @asked.clear()
   answers = replace(edit @unsaved, [])
   for server in answers {
+    @saved[server.name] = server
+    @newest_era = max(@newest_era, server.era())
     if @successor is some((name, era)) and server.name == name and server.is_primary {
       if server.era() >= era { @install(server, known: server) }
     }
@@ -66,11 +72,19 @@ fn Referee.install(edit self, server: Server, known: Server?) {
   @shut_out.swap_remove(server.name)
 }
 
-// A failover may have ended in a poll that a kill cut short, and the next command then shows it.
-fn Referee.expect_primary(edit self, name: Text) {
+// A failover may have ended in a poll that a kill cut short, or by a person's promoting the
+// successor before the steward did. The next command then shows it.
+fn Referee.expect_primary(edit self, target: Server) {
+  name = target.name
   if name == @primary.name { return }
-  expect @successor?.0 == name
+  expect @shut_out.has(@primary.name)
+  expect if @successor is some((told, _)) { told == name } else { target.tamperings > 0 }
   @install(Server { name }, known: none)
+}
+
+// Whether the steward has had an answer from this server since a person last tampered with it.
+pub fn Referee.knows_of(self, server: Server) -> Bool {
+  server.tamperings == (@saved.get(server.name)?.tamperings else 0)
 }
 
 fn Referee.sightings(self) -> List<Sighting> { @latest.filter_map((_, sighting) => sighting) }
@@ -83,7 +97,7 @@ fn Referee.last_answer(self, name: Str) -> Server? {
 pub fn Referee.judge_shut_out(edit self, target: Server, servers: [Server]) {
   @end_poll()
   if @shut_out.has(target.name) { return }
-  @expect_primary(target.name)
+  @expect_primary(target)
   if @last_answer(target.name) is some(seen) {
     expect not seen.is_primary or seen.tamperings != @primary.tamperings
   }
@@ -105,16 +119,28 @@ pub fn Referee.judge_promotion(edit self, name: Text, era: Int) {
   // Rule 3: nobody else has been told to take over from it.
   expect @successor is none or @successor?.0 == name
   @successor = (name, era)
+  expect era > @newest_era
 
   // Rule 2: it has just answered, and lacked no more of the known records than is allowed.
   seen = @last_answer(name) else panic("{name} didn't answer, and yet it's promoted")
   expect not seen.is_primary
-  if @known is some(known) {
-    expect known.records.count(record => not seen.records.has(record)) <= @max_lag
-  }
+  known = @known else return
+  expect known.records.count(record => not seen.records.has(record)) <= @max_lag
+
+  // Rule 4: it hasn't diverged.
+  expect seen.fits(known) or known.fits(seen)
 }
 
-pub fn Referee.judge_repointing(edit self, source: Text) {
+// Rule 4: a server whose history has diverged is never repointed. It's judged as it answered, since
+// no steward could know what it has received since.
+pub fn Referee.judge_repointing(edit self, name: Text, source: Server) {
   @end_poll()
   @expect_primary(source)
+  seen = @last_answer(name) else panic("{name} didn't answer, and yet it's repointed")
+  expect not seen.is_primary
+  if source.tamperings == @primary.tamperings {
+    expect seen.fits(source)
+  } else if @known is some(known) {
+    expect seen.fits(known) or known.fits(seen)
+  }
 }

@@ -16,7 +16,8 @@ pub fn with_tool(scene: fn()) {
 // Starts a steward, and tells the referee its --max-lag.
 pub fn launch_steward(more_options: Str) -> HostProcess {
   max_lag = more_options.cut_text("--max-lag ").1 else "0"
-  World.note_start(max_lag.cut(' ').0.to_int() else panic("a lag is a number"))
+  World.set_max_lag(max_lag.cut(' ').0.to_int() else panic("a lag is a number"))
+  World.note_start()
   start_command("{options()} {more_options} watch")
 }
 
@@ -28,6 +29,7 @@ pub fn start_steward(more_options: Str = "") -> HostProcess {
 }
 
 pub fn adopt_by_hand(name: Str) -> CommandResult {
+  World.note_start()
   result = run_command("{options()} adopt {name}")
   if result.exit_code == 0 { World.note_adoption(name) }
   result

@@ -315,3 +315,19 @@ test "a copy that has followed a restored primary is neither promoted nor repoin
     expect not run_command("{options()} status").stdout.contains("db2 is set aside")
   })
 }
+
+test "a copy is pointed at a primary that stepped down once that is silent, so that it can vote"
+    with scenarios {
+  with_tool(() => {
+    World.write(5)
+    _ = start_steward()
+    World.put(Server { name: "db1" })
+    change("db3", (edit server) => server.source = none)
+    wait(20s)
+    expect World.commands().is_empty()
+
+    crash("db1")
+    wait(20s)
+    expect World.commands().first() == "repoint db3 db1" and World.server("db2").is_primary
+  })
+}

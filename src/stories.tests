@@ -1,8 +1,9 @@
 // Random stories, in clusters of two to five servers. The servers in world.tests and their referee
 // check each command as it arrives.
-import server/scenarios { HostProcess, power_loss, wait }
-import ./scenes { launch_steward, log_of, with_tool }
-import ./world { Server, World, change, crash }
+import random
+import server/scenarios { HostProcess, power_loss, run_command, wait }
+import ./scenes { adopt_by_hand, launch_steward, log_of, options, with_tool }
+import ./world { Server, World, change, crash, promote_by_hand }
 
 with World = world.Servers.new(2)
 
@@ -23,6 +24,10 @@ type Event =
   | toggle_refusing(Machine, Order)
   | kill_steward
   | cut_steward_power
+  | by_hand(Deed, Machine)
+
+// What a person may do to a server.
+type Deed = promote | demote | wipe | rebuild | adopt
 
 table Order | word: Str {
   shut_out  | "shut-out"
@@ -40,7 +45,7 @@ fn name_of(machine: Machine) -> Text {
 }
 
 // A story that's being played.
-type Stage { max_lag: Lag, steward: HostProcess }
+type Stage { max_lag: Lag, steward: HostProcess, last_era_by_hand: Int = 0 }
 
 fn launch(max_lag: Lag) -> HostProcess {
   launch_steward("--patience 1s --poll-timeout 1s --command-timeout 2s --max-lag {max_lag}")
@@ -89,7 +94,41 @@ fn Stage.play(edit self, event: Event) {
       power_loss()
       @steward = launch(@max_lag)
     }
+    :by_hand(deed, machine) => match deed {
+      :promote => @promote(name_of(machine))
+      :demote => change(name_of(machine), (edit server) => server.is_primary = false)
+      :wipe => wipe(name_of(machine))
+      :rebuild => rebuild(name_of(machine))
+      :adopt => @adopt(name_of(machine))
+    }
   }
+}
+
+// The era is far from the steward's own, since no steward could avoid one that it hasn't seen.
+fn Stage.promote(edit self, name: Str) {
+  @last_era_by_hand += 100
+  promote_by_hand(name, @last_era_by_hand)
+}
+
+// If a wiped primary wrote on in the same era, out of sight, no steward could tell. So it gets no
+// writes here, and steward.tests has the cases in which it's seen to lose records and then writes.
+fn wipe(name: Str) {
+  server = World.server(name)
+  World.put(Server { ..server, records: [], eras: [(1, 0)], applied: 0, has_clients: false })
+}
+
+fn rebuild(name: Str) {
+  source = World.servers().first_where(other => other.name != name and other.accepts_writes())?.name
+  World.put(Server { name, source })
+}
+
+// These are the README's steps for changing the primary by hand.
+fn Stage.adopt(edit self, name: Str) {
+  scenarios.kill()
+  for server in World.servers() { change(server.name, (edit each) => each.is_primary = false) }
+  @promote(name)
+  expect (adopt_by_hand(name).exit_code == 0) == World.server(name).is_reachable
+  @steward = launch(@max_lag)
 }
 
 // Ends every fault, and switches on each server that the steward hasn't tried to shut out.
@@ -120,6 +159,19 @@ fn Stage.expect_recovery(self) {
   expect writers == 1 or (writers == 0 and is_held_back and is_behind)
 }
 
+// However bad things are, a person can put them right, and the steward then does its job again.
+fn Stage.expect_repair(edit self) {
+  @adopt("db1")
+  for server in World.servers()[1..] { rebuild(server.name) }
+  wait(2s)
+  expect run_command("{options()} status").exit_code == 0
+
+  crash("db1")
+  wait(6s)
+  expect World.server("db2").accepts_writes()
+  expect World.servers()[2..].all(server => server.source == "db2")
+}
+
 fn tell(setup: Setup, story: [(Event, Seconds)]) {
   with_tool(() => {
     var stage = Stage.new(setup)
@@ -129,11 +181,49 @@ fn tell(setup: Setup, story: [(Event, Seconds)]) {
     }
 
     heal()
-    stage.expect_recovery()
+    if not story.any(((event, _)) => event is :by_hand(_, _)) { stage.expect_recovery() }
+    stage.expect_repair()
   })
 }
 
 test "no story breaks a rule, and the cluster recovers once it's over" (setup: Setup, story: Story)
     with scenarios {
   tell(setup, story)
+}
+
+// Generated stories are few, and often end before a failover has begun. These are long and busy.
+fn draw_event(edit rng: random.Rng, has_person: Bool) -> Event {
+  machine = Machine.all[rng.below(Machine.all.size)]
+  match rng.below(if has_person { 21 } else { 16 }) {
+    0..=2 => :write(rng.below(4) + 1)
+    3..=4 => :lose_primary
+    5..=7 => :toggle_power(machine)
+    8 => :toggle_steward_link(machine)
+    9..=11 => :toggle_server_link(machine)
+    12 => :toggle_applying(machine)
+    13 => :toggle_refusing(machine, Order.all[rng.below(Order.all.size)])
+    14 => :kill_steward
+    15 => :cut_steward_power
+    else => :by_hand(Deed.all[rng.below(Deed.all.size)], machine)
+  }
+}
+
+fn tell_long_story(seed: Int, has_person: Bool) {
+  var rng = random.new(seed)
+  setup = Setup { server_count: rng.below(4) + 2, max_lag: rng.below(5) }
+  var story = List<(Event, Seconds)>()
+  for _ in 0..24 { story.push((draw_event(edit rng, has_person), rng.below(5))) }
+  tell(setup, story)
+}
+
+test "nor do long stories of faults" with scenarios {
+  set_time_limit(120s)
+  run_as_written()
+  tell_long_story(each(0..150), has_person: false)
+}
+
+test "nor do long stories in which a person steps in" with scenarios {
+  set_time_limit(120s)
+  run_as_written()
+  tell_long_story(each(0..150), has_person: true)
 }

@@ -16,6 +16,7 @@ pub data Server {
   is_reachable: Bool = true,  // by the steward
   is_linked: Bool = true,     // to the other servers
   is_applying: Bool = true,
+  has_clients: Bool = true,         // whether anyone writes to it, if it's a primary
   has_broken_switch: Bool = false,  // Shutting it out succeeds, and does nothing.
   refuses: List<Text> = [],         // the driver's commands that fail on it
   tamperings: Int = 0,              // how often a person has changed its role or its history
@@ -31,6 +32,7 @@ pub shared port World = Servers {
   write,
   respond,
   commands,
+  set_max_lag,
   note_start,
   note_adoption,
 }
@@ -63,7 +65,9 @@ fn Servers.server(self, name: Str) -> Server { @by_name[name] }
 // All the commands so far, apart from status.
 fn Servers.commands(self) -> List<Text> { @log }
 
-fn Servers.note_start(edit self, max_lag: Int) { @referee.note_start(max_lag) }
+fn Servers.set_max_lag(edit self, max_lag: Int) { @referee.set_max_lag(max_lag) }
+
+fn Servers.note_start(edit self) { @referee.note_start() }
 
 fn Servers.note_adoption(edit self, name: Str) { @referee.note_adoption(@by_name[name]) }
 
@@ -83,7 +87,7 @@ fn Servers.update(edit self, server: Server) {
 // Every server that accepts writes gets this many.
 fn Servers.write(edit self, count: Int) {
   for name in @by_name.keys() {
-    if not @by_name[name].accepts_writes() { continue }
+    if not (@by_name[name].accepts_writes() and @by_name[name].has_clients) { continue }
     for _ in 0..count {
       @written += 1
       @by_name[name].records.push(@written)
@@ -129,7 +133,7 @@ fn Servers.respond(edit self, words: [Text]) -> Reply {
   match words {
     ["shut-out", _] => @referee.judge_shut_out(server, @servers())
     ["promote", _, era] => @referee.judge_promotion(name, parse_era(era))
-    ["repoint", _, source] => @referee.judge_repointing(source)
+    ["repoint", _, source] => @referee.judge_repointing(name, @by_name[source])
     else => {}
   }
 
@@ -160,7 +164,7 @@ fn Servers.carry_out(edit self, server: Server, words: [Text]) -> Reply {
   match words {
     ["status", _] => return :printed(@status_of(server))
     ["promote", _, era] => @promote(server, parse_era(era))
-    ["repoint", _, source] => @repoint(server, source)
+    ["repoint", _, source] => @update(Server { ..server, source })
     else => panic("the driver has no such command")
   }
 
@@ -169,20 +173,18 @@ fn Servers.carry_out(edit self, server: Server, words: [Text]) -> Reply {
 
 fn Servers.promote(edit self, server: Server, era: Int) {
   if server.is_primary { return }
-  expect not @by_name.any((_, other) => other.accepts_writes())
-  expect server.applied == server.records.size
+
+  // The steward can't know what a person has done to a server since it last answered.
+  expect not @by_name.any((_, other) => other.accepts_writes() and @referee.knows_of(other))
+  expect server.applied == server.records.size or not @referee.knows_of(server)
   expect @by_name.all((_, other) => other.eras.all(((number, _)) => number != era))
   @update(Server {
     ..server,
     is_primary: true,
+    has_clients: true,
     source: none,
-    eras: server.eras + [(era, server.records.size)],
+    eras: server.eras + [(max(era, server.era() + 1), server.records.size)],
   })
-}
-
-fn Servers.repoint(edit self, server: Server, source: Text) {
-  expect not server.is_primary and server.fits(@by_name[source])
-  @update(Server { ..server, source })
 }
 
 fn Servers.status_of(self, server: Server) -> Text {
@@ -206,7 +208,14 @@ pub fn crash(name: Str) { change(name, (edit server) => server.is_up = false) }
 pub fn promote_by_hand(name: Str, era: Int) {
   server = World.server(name)
   eras = server.eras + [(era, server.records.size)]
-  World.put(Server { ..server, is_up: true, is_primary: true, source: none, eras })
+  World.put(Server {
+    ..server,
+    is_up: true,
+    is_primary: true,
+    has_clients: true,
+    source: none,
+    eras,
+  })
 }
 
 // The driver's main.
