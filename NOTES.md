@@ -50,7 +50,8 @@
   repointed during a failover, or to a primary that is set aside, says that it's a copy, or is
   silent while there's a second one.
 - While the state can't be saved, the steward keeps polling and runs no other command.
-- It refuses to start on a damaged state, or if its primary or successor isn't listed.
+- It refuses to start on a state that's damaged or contradicts itself, or if its primary or
+  successor isn't listed.
 - One steward at a time may use a state folder. Stewards with different folders know nothing of each
   other, so run only one for a cluster.
 - At most 64 of the driver's commands run at once, and the next poll waits for them all.

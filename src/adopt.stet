@@ -21,7 +21,7 @@ pub fn adopt(config: Config, server: Name) -> Cluster {
     fail error.other("can't adopt {server}: {other} accepts writes too, so shut it out first")
   }
 
-  var cluster = saved else Cluster { primary: server, known: history }
+  var cluster = saved else Cluster.new(server, history)
   cluster.install_primary(server, history)
   cluster.observe(poll)
   store.save(config.folder, cluster)

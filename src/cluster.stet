@@ -15,21 +15,30 @@ pub type Phase = watching | shutting_out | choosing | promoting(Successor)
 // The copy that was chosen, and the era that it's to begin.
 pub data Successor { server: Name, era: EraNumber }
 
-pub data Cluster {
-  primary: Name,
-  known: History,  // the primary's history, as far as any server has been seen to have it
-  newest_era: EraNumber = 1,  // the highest that any server has shown, or an earlier failover had
-  phase: Phase = :watching,
-  set_aside: Map<Name, Fault> = Map(),
-  shut_out: Set<Name> = Set(),  // the primaries that were shut out, and haven't rejoined
+pub type Cluster {
+  pub readonly primary: Name,
+  // the primary's history, as far as any server has been seen to have it
+  pub readonly known: History,
+  // the highest that any server has shown, or an earlier failover had
+  pub readonly newest_era: EraNumber = 1,
+  pub readonly phase: Phase = :watching,
+  pub readonly set_aside: Map<Name, Fault> = Map(),
+  // the primaries that were shut out, and haven't rejoined
+  pub readonly shut_out: Set<Name> = Set(),
 }
+  // A state that's read from the disk is tested against these too.
+  claim @shut_out.has(@primary) == (@phase is :choosing | :promoting(_))
+  claim if @phase is :promoting(successor) { successor.server != @primary }
 
 pub Cluster is Json { is_saved = true }
+pub Cluster is Equal
+
+pub fn Cluster.new(primary: Name, known: History) -> Cluster { Cluster { primary, known } }
 
 // The steward starts from the server that accepts writes, if there's exactly one.
 pub fn Cluster.discover(poll: Poll) -> Cluster? {
   [server] = poll.writers() else return none
-  Cluster { primary: server, known: try poll.history_as_primary(server) }
+  Cluster.new(server, try poll.history_as_primary(server))
 }
 
 pub fn Cluster.observe(edit self, poll: Poll) {
@@ -57,7 +66,7 @@ pub fn Cluster.observe(edit self, poll: Poll) {
   }
 
   @set_aside.retain((server, _) => poll.has(server))
-  @shut_out.retain(server => poll.has(server))
+  @shut_out.retain(server => server == @primary or poll.has(server))
   @newest_era = max(@newest_era, poll.newest_era())
   @observe_promotion(poll)
 
@@ -131,7 +140,33 @@ fn Cluster.is_misled(self, server: Name, replica: Replica) -> Bool {
 
 pub fn Cluster.note_shut_out(edit self, server: Name) {
   @shut_out.add(server)
-  if server == @primary and @phase is :shutting_out { @phase = :choosing }
+  if server == @primary and @phase is not :promoting(_) { @phase = :choosing }
+}
+
+pub fn Cluster.begin_failover(edit self) {
+  proved require @phase is :watching
+
+  @phase = :shutting_out
+}
+
+pub fn Cluster.call_off_failover(edit self) {
+  proved require @phase is :watching | :shutting_out
+
+  @phase = :watching
+}
+
+pub fn Cluster.name_successor(edit self, successor: Successor) {
+  proved require @shut_out.has(@primary) and successor.server != @primary
+
+  @phase = :promoting(successor)
+}
+
+pub spec fn Cluster.differs_only_in_phase(self, other: Cluster) -> Bool {
+  @primary == other.primary
+    and @known == other.known
+    and @newest_era == other.newest_era
+    and identical(@set_aside, other.set_aside)
+    and identical(@shut_out, other.shut_out)
 }
 
 // The servers that were shut out, and yet say that they accept writes.

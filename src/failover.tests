@@ -4,7 +4,7 @@ import ./samples { copy_of, first_era, history_of, poll_of, silent, writer }
 
 // db1, the primary, was last seen in era 2 at position 100. It's silent, and these are the others.
 fn after_failure(others: [Answer]) -> (Cluster, Poll) {
-  var cluster = Cluster { primary: "db1", known: second_era(100) }
+  var cluster = Cluster.new("db1", second_era(100))
   poll = poll_of([silent()] + others)
   cluster.observe(poll)
   (cluster, poll)

@@ -120,6 +120,24 @@ test "a steward refuses to start on a damaged state, or without its primary" wit
   })
 }
 
+test "a state that contradicts itself counts as damaged" with scenarios {
+  with_tool(() => {
+    start_steward().signal(:kill)
+    saved = read_file("state/state.json") else panic("it was saved")
+    (phase, shut_out) = each(
+      (`"watching"`, `["db1"]`),
+      (`"choosing"`, `[]`),
+      (`{"promoting":{"server":"db2","era":2}}`, `[]`),
+      (`{"promoting":{"server":"db1","era":2}}`, `["db1"]`),
+    )
+
+    write_file("state/state.json", saved.replace(`"watching"`, phase).replace(`[]`, shut_out))
+    result = run_command("{options()} watch")
+    expect result.exit_code == 1 and result.stderr.contains("is damaged: breaks a rule")
+    expect World.commands().is_empty()
+  })
+}
+
 test "a copy that follows the wrong server is repointed, until that works" with scenarios {
   with_tool(() => {
     change("db3", (edit server) => {

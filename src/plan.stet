@@ -27,7 +27,7 @@ pub fn is_being_patient(cluster: Cluster, poll: Poll) -> Bool {
 // saved before the plan is carried out. `has_waited` says that the patience has run out.
 pub fn decide(edit cluster: Cluster, poll: Poll, max_lag: Lag, has_waited: Bool) -> Plan {
   // It changes nothing that was observed.
-  claim identical(cluster, Cluster { ..old cluster, phase: cluster.phase })
+  claim cluster.differs_only_in_phase(old cluster)
 
   // A successor is never replaced. It keeps its era too, unless a server has shown that one or a
   // later one, and the successor is about to be promoted.
@@ -83,9 +83,7 @@ pub fn decide(edit cluster: Cluster, poll: Poll, max_lag: Lag, has_waited: Bool)
     cluster.shut_out.has(server) or server == cluster.primary
   }
 
-  claim if old cluster.phase is :watching | :shutting_out
-      and result.shut_out.has(cluster.primary)
-      and not cluster.shut_out.has(cluster.primary) {
+  claim if result.shut_out.has(cluster.primary) and not cluster.shut_out.has(cluster.primary) {
     (cluster.set_aside.has(cluster.primary) or not poll.writers().has(cluster.primary))
       and every each in poll.copies() {
         not (each.replica.in_contact and each.replica.source == cluster.primary)
@@ -103,7 +101,9 @@ pub fn decide(edit cluster: Cluster, poll: Poll, max_lag: Lag, has_waited: Bool)
 }
 
 fn judge_primary(edit cluster: Cluster, poll: Poll, max_lag: Lag, has_waited: Bool) -> Plan {
-  cluster.phase = :watching
+  proved require cluster.phase is :watching | :shutting_out
+
+  cluster.call_off_failover()
   upkeep = Plan { shut_out: cluster.revived(poll), repoint: strays(cluster, poll) }
   if cluster.is_primary_working(poll) { return upkeep }
 
@@ -112,7 +112,7 @@ fn judge_primary(edit cluster: Cluster, poll: Poll, max_lag: Lag, has_waited: Bo
   if obstacle is not none { return Plan { ..upkeep, obstacle } }
   if not has_waited { return Plan { ..upkeep, obstacle: :too_soon } }
 
-  cluster.phase = :shutting_out
+  cluster.begin_failover()
   Plan { shut_out: [cluster.primary] + upkeep.shut_out }
 }
 
@@ -125,6 +125,8 @@ fn shut_out_again(cluster: Cluster, poll: Poll) -> Plan? {
 
 // The choice waits until the old primary is shut out, because until then the copies can still move.
 fn choose(edit cluster: Cluster, poll: Poll, max_lag: Lag, has_waited: Bool) -> Plan {
+  proved require cluster.phase is :choosing
+
   if cluster.has_second_primary() { return Plan { obstacle: :second_primary } }
   best = failover.best_copy(cluster, poll, max_lag) else return Plan { obstacle: :no_fit_copy }
   if not has_waited and failover.copy_worth_waiting_for(best, cluster, poll) is some(server) {
@@ -134,11 +136,13 @@ fn choose(edit cluster: Cluster, poll: Poll, max_lag: Lag, has_waited: Bool) -> 
   era = failover.next_era(cluster) else return Plan { obstacle: :no_era_left }
 
   successor = Successor { server: best.server, era }
-  cluster.phase = :promoting(successor)
+  cluster.name_successor(successor)
   promote(edit cluster, successor, poll, max_lag)
 }
 
 fn promote(edit cluster: Cluster, chosen: Successor, poll: Poll, max_lag: Lag) -> Plan {
+  proved require cluster.phase == :promoting(chosen)
+
   obstacle = failover.obstacle_to_promoting(chosen, cluster, poll, max_lag)
   if obstacle is not none { return Plan { obstacle } }
 
@@ -146,7 +150,7 @@ fn promote(edit cluster: Cluster, chosen: Successor, poll: Poll, max_lag: Lag) -
   // one here, since it has just answered as a sound copy, and so no earlier attempt has worked.
   era = failover.next_era(cluster) else return Plan { obstacle: :no_era_left }
   successor = Successor { ..chosen, era: max(chosen.era, era) }
-  cluster.phase = :promoting(successor)
+  cluster.name_successor(successor)
 
   // The primary of an earlier failover may have been switched on where the steward can't see it.
   earlier =

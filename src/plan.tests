@@ -3,7 +3,7 @@ import ./samples { copy_of, first_era, history_of, poll_of, silent, writer }
 
 // The plan for a cluster whose primary, db1, was last seen at position 100.
 fn plan_for(answers: [Answer]) -> Plan {
-  var cluster = Cluster { primary: "db1", known: first_era(100) }
+  var cluster = Cluster.new("db1", first_era(100))
   poll = poll_of(answers)
   cluster.observe(poll)
   decide(edit cluster, poll, max_lag: 0, has_waited: true)
@@ -41,7 +41,7 @@ fn play_round(edit cluster: Cluster, copies: [Answer]) -> Plan {
 fn cut_off() -> Answer { copy_of("db1", first_era(100), in_contact: false) }
 
 test "a second primary holds up each phase of a failover, even once it has gone silent" {
-  var cluster = Cluster { primary: "db1", known: first_era(100) }
+  var cluster = Cluster.new("db1", first_era(100))
   for _ in 0..each(0..=2) { _ = play_round(edit cluster, [cut_off(), cut_off()]) }
   phase = cluster.phase
 
