@@ -48,6 +48,32 @@ pub fn Cluster.observe(edit self, poll: Poll) {
       and @phase is :watching
       and @primary == successor.server)
 
+  // That's when it says that it accepts writes, in the era that it was given or a later one.
+  claim if old @phase is :promoting(successor) {
+    (@phase is :watching)
+      == (poll.history_as_primary(successor.server) is some(history)
+        and history.era() >= successor.era)
+  }
+
+  // No era that a server has shown is ever forgotten.
+  claim @newest_era >= old @newest_era
+  claim every report in poll.reports {
+    if report.answer is :answered(status) { status.history().era() <= @newest_era }
+  }
+
+  // No poll marks a server as shut out. An old primary that's still listed rejoins only as a copy
+  // in the present era.
+  claim every server in @shut_out { (old @shut_out).has(server) }
+  claim every server in old @shut_out {
+    if not @shut_out.has(server) and poll.has(server) {
+      (server == @primary and @phase != old @phase) or any report in poll.reports {
+        report.server == server
+          and report.answer is :answered(:replica(replica))
+          and replica.history.era() == @known.era()
+      }
+    }
+  }
+
   // The last known position never goes back while the primary is the same.
   claim if @phase == old @phase { @known.position >= old @known.position }
 

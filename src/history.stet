@@ -18,7 +18,12 @@ pub data History is Json { eras: List<Era>, position: Position }
     every era in eras { era.after <= position }, "an era begins past the position"
 
 // The number of the latest era.
-pub fn History.era(self) -> EraNumber { @eras[@eras.size - 1].number }
+pub fn History.era(self) -> EraNumber {
+  claim every era in @eras { era.number <= result }
+  claim any era in @eras { era.number == result }
+
+  @eras[@eras.size - 1].number
+}
 
 // Whether the era at this index wrote the record at this position.
 spec fn History.wrote(self, index: Int, record: Int) -> Bool {

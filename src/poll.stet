@@ -19,7 +19,7 @@ pub Status is Json {
   replica as "copy"
 }
 
-fn Status.history(self) -> read History {
+pub fn Status.history(self) -> read History {
   match self {
     :primary(primary) => primary.history
     :replica(replica) => replica.history
@@ -50,8 +50,29 @@ pub data Poll { reports: List<Report> }
 
 pub fn Poll.has(self, server: Str) -> Bool { @reports.any(report => report.server == server) }
 
+// Whether no other report is about the same server. The command line refuses a repeated name.
+pub spec fn Poll.has_once(self, report: Report) -> Bool {
+  every other in @reports { other.server != report.server or other == report }
+}
+
+// Whether this server was asked, and didn't answer.
+pub spec fn Poll.is_silent(self, server: Str) -> Bool {
+  (any report in @reports { report.server == server })
+    and every report in @reports { report.server != server or report.answer is :silent(_) }
+}
+
 // The servers that say that they accept writes.
 pub fn Poll.writers(self) -> List<Name> {
+  claim every report in @reports {
+    if report.answer is :answered(:primary(_)) { result.has(report.server) }
+  }
+
+  claim every server in result {
+    any report in @reports {
+      report.server == server and report.answer is :answered(:primary(_))
+    }
+  }
+
   @reports.filter(report => report.answer is :answered(:primary(_))).map(report => report.server)
 }
 
@@ -59,6 +80,18 @@ pub data Standby { server: Name, replica: Replica }
 
 // The servers that say that they're copies.
 pub fn Poll.copies(self) -> List<Standby> {
+  claim every report in @reports {
+    if report.answer is :answered(:replica(replica)) {
+      result.has(Standby { server: report.server, replica })
+    }
+  }
+
+  claim every each in result {
+    @reports.has(Report { server: each.server, answer: :answered(:replica(each.replica)) })
+  }
+
+  claim result.size == @reports.count(report => report.answer is :answered(:replica(_)))
+
   @reports.filter_map(report => {
     if report.answer is :answered(:replica(replica)) {
       Standby { server: report.server, replica }
@@ -75,6 +108,10 @@ pub fn Poll.copy_in_contact_with(self, server: Str) -> Name? {
 }
 
 pub fn Poll.newest_era(self) -> EraNumber {
+  claim every report in @reports {
+    if report.answer is :answered(status) { status.history().era() <= result }
+  }
+
   var newest: EraNumber = 1
   for report in @reports {
     if report.answer is :answered(status) { newest = max(newest, status.history().era()) }
@@ -85,6 +122,20 @@ pub fn Poll.newest_era(self) -> EraNumber {
 
 // Returns none unless the server says that it accepts writes.
 pub fn Poll.history_as_primary(self, server: Str) -> History? {
+  claim if result is some(history) {
+    any report in @reports {
+      report.server == server and report.answer == :answered(:primary(Primary { history }))
+    }
+  }
+
+  claim every report in @reports {
+    if report.server == server
+        and @has_once(report)
+        and report.answer is :answered(:primary(said)) {
+      result == said.history
+    }
+  }
+
   report = try @reports.first_where(report => report.server == server)
   if report.answer is :answered(:primary(primary)) { primary.history } else { none }
 }
