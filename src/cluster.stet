@@ -74,8 +74,9 @@ pub fn Cluster.observe(edit self, poll: Poll) {
     }
   }
 
-  // The last known position never goes back while the primary is the same.
+  // The last known position never goes back while the primary is the same, and no era is dropped.
   claim if @phase == old @phase { @known.position >= old @known.position }
+  claim if @phase == old @phase { not (old @known).has_diverged_from(@known) }
 
   // It reaches at least as far as any other server that answered as a copy and hasn't diverged.
   claim every report in poll.reports {
@@ -91,6 +92,29 @@ pub fn Cluster.observe(edit self, poll: Poll) {
     history.position <= @known.position
   }
 
+  // Each other server is set aside, or not, as its report calls for.
+  claim every report in poll.reports {
+    if poll.has_each_once() and report.server != @primary {
+      @has_judged(
+        report,
+        earlier: (old @set_aside).get(report.server),
+        is_primary_unsound: @set_aside.has(@primary) and not poll.is_copy(@primary),
+      )
+    }
+  }
+
+  // The primary is set aside if it has lost records or diverged, and then it stays so.
+  claim every report in poll.reports {
+    if poll.has_each_once() and report.server == @primary and @phase == old @phase {
+      @set_aside.has(@primary)
+        == ((old @set_aside).has(@primary) or match report.answer {
+          :silent(_) => false
+          :answered(:primary(said)) => not said.history.continues(old @known)
+          :answered(:replica(said)) => said.history.has_diverged_from(@known)
+        })
+    }
+  }
+
   @set_aside.retain((server, _) => poll.has(server))
   @shut_out.retain(server => server == @primary or poll.has(server))
   @newest_era = max(@newest_era, poll.newest_era())
@@ -98,7 +122,57 @@ pub fn Cluster.observe(edit self, poll: Poll) {
 
   // The primary comes first, since the others are judged by its history.
   if poll.history_as_primary(@primary) is some(history) { @observe_primary(history) }
-  for report in poll.reports { @observe_report(report) }
+
+  spec start = self
+  for at, report in poll.reports {
+    invariant @known.eras == start.known.eras and @known.position >= start.known.position
+    invariant @set_aside.has(@primary)
+      == (start.set_aside.has(@primary) or any done in poll.reports[..at] {
+        done.server == @primary
+          and done.answer is :answered(:replica(said))
+          and said.history.has_diverged_from(start.known)
+      })
+
+    invariant if poll.has_each_once() {
+      every i in at..poll.reports.size {
+        @set_aside.get(poll.reports[i].server) == start.set_aside.get(poll.reports[i].server)
+      }
+    }
+
+    invariant if poll.has_each_once() {
+      every i in 0..at {
+        done = poll.reports[i]
+        done.server == @primary
+          or @has_judged(done, start.set_aside.get(done.server), start.set_aside.has(@primary))
+      }
+    }
+
+    @observe_report(report)
+  }
+}
+
+// Whether a server other than the primary stands as its report calls for. `earlier` is why it was
+// set aside until then.
+pub spec fn Cluster.has_judged(
+  self,
+  report: Report,
+  earlier: Fault?,
+  is_primary_unsound: Bool,
+) -> Bool {
+  fault = @set_aside.get(report.server)
+  match report.answer {
+    :silent(_) => fault == earlier
+    :answered(:primary(_)) => @shut_out.has(report.server) or fault == :second_primary
+    :answered(:replica(replica)) => {
+      is_misled = is_primary_unsound and replica.in_contact and replica.source == @primary
+      may_be_misled = earlier == :misled or @set_aside.has(@primary)
+      if is_misled or replica.history.has_diverged_from(@known) {
+        fault is not none
+      } else {
+        fault is none or may_be_misled
+      }
+    }
+  }
 }
 
 // A failover ends when the successor itself says that it accepts writes, in its new era.

@@ -50,15 +50,11 @@ pub data Poll { reports: List<Report> }
 
 pub fn Poll.has(self, server: Str) -> Bool { @reports.any(report => report.server == server) }
 
-// Whether no other report is about the same server. The command line refuses a repeated name.
-pub spec fn Poll.has_once(self, report: Report) -> Bool {
-  every other in @reports { other.server != report.server or other == report }
-}
-
-// Whether this server was asked, and didn't answer.
-pub spec fn Poll.is_silent(self, server: Str) -> Bool {
-  (any report in @reports { report.server == server })
-    and every report in @reports { report.server != server or report.answer is :silent(_) }
+// Whether no two reports are about the same server. The command line refuses a repeated name.
+pub spec fn Poll.has_each_once(self) -> Bool {
+  every i in 0..@reports.size {
+    every j in 0..i { @reports[i].server != @reports[j].server }
+  }
 }
 
 // The servers that say that they accept writes.
@@ -129,9 +125,7 @@ pub fn Poll.history_as_primary(self, server: Str) -> History? {
   }
 
   claim every report in @reports {
-    if report.server == server
-        and @has_once(report)
-        and report.answer is :answered(:primary(said)) {
+    if report.server == server and @has_each_once() and report.answer is :answered(:primary(said)) {
       result == said.history
     }
   }
