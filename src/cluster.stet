@@ -292,11 +292,13 @@ pub fn Cluster.is_in_service(self, server: Name) -> Bool {
   server != @primary and not @set_aside.has(server) and not @shut_out.has(server)
 }
 
+pub fn Cluster.is_sound(self, server: Name, replica: Replica) -> Bool {
+  @is_in_service(server) and not replica.history.has_diverged_from(@known)
+}
+
 // The copies that answered, and that may be repointed or promoted.
 pub fn Cluster.sound_copies(self, poll: Poll) -> List<Standby> {
-  poll.copies().filter(
-    each => @is_in_service(each.server) and not each.replica.history.has_diverged_from(@known)
-  )
+  poll.copies().filter(each => @is_sound(each.server, each.replica))
 }
 
 pub fn Cluster.is_primary_working(self, poll: Poll) -> Bool {

@@ -1,7 +1,7 @@
 // When a failover may begin, who succeeds the primary, and when that copy may be promoted.
 import ./cluster { Cluster, Successor }
 import ./history { EraNumber }
-import ./poll { Name, Poll, Standby }
+import ./poll { Name, Poll, Report, Standby }
 
 // How many records a successor may trail the last known position by.
 pub type Lag = Int where it >= 0
@@ -24,14 +24,62 @@ pub fn is_primary_lost(cluster: Cluster, poll: Poll) -> Bool {
   not cluster.is_primary_working(poll) and doubt_about_failure(cluster, poll) is none
 }
 
+// Whether this report is from a copy in service, even a silent one.
+pub spec fn has_vote(report: Report, cluster: Cluster) -> Bool {
+  report.server != cluster.primary
+    and not cluster.set_aside.has(report.server)
+    and not cluster.shut_out.has(report.server)
+}
+
+// Whether it's from one that is sound, follows the primary, and says that it has lost contact.
+pub spec fn is_witness(report: Report, cluster: Cluster) -> Bool {
+  has_vote(report, cluster)
+    and report.answer is :answered(:replica(replica))
+    and replica.source == cluster.primary
+    and not replica.in_contact
+    and not replica.history.has_diverged_from(cluster.known)
+}
+
+pub spec fn most_have_lost_primary(cluster: Cluster, poll: Poll) -> Bool {
+  2 * poll.reports.count(report => is_witness(report, cluster))
+    > poll.reports.count(report => has_vote(report, cluster))
+}
+
+// Whether any server says that it's a copy in contact with the primary.
+pub spec fn is_primary_feeding(cluster: Cluster, poll: Poll) -> Bool {
+  any each in poll.copies() {
+    each.replica.in_contact and each.replica.source == cluster.primary
+  }
+}
+
+pub spec fn knows_of_second_primary(cluster: Cluster) -> Bool {
+  any _, fault in cluster.set_aside { fault is :second_primary }
+}
+
 // What's wrong with the case against a primary that the steward has lost. It may only be the
 // steward that's cut off, so the copies have to have lost it too.
 pub fn doubt_about_failure(cluster: Cluster, poll: Poll) -> Obstacle? {
+  claim (result is none)
+    == (most_have_lost_primary(cluster, poll) and not is_primary_feeding(cluster, poll))
+
   if poll.copy_in_contact_with(cluster.primary) is some(server) { return :copy_in_contact(server) }
 
   // A copy that follows someone else knows nothing about the primary.
-  agree = cluster.sound_copies(poll).count(each => each.replica.follows(cluster.primary))
+  agree = poll.reports.count(report => {
+    report.answer is :answered(:replica(replica))
+      and cluster.is_sound(report.server, replica)
+      and replica.follows(cluster.primary)
+  })
+
   needed = poll.reports.count(report => cluster.is_in_service(report.server)) / 2 + 1
+  prove every report in poll.reports {
+    if report.answer is :answered(:replica(replica)) {
+      not (replica.in_contact and replica.source == cluster.primary)
+    }
+  }
+
+  prove agree == poll.reports.count(report => is_witness(report, cluster))
+  prove needed == poll.reports.count(report => has_vote(report, cluster)) / 2 + 1
   if agree < needed { :too_few_witnesses(agree, needed) } else { none }
 }
 

@@ -23,6 +23,15 @@ pub fn is_being_patient(cluster: Cluster, poll: Poll) -> Bool {
   }
 }
 
+// Whether there's no sign of any primary, and nothing else to wait for.
+pub spec fn is_free_to_go(cluster: Cluster, poll: Poll, has_waited: Bool) -> Bool {
+  has_waited
+    and poll.writers().is_empty()
+    and not failover.is_primary_feeding(cluster, poll)
+    and not failover.knows_of_second_primary(cluster)
+    and cluster.newest_era < Int.max_value()
+}
+
 // Moves the failover on, if there is one. The cluster has to have observed this poll, and has to be
 // saved before the plan is carried out. `has_waited` says that the patience has run out.
 pub fn decide(edit cluster: Cluster, poll: Poll, max_lag: Lag, has_waited: Bool) -> Plan {
@@ -65,29 +74,81 @@ pub fn decide(edit cluster: Cluster, poll: Poll, max_lag: Lag, has_waited: Bool)
   // Nor is it promoted while any server says that it accepts writes, or is fed by the old primary.
   claim if result.promote is not none {
     (every report in poll.reports { report.answer is not :answered(:primary(_)) })
-      and every each in poll.copies() {
-        not (each.replica.in_contact and each.replica.source == cluster.primary)
-      }
+      and not failover.is_primary_feeding(cluster, poll)
+  }
+
+  // Each earlier primary is shut out again first, unless it has just answered as a copy.
+  claim every server in cluster.shut_out {
+    if result.promote is not none and server != cluster.primary {
+      result.shut_out.has(server) or any each in poll.copies() { each.server == server }
+    }
+  }
+
+  // A second primary holds up every step of a failover, even while it's silent.
+  claim if failover.knows_of_second_primary(cluster) {
+    result.promote is none
+      and cluster.phase is not :shutting_out
+      and (cluster.phase is :watching or cluster.phase == old cluster.phase)
   }
 
   // A server that has diverged is never repointed.
   claim every server in result.repoint {
-    any each in poll.copies() {
-      each.server == server and not each.replica.history.has_diverged_from(cluster.known)
-    }
-  }
-
-  // Nobody is shut out for the first time but a primary that isn't working, and that no copy can
-  // reach.
-  claim every server in result.shut_out {
-    cluster.shut_out.has(server) or server == cluster.primary
-  }
-
-  claim if result.shut_out.has(cluster.primary) and not cluster.shut_out.has(cluster.primary) {
-    (cluster.set_aside.has(cluster.primary) or not poll.writers().has(cluster.primary))
-      and every each in poll.copies() {
-        not (each.replica.in_contact and each.replica.source == cluster.primary)
+    not cluster.set_aside.has(server)
+      and not cluster.shut_out.has(server)
+      and any each in poll.copies() {
+        each.server == server and not each.replica.history.has_diverged_from(cluster.known)
       }
+  }
+
+  // Nor is anyone during a failover, or to a primary that is set aside.
+  claim result.repoint.is_empty()
+    or (cluster.phase is :watching and not cluster.set_aside.has(cluster.primary))
+
+  // Nobody is shut out for the first time but the primary, and only as a failover begins.
+  claim every server in result.shut_out {
+    cluster.shut_out.has(server) or (server == cluster.primary and cluster.phase is :shutting_out)
+  }
+
+  // Then it isn't working, no copy can reach it, most copies have lost it, the patience has run
+  // out, and some copy is fit to succeed it.
+  claim if cluster.phase is :shutting_out {
+    (cluster.set_aside.has(cluster.primary) or not poll.writers().has(cluster.primary))
+      and not failover.is_primary_feeding(cluster, poll)
+      and failover.most_have_lost_primary(old cluster, poll)
+      and (has_waited or old cluster.phase is :shutting_out)
+      and any each in poll.copies() { failover.is_fit(each, old cluster, poll, max_lag) }
+  }
+
+  // A server that was shut out, and says that it accepts writes, is always shut out again.
+  claim every server in poll.writers() {
+    if cluster.shut_out.has(server) { result.shut_out.has(server) }
+  }
+
+  // A failover that nothing holds up does go ahead. The primary is shut out,
+  claim if is_free_to_go(old cluster, poll, has_waited)
+      and old cluster.phase is :watching | :shutting_out
+      and failover.most_have_lost_primary(old cluster, poll)
+      and any each in poll.copies() { failover.is_fit(each, old cluster, poll, max_lag) } {
+    result.shut_out.has(cluster.primary)
+  }
+
+  // a successor is chosen,
+  claim if is_free_to_go(old cluster, poll, has_waited)
+      and old cluster.phase is :choosing
+      and any each in poll.copies() { failover.is_fit(each, old cluster, poll, max_lag) } {
+    cluster.phase is :promoting(_)
+  }
+
+  // and it's promoted.
+  claim every each in poll.copies() {
+    if is_free_to_go(old cluster, poll, has_waited)
+        and poll.has_each_once()
+        and old cluster.phase is :promoting(successor)
+        and each.server == successor.server
+        and failover.is_fit(each, old cluster, poll, max_lag)
+        and each.replica.applied == each.replica.history.position {
+      result.promote is not none
+    }
   }
 
   match cluster.phase {
