@@ -19,6 +19,10 @@ claim before steward.Steward.promote(_, successor, cluster) inside steward.Stewa
 }
 
 claim never uses Driver.promote except [steward.Steward.promote]
+
+// So the claims of `run_round` cover every command that changes a server.
+claim never uses Driver.shut_out except [steward.Steward.run_round]
+claim never uses Driver.repoint except [steward.Steward.run_round]
 claim never uses programs except [Driver.poll, Driver.shut_out, Driver.promote, Driver.repoint]
 
 // Watches a primary database and its copies, and replaces the primary if it fails.

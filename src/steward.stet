@@ -58,7 +58,51 @@ pub fn load(config: Config) -> Cluster? {
   cluster
 }
 
+spec fn was_saved(cluster: Cluster) -> Bool {
+  last store.save(_, saved) returned _ and identical(saved, cluster)
+}
+
 fn Steward.run_round(edit self) {
+  // There's one plan, made from a fresh poll that the cluster has observed.
+  claim plan.decide.calls.size <= 1
+  claim before plan.decide(cluster, poll, max_lag, _) {
+    max_lag == old @config.max_lag
+      and Driver.poll(_, old @config.servers) returned poll
+      and any Cluster.observe(observer, observed) returned _ {
+        identical(observer, cluster) and observed == poll
+      }
+  }
+
+  // Each command is in that plan, and runs only once the state behind the plan has been saved.
+  claim before Driver.shut_out(_, server) {
+    any plan.decide(cluster, _, _, _) returned next {
+      was_saved(cluster)
+        and (next.shut_out.has(server) or (next.promote is not none and server == cluster.primary))
+    }
+  }
+
+  claim before Driver.repoint(_, server, primary) {
+    any plan.decide(cluster, _, _, _) returned next {
+      was_saved(cluster) and next.repoint.has(server) and primary == cluster.primary
+    }
+  }
+
+  claim before Driver.promote(_, server, era) {
+    any plan.decide(cluster, _, _, _) returned next {
+      was_saved(cluster) and next.promote == Successor { server, era }
+    }
+  }
+
+  // A promotion waits until the driver has confirmed all of the plan's shut-outs.
+  claim before Driver.promote(_, _, _) {
+    any plan.decide(_, _, _, _) returned next {
+      every server in next.shut_out { Driver.shut_out(_, server) returned :done }
+    }
+  }
+
+  // And nothing but such a confirmation marks a server as shut out.
+  claim before Cluster.note_shut_out(_, server) { Driver.shut_out(_, server) returned :done }
+
   poll = @config.driver.poll(@config.servers)
   for report in poll.reports { @journal.say(wording.describe_report(report)) }
 
@@ -92,9 +136,19 @@ fn Steward.save(edit self, cluster: Cluster) {
 
 // Returns whether that was confirmed for all of them.
 fn Steward.shut_out(edit self, servers: [Name]) -> Bool {
+  claim before Driver.shut_out(_, server) { servers.has(server) }
+  claim before Cluster.note_shut_out(_, server) { Driver.shut_out(_, server) returned :done }
+  claim if result {
+    every server in servers { Driver.shut_out(_, server) returned :done }
+  }
+
   for server in servers { @journal.say("shutting out {server}") }
   outcomes =
     tasks.map(servers, max_tasks: max_commands_at_once, server => @config.driver.shut_out(server))
+  prove every i in 0..servers.size {
+    if outcomes[i] is :done { Driver.shut_out(_, servers[i]) returned :done }
+  }
+
   for index, outcome in outcomes {
     @report_failure("shut out {servers[index]}", outcome)
     if outcome is :done and edit @cluster is some(cluster) { cluster.note_shut_out(servers[index]) }
