@@ -261,6 +261,19 @@ pub fn Cluster.name_successor(edit self, successor: Successor) {
   @phase = :promoting(successor)
 }
 
+// Whether this has the same primary and any successor, and has forgotten no records, or else that
+// successor has taken over. Either way, it has forgotten no era.
+pub spec fn Cluster.carries_on_from(self, earlier: Cluster) -> Bool {
+  is_same_line = @primary == earlier.primary and @known.position >= earlier.known.position
+  @newest_era >= earlier.newest_era
+    and if earlier.phase is :promoting(successor) {
+      @primary == successor.server
+        or (is_same_line and @phase is :promoting(now) and now.server == successor.server)
+    } else {
+      is_same_line
+    }
+}
+
 pub spec fn Cluster.differs_only_in_phase(self, other: Cluster) -> Bool {
   @primary == other.primary
     and @known == other.known

@@ -29,6 +29,18 @@ type Steward {
 
 // Runs until the task is canceled.
 pub fn watch(config: Config) {
+  // The first round starts from what was loaded, and each later one from what an earlier one left.
+  claim before store.load(folder) { folder == config.folder and store.lock(folder) returned _ }
+  claim before Steward.run_round(steward) {
+    identical(steward.config, config)
+      and if not Steward.run_round called {
+        any store.load(_) returned loaded { identical(steward.cluster, loaded) }
+      } else {
+        (last Steward.run_round(left) returned _ and identical(steward.cluster, left.cluster))
+          or any Steward.run_round(stopped) failed { identical(steward.cluster, stopped.cluster) }
+      }
+  }
+
   _lock = store.lock(config.folder)
   var steward = Steward { config, cluster: load(config) }
   loop {
@@ -63,6 +75,13 @@ spec fn was_saved(cluster: Cluster) -> Bool {
 }
 
 fn Steward.run_round(edit self) {
+  // What it keeps and what it saves carry on from the last round, even if this one fails.
+  claim identical(@config, old @config)
+  claim if old @cluster is some(was) { @cluster is some(now) and now.carries_on_from(was) }
+  claim before store.save(folder, saved) {
+    folder == old @config.folder and (old @cluster is not some(was) or saved.carries_on_from(was))
+  }
+
   // There's one plan, made from a fresh poll that the cluster has observed.
   claim plan.decide.calls.size <= 1
   claim before plan.decide(cluster, poll, max_lag, _) {

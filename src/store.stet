@@ -13,15 +13,35 @@ pub fn lock(folder: Path) -> io.Lock {
   }
 }
 
+// Whether these bytes are a line of JSON that says just this.
+pub spec fn records(contents: [u8], cluster: Cluster) -> Bool {
+  contents.strip_suffix("\n") is some(line) and json.spells(line, cluster)
+}
+
 // Returns none if nothing has been saved yet. A damaged file is a failure, since starting afresh
 // would forget a failover that's under way.
 pub fn load(folder: Path) -> Cluster? {
+  claim before io.read(path, _) { path == state_file(folder) }
+  claim if succeeds and result is none { io.read failed io.Error { reason: :missing, .. } }
+  claim every cluster: Cluster {
+    every io.read(_, _) returned contents {
+      if records(contents, cluster) { succeeds and json.is_copy(result, cluster) }
+    }
+  }
+
   file = state_file(folder)
   saved = io.read(file) catch io.Error { reason: :missing, .. } { return none }
-  json.decode_saved<Cluster>(saved) catch e { fail error.other("{file.display()} is damaged: {e}") }
+  line = saved.strip_suffix("\n") else saved
+  json.decode_saved<Cluster>(line) catch e { fail error.other("{file.display()} is damaged: {e}") }
 }
 
 pub fn save(folder: Path, cluster: Cluster) {
+  claim if succeeds {
+    any io.save(path, contents, durable) returned _ {
+      path == state_file(folder) and records(contents, cluster) and durable
+    }
+  }
+
   io.save(state_file(folder), json.encode(cluster) + "\n")
 }
 

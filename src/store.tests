@@ -1,0 +1,25 @@
+import system { FakeDisk }
+import ./cluster { Successor }
+
+with Fs, Disk, FileInfo, FileControl = FakeDisk.new()
+
+// The format is spelled out, since a later build has to resume what this one began.
+const mid_failover = `{"primary":"db1","known":{"eras":[{"number":1,"after":0}],"position":9},`
+  + `"newest_era":2,"phase":{"promoting":{"server":"db3","era":3}},`
+  + `"set_aside":{"db2":"diverged","db4":"second_primary","db5":"misled"},"shut_out":["db1"]}`
+
+test "a failover is read back, and saved again as it was" {
+  io.make_folders("state")
+  expect load("state") is none
+
+  io.save("state/state.json", mid_failover + each("\n", ""))
+  cluster = load("state") else panic("it was saved")
+  expect cluster.phase == :promoting(Successor { server: "db3", era: 3 })
+  save("state", cluster)
+  expect io.read_text("state/state.json") == mid_failover + "\n"
+}
+
+test "a state that can't be read isn't taken for none" {
+  io.make_folders("state/state.json")
+  expect load("state") fails io.Error { reason: :is_folder, .. }
+}
