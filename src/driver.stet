@@ -21,6 +21,11 @@ fn start_options() -> exec.Start {
 
 // Asks all the servers at once, so that one that hangs costs just one timeout.
 pub fn Driver.poll(self, servers: [Name]) -> Poll {
+  claim if succeeds {
+    result.reports.size == servers.size
+      and every i in 0..servers.size { result.reports[i].server == servers[i] }
+  }
+
   reports = tasks.map(servers, max_tasks: max_commands_at_once, server => {
     Report { server, answer: @ask(server) }
   })
@@ -48,7 +53,15 @@ fn Driver.ask(self, server: Name) -> Answer {
   :silent(if errors.trim().lines().last() is some(line) { "{reason}: {line}" } else { reason })
 }
 
-pub fn Driver.shut_out(self, server: Name) -> Outcome { @command(["shut-out", server]) }
+pub fn Driver.shut_out(self, server: Name) -> Outcome {
+  claim if result is :done {
+    any Driver.command(_, words) returned :done {
+      words.size == 2 and words[0] == "shut-out" and words[1] == server
+    }
+  }
+
+  @command(["shut-out", server])
+}
 
 pub fn Driver.promote(self, server: Name, era: EraNumber) -> Outcome {
   @command(["promote", server, "{era}"])
@@ -60,6 +73,12 @@ pub fn Driver.repoint(self, server: Name, primary: Name) -> Outcome {
 
 // What the command prints on standard error goes to the steward's log.
 fn Driver.command(self, words: [Text]) -> Outcome {
+  // Only an exit with 0 confirms anything.
+  claim if result is :done {
+    (any exec.run returned ran { ran.status is :exited(0) })
+      or any exec.run failed stopped { stopped.result.status is :exited(0) }
+  }
+
   program = @program.setting()
   result = exec.run(
     "{program} {any_argument(words)}",

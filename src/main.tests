@@ -97,6 +97,17 @@ test "status says what holds up a failover, and changes nothing" with scenarios 
   })
 }
 
+test "nothing is concluded from a poll that a signal cuts short" with scenarios {
+  with_tool(() => {
+    process = start_steward("--poll-timeout 1m")
+    log = log_of(process)
+    change("db1", (edit server) => server.is_reachable = false)
+    wait(5s)
+    process.signal(:term)
+    expect process.wait_for_exit(1s) == 143 and log_of(process) == log
+  })
+}
+
 test "a second steward refuses to start" with scenarios {
   with_tool(() => {
     _ = start_steward()

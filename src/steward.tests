@@ -75,6 +75,17 @@ test "a failover is called off if the primary comes back before it's shut out" w
   })
 }
 
+test "a shut-out that times out isn't confirmed" with scenarios {
+  with_tool(() => {
+    process = start_steward("--command-timeout 2s")
+    change("db1", (edit server) => server.hangs_on = ["shut-out"])
+    crash("db1")
+    wait(30s)
+    expect World.commands().all(command => command == "shut-out db1")
+    expect log_of(process).ends_with("couldn't shut out db1: the driver timed out")
+  })
+}
+
 // db2 has 5 of the primary's 9 records, and db3 has 8.
 fn fall_behind() {
   World.write(5)

@@ -19,6 +19,7 @@ pub data Server {
   has_clients: Bool = true,         // whether anyone writes to it, if it's a primary
   has_broken_switch: Bool = false,  // Shutting it out succeeds, and does nothing.
   refuses: List<Text> = [],         // the driver's commands that fail on it
+  hangs_on: List<Text> = [],        // and those that never end
   tamperings: Int = 0,              // how often a person has changed its role or its history
 }
 
@@ -150,7 +151,7 @@ fn Servers.respond(edit self, words: [Text]) -> Reply {
 fn parse_era(word: Str) -> Int { word.to_int() else panic("an era is a number") }
 
 fn Servers.carry_out(edit self, server: Server, words: [Text]) -> Reply {
-  if sim.should_fail("the driver hangs") { return :hung }
+  if server.hangs_on.has(words[0]) or sim.should_fail("the driver hangs") { return :hung }
   if server.refuses.has(words[0]) { return :refused }
 
   // This is a power switch, so it doesn't need the server's help.
