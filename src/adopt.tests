@@ -78,6 +78,18 @@ test "the era of a failover that was given up isn't handed out again" with scena
   })
 }
 
+test "adopting reports the copies that have diverged from the new primary" with scenarios {
+  with_tool(() => {
+    change("db2", (edit server) => server.is_linked = false)
+    World.write(3)
+    crash("db1")
+    promote_by_hand("db2", 2)
+    expect adopt_by_hand("db2") == CommandResult {
+      stdout: "the primary is db2, in era 2\ndb3 is set aside: its history has diverged\n",
+    }
+  })
+}
+
 test "only the one server that accepts writes can be adopted" with scenarios {
   with_tool(() => {
     expect adopt_by_hand("db4") == refusal("can't adopt db4: it isn't one of the servers")

@@ -116,3 +116,19 @@ test "an old primary rejoins only as a copy in the present era" {
   cluster.observe(poll_of([copy_of("db2", present), writer(present)]))
   expect cluster == Cluster { primary: "db2", known: present, newest_era: 3 }
 }
+
+test "any one thing that's amiss needs attention" {
+  present = history_of([(1, 0), (3, 5)], 5)
+  follower = copy_of("db2", present)
+  var cluster = promoting_db2()
+  well = poll_of([follower, writer(present), follower])
+  cluster.observe(well)
+  expect cluster.is_well(well)
+
+  db3 = each(silent(), writer(present), copy_of("db1", present), copy_of("db2", present, false))
+  expect not cluster.is_well(poll_of([follower, writer(present), db3]))
+  expect not cluster.is_well(poll_of([follower, follower, follower]))
+  expect not Cluster { ..cluster, phase: :shutting_out }.is_well(well)
+  expect not Cluster { ..cluster, shut_out: Set.of(["db1"]) }.is_well(well)
+  expect not Cluster { ..cluster, set_aside: Map.of_pairs([("db1", :misled)]) }.is_well(well)
+}

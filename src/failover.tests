@@ -68,3 +68,14 @@ test "the primary can't be replaced beside a second one, or with nobody fit to f
   expect obstacle_to_replacing(alone, answers, 0) == :no_fit_copy
   expect obstacle_to_replacing(alone, answers, 1) is none
 }
+
+fn awaited(others: [Answer]) -> Name? {
+  (cluster, poll) = after_failure(others)
+  copy_worth_waiting_for(try best_copy(cluster, poll, 5), cluster, poll)
+}
+
+test "a silent copy is waited for only if the best of the others is missing records" {
+  expect awaited([cut_off(99), silent()]) == "db3"
+  expect awaited([cut_off(100), silent()]) is none
+  expect awaited([cut_off(99), cut_off(98)]) is none
+}

@@ -97,6 +97,17 @@ test "status says what holds up a failover, and changes nothing" with scenarios 
   })
 }
 
+test "status judges the copies by --max-lag" with scenarios {
+  with_tool(() => {
+    change("db1", (edit server) => server.is_linked = false)
+    World.write(2)
+    start_steward().signal(:kill)
+    crash("db1")
+    expect run_command("{options()} --max-lag 1 status").stdout.contains("no sound copy is close")
+    expect not run_command("{options()} --max-lag 2 status").stdout.contains("waiting")
+  })
+}
+
 test "nothing is concluded from a poll that a signal cuts short" with scenarios {
   with_tool(() => {
     process = start_steward("--poll-timeout 1m")
