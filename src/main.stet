@@ -25,6 +25,10 @@ claim never uses Driver.shut_out except [steward.Steward.run_round]
 claim never uses Driver.repoint except [steward.Steward.run_round]
 claim never uses programs except [Driver.poll, Driver.shut_out, Driver.promote, Driver.repoint]
 
+// And only a person's `adopt` saves a state that those claims don't cover.
+claim never uses store.save except [steward.Steward.run_round, adopt.adopt]
+claim never uses files except [files.read, store.lock, store.save, Driver.ask, Driver.command]
+
 // Watches a primary database and its copies, and replaces the primary if it fails.
 data Options {
   state: cli.File,               // where the steward keeps what it knows
