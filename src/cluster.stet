@@ -98,7 +98,8 @@ pub fn Cluster.observe(edit self, poll: Poll) {
       @has_judged(
         report,
         earlier: (old @set_aside).get(report.server),
-        is_primary_unsound: @set_aside.has(@primary) and not poll.is_copy(@primary),
+        is_primary_unsound: @set_aside.has(@primary)
+          and ((old @set_aside).has(@primary) or not poll.is_copy(@primary)),
       )
     }
   }
@@ -239,6 +240,10 @@ fn Cluster.is_misled(self, server: Name, replica: Replica) -> Bool {
 }
 
 pub fn Cluster.note_shut_out(edit self, server: Name) {
+  claim every other: Name {
+    @shut_out.has(other) == (other == server or (old @shut_out).has(other))
+  }
+
   @shut_out.add(server)
   if server == @primary and @phase is not :promoting(_) { @phase = :choosing }
 }

@@ -82,6 +82,17 @@ fn Steward.run_round(edit self) {
     folder == old @config.folder and (old @cluster is not some(was) or saved.carries_on_from(was))
   }
 
+  // Nobody who is set aside or shut out is forgotten between one round and the next.
+  claim before Cluster.observe(cluster, _) {
+    old @cluster is not some(was) or identical(cluster, was)
+  }
+
+  claim every plan.decide(cluster, _, _, _) returned _ {
+    @cluster is some(now)
+      and identical(now.set_aside, cluster.set_aside)
+      and every server in cluster.shut_out { now.shut_out.has(server) }
+  }
+
   // There's one plan, made from a fresh poll that the cluster has observed.
   claim plan.decide.calls.size <= 1
   claim before plan.decide(cluster, poll, max_lag, _) {
@@ -132,6 +143,9 @@ fn Steward.run_round(edit self) {
   next = plan.decide(edit cluster, poll, @config.max_lag, has_waited)
   if cluster.phase is :shutting_out { @patient_since = none }
   @cluster = cluster
+
+  // From here on, only confirmed shut-outs change it.
+  prove if old @cluster is some(was) { cluster.carries_on_from(was) }
   for line in wording.describe_cluster(cluster) { @journal.say(line) }
   if next.obstacle is some(obstacle) { @journal.say(wording.describe_obstacle(obstacle)) }
 
@@ -155,6 +169,16 @@ fn Steward.save(edit self, cluster: Cluster) {
 
 // Returns whether that was confirmed for all of them.
 fn Steward.shut_out(edit self, servers: [Name]) -> Bool {
+  claim if old @cluster is some(was) {
+    @cluster is some(now)
+      and now.primary == was.primary
+      and now.known == was.known
+      and now.newest_era == was.newest_era
+      and (was.phase is not :promoting(_) or now.phase == was.phase)
+      and identical(now.set_aside, was.set_aside)
+      and every server in was.shut_out { now.shut_out.has(server) }
+  }
+
   claim before Driver.shut_out(_, server) { servers.has(server) }
   claim before Cluster.note_shut_out(_, server) { Driver.shut_out(_, server) returned :done }
   claim if result {
