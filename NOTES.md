@@ -11,6 +11,9 @@
   and only a person can name another primary.
 - **What does the best copy catch up with?** With the records that it has received but not yet
   applied. It doesn't fetch records from other copies.
+- **What about a copy that goes on following a primary that has lost records?** Its numbers can't
+  show whether its records are the true ones, so it's set aside. If that leaves no fit copy, the
+  steward waits for a person.
 
 ## Rules that must always hold
 1. No copy is promoted until the old primary is confirmed shut out.
@@ -34,6 +37,8 @@
 - A tie goes to the later era, then to the copy that has applied more, and then to the first listed.
 - The successor's era is higher than any that a server has shown, or that an earlier failover was
   given. If a person uses that number before the promotion, the successor gets a higher one.
+- A promotion that stops halfway, with a copy in the new era or a primary in the old one, sets the
+  successor aside. The failover then waits for a person to finish or undo it.
 - Catching up has no time limit. A successor that turns out to trail too far holds up the failover.
 - Just before a promotion, the old primary is shut out again, and so is each earlier one that doesn't
   answer as a copy. All have to be confirmed, so take a server that's gone for good off the list.

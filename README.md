@@ -49,25 +49,79 @@ must not say `primary`. Histories are compared only by these numbers, so every p
 by hand, has to begin a new era.
 
 ## What's proved
-These take the driver's answers as true.
-- A copy is promoted only after the state that names it as the successor has been saved, and then
-  the driver has confirmed that the old primary is shut out.
-- No promotion is planned while any server says that it accepts writes, or any copy says that it's
-  in contact with the old primary.
-- A successor hasn't diverged, and trails the last known position by no more than `--max-lag`, both
-  when it's chosen and whenever its promotion is planned. When it's chosen, no fit copy that
-  answered has more records. Its promotion is planned only when it has applied them all.
+The numbers are those of the rules in NOTES.md. All of it takes the driver's answers as true, and
+is about what the servers said in the last poll. Some of it relies on each server's being listed
+once, which is checked as the command line is read.
+
+**Shutting out (5)**
+- Nobody is shut out for the first time but the primary. Then it doesn't say that it accepts writes,
+  or else it has been set aside. No copy is in contact with it, more than half of the copies in
+  service say that they've lost it, and some copy is fit to succeed it.
+- The primary is set aside just when it has lost records or diverged, and no poll clears it while
+  it's the primary.
+- A server counts as shut out only once the driver's `shut-out` has exited with 0. While it's
+  listed, it stays so until it answers as a copy in the present era, or becomes the primary. Until
+  then, each plan shuts it out again if it says that it accepts writes.
+
+**Choosing (2, 4, 6)**
+- A successor is chosen only after the shut-out. It hasn't diverged, isn't set aside, and trails the
+  last known position by no more than `--max-lag`, both then and whenever its promotion is planned.
+  When it's chosen, no fit copy that answered has more records.
 - Until a failover ends, no poll lowers the last known position. It's at least as far as the
   primary and each other copy have just said, apart from those that have diverged.
-- No poll or plan replaces a successor, or ends its failover other than by making it the primary.
-- No plan repoints a server that has diverged. If a history isn't judged to have diverged, each
-  record that it shares with the primary's was written in the same era.
-- No plan shuts out a primary for the first time while a copy is in contact with it, or while it
-  accepts writes and hasn't been set aside.
+
+**Promoting (1, 6)**
+- A copy is promoted only after the state that names it as the successor has been saved. After that,
+  the driver has to confirm that the old primary is shut out, and so is each earlier one that didn't
+  answer as a copy.
+- No promotion is planned while any server says that it accepts writes, any copy is in contact with
+  the old primary, or the successor has records to apply.
+- Its era is higher than any that a server has shown. The failover ends just when the successor
+  says that it accepts writes, in that era or a later one.
+- A second primary is set aside, and stays so while it's silent. Meanwhile no failover begins, and
+  nobody is chosen or promoted.
+
+**Resuming (3)**
+- No round replaces a successor, or ends its failover other than by making it the primary, either in
+  memory or in what it saves. Only `adopt` saves in any other way.
+- `watch` starts from what it loads. If the file is as a save left it, that's the state that was
+  saved, and it starts afresh only if there's no file.
+
+**Diverged servers (4)**
+- A copy that has diverged is set aside, and so is one in contact with a primary that has lost
+  records. No plan repoints either, and none repoints anyone during a failover.
+- If a history isn't judged to have diverged, each record that it shares with the primary's was
+  written in the same era.
+
+**The loop**
+- Each `shut-out`, `repoint` and `promote` is called for by that round's plan, which was made from
+  that round's poll. The state behind the plan has been saved first.
+- Once the patience has run out, and if nothing holds it up, a plan does shut out the primary,
+  choose a successor, or promote it, whichever is next.
+
+## What's checked as it runs
+A status that makes no sense counts as no answer. A saved state is refused if it's damaged, or if
+its phase doesn't agree with whether the primary is shut out.
 
 ## What's only tested
-That a failover happens at all and finishes; the patience and the count of copies that agree; that
-the loop carries out its plans and resumes from what it saved; reading the driver's answers and exit
-codes, and sorting the servers by role; which servers are set aside; and all that's reported. The tests run the whole program against
-simulated servers, with kills, power cuts, a failing disk, hung commands and random sequences of
-events, and the built program against 100 pretend servers. It hasn't been run against a real database.
+- That the loop does run all that a plan has, so that a failover finishes and the copies are
+  repointed. The timing of `--patience`, the wait for a silent copy, and how ties are broken.
+- That a save outlasts a power cut, that the lock keeps other stewards out, and that after a failed
+  save the next round starts from that round's state and not an older one.
+- That a sound history is never judged to have diverged or lost records, and when a copy that
+  followed such a primary may rejoin.
+- Reading the command line and the driver's answers, and starting the driver with the right words.
+- Finding the first primary, all of `adopt` and `status`, and all that's reported.
+
+The tests run the whole program against simulated servers, with kills, power cuts, a failing disk
+and hung commands. Those servers keep every record, and judge each command by rules 1 to 5 as it
+arrives. Random stories have two to five servers and a `--max-lag` from 0 to 4, and in them a person
+promotes, demotes, wipes, rebuilds and adopts servers. The built program is run against 100 pretend
+servers. It hasn't been run against a real database.
+
+## What it can't see
+The stories leave these out, or excuse them.
+- Whatever happens to a server between its answer and the next command, or while it's silent. So a
+  copy can be promoted beside one that a person promoted out of the steward's sight.
+- A primary that loses records and writes past the last known position, in the same era, between
+  two answers. Or a copy that takes such records, and is never seen in contact meanwhile.
