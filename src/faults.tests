@@ -38,6 +38,20 @@ test "wherever a failover is interrupted, it ends with one successor" with scena
   })
 }
 
+test "a primary counts as silent if the question never reaches it" with scenarios {
+  with_tool(() => {
+    World.write(5)
+    _ = start_steward(quick)
+    crash("db1")
+    simulate(
+      replay: "error(Exec.spawn, 1, failed(other)), error(Exec.spawn, 4, failed(other))",
+      () => wait(5s),
+    )
+
+    expect World.server("db2").is_primary
+  })
+}
+
 test "whatever fails as a failover ends, the next steward finishes it" with scenarios {
   with_tool(() => {
     World.write(5)

@@ -35,6 +35,10 @@ pub fn Referee.note_adoption(edit self, server: Server) { @install(server, known
 pub fn Referee.note_answer(edit self, name: Text, sighting: Sighting?) {
   if @asked.has(name) { @end_poll() }
   @asked.add(name)
+
+  // A poll asks each server once, so whatever came before its last answer is from an earlier poll.
+  names = @latest.keys()
+  if names.find(name) is some(at) { @latest.retain((other, _) => names[at + 1..].has(other)) }
   @latest[name] = sighting
   if sighting is some(seen) { @unsaved.push(seen.server) }
 }
