@@ -66,6 +66,23 @@ test "a copy in contact with a primary that has lost records is set aside until 
   expect cluster == cluster_at(adopted)
 }
 
+test "so is a whole chain of copies, in whatever order it's listed, and no other chain" {
+  forked = copy_of("elsewhere", history_of([(1, 0), (2, 4)], 4))
+  var poll = poll_of([
+    each(writer(first_era(4)), forked),
+    copy_of("db1", first_era(4)),
+    copy_of("db2", first_era(4)),
+    copy_of("db3", first_era(4)),
+    copy_of("db4", first_era(5), in_contact: false),
+    copy_of("db5", first_era(5)),
+  ])
+  if each(false, true) { poll.reports.reverse() }
+
+  var cluster = cluster_at(first_era(5))
+  cluster.observe(poll)
+  expect cluster.set_aside.keys().sorted().join(" ") == "db1 db2 db3 db4"
+}
+
 test "the primary may begin a new era by itself" {
   later = history_of([(1, 0), (2, 6)], 7)
   var cluster = Cluster { primary: "db2", known: first_era(5) }

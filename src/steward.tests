@@ -327,6 +327,18 @@ test "a copy that has followed a restored primary is neither promoted nor repoin
   })
 }
 
+test "nor is a copy that has taken its records through another copy" with scenarios {
+  with_tool(() => {
+    World.grow_to(5)
+    _ = mislead_db2(new_records: 2)
+    World.put(Server { name: "db3", source: "db2" })
+    wait(2s)
+    crash("db1")
+    wait(20s)
+    expect World.commands() == ["shut-out db1", "shut-out db1", "promote db4 2", "repoint db5 db4"]
+  })
+}
+
 test "a copy is pointed at a primary that stepped down once that is silent, so that it can vote"
     with scenarios {
   with_tool(() => {
