@@ -104,6 +104,17 @@ pub fn Cluster.observe(edit self, poll: Poll) {
     }
   }
 
+  // No copy in service is taking records from a suspect, unless its era vouches for it.
+  claim every report in poll.reports {
+    if poll.has_each_once()
+        and @is_in_service(report.server)
+        and report.answer is :answered(:replica(replica))
+        and replica.in_contact
+        and replica.source is some(source) {
+      not @is_suspect(source) or @vouches_for(replica)
+    }
+  }
+
   // The primary is set aside if it has lost records or diverged, and then it stays so.
   claim every report in poll.reports {
     if poll.has_each_once() and report.server == @primary and @phase == old @phase {
@@ -150,6 +161,16 @@ pub fn Cluster.observe(edit self, poll: Poll) {
 
     @observe_report(report)
   }
+}
+
+// Whether this server may have the wrong records, however right its numbers look.
+pub spec fn Cluster.is_suspect(self, server: Str) -> Bool {
+  @set_aside.get(server) is some(fault) and (server == @primary or fault is :misled)
+}
+
+// Whether this copy has reached the era of a sound primary.
+pub spec fn Cluster.vouches_for(self, replica: Replica) -> Bool {
+  not @set_aside.has(@primary) and replica.history.era() == @known.era()
 }
 
 // Whether a server other than the primary stands as its report calls for. `earlier` is why it was
