@@ -95,24 +95,13 @@ pub fn Cluster.observe(edit self, poll: Poll) {
   // Each other server is set aside, or not, as its report calls for.
   claim every report in poll.reports {
     if poll.has_each_once() and report.server != @primary {
-      @has_judged(
-        report,
-        earlier: (old @set_aside).get(report.server),
-        is_primary_unsound: @set_aside.has(@primary)
-          and ((old @set_aside).has(@primary) or not poll.is_copy(@primary)),
-      )
+      @has_judged(report, earlier: (old @set_aside).get(report.server))
     }
   }
 
   // No copy in service is taking records from a suspect, unless its era vouches for it.
   claim every report in poll.reports {
-    if poll.has_each_once()
-        and @is_in_service(report.server)
-        and report.answer is :answered(:replica(replica))
-        and replica.in_contact
-        and replica.source is some(source) {
-      not @is_suspect(source) or @vouches_for(replica)
-    }
+    if poll.has_each_once() and @is_in_service(report.server) { not @is_being_misled(report) }
   }
 
   // The primary is set aside if it has lost records or diverged, and then it stays so.
@@ -133,34 +122,10 @@ pub fn Cluster.observe(edit self, poll: Poll) {
   @observe_promotion(poll)
 
   // The primary comes first, since the others are judged by its history.
-  if poll.history_as_primary(@primary) is some(history) { @observe_primary(history) }
-
-  spec start = self
-  for at, report in poll.reports {
-    invariant @known.eras == start.known.eras and @known.position >= start.known.position
-    invariant @set_aside.has(@primary)
-      == (start.set_aside.has(@primary) or any done in poll.reports[..at] {
-        done.server == @primary
-          and done.answer is :answered(:replica(said))
-          and said.history.has_diverged_from(start.known)
-      })
-
-    invariant if poll.has_each_once() {
-      every i in at..poll.reports.size {
-        @set_aside.get(poll.reports[i].server) == start.set_aside.get(poll.reports[i].server)
-      }
-    }
-
-    invariant if poll.has_each_once() {
-      every i in 0..at {
-        done = poll.reports[i]
-        done.server == @primary
-          or @has_judged(done, start.set_aside.get(done.server), start.set_aside.has(@primary))
-      }
-    }
-
-    @observe_report(report)
-  }
+  @observe_primary(poll)
+  @observe_positions(poll)
+  @judge_others(poll)
+  @readmit(poll)
 }
 
 // Whether this server may have the wrong records, however right its numbers look.
@@ -173,21 +138,24 @@ pub spec fn Cluster.vouches_for(self, replica: Replica) -> Bool {
   not @set_aside.has(@primary) and replica.history.era() == @known.era()
 }
 
+pub spec fn Cluster.is_being_misled(self, report: Report) -> Bool {
+  report.answer is :answered(:replica(replica))
+    and replica.in_contact
+    and replica.source is some(source)
+    and @is_suspect(source)
+    and not @vouches_for(replica)
+}
+
 // Whether a server other than the primary stands as its report calls for. `earlier` is why it was
 // set aside until then.
-pub spec fn Cluster.has_judged(
-  self,
-  report: Report,
-  earlier: Fault?,
-  is_primary_unsound: Bool,
-) -> Bool {
+pub spec fn Cluster.has_judged(self, report: Report, earlier: Fault?) -> Bool {
   fault = @set_aside.get(report.server)
   match report.answer {
     :silent(_) => fault == earlier
     :answered(:primary(_)) => @shut_out.has(report.server) or fault == :second_primary
     :answered(:replica(replica)) => {
-      is_misled = is_primary_unsound and replica.in_contact and replica.source == @primary
-      may_be_misled = earlier == :misled or @set_aside.has(@primary)
+      is_misled = @set_aside.has(@primary) and replica.in_contact and replica.source == @primary
+      may_be_misled = (earlier == :misled or replica.in_contact) and not @vouches_for(replica)
       if is_misled or replica.history.has_diverged_from(@known) {
         fault is not none
       } else {
@@ -216,48 +184,123 @@ pub fn Cluster.install_primary(edit self, server: Name, history: History) {
 
 // A primary that lacks records that were seen in an earlier poll has been wiped or restored. It
 // stays set aside, because once it has written more, its numbers look right again.
-fn Cluster.observe_primary(edit self, history: History) {
+fn Cluster.observe_primary(edit self, poll: Poll) {
   if @set_aside.has(@primary) { return }
-  if history.continues(@known) { @known = history } else { @set_aside[@primary] = :diverged }
+  if poll.history_as_primary(@primary) is some(history) {
+    if history.continues(@known) { @known = history } else { @set_aside[@primary] = :diverged }
+  }
+
+  has_diverged_as_copy = poll.copies()
+    .any(each => each.server == @primary and each.replica.history.has_diverged_from(@known))
+  if has_diverged_as_copy { @set_aside[@primary] = :diverged }
 }
 
-fn Cluster.observe_report(edit self, report: Report) {
-  server = report.server
+// A primary that has lost records writes others at the same positions, and passes them on.
+fn Cluster.suspects(self) -> Set<Name> {
+  claim every server: Name { result.has(server) == @is_suspect(server) }
+
+  Set.of(@set_aside.keys().filter(server => server == @primary or @set_aside[server] is :misled))
+}
+
+// A misled copy's records count too, since they may be true ones.
+fn Cluster.observe_positions(edit self, poll: Poll) {
+  claim @known.eras == old @known.eras and @known.position >= old @known.position
+  claim every each in poll.copies() {
+    if each.server != @primary and not each.replica.history.has_diverged_from(@known) {
+      each.replica.history.position <= @known.position
+    }
+  }
+
+  for each in poll.copies() {
+    if each.server == @primary and @set_aside.has(@primary) { continue }
+    history = each.replica.history
+    if not history.has_diverged_from(@known) { @known.extend_to(history.position) }
+  }
+}
+
+// Sets aside or clears each server but the primary.
+fn Cluster.judge_others(edit self, poll: Poll) {
+  claim @set_aside.get(@primary) == (old @set_aside).get(@primary)
+  claim every report in poll.reports {
+    if poll.has_each_once() and report.server != @primary {
+      @has_judged(report, earlier: (old @set_aside).get(report.server))
+    }
+  }
+
+  claim every report in poll.reports {
+    if poll.has_each_once() and not @set_aside.has(report.server) and report.server != @primary {
+      not @is_being_misled(report)
+    }
+  }
+
+  exposed = poll.with_followers(@suspects())
+  prove every report in poll.reports {
+    if poll.has_each_once() and report.answer is :answered(:replica(replica)) {
+      exposed.has(report.server) == (@is_suspect(report.server) or replica.is_fed_by_any(exposed))
+    }
+  }
+
+  @set_aside = @faults_after(poll, exposed)
+}
+
+fn Cluster.faults_after(self, poll: Poll, exposed: Set<Name>) -> Map<Name, Fault> {
+  claim result.get(@primary) == @set_aside.get(@primary)
+  claim every server, fault in result {
+    if fault is :misled { exposed.has(server) or @set_aside.get(server) == :misled }
+  }
+
+  claim every report in poll.reports {
+    if poll.has_each_once() and report.server != @primary {
+      result.get(report.server) == @fault_of(report, exposed)
+    }
+  }
+
+  var faults = @set_aside
+  for report in poll.reports {
+    if report.server == @primary { continue }
+    if @fault_of(report, exposed) is some(fault) {
+      faults[report.server] = fault
+    } else {
+      faults.swap_remove(report.server)
+    }
+  }
+
+  faults
+}
+
+// `exposed` has the suspects, and the copies that are taking records from them.
+fn Cluster.fault_of(self, report: Report, exposed: Set<Name>) -> Fault? {
+  earlier = @set_aside.get(report.server)
   match report.answer {
-    :silent(_) => {}
-    :answered(:primary(_)) => if server != @primary and not @shut_out.has(server) {
-      @set_aside[server] = :second_primary
-    }
-    :answered(:replica(replica)) => @observe_copy(server, replica)
-  }
-}
-
-fn Cluster.observe_copy(edit self, server: Name, replica: Replica) {
-  if server == @primary and @set_aside.has(server) { return }
-  has_diverged = replica.history.has_diverged_from(@known)
-
-  // A misled copy's records count too, since they may be true ones.
-  if not has_diverged { @known.extend_to(replica.history.position) }
-  if @is_misled(server, replica) {
-    @set_aside[server] = :misled
-  } else if has_diverged {
-    @set_aside[server] = :diverged
-  } else {
-    @set_aside.swap_remove(server)
-
-    // An old primary rejoins only once a person has brought it up to the present era.
-    if server != @primary and replica.history.era() == @known.era() {
-      @shut_out.swap_remove(server)
+    :silent(_) => earlier
+    :answered(:primary(_)) => if @shut_out.has(report.server) { earlier } else { :second_primary }
+    :answered(:replica(replica)) => {
+      // The wrong records have the right numbers, so only a sound primary's era can clear a copy.
+      is_cleared = not @set_aside.has(@primary) and replica.history.era() == @known.era()
+      if exposed.has(report.server) and not is_cleared { return :misled }
+      if replica.history.has_diverged_from(@known) { :diverged } else { none }
     }
   }
 }
 
-// A primary that has lost records writes others at the same positions. The numbers of a copy that
-// takes those look right, so only reaching the era of a sound primary can clear it.
-fn Cluster.is_misled(self, server: Name, replica: Replica) -> Bool {
-  was_misled = @set_aside.get(server) == :misled
-  if @set_aside.has(@primary) { return was_misled or replica.is_in_contact_with(@primary) }
-  was_misled and replica.history.era() != @known.era()
+// An old primary rejoins only once a person has brought it up to the present era.
+fn Cluster.readmit(edit self, poll: Poll) {
+  claim every server in @shut_out { (old @shut_out).has(server) }
+  claim every server in old @shut_out {
+    @shut_out.has(server)
+      or (server != @primary and any report in poll.reports {
+        report.server == server
+          and report.answer is :answered(:replica(replica))
+          and replica.history.era() == @known.era()
+      })
+  }
+
+  for report in poll.reports {
+    if report.server == @primary or @set_aside.has(report.server) { continue }
+    if report.answer is :answered(:replica(replica)) and replica.history.era() == @known.era() {
+      @shut_out.swap_remove(report.server)
+    }
+  }
 }
 
 pub fn Cluster.note_shut_out(edit self, server: Name) {

@@ -41,6 +41,10 @@ pub fn Replica.follows(self, server: Str) -> Bool { @source is some(source) and 
 
 pub fn Replica.is_in_contact_with(self, server: Str) -> Bool { @follows(server) and @in_contact }
 
+pub fn Replica.is_fed_by_any(self, servers: Set<Name>) -> Bool {
+  @in_contact and @source is some(source) and servers.has(source)
+}
+
 pub type Answer = answered(Status) | silent(why: Text)
 
 pub data Report { server: Name, answer: Answer }
@@ -101,6 +105,28 @@ pub fn Poll.is_copy(self, server: Str) -> Bool { @copies().any(each => each.serv
 
 pub fn Poll.copy_in_contact_with(self, server: Str) -> Name? {
   @copies().first_where(each => each.replica.is_in_contact_with(server))?.server
+}
+
+// These servers, and each copy that's in contact with one of them, even through other copies.
+pub fn Poll.with_followers(self, servers: Set<Name>) -> Set<Name> {
+  claim every server in servers { result.has(server) }
+  claim every each in @copies() {
+    if each.replica.is_fed_by_any(result) { result.has(each.server) }
+  }
+
+  claim every server in result {
+    servers.has(server)
+      or any each in @copies() { each.server == server and each.replica.is_fed_by_any(result) }
+  }
+
+  copies = @copies()
+  var reached = copy servers
+  loop {
+    next = copies.first_where(
+      each => not reached.has(each.server) and each.replica.is_fed_by_any(reached)
+    ) else return reached
+    reached.add(next.server)
+  }
 }
 
 pub fn Poll.newest_era(self) -> EraNumber {
