@@ -1,6 +1,6 @@
 import server/scenarios { CommandResult, read_file, run_command, wait }
 import ./scenes { adopt_by_hand, log_of, options, start_steward, with_tool }
-import ./world { World, change, crash, promote_by_hand }
+import ./world { Server, World, change, crash, promote_by_hand }
 
 with World = world.Servers.new(3)
 
@@ -87,6 +87,40 @@ test "adopting reports the copies that have diverged from the new primary" with 
     expect adopt_by_hand("db2") == CommandResult {
       stdout: "the primary is db2, in era 2\ndb3 is set aside: its history has diverged\n",
     }
+  })
+}
+
+// db1 is seen to go back to 3 of its 5 records, and writes 2 others. Then the steward is stopped.
+fn restore_db1() {
+  World.write(3)
+  backup = World.server("db1")
+  World.write(2)
+  process = start_steward()
+  World.put(backup)
+  wait(2s)
+  World.write(2)
+  process.signal(:kill)
+}
+
+test "a primary that lost records stays set aside once it's replaced, until it's rebuilt"
+    with scenarios {
+  with_tool(() => {
+    restore_db1()
+    crash("db1")
+    promote_by_hand("db2", 2)
+    expect adopt_by_hand("db2").exit_code == 0
+    _ = start_steward()
+
+    // It may come back as a primary before it's made a copy.
+    World.put(Server { ..World.server("db1"), is_up: true, is_primary: each(false, true) })
+    wait(2s)
+    change("db1", (edit server) => server.is_primary = false)
+    wait(2s)
+    expect World.commands() == ["repoint db3 db2"]
+    expect run_command("{options()} status").stdout.contains("db1 is set aside")
+
+    World.put(Server { name: "db1", source: "db2" })
+    expect run_command("{options()} status").exit_code == 0
   })
 }
 
