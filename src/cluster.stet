@@ -130,7 +130,7 @@ pub fn Cluster.observe(edit self, poll: Poll) {
 
 // Whether this server may have the wrong records, however right its numbers look.
 pub spec fn Cluster.is_suspect(self, server: Str) -> Bool {
-  @set_aside.get(server) is some(fault) and (server == @primary or fault is :misled)
+  @set_aside.get(server) is some(fault) and (server == @primary or fault is not :diverged)
 }
 
 // Whether this copy has reached the era of a sound primary.
@@ -154,10 +154,14 @@ pub spec fn Cluster.has_judged(self, report: Report, earlier: Fault?) -> Bool {
     :silent(_) => fault == earlier
     :answered(:primary(_)) => @shut_out.has(report.server) or fault == :second_primary
     :answered(:replica(replica)) => {
-      is_misled = @set_aside.has(@primary) and replica.in_contact and replica.source == @primary
-      may_be_misled = (earlier == :misled or replica.in_contact) and not @vouches_for(replica)
-      if is_misled or replica.history.has_diverged_from(@known) {
+      was_suspect = earlier is some(:misled | :second_primary)
+      is_misled = (was_suspect and not @vouches_for(replica))
+        or (@set_aside.has(@primary) and replica.in_contact and replica.source == @primary)
+      may_be_misled = replica.in_contact and not @vouches_for(replica)
+      if replica.history.has_diverged_from(@known) {
         fault is not none
+      } else if is_misled {
+        fault == :misled
       } else {
         fault is none or may_be_misled
       }
@@ -173,6 +177,11 @@ fn Cluster.observe_promotion(edit self, poll: Poll) {
 }
 
 pub fn Cluster.install_primary(edit self, server: Name, history: History) {
+  // A change of primary clears no other suspect.
+  claim every other: Name {
+    if other != server and (old self).is_suspect(other) { @is_suspect(other) }
+  }
+
   // A successor that's given up may have begun its era unseen.
   if @phase is :promoting(successor) { @newest_era = max(@newest_era, successor.era) }
   @primary = server
