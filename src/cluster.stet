@@ -7,7 +7,7 @@ import ./poll { Name, Poll, Replica, Report, Standby }
 pub type Fault =
   | diverged
   | second_primary
-  | misled  // It was in contact with the primary while that was set aside.
+  | misled  // It was a suspect, or in contact with one, so it may have the wrong records.
 
 // How far a failover has got. Until it ends, `Cluster.primary` is the old primary.
 pub type Phase = watching | shutting_out | choosing | promoting(Successor)
@@ -95,7 +95,7 @@ pub fn Cluster.observe(edit self, poll: Poll) {
   // Each other server is set aside, or not, as its report calls for.
   claim every report in poll.reports {
     if poll.has_each_once() and report.server != @primary {
-      @has_judged(report, earlier: (old @set_aside).get(report.server))
+      @has_judged(report, earlier: (old self).fault_unless_primary(report.server))
     }
   }
 
@@ -108,11 +108,7 @@ pub fn Cluster.observe(edit self, poll: Poll) {
   claim every report in poll.reports {
     if poll.has_each_once() and report.server == @primary and @phase == old @phase {
       @set_aside.has(@primary)
-        == ((old @set_aside).has(@primary) or match report.answer {
-          :silent(_) => false
-          :answered(:primary(said)) => not said.history.continues(old @known)
-          :answered(:replica(said)) => said.history.has_diverged_from(@known)
-        })
+        == ((old @set_aside).has(@primary) or shows_unsound_primary(report, old @known))
     }
   }
 
@@ -120,6 +116,19 @@ pub fn Cluster.observe(edit self, poll: Poll) {
   @shut_out.retain(server => server == @primary or poll.has(server))
   @newest_era = max(@newest_era, poll.newest_era())
   @observe_promotion(poll)
+  prove every report in poll.reports {
+    if report.server != @primary {
+      @set_aside.get(report.server) == (old self).fault_unless_primary(report.server)
+    } else {
+      @phase != old @phase or @set_aside.has(@primary) == (old @set_aside).has(@primary)
+    }
+  }
+
+  prove every server in old @shut_out {
+    @shut_out.has(server) or not poll.has(server) or (server == @primary and @phase != old @phase)
+  }
+
+  prove @phase != old @phase or @known == old @known
 
   // The primary comes first, since the others are judged by its history.
   @observe_primary(poll)
@@ -128,9 +137,23 @@ pub fn Cluster.observe(edit self, poll: Poll) {
   @readmit(poll)
 }
 
+// Whether the primary's own report shows that it has lost records or diverged.
+pub spec fn shows_unsound_primary(report: Report, known: History) -> Bool {
+  match report.answer {
+    :silent(_) => false
+    :answered(:primary(said)) => not said.history.continues(known)
+    :answered(:replica(said)) => said.history.has_diverged_from(known)
+  }
+}
+
 // Whether this server may have the wrong records, however right its numbers look.
 pub spec fn Cluster.is_suspect(self, server: Str) -> Bool {
   @set_aside.get(server) is some(fault) and (server == @primary or fault is not :diverged)
+}
+
+// Why this server is set aside, once it isn't the primary.
+pub spec fn Cluster.fault_unless_primary(self, server: Name) -> Fault? {
+  if server == @primary and @set_aside.has(server) { :misled } else { @set_aside.get(server) }
 }
 
 // Whether this copy has reached the era of a sound primary.
@@ -184,6 +207,9 @@ pub fn Cluster.install_primary(edit self, server: Name, history: History) {
 
   // A successor that's given up may have begun its era unseen.
   if @phase is :promoting(successor) { @newest_era = max(@newest_era, successor.era) }
+
+  // An old primary that lost records may have written others in their place.
+  if @set_aside.has(@primary) { @set_aside[@primary] = :misled }
   @primary = server
   @known = history
   @phase = :watching
@@ -194,6 +220,22 @@ pub fn Cluster.install_primary(edit self, server: Name, history: History) {
 // A primary that lacks records that were seen in an earlier poll has been wiped or restored. It
 // stays set aside, because once it has written more, its numbers look right again.
 fn Cluster.observe_primary(edit self, poll: Poll) {
+  claim @known.continues(old @known)
+  claim every other: Name {
+    if other != @primary { @set_aside.get(other) == (old @set_aside).get(other) }
+  }
+
+  claim if poll.history_as_primary(@primary) is some(history) and not @set_aside.has(@primary) {
+    @known == history
+  }
+
+  claim every report in poll.reports {
+    if poll.has_each_once() and report.server == @primary {
+      @set_aside.has(@primary)
+        == ((old @set_aside).has(@primary) or shows_unsound_primary(report, old @known))
+    }
+  }
+
   if @set_aside.has(@primary) { return }
   if poll.history_as_primary(@primary) is some(history) {
     if history.continues(@known) { @known = history } else { @set_aside[@primary] = :diverged }
@@ -204,11 +246,13 @@ fn Cluster.observe_primary(edit self, poll: Poll) {
   if has_diverged_as_copy { @set_aside[@primary] = :diverged }
 }
 
-// A primary that has lost records writes others at the same positions, and passes them on.
+// A primary that has lost records writes others at the same positions, and so may a second one.
 fn Cluster.suspects(self) -> Set<Name> {
   claim every server: Name { result.has(server) == @is_suspect(server) }
 
-  Set.of(@set_aside.keys().filter(server => server == @primary or @set_aside[server] is :misled))
+  Set.of(
+    @set_aside.keys().filter(server => server == @primary or @set_aside[server] is not :diverged)
+  )
 }
 
 // A misled copy's records count too, since they may be true ones.
@@ -242,20 +286,56 @@ fn Cluster.judge_others(edit self, poll: Poll) {
     }
   }
 
-  exposed = poll.with_followers(@suspects())
+  rivals = poll.writers().filter(server => server != @primary and not @shut_out.has(server))
+  exposed = poll.with_followers(@suspects().union(Set.of(rivals)))
   prove every report in poll.reports {
     if poll.has_each_once() and report.answer is :answered(:replica(replica)) {
       exposed.has(report.server) == (@is_suspect(report.server) or replica.is_fed_by_any(exposed))
     }
   }
 
+  spec start = self
   @set_aside = @faults_after(poll, exposed)
+  prove every server, _ in @set_aside {
+    if @is_suspect(server) { exposed.has(server) }
+  }
+
+  prove every report in poll.reports {
+    if poll.has_each_once() and report.server != @primary {
+      @has_judged(report, start.set_aside.get(report.server))
+        and (@set_aside.has(report.server) or not @is_being_misled(report))
+    }
+  } by {
+    fault_is_right(start, self, report, exposed)
+  }
+}
+
+proof fn fault_is_right(start: Cluster, end: Cluster, report: Report, exposed: Set<Name>) {
+  require end.primary == start.primary and report.server != start.primary
+  require end.known == start.known and identical(end.shut_out, start.shut_out)
+  require end.set_aside.has(end.primary) == start.set_aside.has(start.primary)
+  require end.set_aside.get(report.server) == start.fault_of(report, exposed)
+  require every server, _ in end.set_aside {
+    if end.is_suspect(server) { exposed.has(server) }
+  }
+
+  require if report.answer is :answered(:replica(replica)) {
+    exposed.has(report.server)
+      == (start.is_suspect(report.server) or replica.is_fed_by_any(exposed))
+  }
+
+  claim end.has_judged(report, start.set_aside.get(report.server))
+  claim end.set_aside.has(report.server) or not end.is_being_misled(report)
 }
 
 fn Cluster.faults_after(self, poll: Poll, exposed: Set<Name>) -> Map<Name, Fault> {
   claim result.get(@primary) == @set_aside.get(@primary)
   claim every server, fault in result {
-    if fault is :misled { exposed.has(server) or @set_aside.get(server) == :misled }
+    @set_aside.get(server) == fault or match fault {
+      :diverged => true
+      :second_primary => poll.writers().has(server) and not @shut_out.has(server)
+      :misled => exposed.has(server)
+    }
   }
 
   claim every report in poll.reports {
@@ -286,8 +366,10 @@ fn Cluster.fault_of(self, report: Report, exposed: Set<Name>) -> Fault? {
     :answered(:replica(replica)) => {
       // The wrong records have the right numbers, so only a sound primary's era can clear a copy.
       is_cleared = not @set_aside.has(@primary) and replica.history.era() == @known.era()
-      if exposed.has(report.server) and not is_cleared { return :misled }
-      if replica.history.has_diverged_from(@known) { :diverged } else { none }
+      is_misled = exposed.has(report.server) and not is_cleared
+      if is_misled and (earlier == :misled or @set_aside.has(@primary)) { return :misled }
+      if replica.history.has_diverged_from(@known) { return :diverged }
+      if is_misled { :misled } else { none }
     }
   }
 }
@@ -302,6 +384,12 @@ fn Cluster.readmit(edit self, poll: Poll) {
           and report.answer is :answered(:replica(replica))
           and replica.history.era() == @known.era()
       })
+  }
+
+  claim every report in poll.reports {
+    if poll.has_each_once() and report.answer is :answered(:primary(_)) {
+      @shut_out.has(report.server) == (old @shut_out).has(report.server)
+    }
   }
 
   for report in poll.reports {
