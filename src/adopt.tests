@@ -124,6 +124,40 @@ test "a primary that lost records stays set aside once it's replaced, until it's
   })
 }
 
+fn needs_era_above(era: Int, name: Str) -> CommandResult {
+  refusal("can't adopt {name}: its era isn't its own, so give it one above {era} first")
+}
+
+test "a primary that lost records is adopted only in a new era" with scenarios {
+  with_tool(() => {
+    restore_db1()
+    saved = read_file("state/state.json")
+    expect adopt_by_hand("db1") == needs_era_above(1, "db1")
+    expect read_file("state/state.json") == saved
+
+    promote_by_hand("db1", 2)
+    expect adopt_by_hand("db1").stdout.contains("db2 is set aside")
+  })
+}
+
+test "nobody is adopted in an era that a successor was given" with scenarios {
+  with_tool(() => {
+    if each(false, true) { change("db2", (edit server) => server.refuses = ["promote"]) }
+    change("db3", (edit server) => server.is_linked = false)
+    process = start_steward()
+    crash("db1")
+    wait(20s)
+    World.write(3)
+    crash("db2")
+    process.signal(:kill)
+
+    promote_by_hand("db3", 2)
+    expect adopt_by_hand("db3") == needs_era_above(2, "db3")
+    promote_by_hand("db3", 3)
+    expect adopt_by_hand("db3").exit_code == 0
+  })
+}
+
 test "only the one server that accepts writes can be adopted" with scenarios {
   with_tool(() => {
     expect adopt_by_hand("db4") == refusal("can't adopt db4: it isn't one of the servers")
