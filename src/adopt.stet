@@ -5,8 +5,24 @@ import ./poll { Name }
 import ./steward { Config }
 import ./store
 
+// Whether the present era keeps its writer and its records, and a successor's era stays its own.
+// Otherwise different records could have the same numbers, and a diverged copy would look sound.
+pub spec fn keeps_eras_apart(now: Cluster, was: Cluster) -> Bool {
+  is_same_line = now.primary == was.primary
+    and not was.set_aside.has(was.primary)
+    and now.known.position >= was.known.position
+  takes_successors_era = was.phase is :promoting(successor)
+    and now.known.era() == successor.era
+    and now.primary != successor.server
+  (now.known.era() != was.known.era() or is_same_line) and not takes_successors_era
+}
+
 // Takes the server's history as the true one, and gives up any failover that's under way.
 pub fn adopt(config: Config, server: Name) -> Cluster {
+  claim before store.save(_, adopted) {
+    any store.load(_) returned loaded { loaded is not some(was) or keeps_eras_apart(adopted, was) }
+  }
+
   if not config.servers.has(server) {
     fail error.other("can't adopt {server}: it isn't one of the servers")
   }
