@@ -38,6 +38,13 @@ pub fn adopt(config: Config, server: Name) -> Cluster {
   }
 
   var cluster = saved else Cluster.new(server, history)
+  if not cluster.may_own_era(server, history) {
+    era = cluster.last_era_in_use()
+    fail error.other(
+      "can't adopt {server}: its era isn't its own, so give it one above {era} first"
+    )
+  }
+
   cluster.install_primary(server, history)
   cluster.observe(poll)
   store.save(config.folder, cluster)

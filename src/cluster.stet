@@ -199,14 +199,39 @@ fn Cluster.observe_promotion(edit self, poll: Poll) {
   if history.era() >= successor.era { @install_primary(successor.server, history) }
 }
 
+// A successor may have begun its era unseen.
+pub fn Cluster.last_era_in_use(self) -> EraNumber {
+  if @phase is :promoting(successor) { max(@newest_era, successor.era) } else { @newest_era }
+}
+
+// Whether this server, which accepts writes, may have all the records of its era. It doesn't if it
+// has lost some, or if another server was given that number.
+pub fn Cluster.may_own_era(self, server: Name, history: History) -> Bool {
+  era = history.era()
+  if @phase is :promoting(successor) and era == successor.era {
+    return server == successor.server and era != @known.era()
+  }
+
+  // If the era has been seen, it's not known who showed it, but that server isn't in service.
+  if era > @known.era() {
+    return era > @newest_era or @set_aside.has(server) or @shut_out.has(server)
+  }
+
+  if @set_aside.has(server) { return false }
+  if era == @known.era() { return server == @primary and history.continues(@known) }
+
+  // An earlier primary can be taken back, if it still has all that it passed on.
+  @shut_out.has(server)
+    and @known.eras.any(later => later.number > era and later.after <= history.position)
+}
+
 pub fn Cluster.install_primary(edit self, server: Name, history: History) {
   // A change of primary clears no other suspect.
   claim every other: Name {
     if other != server and (old self).is_suspect(other) { @is_suspect(other) }
   }
 
-  // A successor that's given up may have begun its era unseen.
-  if @phase is :promoting(successor) { @newest_era = max(@newest_era, successor.era) }
+  @newest_era = @last_era_in_use()
 
   // An old primary that lost records may have written others in their place.
   if @set_aside.has(@primary) { @set_aside[@primary] = :misled }

@@ -134,6 +134,26 @@ test "an old primary rejoins only as a copy in the present era" {
   expect cluster == Cluster { primary: "db2", known: present, newest_era: 3 }
 }
 
+test "an era belongs to the server that began it, while that has its records" {
+  present = history_of([(1, 0), (3, 5)], 8)
+  var cluster = promoting_db2()
+  expect cluster.may_own_era("db2", present) and not cluster.may_own_era("db3", present)
+
+  cluster.observe(poll_of([silent(), writer(present), silent()]))
+  expect cluster.may_own_era("db2", present)
+  expect not cluster.may_own_era(each("db1", "db3"), present)
+  expect not cluster.may_own_era("db2", history_of([(1, 0), (3, 5)], 7))
+
+  expect cluster.may_own_era("db1", first_era(each(5, 6)))
+  expect not cluster.may_own_era("db1", first_era(4))
+  expect not cluster.may_own_era(each("db2", "db3"), first_era(5))
+
+  by_hand = history_of([(1, 0), (4, 5)], 5)
+  expect cluster.may_own_era(each("db1", "db2", "db3"), by_hand)
+  cluster.observe(poll_of([silent(), silent(), writer(by_hand)]))
+  expect cluster.may_own_era("db3", by_hand) and not cluster.may_own_era("db2", by_hand)
+}
+
 test "any one thing that's amiss needs attention" {
   present = history_of([(1, 0), (3, 5)], 5)
   follower = copy_of("db2", present)
