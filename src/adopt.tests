@@ -140,6 +140,23 @@ test "a primary that lost records is adopted only in a new era" with scenarios {
   })
 }
 
+test "once a restored primary is adopted, its copies are set aside until they reach its era"
+    with scenarios {
+  with_tool(() => {
+    restore_db1()
+    promote_by_hand("db1", 2)
+    crash("db3")
+    expect adopt_by_hand("db1").stdout.contains("db2 is set aside")
+
+    change("db3", (edit server) => server.is_up = true)
+    World.put(Server { name: "db2", source: "db1" })
+    _ = start_steward()
+    crash("db1")
+    wait(20s)
+    expect World.commands() == ["shut-out db1", "shut-out db1", "promote db2 3"]
+  })
+}
+
 test "nobody is adopted in an era that a successor was given" with scenarios {
   with_tool(() => {
     if each(false, true) { change("db2", (edit server) => server.refuses = ["promote"]) }
