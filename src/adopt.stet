@@ -1,6 +1,7 @@
 // The adopt command, by which a person names the primary. It runs no command on any server.
 import error
 import ./cluster { Cluster }
+import ./driver { Driver }
 import ./poll { Name }
 import ./steward { Config }
 import ./store
@@ -21,6 +22,21 @@ pub spec fn keeps_eras_apart(now: Cluster, was: Cluster) -> Bool {
 pub fn adopt(config: Config, server: Name) -> Cluster {
   claim before store.save(_, adopted) {
     any store.load(_) returned loaded { loaded is not some(was) or keeps_eras_apart(adopted, was) }
+  }
+
+  // If it may have had the wrong records, it's now the others that may.
+  claim before store.save(_, adopted) {
+    any store.load(_) returned loaded {
+      any Driver.poll(_, _) returned answers {
+        if loaded is some(was) and was.fault_unless_primary(server) == :misled {
+          every report in answers.reports {
+            if answers.has_each_once() and adopted.is_in_service(report.server) {
+              report.answer is :answered(:replica(replica)) and adopted.vouches_for(replica)
+            }
+          }
+        }
+      }
+    }
   }
 
   if not config.servers.has(server) {
