@@ -61,8 +61,7 @@ pub fn adopt(config: Config, server: Name) -> Cluster {
     )
   }
 
-  cluster.install_primary(server, history)
-  cluster.observe(poll)
+  cluster.adopt(server, history, poll)
   store.save(config.folder, cluster)
   cluster
 }

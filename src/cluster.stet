@@ -7,7 +7,7 @@ import ./poll { Name, Poll, Replica, Report, Standby }
 pub type Fault =
   | diverged
   | second_primary
-  | misled  // It was a suspect, or in contact with one, so it may have the wrong records.
+  | misled  // It may have the wrong records, though its numbers fit.
 
 // How far a failover has got. Until it ends, `Cluster.primary` is the old primary.
 pub type Phase = watching | shutting_out | choosing | promoting(Successor)
@@ -152,7 +152,7 @@ pub spec fn Cluster.is_suspect(self, server: Str) -> Bool {
 }
 
 // Why this server is set aside, once it isn't the primary.
-pub spec fn Cluster.fault_unless_primary(self, server: Name) -> Fault? {
+pub fn Cluster.fault_unless_primary(self, server: Name) -> Fault? {
   if server == @primary and @set_aside.has(server) { :misled } else { @set_aside.get(server) }
 }
 
@@ -225,7 +225,26 @@ pub fn Cluster.may_own_era(self, server: Name, history: History) -> Bool {
     and @known.eras.any(later => later.number > era and later.after <= history.position)
 }
 
-pub fn Cluster.install_primary(edit self, server: Name, history: History) {
+// Takes this server's history as the true one.
+pub fn Cluster.adopt(edit self, server: Name, history: History, poll: Poll) {
+  was_misled = @fault_unless_primary(server) == :misled
+  @install_primary(server, history)
+  if was_misled { @suspect_others(poll) }
+  @observe(poll)
+}
+
+fn Cluster.suspect_others(edit self, poll: Poll) {
+  claim @set_aside.has(@primary) == (old @set_aside).has(@primary)
+  claim every report in poll.reports { report.server == @primary or @is_suspect(report.server) }
+
+  for report in poll.reports {
+    if report.server != @primary and @set_aside.get(report.server) != :second_primary {
+      @set_aside[report.server] = :misled
+    }
+  }
+}
+
+fn Cluster.install_primary(edit self, server: Name, history: History) {
   // A change of primary clears no other suspect.
   claim every other: Name {
     if other != server and (old self).is_suspect(other) { @is_suspect(other) }

@@ -319,7 +319,7 @@ test "a copy that has followed a restored primary is neither promoted nor repoin
     crash("db1")
     wait(20s)
     expect World.commands() == ["shut-out db1", "shut-out db1", "promote db3 2"]
-    expect log_of(process).contains("db2 is set aside: it may have a diverged primary's records")
+    expect log_of(process).contains("db2 is set aside: its records may not be the primary's")
 
     World.put(Server { name: "db2", source: "db3" })
     wait(2s)

@@ -57,7 +57,7 @@ fn describe_phase(cluster: Cluster) -> Text {
 table describe_fault(fault: Fault) -> Str {
   :diverged       => "its history has diverged"
   :second_primary => "it has accepted writes, and isn't the primary"
-  :misled         => "it may have a diverged primary's records"
+  :misled         => "its records may not be the primary's"
 }
 
 pub fn describe_obstacle(obstacle: Obstacle) -> Text {
