@@ -49,7 +49,8 @@ fn Referee.end_poll(edit self) {
   answers = replace(edit @unsaved, [])
   for server in answers {
     @saved[server.name] = server
-    @newest_era = max(@newest_era, server.era())
+    is_half_promoted = not server.is_primary and @successor == (server.name, server.era())
+    if not is_half_promoted { @newest_era = max(@newest_era, server.era()) }
     if @successor is some((name, era)) and server.name == name and server.is_primary {
       if server.era() >= era { @install(server, known: server) }
     }
@@ -131,8 +132,9 @@ pub fn Referee.judge_promotion(edit self, name: Text, era: Int) {
   known = @known else return
   expect known.records.count(record => not seen.records.has(record)) <= @max_lag
 
-  // Rule 4: it hasn't diverged.
-  expect seen.fits(known) or known.fits(seen)
+  // Rule 4: it hasn't diverged. An earlier attempt may have left it an era with no records.
+  eras = seen.eras.filter(((_, after)) => after < seen.records.size)
+  expect Server { ..seen, eras }.fits(known) or known.fits(seen)
 }
 
 // Rule 4: a server whose history has diverged is never repointed. It's judged as it answered, since

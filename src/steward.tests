@@ -147,6 +147,20 @@ test "the successor catches up first, and a restart doesn't change who it is" wi
   })
 }
 
+test "a promotion that stops halfway is finished, in the same era" with scenarios {
+  with_tool(() => {
+    change("db3", (edit server) => server.stops_halfway = true)
+    process = lose_primary()
+    wait(20s)
+    process.signal(:kill)
+    change("db3", (edit server) => server.stops_halfway = false)
+    _ = start_steward("--max-lag 4")
+    wait(2s)
+    expect World.server("db3").is_primary and World.server("db3").eras == [(1, 0), (2, 8)]
+    expect World.server("db2").source == "db3"
+  })
+}
+
 test "a silent copy that may be the best is waited for, until the patience runs out"
     with scenarios {
   with_tool(() => {

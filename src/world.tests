@@ -18,6 +18,7 @@ pub data Server {
   is_applying: Bool = true,
   has_clients: Bool = true,         // whether anyone writes to it, if it's a primary
   has_broken_switch: Bool = false,  // Shutting it out succeeds, and does nothing.
+  stops_halfway: Bool = false,      // Promoting it begins the era, and then fails.
   refuses: List<Text> = [],         // the driver's commands that fail on it
   hangs_on: List<Text> = [],        // and those that never end
   tamperings: Int = 0,              // how often a person has changed its role or its history
@@ -164,7 +165,7 @@ fn Servers.carry_out(edit self, server: Server, words: [Text]) -> Reply {
   if not server.is_up { return :refused }
   match words {
     ["status", _] => return :printed(@status_of(server))
-    ["promote", _, era] => @promote(server, parse_era(era))
+    ["promote", _, era] => return @promote(server, parse_era(era))
     ["repoint", _, source] => @update(Server { ..server, source })
     else => panic("the driver has no such command")
   }
@@ -172,20 +173,26 @@ fn Servers.carry_out(edit self, server: Server, words: [Text]) -> Reply {
   :printed("")
 }
 
-fn Servers.promote(edit self, server: Server, era: Int) {
-  if server.is_primary { return }
+fn Servers.promote(edit self, server: Server, era: Int) -> Reply {
+  if server.is_primary { return :printed("") }
 
   // The steward can't know what a person has done to a server since it last answered.
   expect not @by_name.any((_, other) => other.accepts_writes() and @referee.knows_of(other))
   expect server.applied == server.records.size or not @referee.knows_of(server)
-  expect @by_name.all((_, other) => other.eras.all(((number, _)) => number != era))
-  @update(Server {
-    ..server,
-    is_primary: true,
-    has_clients: true,
-    source: none,
-    eras: server.eras + [(max(era, server.era() + 1), server.records.size)],
-  })
+  has_begun = server.eras.last() == (era, server.records.size)
+  for name, other in @by_name {
+    expect (has_begun and name == server.name) or other.eras.all(((number, _)) => number != era)
+  }
+
+  var eras = server.eras
+  if not has_begun { eras.push((max(era, server.era() + 1), server.records.size)) }
+  if server.stops_halfway {
+    @update(Server { ..server, eras })
+    return :refused
+  }
+
+  @update(Server { ..server, is_primary: true, has_clients: true, source: none, eras })
+  :printed("")
 }
 
 fn Servers.status_of(self, server: Server) -> Text {
