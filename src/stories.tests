@@ -22,6 +22,7 @@ type Event =
   | toggle_server_link(Machine)
   | toggle_applying(Machine)
   | toggle_refusing(Machine, Order)
+  | toggle_stopping_halfway
   | kill_steward
   | cut_steward_power
   | by_hand(Deed, Machine)
@@ -86,6 +87,9 @@ fn Stage.play(edit self, event: Event) {
     :toggle_refusing(machine, order) => change(name_of(machine), (edit server) => {
       server.refuses = if server.refuses.is_empty() { [order.word] } else { [] }
     })
+    :toggle_stopping_halfway => for server in World.servers() {
+      change(server.name, (edit each) => each.stops_halfway = not each.stops_halfway)
+    }
     :kill_steward => {
       scenarios.kill()
       @steward = launch(@max_lag)
@@ -140,6 +144,7 @@ fn heal() {
       is_reachable: true,
       is_linked: true,
       is_applying: true,
+      stops_halfway: false,
       refuses: [],
     })
   }
@@ -194,7 +199,7 @@ test "no story breaks a rule, and the cluster recovers once it's over" (setup: S
 // Generated stories are few, and often end before a failover has begun. These are long and busy.
 fn draw_event(edit rng: random.Rng, has_person: Bool) -> Event {
   machine = Machine.all[rng.below(Machine.all.size)]
-  match rng.below(if has_person { 21 } else { 16 }) {
+  match rng.below(if has_person { 22 } else { 17 }) {
     0..=2 => :write(rng.below(4) + 1)
     3..=4 => :lose_primary
     5..=7 => :toggle_power(machine)
@@ -204,6 +209,7 @@ fn draw_event(edit rng: random.Rng, has_person: Bool) -> Event {
     13 => :toggle_refusing(machine, Order.all[rng.below(Order.all.size)])
     14 => :kill_steward
     15 => :cut_steward_power
+    16 => :toggle_stopping_halfway
     else => :by_hand(Deed.all[rng.below(Deed.all.size)], machine)
   }
 }

@@ -186,7 +186,7 @@ fn Servers.promote(edit self, server: Server, era: Int) -> Reply {
 
   var eras = server.eras
   if not has_begun { eras.push((max(era, server.era() + 1), server.records.size)) }
-  if server.stops_halfway {
+  if server.stops_halfway or sim.should_fail("the promotion stops halfway") {
     @update(Server { ..server, eras })
     return :refused
   }
