@@ -19,7 +19,7 @@ pub type Cluster {
   pub readonly primary: Name,
   // the primary's history, as far as any server has been seen to have it
   pub readonly known: History,
-  // the highest that any server has shown, or an earlier failover had
+  // the highest that any server has shown, or an earlier failover had, but for a successor's own
   pub readonly newest_era: EraNumber = 1,
   pub readonly phase: Phase = :watching,
   pub readonly set_aside: Map<Name, Fault> = Map(),
@@ -55,10 +55,12 @@ pub fn Cluster.observe(edit self, poll: Poll) {
         and history.era() >= successor.era)
   }
 
-  // No era that a server has shown is ever forgotten.
+  // No era that a server has shown is ever forgotten. The phase holds the successor's own.
   claim @newest_era >= old @newest_era
   claim every report in poll.reports {
-    if report.answer is :answered(status) { status.history().era() <= @newest_era }
+    if report.answer is :answered(status) {
+      status.history().era() <= @newest_era or @has_begun_own_era(report.server, status.history())
+    }
   }
 
   // No poll marks a server as shut out. An old primary that's still listed rejoins only as a copy
@@ -114,7 +116,7 @@ pub fn Cluster.observe(edit self, poll: Poll) {
 
   @set_aside.retain((server, _) => poll.has(server))
   @shut_out.retain(server => server == @primary or poll.has(server))
-  @newest_era = max(@newest_era, poll.newest_era())
+  @observe_eras(poll)
   @observe_promotion(poll)
   prove every report in poll.reports {
     if report.server != @primary {
@@ -124,6 +126,7 @@ pub fn Cluster.observe(edit self, poll: Poll) {
     }
   }
 
+  prove every server in @shut_out { (old @shut_out).has(server) }
   prove every server in old @shut_out {
     @shut_out.has(server) or not poll.has(server) or (server == @primary and @phase != old @phase)
   }
@@ -181,7 +184,7 @@ pub spec fn Cluster.has_judged(self, report: Report, earlier: Fault?) -> Bool {
       is_misled = (was_suspect and not @vouches_for(replica))
         or (@set_aside.has(@primary) and replica.in_contact and replica.source == @primary)
       may_be_misled = replica.in_contact and not @vouches_for(replica)
-      if replica.history.has_diverged_from(@known) {
+      if @has_diverged(report.server, replica.history) {
         fault is not none
       } else if is_misled {
         fault == :misled
@@ -190,6 +193,29 @@ pub spec fn Cluster.has_judged(self, report: Report, earlier: Fault?) -> Bool {
       }
     }
   }
+}
+
+// The successor doesn't use up its own era, so a promotion that stopped halfway is simply repeated.
+fn Cluster.observe_eras(edit self, poll: Poll) {
+  claim @newest_era >= old @newest_era
+  claim every report in poll.reports {
+    if report.answer is :answered(status) {
+      status.history().era() <= @newest_era or @has_begun_own_era(report.server, status.history())
+    }
+  }
+
+  for report in poll.reports {
+    :answered(status) = report.answer else continue
+    if not @has_begun_own_era(report.server, status.history()) {
+      @newest_era = max(@newest_era, status.history().era())
+    }
+  }
+}
+
+// Whether this is the successor, in the era that it was given, with nothing written in it yet.
+pub fn Cluster.has_begun_own_era(self, server: Name, history: History) -> Bool {
+  @phase == :promoting(Successor { server, era: history.era() })
+    and history.eras.last()?.after == history.position
 }
 
 // A failover ends when the successor itself says that it accepts writes, in its new era.
@@ -356,7 +382,9 @@ fn Cluster.judge_others(edit self, poll: Poll) {
 
 proof fn fault_is_right(start: Cluster, end: Cluster, report: Report, exposed: Set<Name>) {
   require end.primary == start.primary and report.server != start.primary
-  require end.known == start.known and identical(end.shut_out, start.shut_out)
+  require end.phase == start.phase
+    and end.known == start.known
+    and identical(end.shut_out, start.shut_out)
   require end.set_aside.has(end.primary) == start.set_aside.has(start.primary)
   require end.set_aside.get(report.server) == start.fault_of(report, exposed)
   require every server, _ in end.set_aside {
@@ -412,7 +440,7 @@ fn Cluster.fault_of(self, report: Report, exposed: Set<Name>) -> Fault? {
       is_cleared = not @set_aside.has(@primary) and replica.history.era() == @known.era()
       is_misled = exposed.has(report.server) and not is_cleared
       if is_misled and (earlier == :misled or @set_aside.has(@primary)) { return :misled }
-      if replica.history.has_diverged_from(@known) { return :diverged }
+      if @has_diverged(report.server, replica.history) { return :diverged }
       if is_misled { :misled } else { none }
     }
   }
@@ -515,8 +543,25 @@ pub fn Cluster.is_in_service(self, server: Name) -> Bool {
   server != @primary and not @set_aside.has(server) and not @shut_out.has(server)
 }
 
+// A promotion that stops halfway leaves the successor in an empty era, which isn't held against it.
+pub fn Cluster.has_diverged(self, server: Name, history: History) -> Bool {
+  claim result == history.has_diverged_from(@known)
+    or (not result and @phase is :promoting(successor) and successor.server == server)
+
+  // Even then, each record that it shares with the primary was written in the same era.
+  claim every index: Int, record: Int {
+    if not result and history.wrote(index, record) and record <= @known.position {
+      @known.wrote(index, record) and @known.eras[index] == history.eras[index]
+    }
+  }
+
+  if not history.has_diverged_from(@known) { return false }
+  is_successor = @phase is :promoting(successor) and successor.server == server
+  not is_successor or history.up_to_last_record().has_diverged_from(@known)
+}
+
 pub fn Cluster.is_sound(self, server: Name, replica: Replica) -> Bool {
-  @is_in_service(server) and not replica.history.has_diverged_from(@known)
+  @is_in_service(server) and not @has_diverged(server, replica.history)
 }
 
 // The copies that answered, and that may be repointed or promoted.

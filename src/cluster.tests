@@ -115,6 +115,21 @@ test "a successor that accepts writes in an earlier era is a second primary" {
   expect cluster.set_aside.get("db2") == :second_primary
 }
 
+test "only the successor may have an era of its own, and only an empty one" {
+  (after, position) = each((5, 5), (4, 4), (4, 5), (5, 6))
+  halfway = copy_of("db1", history_of([(1, 0), (each(3, 4), after)], position), in_contact: false)
+  var cluster = promoting_db2()
+  cluster.observe(poll_of([silent(), halfway, halfway]))
+  expect cluster.set_aside.has("db2") == (position > after) and cluster.set_aside.has("db3")
+}
+
+test "the successor's era is used up once it has a record" {
+  position = each(5, 6)
+  var cluster = Cluster { ..promoting_db2(), newest_era: 2 }
+  cluster.observe(poll_of([silent(), copy_of("db1", history_of([(1, 0), (3, 5)], position))]))
+  expect cluster.newest_era == if position == 5 { 2 } else { 3 }
+}
+
 test "an era is remembered, whoever showed it and however far ahead it is" {
   far_ahead = history_of([(1, 0), (700, 5)], 5)
   var cluster = cluster_at(first_era(5))

@@ -37,7 +37,7 @@ pub spec fn is_witness(report: Report, cluster: Cluster) -> Bool {
     and report.answer is :answered(:replica(replica))
     and replica.source == cluster.primary
     and not replica.in_contact
-    and not replica.history.has_diverged_from(cluster.known)
+    and not cluster.has_diverged(report.server, replica.history)
 }
 
 pub spec fn most_have_lost_primary(cluster: Cluster, poll: Poll) -> Bool {
@@ -99,7 +99,7 @@ pub spec fn is_fit(standby: Standby, cluster: Cluster, poll: Poll, max_lag: Int)
     and standby.server != cluster.primary
     and not cluster.set_aside.has(standby.server)
     and not cluster.shut_out.has(standby.server)
-    and not standby.replica.history.has_diverged_from(cluster.known)
+    and not cluster.has_diverged(standby.server, standby.replica.history)
     and standby.replica.history.position + max_lag >= cluster.known.position
 }
 

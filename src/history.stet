@@ -26,7 +26,7 @@ pub fn History.era(self) -> EraNumber {
 }
 
 // Whether the era at this index wrote the record at this position.
-spec fn History.wrote(self, index: Int, record: Int) -> Bool {
+pub spec fn History.wrote(self, index: Int, record: Int) -> Bool {
   0 <= index < @eras.size
     and @eras[index].after < record <= @position
     and (index + 1 == @eras.size or record <= @eras[index + 1].after)
@@ -51,6 +51,18 @@ pub fn History.has_diverged_from(self, line: History) -> Bool {
 // Whether this history has every era and every record of `earlier`.
 pub fn History.continues(self, earlier: History) -> Bool {
   not earlier.has_diverged_from(self) and earlier.position <= @position
+}
+
+// This history as it was just after its last record, before any later era began.
+pub fn History.up_to_last_record(self) -> History {
+  claim every index: Int, record: Int {
+    if @wrote(index, record) {
+      result.wrote(index, record) and result.eras[index] == @eras[index]
+    }
+  }
+
+  last = @eras.find_last_where(era => era.after < @position) else 0
+  History { eras: @eras[..last + 1], position: @position }
 }
 
 // Adds records to the latest era, unless it reaches that position already.

@@ -1,6 +1,6 @@
 // What the servers say about themselves in one round of questions.
 import json { Json }
-import ./history { EraNumber, History }
+import ./history { History }
 
 // A server's name. It's passed to the driver as an argument, so it mustn't look like an option.
 pub type Name = Text
@@ -127,19 +127,6 @@ pub fn Poll.with_followers(self, servers: Set<Name>) -> Set<Name> {
     ) else return reached
     reached.add(next.server)
   }
-}
-
-pub fn Poll.newest_era(self) -> EraNumber {
-  claim every report in @reports {
-    if report.answer is :answered(status) { status.history().era() <= result }
-  }
-
-  var newest: EraNumber = 1
-  for report in @reports {
-    if report.answer is :answered(status) { newest = max(newest, status.history().era()) }
-  }
-
-  newest
 }
 
 // Returns none unless the server says that it accepts writes.
