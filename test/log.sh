@@ -9,6 +9,7 @@ export DEMO
 cat > driver <<'END'
 #!/bin/sh -e
 echo "about to $*" >&2
+if [ "$1" = promote ] && [ -e file ]; then (sleep 2; touch servers/survived) & fi
 exec "$DEMO" "$@"
 END
 chmod +x driver
@@ -42,3 +43,11 @@ fail_over() {
 mkfifo pipe
 head -n 1 pipe > /dev/null &
 fail_over pipe
+
+# The disk is full.
+if [ -w /dev/full ]; then fail_over /dev/full; fi
+
+# A log that works gets what the driver printed, and what the driver leaves running is left alone.
+fail_over file
+grep -q 'about to promote db2 2' file
+wait_for test -e servers/survived
