@@ -1,6 +1,7 @@
 // The operator's program, which is the steward's only way to reach a server.
 import cli
 import exec { any_argument }
+import io
 import tasks
 import ./history { EraNumber }
 import ./poll { Answer, Name, Poll, Report }
@@ -12,6 +13,9 @@ pub type Outcome = done | failed(why: Text)
 
 // More than this could run out of processes or open files.
 pub const max_commands_at_once = 64
+
+// How long to go on reading once the driver has exited, if something still holds its output open.
+const read_after = 200ms
 
 // The driver may leave a process running on purpose, such as a shared SSH connection. But if it's
 // stopped, all that it started is stopped too.
@@ -41,7 +45,7 @@ fn Driver.ask(self, server: Name) -> Answer {
     "{program} status {any_argument(server)}",
     exec.Start { ..start_options(), has_side_effects: false },
     timeout: @poll_timeout,
-    stop: exec.StopOptions { grace: 0s, read_after: 200ms },
+    stop: exec.StopOptions { grace: 0s, read_after },
   ) catch e {
     e.result
   }
@@ -71,7 +75,8 @@ pub fn Driver.repoint(self, server: Name, primary: Name) -> Outcome {
   @command(["repoint", server, primary])
 }
 
-// What the command prints on standard error goes to the steward's log.
+// What the command prints on standard error is passed on to the steward's log. If it wrote there
+// itself, a log that's closed or full would make it fail.
 fn Driver.command(self, words: [Text]) -> Outcome {
   // Only an exit with 0 confirms anything.
   claim if result is :done {
@@ -82,12 +87,14 @@ fn Driver.command(self, words: [Text]) -> Outcome {
   program = @program.setting()
   result = exec.run(
     "{program} {any_argument(words)}",
-    exec.Start { ..start_options(), output: :discard, error: :inherit },
+    exec.Start { ..start_options(), output: :discard },
     timeout: @command_timeout,
+    stop: exec.StopOptions { read_after },
   ) catch e {
     e.result
   }
 
+  if not result.error.is_empty() { io.print_error(result.error.trim_end().utf8_lossy()) }
   if result.status is :exited(0) { :done } else { :failed(describe_ending(result.status)) }
 }
 
