@@ -43,6 +43,12 @@ pub fn History.has_diverged_from(self, line: History) -> Bool {
     }
   }
 
+  // A history that `line` went through hasn't, however far behind it is.
+  claim if @eras == line.eras { not result }
+  claim if @eras.size < line.eras.size and @eras == line.eras[..@eras.size] {
+    result == (@position > line.eras[@eras.size].after)
+  }
+
   count = @eras.size
   if count > line.eras.size or @eras != line.eras[..count] { return true }
   count < line.eras.size and @position > line.eras[count].after
@@ -50,6 +56,13 @@ pub fn History.has_diverged_from(self, line: History) -> Bool {
 
 // Whether this history has every era and every record of `earlier`.
 pub fn History.continues(self, earlier: History) -> Bool {
+  claim if @eras == earlier.eras { result == (@position >= earlier.position) }
+  claim every index: Int, record: Int {
+    if result and earlier.wrote(index, record) {
+      @wrote(index, record) and @eras[index] == earlier.eras[index]
+    }
+  }
+
   not earlier.has_diverged_from(self) and earlier.position <= @position
 }
 
