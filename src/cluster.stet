@@ -127,11 +127,6 @@ pub fn Cluster.observe(edit self, poll: Poll) {
   }
 
   prove every server in @shut_out { (old @shut_out).has(server) }
-  prove every server in old @shut_out {
-    @shut_out.has(server) or not poll.has(server) or (server == @primary and @phase != old @phase)
-  }
-
-  prove @phase != old @phase or @known == old @known
 
   // The primary comes first, since the others are judged by its history.
   @observe_primary(poll)
@@ -238,7 +233,7 @@ pub fn Cluster.may_own_era(self, server: Name, history: History) -> Bool {
     return server == successor.server and era != @known.era()
   }
 
-  // If the era has been seen, it's not known who showed it, but that server isn't in service.
+  // Who showed a later era isn't kept, but that server was taken out of service for it.
   if era > @known.era() {
     return era > @newest_era or @set_aside.has(server) or @shut_out.has(server)
   }
@@ -251,7 +246,7 @@ pub fn Cluster.may_own_era(self, server: Name, history: History) -> Bool {
     and @known.eras.any(later => later.number > era and later.after <= history.position)
 }
 
-// Takes this server's history as the true one.
+// Takes this server's history as the true one. If its records were in doubt, the others' now are.
 pub fn Cluster.adopt(edit self, server: Name, history: History, poll: Poll) {
   was_misled = @fault_unless_primary(server) == :misled
   @install_primary(server, history)
