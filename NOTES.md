@@ -14,6 +14,23 @@
 - **What about a copy that goes on following a primary that has lost records?** Its numbers can't
   show whether its records are the true ones, so it's set aside. If that leaves no fit copy, the
   steward waits for a person.
+- **And one that's never seen in contact with it, but gains records?** It's trusted, since they may
+  be true ones, and so it can be promoted with the wrong ones. The alternative is to wait for a
+  person whenever a primary has lost records.
+- **Is one copy's word enough against a working primary?** Today it is. A server that's further on
+  in the same era, even one from another cluster, makes the primary seem to have lost records. The
+  primary can then be shut out, and that server promoted. The alternative is never to shut out a
+  primary that accepts writes, which leaves a wiped one running until a person comes.
+- **What about a server that was seen to take writes in the primary's own era?** It rejoins once it's
+  a copy again, since it looks the same as one that was rebuilt, and it can be promoted. The
+  alternative is to keep it aside until a person clears it.
+- **What if a copy shows a later era than the primary has?** It counts as diverged, so its records
+  don't count toward `--max-lag`, and on a first start a stale primary is believed over it. The
+  alternative is to wait for a person.
+- **What if the successor has lost records by the time it accepts writes?** It becomes the primary,
+  and the copies that have them are set aside. The alternative is to wait for a person.
+- **Must every silent server be shut out before a promotion?** Only former primaries are, so a copy
+  that a person promoted out of sight would be a second primary.
 
 ## Rules that must always hold
 1. No copy is promoted until the old primary is confirmed shut out.
@@ -35,10 +52,10 @@
 - The successor is chosen after the shut-out, from the copies that answer. If the best of them is
   missing records and another is silent, the choice waits for up to `--patience`.
 - A tie goes to the later era, then to the copy that has applied more, and then to the first listed.
-- The successor's era is higher than any that a server has shown, or that an earlier failover was
-  given. If a person uses that number before the promotion, the successor gets a higher one.
-- A promotion that stops halfway, with a copy in the new era or a primary in the old one, sets the
-  successor aside. The failover then waits for a person to finish or undo it.
+- The successor's era is higher than any that another server has shown, or that an earlier failover
+  was given. If a person uses that number before the promotion, the successor gets a higher one.
+- A promotion that stops halfway, with a copy in an empty new era, is run again. If the successor
+  accepts writes in the old era, it's set aside, and the failover waits for a person.
 - Catching up has no time limit. A successor that turns out to trail too far holds up the failover.
 - Just before a promotion, the old primary is shut out again, and so is each earlier one that doesn't
   answer as a copy. All have to be confirmed, so take a server that's gone for good off the list.
@@ -47,10 +64,14 @@
 - Any other second primary is set aside, and not shut out. No failover goes ahead until it answers
   as a copy, is adopted or is taken off the list.
 - A diverged copy rejoins once its history fits again. A primary that has lost records stays set
-  aside until it's replaced or adopted. Give it a new era before you adopt it.
-- A copy that's in contact with the primary while that is set aside is set aside too, since its
-  records may be the wrong ones. They still count toward the last known position. It rejoins once
-  the primary has been replaced or adopted, and it answers in the present era.
+  aside while it's the primary, unless it's adopted.
+- A suspect is a server whose records may be wrong though its numbers fit: a primary that is or was
+  set aside, a second primary, or a copy in contact with a suspect, even through other copies. It's
+  set aside until it answers as a copy in the era of a sound primary. A suspect copy's records still
+  count toward the last known position.
+- `adopt` refuses a server whose era is known to be another's, or that has lost records in its era,
+  and says which era to give it. An earlier primary that lost nothing can be taken back as it is.
+- Adopting a suspect, other than a second primary, makes suspects of all the other servers.
 - Every sound copy is pointed straight at the primary, so a chain of copies isn't kept. Nobody is
   repointed during a failover, or to a primary that is set aside, says that it's a copy, or is
   silent while there's a second one.

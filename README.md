@@ -19,10 +19,11 @@ Build it with `stet build`, which writes tmp/main. Then fail over three pretend 
 |-|-|
 | `watch` | Polls all the servers at once, acts, and logs each change on standard error, until a signal stops it. |
 | `status` | Polls once, prints what it finds, and changes nothing. It exits with 3 if anything needs attention. Give it the same options as `watch`. |
-| `adopt SERVER` | Takes that server as the primary, and gives up any failover. It has to be the only one that accepts writes. |
+| `adopt SERVER` | Takes that server as the primary, and gives up any failover. It has to be the only one that accepts writes, in an era of its own. |
 
 `--max-lag` is how many records a successor may be missing, and is 0 unless you set it. `--help` has
-the other options. A wrong command line exits with 2, and any other failure with 1.
+the other options. A wrong command line exits with 2, lost output with 101, and any other failure
+with 1.
 
 To change the primary by hand, or to end a failover that can't finish: stop the steward, make sure
 that only the server you want can accept writes, `adopt` it, and start the steward again.
@@ -30,13 +31,15 @@ that only the server you want can accept writes, `adopt` it, and start the stewa
 ## The driver
 The steward reaches the servers only through a program of yours, such as demo/driver. It exits with
 0 once it has done what was asked. A command may be interrupted or repeated, so each has to be safe
-to run again, and must not take effect after it has been stopped.
+to run again, and must not take effect after it has been stopped. What a command other than `status`
+prints on standard error is added to the log when it ends. A process that it leaves running has to
+write somewhere else.
 
 | The steward runs | The driver |
 |-|-|
 | `status SERVER` | Prints JSON as below, or fails if the server can't be reached. |
 | `shut-out SERVER` | Makes sure that it accepts no writes and feeds no copy, as by switching it off. It succeeds if that's already so. |
-| `promote SERVER ERA` | Makes it a primary, in a new era with that number or a higher one. |
+| `promote SERVER ERA` | Makes it a primary, in a new era with that number or a higher one. It begins the era before it accepts writes. |
 | `repoint SERVER PRIMARY` | Sets it to follow PRIMARY, even if that is down. |
 
     {"role":"primary","history":{"eras":[{"number":1,"after":0},{"number":2,"after":90}],"position":120}}
@@ -57,8 +60,8 @@ once, which is checked as the command line is read.
 - Nobody is shut out for the first time but the primary. Then it doesn't say that it accepts writes,
   or else it has been set aside. No copy is in contact with it, more than half of the copies in
   service say that they've lost it, and some copy is fit to succeed it.
-- The primary is set aside just when it has lost records or diverged, and no poll clears it while
-  it's the primary.
+- The primary is set aside just when it has diverged, or accepts writes without all the known
+  records. No poll clears it while it's the primary.
 - A server counts as shut out only once the driver's `shut-out` has exited with 0. While it's
   listed, it stays so until it answers as a copy in the present era, or becomes the primary. Until
   then, each plan shuts it out again if it says that it accepts writes.
@@ -76,8 +79,9 @@ once, which is checked as the command line is read.
   answer as a copy.
 - No promotion is planned while any server says that it accepts writes, any copy is in contact with
   the old primary, or the successor has records to apply.
-- Its era is higher than any that a server has shown. The failover ends just when the successor
-  says that it accepts writes, in that era or a later one.
+- Its era is higher than any that a server has shown, unless that's the successor itself, with the
+  era still empty. Empty eras aren't held against a successor. The failover ends just when it says
+  that it accepts writes, in that era or a later one.
 - A second primary is set aside, and stays so while it's silent. Meanwhile no failover begins, and
   nobody is chosen or promoted.
 
@@ -88,10 +92,15 @@ once, which is checked as the command line is read.
   saved, and it starts afresh only if there's no file.
 
 **Diverged servers (4)**
-- A copy that has diverged is set aside, and so is one in contact with a primary that has lost
-  records. No plan repoints either, and none repoints anyone during a failover.
+- A copy that has diverged is set aside. So is one that's a suspect (see NOTES.md), or in contact
+  with one, unless it's in a sound primary's era. A change of primary clears no other suspect.
+- No plan repoints a server that's set aside, and none repoints anyone during a failover.
 - If a history isn't judged to have diverged, each record that it shares with the primary's was
-  written in the same era.
+  written in the same era. One that the primary's went through is never judged to have diverged.
+- `adopt` keeps the present era only for the same primary, if that isn't set aside, and without
+  lowering the last known position. It never gives the successor's era to another server.
+- If it takes a primary that was set aside, or a server whose records were in doubt, every other
+  server is out of service unless it has just answered in the new era.
 
 **The loop**
 - Each `shut-out`, `repoint` and `promote` is called for by that round's plan, which was made from
@@ -108,14 +117,16 @@ its phase doesn't agree with whether the primary is shut out.
   repointed. The timing of `--patience`, the wait for a silent copy, and how ties are broken.
 - That a save outlasts a power cut, that the lock keeps other stewards out, and that after a failed
   save the next round starts from that round's state and not an older one.
-- That a sound history is never judged to have diverged or lost records, and when a copy that
-  followed such a primary may rejoin.
+- That a promotion that stopped halfway is finished, and that a broken log doesn't stop a failover.
+- That a copy in an old era isn't set aside for being in contact with a sound server.
 - Reading the command line and the driver's answers, and starting the driver with the right words.
-- Finding the first primary, all of `adopt` and `status`, and all that's reported.
+- Finding the first primary, the rest of `adopt`, all of `status`, and all that's reported.
 
-The tests run the whole program against simulated servers, with kills, power cuts, a failing disk
-and hung commands. Those servers keep every record, and judge each command by rules 1 to 5 as it
-arrives. Random stories have two to five servers and a `--max-lag` from 0 to 4, and in them a person
+The tests run the whole program against simulated servers, with kills, power cuts, a failing disk,
+hung commands and half-done promotions. Those servers keep every record, and judge each command by
+rules 1 to 5 as it arrives.
+
+Random stories have two to five servers and a `--max-lag` from 0 to 4, and in them a person
 promotes, demotes, wipes, rebuilds and adopts servers. The built program is run against 100 pretend
 servers. It hasn't been run against a real database.
 
@@ -125,3 +136,7 @@ The stories leave these out, or excuse them.
   copy can be promoted beside one that a person promoted out of the steward's sight.
 - A primary that loses records and writes past the last known position, in the same era, between
   two answers. Or a copy that takes such records, and is never seen in contact meanwhile.
+- A server that has other records under the primary's era number, such as one from another cluster,
+  or one that took writes without a new era. It passes for sound (see NOTES.md).
+- Which of two servers that a person promoted into the same era owns it. And once a suspect copy has
+  been seen as a second primary, adopting it no longer sets the others aside.
