@@ -161,6 +161,18 @@ test "a promotion that stops halfway is finished, in the same era" with scenario
   })
 }
 
+test "it's finished even if a silent copy has followed the successor into that era" with scenarios {
+  with_tool(() => {
+    change("db3", (edit server) => server.stops_halfway = true)
+    _ = lose_primary()
+    wait(20s)
+    World.put(Server { ..World.server("db2"), source: "db3", refuses: ["status"] })
+    change("db3", (edit server) => server.stops_halfway = false)
+    wait(4s)
+    expect World.server("db3").is_primary and World.server("db2").eras == [(1, 0), (2, 8)]
+  })
+}
+
 test "a silent copy that may be the best is waited for, until the patience runs out"
     with scenarios {
   with_tool(() => {

@@ -180,8 +180,8 @@ fn Servers.promote(edit self, server: Server, era: Int) -> Reply {
   expect not @by_name.any((_, other) => other.accepts_writes() and @referee.knows_of(other))
   expect server.applied == server.records.size or not @referee.knows_of(server)
   has_begun = server.eras.last() == (era, server.records.size)
-  for name, other in @by_name {
-    expect (has_begun and name == server.name) or other.eras.all(((number, _)) => number != era)
+  for _, other in @by_name {
+    expect (has_begun and other.fits(server)) or other.eras.all(((number, _)) => number != era)
   }
 
   var eras = server.eras
