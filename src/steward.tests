@@ -227,6 +227,27 @@ test "an old primary that's switched back on holds up the promotion" with scenar
   })
 }
 
+test "records that reach the successor just before the last shut-out are applied too"
+    with scenarios {
+  with_tool(() => {
+    _ = start_steward()
+    change("db2", (edit server) => server.is_applying = false)
+    World.put(Server { ..World.server("db1"), is_up: false, is_reachable: false })
+    expect becomes_true(30s, () => World.commands() == ["shut-out db1"])
+
+    // The copies have answered the next poll, which is still waiting for db1.
+    wait(2s)
+    change("db1", (edit server) => server.is_up = true)
+    World.write(3)
+    wait(10s)
+    expect not World.server("db2").is_primary
+
+    change("db2", (edit server) => server.is_applying = true)
+    wait(10s)
+    expect World.server("db2").eras == [(1, 0), (2, 3)]
+  })
+}
+
 test "a successor that turns out to trail too far is neither promoted nor replaced" with scenarios {
   with_tool(() => {
     change("db3", (edit server) => server.is_applying = false)
