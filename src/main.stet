@@ -12,7 +12,7 @@ import ./store
 import ./wording
 
 // A promotion begins only once the state that names its successor has been saved.
-claim before steward.Steward.promote(_, successor, cluster) inside steward.Steward.run_round {
+claim before steward.Steward.promote(_, successor, cluster, _) inside steward.Steward.run_round {
   last store.save(_, saved) returned _
     and saved.phase == :promoting(successor)
     and saved.primary == cluster.primary

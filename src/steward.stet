@@ -152,7 +152,7 @@ fn Steward.run_round(edit self) {
   if next.has_commands() or @saved != cluster { @save(cluster) }
   are_all_out = @shut_out(next.shut_out)
   @repoint(next.repoint, cluster.primary)
-  if are_all_out and next.promote is some(successor) { @promote(successor, cluster) }
+  if are_all_out and next.promote is some(successor) { @promote(successor, cluster, poll) }
 }
 
 // Each phase gets the whole patience, and so does each fresh loss of the primary.
@@ -202,11 +202,19 @@ fn Steward.shut_out(edit self, servers: [Name]) -> Bool {
 
 // The old primary is shut out once more first. The earlier confirmation may be hours old, or from
 // before a restart, and someone may have switched that server back on since.
-fn Steward.promote(edit self, successor: Successor, cluster: Cluster) {
+fn Steward.promote(edit self, successor: Successor, cluster: Cluster, poll: Poll) {
   claim before Driver.promote(_, server, era) {
     last Driver.shut_out(_, cluster.primary) returned :done
       and server == successor.server
       and era == successor.era
+  }
+
+  // The successor is asked again once nothing can feed it, and has to say just what it said before.
+  claim before Driver.poll(_, _) { Driver.shut_out(_, cluster.primary) returned :done }
+  claim before Driver.promote(_, server, _) {
+    any Driver.poll(_, _) returned again {
+      any report in again.reports { report.server == server and poll.reports.has(report) }
+    }
   }
 
   outcome = @config.driver.shut_out(cluster.primary)
