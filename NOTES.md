@@ -59,6 +59,7 @@
 - Catching up has no time limit. A successor that turns out to trail too far holds up the failover.
 - Just before a promotion, the old primary is shut out again, and so is each earlier one that doesn't
   answer as a copy. All have to be confirmed, so take a server that's gone for good off the list.
+  If the successor's answer has changed by then, the promotion waits for the next poll.
 - A server that was shut out is shut out again whenever it says that it accepts writes. It's never
   repointed, and rejoins once it answers as a copy in the present era.
 - Any other second primary is set aside, and not shut out. No failover goes ahead until it answers

@@ -76,7 +76,7 @@ once, which is checked as the command line is read.
 **Promoting (1, 6)**
 - A copy is promoted only after the state that names it as the successor has been saved. After that,
   the driver has to confirm that the old primary is shut out, and so is each earlier one that didn't
-  answer as a copy.
+  answer as a copy. Then the successor is asked again, and has to give the same answer.
 - No promotion is planned while any server says that it accepts writes, any copy is in contact with
   the old primary, or the successor has records to apply.
 - Its era is higher than any that a server has shown, unless that's the successor itself, with the

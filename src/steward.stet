@@ -222,6 +222,11 @@ fn Steward.promote(edit self, successor: Successor, cluster: Cluster, poll: Poll
     return @report_failure("shut out {cluster.primary}", outcome)
   }
 
+  again = @config.driver.poll([successor.server])
+  if not poll.reports.has(again.reports[0]) {
+    return @journal.say("waiting: the successor's answer has changed")
+  }
+
   @journal.say("promoting {successor.server}; the last known position is {cluster.known.position}")
   @report_failure(
     "promote {successor.server}",
