@@ -130,10 +130,25 @@ Random stories have two to five servers and a `--max-lag` from 0 to 4, and in th
 promotes, demotes, wipes, rebuilds and adopts servers. The built program is run against 100 pretend
 servers. It hasn't been run against a real database.
 
+## Limits
+- With two copies, one of which is down, there's no failover until that one is back or is taken off
+  the list.
+- If the successor dies for good, nobody accepts writes until a person adopts another server.
+- The successor fetches nothing from the other copies, so records that only they have are lost, up
+  to `--max-lag`.
+- An interrupted failover keeps its successor, but may give it a higher era than before.
+- A copy that goes on following a primary that has lost records is set aside, even if its own are
+  the true ones. That can leave no copy fit to succeed.
+- A server that was seen to take writes in the primary's own era looks like a rebuilt one once it's
+  a copy again, and can be promoted. So rebuild it before you make it a copy.
+- A copy in a later era than the primary's counts as diverged, so `--max-lag` doesn't protect its
+  records. On a first start, a stale primary is believed over it.
+- Of the silent servers, only former primaries are shut out before a promotion. So a copy can be
+  promoted beside one that a person promoted out of the steward's sight.
+
 ## What it can't see
 The stories leave these out, or excuse them.
-- Whatever happens to a server between its answer and the next command, or while it's silent. So a
-  copy can be promoted beside one that a person promoted out of the steward's sight.
+- Whatever happens to a server between its answer and the next command, or while it's silent.
 - A primary that loses records and writes past the last known position, in the same era, between
   two answers. Or a copy that takes such records, and is never seen in contact meanwhile.
 - A server that has other records under the primary's era number, such as one from another cluster,
