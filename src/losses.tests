@@ -1,0 +1,84 @@
+// What the steward does when records seem to have been lost, from end to end.
+import server/scenarios { HostProcess, becomes_true, wait }
+import ./scenes { log_of, start_steward, with_tool }
+import ./world { Server, World, change, crash }
+
+with World = world.Servers.new(3)
+
+const needs_a_person = "waiting: the primary is set aside, so a person has to adopt a server"
+
+// The steward has seen every server at position 100.
+fn start_at_100(more_options: Str = "") -> HostProcess {
+  World.write(100)
+  start_steward(more_options)
+}
+
+// The server comes back from a backup that has this many records.
+fn restore(name: Str, position: Int) {
+  change(name, (edit server) => {
+    server.records.truncate(position)
+    server.applied = position
+    server.is_up = true
+  })
+}
+
+// db3 shows records that no other server has had.
+fn give_db3_other_records(position: Int) {
+  records = List.filled_by(position, i => -1 - i)
+  World.put(Server { name: "db3", source: "db1", records })
+}
+
+test "a working primary isn't replaced by a server from another cluster" with scenarios {
+  with_tool(() => {
+    process = start_at_100()
+    give_db3_other_records(5000)
+    change("db2", (edit server) => server.is_linked = false)
+    wait(30s)
+    expect World.commands().is_empty()
+    expect log_of(process).ends_with(needs_a_person)
+  })
+}
+
+test "nor is a restored one, by a copy that has gained records unseen" with scenarios {
+  with_tool(() => {
+    process = start_at_100()
+    restore("db1", 60)
+    wait(2s)
+    if each(false, true) { crash("db1") }
+    give_db3_other_records(120)
+    wait(30s)
+    expect World.commands().is_empty()
+    expect log_of(process).lines().filter(line => line.starts_with("waiting")) == [needs_a_person]
+  })
+}
+
+test "a failover is called off if the primary is set aside before it's shut out" with scenarios {
+  with_tool(() => {
+    process = start_at_100()
+    World.put(Server { ..World.server("db1"), is_up: false, refuses: ["shut-out"] })
+    expect becomes_true(30s, () => World.commands() == ["shut-out db1"])
+
+    restore("db1", 60)
+    change("db1", (edit server) => server.refuses = [])
+    wait(2s)
+    crash("db1")
+    wait(30s)
+    expect World.commands() == ["shut-out db1"]
+    expect log_of(process).count("the primary is db1, in era 1") == 2
+    expect log_of(process).contains(needs_a_person)
+  })
+}
+
+test "but it goes on once the shut-out is confirmed" with scenarios {
+  with_tool(() => {
+    process = start_at_100()
+    crash("db1")
+    expect becomes_true(30s, () => World.commands() == ["shut-out db1"])
+
+    restore("db1", 60)
+    wait(10s)
+    expect World.server("db2").accepts_writes() and not World.server("db1").is_up
+    expect log_of(process).contains("db1 is set aside")
+    expect not log_of(process).contains(needs_a_person)
+  })
+}

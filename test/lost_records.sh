@@ -1,0 +1,102 @@
+#!/bin/sh
+# What the built program, $PROGRAM, says when records seem to have been lost. The driver is sh, so
+# `status` is a script. It runs in an empty folder.
+set -eu
+
+echo 'cat "$1.json" 2>/dev/null' > status
+mkdir state
+
+# history POSITION [AFTER]: it's in era 1, or in an era 2 that began after that position.
+history() {
+  eras='{"number":1,"after":0}'
+  [ -z "${2-}" ] || eras="$eras,{\"number\":2,\"after\":$2}"
+  echo "{\"eras\":[$eras],\"position\":$1}"
+}
+
+# begin POSITION NEWEST_ERA PHASE SET_ASIDE SHUT_OUT: db1 is the primary, and every server is silent.
+begin() {
+  rm -f db*.json
+  echo "{\"primary\":\"db1\",\"known\":$(history "$1"),\"newest_era\":$2,\"phase\":$3," \
+    "\"set_aside\":$4,\"shut_out\":$5}" > state/state.json
+}
+
+# writer SERVER POSITION [AFTER]
+writer() { echo "{\"role\":\"primary\",\"history\":$(history "$2" "${3-}")}" > "$1.json"; }
+
+# copy SERVER POSITION APPLIED IN_CONTACT
+copy() {
+  echo "{\"role\":\"copy\",\"history\":$(history "$2"),\"applied\":$3,\"source\":\"db1\"," \
+    "\"in_contact\":$4}" > "$1.json"
+}
+
+# expect CODE ARGUMENT...: the output has to be what's on standard input.
+expect() {
+  wanted=$1
+  shift
+  code=0
+  "$PROGRAM" --state state --driver sh -s db1 -s db2 -s db3 "$@" > out < /dev/null || code=$?
+  diff - out
+  test $code = "$wanted"
+}
+
+promoting='{"promoting":{"server":"db2","era":2}}'
+
+# db3 is from another cluster.
+begin 5000 1 '"watching"' '{}' '[]'
+writer db1 100
+copy db2 100 100 false
+copy db3 5000 5000 false
+expect 3 status <<'END'
+db1 accepts writes (era 1, position 100)
+db2 has lost contact with db1 (era 1, position 100, applied 100)
+db3 has lost contact with db1 (era 1, position 5000, applied 5000)
+the primary is db1, in era 1
+db1 is set aside: its history has diverged
+the last known position is 5000
+waiting: the primary is set aside, so a person has to adopt a server
+END
+
+# db1 was restored and has gone silent, and db3 has gained records unseen.
+begin 100 1 '"watching"' '{"db1":"diverged"}' '[]'
+copy db2 100 100 false
+copy db3 120 120 false
+expect 3 status <<'END'
+db1 doesn't answer: the driver exited with 1
+db2 has lost contact with db1 (era 1, position 100, applied 100)
+db3 has lost contact with db1 (era 1, position 120, applied 120)
+the primary is db1, in era 1
+db1 is set aside: its history has diverged
+the last known position is 120
+waiting: the primary is set aside, so a person has to adopt a server
+END
+
+# That line takes the place of the one about a copy in contact.
+begin 100 1 '"watching"' '{}' '[]'
+writer db1 60
+copy db2 100 100 true
+copy db3 100 100 false
+expect 3 status <<'END'
+db1 accepts writes (era 1, position 60)
+db2 follows db1 (era 1, position 100, applied 100)
+db3 has lost contact with db1 (era 1, position 100, applied 100)
+the primary is db1, in era 1
+db1 is set aside: its history has diverged
+db2 is set aside: its records may not be the primary's
+the last known position is 100
+waiting: the primary is set aside, so a person has to adopt a server
+END
+
+# Once the shut-out is confirmed, the failover goes on.
+begin 100 1 "$promoting" '{"db1":"diverged"}' '["db1"]'
+copy db2 100 90 false
+copy db3 100 100 false
+expect 3 status <<'END'
+db1 doesn't answer: the driver exited with 1
+db2 has lost contact with db1 (era 1, position 100, applied 90)
+db3 has lost contact with db1 (era 1, position 100, applied 100)
+failing over from db1 to db2
+db1 is shut out
+db1 is set aside: its history has diverged
+the last known position is 100
+waiting: the successor is still applying its records
+END
