@@ -109,10 +109,11 @@ pub fn decide(edit cluster: Cluster, poll: Poll, max_lag: Lag, has_waited: Bool)
     cluster.shut_out.has(server) or (server == cluster.primary and cluster.phase is :shutting_out)
   }
 
-  // Then it isn't working, no copy can reach it, most copies have lost it, the patience has run
-  // out, and some copy is fit to succeed it.
+  // Then it isn't set aside and doesn't accept writes. No copy can reach it, most copies have lost
+  // it, the patience has run out, and some copy is fit to succeed it.
   claim if cluster.phase is :shutting_out {
-    (cluster.set_aside.has(cluster.primary) or not poll.writers().has(cluster.primary))
+    not cluster.set_aside.has(cluster.primary)
+      and not poll.writers().has(cluster.primary)
       and not failover.is_primary_feeding(cluster, poll)
       and failover.most_have_lost_primary(old cluster, poll)
       and (has_waited or old cluster.phase is :shutting_out)

@@ -9,6 +9,7 @@ pub type Referee {
   max_lag: Int = 0,
   primary: Server = Server { name: "db1" },  // as it was when it took over
   known: Server? = Server { name: "db1" },   // its log, as far as the steward has to know it
+  has_lost_records: Bool = false,            // whether it has accepted writes with fewer than those
   successor: (Text, Int)? = none,            // who was told to take over, and in which era
   shut_out: Set<Text> = Set(),
   latest: Map<Text, Sighting?> = Map(),  // It's none if the server didn't answer.
@@ -56,6 +57,13 @@ fn Referee.end_poll(edit self) {
     }
   }
 
+  if answers.first_where(server => server.name == @primary.name) is some(server)
+      and server.is_primary
+      and @known is some(known)
+      and server.records.size < known.records.size {
+    @has_lost_records = true
+  }
+
   for server in answers {
     known = @known else return
     if server.name != @primary.name {
@@ -73,6 +81,7 @@ fn Referee.end_poll(edit self) {
 fn Referee.install(edit self, server: Server, known: Server?) {
   @primary = server
   @known = known
+  @has_lost_records = false
   @successor = none
   @shut_out.swap_remove(server.name)
 }
@@ -98,14 +107,14 @@ fn Referee.last_answer(self, name: Str) -> Server? {
   @sightings().first_where(seen => seen.server.name == name)?.server
 }
 
-// Rule 5: a primary that is working, or that a copy can still reach, is never shut out.
+// Rule 5: a primary is never shut out for the first time if it has just said that it accepts
+// writes, was seen to lose records, or can still be reached by a copy.
 pub fn Referee.judge_shut_out(edit self, target: Server, servers: [Server]) {
   @end_poll()
   if @shut_out.has(target.name) { return }
   @expect_primary(target)
-  if @last_answer(target.name) is some(seen) {
-    expect not seen.is_primary or seen.tamperings != @primary.tamperings
-  }
+  expect not @has_lost_records
+  if @last_answer(target.name) is some(seen) { expect not seen.is_primary }
 
   followers = @sightings().filter(seen => seen.server.source == target.name)
   expect not followers.is_empty() and followers.all(seen => not seen.is_in_contact)
