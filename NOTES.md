@@ -1,13 +1,6 @@
 # Notes
 
 ## Open questions about the spec
-- **And one that's never seen in contact with it, but gains records?** It's trusted, since they may
-  be true ones, and so it can be promoted with the wrong ones. The alternative is to wait for a
-  person whenever a primary has lost records.
-- **Is one copy's word enough against a working primary?** Today it is. A server that's further on
-  in the same era, even one from another cluster, makes the primary seem to have lost records. The
-  primary can then be shut out, and that server promoted. The alternative is never to shut out a
-  primary that accepts writes, which leaves a wiped one running until a person comes.
 - **What if the successor has lost records by the time it accepts writes?** It becomes the primary,
   and the copies that have them are set aside. The alternative is to wait for a person.
 
@@ -17,7 +10,8 @@
    chosen.
 3. An interrupted failover resumes with the same successor, though its era may rise.
 4. A server whose history has diverged is never promoted or repointed, and I'm told about it.
-5. A primary that is working, or that a copy can still reach, is never shut out.
+5. A primary that is set aside, has just said that it accepts writes, or can still be reached by a
+   copy, is never shut out for the first time.
 6. Of the copies that answer, the one with the most records succeeds, and it has applied them all
    when it's promoted.
 
@@ -25,11 +19,14 @@
 - The steward knows no particular database. It reaches every server through the operator's driver.
 - With no saved state, the primary is the only server that accepts writes, even if a copy shows a
   later era. Until there's exactly one, the steward does nothing.
-- The primary is lost if it's silent, says that it's a copy, or has been set aside. A failover begins
-  once the copies have agreed in every poll for `--patience`, and only if some copy is fit.
+- The primary is lost if it's silent or says that it's a copy. A failover begins once the copies have
+  agreed in every poll for `--patience`, and only if some copy is fit.
 - More than half of the copies in service have to agree, and no copy may still be in contact.
 - A copy is in service unless it's set aside or shut out. Only one that follows the primary can agree.
 - A failover is called off if its grounds go away before the shut-out is confirmed.
+- While the primary is set aside, whether it answers or not, no failover begins, and one whose
+  shut-out isn't yet confirmed is called off. The only waiting line then says that a person has to
+  adopt a server. A failover whose shut-out is confirmed goes on.
 - The successor is chosen after the shut-out, from the copies that answer. If the best of them is
   missing records and another is silent, the choice waits for up to `--patience`.
 - A tie goes to the later era, then to the copy that has applied more, and then to the first listed.

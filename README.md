@@ -28,6 +28,26 @@ with 1.
 To change the primary by hand, or to end a failover that can't finish: stop the steward, make sure
 that only the server you want can accept writes, `adopt` it, and start the steward again.
 
+## When records seem to have been lost
+A primary that accepts writes without all the known records is set aside. It may have been wiped or
+restored, or a copy may have records from elsewhere, and the numbers can't show which. So there's no
+failover, and **even a wiped primary keeps running, and taking writes, until a person comes.**
+`status` and the log say:
+
+    waiting: the primary is set aside, so a person has to adopt a server
+
+Stop the steward, and find out which server has the right records.
+
+| To keep the primary | To replace it |
+|-|-|
+| 1. Make sure that no other server accepts writes. | 1. Shut it out yourself. |
+| 2. Give it a new era, as by making it a copy and promoting it again. | 2. Promote the copy that you trust, in a new era. |
+| 3. `adopt` it. | 3. `adopt` that copy. |
+
+The era's number has to be higher than any in use. Then start the steward again. A server that stays
+set aside rejoins once it's a copy in the new era, so rebuild it from the primary. Do the same with
+any other whose records you doubt.
+
 ## The driver
 The steward reaches the servers only through a program of yours, such as demo/driver. It exits with
 0 once it has done what was asked. A command may be interrupted or repeated, so each has to be safe
@@ -57,9 +77,10 @@ is about what the servers said in the last poll. Some of it relies on each serve
 once, which is checked as the command line is read.
 
 **Shutting out (5)**
-- Nobody is shut out for the first time but the primary. Then it doesn't say that it accepts writes,
-  or else it has been set aside. No copy is in contact with it, more than half of the copies in
-  service say that they've lost it, and some copy is fit to succeed it.
+- Nobody is shut out for the first time but the primary. Then it isn't set aside, and doesn't say
+  that it accepts writes. No copy is in contact with it, more than half of the copies in service say
+  that they've lost it, and some copy is fit to succeed it.
+- While it's set aside and not yet shut out, there's no failover, and each plan gives that reason.
 - The primary is set aside just when it has diverged, or accepts writes without all the known
   records. No poll clears it while it's the primary.
 - A server counts as shut out only once the driver's `shut-out` has exited with 0. While it's
@@ -137,6 +158,8 @@ servers. It hasn't been run against a real database.
 - The successor fetches nothing from the other copies, so records that only they have are lost, up
   to `--max-lag`.
 - An interrupted failover keeps its successor, but may give it a higher era than before.
+- One copy that's further on than the primary in the same era gets the primary set aside. There's
+  then no failover until a person comes, even if the primary dies.
 - A copy that goes on following a primary that has lost records is set aside, even if its own are
   the true ones. That can leave no copy fit to succeed.
 - A server that was seen to take writes in the primary's own era looks like a rebuilt one once it's
@@ -150,8 +173,10 @@ servers. It hasn't been run against a real database.
 The stories leave these out, or excuse them.
 - Whatever happens to a server between its answer and the next command, or while it's silent.
 - A primary that loses records and writes past the last known position, in the same era, between
-  two answers. Or a copy that takes such records, and is never seen in contact meanwhile.
+  two answers. Or a copy that takes such records, and is never seen in contact meanwhile. That copy
+  can still be promoted if the shut-out was already confirmed, or once a person has adopted another.
 - A server that has other records under the primary's era number, such as one from another cluster,
-  or one that took writes without a new era. It passes for sound (see NOTES.md).
+  or one that took writes without a new era. It passes for sound, and can be promoted unless the
+  primary is set aside first.
 - Which of two servers that a person promoted into the same era owns it. And once a suspect copy has
   been seen as a second primary, adopting it no longer sets the others aside.

@@ -8,6 +8,7 @@ pub type Lag = Int where it >= 0
 
 // Why a failover can't begin, or can't go on.
 pub type Obstacle =
+  | primary_set_aside
   | copy_in_contact(Name)
   | too_few_witnesses(agree: Int, needed: Int)
   | second_primary
@@ -60,8 +61,13 @@ pub spec fn knows_of_second_primary(cluster: Cluster) -> Bool {
 // steward that's cut off, so the copies have to have lost it too.
 pub fn doubt_about_failure(cluster: Cluster, poll: Poll) -> Obstacle? {
   claim (result is none)
-    == (most_have_lost_primary(cluster, poll) and not is_primary_feeding(cluster, poll))
+    == (not cluster.set_aside.has(cluster.primary)
+      and most_have_lost_primary(cluster, poll)
+      and not is_primary_feeding(cluster, poll))
+  claim (result == :primary_set_aside) == cluster.set_aside.has(cluster.primary)
 
+  // The numbers can't show whether it's the primary or a copy that has the wrong records.
+  if cluster.set_aside.has(cluster.primary) { return :primary_set_aside }
   if poll.copy_in_contact_with(cluster.primary) is some(server) { return :copy_in_contact(server) }
 
   // A copy that follows someone else knows nothing about the primary.

@@ -1,7 +1,7 @@
 // What the steward does when records seem to have been lost, from end to end.
-import server/scenarios { HostProcess, becomes_true, wait }
-import ./scenes { log_of, start_steward, with_tool }
-import ./world { Server, World, change, crash }
+import server/scenarios { HostProcess, becomes_true, run_command, wait }
+import ./scenes { adopt_by_hand, log_of, options, start_steward, with_tool }
+import ./world { Server, World, change, crash, promote_by_hand }
 
 with World = world.Servers.new(3)
 
@@ -39,7 +39,23 @@ test "a working primary isn't replaced by a server from another cluster" with sc
   })
 }
 
-test "nor is a restored one, by a copy that has gained records unseen" with scenarios {
+test "a person can then keep it, in a new era" with scenarios {
+  with_tool(() => {
+    process = start_at_100()
+    give_db3_other_records(5000)
+    wait(5s)
+    process.signal(:kill)
+    promote_by_hand("db1", 2)
+    expect adopt_by_hand("db1").stdout
+      == "the primary is db1, in era 2\ndb3 is set aside: its records may not be the primary's\n"
+
+    _ = start_steward()
+    World.put(Server { name: "db3", source: "db1" })
+    expect run_command("{options()} status").exit_code == 0 and World.commands().is_empty()
+  })
+}
+
+test "a restored primary isn't replaced by a copy that has gained records unseen" with scenarios {
   with_tool(() => {
     process = start_at_100()
     restore("db1", 60)

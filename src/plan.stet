@@ -120,6 +120,10 @@ pub fn decide(edit cluster: Cluster, poll: Poll, max_lag: Lag, has_waited: Bool)
       and any each in poll.copies() { failover.is_fit(each, old cluster, poll, max_lag) }
   }
 
+  // Until it has been shut out, a primary that's set aside is the reason that's given for waiting.
+  claim (result.obstacle == :primary_set_aside)
+    == (cluster.set_aside.has(cluster.primary) and not cluster.shut_out.has(cluster.primary))
+
   // A server that was shut out, and says that it accepts writes, is always shut out again.
   claim every server in poll.writers() {
     if cluster.shut_out.has(server) { result.shut_out.has(server) }
@@ -128,6 +132,7 @@ pub fn decide(edit cluster: Cluster, poll: Poll, max_lag: Lag, has_waited: Bool)
   // A failover that nothing holds up does go ahead. The primary is shut out,
   claim if is_free_to_go(old cluster, poll, has_waited)
       and old cluster.phase is :watching | :shutting_out
+      and not cluster.set_aside.has(cluster.primary)
       and failover.most_have_lost_primary(old cluster, poll)
       and any each in poll.copies() { failover.is_fit(each, old cluster, poll, max_lag) } {
     result.shut_out.has(cluster.primary)

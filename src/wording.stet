@@ -62,6 +62,7 @@ table describe_fault(fault: Fault) -> Str {
 
 pub fn describe_obstacle(obstacle: Obstacle) -> Text {
   reason: Text = match obstacle {
+    :primary_set_aside => "the primary is set aside, so a person has to adopt a server"
     :copy_in_contact(server) => "{server} is still in contact with the primary"
     :too_few_witnesses(agree, needed) =>
       "only {agree} of the {needed} copies needed have lost the primary"
