@@ -98,3 +98,70 @@ test "but it goes on once the shut-out is confirmed" with scenarios {
     expect not log_of(process).contains(needs_a_person)
   })
 }
+
+const successor_trails = "waiting: the successor trails the last known position too far"
+
+// db1 dies and db2 is chosen. It then accepts writes in era 2, with 40 of the 100 records.
+fn lose_records_in_promotion(more_options: Str = "") -> HostProcess {
+  process = start_at_100(more_options)
+  change("db2", (edit server) => server.refuses = ["promote"])
+  crash("db1")
+  expect becomes_true(30s, () => World.commands().has("promote db2 2"))
+
+  restore("db2", 40)
+  promote_by_hand("db2", 2)
+  change("db2", (edit server) => server.refuses = [])
+  wait(2s)
+  process
+}
+
+test "a successor that has lost records doesn't become the primary, however much it writes"
+    with scenarios {
+  with_tool(() => {
+    process = lose_records_in_promotion(each("", "--max-lag 59"))
+    World.write(90)
+    wait(30s)
+    expect log_of(process).ends_with("""
+      db2 accepts writes
+      db2 is set aside: it has accepted writes, and isn't the primary
+      {successor_trails}
+      """)
+    expect World.commands() == ["shut-out db1", "shut-out db1", "promote db2 2"]
+
+    crash("db2")
+    wait(2s)
+    expect log_of(process).ends_with("waiting: another server may be accepting writes")
+  })
+}
+
+test "it does if it lacks no more than is allowed" with scenarios {
+  with_tool(() => {
+    process = lose_records_in_promotion("--max-lag 60")
+    expect log_of(process).contains("the primary is db2, in era 2")
+  })
+}
+
+test "a person can adopt it, or the copy that has all the records" with scenarios {
+  with_tool(() => {
+    lose_records_in_promotion().signal(:kill)
+    if each(true, false) {
+      expect adopt_by_hand("db2").stdout.ends_with("db3 is set aside: its history has diverged\n")
+    } else {
+      crash("db2")
+      promote_by_hand("db3", 3)
+      expect adopt_by_hand("db3").stdout.starts_with("the primary is db3, in era 3\n")
+    }
+  })
+}
+
+test "it stays the successor, and is promoted in a fresh era once it has the records again"
+    with scenarios {
+  with_tool(() => {
+    _ = lose_records_in_promotion()
+    World.write(each(0, 90))
+    wait(2s)
+    World.put(Server { ..World.server("db3"), name: "db2" })
+    wait(5s)
+    expect World.server("db2").eras == [(1, 0), (3, 100)] and World.server("db3").source == "db2"
+  })
+}

@@ -100,3 +100,38 @@ db1 is set aside: its history has diverged
 the last known position is 100
 waiting: the successor is still applying its records
 END
+
+# The successor began its era after 40 of the 100 records, and has written 90 more.
+begin 100 1 "$promoting" '{}' '["db1"]'
+writer db2 130 40
+copy db3 100 100 false
+expect 3 --max-lag 59 status <<'END'
+db1 doesn't answer: the driver exited with 1
+db2 accepts writes (era 2, position 130)
+db3 has lost contact with db1 (era 1, position 100, applied 100)
+failing over from db1 to db2
+db1 is shut out
+db2 is set aside: it has accepted writes, and isn't the primary
+the last known position is 100
+waiting: the successor trails the last known position too far
+END
+
+expect 3 --max-lag 60 status <<'END'
+db1 doesn't answer: the driver exited with 1
+db2 accepts writes (era 2, position 130)
+db3 has lost contact with db1 (era 1, position 100, applied 100)
+the primary is db2, in era 2
+db1 is shut out
+db3 is set aside: its history has diverged
+the last known position is 130
+END
+
+# A person can take it all the same.
+begin 100 2 "$promoting" '{"db2":"second_primary"}' '["db1"]'
+writer db2 130 40
+copy db3 100 100 false
+expect 0 adopt db2 <<'END'
+the primary is db2, in era 2
+db1 is shut out
+db3 is set aside: its history has diverged
+END
