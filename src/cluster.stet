@@ -495,12 +495,13 @@ pub fn Cluster.name_successor(edit self, successor: Successor) {
 }
 
 // Whether this has the same primary and any successor, and has forgotten no records, or else that
-// successor has taken over. Either way, it has forgotten no era.
-pub spec fn Cluster.carries_on_from(self, earlier: Cluster) -> Bool {
+// successor has taken over with all but `max_lag` of them. Either way, it has forgotten no era.
+pub spec fn Cluster.carries_on_from(self, earlier: Cluster, max_lag: Int) -> Bool {
   is_same_line = @primary == earlier.primary and @known.position >= earlier.known.position
   @newest_era >= earlier.newest_era
     and if earlier.phase is :promoting(successor) {
-      @primary == successor.server
+      (@primary == successor.server
+          and @known.inherits(earlier.known.position - max_lag, earlier.known))
         or (is_same_line and @phase is :promoting(now) and now.server == successor.server)
     } else {
       is_same_line

@@ -32,6 +32,15 @@ pub spec fn History.wrote(self, index: Int, record: Int) -> Bool {
     and (index + 1 == @eras.size or record <= @eras[index + 1].after)
 }
 
+// Whether this history has the first `count` records of `line`, and had them before its latest era.
+pub spec fn History.inherits(self, count: Int, line: History) -> Bool {
+  every index: Int, record: Int {
+    if line.wrote(index, record) and record <= count {
+      @wrote(index, record) and @eras[index] == line.eras[index] and index + 1 < @eras.size
+    }
+  }
+}
+
 // Whether this history has diverged from `line`: it has an era that `line` doesn't, or it stayed in
 // an era after `line` had left it. Being further along in the latest era of `line` isn't diverging,
 // since two servers are never asked at quite the same moment.

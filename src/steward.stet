@@ -77,9 +77,13 @@ spec fn was_saved(cluster: Cluster) -> Bool {
 fn Steward.run_round(edit self) {
   // What it keeps and what it saves carry on from the last round, even if this one fails.
   claim identical(@config, old @config)
-  claim if old @cluster is some(was) { @cluster is some(now) and now.carries_on_from(was) }
+  claim if old @cluster is some(was) {
+    @cluster is some(now) and now.carries_on_from(was, old @config.max_lag)
+  }
+
   claim before store.save(folder, saved) {
-    folder == old @config.folder and (old @cluster is not some(was) or saved.carries_on_from(was))
+    folder == old @config.folder
+      and (old @cluster is not some(was) or saved.carries_on_from(was, old @config.max_lag))
   }
 
   // Nobody who is set aside or shut out is forgotten between one round and the next.
@@ -145,7 +149,7 @@ fn Steward.run_round(edit self) {
   @cluster = cluster
 
   // From here on, only confirmed shut-outs change it.
-  prove if old @cluster is some(was) { cluster.carries_on_from(was) }
+  prove if old @cluster is some(was) { cluster.carries_on_from(was, @config.max_lag) }
   for line in wording.describe_cluster(cluster) { @journal.say(line) }
   if next.obstacle is some(obstacle) { @journal.say(wording.describe_obstacle(obstacle)) }
 
