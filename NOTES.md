@@ -1,8 +1,7 @@
 # Notes
 
 ## Open questions about the spec
-- **What if the successor has lost records by the time it accepts writes?** It becomes the primary,
-  and the copies that have them are set aside. The alternative is to wait for a person.
+None.
 
 ## Rules that must always hold
 1. No copy is promoted until the old primary is confirmed shut out.
@@ -14,6 +13,7 @@
    copy, is never shut out for the first time.
 6. Of the copies that answer, the one with the most records succeeds, and it has applied them all
    when it's promoted.
+7. Only a person can make a primary of a server that lacks more of the known records than I allow.
 
 ## Other rules that a user would notice
 - The steward knows no particular database. It reaches every server through the operator's driver.
@@ -34,6 +34,11 @@
   was given. If a person uses that number before the promotion, the successor gets a higher one.
 - A promotion that stops halfway, with a copy in an empty new era, is run again. If the successor
   accepts writes in the old era, it's set aside, and the failover waits for a person.
+- A successor that accepts writes in its new era becomes the primary only if it lacks no more than
+  `--max-lag` of the records known before that poll. Those of its new era don't count. Otherwise
+  it's set aside as a second primary, stays the successor and can be adopted, and the copies are
+  still judged by the known history. While it answers so, the waiting line says that it trails,
+  even if there's another second primary. If it's promoted again, it gets a higher era.
 - The successor catches up with the records that it has received, and fetches none from other
   copies. That has no time limit. One that turns out to trail too far holds up the failover.
 - If the successor dies, the steward waits and reports, since a promotion that got no answer may

@@ -48,6 +48,14 @@ The era's number has to be higher than any in use. Then start the steward again.
 set aside rejoins once it's a copy in the new era, so rebuild it from the primary. Do the same with
 any other whose records you doubt.
 
+A successor may also turn out to accept writes with more than `--max-lag` of the known records
+missing. It's then set aside, and not shut out, so it too keeps taking writes. The steward says:
+
+    waiting: the successor trails the last known position too far
+
+Stop the steward, and `adopt` the successor to give those records up. To keep them, replace it by
+the steps above, with a copy that has them.
+
 ## The driver
 The steward reaches the servers only through a program of yours, such as demo/driver. It exits with
 0 once it has done what was asked. A command may be interrupted or repeated, so each has to be safe
@@ -94,7 +102,7 @@ once, which is checked as the command line is read.
 - Until a failover ends, no poll lowers the last known position. It's at least as far as the
   primary and each other copy have just said, apart from those that have diverged.
 
-**Promoting (1, 6)**
+**Promoting (1, 6, 7)**
 - A copy is promoted only after the state that names it as the successor has been saved. After that,
   the driver has to confirm that the old primary is shut out, and so is each earlier one that didn't
   answer as a copy. Then the successor is asked again, and has to give the same answer.
@@ -102,7 +110,10 @@ once, which is checked as the command line is read.
   the old primary, or the successor has records to apply.
 - Its era is higher than any that a server has shown, unless that's the successor itself, with the
   era still empty. Empty eras aren't held against a successor. The failover ends just when it says
-  that it accepts writes, in that era or a later one.
+  that it accepts writes, in that era or a later one, and has enough of the known records.
+- No round makes a primary of a successor that lacks more than `--max-lag` of the records known
+  before its poll, either in memory or in what it saves. Those of its new era don't count. Until it's
+  the primary, a successor that accepts writes is a second primary, and no known record is forgotten.
 - A second primary is set aside, and stays so while it's silent. Meanwhile no failover begins, and
   nobody is chosen or promoted.
 
@@ -145,7 +156,7 @@ its phase doesn't agree with whether the primary is shut out.
 
 The tests run the whole program against simulated servers, with kills, power cuts, a failing disk,
 hung commands and half-done promotions. Those servers keep every record, and judge each command by
-rules 1 to 5 as it arrives.
+rules 1 to 5 and 7 as it arrives.
 
 Random stories have two to five servers and a `--max-lag` from 0 to 4, and in them a person
 promotes, demotes, wipes, rebuilds and adopts servers. The built program is run against 100 pretend
@@ -157,6 +168,8 @@ servers. It hasn't been run against a real database.
 - If the successor dies for good, nobody accepts writes until a person adopts another server.
 - The successor fetches nothing from the other copies, so records that only they have are lost, up
   to `--max-lag`.
+- A successor is judged by what was known before the poll in which it accepts writes. A copy that
+  first shows more records in that poll, or later, is reported as diverged.
 - An interrupted failover keeps its successor, but may give it a higher era than before.
 - One copy that's further on than the primary in the same era gets the primary set aside. There's
   then no failover until a person comes, even if the primary dies.

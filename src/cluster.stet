@@ -1,6 +1,6 @@
 // What the steward knows about the servers, and how each poll adds to that.
 import json { Json }
-import ./history { EraNumber, History }
+import ./history { EraNumber, History, Lag }
 import ./poll { Name, Poll, Replica, Report, Standby }
 
 // Why a server is set aside.
@@ -41,19 +41,23 @@ pub fn Cluster.discover(poll: Poll) -> Cluster? {
   Cluster.new(server, try poll.history_as_primary(server))
 }
 
-pub fn Cluster.observe(edit self, poll: Poll) {
+pub fn Cluster.observe(edit self, poll: Poll, max_lag: Lag) {
   // A failover keeps its successor until that server is the primary.
   claim (@phase == old @phase and @primary == old @primary)
     or (old @phase is :promoting(successor)
       and @phase is :watching
       and @primary == successor.server)
 
-  // That's when it says that it accepts writes, in the era that it was given or a later one.
+  // That's when it says that it accepts writes, in the era that it was given or a later one,
+  // and has enough of the records that were known before this poll.
   claim if old @phase is :promoting(successor) {
     (@phase is :watching)
       == (poll.history_as_primary(successor.server) is some(history)
-        and history.era() >= successor.era)
+        and history.era() >= successor.era
+        and history.inherited_from(old @known) + max_lag >= old @known.position)
   }
+
+  claim @phase == old @phase or @known.inherits(old @known.position - max_lag, old @known)
 
   // No era that a server has shown is ever forgotten. The phase holds the successor's own.
   claim @newest_era >= old @newest_era
@@ -117,7 +121,7 @@ pub fn Cluster.observe(edit self, poll: Poll) {
   @set_aside.retain((server, _) => poll.has(server))
   @shut_out.retain(server => server == @primary or poll.has(server))
   @observe_eras(poll)
-  @observe_promotion(poll)
+  @observe_promotion(poll, max_lag)
   prove every report in poll.reports {
     if report.server != @primary {
       @set_aside.get(report.server) == (old self).fault_unless_primary(report.server)
@@ -190,7 +194,8 @@ pub spec fn Cluster.has_judged(self, report: Report, earlier: Fault?) -> Bool {
   }
 }
 
-// The successor doesn't use up its own era, so a promotion that stopped halfway is simply repeated.
+// As a copy, the successor doesn't use up its own era, so a promotion that stopped halfway is
+// simply repeated.
 fn Cluster.observe_eras(edit self, poll: Poll) {
   claim @newest_era >= old @newest_era
   claim every report in poll.reports {
@@ -201,7 +206,7 @@ fn Cluster.observe_eras(edit self, poll: Poll) {
 
   for report in poll.reports {
     :answered(status) = report.answer else continue
-    if not @has_begun_own_era(report.server, status.history()) {
+    if status is :primary(_) or not @has_begun_own_era(report.server, status.history()) {
       @newest_era = max(@newest_era, status.history().era())
     }
   }
@@ -213,11 +218,20 @@ pub fn Cluster.has_begun_own_era(self, server: Name, history: History) -> Bool {
     and history.eras.last()?.after == history.position
 }
 
-// A failover ends when the successor itself says that it accepts writes, in its new era.
-fn Cluster.observe_promotion(edit self, poll: Poll) {
+// The successor's history, if it says that it accepts writes in its new era.
+pub fn Successor.history_if_promoted(self, poll: Poll) -> History? {
+  history = try poll.history_as_primary(@server)
+  if history.era() >= @era { history } else { none }
+}
+
+// A failover ends when the successor has been promoted, unless it lacks too many of the known
+// records. Then it's judged as any second primary is.
+fn Cluster.observe_promotion(edit self, poll: Poll, max_lag: Lag) {
   :promoting(successor) = @phase else return
-  history = poll.history_as_primary(successor.server) else return
-  if history.era() >= successor.era { @install_primary(successor.server, history) }
+  history = successor.history_if_promoted(poll) else return
+  if @known.position - history.inherited_from(@known) <= max_lag {
+    @install_primary(successor.server, history)
+  }
 }
 
 // A successor may have begun its era unseen.
@@ -248,10 +262,20 @@ pub fn Cluster.may_own_era(self, server: Name, history: History) -> Bool {
 
 // Takes this server's history as the true one. If its records were in doubt, the others' now are.
 pub fn Cluster.adopt(edit self, server: Name, history: History, poll: Poll) {
+  proved require poll.history_as_primary(server) == history
+  claim @primary == server and @known.era() == history.era() and @known.position >= history.position
+  claim every report in poll.reports {
+    if (old self).fault_unless_primary(server) == :misled
+        and poll.has_each_once()
+        and @is_in_service(report.server) {
+      report.answer is :answered(:replica(replica)) and @vouches_for(replica)
+    }
+  }
+
   was_misled = @fault_unless_primary(server) == :misled
   @install_primary(server, history)
   if was_misled { @suspect_others(poll) }
-  @observe(poll)
+  @observe(poll, max_lag: 0)  // No successor is left for the lag to apply to.
 }
 
 fn Cluster.suspect_others(edit self, poll: Poll) {

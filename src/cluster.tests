@@ -13,56 +13,59 @@ test "the first primary is the only server that accepts writes" {
 
 test "the last known position is the furthest that anyone has reported" {
   var cluster = cluster_at(first_era(5))
-  cluster.observe(poll_of([writer(first_era(8)), copy_of("db1", first_era(6))]))
+  cluster.observe(poll_of([writer(first_era(8)), copy_of("db1", first_era(6))]), max_lag: 0)
   expect cluster == cluster_at(first_era(8))
 
-  cluster.observe(poll_of([writer(first_era(9)), copy_of("db1", first_era(10))]))
+  cluster.observe(poll_of([writer(first_era(9)), copy_of("db1", first_era(10))]), max_lag: 0)
   expect cluster == cluster_at(first_era(10))
 
-  cluster.observe(poll_of([silent(), copy_of("db1", first_era(3))]))
+  cluster.observe(poll_of([silent(), copy_of("db1", first_era(3))]), max_lag: 0)
   expect cluster == cluster_at(first_era(10))
 }
 
 test "a copy that has diverged is set aside until it's rebuilt, and its position doesn't count" {
   known = history_of([(1, 0), (2, 10)], 12)
   var cluster = cluster_at(known)
-  cluster.observe(poll_of([writer(known), copy_of("db1", first_era(50))]))
-  cluster.observe(poll_of([writer(known), silent()]))
+  cluster.observe(poll_of([writer(known), copy_of("db1", first_era(50))]), max_lag: 0)
+  cluster.observe(poll_of([writer(known), silent()]), max_lag: 0)
   expect cluster.set_aside.get("db2") == :diverged and cluster.known == known
 
-  cluster.observe(poll_of([writer(known), copy_of("db1", first_era(10))]))
+  cluster.observe(poll_of([writer(known), copy_of("db1", first_era(10))]), max_lag: 0)
   expect cluster == cluster_at(known)
 }
 
 test "a second primary is set aside until it's taken off the list" {
   var cluster = cluster_at(first_era(5))
-  cluster.observe(poll_of([silent(), silent(), writer(first_era(9))]))
+  cluster.observe(poll_of([silent(), silent(), writer(first_era(9))]), max_lag: 0)
   expect cluster.set_aside.get("db3") == :second_primary and cluster.known == first_era(5)
 
-  cluster.observe(poll_of([silent(), silent()]))
+  cluster.observe(poll_of([silent(), silent()]), max_lag: 0)
   expect cluster == cluster_at(first_era(5))
 }
 
 test "a primary that has lost records stays set aside, however much it then writes" {
   var cluster = cluster_at(first_era(5))
-  cluster.observe(poll_of([writer(first_era(4))]))
-  cluster.observe(poll_of([each(writer(first_era(50)), copy_of("db2", first_era(50)))]))
+  cluster.observe(poll_of([writer(first_era(4))]), max_lag: 0)
+  cluster.observe(poll_of([each(writer(first_era(50)), copy_of("db2", first_era(50)))]), max_lag: 0)
   expect cluster.set_aside.get("db1") == :diverged and cluster.known == first_era(5)
 }
 
 test "a copy in contact with a primary that has lost records is set aside until the next era" {
   var cluster = cluster_at(first_era(5))
   cut_off = copy_of("db1", first_era(4), in_contact: false)
-  cluster.observe(poll_of([writer(first_era(4)), copy_of("db1", first_era(4)), cut_off]))
-  cluster.observe(poll_of([silent(), cut_off, cut_off]))
+  cluster.observe(
+    poll_of([writer(first_era(4)), copy_of("db1", first_era(4)), cut_off]),
+    max_lag: 0,
+  )
+  cluster.observe(poll_of([silent(), cut_off, cut_off]), max_lag: 0)
   expect cluster.set_aside.get("db2") == :misled and not cluster.set_aside.has("db3")
 
   adopted = history_of([(1, 0), (2, 4)], 4)
   cluster.install_primary("db1", adopted)
-  cluster.observe(poll_of([writer(adopted), cut_off, cut_off]))
+  cluster.observe(poll_of([writer(adopted), cut_off, cut_off]), max_lag: 0)
   expect cluster.set_aside.get("db2") == :misled
 
-  cluster.observe(poll_of([writer(adopted), copy_of("db1", adopted), cut_off]))
+  cluster.observe(poll_of([writer(adopted), copy_of("db1", adopted), cut_off]), max_lag: 0)
   expect cluster == cluster_at(adopted)
 }
 
@@ -79,14 +82,14 @@ test "so is a whole chain of copies, in whatever order it's listed, and no other
   if each(false, true) { poll.reports.reverse() }
 
   var cluster = cluster_at(first_era(5))
-  cluster.observe(poll)
+  cluster.observe(poll, max_lag: 0)
   expect cluster.set_aside.keys().sorted().join(" ") == "db1 db2 db3 db4"
 }
 
 test "the primary may begin a new era by itself" {
   later = history_of([(1, 0), (2, 6)], 7)
   var cluster = Cluster { primary: "db2", known: first_era(5) }
-  cluster.observe(poll_of([copy_of("db2", later), writer(later)]))
+  cluster.observe(poll_of([copy_of("db2", later), writer(later)]), max_lag: 0)
   expect cluster == Cluster { primary: "db2", known: later, newest_era: 2 }
 }
 
@@ -103,14 +106,43 @@ fn promoting_db2() -> Cluster {
 test "a failover ends when the successor accepts writes in its era, or in a later one" {
   promoted = history_of([(1, 0), (each(3, 4), 5)], 5)
   var cluster = promoting_db2()
-  cluster.observe(poll_of([silent(), writer(promoted)]))
+  cluster.observe(poll_of([silent(), writer(promoted)]), max_lag: 0)
   expect cluster.phase is :watching and cluster.primary == "db2" and cluster.known == promoted
+}
+
+test "but not if it lacks more of the records known before that poll than is allowed" {
+  (eras, lacking) = each<(List<(Int, Int)>, Int)>(
+    ([(1, 0), (3, 5)], 0),
+    ([(1, 0), (3, 7)], 0),
+    ([(1, 0), (3, 3)], 2),
+    ([(1, 0), (3, 3), (4, 9)], 2),
+    ([(1, 0), (2, 1), (3, 5)], 4),
+    ([(2, 0), (3, 5)], 5),
+    ([(3, 0)], 5),
+  )
+  max_lag = each(0..=5)
+  var cluster = promoting_db2()
+  further_on = copy_of("db1", first_era(20), in_contact: false)
+  cluster.observe(poll_of([silent(), writer(history_of(eras, 30)), further_on]), max_lag)
+  if lacking <= max_lag {
+    expect cluster.primary == "db2" and cluster.set_aside.keys() == ["db3"]
+  } else {
+    expect cluster.phase == promoting_db2().phase and cluster.known == first_era(20)
+    expect cluster.set_aside == Map.of_pairs([("db2", :second_primary)])
+  }
+}
+
+test "its own records don't pass for those that the old primary wrote under the same era" {
+  var cluster = promoting_db2()
+  cluster.observe(poll_of([writer(history_of([(1, 0), (3, 5)], 8)), silent()]), max_lag: 2)
+  cluster.observe(poll_of([silent(), writer(history_of([(1, 0), (3, 5)], 9))]), max_lag: 2)
+  expect cluster.set_aside.get("db2") == :second_primary and cluster.known.position == 8
 }
 
 test "a successor that accepts writes in an earlier era is a second primary" {
   history = each(first_era(5), history_of([(1, 0), (2, 5)], 5))
   var cluster = promoting_db2()
-  cluster.observe(poll_of([silent(), writer(history)]))
+  cluster.observe(poll_of([silent(), writer(history)]), max_lag: 0)
   expect cluster.phase == promoting_db2().phase and cluster.primary == "db1"
   expect cluster.set_aside.get("db2") == :second_primary
 }
@@ -119,22 +151,28 @@ test "only the successor may have an era of its own, and only an empty one" {
   (after, position) = each((5, 5), (4, 4), (4, 5), (5, 6))
   halfway = copy_of("db1", history_of([(1, 0), (each(3, 4), after)], position), in_contact: false)
   var cluster = promoting_db2()
-  cluster.observe(poll_of([silent(), halfway, halfway]))
+  cluster.observe(poll_of([silent(), halfway, halfway]), max_lag: 0)
   expect cluster.set_aside.has("db2") == (position > after) and cluster.set_aside.has("db3")
 }
 
 test "the successor's era is used up once it has a record" {
   position = each(5, 6)
   var cluster = Cluster { ..promoting_db2(), newest_era: 2 }
-  cluster.observe(poll_of([silent(), copy_of("db1", history_of([(1, 0), (3, 5)], position))]))
+  cluster.observe(
+    poll_of([silent(), copy_of("db1", history_of([(1, 0), (3, 5)], position))]),
+    max_lag: 0,
+  )
   expect cluster.newest_era == if position == 5 { 2 } else { 3 }
 }
 
 test "an era is remembered, whoever showed it and however far ahead it is" {
   far_ahead = history_of([(1, 0), (700, 5)], 5)
   var cluster = cluster_at(first_era(5))
-  cluster.observe(poll_of([silent(), each(writer(far_ahead), copy_of("db1", far_ahead))]))
-  cluster.observe(poll_of([silent(), copy_of("db1", first_era(5))]))
+  cluster.observe(
+    poll_of([silent(), each(writer(far_ahead), copy_of("db1", far_ahead))]),
+    max_lag: 0,
+  )
+  cluster.observe(poll_of([silent(), copy_of("db1", first_era(5))]), max_lag: 0)
   expect cluster.newest_era == 700
 }
 
@@ -142,10 +180,10 @@ test "an old primary rejoins only as a copy in the present era" {
   present = history_of([(1, 0), (3, 5)], 5)
   var cluster = promoting_db2()
   answer = each(silent(), writer(present), copy_of("db2", first_era(5)))
-  cluster.observe(poll_of([answer, writer(present)]))
+  cluster.observe(poll_of([answer, writer(present)]), max_lag: 0)
   expect cluster.shut_out.has("db1")
 
-  cluster.observe(poll_of([copy_of("db2", present), writer(present)]))
+  cluster.observe(poll_of([copy_of("db2", present), writer(present)]), max_lag: 0)
   expect cluster == Cluster { primary: "db2", known: present, newest_era: 3 }
 }
 
@@ -154,7 +192,7 @@ test "an era belongs to the server that began it, while that has its records" {
   var cluster = promoting_db2()
   expect cluster.may_own_era("db2", present) and not cluster.may_own_era("db3", present)
 
-  cluster.observe(poll_of([silent(), writer(present), silent()]))
+  cluster.observe(poll_of([silent(), writer(present), silent()]), max_lag: 0)
   expect cluster.may_own_era("db2", present)
   expect not cluster.may_own_era(each("db1", "db3"), present)
   expect not cluster.may_own_era("db2", history_of([(1, 0), (3, 5)], 7))
@@ -165,7 +203,7 @@ test "an era belongs to the server that began it, while that has its records" {
 
   by_hand = history_of([(1, 0), (4, 5)], 5)
   expect cluster.may_own_era(each("db1", "db2", "db3"), by_hand)
-  cluster.observe(poll_of([silent(), silent(), writer(by_hand)]))
+  cluster.observe(poll_of([silent(), silent(), writer(by_hand)]), max_lag: 0)
   expect cluster.may_own_era("db3", by_hand) and not cluster.may_own_era("db2", by_hand)
 }
 
@@ -174,7 +212,7 @@ test "any one thing that's amiss needs attention" {
   follower = copy_of("db2", present)
   var cluster = promoting_db2()
   well = poll_of([follower, writer(present), follower])
-  cluster.observe(well)
+  cluster.observe(well, max_lag: 0)
   expect cluster.is_well(well)
 
   db3 = each(silent(), writer(present), copy_of("db1", present), copy_of("db2", present, false))

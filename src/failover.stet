@@ -1,10 +1,7 @@
 // When a failover may begin, who succeeds the primary, and when that copy may be promoted.
 import ./cluster { Cluster, Successor }
-import ./history { EraNumber }
+import ./history { EraNumber, Lag }
 import ./poll { Name, Poll, Report, Standby }
-
-// How many records a successor may trail the last known position by.
-pub type Lag = Int where it >= 0
 
 // Why a failover can't begin, or can't go on.
 pub type Obstacle =
@@ -142,6 +139,8 @@ pub fn obstacle_to_promoting(
   poll: Poll,
   max_lag: Lag,
 ) -> Obstacle? {
+  // If it has been promoted and the failover hasn't ended, then it lacks too many records.
+  if successor.history_if_promoted(poll) is not none { return :successor_trails }
   if cluster.has_second_primary() or not poll.writers().is_empty() { return :second_primary }
   standby = cluster.sound_copies(poll).first_where(each => each.server == successor.server)
     else return :successor_unavailable

@@ -6,7 +6,7 @@ import ./samples { copy_of, first_era, history_of, poll_of, silent, writer }
 fn after_failure(others: [Answer]) -> (Cluster, Poll) {
   var cluster = Cluster.new("db1", second_era(100))
   poll = poll_of([silent()] + others)
-  cluster.observe(poll)
+  cluster.observe(poll, max_lag: 0)
   (cluster, poll)
 }
 

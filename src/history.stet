@@ -4,6 +4,9 @@ import json { Json }
 // A count of records.
 pub type Position = Int where it >= 0
 
+// How many records a successor may trail the last known position by.
+pub type Lag = Int where it >= 0
+
 pub type EraNumber = Int where it >= 1
 
 // One primary's time in charge. It wrote the records that come after position `after`.
@@ -73,6 +76,23 @@ pub fn History.continues(self, earlier: History) -> Bool {
   }
 
   not earlier.has_diverged_from(self) and earlier.position <= @position
+}
+
+// How many of the records of `line` this history had when its latest era began. From the first era
+// in which the two differ, their records do too.
+pub fn History.inherited_from(self, line: History) -> Position {
+  claim result <= line.position and @inherits(result, line)
+
+  // None is left out that both wrote after the same eras.
+  claim every index: Int, record: Int {
+    if index + 1 < @eras.size and @wrote(index, record) and line.wrote(index, record) {
+      record <= result or any earlier in 0..=index { @eras[earlier] != line.eras[earlier] }
+    }
+  }
+
+  var count = 0
+  while count + 1 < @eras.size and line.eras.get(count) == @eras[count] { count += 1 }
+  min(@eras[count].after, line.eras.get(count)?.after else line.position)
 }
 
 // This history as it was just after its last record, before any later era began.

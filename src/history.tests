@@ -69,3 +69,16 @@ test "histories compare as their whole logs do" (
     == not (begins_with(line, mine) or is_ahead)
   expect history_of_log(mine).continues(history_of_log(line)) == begins_with(mine, line)
 }
+
+test "a history inherits the records that its log shares, up to its latest era" (
+  both: List<Entry>,
+  a: List<Entry>,
+  b: List<Entry>,
+) {
+  mine = both + a
+  line = both + b
+  var shared = mine.first_items(mine.find_last_where(entry => entry is not :record) else 0)
+  while not begins_with(line, shared) { shared = shared[..shared.size - 1] }
+  expect history_of_log(mine).inherited_from(history_of_log(line))
+    == shared.count(entry => entry is :record)
+}

@@ -4,7 +4,7 @@ import io
 import sockets
 import ./adopt
 import ./driver { Driver }
-import ./failover
+import ./history
 import ./poll { Name }
 import ./status
 import ./steward { Config }
@@ -34,7 +34,7 @@ data Options {
   state: cli.File,               // where the steward keeps what it knows
   driver: cli.Setting,           // the program that reaches the servers
   servers: Servers,              // a server, whatever its role: give this once for each
-  max_lag: failover.Lag = 0,     // how many records a successor may be missing
+  max_lag: history.Lag = 0,      // how many records a successor may be missing
   patience: Period = 10s,        // how long the primary has to stay lost
   interval: Period = 1s,         // the pause between polls
   poll_timeout: Period = 3s,     // how long a server has to answer

@@ -1,6 +1,7 @@
 // Decides what to do after each poll. Nothing here touches the outside world.
 import ./cluster { Cluster, Successor }
-import ./failover { Lag, Obstacle }
+import ./failover { Obstacle }
+import ./history { Lag }
 import ./poll { Name, Poll }
 
 pub data Plan {

@@ -5,7 +5,7 @@ import ./samples { copy_of, first_era, history_of, poll_of, silent, writer }
 fn plan_for(answers: [Answer]) -> Plan {
   var cluster = Cluster.new("db1", first_era(100))
   poll = poll_of(answers)
-  cluster.observe(poll)
+  cluster.observe(poll, max_lag: 0)
   decide(edit cluster, poll, max_lag: 0, has_waited: true)
 }
 
@@ -32,13 +32,25 @@ test "a second primary stops the repointing only if the first is silent" {
 // Plays one round in which db1 is silent, and confirms the shut-outs that it plans.
 fn play_round(edit cluster: Cluster, copies: [Answer]) -> Plan {
   poll = poll_of([silent()] + copies)
-  cluster.observe(poll)
+  cluster.observe(poll, max_lag: 0)
   next = decide(edit cluster, poll, max_lag: 0, has_waited: true)
   for server in next.shut_out { cluster.note_shut_out(server) }
   next
 }
 
 fn cut_off() -> Answer { copy_of("db1", first_era(100), in_contact: false) }
+
+test "a successor that accepts writes is said to trail only if that's why it isn't the primary" {
+  var cluster = Cluster.new("db1", first_era(100))
+  for _ in 0..2 { _ = play_round(edit cluster, [cut_off(), cut_off()]) }
+
+  db3 = each(cut_off(), writer(first_era(100)))
+  trailing = writer(history_of([(1, 0), (each(2, 3), 99)], 130))
+  expect play_round(edit cluster, [trailing, db3]) == Plan { obstacle: :successor_trails }
+
+  db2 = each(silent(), writer(first_era(99)), writer(first_era(100)))
+  expect play_round(edit cluster, [db2, db3]) == Plan { obstacle: :second_primary }
+}
 
 test "a second primary holds up each phase of a failover, even once it has gone silent" {
   var cluster = Cluster.new("db1", first_era(100))

@@ -17,6 +17,8 @@ pub type Referee {
   saved: Map<Text, Server> = Map(),  // each server's last answer that the steward has to remember
   newest_era: Int = 1,  // in any of those, so far
   unsaved: List<Server> = [],  // the answers that a kill could still lose
+  shown: List<Server> = [],  // all the different answers, saved or not
+  heirs: Set<Text> = Set(),  // those that have accepted writes with enough of the known records
 }
 
 pub fn Referee.new() -> Referee { Referee {} }
@@ -41,7 +43,23 @@ pub fn Referee.note_answer(edit self, name: Text, sighting: Sighting?) {
   names = @latest.keys()
   if names.find(name) is some(at) { @latest.retain((other, _) => names[at + 1..].has(other)) }
   @latest[name] = sighting
-  if sighting is some(seen) { @unsaved.push(seen.server) }
+  server = sighting?.server else return
+  @unsaved.push(server)
+  @shown.push_unique(server)
+  if server.is_primary and (@known is not some(known) or @has_enough_of(known, server)) {
+    @heirs.add(name)
+  }
+}
+
+fn Referee.has_enough_of(self, log: Server, server: Server) -> Bool {
+  log.records.count(record => not server.records.has(record)) <= @max_lag
+}
+
+// The steward may know of more records than it has to, and hold those against a successor too.
+fn Referee.must_accept(self, successor: Server) -> Bool {
+  @shown
+    .filter(log => @known is not some(known) or known.fits(log))
+    .all(log => @has_enough_of(log, successor))
 }
 
 // A steward that goes on to a command, or to another poll, has to remember this one.
@@ -53,7 +71,7 @@ fn Referee.end_poll(edit self) {
     is_half_promoted = not server.is_primary and @successor == (server.name, server.era())
     if not is_half_promoted { @newest_era = max(@newest_era, server.era()) }
     if @successor is some((name, era)) and server.name == name and server.is_primary {
-      if server.era() >= era { @install(server, known: server) }
+      if server.era() >= era and @must_accept(server) { @install(server, known: server) }
     }
   }
 
@@ -83,17 +101,25 @@ fn Referee.install(edit self, server: Server, known: Server?) {
   @known = known
   @has_lost_records = false
   @successor = none
+  @heirs.clear()
   @shut_out.swap_remove(server.name)
 }
 
-// A failover may have ended in a poll that a kill cut short, or by a person's promoting the
-// successor before the steward did. The next command then shows it.
+// A failover may have ended in a poll that a kill cut short, with a successor that the steward
+// might have refused, or by a person's promoting the successor. The next command then shows it.
 fn Referee.expect_primary(edit self, target: Server) {
   name = target.name
   if name == @primary.name { return }
   expect @shut_out.has(@primary.name)
   expect if @successor is some((told, _)) { told == name } else { target.tamperings > 0 }
-  @install(Server { name }, known: none)
+
+  // Rule 7: it has been seen to accept writes, and lacked no more records than is allowed.
+  expect @heirs.has(name)
+  if @saved.get(name) is some(seen) and seen.is_primary and @knows_of(target) {
+    @install(seen, known: seen)
+  } else {
+    @install(Server { name }, known: none)
+  }
 }
 
 // Whether the steward has had an answer from this server since a person last tampered with it.
@@ -139,7 +165,7 @@ pub fn Referee.judge_promotion(edit self, name: Text, era: Int) {
   seen = @last_answer(name) else panic("{name} didn't answer, and yet it's promoted")
   expect not seen.is_primary
   known = @known else return
-  expect known.records.count(record => not seen.records.has(record)) <= @max_lag
+  expect @has_enough_of(known, seen)
 
   // Rule 4: it hasn't diverged. An earlier attempt may have left it an era with no records.
   eras = seen.eras.filter(((_, after)) => after < seen.records.size)

@@ -17,7 +17,7 @@ pub fn print(config: Config) -> Bool {
     return false
   }
 
-  cluster.observe(poll)
+  cluster.observe(poll, config.max_lag)
   for line in wording.describe_cluster(cluster) { print_line(line) }
   print_line("the last known position is {cluster.known.position}")
   is_well = cluster.is_well(poll)

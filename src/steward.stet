@@ -3,7 +3,7 @@ import error
 import tasks
 import ./cluster { Cluster, Successor }
 import ./driver { Driver, Outcome, max_commands_at_once }
-import ./failover { Lag }
+import ./history { Lag }
 import ./journal { Journal }
 import ./plan { Plan }
 import ./poll { Name, Poll }
@@ -87,7 +87,7 @@ fn Steward.run_round(edit self) {
   }
 
   // Nobody who is set aside or shut out is forgotten between one round and the next.
-  claim before Cluster.observe(cluster, _) {
+  claim before Cluster.observe(cluster, _, _) {
     old @cluster is not some(was) or identical(cluster, was)
   }
 
@@ -102,8 +102,8 @@ fn Steward.run_round(edit self) {
   claim before plan.decide(cluster, poll, max_lag, _) {
     max_lag == old @config.max_lag
       and Driver.poll(_, old @config.servers) returned poll
-      and any Cluster.observe(observer, observed) returned _ {
-        identical(observer, cluster) and observed == poll
+      and any Cluster.observe(observer, observed, allowed) returned _ {
+        identical(observer, cluster) and observed == poll and allowed == max_lag
       }
   }
 
@@ -142,7 +142,7 @@ fn Steward.run_round(edit self) {
 
   if @cluster is none { @cluster = Cluster.discover(poll) }
   var cluster = @cluster else return @journal.say(wording.no_primary)
-  cluster.observe(poll)
+  cluster.observe(poll, @config.max_lag)
   has_waited = @has_waited(cluster, poll)
   next = plan.decide(edit cluster, poll, @config.max_lag, has_waited)
   if cluster.phase is :shutting_out { @patient_since = none }
