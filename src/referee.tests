@@ -5,6 +5,9 @@ import ./world { Server }
 // A server, as it was when it answered.
 pub data Sighting { server: Server, is_in_contact: Bool }
 
+// Some of a log's entries.
+data Entries { records: List<Int> = [], eras: List<(Int, Int)> = [] }
+
 pub type Referee {
   max_lag: Int = 0,
   primary: Server = Server { name: "db1" },  // as it was when it took over
@@ -19,6 +22,7 @@ pub type Referee {
   unsaved: List<Server> = [],  // the answers that a kill could still lose
   shown: List<Server> = [],  // all the different answers, saved or not
   heirs: Set<Text> = Set(),  // those that have accepted writes with enough of the known records
+  excused: Map<Text, Entries> = Map(),  // what each has got since it answered: see `note_receipt`
 }
 
 pub fn Referee.new() -> Referee { Referee {} }
@@ -45,10 +49,21 @@ pub fn Referee.note_answer(edit self, name: Text, sighting: Sighting?) {
   @latest[name] = sighting
   server = sighting?.server else return
   @unsaved.push(server)
+  @excused.swap_remove(name)
   @shown.push_unique(server)
   if server.is_primary and (@known is not some(known) or @has_enough_of(known, server)) {
     @heirs.add(name)
   }
+}
+
+// No steward could foresee what a server gets after it has answered, from one that a person
+// tampered with or that was shut out. A copy that a person promotes is the sender of its own era
+// and writes.
+pub fn Referee.note_receipt(edit self, before: Server, after: Server, sender: Server) {
+  if sender.tamperings == 0 and not @shut_out.has(sender.name) { return }
+  edit excused = @excused.get_or_insert(after.name, Entries {})
+  excused.records += after.records.filter(record => not before.records.has(record))
+  excused.eras += after.eras.filter(era => not before.eras.has(era))
 }
 
 fn Referee.has_enough_of(self, log: Server, server: Server) -> Bool {
@@ -115,7 +130,7 @@ fn Referee.expect_primary(edit self, target: Server) {
 
   // Rule 7: it has been seen to accept writes, and lacked no more records than is allowed.
   expect @heirs.has(name)
-  if @saved.get(name) is some(seen) and seen.is_primary and @knows_of(target) {
+  if @saved_as_primary(name) is some(seen) and @knows_of(target) {
     @install(seen, known: seen)
   } else {
     @install(Server { name }, known: none)
@@ -131,6 +146,12 @@ fn Referee.sightings(self) -> List<Sighting> { @latest.filter_map((_, sighting) 
 
 fn Referee.last_answer(self, name: Str) -> Server? {
   @sightings().first_where(seen => seen.server.name == name)?.server
+}
+
+// Returns none unless the last answer that the steward has to remember was a primary's.
+fn Referee.saved_as_primary(self, name: Str) -> Server? {
+  seen = try @saved.get(name)
+  if seen.is_primary { seen } else { none }
 }
 
 // Rule 5: a primary is never shut out for the first time if it has just said that it accepts
@@ -172,16 +193,26 @@ pub fn Referee.judge_promotion(edit self, name: Text, era: Int) {
   expect Server { ..seen, eras }.fits(known) or known.fits(seen)
 }
 
-// Rule 4: a server whose history has diverged is never repointed. It's judged as it answered, since
-// no steward could know what it has received since.
-pub fn Referee.judge_repointing(edit self, name: Text, source: Server) {
+// Rule 4: a server whose history has diverged is never repointed.
+pub fn Referee.judge_repointing(edit self, target: Server, source: Server) {
   @end_poll()
   @expect_primary(source)
-  seen = @last_answer(name) else panic("{name} didn't answer, and yet it's repointed")
-  expect not seen.is_primary
-  if source.tamperings == @primary.tamperings {
-    expect seen.fits(source)
-  } else if @known is some(known) {
-    expect seen.fits(known) or known.fits(seen)
-  }
+  seen = @last_answer(target.name) else panic("{target.name} didn't answer, and yet it's repointed")
+  expect not seen.is_primary and @may_follow(seen, source)
+  expect @is_fit_to_repoint(target, source)
+}
+
+// This goes by all that the server really has, but for what's excused.
+pub fn Referee.is_fit_to_repoint(self, target: Server, source: Server) -> Bool {
+  excused = @excused.get(target.name) else Entries {}
+  records = target.records.filter(record => not excused.records.has(record))
+  eras = target.eras.filter(era => not excused.eras.has(era))
+  @may_follow(target, source) or @may_follow(Server { ..target, records, eras }, source)
+}
+
+// The steward may not have seen what a person has done to the primary.
+fn Referee.may_follow(self, server: Server, source: Server) -> Bool {
+  if source.tamperings == @primary.tamperings { return server.fits(source) }
+  known = @known else @saved_as_primary(source.name) else return true
+  server.fits(known) or known.fits(server)
 }

@@ -78,7 +78,9 @@ fn Servers.put(edit self, server: Server) {
   before = @by_name[server.name]
   is_tampering =
     before.is_primary != server.is_primary or before.eras != server.eras or not before.fits(server)
-  @update(Server { ..server, tamperings: before.tamperings + if is_tampering { 1 } else { 0 } })
+  after = Server { ..server, tamperings: before.tamperings + if is_tampering { 1 } else { 0 } }
+  if after.is_primary { @referee.note_receipt(before, after, sender: after) }
+  @update(after)
 }
 
 fn Servers.update(edit self, server: Server) {
@@ -89,11 +91,14 @@ fn Servers.update(edit self, server: Server) {
 // Every server that accepts writes gets this many.
 fn Servers.write(edit self, count: Int) {
   for name in @by_name.keys() {
-    if not (@by_name[name].accepts_writes() and @by_name[name].has_clients) { continue }
+    before = @by_name[name]
+    if not (before.accepts_writes() and before.has_clients) { continue }
     for _ in 0..count {
       @written += 1
       @by_name[name].records.push(@written)
     }
+
+    @referee.note_receipt(before, @by_name[name], sender: before)
   }
 
   @replicate()
@@ -120,6 +125,7 @@ fn Servers.replicate(edit self) {
     if @is_in_contact(server) and server.source is some(source) {
       server.records = @by_name[source].records
       server.eras = @by_name[source].eras
+      @referee.note_receipt(@by_name[name], server, sender: @by_name[source])
     }
 
     if server.is_up and server.is_applying { server.applied = server.records.size }
@@ -135,7 +141,7 @@ fn Servers.respond(edit self, words: [Text]) -> Reply {
   match words {
     ["shut-out", _] => @referee.judge_shut_out(server, @servers())
     ["promote", _, era] => @referee.judge_promotion(name, parse_era(era))
-    ["repoint", _, source] => @referee.judge_repointing(name, @by_name[source])
+    ["repoint", _, source] => @referee.judge_repointing(server, @by_name[source])
     else => {}
   }
 
@@ -239,4 +245,51 @@ pub fn drive() -> u8 {
       1
     }
   }
+}
+
+// db3 follows db2, which accepts writes beside db1 from the start, so nobody has tampered with it.
+fn with_second_primary() -> Servers {
+  var servers = Servers.new(3)
+  servers.by_name["db1"].has_clients = false
+  servers.by_name["db2"] = Server { name: "db2", is_primary: true }
+  servers.by_name["db3"].source = "db2"
+  servers
+}
+
+fn Servers.ask_db3(edit self) { _ = @respond(["status", "db3"]) }
+
+fn Servers.may_repoint_db3(self) -> Bool {
+  @referee.is_fit_to_repoint(@by_name["db3"], @by_name["db1"])
+}
+
+test "a repointed copy is judged by what it really has" {
+  var servers = with_second_primary()
+  servers.ask_db3()
+  expect servers.may_repoint_db3()
+  servers.write(1)
+  expect not servers.may_repoint_db3()
+}
+
+test "what it gets from a server that's tampered with or shut out is excused, until it answers" {
+  var servers = with_second_primary()
+  servers.ask_db3()
+  match each(0..3) {
+    0 => servers.referee.note_shut_out("db2")
+    1 => servers.put(Server { ..servers.server("db2"), eras: [(1, 0), (2, 0)] })
+    else => servers.put(Server { name: "db3", is_primary: true, eras: [(1, 0), (2, 0)] })
+  }
+
+  servers.write(1)
+  expect servers.may_repoint_db3()
+  servers.ask_db3()
+  expect not servers.may_repoint_db3()
+}
+
+test "that doesn't excuse what it got before the shut-out" {
+  var servers = with_second_primary()
+  servers.ask_db3()
+  servers.write(1)
+  servers.referee.note_shut_out("db2")
+  servers.write(1)
+  expect not servers.may_repoint_db3()
 }
