@@ -126,6 +126,8 @@ once, which is checked as the command line is read.
 **Diverged servers (4)**
 - A copy that has diverged is set aside. So is one that's a suspect (see NOTES.md), or in contact
   with one, unless it's in a sound primary's era. A change of primary clears no other suspect.
+- If there was no suspect before a poll, and it shows no unsound primary and no second one, then no
+  copy becomes a suspect, and only those that have diverged are set aside.
 - No plan repoints a server that's set aside, and none repoints anyone during a failover.
 - If a history isn't judged to have diverged, each record that it shares with the primary's was
   written in the same era. One that the primary's went through is never judged to have diverged.
@@ -150,7 +152,8 @@ its phase doesn't agree with whether the primary is shut out.
 - That a save outlasts a power cut, that the lock keeps other stewards out, and that after a failed
   save the next round starts from that round's state and not an older one.
 - That a promotion that stopped halfway is finished, and that a broken log doesn't stop a failover.
-- That a copy in an old era isn't set aside for being in contact with a sound server.
+- That a copy in an old era isn't set aside for being in contact with a sound server, in a poll in
+  which some other server is or was a suspect.
 - Reading the command line and the driver's answers, and starting the driver with the right words.
 - Finding the first primary, the rest of `adopt`, all of `status`, and all that's reported.
 

@@ -110,6 +110,11 @@ pub fn Cluster.observe(edit self, poll: Poll, max_lag: Lag) {
     if poll.has_each_once() and @is_in_service(report.server) { not @is_being_misled(report) }
   }
 
+  // Suspicion has to start somewhere. Until it does, a copy is set aside only as diverged.
+  claim if poll.has_each_once() and (old self).has_no_suspect() and @has_no_new_suspect(poll) {
+    @has_judged_by_history_alone(poll)
+  }
+
   // The primary is set aside if it has lost records or diverged, and then it stays so.
   claim every report in poll.reports {
     if poll.has_each_once() and report.server == @primary and @phase == old @phase {
@@ -131,11 +136,23 @@ pub fn Cluster.observe(edit self, poll: Poll, max_lag: Lag) {
   }
 
   prove every server in @shut_out { (old @shut_out).has(server) }
+  prove every server in old @shut_out {
+    if poll.has(server) {
+      @shut_out.has(server) or (server == @primary and @phase != old @phase)
+    }
+  }
+
+  prove if (old self).has_no_suspect() { @has_no_suspect() }
 
   // The primary comes first, since the others are judged by its history.
   @observe_primary(poll)
   @observe_positions(poll)
+  prove if (old self).has_no_suspect() and not @set_aside.has(@primary) { @has_no_suspect() }
   @judge_others(poll)
+  prove if poll.has_each_once() and (old self).has_no_suspect() and @has_no_new_suspect(poll) {
+    @has_judged_by_history_alone(poll)
+  }
+
   @readmit(poll)
 }
 
@@ -151,6 +168,25 @@ pub spec fn shows_unsound_primary(report: Report, known: History) -> Bool {
 // Whether this server may have the wrong records, however right its numbers look.
 pub spec fn Cluster.is_suspect(self, server: Str) -> Bool {
   @set_aside.get(server) is some(fault) and (server == @primary or fault is not :diverged)
+}
+
+pub spec fn Cluster.has_no_suspect(self) -> Bool {
+  every server: Name { not @is_suspect(server) }
+}
+
+// Whether the primary is sound, and any other server that accepts writes has been shut out.
+pub spec fn Cluster.has_no_new_suspect(self, poll: Poll) -> Bool {
+  not @set_aside.has(@primary)
+    and every server in poll.writers() { server == @primary or @shut_out.has(server) }
+}
+
+pub spec fn Cluster.has_judged_by_history_alone(self, poll: Poll) -> Bool {
+  every report in poll.reports {
+    if report.server != @primary and report.answer is :answered(:replica(replica)) {
+      fault = @set_aside.get(report.server)
+      if @has_diverged(report.server, replica.history) { fault == :diverged } else { fault is none }
+    }
+  }
 }
 
 // Why this server is set aside, once it isn't the primary.
@@ -375,12 +411,21 @@ fn Cluster.judge_others(edit self, poll: Poll) {
     }
   }
 
+  claim if poll.has_each_once() and (old self).has_no_suspect() and @has_no_new_suspect(poll) {
+    @has_judged_by_history_alone(poll)
+  }
+
   rivals = poll.writers().filter(server => server != @primary and not @shut_out.has(server))
   exposed = poll.with_followers(@suspects().union(Set.of(rivals)))
   prove every report in poll.reports {
     if poll.has_each_once() and report.answer is :answered(:replica(replica)) {
       exposed.has(report.server) == (@is_suspect(report.server) or replica.is_fed_by_any(exposed))
     }
+  }
+
+  prove if @has_no_suspect() and @has_no_new_suspect(poll) { exposed.is_empty() } by {
+    prove rivals.is_empty()
+    prove @suspects().is_empty()
   }
 
   spec start = self

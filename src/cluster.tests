@@ -86,6 +86,14 @@ test "so is a whole chain of copies, in whatever order it's listed, and no other
   expect cluster.set_aside.keys().sorted().join(" ") == "db1 db2 db3 db4"
 }
 
+test "a copy in an old era may follow a sound primary, even beside a suspect" {
+  present = history_of([(1, 0), (2, 5)], 8)
+  var cluster = Cluster { primary: "db2", known: present, newest_era: 2 }
+  db1 = each(silent(), writer(first_era(5)))
+  cluster.observe(poll_of([db1, writer(present), copy_of("db2", first_era(5))]), max_lag: 0)
+  expect cluster.is_in_service("db3")
+}
+
 test "the primary may begin a new era by itself" {
   later = history_of([(1, 0), (2, 6)], 7)
   var cluster = Cluster { primary: "db2", known: first_era(5) }

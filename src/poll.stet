@@ -110,6 +110,7 @@ pub fn Poll.copy_in_contact_with(self, server: Str) -> Name? {
 // These servers, and each copy that's in contact with one of them, even through other copies.
 pub fn Poll.with_followers(self, servers: Set<Name>) -> Set<Name> {
   claim every server in servers { result.has(server) }
+  claim if servers.is_empty() { result.is_empty() }
   claim every each in @copies() {
     if each.replica.is_fed_by_any(result) { result.has(each.server) }
   }
