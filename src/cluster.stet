@@ -425,7 +425,6 @@ fn Cluster.judge_others(edit self, poll: Poll) {
 
   prove if @has_no_suspect() and @has_no_new_suspect(poll) { exposed.is_empty() } by {
     prove rivals.is_empty()
-    prove @suspects().is_empty()
   }
 
   spec start = self
