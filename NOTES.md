@@ -19,8 +19,8 @@ None.
 - The steward knows no particular database. It reaches every server through the operator's driver.
 - With no saved state, the primary is the only server that accepts writes, even if a copy shows a
   later era. Until there's exactly one, the steward does nothing.
-- The primary is lost if it's silent or says that it's a copy. A failover begins once the copies have
-  agreed in every poll for `--patience`, and only if some copy is fit.
+- The primary is lost if it's silent or says that it's a copy. A failover begins once the copies
+  have agreed in every poll for `--patience`, and only if some copy is fit.
 - More than half of the copies in service have to agree, and no copy may still be in contact.
 - A copy is in service unless it's set aside or shut out. Only one that follows the primary can agree.
 - A failover is called off if its grounds go away before the shut-out is confirmed.
@@ -43,10 +43,10 @@ None.
   copies. That has no time limit. One that turns out to trail too far holds up the failover.
 - If the successor dies, the steward waits and reports, since a promotion that got no answer may
   have worked. Only a person can name another primary.
-- Just before a promotion, the old primary is shut out again, and so is each earlier one that doesn't
-  answer as a copy. All have to be confirmed, so take a server that's gone for good off the list.
-  No other silent server is shut out. If the successor's answer has changed by then, the promotion
-  waits for the next poll.
+- Just before a promotion, the old primary is shut out again, and so is each earlier one that
+  doesn't answer as a copy. All have to be confirmed, so take a server that's gone for good off the
+  list. No other silent server is shut out. If the successor's answer has changed by then, the
+  promotion waits for the next poll.
 - A server that was shut out is shut out again whenever it says that it accepts writes. It's never
   repointed, and rejoins once it answers as a copy in the present era.
 - Any other second primary is set aside, and not shut out. No failover goes ahead until it answers

@@ -112,8 +112,9 @@ once, which is checked as the command line is read.
   era still empty. Empty eras aren't held against a successor. The failover ends just when it says
   that it accepts writes, in that era or a later one, and has enough of the known records.
 - No round makes a primary of a successor that lacks more than `--max-lag` of the records known
-  before its poll, either in memory or in what it saves. Those of its new era don't count. Until it's
-  the primary, a successor that accepts writes is a second primary, and no known record is forgotten.
+  before its poll, either in memory or in what it saves. Those of its new era don't count. Until
+  it's the primary, a successor that accepts writes is a second primary, and no known record is
+  forgotten.
 - A second primary is set aside, and stays so while it's silent. Meanwhile no failover begins, and
   nobody is chosen or promoted.
 
@@ -174,7 +175,7 @@ servers. It hasn't been run against a real database.
 - A successor is judged by what was known before the poll in which it accepts writes. A copy that
   first shows more records in that poll, or later, is reported as diverged.
 - An interrupted failover keeps its successor, but may give it a higher era than before.
-- One copy that's further on than the primary in the same era gets the primary set aside. There's
+- One copy that's further on than the primary in the same era can get the primary set aside. There's
   then no failover until a person comes, even if the primary dies.
 - A copy that goes on following a primary that has lost records is set aside, even if its own are
   the true ones. That can leave no copy fit to succeed.
@@ -187,7 +188,9 @@ servers. It hasn't been run against a real database.
 
 ## What it can't see
 The stories leave these out, or excuse them.
-- Whatever happens to a server between its answer and the next command, or while it's silent.
+- Whatever happens to a server between its answer and the next command, or while it's silent. A
+  repointed copy is judged by what it really has, but for what it got since its answer from a server
+  that was shut out or that a person tampered with, such as itself if a person promoted it.
 - A primary that loses records and writes past the last known position, in the same era, between
   two answers. Or a copy that takes such records, and is never seen in contact meanwhile. That copy
   can still be promoted if the shut-out was already confirmed, or once a person has adopted another.

@@ -13,7 +13,7 @@ history() {
   echo "{\"eras\":[$eras],\"position\":$1}"
 }
 
-# begin POSITION NEWEST_ERA PHASE SET_ASIDE SHUT_OUT: db1 is the primary, and every server is silent.
+# begin POSITION NEWEST_ERA PHASE SET_ASIDE SHUT_OUT: db1 is the primary, and nobody answers.
 begin() {
   rm -f db*.json
   echo "{\"primary\":\"db1\",\"known\":$(history "$1"),\"newest_era\":$2,\"phase\":$3," \
