@@ -1,19 +1,27 @@
 # Notes
 
 ## Open questions about the spec
-None.
+1. What if a primary whose writes were stopped answers without all the known records, as after a
+   restore? The ticket would shut it out, or resume its writes. That clashes with rules 8 and 7, so
+   it isn't shut out, and its writes aren't resumed while it lacks more than `--max-lag`.
+2. Is a primary "already the working primary" if a switchover from it has begun, but hasn't stopped
+   its writes yet? It's about to be replaced, so for now that's `a change of primary is under way`.
 
 ## Rules that must always hold
 1. No copy is promoted until the old primary is confirmed shut out.
 2. A copy that trails the last known position by more than the allowed number of records is never
    chosen.
-3. An interrupted failover resumes with the same successor, though its era may rise.
+3. An interrupted failover or switchover resumes with the same successor, though its era may rise.
 4. A server whose history has diverged is never promoted or repointed, and I'm told about it.
 5. A primary that is set aside, has just said that it accepts writes, or can still be reached by a
-   copy, is never shut out for the first time.
-6. Of the copies that answer, the one with the most records succeeds, and it has applied them all
-   when it's promoted.
+   copy, is never shut out for the first time. Only a switchover may shut out one that a copy can
+   reach, once the successor has all its records.
+6. Of the copies that answer, one with the most records succeeds, and it has applied them all when
+   it's promoted.
 7. Only a person can make a primary of a server that lacks more of the known records than I allow.
+8. A switchover loses no record, even if it's interrupted.
+9. The steward never resumes writes on a server that's confirmed shut out, or beside a second
+   primary.
 
 ## Other rules that a user would notice
 - The steward knows no particular database. It reaches every server through the operator's driver.
@@ -47,8 +55,9 @@ None.
   doesn't answer as a copy. All have to be confirmed, so take a server that's gone for good off the
   list. No other silent server is shut out. If the successor's answer has changed by then, the
   promotion waits for the next poll.
-- A server that was shut out is shut out again whenever it says that it accepts writes. It's never
-  repointed, and rejoins once it answers as a copy in the present era.
+- A server that was shut out is shut out again whenever it says that it accepts writes. It rejoins
+  once it answers as a copy in the present era. If a failover shut it out, it's never repointed. If
+  a switchover did, even one that was then given up, it's repointed as any sound copy is.
 - Any other second primary is set aside, and not shut out. No failover goes ahead until it answers
   as a copy, is adopted or is taken off the list.
 - A server that took writes in the primary's own era rejoins once it's a copy again, and can then be
@@ -65,11 +74,23 @@ None.
   and says which era to give it. An earlier primary that lost nothing can be taken back as it is.
 - Adopting a suspect, other than a second primary, makes suspects of all the other servers.
 - Every sound copy is pointed straight at the primary, so a chain of copies isn't kept. Nobody is
-  repointed during a failover, or to a primary that is set aside, says that it's a copy, or is
-  silent while there's a second one.
+  repointed during a failover or a switchover that's going ahead, or to a primary that is set aside,
+  says that it's a copy, or is silent while there's a second one.
+- A switchover runs `stop-writes` in each round in which the primary says that it accepts writes.
+  If the primary says so again before it's shut out, or more records turn up, the wait starts over,
+  with what's left of the patience.
+- A switchover's shut-out that wasn't confirmed is run again even if the primary is silent, since it
+  may have worked. It's held back while the successor answers without all the records applied, or is
+  silent while the primary answers.
+- No failover begins until a switchover has been called off, and its patience starts then. If that
+  failover is called off too, the steward goes back to resuming writes.
+- `switchover` joins a switchover to the same server that's being called off, unless a failover has
+  begun.
+- If the watching steward stops while `switchover` is waiting, the command takes over its work.
+- A switchover has begun once that's saved. From then on, stopping the command doesn't call it off.
 - While the state can't be saved, the steward keeps polling and runs no other command.
 - It refuses to start on a state that's damaged or contradicts itself, or if its primary or
-  successor isn't listed.
+  successor isn't listed. The server of a switchover that's being called off needn't be.
 - One steward at a time may use a state folder. Stewards with different folders know nothing of each
   other, so run only one for a cluster.
 - At most 64 of the driver's commands run at once, and the next poll waits for them all.
