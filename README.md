@@ -69,6 +69,8 @@ write somewhere else.
 | `shut-out SERVER` | Makes sure that it accepts no writes and feeds no copy, as by switching it off. It succeeds if that's already so. |
 | `promote SERVER ERA` | Makes it a primary, in a new era with that number or a higher one. It begins the era before it accepts writes. |
 | `repoint SERVER PRIMARY` | Sets it to follow PRIMARY, even if that is down. |
+| `stop-writes SERVER` | Makes it accept no writes, but go on feeding its copies. It then answers as a copy that follows nobody, with all its records. Only a switchover needs this and the next. |
+| `resume-writes SERVER` | Undoes that, in the same era. |
 
     {"role":"primary","history":{"eras":[{"number":1,"after":0},{"number":2,"after":90}],"position":120}}
     {"role":"copy","history":{"eras":[{"number":1,"after":0}],"position":88},"applied":80,"source":"db1","in_contact":false}

@@ -15,6 +15,8 @@ is_up() { test -e "servers/$1/up"; }
 
 need_up() { is_up "$name" || { echo "$name is down" >&2; exit 1; }; }
 
+is_primary() { ! test -e "$server/source" && ! test -e "$server/stopped"; }
+
 # Brings the copy in this folder level with the server that it follows.
 replicate() {
   from=servers/$(cat "$1/source")
@@ -32,6 +34,9 @@ case $action in
       if is_up "$source"; then contact=true; else contact=false; fi
       link="\"source\":\"$source\",\"in_contact\":$contact"
       echo "{\"role\":\"copy\",$history,\"applied\":$position,$link}"
+    elif [ -e "$server/stopped" ]; then
+      link='"source":null,"in_contact":false'
+      echo "{\"role\":\"copy\",$history,\"applied\":$position,$link}"
     else
       echo "{\"role\":\"primary\",$history}"
     fi
@@ -39,15 +44,24 @@ case $action in
   shut-out | crash)
     rm -f "$server/up"
     ;;
+  stop-writes)
+    need_up
+    if is_primary; then touch "$server/stopped"; fi
+    ;;
+  resume-writes)
+    need_up
+    rm -f "$server/stopped"
+    is_primary || { echo "$name follows another server" >&2; exit 1; }
+    ;;
   promote)
     need_up
-    [ -e "$server/source" ] || exit 0
+    if is_primary; then exit 0; fi
     eras=$(cat "$server/eras")
     case $eras in
       *"\"number\":$3,"*) ;;
       *) put "$server/eras" "$eras,{\"number\":$3,\"after\":$(cat "$server/position")}" ;;
     esac
-    rm "$server/source"
+    rm -f "$server/stopped" "$server/source"
     ;;
   repoint)
     need_up
@@ -66,6 +80,7 @@ case $action in
     ;;
   write)
     need_up
+    [ ! -e "$server/stopped" ] || { echo "$name accepts no writes" >&2; exit 1; }
     put "$server/position" $(($(cat "$server/position") + $3))
     for copy in servers/*; do
       if [ -e "$copy/up" ] && grep -qsxF "$name" "$copy/source"; then replicate "$copy"; fi
