@@ -1,6 +1,6 @@
 // What the steward knows about the servers, and how each poll adds to that.
 import json { Json }
-import ./history { EraNumber, History, Lag }
+import ./history { EraNumber, History, Lag, Position }
 import ./poll { Name, Poll, Replica, Report, Standby }
 
 // Why a server is set aside.
@@ -15,6 +15,13 @@ pub type Phase = watching | shutting_out | choosing | promoting(Successor)
 // The copy that was chosen, and the era that it's to begin.
 pub data Successor { server: Name, era: EraNumber }
 
+// A change of primary that a person asked for. Its shut-out leads to the phases of a failover.
+pub data Switchover { server: Name, step: Step }
+
+pub type Step =
+  | draining
+  | drained(Position)  // The primary stopped there, and the successor had applied all of that.
+
 pub type Cluster {
   pub readonly primary: Name,
   // the primary's history, as far as any server has been seen to have it
@@ -25,10 +32,20 @@ pub type Cluster {
   pub readonly set_aside: Map<Name, Fault> = Map(),
   // the primaries that were shut out, and haven't rejoined
   pub readonly shut_out: Set<Name> = Set(),
+  pub readonly switchover: Switchover? = none,
 }
   // A state that's read from the disk is tested against these too.
   claim @shut_out.has(@primary) == (@phase is :choosing | :promoting(_))
   claim if @phase is :promoting(successor) { successor.server != @primary }
+  claim if @switchover is some(switching) {
+    switching.server != @primary and match @phase {
+      :watching => true
+      :shutting_out => false
+      :choosing => switching.step is :drained(_)
+      :promoting(successor) =>
+        switching.step is :drained(_) and successor.server == switching.server
+    }
+  }
 
 pub Cluster is Json { is_saved = true }
 pub Cluster is Equal
@@ -54,7 +71,8 @@ pub fn Cluster.observe(edit self, poll: Poll, max_lag: Lag) {
     (@phase is :watching)
       == (poll.history_as_primary(successor.server) is some(history)
         and history.era() >= successor.era
-        and history.inherited_from(old @known) + max_lag >= old @known.position)
+        and history.inherited_from(old @known) + (old self).allowed_lag(max_lag)
+          >= old @known.position)
   }
 
   claim @phase == old @phase or @known.inherits(old @known.position - max_lag, old @known)
@@ -265,10 +283,17 @@ pub fn Successor.history_if_promoted(self, poll: Poll) -> History? {
 fn Cluster.observe_promotion(edit self, poll: Poll, max_lag: Lag) {
   :promoting(successor) = @phase else return
   history = successor.history_if_promoted(poll) else return
-  if @known.position - history.inherited_from(@known) <= max_lag {
+  if @known.position - history.inherited_from(@known) <= @allowed_lag(max_lag) {
     @install_primary(successor.server, history)
   }
 }
+
+// How many of the known records the successor may lack.
+pub fn Cluster.allowed_lag(self, max_lag: Lag) -> Lag {
+  if @is_switching_over() { 0 } else { max_lag }
+}
+
+pub fn Cluster.is_switching_over(self) -> Bool { @switchover is not none }
 
 // A successor may have begun its era unseen.
 pub fn Cluster.last_era_in_use(self) -> EraNumber {
@@ -338,6 +363,7 @@ fn Cluster.install_primary(edit self, server: Name, history: History) {
   @primary = server
   @known = history
   @phase = :watching
+  @switchover = none
   @set_aside.swap_remove(server)
   @shut_out.swap_remove(server)
 }
@@ -541,11 +567,25 @@ pub fn Cluster.note_shut_out(edit self, server: Name) {
   }
 
   @shut_out.add(server)
-  if server == @primary and @phase is not :promoting(_) { @phase = :choosing }
+  if server != @primary or @phase is :choosing | :promoting(_) { return }
+  @phase = :choosing
+  if @switchover?.step is not some(:drained(_)) { @switchover = none }
+}
+
+pub fn Cluster.begin_switchover(edit self, server: Name) {
+  proved require @phase is :watching and @switchover is none and server != @primary
+
+  @switchover = Switchover { server, step: :draining }
+}
+
+pub fn Cluster.move_switchover_to(edit self, step: Step) {
+  proved require @phase is :watching
+
+  if edit @switchover is some(switching) { switching.step = step }
 }
 
 pub fn Cluster.begin_failover(edit self) {
-  proved require @phase is :watching
+  proved require @phase is :watching and not @is_switching_over()
 
   @phase = :shutting_out
 }
@@ -558,6 +598,7 @@ pub fn Cluster.call_off_failover(edit self) {
 
 pub fn Cluster.name_successor(edit self, successor: Successor) {
   proved require @shut_out.has(@primary) and successor.server != @primary
+  proved require @switchover is none or @switchover?.server == successor.server
 
   @phase = :promoting(successor)
 }
@@ -592,6 +633,7 @@ pub fn Cluster.revived(self, poll: Poll) -> List<Name> {
 // Whether the primary accepts writes, and every other server is a sound copy in contact with it.
 pub fn Cluster.is_well(self, poll: Poll) -> Bool {
   @phase is :watching
+    and @switchover is none
     and @set_aside.is_empty()
     and @shut_out.is_empty()
     and poll.reports.all(report => match report.answer {

@@ -3,7 +3,7 @@ import ./cluster { Cluster, Successor }
 import ./history { EraNumber, Lag }
 import ./poll { Name, Poll, Report, Standby }
 
-// Why a failover can't begin, or can't go on.
+// Why a failover or a switchover can't begin, or can't go on.
 pub type Obstacle =
   | primary_set_aside
   | copy_in_contact(Name)
@@ -17,6 +17,8 @@ pub type Obstacle =
   | successor_unavailable
   | successor_trails
   | catching_up
+  | primary_silent  // in a switchover, as is the next
+  | primary_trails
 
 pub fn is_primary_lost(cluster: Cluster, poll: Poll) -> Bool {
   not cluster.is_primary_working(poll) and doubt_about_failure(cluster, poll) is none
@@ -142,7 +144,17 @@ pub fn obstacle_to_promoting(
   // If it has been promoted and the failover hasn't ended, then it lacks too many records.
   if successor.history_if_promoted(poll) is not none { return :successor_trails }
   if cluster.has_second_primary() or not poll.writers().is_empty() { return :second_primary }
-  standby = cluster.sound_copies(poll).first_where(each => each.server == successor.server)
+  obstacle_to_taking_over(successor.server, cluster, poll, max_lag)
+}
+
+// Returns none if this server is a sound copy with enough of the records, and has applied them.
+pub fn obstacle_to_taking_over(
+  server: Name,
+  cluster: Cluster,
+  poll: Poll,
+  max_lag: Lag,
+) -> Obstacle? {
+  standby = cluster.sound_copies(poll).first_where(each => each.server == server)
     else return :successor_unavailable
 
   if trails_too_far(standby, cluster, max_lag) { return :successor_trails }

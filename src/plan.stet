@@ -1,18 +1,20 @@
 // Decides what to do after each poll. Nothing here touches the outside world.
-import ./cluster { Cluster, Successor }
+import ./cluster { Cluster, Successor, Switchover }
 import ./failover { Obstacle }
 import ./history { Lag }
 import ./poll { Name, Poll }
+import ./switchover
 
 pub data Plan {
   shut_out: List<Name> = [],
   repoint: List<Name> = [],    // the copies to point at the primary
   promote: Successor? = none,  // only once all of `shut_out` has succeeded
+  stop_writes: Bool = false,   // on the primary
   obstacle: Obstacle? = none,
 }
 
 pub fn Plan.has_commands(self) -> Bool {
-  not @shut_out.is_empty() or not @repoint.is_empty() or @promote is not none
+  not @shut_out.is_empty() or not @repoint.is_empty() or @promote is not none or @stop_writes
 }
 
 // Whether the patience is running: for a lost primary to come back, or for a silent copy to answer.
@@ -158,18 +160,38 @@ pub fn decide(edit cluster: Cluster, poll: Poll, max_lag: Lag, has_waited: Bool)
     }
   }
 
+  lag = cluster.allowed_lag(max_lag)
   match cluster.phase {
-    :watching => judge_primary(edit cluster, poll, max_lag, has_waited)
+    :watching if cluster.switchover is some(switching) => hand_over(edit cluster, switching, poll)
+    :watching => judge_primary(edit cluster, poll, lag, has_waited)
     // Nothing is settled until the primary is shut out, so the failover can still be called off.
-    :shutting_out => judge_primary(edit cluster, poll, max_lag, has_waited: true)
-    :choosing => shut_out_again(cluster, poll) else choose(edit cluster, poll, max_lag, has_waited)
+    :shutting_out => judge_primary(edit cluster, poll, lag, has_waited: true)
+    :choosing => shut_out_again(cluster, poll) else choose(edit cluster, poll, lag, has_waited)
     :promoting(successor) =>
-      shut_out_again(cluster, poll) else promote(edit cluster, successor, poll, max_lag)
+      shut_out_again(cluster, poll) else promote(edit cluster, successor, poll, lag)
   }
 }
 
+// Takes a switchover as far as its shut-out.
+fn hand_over(edit cluster: Cluster, switching: Switchover, poll: Poll) -> Plan {
+  proved require cluster.phase is :watching
+
+  if poll.writers().has(cluster.primary) {
+    cluster.move_switchover_to(:draining)
+    return Plan { stop_writes: true }
+  }
+
+  if switchover.obstacle_to_shutting_out(switching, cluster, poll) is some(obstacle) {
+    if poll.is_copy(cluster.primary) { cluster.move_switchover_to(:draining) }
+    return Plan { obstacle }
+  }
+
+  cluster.move_switchover_to(:drained(cluster.known.position))
+  Plan { shut_out: [cluster.primary] }
+}
+
 fn judge_primary(edit cluster: Cluster, poll: Poll, max_lag: Lag, has_waited: Bool) -> Plan {
-  proved require cluster.phase is :watching | :shutting_out
+  proved require cluster.phase is :watching | :shutting_out and not cluster.is_switching_over()
 
   cluster.call_off_failover()
   upkeep = Plan { shut_out: cluster.revived(poll), repoint: strays(cluster, poll) }
@@ -196,14 +218,26 @@ fn choose(edit cluster: Cluster, poll: Poll, max_lag: Lag, has_waited: Bool) -> 
   proved require cluster.phase is :choosing
 
   if cluster.has_second_primary() { return Plan { obstacle: :second_primary } }
+  if cluster.switchover is some(switching) {
+    obstacle = failover.obstacle_to_taking_over(switching.server, cluster, poll, max_lag)
+    if obstacle is not none { return Plan { obstacle } }
+    return appoint(edit cluster, switching.server, poll, max_lag)
+  }
+
   best = failover.best_copy(cluster, poll, max_lag) else return Plan { obstacle: :no_fit_copy }
   if not has_waited and failover.copy_worth_waiting_for(best, cluster, poll) is some(server) {
     return Plan { obstacle: :silent_copy(server) }
   }
 
-  era = failover.next_era(cluster) else return Plan { obstacle: :no_era_left }
+  appoint(edit cluster, best.server, poll, max_lag)
+}
 
-  successor = Successor { server: best.server, era }
+fn appoint(edit cluster: Cluster, server: Name, poll: Poll, max_lag: Lag) -> Plan {
+  proved require cluster.phase is :choosing and server != cluster.primary
+  proved require cluster.switchover is none or cluster.switchover?.server == server
+
+  era = failover.next_era(cluster) else return Plan { obstacle: :no_era_left }
+  successor = Successor { server, era }
   cluster.name_successor(successor)
   promote(edit cluster, successor, poll, max_lag)
 }

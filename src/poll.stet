@@ -103,6 +103,11 @@ pub fn Poll.copies(self) -> List<Standby> {
 
 pub fn Poll.is_copy(self, server: Str) -> Bool { @copies().any(each => each.server == server) }
 
+// Returns none unless the server says that it's a copy.
+pub fn Poll.history_as_copy(self, server: Str) -> History? {
+  @copies().first_where(each => each.server == server)?.replica.history
+}
+
 pub fn Poll.copy_in_contact_with(self, server: Str) -> Name? {
   @copies().first_where(each => each.replica.is_in_contact_with(server))?.server
 }

@@ -19,6 +19,16 @@ pub fn copy_of(source: Str, history: History, in_contact: Bool = true) -> Answer
   :answered(:replica(Replica { history, applied: history.position, source, in_contact }))
 }
 
+// A primary whose writes have been stopped.
+pub fn stopped(history: History) -> Answer {
+  :answered(:replica(Replica {
+    history,
+    applied: history.position,
+    source: none,
+    in_contact: false,
+  }))
+}
+
 // The answers of db1, db2 and so on.
 pub fn poll_of(answers: [Answer]) -> Poll {
   Poll {

@@ -47,6 +47,10 @@ pub fn describe_cluster(cluster: Cluster) -> List<Text> {
 }
 
 fn describe_phase(cluster: Cluster) -> Text {
+  if cluster.switchover is some(switching) {
+    return "switching over from {cluster.primary} to {switching.server}"
+  }
+
   match cluster.phase {
     :watching => "the primary is {cluster.primary}, in era {cluster.known.era()}"
     :shutting_out | :choosing => "failing over from {cluster.primary}"
@@ -75,6 +79,8 @@ pub fn describe_obstacle(obstacle: Obstacle) -> Text {
     :successor_unavailable => "the successor doesn't answer as a sound copy"
     :successor_trails => "the successor trails the last known position too far"
     :catching_up => "the successor is still applying its records"
+    :primary_silent => "the primary doesn't answer as a copy"
+    :primary_trails => "the primary answers without all the known records"
   }
 
   "waiting: {reason}"

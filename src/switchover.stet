@@ -1,0 +1,25 @@
+// When a switchover may shut the primary out.
+import ./cluster { Cluster, Switchover }
+import ./failover { Obstacle }
+import ./poll { Poll }
+
+// Why the primary, which doesn't say that it accepts writes, can't be shut out yet.
+pub fn obstacle_to_shutting_out(switching: Switchover, cluster: Cluster, poll: Poll) -> Obstacle? {
+  if poll.history_as_copy(cluster.primary) is some(history) {
+    if history.position < cluster.known.position { return :primary_trails }
+  } else {
+    if not may_have_been_shut_out(switching, cluster, poll) { return :primary_silent }
+
+    // The successor had every record then. Calling off now could leave a few of them behind.
+    if not poll.is_copy(switching.server) { return none }
+  }
+
+  if failover.next_era(cluster) is none { return :no_era_left }
+  failover.obstacle_to_taking_over(switching.server, cluster, poll, max_lag: 0)
+}
+
+// Whether a shut-out was begun, and there's no sign that the primary has been active since.
+fn may_have_been_shut_out(switching: Switchover, cluster: Cluster, poll: Poll) -> Bool {
+  switching.step == :drained(cluster.known.position)
+    and poll.copy_in_contact_with(cluster.primary) is none
+}
