@@ -20,7 +20,16 @@ pub data Switchover { server: Name, step: Step }
 
 pub type Step =
   | draining
-  | drained(Position)  // The primary stopped there, and the successor had applied all of that.
+  | drained(Position)    // The primary stopped there, and the successor had applied all of that.
+  | called_off(Setback)  // until the primary accepts writes again, or a failover shuts it out
+
+// Why a switchover was called off.
+pub type Setback =
+  | stop_failed(Text)
+  | out_of_patience
+  | primary_set_aside
+  | successor_set_aside
+  | other_writer
 
 pub type Cluster {
   pub readonly primary: Name,
@@ -40,7 +49,7 @@ pub type Cluster {
   claim if @switchover is some(switching) {
     switching.server != @primary and match @phase {
       :watching => true
-      :shutting_out => false
+      :shutting_out => switching.step is :called_off(_)
       :choosing => switching.step is :drained(_)
       :promoting(successor) =>
         switching.step is :drained(_) and successor.server == switching.server
@@ -172,6 +181,7 @@ pub fn Cluster.observe(edit self, poll: Poll, max_lag: Lag) {
   }
 
   @readmit(poll)
+  if @is_calling_off() and poll.writers().has(@primary) { @switchover = none }
 }
 
 // Whether the primary's own report shows that it has lost records or diverged.
@@ -293,7 +303,12 @@ pub fn Cluster.allowed_lag(self, max_lag: Lag) -> Lag {
   if @is_switching_over() { 0 } else { max_lag }
 }
 
-pub fn Cluster.is_switching_over(self) -> Bool { @switchover is not none }
+pub fn Cluster.is_calling_off(self) -> Bool { @switchover?.step is some(:called_off(_)) }
+
+pub fn Cluster.is_switching_over(self) -> Bool { @switchover is not none and not @is_calling_off() }
+
+// Whether a switchover is going ahead, and could still be called off.
+pub fn Cluster.is_handing_over(self) -> Bool { @is_switching_over() and @phase is :watching }
 
 // A successor may have begun its era unseen.
 pub fn Cluster.last_era_in_use(self) -> EraNumber {
@@ -681,6 +696,10 @@ pub fn Cluster.is_primary_working(self, poll: Poll) -> Bool {
 
 pub fn Cluster.has_second_primary(self) -> Bool {
   @set_aside.any((_, fault) => fault is :second_primary)
+}
+
+pub fn Cluster.may_have_other_writer(self, poll: Poll) -> Bool {
+  @has_second_primary() or poll.writers().any(server => server != @primary)
 }
 
 // Whether there's a sign that the primary shouldn't be followed, as when a person has replaced it.

@@ -10,17 +10,22 @@ pub data Plan {
   repoint: List<Name> = [],    // the copies to point at the primary
   promote: Successor? = none,  // only once all of `shut_out` has succeeded
   stop_writes: Bool = false,   // on the primary
+  resume_writes: Bool = false,
   obstacle: Obstacle? = none,
 }
 
 pub fn Plan.has_commands(self) -> Bool {
-  not @shut_out.is_empty() or not @repoint.is_empty() or @promote is not none or @stop_writes
+  not @shut_out.is_empty()
+    or not @repoint.is_empty()
+    or @promote is not none
+    or @stop_writes
+    or @resume_writes
 }
 
 // Whether the patience is running: for a lost primary to come back, or for a silent copy to answer.
 pub fn is_being_patient(cluster: Cluster, poll: Poll) -> Bool {
   match cluster.phase {
-    :watching => failover.is_primary_lost(cluster, poll)
+    :watching => not cluster.is_switching_over() and failover.is_primary_lost(cluster, poll)
     :choosing => true
     :shutting_out | :promoting(_) => false
   }
@@ -36,7 +41,8 @@ pub spec fn is_free_to_go(cluster: Cluster, poll: Poll, has_waited: Bool) -> Boo
 }
 
 // Moves the failover on, if there is one. The cluster has to have observed this poll, and has to be
-// saved before the plan is carried out. `has_waited` says that the patience has run out.
+// saved before the plan is carried out. `has_waited` says that the patience has run out,
+// which is a switchover's own while that's being handed over.
 pub fn decide(edit cluster: Cluster, poll: Poll, max_lag: Lag, has_waited: Bool) -> Plan {
   // It changes nothing that was observed.
   claim cluster.differs_only_in_phase(old cluster)
@@ -162,10 +168,11 @@ pub fn decide(edit cluster: Cluster, poll: Poll, max_lag: Lag, has_waited: Bool)
 
   lag = cluster.allowed_lag(max_lag)
   match cluster.phase {
-    :watching if cluster.switchover is some(switching) => hand_over(edit cluster, switching, poll)
-    :watching => judge_primary(edit cluster, poll, lag, has_waited)
+    :watching if cluster.is_switching_over() and cluster.switchover is some(switching) =>
+      hand_over(edit cluster, switching, poll, max_lag, has_waited)
+    :watching => keep_watch(edit cluster, poll, lag, has_waited)
     // Nothing is settled until the primary is shut out, so the failover can still be called off.
-    :shutting_out => judge_primary(edit cluster, poll, lag, has_waited: true)
+    :shutting_out => keep_watch(edit cluster, poll, lag, has_waited: true)
     :choosing => shut_out_again(cluster, poll) else choose(edit cluster, poll, lag, has_waited)
     :promoting(successor) =>
       shut_out_again(cluster, poll) else promote(edit cluster, successor, poll, lag)
@@ -173,8 +180,21 @@ pub fn decide(edit cluster: Cluster, poll: Poll, max_lag: Lag, has_waited: Bool)
 }
 
 // Takes a switchover as far as its shut-out.
-fn hand_over(edit cluster: Cluster, switching: Switchover, poll: Poll) -> Plan {
-  proved require cluster.phase is :watching
+fn hand_over(
+  edit cluster: Cluster,
+  switching: Switchover,
+  poll: Poll,
+  max_lag: Lag,
+  has_waited: Bool,
+) -> Plan {
+  proved require cluster.phase is :watching and cluster.switchover == switching
+
+  if switchover.setback(switching.server, cluster, poll, has_waited) is some(setback) {
+    cluster.move_switchover_to(:called_off(setback))
+
+    // The primary may only look lost because its writes were stopped, so it gets a new patience.
+    return keep_watch(edit cluster, poll, max_lag, has_waited: false)
+  }
 
   if poll.writers().has(cluster.primary) {
     cluster.move_switchover_to(:draining)
@@ -188,6 +208,22 @@ fn hand_over(edit cluster: Cluster, switching: Switchover, poll: Poll) -> Plan {
 
   cluster.move_switchover_to(:drained(cluster.known.position))
   Plan { shut_out: [cluster.primary] }
+}
+
+// Judges the primary as usual. Unless that begins a failover, a called-off switchover is undone.
+fn keep_watch(edit cluster: Cluster, poll: Poll, max_lag: Lag, has_waited: Bool) -> Plan {
+  proved require cluster.phase is :watching | :shutting_out and not cluster.is_switching_over()
+
+  usual = judge_primary(edit cluster, poll, max_lag, has_waited)
+  if not cluster.is_calling_off() or cluster.phase is :shutting_out { return usual }
+  if poll.writers().has(cluster.primary) { return usual }
+  if switchover.obstacle_to_resuming(cluster, poll, max_lag) is some(obstacle) {
+    return Plan { ..usual, obstacle }
+  }
+
+  // A stopped primary is meant to feed its copies, so that's nothing to report.
+  obstacle = if usual.obstacle is some(:copy_in_contact(_)) { none } else { usual.obstacle }
+  Plan { ..usual, resume_writes: true, obstacle }
 }
 
 fn judge_primary(edit cluster: Cluster, poll: Poll, max_lag: Lag, has_waited: Bool) -> Plan {

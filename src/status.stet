@@ -22,8 +22,10 @@ pub fn print(config: Config) -> Bool {
   print_line("the last known position is {cluster.known.position}")
   is_well = cluster.is_well(poll)
 
-  // This plan is neither saved nor carried out.
-  next = plan.decide(edit cluster, poll, config.max_lag, has_waited: true)
+  // This plan is neither saved nor carried out. Only the steward knows how long a switchover has
+  // left.
+  has_waited = not cluster.is_handing_over()
+  next = plan.decide(edit cluster, poll, config.max_lag, has_waited)
   if next.obstacle is some(obstacle) { print_line(wording.describe_obstacle(obstacle)) }
   is_well
 }

@@ -1,7 +1,15 @@
-// When a switchover may shut the primary out.
-import ./cluster { Cluster, Switchover }
+// When a switchover may shut the primary out, and when it's called off.
+import ./cluster { Cluster, Setback, Switchover }
 import ./failover { Obstacle }
-import ./poll { Poll }
+import ./history { Lag }
+import ./poll { Name, Poll }
+
+pub fn setback(successor: Name, cluster: Cluster, poll: Poll, has_waited: Bool) -> Setback? {
+  if cluster.may_have_other_writer(poll) { return :other_writer }
+  if cluster.set_aside.has(cluster.primary) { return :primary_set_aside }
+  if cluster.set_aside.has(successor) { return :successor_set_aside }
+  if has_waited { :out_of_patience } else { none }
+}
 
 // Why the primary, which doesn't say that it accepts writes, can't be shut out yet.
 pub fn obstacle_to_shutting_out(switching: Switchover, cluster: Cluster, poll: Poll) -> Obstacle? {
@@ -22,4 +30,14 @@ pub fn obstacle_to_shutting_out(switching: Switchover, cluster: Cluster, poll: P
 fn may_have_been_shut_out(switching: Switchover, cluster: Cluster, poll: Poll) -> Bool {
   switching.step == :drained(cluster.known.position)
     and poll.copy_in_contact_with(cluster.primary) is none
+}
+
+// Why the primary's writes can't be resumed.
+pub fn obstacle_to_resuming(cluster: Cluster, poll: Poll, max_lag: Lag) -> Obstacle? {
+  if cluster.set_aside.has(cluster.primary) { return :primary_set_aside }
+  if cluster.may_have_other_writer(poll) { return :second_primary }
+
+  // Only a person may make a primary of a server that has lost records.
+  history = try poll.history_as_copy(cluster.primary)
+  if cluster.known.position - history.position > max_lag { :primary_trails } else { none }
 }

@@ -1,4 +1,4 @@
-// A switchover from db1 to db3, a round at a time. --max-lag is 50, and is never used.
+// A switchover from db1 to db3, a round at a time. --max-lag is 50.
 import ./cluster { Successor }
 import ./plan { Plan }
 import ./poll { Answer, Replica }
@@ -10,10 +10,10 @@ fn begun() -> Cluster {
   cluster
 }
 
-fn play(edit cluster: Cluster, answers: [Answer]) -> Plan {
+fn play(edit cluster: Cluster, answers: [Answer], has_waited: Bool = false) -> Plan {
   poll = poll_of(answers)
   cluster.observe(poll, max_lag: 50)
-  plan.decide(edit cluster, poll, max_lag: 50, has_waited: false)
+  plan.decide(edit cluster, poll, max_lag: 50, has_waited)
 }
 
 fn follower(position: Int) -> Answer { copy_of("db1", first_era(position)) }
@@ -77,4 +77,82 @@ test "only the server that was asked for succeeds, and with no lag" {
   _ = play(edit cluster, [silent(), cut_off(100), promoted])
   expect (cluster.primary == "db3") == (inherited == 105)
   expect cluster.is_switching_over() == (inherited == 104)
+}
+
+fn resume_db1() -> Plan { Plan { resume_writes: true } }
+
+// The patience ran out just as everything was ready.
+fn called_off() -> Cluster {
+  var cluster = each(begun(), drained())
+  ready = [stopped(first_era(105)), follower(105), follower(105)]
+  expect play(edit cluster, ready, has_waited: true) == resume_db1()
+  cluster
+}
+
+test "a setback calls it off, and writes are resumed only if that's safe" {
+  var cluster = each(begun(), drained())
+  db1 = stopped(first_era(105))
+  forked = history_of([(1, 0), (7, 90)], 105)
+  (answers, why, next) = each(
+    ([db1, follower(105), copy_of("db1", forked)], Setback.successor_set_aside, resume_db1()),
+    (
+      [stopped(forked), cut_off(105), cut_off(105)],
+      Setback.primary_set_aside,
+      Plan { obstacle: :primary_set_aside },
+    ),
+    (
+      [db1, writer(forked), follower(105)],
+      Setback.other_writer,
+      Plan { obstacle: :second_primary },
+    ),
+  )
+
+  expect play(edit cluster, answers) == next
+  expect cluster.switchover?.step == :called_off(why)
+}
+
+test "writes are resumed until the primary says that it accepts them" {
+  var cluster = called_off()
+  for db1 in [stopped(first_era(105)), silent()] {
+    expect play(edit cluster, [db1, follower(105), follower(105)], has_waited: true) == resume_db1()
+  }
+
+  expect play(edit cluster, [writer(first_era(105)), follower(105), follower(105)]) == Plan {}
+  expect cluster == Cluster.new("db1", first_era(105))
+}
+
+test "they aren't resumed beside a second primary that has gone silent" {
+  var cluster = called_off()
+  for db2 in [writer(first_era(105)), silent()] {
+    expect play(edit cluster, [stopped(first_era(105)), db2, follower(105)])
+      == Plan { obstacle: :second_primary }
+  }
+
+  expect play(edit cluster, [stopped(first_era(105)), follower(105), follower(105)]) == resume_db1()
+}
+
+test "nor on a primary that lacks more records than --max-lag" {
+  var cluster = called_off()
+  expect play(edit cluster, [stopped(first_era(54)), follower(105), follower(105)])
+    == Plan { obstacle: :primary_trails }
+  expect play(edit cluster, [stopped(first_era(55)), follower(105), follower(105)]) == resume_db1()
+}
+
+test "a primary that its copies have lost gets a new patience once it's called off" {
+  var cluster = begun()
+  lost = [each(silent(), stopped(first_era(100))), cut_off(100), cut_off(100)]
+  expect not plan.is_being_patient(cluster, poll_of(lost))
+  expect play(edit cluster, lost, has_waited: true) == Plan { ..resume_db1(), obstacle: :too_soon }
+  expect plan.is_being_patient(cluster, poll_of(lost))
+}
+
+test "it's then failed over by the usual rules, and is resumed only if that's called off too" {
+  var cluster = called_off()
+  lost = [silent(), cut_off(100), cut_off(90)]
+  expect play(edit cluster, lost, has_waited: true) == shut_out_db1()
+  expect play(edit cluster, [stopped(first_era(105)), follower(100), cut_off(90)]) == resume_db1()
+  expect play(edit cluster, lost, has_waited: true) == shut_out_db1()
+
+  cluster.note_shut_out("db1")
+  expect play(edit cluster, lost) == Plan { promote: Successor { server: "db2", era: 2 } }
 }

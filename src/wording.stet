@@ -47,8 +47,9 @@ pub fn describe_cluster(cluster: Cluster) -> List<Text> {
 }
 
 fn describe_phase(cluster: Cluster) -> Text {
-  if cluster.switchover is some(switching) {
-    return "switching over from {cluster.primary} to {switching.server}"
+  if cluster.switchover is some(switching) and cluster.phase is not :shutting_out {
+    change = if cluster.is_calling_off() { "calling off the switchover" } else { "switching over" }
+    return "{change} from {cluster.primary} to {switching.server}"
   }
 
   match cluster.phase {
