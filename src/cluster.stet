@@ -298,6 +298,12 @@ fn Cluster.observe_promotion(edit self, poll: Poll, max_lag: Lag) {
   }
 }
 
+// The server that's to be the next primary, if that's settled.
+pub fn Cluster.successor(self) -> Name? {
+  if @phase is :promoting(successor) { return successor.server }
+  if @is_switching_over() { @switchover?.server } else { none }
+}
+
 // How many of the known records the successor may lack.
 pub fn Cluster.allowed_lag(self, max_lag: Lag) -> Lag {
   if @is_switching_over() { 0 } else { max_lag }

@@ -75,6 +75,10 @@ pub fn Driver.repoint(self, server: Name, primary: Name) -> Outcome {
   @command(["repoint", server, primary])
 }
 
+pub fn Driver.stop_writes(self, server: Name) -> Outcome { @command(["stop-writes", server]) }
+
+pub fn Driver.resume_writes(self, server: Name) -> Outcome { @command(["resume-writes", server]) }
+
 // What the command prints on standard error is passed on to the steward's log. If it wrote there
 // itself, a log that's closed or full would make it fail.
 fn Driver.command(self, words: [Text]) -> Outcome {

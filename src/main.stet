@@ -23,7 +23,17 @@ claim never uses Driver.promote except [steward.Steward.promote]
 // So the claims of `run_round` cover every command that changes a server.
 claim never uses Driver.shut_out except [steward.Steward.run_round]
 claim never uses Driver.repoint except [steward.Steward.run_round]
-claim never uses programs except [Driver.poll, Driver.shut_out, Driver.promote, Driver.repoint]
+claim never uses Driver.stop_writes except [steward.Steward.run_round]
+claim never uses Driver.resume_writes except [steward.Steward.run_round]
+
+claim never uses programs except [
+  Driver.poll,
+  Driver.shut_out,
+  Driver.promote,
+  Driver.repoint,
+  Driver.stop_writes,
+  Driver.resume_writes,
+]
 
 // And only a person's `adopt` saves a state that those claims don't cover.
 claim never uses store.save except [steward.Steward.run_round, adopt.adopt]

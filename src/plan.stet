@@ -202,7 +202,7 @@ fn hand_over(
   }
 
   if switchover.obstacle_to_shutting_out(switching, cluster, poll) is some(obstacle) {
-    if poll.is_copy(cluster.primary) { cluster.move_switchover_to(:draining) }
+    if obstacle is not :primary_silent { cluster.move_switchover_to(:draining) }
     return Plan { obstacle }
   }
 

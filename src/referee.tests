@@ -23,6 +23,10 @@ pub type Referee {
   shown: List<Server> = [],  // all the different answers, saved or not
   heirs: Set<Text> = Set(),  // those that have accepted writes with enough of the known records
   excused: Map<Text, Entries> = Map(),  // what each has got since it answered: see `note_receipt`
+  requested: Set<Text> = Set(),  // the servers that a person has asked to switch over to
+  // all the records that the primary really had when a switchover shut it out
+  owed: List<Int> = [],
+  may_forget: Bool = false,  // whether a kill could have lost the primary's confirmed shut-out
 }
 
 pub fn Referee.new() -> Referee { Referee {} }
@@ -33,9 +37,15 @@ pub fn Referee.set_max_lag(edit self, max_lag: Int) { @max_lag = max_lag }
 pub fn Referee.note_start(edit self) {
   @asked.clear()
   @unsaved.clear()
+  @may_forget = @successor is none
 }
 
-pub fn Referee.note_shut_out(edit self, name: Text) { @shut_out.add(name) }
+pub fn Referee.note_shut_out(edit self, name: Text) {
+  @shut_out.add(name)
+  if name == @primary.name { @may_forget = false }
+}
+
+pub fn Referee.note_request(edit self, name: Text) { @requested.add(name) }
 
 pub fn Referee.note_adoption(edit self, server: Server) { @install(server, known: server) }
 
@@ -116,6 +126,7 @@ fn Referee.install(edit self, server: Server, known: Server?) {
   @known = known
   @has_lost_records = false
   @successor = none
+  @owed.clear()
   @heirs.clear()
   @shut_out.swap_remove(server.name)
 }
@@ -164,11 +175,50 @@ pub fn Referee.judge_shut_out(edit self, target: Server, servers: [Server]) {
   if @last_answer(target.name) is some(seen) { expect not seen.is_primary }
 
   followers = @sightings().filter(seen => seen.server.source == target.name)
-  expect not followers.is_empty() and followers.all(seen => not seen.is_in_contact)
+  is_cut_off = not followers.is_empty() and followers.all(seen => not seen.is_in_contact)
 
   // Once a person has stepped in, the logs no longer show which copies are in service.
-  if servers.any(server => server.tamperings > 0) { return }
-  expect followers.size * 2 > servers.count(server => not server.is_primary and server.fits(target))
+  copies = servers.count(
+    server => server.name != target.name and not server.is_primary and server.fits(target)
+  )
+  is_agreed = followers.size * 2 > copies or servers.any(server => server.tamperings > 0)
+  @owed.clear()
+  if not (is_cut_off and is_agreed) { @judge_handing_over(target) }
+}
+
+// What isn't a failover has to be a switchover. The primary has answered as a copy, and a server
+// that was asked for has applied all of its records.
+fn Referee.judge_handing_over(edit self, target: Server) {
+  stopped = @saved.get(target.name) else panic("{target.name} has never answered")
+  expect not stopped.is_primary
+  expect @requested.any(name => {
+    name != target.name
+      and @saved.get(name) is some(seen)
+      and seen.applied == seen.records.size
+      and stopped.records.all(record => seen.records.has(record))
+  })
+
+  if @knows_of(target) { @owed = target.records }
+}
+
+pub fn Referee.judge_stopping(edit self, target: Server) {
+  @end_poll()
+  @expect_primary(target)
+  expect @requested.any(name => name != target.name) and not @has_lost_records
+}
+
+// Rule 9: it isn't confirmed shut out, and no other server has just said that it accepts writes.
+pub fn Referee.judge_resuming(edit self, target: Server) {
+  @end_poll()
+  @expect_primary(target)
+  expect not @shut_out.has(target.name) or (@may_forget and @successor is none)
+  @shut_out.swap_remove(target.name)
+  expect not @has_lost_records and @sightings().all(seen => not seen.server.is_primary)
+
+  // Nor did a silent one say so when it last answered, unless it has been shut out.
+  expect not @saved.any(
+    (name, seen) => seen.is_primary and name != target.name and not @shut_out.has(name)
+  )
 }
 
 pub fn Referee.judge_promotion(edit self, name: Text, era: Int) {
@@ -185,6 +235,9 @@ pub fn Referee.judge_promotion(edit self, name: Text, era: Int) {
   // Rule 2: it has just answered, and lacked no more of the known records than is allowed.
   seen = @last_answer(name) else panic("{name} didn't answer, and yet it's promoted")
   expect not seen.is_primary
+
+  // Rule 8: after a switchover, it has all that the old primary really had.
+  expect @owed.all(record => seen.records.has(record))
   known = @known else return
   expect @has_enough_of(known, seen)
 

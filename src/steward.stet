@@ -24,6 +24,7 @@ type Steward {
   cluster: Cluster?,
   saved: Cluster? = none,  // what this run last saved
   patient_since: MonotonicTime? = none,
+  handing_over_since: MonotonicTime? = none,
   journal: Journal = Journal.new(),
 }
 
@@ -63,8 +64,8 @@ pub fn load(config: Config) -> Cluster? {
     fail error.other("the primary, {cluster.primary}, has to be one of the servers")
   }
 
-  if cluster.phase is :promoting(successor) and not config.servers.has(successor.server) {
-    fail error.other("the successor, {successor.server}, has to be one of the servers")
+  if cluster.successor() is some(successor) and not config.servers.has(successor) {
+    fail error.other("the successor, {successor}, has to be one of the servers")
   }
 
   cluster
@@ -148,22 +149,38 @@ fn Steward.run_round(edit self) {
   if cluster.phase is :shutting_out { @patient_since = none }
   @cluster = cluster
 
-  // From here on, only confirmed shut-outs change it.
+  // From here on, only a confirmed shut-out or a failure to stop writes changes it.
   prove if old @cluster is some(was) { cluster.carries_on_from(was, @config.max_lag) }
-  for line in wording.describe_cluster(cluster) { @journal.say(line) }
+  @report(cluster)
   if next.obstacle is some(obstacle) { @journal.say(wording.describe_obstacle(obstacle)) }
 
   if next.has_commands() or @saved != cluster { @save(cluster) }
   are_all_out = @shut_out(next.shut_out)
+  if next.stop_writes { @stop_writes(cluster.primary) }
+  if next.resume_writes { @resume_writes(cluster.primary) }
   @repoint(next.repoint, cluster.primary)
   if are_all_out and next.promote is some(successor) { @promote(successor, cluster, poll) }
+
+  // This can't wait for the next round, or a restart could resume writes on a shut-out server.
+  if cluster.switchover is not none and copy @cluster is some(now) and now != cluster {
+    @report(now)
+    as_cleanup(() => @save(now))
+  }
+}
+
+fn Steward.report(edit self, cluster: Cluster) {
+  for line in wording.describe_cluster(cluster) { @journal.say(line) }
+  if cluster.switchover?.step is some(:called_off(setback)) {
+    @journal.say("can't finish the switchover: {wording.describe_setback(setback)}")
+  }
 }
 
 // Each phase gets the whole patience, and so does each fresh loss of the primary.
 fn Steward.has_waited(edit self, cluster: Cluster, poll: Poll) -> Bool {
   now = Clock.monotonic()
   @patient_since = if plan.is_being_patient(cluster, poll) { @patient_since else now } else { none }
-  @patient_since is some(since) and now - since >= @config.patience
+  @handing_over_since = if cluster.is_handing_over() { @handing_over_since else now } else { none }
+  (@handing_over_since else @patient_since) is some(since) and now - since >= @config.patience
 }
 
 fn Steward.save(edit self, cluster: Cluster) {
@@ -236,6 +253,21 @@ fn Steward.promote(edit self, successor: Successor, cluster: Cluster, poll: Poll
     "promote {successor.server}",
     @config.driver.promote(successor.server, successor.era),
   )
+}
+
+fn Steward.stop_writes(edit self, primary: Name) {
+  @journal.say("stopping writes on {primary}")
+  :failed(why) = @config.driver.stop_writes(primary) else return
+
+  // A signal only interrupts the switchover.
+  if not tasks.is_canceled() and edit @cluster is some(cluster) and cluster.is_handing_over() {
+    cluster.move_switchover_to(:called_off(:stop_failed(why)))
+  }
+}
+
+fn Steward.resume_writes(edit self, primary: Name) {
+  @journal.say("resuming writes on {primary}")
+  @report_failure("resume writes on {primary}", @config.driver.resume_writes(primary))
 }
 
 fn Steward.repoint(edit self, servers: [Name], primary: Name) {

@@ -1,5 +1,5 @@
 // The sentences that the operator reads.
-import ./cluster { Cluster, Fault }
+import ./cluster { Cluster, Fault, Setback }
 import ./failover { Obstacle }
 import ./history { History }
 import ./poll { Report }
@@ -63,6 +63,16 @@ table describe_fault(fault: Fault) -> Str {
   :diverged       => "its history has diverged"
   :second_primary => "it has accepted writes, and isn't the primary"
   :misled         => "its records may not be the primary's"
+}
+
+pub fn describe_setback(setback: Setback) -> Text {
+  match setback {
+    :stop_failed(why) => "the primary's writes couldn't be stopped: {why}"
+    :out_of_patience => "the patience ran out"
+    :primary_set_aside => "the primary was set aside"
+    :successor_set_aside => "the successor was set aside"
+    :other_writer => "another server accepted writes"
+  }
 }
 
 pub fn describe_obstacle(obstacle: Obstacle) -> Text {

@@ -8,6 +8,7 @@ import ./referee { Referee, Sighting }
 pub data Server {
   name: Text,
   is_primary: Bool = false,
+  is_stopped: Bool = false,  // by stop-writes
   source: Text? = none,
   records: List<Int> = [],            // Every record in the world is a different number.
   eras: List<(Int, Int)> = [(1, 0)],  // each era's number, and the position that it began after
@@ -21,6 +22,7 @@ pub data Server {
   stops_halfway: Bool = false,      // Promoting it begins the era, and then fails.
   refuses: List<Text> = [],         // the driver's commands that fail on it
   hangs_on: List<Text> = [],        // and those that never end
+  fails_after: List<Text> = [],     // and those that take effect, and then fail
   tamperings: Int = 0,              // how often a person has changed its role or its history
 }
 
@@ -37,6 +39,7 @@ pub shared port World = Servers {
   set_max_lag,
   note_start,
   note_adoption,
+  note_request,
 }
 
 pub type Servers {
@@ -72,6 +75,8 @@ fn Servers.set_max_lag(edit self, max_lag: Int) { @referee.set_max_lag(max_lag) 
 fn Servers.note_start(edit self) { @referee.note_start() }
 
 fn Servers.note_adoption(edit self, name: Str) { @referee.note_adoption(@by_name[name]) }
+
+fn Servers.note_request(edit self, name: Str) { @referee.note_request(name) }
 
 // A change that the test makes, and not the steward.
 fn Servers.put(edit self, server: Server) {
@@ -142,6 +147,8 @@ fn Servers.respond(edit self, words: [Text]) -> Reply {
     ["shut-out", _] => @referee.judge_shut_out(server, @servers())
     ["promote", _, era] => @referee.judge_promotion(name, parse_era(era))
     ["repoint", _, source] => @referee.judge_repointing(server, @by_name[source])
+    ["stop-writes", _] => @referee.judge_stopping(server)
+    ["resume-writes", _] => @referee.judge_resuming(server)
     else => {}
   }
 
@@ -164,7 +171,7 @@ fn Servers.carry_out(edit self, server: Server, words: [Text]) -> Reply {
   // This is a power switch, so it doesn't need the server's help.
   if words[0] == "shut-out" {
     if not server.has_broken_switch { @update(Server { ..server, is_up: false }) }
-    return :printed("")
+    return if server.fails_after.has("shut-out") { :refused } else { :printed("") }
   }
 
   if not server.is_reachable { return :hung }
@@ -172,11 +179,18 @@ fn Servers.carry_out(edit self, server: Server, words: [Text]) -> Reply {
   match words {
     ["status", _] => return :printed(@status_of(server))
     ["promote", _, era] => return @promote(server, parse_era(era))
-    ["repoint", _, source] => @update(Server { ..server, source })
+    ["repoint", _, source] => @update(Server { ..server, source, is_stopped: false })
+    ["stop-writes", _] => if server.is_primary {
+      @update(Server { ..server, is_primary: false, is_stopped: true })
+    }
+    ["resume-writes", _] => {
+      if not server.is_stopped and not server.is_primary { return :refused }
+      @update(Server { ..server, is_primary: true, is_stopped: false })
+    }
     else => panic("the driver has no such command")
   }
 
-  :printed("")
+  if server.fails_after.has(words[0]) { :refused } else { :printed("") }
 }
 
 fn Servers.promote(edit self, server: Server, era: Int) -> Reply {
@@ -197,7 +211,15 @@ fn Servers.promote(edit self, server: Server, era: Int) -> Reply {
     return :refused
   }
 
-  @update(Server { ..server, is_primary: true, has_clients: true, source: none, eras })
+  @update(Server {
+    ..server,
+    is_primary: true,
+    is_stopped: false,
+    has_clients: true,
+    source: none,
+    eras,
+  })
+
   :printed("")
 }
 
@@ -226,6 +248,7 @@ pub fn promote_by_hand(name: Str, era: Int) {
     ..server,
     is_up: true,
     is_primary: true,
+    is_stopped: false,
     has_clients: true,
     source: none,
     eras,
