@@ -41,6 +41,8 @@ pub type Cluster {
   pub readonly set_aside: Map<Name, Fault> = Map(),
   // the primaries that were shut out, and haven't rejoined
   pub readonly shut_out: Set<Name> = Set(),
+  // those of them that a switchover shut out, which may be repointed
+  pub readonly retired: Set<Name> = Set(),
   pub readonly switchover: Switchover? = none,
 }
   // A state that's read from the disk is tested against these too.
@@ -181,6 +183,7 @@ pub fn Cluster.observe(edit self, poll: Poll, max_lag: Lag) {
   }
 
   @readmit(poll)
+  @retired.retain(server => @shut_out.has(server))
   if @is_calling_off() and poll.writers().has(@primary) { @switchover = none }
 }
 
@@ -590,7 +593,12 @@ pub fn Cluster.note_shut_out(edit self, server: Name) {
   @shut_out.add(server)
   if server != @primary or @phase is :choosing | :promoting(_) { return }
   @phase = :choosing
-  if @switchover?.step is not some(:drained(_)) { @switchover = none }
+  if @switchover?.step is some(:drained(_)) {
+    @retired.add(server)
+  } else {
+    @retired.swap_remove(server)
+    @switchover = none
+  }
 }
 
 pub fn Cluster.begin_switchover(edit self, server: Name) {
@@ -644,6 +652,7 @@ pub spec fn Cluster.differs_only_in_phase(self, other: Cluster) -> Bool {
     and @newest_era == other.newest_era
     and identical(@set_aside, other.set_aside)
     and identical(@shut_out, other.shut_out)
+    and identical(@retired, other.retired)
 }
 
 // The servers that were shut out, and yet say that they accept writes.
@@ -689,6 +698,15 @@ pub fn Cluster.has_diverged(self, server: Name, history: History) -> Bool {
 
 pub fn Cluster.is_sound(self, server: Name, replica: Replica) -> Bool {
   @is_in_service(server) and not @has_diverged(server, replica.history)
+}
+
+// An old primary that a switchover shut out has no records of its own, so it can follow the new
+// one.
+pub fn Cluster.may_rejoin(self, server: Name, replica: Replica) -> Bool {
+  @retired.has(server)
+    and server != @primary
+    and not @set_aside.has(server)
+    and not @has_diverged(server, replica.history)
 }
 
 // The copies that answered, and that may be repointed or promoted.

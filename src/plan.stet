@@ -100,10 +100,10 @@ pub fn decide(edit cluster: Cluster, poll: Poll, max_lag: Lag, has_waited: Bool)
       and (cluster.phase is :watching or cluster.phase == old cluster.phase)
   }
 
-  // A server that has diverged is never repointed.
+  // A server that has diverged is never repointed, nor one that a failover shut out.
   claim every server in result.repoint {
     not cluster.set_aside.has(server)
-      and not cluster.shut_out.has(server)
+      and (not cluster.shut_out.has(server) or cluster.retired.has(server))
       and any each in poll.copies() {
         each.server == server and not each.replica.history.has_diverged_from(cluster.known)
       }
@@ -300,7 +300,11 @@ fn promote(edit cluster: Cluster, chosen: Successor, poll: Poll, max_lag: Lag) -
 // reach the primary, since only then can they say whether it's really lost.
 fn strays(cluster: Cluster, poll: Poll) -> List<Name> {
   if cluster.is_primary_in_doubt(poll) { return [] }
-  cluster.sound_copies(poll)
-    .filter(each => not each.replica.follows(cluster.primary))
+  poll.copies()
+    .filter(each => {
+      not each.replica.follows(cluster.primary)
+        and (cluster.is_sound(each.server, each.replica)
+          or cluster.may_rejoin(each.server, each.replica))
+    })
     .map(each => each.server)
 }

@@ -171,3 +171,54 @@ test "its successor has to be listed, and adopt gives it up" with scenarios {
     expect World.commands() == ["stop-writes db1", "repoint db1 db2", "repoint db3 db2"]
   })
 }
+
+// db1 is switched on again after its maintenance.
+fn bring_db1_back() {
+  change("db1", (edit server) => server.is_up = true)
+  wait(3s)
+}
+
+test "the old primary stays shut out, and rejoins unaided once it's back as a copy" with scenarios {
+  with_tool(() => {
+    first = resume()
+    wait(10s)
+    World.write(3)
+    first.signal(:kill)
+    _ = launch_steward("")
+    expect status_has("db1 is shut out")
+
+    bring_db1_back()
+    expect World.commands().last() == "repoint db1 db3"
+    expect run_command("{options()} status").exit_code == 0
+  })
+}
+
+test "it isn't repointed if it has taken writes since" with scenarios {
+  with_tool(() => {
+    _ = resume()
+    wait(10s)
+    World.put(Server { ..World.server("db1"), is_up: true, is_primary: true })
+    World.write(1)
+    wait(3s)
+    expect not World.server("db1").is_up
+
+    change("db1", (edit server) => server.is_primary = false)
+    bring_db1_back()
+    expect status_has("db1 is set aside: its history has diverged")
+    expect not World.commands().has("repoint db1 db3")
+  })
+}
+
+test "nor if it was a failover that shut it out, once the switchover was called off"
+    with scenarios {
+  with_tool(() => {
+    hold_db3_back()
+    _ = resume()
+    wait(2s)
+    crash("db1")
+    wait(30s)
+    bring_db1_back()
+    expect status_has("db1 is shut out") and status_has("the primary is db2, in era 2")
+    expect not World.commands().has("repoint db1 db2")
+  })
+}

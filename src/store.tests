@@ -8,7 +8,7 @@ const mid_failover = `{"primary":"db1","known":{"eras":[{"number":1,"after":0}],
   + `"newest_era":2,"phase":{"promoting":{"server":"db3","era":3}},`
   + `"set_aside":{"db2":"diverged","db4":"second_primary","db5":"misled"},"shut_out":["db1"]}`
 
-test "a failover is read back, and saved again as it was" {
+test "a failover is read back, and saved again with all that it had" {
   io.make_folders("state")
   expect load("state") is none
 
@@ -16,7 +16,32 @@ test "a failover is read back, and saved again as it was" {
   cluster = load("state") else panic("it was saved")
   expect cluster.phase == :promoting(Successor { server: "db3", era: 3 })
   save("state", cluster)
-  expect io.read_text("state/state.json") == mid_failover + "\n"
+  expect io.read_text("state/state.json") == mid_failover.trim_suffix("}") + `,"retired":[]}` + "\n"
+}
+
+test "so is a switchover, at each step" {
+  (phase, out, step) = each(
+    (`"watching"`, `[]`, `"draining"`),
+    (`"watching"`, `[]`, `{"drained":9}`),
+    (`"choosing"`, `["db1"]`, `{"drained":9}`),
+    (`"watching"`, `[]`, `{"called_off":"out_of_patience"}`),
+    (`"shutting_out"`, `[]`, `{"called_off":{"stop_failed":"the driver timed out"}}`),
+  )
+
+  saved = `{"primary":"db1","known":{"eras":[{"number":1,"after":0}],"position":9},"newest_era":1,`
+    + `"phase":`
+    + phase
+    + `,"set_aside":{},"shut_out":`
+    + out
+    + `,"retired":`
+    + out
+    + `,"switchover":{"server":"db3","step":`
+    + step
+    + "}}\n"
+  io.make_folders("state")
+  io.save("state/state.json", saved)
+  save("state", load("state") else panic("it was saved"))
+  expect io.read_text("state/state.json") == saved
 }
 
 test "a state that can't be read isn't taken for none" {
