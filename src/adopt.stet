@@ -18,7 +18,7 @@ pub spec fn keeps_eras_apart(now: Cluster, was: Cluster) -> Bool {
   (now.known.era() != was.known.era() or is_same_line) and not takes_successors_era
 }
 
-// Takes the server's history as the true one, and gives up any failover that's under way.
+// Takes the server's history as the true one, and gives up any change of primary that's under way.
 pub fn adopt(config: Config, server: Name) -> Cluster {
   claim before store.save(_, adopted) {
     any store.load(_) returned loaded { loaded is not some(was) or keeps_eras_apart(adopted, was) }

@@ -312,7 +312,15 @@ pub fn Cluster.allowed_lag(self, max_lag: Lag) -> Lag {
   if @is_switching_over() { 0 } else { max_lag }
 }
 
-pub fn Cluster.is_calling_off(self) -> Bool { @switchover?.step is some(:called_off(_)) }
+pub fn Cluster.is_changing_primary(self) -> Bool {
+  @phase is not :watching or @switchover is not none
+}
+
+pub fn Cluster.setback(self) -> Setback? {
+  if @switchover?.step is some(:called_off(setback)) { setback } else { none }
+}
+
+pub fn Cluster.is_calling_off(self) -> Bool { @setback() is not none }
 
 pub fn Cluster.is_switching_over(self) -> Bool { @switchover is not none and not @is_calling_off() }
 
@@ -602,7 +610,7 @@ pub fn Cluster.note_shut_out(edit self, server: Name) {
 }
 
 pub fn Cluster.begin_switchover(edit self, server: Name) {
-  proved require @phase is :watching and @switchover is none and server != @primary
+  proved require not @is_changing_primary() and server != @primary
 
   @switchover = Switchover { server, step: :draining }
 }
@@ -662,8 +670,7 @@ pub fn Cluster.revived(self, poll: Poll) -> List<Name> {
 
 // Whether the primary accepts writes, and every other server is a sound copy in contact with it.
 pub fn Cluster.is_well(self, poll: Poll) -> Bool {
-  @phase is :watching
-    and @switchover is none
+  not @is_changing_primary()
     and @set_aside.is_empty()
     and @shut_out.is_empty()
     and poll.reports.all(report => match report.answer {

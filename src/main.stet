@@ -1,8 +1,11 @@
 // The command line.
 import cli
+import error
 import io
 import sockets
+import system
 import ./adopt
+import ./cluster { Cluster }
 import ./driver { Driver }
 import ./history
 import ./poll { Name }
@@ -65,9 +68,10 @@ Options is cli.Cli {
 }
 
 type Action =
-  | watch                // keep watching, until a signal arrives
-  | status               // ask the servers once, and change nothing
-  | adopt(server: Name)  // take this server as the primary, and give up any failover
+  | watch                     // keep watching, until a signal arrives
+  | status                    // ask the servers once, and change nothing
+  | adopt(server: Name)       // take this server as the primary, and give up any change of primary
+  | switchover(server: Name)  // make this copy the primary, without losing a record
 
 type Servers = List<Name>
   where it.size >= 2, "has to be given at least twice",
@@ -81,6 +85,27 @@ const unwell = 3
 fn watch(config: Config) -> u8 {
   (_, received) = sockets.until_signal([:int, :term, :hup], 10s, () => steward.watch(config))
   if received is some(signal) { Signals.exit_with_signal(signal) }
+  0
+}
+
+fn switch_over(config: Config, server: Name) -> u8 {
+  (ending, received) =
+    sockets.until_signal([:int, :term, :hup], 10s, () => steward.switch_over(config, server))
+  if received is some(signal) { Signals.exit_with_signal(signal) }
+  match ending else return 1 {
+    :switched(cluster) => print_cluster(cluster)
+    :refused(refusal) => fail error.other(
+      "can't switch over to {server}: {system.unquoted_line(wording.describe_refusal(refusal))}"
+    )
+    :called_off(setback) => {
+      why = setback.map(each => wording.describe_setback(each)) else "it was given up"
+      fail error.other("the switchover was called off: {system.unquoted_line(why)}")
+    }
+  }
+}
+
+fn print_cluster(cluster: Cluster) -> u8 {
+  for line in wording.describe_cluster(cluster) { Console.print(line) }
   0
 }
 
@@ -106,9 +131,7 @@ fn run(command: Action, config: Config) -> u8 {
   match command {
     :watch => watch(config)
     :status => if status.print(config) { 0 } else { unwell }
-    :adopt(server) => {
-      for line in wording.describe_cluster(adopt.adopt(config, server)) { Console.print(line) }
-      0
-    }
+    :adopt(server) => print_cluster(adopt.adopt(config, server))
+    :switchover(server) => switch_over(config, server)
   }
 }

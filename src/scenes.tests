@@ -13,12 +13,28 @@ pub fn with_tool(scene: fn()) {
   scenarios.run(main.main, autostart: false, other_programs: _ => world.drive(), scene)
 }
 
-// Starts a steward, and tells the referee its --max-lag.
-pub fn launch_steward(more_options: Str) -> HostProcess {
+// Starts a command that does a steward's work, and tells the referee its --max-lag.
+fn launch(more_options: Str, command: Str) -> HostProcess {
   max_lag = more_options.cut_text("--max-lag ").1 else "0"
   World.set_max_lag(max_lag.cut(' ').0.to_int() else panic("a lag is a number"))
   World.note_start()
-  start_command("{options()} {more_options} watch")
+  start_command("{options()} {more_options} {command}")
+}
+
+pub fn launch_steward(more_options: Str) -> HostProcess { launch(more_options, "watch") }
+
+// This is for when no steward is watching.
+pub fn launch_switchover(name: Str, more_options: Str = "") -> HostProcess {
+  World.note_request(name)
+  launch(more_options, "switchover {name}")
+}
+
+// Waits for the command to end. Only the last line of its standard error is kept, if it fails.
+pub fn result_of(process: HostProcess) -> CommandResult {
+  exit_code = process.wait_for_exit(2m) else panic("it's still running: {process.stderr()}")
+  errors = process.stderr()
+  stderr = if exit_code == 0 { "" } else { errors.lines().last() else "" }
+  CommandResult { exit_code, stdout: process.stdout(), stderr }
 }
 
 // Starts a steward, and lets it see the servers as they are.

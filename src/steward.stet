@@ -7,7 +7,9 @@ import ./history { Lag }
 import ./journal { Journal }
 import ./plan { Plan }
 import ./poll { Name, Poll }
+import ./request { Ending, Request }
 import ./store
+import ./switchover
 import ./wording
 
 pub data Config {
@@ -22,6 +24,7 @@ pub data Config {
 type Steward {
   config: Config,
   cluster: Cluster?,
+  errand: Request?,        // what it was started for, unless that's to watch
   saved: Cluster? = none,  // what this run last saved
   patient_since: MonotonicTime? = none,
   handing_over_since: MonotonicTime? = none,
@@ -30,31 +33,73 @@ type Steward {
 
 // Runs until the task is canceled.
 pub fn watch(config: Config) {
-  // The first round starts from what was loaded, and each later one from what an earlier one left.
   claim before store.load(folder) { folder == config.folder and store.lock(folder) returned _ }
-  claim before Steward.run_round(steward) {
+
+  _lock = store.lock(config.folder)
+  _ = serve(config, errand: none)
+}
+
+// Returns none if the task is canceled first.
+pub fn switch_over(config: Config, server: Name) -> Ending? {
+  if not config.servers.has(server) { return :refused(:unlisted) }
+  _lock = store.lock(config.folder)
+  serve(config, Request { server })
+}
+
+// Does a steward's work until its errand has ended, or the task is canceled. The caller has the
+// lock.
+fn serve(config: Config, errand: Request?) -> Ending? {
+  // The first round starts from what was loaded, and each later one from what an earlier one left.
+  claim before Steward.take_turn(steward) {
     identical(steward.config, config)
-      and if not Steward.run_round called {
+      and if not Steward.take_turn called {
         any store.load(_) returned loaded { identical(steward.cluster, loaded) }
       } else {
-        (last Steward.run_round(left) returned _ and identical(steward.cluster, left.cluster))
-          or any Steward.run_round(stopped) failed { identical(steward.cluster, stopped.cluster) }
+        (last Steward.take_turn(left) returned _ and identical(steward.cluster, left.cluster))
+          or any Steward.take_turn(stopped) failed { identical(steward.cluster, stopped.cluster) }
       }
   }
 
-  _lock = store.lock(config.folder)
-  var steward = Steward { config, cluster: load(config) }
+  var steward = Steward { config, cluster: load(config), errand }
   loop {
     // A full disk mustn't end the watch. The next round tries again.
-    steward.run_round() catch e {
+    steward.take_turn() catch e {
       if not tasks.is_canceled() {
         steward.journal.say("can't act until the state is saved: {e}")
       }
     }
 
+    if steward.errand?.progress is some(:ended(ending)) { return ending }
     steward.journal.end_round()
-    if tasks.sleep(config.interval) is not :woke { return }
+    if tasks.sleep(config.interval) is not :woke { return none }
   }
+}
+
+// Polls the servers, runs a round, and sees what has come of each request.
+fn Steward.take_turn(edit self) {
+  // There's one round, with a fresh poll, and nothing else changes the cluster.
+  claim Steward.run_round.calls.size <= 1
+  claim before Steward.run_round(steward, poll, _) {
+    identical(steward.config, old @config)
+      and identical(steward.cluster, old @cluster)
+      and Driver.poll(_, old @config.servers) returned poll
+  }
+
+  claim identical(@config, old @config)
+  claim if not Steward.run_round called { identical(@cluster, old @cluster) }
+  claim every Steward.run_round(left) returned _ { identical(@cluster, left.cluster) }
+  claim every Steward.run_round(stopped) failed { identical(@cluster, stopped.cluster) }
+
+  poll = @config.driver.poll(@config.servers)
+  var requests = List<Request>()
+  if edit @errand is some(errand) {
+    errand.answer_at_once(@cluster, poll, @config.max_lag)
+    if errand.progress is :ended(_) { return }
+    requests.push(errand)
+  }
+
+  @run_round(poll, request.wanted(requests))
+  if edit @errand is some(errand) { errand.advance(@cluster, poll) }
 }
 
 // A primary or a successor that isn't listed would never be asked, and would be taken for dead.
@@ -75,7 +120,8 @@ spec fn was_saved(cluster: Cluster) -> Bool {
   last store.save(_, saved) returned _ and identical(saved, cluster)
 }
 
-fn Steward.run_round(edit self) {
+// `wanted` has the servers to which a person is waiting to switch over.
+fn Steward.run_round(edit self, poll: Poll, wanted: [Name]) {
   // What it keeps and what it saves carry on from the last round, even if this one fails.
   claim identical(@config, old @config)
   claim if old @cluster is some(was) {
@@ -98,11 +144,11 @@ fn Steward.run_round(edit self) {
       and every server in cluster.shut_out { now.shut_out.has(server) }
   }
 
-  // There's one plan, made from a fresh poll that the cluster has observed.
+  // There's one plan, made from the poll, which the cluster has observed.
   claim plan.decide.calls.size <= 1
-  claim before plan.decide(cluster, poll, max_lag, _) {
+  claim before plan.decide(cluster, given, max_lag, _) {
     max_lag == old @config.max_lag
-      and Driver.poll(_, old @config.servers) returned poll
+      and given == poll
       and any Cluster.observe(observer, observed, allowed) returned _ {
         identical(observer, cluster) and observed == poll and allowed == max_lag
       }
@@ -138,12 +184,15 @@ fn Steward.run_round(edit self) {
   // And nothing but such a confirmation marks a server as shut out.
   claim before Cluster.note_shut_out(_, server) { Driver.shut_out(_, server) returned :done }
 
-  poll = @config.driver.poll(@config.servers)
   for report in poll.reports { @journal.say(wording.describe_report(report)) }
 
   if @cluster is none { @cluster = Cluster.discover(poll) }
   var cluster = @cluster else return @journal.say(wording.no_primary)
   cluster.observe(poll, @config.max_lag)
+  if wanted.first_where(each => switchover.refusal(each, cluster, poll) is none) is some(server) {
+    @begin_switchover(edit cluster, server)
+  }
+
   has_waited = @has_waited(cluster, poll)
   next = plan.decide(edit cluster, poll, @config.max_lag, has_waited)
   if cluster.phase is :shutting_out { @patient_since = none }
@@ -168,9 +217,19 @@ fn Steward.run_round(edit self) {
   }
 }
 
+// It hasn't begun unless it's saved, or it could be carried out long after the command has ended.
+fn Steward.begin_switchover(edit self, edit cluster: Cluster, server: Name) {
+  proved require not cluster.is_changing_primary() and server != cluster.primary
+
+  @cluster = cluster
+  cluster.begin_switchover(server)
+  @save(cluster)
+  @handing_over_since = none
+}
+
 fn Steward.report(edit self, cluster: Cluster) {
   for line in wording.describe_cluster(cluster) { @journal.say(line) }
-  if cluster.switchover?.step is some(:called_off(setback)) {
+  if cluster.setback() is some(setback) {
     @journal.say("can't finish the switchover: {wording.describe_setback(setback)}")
   }
 }
@@ -184,6 +243,7 @@ fn Steward.has_waited(edit self, cluster: Cluster, poll: Poll) -> Bool {
 }
 
 fn Steward.save(edit self, cluster: Cluster) {
+  @saved = none  // A save that fails may still have replaced the file.
   store.save(@config.folder, cluster)
   @saved = cluster
 }

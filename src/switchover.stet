@@ -1,8 +1,20 @@
-// When a switchover may shut the primary out, and when it's called off.
+// When a switchover may begin, when it may shut the primary out, and when it's called off.
 import ./cluster { Cluster, Setback, Switchover }
 import ./failover { Obstacle }
 import ./history { Lag }
 import ./poll { Name, Poll }
+
+pub type Refusal = unlisted | under_way | primary_not_working | other_writer | unfit
+
+// Why a new switchover to this server can't begin.
+pub fn refusal(server: Name, cluster: Cluster, poll: Poll) -> Refusal? {
+  if cluster.is_changing_primary() { return :under_way }
+  if not cluster.is_primary_working(poll) { return :primary_not_working }
+  if cluster.may_have_other_writer(poll) { return :other_writer }
+  is_fit = cluster.sound_copies(poll)
+    .any(each => each.server == server and each.replica.is_in_contact_with(cluster.primary))
+  if is_fit { none } else { :unfit }
+}
 
 pub fn setback(successor: Name, cluster: Cluster, poll: Poll, has_waited: Bool) -> Setback? {
   if cluster.may_have_other_writer(poll) { return :other_writer }

@@ -3,6 +3,7 @@ import ./cluster { Cluster, Fault, Setback }
 import ./failover { Obstacle }
 import ./history { History }
 import ./poll { Report }
+import ./switchover { Refusal }
 
 // It has no positions, so it stays the same from round to round while nothing happens.
 pub fn describe_report(report: Report) -> Text {
@@ -63,6 +64,14 @@ table describe_fault(fault: Fault) -> Str {
   :diverged       => "its history has diverged"
   :second_primary => "it has accepted writes, and isn't the primary"
   :misled         => "its records may not be the primary's"
+}
+
+pub table describe_refusal(refusal: Refusal) -> Str {
+  :unlisted            => "it isn't one of the servers"
+  :under_way           => "a change of primary is under way"
+  :primary_not_working => "the primary isn't working"
+  :other_writer        => "another server may be accepting writes"
+  :unfit               => "it isn't a sound copy in contact with the primary"
 }
 
 pub fn describe_setback(setback: Setback) -> Text {

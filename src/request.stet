@@ -1,0 +1,79 @@
+// A person's request for a switchover, and what has come of it. Nothing here touches the outside
+// world.
+import ./cluster { Cluster, Setback }
+import ./history { Lag }
+import ./poll { Name, Poll }
+import ./switchover { Refusal }
+
+pub data Request { server: Name, progress: Progress = :asked }
+
+pub type Progress =
+  | asked
+  | begun(Setback?)  // It keeps the reason for a call-off, which the cluster forgets.
+  | ended(Ending)
+
+pub type Ending = switched(Cluster) | refused(Refusal) | called_off(Setback?)
+
+// The servers to which a switchover may begin. There are none until each earlier one has been
+// reported, or its ending could be missed.
+pub fn wanted(requests: [Request]) -> List<Name> {
+  if requests.any(request => request.progress is :begun(_)) { return [] }
+  requests.filter(request => request.progress is :asked).map(request => request.server)
+}
+
+// The cluster has to have observed this poll. It's none if no primary is known.
+pub fn Request.advance(edit self, cluster: Cluster?, poll: Poll) {
+  @progress = match @progress {
+    :asked => answer(@server, cluster, poll)
+    :begun(setback) => follow(@server, setback, cluster else return, poll)
+    :ended(_) => return
+  }
+}
+
+// Ends the request if this poll shows that it needs nothing of a steward. `saved` hasn't observed
+// it.
+pub fn Request.answer_at_once(edit self, saved: Cluster?, poll: Poll, max_lag: Lag) {
+  if @progress is not :asked { return }
+  var cluster = saved else Cluster.discover(poll) else return @advance(none, poll)
+
+  // If only the last save of an interrupted switchover is missing, the copies still need
+  // repointing.
+  if cluster.is_switching_over() and cluster.successor() == @server {
+    @progress = :begun(none)
+    return
+  }
+
+  cluster.observe(poll, max_lag)
+  @advance(cluster, poll)
+}
+
+fn answer(server: Name, known: Cluster?, poll: Poll) -> Progress {
+  if not poll.has(server) { return :ended(:refused(:unlisted)) }
+  var cluster = known else return :ended(:refused(:primary_not_working))
+  if cluster.switchover?.server == server and cluster.phase is not :shutting_out {
+    return :begun(cluster.setback())
+  }
+
+  // The grounds for a failover are gone once the primary is working.
+  if server == cluster.primary
+      and cluster.phase is :shutting_out
+      and cluster.is_primary_working(poll) {
+    cluster.call_off_failover()
+  }
+
+  if server == cluster.primary and is_settled(cluster, poll) { return :ended(:switched(cluster)) }
+  if switchover.refusal(server, cluster, poll) is some(refusal) {
+    :ended(:refused(refusal))
+  } else {
+    :asked
+  }
+}
+
+fn follow(server: Name, setback: Setback?, cluster: Cluster, poll: Poll) -> Progress {
+  if not is_settled(cluster, poll) { return :begun(setback else cluster.setback()) }
+  :ended(if cluster.primary == server { :switched(cluster) } else { :called_off(setback) })
+}
+
+fn is_settled(cluster: Cluster, poll: Poll) -> Bool {
+  not cluster.is_changing_primary() and cluster.is_primary_working(poll)
+}
