@@ -8,6 +8,7 @@ import ./adopt
 import ./cluster { Cluster }
 import ./driver { Driver }
 import ./history
+import ./mailbox
 import ./poll { Name }
 import ./status
 import ./steward { Config }
@@ -40,7 +41,18 @@ claim never uses programs except [
 
 // And only a person's `adopt` saves a state that those claims don't cover.
 claim never uses store.save except [steward.Steward.run_round, adopt.adopt]
-claim never uses files except [files.read, store.lock, store.save, Driver.ask, Driver.command]
+
+claim never uses files except [
+  files.read,
+  store.try_lock,
+  store.save,
+  mailbox.post,
+  mailbox.collect,
+  mailbox.is_awaited,
+  mailbox.reply,
+  Driver.ask,
+  Driver.command,
+]
 
 // Watches a primary database and its copies, and replaces the primary if it fails.
 data Options {

@@ -1,11 +1,16 @@
 // A person's request for a switchover, and what has come of it. Nothing here touches the outside
 // world.
+import json { Json }
 import ./cluster { Cluster, Setback }
 import ./history { Lag }
 import ./poll { Name, Poll }
 import ./switchover { Refusal }
 
-pub data Request { server: Name, progress: Progress = :asked }
+pub data Request is Json {
+  server: Name,
+  id: Text? = none,  // in the mailbox, unless the command is its own steward
+  progress: Progress = :asked,
+}
 
 pub type Progress =
   | asked
@@ -14,11 +19,11 @@ pub type Progress =
 
 pub type Ending = switched(Cluster) | refused(Refusal) | called_off(Setback?)
 
-// The servers to which a switchover may begin. There are none until each earlier one has been
+// The requests for which a switchover may begin. There are none until each earlier one has been
 // reported, or its ending could be missed.
-pub fn wanted(requests: [Request]) -> List<Name> {
+pub fn wanted(requests: [Request]) -> List<Request> {
   if requests.any(request => request.progress is :begun(_)) { return [] }
-  requests.filter(request => request.progress is :asked).map(request => request.server)
+  requests.filter(request => request.progress is :asked)
 }
 
 // The cluster has to have observed this poll. It's none if no primary is known.

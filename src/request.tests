@@ -1,20 +1,14 @@
 // The switchover command, when no steward is watching.
 import server/scenarios { CommandResult, becomes_true, read_file, run_command, wait }
-import ./scenes { launch_switchover, log_of, options, result_of, start_steward, with_tool }
+import ./scenes {
+  called_off, launch_switchover, log_of, options, result_of, start_steward, switched_to, with_tool,
+}
 import ./world { Server, World, change, crash, promote_by_hand }
 
 with World = world.Servers.new(3)
 
 fn switch_to(name: Str, more_options: Str = "") -> CommandResult {
   result_of(launch_switchover(name, more_options))
-}
-
-fn switched_to_db3() -> CommandResult {
-  CommandResult { stdout: "the primary is db3, in era 2\ndb1 is shut out\n" }
-}
-
-fn called_off(why: Str) -> CommandResult {
-  CommandResult { exit_code: 1, stderr: "steward: the switchover was called off: {why}" }
 }
 
 fn expect_unchanged(name: Str, result: CommandResult) {
@@ -35,7 +29,7 @@ test "the command does a steward's work, and tries once to repoint the copies" w
     World.write(5)
     change("db2", (edit server) => server.refuses = ["repoint"])
     process = launch_switchover("db3")
-    expect result_of(process) == switched_to_db3()
+    expect result_of(process) == switched_to("db3")
     expect log_of(process).contains("switching over from db1 to db3\nstopping writes on db1\n")
     expect World.commands()
       == ["stop-writes db1", "shut-out db1", "shut-out db1", "promote db3 2", "repoint db2 db3"]
@@ -130,7 +124,7 @@ test "the same command resumes it after any of the driver's commands, and no oth
       for name in ["db1", "db2"] { expect_refusal(name, "a change of primary is under way") }
     }
 
-    expect switch_to("db3") == switched_to_db3() and World.server("db2").source == "db3"
+    expect switch_to("db3") == switched_to("db3") and World.server("db2").source == "db3"
   })
 }
 
@@ -163,7 +157,7 @@ test "if the primary is lost meanwhile, the result depends on who succeeds it" w
     crash("db1")
     expect result_of(process)
       == if name == "db2" {
-        CommandResult { stdout: "the primary is db2, in era 2\ndb1 is shut out\n" }
+        switched_to("db2")
       } else {
         called_off("the primary's writes couldn't be stopped: the driver timed out")
       }

@@ -29,6 +29,20 @@ pub fn launch_switchover(name: Str, more_options: Str = "") -> HostProcess {
   launch(more_options, "switchover {name}")
 }
 
+// And this is for when one is, or may be.
+pub fn ask_for_switchover(name: Str, more_options: Str = "") -> HostProcess {
+  World.note_request(name)
+  start_command("{options()} {more_options} switchover {name}")
+}
+
+pub fn switched_to(name: Str) -> CommandResult {
+  CommandResult { stdout: "the primary is {name}, in era 2\ndb1 is shut out\n" }
+}
+
+pub fn called_off(why: Str) -> CommandResult {
+  CommandResult { exit_code: 1, stderr: "steward: the switchover was called off: {why}" }
+}
+
 // Waits for the command to end. Only the last line of its standard error is kept, if it fails.
 pub fn result_of(process: HostProcess) -> CommandResult {
   exit_code = process.wait_for_exit(2m) else panic("it's still running: {process.stderr()}")

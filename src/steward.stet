@@ -5,6 +5,7 @@ import ./cluster { Cluster, Successor }
 import ./driver { Driver, Outcome, max_commands_at_once }
 import ./history { Lag }
 import ./journal { Journal }
+import ./mailbox
 import ./plan { Plan }
 import ./poll { Name, Poll }
 import ./request { Ending, Request }
@@ -39,11 +40,32 @@ pub fn watch(config: Config) {
   _ = serve(config, errand: none)
 }
 
-// Returns none if the task is canceled first.
+// How often a command looks for its reply, and for whether the steward is still there.
+const reply_interval = 50ms
+
+// Leaves the work to any steward that's watching, and does it whenever none is. Returns none if the
+// task is canceled first.
 pub fn switch_over(config: Config, server: Name) -> Ending? {
+  claim before store.load(folder) {
+    folder == config.folder
+      and any store.try_lock(locked) returned lock { locked == folder and lock is not none }
+  }
+
   if not config.servers.has(server) { return :refused(:unlisted) }
-  _lock = store.lock(config.folder)
-  serve(config, Request { server })
+  if store.try_lock(config.folder) is some(_lock) { return serve(config, Request { server }) }
+
+  posted = mailbox.post(config.folder, server)
+  while tasks.sleep(reply_interval) is :woke {
+    lock = store.try_lock(config.folder)
+    progress = posted.latest().progress
+    if progress is :ended(ending) { return ending }
+    if lock is not none {
+      _ = take posted
+      return serve(config, Request { server, progress })
+    }
+  }
+
+  none
 }
 
 // Does a steward's work until its errand has ended, or the task is canceled. The caller has the
@@ -90,16 +112,34 @@ fn Steward.take_turn(edit self) {
   claim every Steward.run_round(left) returned _ { identical(@cluster, left.cluster) }
   claim every Steward.run_round(stopped) failed { identical(@cluster, stopped.cluster) }
 
+  // The requests come first, so that none is judged by answers that are older than it is.
+  var requests = mailbox.collect(@config.folder) catch e {
+    if not tasks.is_canceled() { @journal.say("couldn't read the requests: {e}") }
+    []
+  }
+
   poll = @config.driver.poll(@config.servers)
-  var requests = List<Request>()
   if edit @errand is some(errand) {
     errand.answer_at_once(@cluster, poll, @config.max_lag)
     if errand.progress is :ended(_) { return }
-    requests.push(errand)
+    requests.insert(0, errand)
   }
 
   @run_round(poll, request.wanted(requests))
-  if edit @errand is some(errand) { errand.advance(@cluster, poll) }
+  for asked in requests { @reply(asked, poll) }
+}
+
+fn Steward.reply(edit self, asked: Request, poll: Poll) {
+  var answered = asked
+  answered.advance(@cluster, poll)
+  if answered == asked { return }
+  if asked.id is some(id) {
+    mailbox.reply(@config.folder, id, answered) catch e {
+      @journal.say("couldn't reply to a request: {e}")
+    }
+  } else {
+    @errand = answered
+  }
 }
 
 // A primary or a successor that isn't listed would never be asked, and would be taken for dead.
@@ -120,8 +160,7 @@ spec fn was_saved(cluster: Cluster) -> Bool {
   last store.save(_, saved) returned _ and identical(saved, cluster)
 }
 
-// `wanted` has the servers to which a person is waiting to switch over.
-fn Steward.run_round(edit self, poll: Poll, wanted: [Name]) {
+fn Steward.run_round(edit self, poll: Poll, wanted: [Request]) {
   // What it keeps and what it saves carry on from the last round, even if this one fails.
   claim identical(@config, old @config)
   claim if old @cluster is some(was) {
@@ -189,8 +228,9 @@ fn Steward.run_round(edit self, poll: Poll, wanted: [Name]) {
   if @cluster is none { @cluster = Cluster.discover(poll) }
   var cluster = @cluster else return @journal.say(wording.no_primary)
   cluster.observe(poll, @config.max_lag)
-  if wanted.first_where(each => switchover.refusal(each, cluster, poll) is none) is some(server) {
-    @begin_switchover(edit cluster, server)
+  if wanted.first_where(each => switchover.refusal(each.server, cluster, poll) is none)
+      is some(asked) {
+    @begin_switchover(edit cluster, asked)
   }
 
   has_waited = @has_waited(cluster, poll)
@@ -217,14 +257,23 @@ fn Steward.run_round(edit self, poll: Poll, wanted: [Name]) {
   }
 }
 
-// It hasn't begun unless it's saved, or it could be carried out long after the command has ended.
-fn Steward.begin_switchover(edit self, edit cluster: Cluster, server: Name) {
-  proved require not cluster.is_changing_primary() and server != cluster.primary
+// It has begun only if it's saved while its command is still waiting, however slow the disk is.
+// Otherwise it could be carried out long after that command has ended.
+fn Steward.begin_switchover(edit self, edit cluster: Cluster, asked: Request) {
+  proved require not cluster.is_changing_primary() and asked.server != cluster.primary
 
   @cluster = cluster
-  cluster.begin_switchover(server)
-  @save(cluster)
+  if not @is_awaited(asked) { return }
+  var begun = cluster
+  begun.begin_switchover(asked.server)
+  @save(begun)
+  if not @is_awaited(asked) { return }
+  cluster = begun
   @handing_over_since = none
+}
+
+fn Steward.is_awaited(self, asked: Request) -> Bool {
+  mailbox.is_awaited(@config.folder, asked.id else return true)
 }
 
 fn Steward.report(edit self, cluster: Cluster) {

@@ -7,10 +7,13 @@ import ./cluster { Cluster }
 // Keeps other stewards out until the result is dropped. The system releases it however the process
 // ends, so it's never left stale.
 pub fn lock(folder: Path) -> io.Lock {
+  try_lock(folder) else fail error.other("another steward is using {folder.display()}")
+}
+
+// Returns none if another steward has the lock.
+pub fn try_lock(folder: Path) -> io.Lock? {
   io.make_folders(folder)
-  io.lock("{folder}/lock", 0s) catch io.Error { reason: :busy, .. } {
-    fail error.other("another steward is using {folder.display()}")
-  }
+  io.lock("{folder}/lock", 0s) catch io.Error { reason: :busy, .. } { none }
 }
 
 // Whether these bytes are a line of JSON that says just this.
