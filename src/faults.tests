@@ -1,7 +1,7 @@
-// Failovers under kills, power cuts, a bad disk and failing commands. The servers in world.tests
-// and their referee check each command as it arrives.
-import server/scenarios { wait }
-import ./scenes { launch_steward, log_of, start_steward, with_tool }
+// Failovers and switchovers under kills, power cuts, a bad disk and failing commands. The servers
+// in world.tests and their referee check each command as it arrives.
+import server/scenarios { becomes_true, wait }
+import ./scenes { ask_for_switchover, launch_steward, log_of, start_steward, with_tool }
 import ./world { Server, World, change, crash }
 
 with World = world.Servers.new(3)
@@ -85,5 +85,36 @@ test "of three stewards that start together, one does the work" with scenarios {
     crash("db1")
     wait(8s)
     expect World.commands() == ["shut-out db1", "shut-out db1", "promote db2 2", "repoint db3 db2"]
+  })
+}
+
+const patient = "--patience 4s --poll-timeout 1s --command-timeout 2s --max-lag 50"
+
+test "wherever a switchover is interrupted, it loses no record and leaves one primary"
+    with scenarios {
+  with_tool(() => {
+    World.write(5)
+    first = start_steward(patient)
+    command = ask_for_switchover("db3")
+
+    // The last records reach neither copy at first, though a failover could do without them.
+    expect becomes_true(3s, () => World.commands() == ["stop-writes db1"])
+    World.put(Server {
+      ..World.server("db1"),
+      records: World.server("db1").records + [-1],
+      is_linked: false,
+    })
+
+    simulate(() => {
+      wait(1500ms)
+      change("db1", (edit server) => server.is_linked = true)
+      wait(4s)
+      for process in [command, first] { process.signal(:kill) }
+    })
+
+    _ = start_steward(patient)
+    wait(10s)
+    writers = World.servers().filter(server => server.accepts_writes())
+    expect writers.size == 1 and writers[0].name != "db2" and writers[0].records.size == 6
   })
 }

@@ -15,6 +15,7 @@ pub type Referee {
   has_lost_records: Bool = false,            // whether it has accepted writes with fewer than those
   successor: (Text, Int)? = none,            // who was told to take over, and in which era
   shut_out: Set<Text> = Set(),
+  absent: Set<Text> = Set(),  // those of them that haven't answered in a later primary's era since
   latest: Map<Text, Sighting?> = Map(),  // It's none if the server didn't answer.
   asked: Set<Text> = Set(),  // in this poll
   saved: Map<Text, Server> = Map(),  // each server's last answer that the steward has to remember
@@ -23,6 +24,8 @@ pub type Referee {
   shown: List<Server> = [],  // all the different answers, saved or not
   heirs: Set<Text> = Set(),  // those that have accepted writes with enough of the known records
   excused: Map<Text, Entries> = Map(),  // what each has got since it answered: see `note_receipt`
+  // those that accepted writes beside the primary when they last answered
+  rivals: Set<Text> = Set(),
   requested: Set<Text> = Set(),  // the servers that a person has asked to switch over to
   // all the records that the primary really had when a switchover shut it out
   owed: List<Int> = [],
@@ -42,6 +45,7 @@ pub fn Referee.note_start(edit self) {
 
 pub fn Referee.note_shut_out(edit self, name: Text) {
   @shut_out.add(name)
+  @absent.add(name)
   if name == @primary.name { @may_forget = false }
 }
 
@@ -93,6 +97,8 @@ fn Referee.end_poll(edit self) {
   answers = replace(edit @unsaved, [])
   for server in answers {
     @saved[server.name] = server
+    is_rival = server.is_primary and server.name != @primary.name and not @shut_out.has(server.name)
+    if is_rival { @rivals.add(server.name) } else { @rivals.swap_remove(server.name) }
     is_half_promoted = not server.is_primary and @successor == (server.name, server.era())
     if not is_half_promoted { @newest_era = max(@newest_era, server.era()) }
     if @successor is some((name, era)) and server.name == name and server.is_primary {
@@ -110,6 +116,7 @@ fn Referee.end_poll(edit self) {
   for server in answers {
     known = @known else return
     if server.name != @primary.name {
+      if server.era() == known.era() { @absent.swap_remove(server.name) }
       if not server.is_primary and known.fits(server) and known.era() == server.era() {
         @known = server
       }
@@ -128,6 +135,7 @@ fn Referee.install(edit self, server: Server, known: Server?) {
   @successor = none
   @owed.clear()
   @heirs.clear()
+  @rivals.swap_remove(server.name)
   @shut_out.swap_remove(server.name)
 }
 
@@ -179,7 +187,10 @@ pub fn Referee.judge_shut_out(edit self, target: Server, servers: [Server]) {
 
   // Once a person has stepped in, the logs no longer show which copies are in service.
   copies = servers.count(
-    server => server.name != target.name and not server.is_primary and server.fits(target)
+    server => server.name != target.name
+      and not @absent.has(server.name)
+      and not server.is_primary
+      and server.fits(target)
   )
   is_agreed = followers.size * 2 > copies or servers.any(server => server.tamperings > 0)
   @owed.clear()
@@ -207,18 +218,14 @@ pub fn Referee.judge_stopping(edit self, target: Server) {
   expect @requested.any(name => name != target.name) and not @has_lost_records
 }
 
-// Rule 9: it isn't confirmed shut out, and no other server has just said that it accepts writes.
+// Rule 9: it isn't confirmed shut out, and no other server may be accepting writes.
 pub fn Referee.judge_resuming(edit self, target: Server) {
   @end_poll()
   @expect_primary(target)
   expect not @shut_out.has(target.name) or (@may_forget and @successor is none)
   @shut_out.swap_remove(target.name)
   expect not @has_lost_records and @sightings().all(seen => not seen.server.is_primary)
-
-  // Nor did a silent one say so when it last answered, unless it has been shut out.
-  expect not @saved.any(
-    (name, seen) => seen.is_primary and name != target.name and not @shut_out.has(name)
-  )
+  expect @rivals.is_empty()
 }
 
 pub fn Referee.judge_promotion(edit self, name: Text, era: Int) {

@@ -2,7 +2,7 @@
 // check each command as it arrives.
 import random
 import server/scenarios { HostProcess, power_loss, run_command, wait }
-import ./scenes { adopt_by_hand, launch_steward, log_of, options, with_tool }
+import ./scenes { adopt_by_hand, ask_for_switchover, launch_steward, log_of, options, with_tool }
 import ./world { Server, World, change, crash, promote_by_hand }
 
 with World = world.Servers.new(2)
@@ -26,6 +26,8 @@ type Event =
   | kill_steward
   | cut_steward_power
   | by_hand(Deed, Machine)
+  | switch_over(Machine)
+  | toggle_botching(Handover, takes_effect: Bool)
 
 // What a person may do to a server.
 type Deed = promote | demote | wipe | rebuild | adopt
@@ -34,6 +36,13 @@ table Order | word: Str {
   shut_out  | "shut-out"
   promote   | "promote"
   repoint   | "repoint"
+}
+
+// The commands that take a switchover as far as its shut-out, or undo it.
+table Handover  | word: Str {
+  stop_writes   | "stop-writes"
+  resume_writes | "resume-writes"
+  shut_out      | "shut-out"
 }
 
 type Few = Int where 1 <= it <= 4
@@ -46,17 +55,23 @@ fn name_of(machine: Machine) -> Text {
 }
 
 // A story that's being played.
-type Stage { max_lag: Lag, steward: HostProcess, last_era_by_hand: Int = 0 }
-
-fn launch(max_lag: Lag) -> HostProcess {
-  launch_steward("--patience 1s --poll-timeout 1s --command-timeout 2s --max-lag {max_lag}")
+type Stage {
+  max_lag: Lag,
+  patience: Duration,
+  steward: HostProcess,
+  last_era_by_hand: Int = 0,
+  switchovers: List<HostProcess> = [],
 }
 
-fn Stage.new(setup: Setup) -> Stage {
+fn launch(max_lag: Lag, patience: Duration) -> HostProcess {
+  launch_steward("--patience {patience} --poll-timeout 1s --command-timeout 2s --max-lag {max_lag}")
+}
+
+fn Stage.new(setup: Setup, patience: Duration) -> Stage {
   World.grow_to(setup.server_count)
-  steward = launch(setup.max_lag)
+  steward = launch(setup.max_lag, patience)
   wait(2s)
-  Stage { max_lag: setup.max_lag, steward }
+  Stage { max_lag: setup.max_lag, patience, steward }
 }
 
 // No steward could notice a server that's switched on between its shut-out and the next command.
@@ -92,11 +107,21 @@ fn Stage.play(edit self, event: Event) {
     }
     :kill_steward => {
       scenarios.kill()
-      @steward = launch(@max_lag)
+      @steward = launch(@max_lag, @patience)
     }
     :cut_steward_power => {
       power_loss()
-      @steward = launch(@max_lag)
+      @steward = launch(@max_lag, @patience)
+    }
+    :switch_over(machine) => {
+      wait(100ms)  // A steward that's just starting gets the lock first.
+      @switchovers.push(ask_for_switchover(name_of(machine)))
+    }
+    :toggle_botching(order, takes_effect) => for server in World.servers() {
+      change(server.name, (edit each) => {
+        edit orders = if takes_effect { each.fails_after } else { each.refuses }
+        orders = if orders.is_empty() { [order.word] } else { [] }
+      })
     }
     :by_hand(deed, machine) => match deed {
       :promote => @promote(name_of(machine))
@@ -132,20 +157,28 @@ fn Stage.adopt(edit self, name: Str) {
   for server in World.servers() { change(server.name, (edit each) => each.is_primary = false) }
   @promote(name)
   expect (adopt_by_hand(name).exit_code == 0) == World.server(name).is_reachable
-  @steward = launch(@max_lag)
+  @steward = launch(@max_lag, @patience)
 }
 
-// Ends every fault, and switches on each server that the steward hasn't tried to shut out.
+// Whether the steward has tried to shut it out, and hasn't taken it back since.
+fn is_left_out(name: Str) -> Bool {
+  orders = Order.all.map(order => "{order.word} {name}")
+  World.commands().last_where(command => orders.any(order => command.starts_with(order)))
+    == "shut-out {name}"
+}
+
+// Ends every fault, and switches on each server that isn't left out.
 fn heal() {
   for server in World.servers() {
     World.put(Server {
       ..World.server(server.name),
-      is_up: server.is_up or not World.commands().has("shut-out {server.name}"),
+      is_up: server.is_up or not is_left_out(server.name),
       is_reachable: true,
       is_linked: true,
       is_applying: true,
       stops_halfway: false,
       refuses: [],
+      fails_after: [],
     })
   }
 
@@ -162,6 +195,7 @@ fn Stage.expect_recovery(self) {
   longest = servers.map(server => server.records.size).max() else 0
   is_behind = servers.any(server => server.is_up and longest - server.records.size > @max_lag)
   expect writers == 1 or (writers == 0 and is_held_back and is_behind)
+  expect writers == 0 or @switchovers.all(command => command.exit_code() is not none)
 }
 
 // However bad things are, a person can put them right, and the steward then does its job again.
@@ -172,14 +206,16 @@ fn Stage.expect_repair(edit self) {
   expect run_command("{options()} status").exit_code == 0
 
   crash("db1")
-  wait(6s)
+  wait(5s + @patience)
   expect World.server("db2").accepts_writes()
   expect World.servers()[2..].all(server => server.source == "db2")
 }
 
 fn tell(setup: Setup, story: [(Event, Seconds)]) {
   with_tool(() => {
-    var stage = Stage.new(setup)
+    // A switchover needs a few rounds.
+    has_switchover = story.any(((event, _)) => event is :switch_over(_))
+    var stage = Stage.new(setup, patience: if has_switchover { 3s } else { 1s })
     for (event, seconds) in story {
       stage.play(event)
       wait(1s * seconds)
@@ -214,11 +250,29 @@ fn draw_event(edit rng: random.Rng, has_person: Bool) -> Event {
   }
 }
 
-fn tell_long_story(seed: Int, has_person: Bool) {
+fn draw_switchover_event(edit rng: random.Rng, has_person: Bool) -> Event {
+  match rng.below(12) {
+    0..=3 => :switch_over(Machine.all[rng.below(Machine.all.size)])
+    4 => :toggle_botching(Handover.all[rng.below(Handover.all.size)], rng.below(2) == 0)
+    5 => :write(rng.below(4) + 1)
+    else => draw_event(edit rng, has_person)
+  }
+}
+
+fn tell_long_story(seed: Int, has_person: Bool, has_switchovers: Bool = false) {
   var rng = random.new(seed)
   setup = Setup { server_count: rng.below(4) + 2, max_lag: rng.below(5) }
   var story = List<(Event, Seconds)>()
-  for _ in 0..24 { story.push((draw_event(edit rng, has_person), rng.below(5))) }
+  for _ in 0..24 {
+    event = if has_switchovers {
+      draw_switchover_event(edit rng, has_person)
+    } else {
+      draw_event(edit rng, has_person)
+    }
+
+    story.push((event, rng.below(5)))
+  }
+
   tell(setup, story)
 }
 
@@ -232,4 +286,16 @@ test "nor do long stories in which a person steps in" with scenarios {
   set_time_limit(120s)
   run_as_written()
   tell_long_story(each(0..150), has_person: true)
+}
+
+test "nor do long stories with switchovers" with scenarios {
+  set_time_limit(120s)
+  run_as_written()
+  tell_long_story(each(0..150), has_person: false, has_switchovers: true)
+}
+
+test "nor do those in which a person steps in too" with scenarios {
+  set_time_limit(120s)
+  run_as_written()
+  tell_long_story(each(0..150), has_person: true, has_switchovers: true)
 }
