@@ -86,7 +86,17 @@ pub fn Cluster.observe(edit self, poll: Poll, max_lag: Lag) {
           >= old @known.position)
   }
 
-  claim @phase == old @phase or @known.inherits(old @known.position - max_lag, old @known)
+  claim @phase == old @phase
+    or @known.inherits(old @known.position - (old self).allowed_lag(max_lag), old @known)
+
+  // A switchover ends in the same way, or if it was called off, once the primary accepts writes.
+  claim if @phase != old @phase or ((old self).is_calling_off() and poll.writers().has(@primary)) {
+    @switchover is none
+  } else {
+    @switchover == old @switchover
+  }
+
+  claim every server in @retired { (old @retired).has(server) }
 
   // No era that a server has shown is ever forgotten. The phase holds the successor's own.
   claim @newest_era >= old @newest_era
@@ -356,6 +366,7 @@ pub fn Cluster.may_own_era(self, server: Name, history: History) -> Bool {
 // Takes this server's history as the true one. If its records were in doubt, the others' now are.
 pub fn Cluster.adopt(edit self, server: Name, history: History, poll: Poll) {
   proved require poll.history_as_primary(server) == history
+  claim not @is_changing_primary()
   claim @primary == server and @known.era() == history.era() and @known.position >= history.position
   claim every report in poll.reports {
     if (old self).fault_unless_primary(server) == :misled
@@ -598,6 +609,16 @@ pub fn Cluster.note_shut_out(edit self, server: Name) {
     @shut_out.has(other) == (other == server or (old @shut_out).has(other))
   }
 
+  // A primary may be repointed later just if it's a switchover that shuts it out.
+  claim every other: Name {
+    @retired.has(other)
+      == if other == server and server == @primary and not (old @shut_out).has(server) {
+        old @switchover?.step is some(:drained(_))
+      } else {
+        (old @retired).has(other)
+      }
+  }
+
   @shut_out.add(server)
   if server != @primary or @phase is :choosing | :promoting(_) { return }
   @phase = :choosing
@@ -642,12 +663,18 @@ pub fn Cluster.name_successor(edit self, successor: Successor) {
 
 // Whether this has the same primary and any successor, and has forgotten no records, or else that
 // successor has taken over with all but `max_lag` of them. Either way, it has forgotten no era.
+// A switchover allows no lag, and can't be called off once its shut-out is confirmed.
 pub spec fn Cluster.carries_on_from(self, earlier: Cluster, max_lag: Int) -> Bool {
-  is_same_line = @primary == earlier.primary and @known.position >= earlier.known.position
+  lag = if earlier.is_switching_over() { 0 } else { max_lag }
+  keeps_switchover = not earlier.is_switching_over()
+    or @switchover == earlier.switchover
+    or (earlier.phase is :watching and @switchover?.server == earlier.switchover?.server)
+  is_same_line =
+    @primary == earlier.primary and @known.position >= earlier.known.position and keeps_switchover
   @newest_era >= earlier.newest_era
     and if earlier.phase is :promoting(successor) {
       (@primary == successor.server
-          and @known.inherits(earlier.known.position - max_lag, earlier.known))
+          and @known.inherits(earlier.known.position - lag, earlier.known))
         or (is_same_line and @phase is :promoting(now) and now.server == successor.server)
     } else {
       is_same_line

@@ -58,14 +58,19 @@ pub fn decide(edit cluster: Cluster, poll: Poll, max_lag: Lag, has_waited: Bool)
   // Nobody is promoted into an era that has been seen.
   claim if result.promote is some(successor) { successor.era > cluster.newest_era }
 
-  // One is chosen only after the shut-out. It's fit, and no fit copy has more records.
+  // One is chosen only after the shut-out. It's fit, and has every known record if it was asked
+  // for. Otherwise no fit copy has more.
   claim if cluster.phase is :promoting(successor) and old cluster.phase is not :promoting(_) {
     old cluster.phase is :choosing and any chosen in poll.copies() {
       chosen.server == successor.server
         and failover.is_fit(chosen, old cluster, poll, max_lag)
-        and every other in poll.copies() {
-          if failover.is_fit(other, old cluster, poll, max_lag) {
-            other.replica.history.position <= chosen.replica.history.position
+        and if old cluster.switchover is not none {
+          chosen.replica.history.position >= cluster.known.position
+        } else {
+          every other in poll.copies() {
+            if failover.is_fit(other, old cluster, poll, max_lag) {
+              other.replica.history.position <= chosen.replica.history.position
+            }
           }
         }
     }
@@ -109,17 +114,22 @@ pub fn decide(edit cluster: Cluster, poll: Poll, max_lag: Lag, has_waited: Bool)
       }
   }
 
-  // Nor is anyone during a failover, or to a primary that is set aside.
+  // Nor is anyone during a failover or a switchover that's going ahead, or to a primary that is set
+  // aside.
   claim result.repoint.is_empty()
-    or (cluster.phase is :watching and not cluster.set_aside.has(cluster.primary))
+    or (cluster.phase is :watching
+      and not cluster.is_switching_over()
+      and not cluster.set_aside.has(cluster.primary))
 
-  // Nobody is shut out for the first time but the primary, and only as a failover begins.
+  // Nobody is shut out for the first time but the primary, and only by a failover or a switchover.
   claim every server in result.shut_out {
-    cluster.shut_out.has(server) or (server == cluster.primary and cluster.phase is :shutting_out)
+    cluster.shut_out.has(server)
+      or (server == cluster.primary
+        and (cluster.phase is :shutting_out or cluster.is_handing_over()))
   }
 
-  // Then it isn't set aside and doesn't accept writes. No copy can reach it, most copies have lost
-  // it, the patience has run out, and some copy is fit to succeed it.
+  // In a failover, it isn't set aside and doesn't accept writes. No copy can reach it, most have
+  // lost it, the patience has run out, and some copy is fit to succeed it.
   claim if cluster.phase is :shutting_out {
     not cluster.set_aside.has(cluster.primary)
       and not poll.writers().has(cluster.primary)
@@ -141,6 +151,7 @@ pub fn decide(edit cluster: Cluster, poll: Poll, max_lag: Lag, has_waited: Bool)
   // A failover that nothing holds up does go ahead. The primary is shut out,
   claim if is_free_to_go(old cluster, poll, has_waited)
       and old cluster.phase is :watching | :shutting_out
+      and not (old cluster).is_switching_over()
       and not cluster.set_aside.has(cluster.primary)
       and failover.most_have_lost_primary(old cluster, poll)
       and any each in poll.copies() { failover.is_fit(each, old cluster, poll, max_lag) } {
@@ -150,7 +161,11 @@ pub fn decide(edit cluster: Cluster, poll: Poll, max_lag: Lag, has_waited: Bool)
   // a successor is chosen,
   claim if is_free_to_go(old cluster, poll, has_waited)
       and old cluster.phase is :choosing
-      and any each in poll.copies() { failover.is_fit(each, old cluster, poll, max_lag) } {
+      and if old cluster.switchover is some(switching) {
+        poll.has_each_once() and switchover.has_every_record(switching.server, old cluster, poll)
+      } else {
+        any each in poll.copies() { failover.is_fit(each, old cluster, poll, max_lag) }
+      } {
     cluster.phase is :promoting(_)
   }
 
@@ -160,9 +175,89 @@ pub fn decide(edit cluster: Cluster, poll: Poll, max_lag: Lag, has_waited: Bool)
         and poll.has_each_once()
         and old cluster.phase is :promoting(successor)
         and each.server == successor.server
-        and failover.is_fit(each, old cluster, poll, max_lag)
+        and failover.is_fit(each, old cluster, poll, (old cluster).allowed_lag(max_lag))
         and each.replica.applied == each.replica.history.position {
       result.promote is not none
+    }
+  }
+
+  // A switchover keeps its successor. Nothing changes it once it's called off or past its shut-out.
+  claim cluster.switchover?.server == old cluster.switchover?.server
+  claim (old cluster).is_handing_over() or cluster.switchover == old cluster.switchover
+
+  // It's called off just for these reasons, and no failover begins in that round.
+  claim if (old cluster).is_handing_over() and old cluster.switchover is some(switching) {
+    cluster.phase is :watching
+      and cluster.is_calling_off()
+        == (has_waited
+          or cluster.set_aside.has(cluster.primary)
+          or cluster.set_aside.has(switching.server)
+          or switchover.has_other_writer(cluster, poll))
+  }
+
+  claim result.stop_writes == (cluster.is_handing_over() and poll.writers().has(cluster.primary))
+
+  // Its shut-out leaves no record behind. It's repeated on a silent primary only if nothing has
+  // been written since, and no copy is being fed.
+  claim if cluster.is_handing_over() and cluster.switchover is some(switching) {
+    is_drained = switchover.is_drained(switching.server, cluster, poll)
+    is_unchanged =
+      cluster.switchover == old cluster.switchover and not poll.is_copy(cluster.primary)
+    match switching.step {
+      :drained(position) => poll.writers().is_empty()
+        and if result.shut_out.has(cluster.primary) {
+          position == cluster.known.position
+            and (is_drained or (is_unchanged and not failover.is_primary_feeding(cluster, poll)))
+        } else {
+          is_unchanged
+        }
+      else => not result.shut_out.has(cluster.primary)
+    }
+  }
+
+  // And it does go ahead.
+  claim if cluster.is_handing_over()
+      and cluster.switchover is some(switching)
+      and poll.has_each_once()
+      and cluster.newest_era < Int.max_value()
+      and switchover.is_drained(switching.server, cluster, poll) {
+    result.shut_out.has(cluster.primary)
+  }
+
+  // Its successor is promoted only with every known record, whatever lag a failover allows.
+  claim if result.promote is not none and cluster.switchover is some(switching) {
+    result.promote?.server == switching.server
+      and switchover.has_every_record(switching.server, cluster, poll)
+  }
+
+  // Writes are resumed just when a switchover is being called off, and none of this stands in the
+  // way.
+  claim result.resume_writes
+    == (cluster.is_calling_off()
+      and cluster.phase is :watching
+      and not cluster.set_aside.has(cluster.primary)
+      and poll.writers().is_empty()
+      and not failover.knows_of_second_primary(cluster)
+      and (poll.history_as_copy(cluster.primary) is not some(history)
+        or history.position + max_lag >= cluster.known.position))
+
+  // So that's never on a server that is shut out, or is about to be.
+  claim if result.resume_writes {
+    not cluster.shut_out.has(cluster.primary)
+      and result.shut_out.is_empty()
+      and result.promote is none
+  }
+
+  // An old primary that a switchover shut out is repointed, once the new one is working.
+  claim every each in poll.copies() {
+    if not (old cluster).is_changing_primary()
+        and cluster.is_primary_working(poll)
+        and cluster.retired.has(each.server)
+        and each.server != cluster.primary
+        and not cluster.set_aside.has(each.server)
+        and not each.replica.history.has_diverged_from(cluster.known)
+        and each.replica.source != cluster.primary {
+      result.repoint.has(each.server)
     }
   }
 

@@ -105,6 +105,13 @@ pub fn Poll.is_copy(self, server: Str) -> Bool { @copies().any(each => each.serv
 
 // Returns none unless the server says that it's a copy.
 pub fn Poll.history_as_copy(self, server: Str) -> History? {
+  claim match result {
+    some(history) => any each in @copies() {
+      each.server == server and each.replica.history == history
+    }
+    none => every each in @copies() { each.server != server }
+  }
+
   @copies().first_where(each => each.server == server)?.replica.history
 }
 

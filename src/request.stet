@@ -28,6 +28,22 @@ pub fn wanted(requests: [Request]) -> List<Request> {
 
 // The cluster has to have observed this poll. It's none if no primary is known.
 pub fn Request.advance(edit self, cluster: Cluster?, poll: Poll) {
+  // Success is reported only when the server is the working primary, and no change is under way.
+  claim if old @progress is not :ended(_) and @progress is :ended(:switched(now)) {
+    now.primary == @server and not now.is_changing_primary() and now.is_primary_working(poll)
+  }
+
+  // One that has begun isn't refused, and ends just when some primary is working.
+  claim if old @progress is :begun(_) and cluster is some(now) {
+    if now.is_changing_primary() or not now.is_primary_working(poll) {
+      @progress is :begun(_)
+    } else if now.primary == @server {
+      @progress is :ended(:switched(_))
+    } else {
+      @progress is :ended(:called_off(_))
+    }
+  }
+
   @progress = match @progress {
     :asked => answer(@server, cluster, poll)
     :begun(setback) => follow(@server, setback, cluster else return, poll)

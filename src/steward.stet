@@ -1,7 +1,7 @@
 // The loop. Each round polls the servers, decides what to do, saves that, and then does it.
 import error
 import tasks
-import ./cluster { Cluster, Successor }
+import ./cluster { Cluster, Successor, Switchover }
 import ./driver { Driver, Outcome, max_commands_at_once }
 import ./history { Lag }
 import ./journal { Journal }
@@ -160,6 +160,14 @@ spec fn was_saved(cluster: Cluster) -> Bool {
   last store.save(_, saved) returned _ and identical(saved, cluster)
 }
 
+// Whether `now` is `was` with a new switchover to this server, which there was no reason to refuse.
+spec fn has_just_begun(server: Name, now: Cluster, was: Cluster, poll: Poll) -> Bool {
+  now.differs_only_in_phase(was)
+    and now.phase == was.phase
+    and now.switchover == Switchover { server, step: :draining }
+    and switchover.refusal(server, was, poll) is none
+}
+
 fn Steward.run_round(edit self, poll: Poll, wanted: [Request]) {
   // What it keeps and what it saves carry on from the last round, even if this one fails.
   claim identical(@config, old @config)
@@ -189,7 +197,10 @@ fn Steward.run_round(edit self, poll: Poll, wanted: [Request]) {
     max_lag == old @config.max_lag
       and given == poll
       and any Cluster.observe(observer, observed, allowed) returned _ {
-        identical(observer, cluster) and observed == poll and allowed == max_lag
+        observed == poll
+          and allowed == max_lag
+          and (identical(observer, cluster)
+            or any asked in wanted { has_just_begun(asked.server, cluster, observer, poll) })
       }
   }
 
@@ -204,6 +215,18 @@ fn Steward.run_round(edit self, poll: Poll, wanted: [Request]) {
   claim before Driver.repoint(_, server, primary) {
     any plan.decide(cluster, _, _, _) returned next {
       was_saved(cluster) and next.repoint.has(server) and primary == cluster.primary
+    }
+  }
+
+  claim before Driver.stop_writes(_, server) {
+    any plan.decide(cluster, _, _, _) returned next {
+      was_saved(cluster) and next.stop_writes and server == cluster.primary
+    }
+  }
+
+  claim before Driver.resume_writes(_, server) {
+    any plan.decide(cluster, _, _, _) returned next {
+      was_saved(cluster) and next.resume_writes and server == cluster.primary
     }
   }
 
@@ -305,6 +328,8 @@ fn Steward.shut_out(edit self, servers: [Name]) -> Bool {
       and now.known == was.known
       and now.newest_era == was.newest_era
       and (was.phase is not :promoting(_) or now.phase == was.phase)
+      and (now.switchover == was.switchover
+        or (servers.has(was.primary) and was.switchover?.step is not some(:drained(_))))
       and identical(now.set_aside, was.set_aside)
       and every server in was.shut_out { now.shut_out.has(server) }
   }

@@ -6,8 +6,43 @@ import ./poll { Name, Poll }
 
 pub type Refusal = unlisted | under_way | primary_not_working | other_writer | unfit
 
+pub spec fn has_other_writer(cluster: Cluster, poll: Poll) -> Bool {
+  failover.knows_of_second_primary(cluster)
+    or any server in poll.writers() { server != cluster.primary }
+}
+
+// Whether the primary has just answered as a copy with every known record, and the successor as a
+// sound one that has applied them all.
+pub spec fn is_drained(successor: Name, cluster: Cluster, poll: Poll) -> Bool {
+  poll.history_as_copy(cluster.primary) is some(history)
+    and history.position >= cluster.known.position
+    and has_every_record(successor, cluster, poll)
+}
+
+pub spec fn has_every_record(server: Name, cluster: Cluster, poll: Poll) -> Bool {
+  any each in poll.copies() {
+    each.server == server
+      and failover.is_fit(each, cluster, poll, max_lag: 0)
+      and each.replica.applied == each.replica.history.position
+  }
+}
+
 // Why a new switchover to this server can't begin.
 pub fn refusal(server: Name, cluster: Cluster, poll: Poll) -> Refusal? {
+  claim (result is none)
+    == (cluster.phase is :watching
+      and cluster.switchover is none
+      and poll.writers().has(cluster.primary)
+      and not cluster.set_aside.has(cluster.primary)
+      and not has_other_writer(cluster, poll)
+      and cluster.is_in_service(server)
+      and any each in poll.copies() {
+        each.server == server
+          and each.replica.in_contact
+          and each.replica.source == cluster.primary
+          and not each.replica.history.has_diverged_from(cluster.known)
+      })
+
   if cluster.is_changing_primary() { return :under_way }
   if not cluster.is_primary_working(poll) { return :primary_not_working }
   if cluster.may_have_other_writer(poll) { return :other_writer }
