@@ -390,6 +390,12 @@ fn Steward.promote(edit self, successor: Successor, cluster: Cluster, poll: Poll
 }
 
 fn Steward.stop_writes(edit self, primary: Name) {
+  // This never moves the switchover on, and only a failure calls it off.
+  claim if old @cluster is some(was) and @cluster is some(now) {
+    now.switchover == was.switchover
+      or (now.is_calling_off() and Driver.stop_writes(_, primary) returned :failed(_))
+  }
+
   @journal.say("stopping writes on {primary}")
   :failed(why) = @config.driver.stop_writes(primary) else return
 
