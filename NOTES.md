@@ -30,7 +30,8 @@
 - The primary is lost if it's silent or says that it's a copy. A failover begins once the copies
   have agreed in every poll for `--patience`, and only if some copy is fit.
 - More than half of the copies in service have to agree, and no copy may still be in contact.
-- A copy is in service unless it's set aside or shut out. Only one that follows the primary can agree.
+- A copy is in service unless it's set aside or shut out. Only one that follows the primary can
+  agree.
 - A failover is called off if its grounds go away before the shut-out is confirmed.
 - While the primary is set aside, whether it answers or not, no failover begins, and one whose
   shut-out isn't yet confirmed is called off. The only waiting line then says that a person has to
@@ -80,8 +81,8 @@
   If the primary says so again before it's shut out, or more records turn up, the wait starts over,
   with what's left of the patience.
 - A switchover's shut-out that wasn't confirmed is run again even if the primary is silent, since it
-  may have worked. It's held back while the successor answers without all the records applied, or is
-  silent while the primary answers.
+  may have worked. That's not done while a copy is in contact with it, or if the successor has since
+  answered without all the records applied. While the primary answers, so must the successor.
 - No failover begins until a switchover has been called off, and its patience starts then. If that
   failover is called off too, the steward goes back to resuming writes.
 - `switchover` joins a switchover to the same server that's being called off, unless a failover has

@@ -1,10 +1,12 @@
 # Database Failover Steward
 Watches a primary database and its copies. When the primary is lost and the copies agree, it shuts
 the primary out, lets the best copy catch up, promotes it and repoints the rest. Servers whose
-histories have diverged are set aside and reported.
+histories have diverged are set aside and reported. It can also switch the primary on purpose,
+without losing a record.
 
 ## Try it
-Build it with `stet build`, which writes tmp/main. Then fail over three pretend servers:
+Build it with `stet build`, which writes tmp/main. Then fail over three pretend servers, and switch
+over to another:
 
     mkdir -p tmp/try && cd tmp/try
     ../../demo/driver create db1 db2 db3
@@ -13,20 +15,48 @@ Build it with `stet build`, which writes tmp/main. Then fail over three pretend 
     ../main $options --patience 2s watch &
     sleep 2; ../../demo/driver crash db1; sleep 8
     ../main $options status
+    ../main $options switchover db3
     kill $!
 
 | Command | What it does |
 |-|-|
 | `watch` | Polls all the servers at once, acts, and logs each change on standard error, until a signal stops it. |
 | `status` | Polls once, prints what it finds, and changes nothing. It exits with 3 if anything needs attention. Give it the same options as `watch`. |
-| `adopt SERVER` | Takes that server as the primary, and gives up any failover. It has to be the only one that accepts writes, in an era of its own. |
+| `switchover SERVER` | Makes that copy the primary, without losing a record. It works with or without `watch`. |
+| `adopt SERVER` | Takes that server as the primary, and gives up any failover or switchover. It has to be the only one that accepts writes, in an era of its own. |
 
 `--max-lag` is how many records a successor may be missing, and is 0 unless you set it. `--help` has
 the other options. A wrong command line exits with 2, lost output with 101, and any other failure
 with 1.
 
-To change the primary by hand, or to end a failover that can't finish: stop the steward, make sure
-that only the server you want can accept writes, `adopt` it, and start the steward again.
+To change the primary by hand, or to end a failover or a switchover that can't finish: stop the
+steward and any `switchover` command, make sure that only the server you want can accept writes,
+`adopt` it, and start the steward again.
+
+## Switching over
+`switchover SERVER` needs a working primary, no other server that may be accepting writes, and no
+other change of primary under way. SERVER has to be a sound copy in contact with the primary.
+Otherwise it says which is wrong, and changes nothing. The steps are:
+
+1. Stop the primary's writes.
+2. Wait until it answers as a copy, and SERVER has applied every record, whatever `--max-lag` is.
+3. Shut the primary out.
+4. Promote SERVER and repoint the copies, as in a failover.
+
+Until the shut-out is confirmed, it's called off if `stop-writes` fails, `--patience` runs out,
+either server is set aside, or another accepts writes. The primary's writes are then resumed, or
+it's failed over if it's lost. Each step takes a round, so make `--patience` several times
+`--interval`.
+
+The command waits until it's over and a primary is working, and exits with 0 if that's SERVER. A
+steward that's watching does the work, by its own options. If there's none, or it stops, the command
+is the steward until it exits, so `watch` can't start meanwhile.
+
+Stopping the command withdraws a request that hasn't begun, and doesn't call off one that has. **If
+no steward is left, nobody may accept writes until you run `watch` or the same command again.**
+
+The old primary stays shut out, for its maintenance. Bring it back as a copy, and `watch` repoints
+it.
 
 ## When records seem to have been lost
 A primary that accepts writes without all the known records is set aside. It may have been wiped or
@@ -76,10 +106,10 @@ write somewhere else.
     {"role":"copy","history":{"eras":[{"number":1,"after":0}],"position":88},"applied":80,"source":"db1","in_contact":false}
 
 A position counts records, and an era wrote those that come `after` its position. A primary's
-position includes all that it has sent, and a copy's all that it has received. `source` is the server
-that the copy is set to follow, spelled as in `--server`, or null. A server that has been shut out
-must not say `primary`. Histories are compared only by these numbers, so every promotion, even one
-by hand, has to begin a new era.
+position includes all that it has sent, and a copy's all that it has received. `source` is the
+server that the copy is set to follow, spelled as in `--server`, or null. A server that has been
+shut out must not say `primary`. Histories are compared only by these numbers, so every promotion,
+even one by hand, has to begin a new era.
 
 ## What's proved
 The numbers are those of the rules in NOTES.md. All of it takes the driver's answers as true, and
@@ -88,8 +118,8 @@ once, which is checked as the command line is read.
 
 **Shutting out (5)**
 - Nobody is shut out for the first time but the primary. Then it isn't set aside, and doesn't say
-  that it accepts writes. No copy is in contact with it, more than half of the copies in service say
-  that they've lost it, and some copy is fit to succeed it.
+  that it accepts writes. In a failover, no copy is in contact with it, more than half of the copies
+  in service say that they've lost it, and some copy is fit to succeed it.
 - While it's set aside and not yet shut out, there's no failover, and each plan gives that reason.
 - The primary is set aside just when it has diverged, or accepts writes without all the known
   records. No poll clears it while it's the primary.
@@ -100,7 +130,7 @@ once, which is checked as the command line is read.
 **Choosing (2, 4, 6)**
 - A successor is chosen only after the shut-out. It hasn't diverged, isn't set aside, and trails the
   last known position by no more than `--max-lag`, both then and whenever its promotion is planned.
-  When it's chosen, no fit copy that answered has more records.
+  When it's chosen, no fit copy that answered has more records, or in a switchover, it has them all.
 - Until a failover ends, no poll lowers the last known position. It's at least as far as the
   primary and each other copy have just said, apart from those that have diverged.
 
@@ -126,12 +156,31 @@ once, which is checked as the command line is read.
 - `watch` starts from what it loads. If the file is as a save left it, that's the state that was
   saved, and it starts afresh only if there's no file.
 
+**Switching over (3, 8, 9)**
+- One begins only for a request that none of the refusals about the servers' state applies to.
+- Its shut-out is first planned when the primary has just answered as a copy with every known
+  record, and the successor as a sound copy that has applied them all. It's then planned at once,
+  unless it's called off or no era number is left. It's repeated without those answers only if the
+  primary is silent and feeds no copy, and the last known position hasn't moved.
+- Its successor is promoted, and becomes the primary, only with every known record, whatever
+  `--max-lag` is.
+- No round changes its successor, or calls it off once its shut-out is confirmed. Before that, a
+  plan calls it off just if the patience has run out, the primary or the successor is set aside, or
+  another server may be accepting writes.
+- A plan resumes writes just when a switchover is being called off, and none of these holds: a
+  failover is under way, the primary is set aside or says that it lacks more than `--max-lag` of the
+  known records, some server says that it accepts writes, or there's a second primary, even a silent
+  one. So it's never on a server that counts as shut out.
+- A request succeeds only when its server is the working primary and no change is under way. One
+  that has begun ends just when that's so of some server.
+
 **Diverged servers (4)**
 - A copy that has diverged is set aside. So is one that's a suspect (see NOTES.md), or in contact
   with one, unless it's in a sound primary's era. A change of primary clears no other suspect.
 - If there was no suspect before a poll, and it shows no unsound primary and no second one, then no
   copy becomes a suspect, and only those that have diverged are set aside.
-- No plan repoints a server that's set aside, and none repoints anyone during a failover.
+- No plan repoints a server that's set aside, or that's still shut out by a failover. None repoints
+  anyone during a failover, or a switchover that's going ahead.
 - If a history isn't judged to have diverged, each record that it shares with the primary's was
   written in the same era. One that the primary's went through is never judged to have diverged.
 - `adopt` keeps the present era only for the same primary, if that isn't set aside, and without
@@ -140,20 +189,25 @@ once, which is checked as the command line is read.
   server is out of service unless it has just answered in the new era.
 
 **The loop**
-- Each `shut-out`, `repoint` and `promote` is called for by that round's plan, which was made from
-  that round's poll. The state behind the plan has been saved first.
-- Once the patience has run out, and if nothing holds it up, a plan does shut out the primary,
-  choose a successor, or promote it, whichever is next.
+- Each command that changes a server is called for by that round's plan, which was made from that
+  round's poll. The state behind the plan has been saved first.
+- Once the patience has run out, and if nothing holds it up, a failover's plan does shut out the
+  primary, choose a successor, or promote it, whichever is next.
 
 ## What's checked as it runs
 A status that makes no sense counts as no answer. A saved state is refused if it's damaged, or if
-its phase doesn't agree with whether the primary is shut out.
+its phase doesn't agree with its switchover, or with whether the primary is shut out.
 
 ## What's only tested
 - That the loop does run all that a plan has, so that a failover finishes and the copies are
   repointed. The timing of `--patience`, the wait for a silent copy, and how ties are broken.
 - That a save outlasts a power cut, that the lock keeps other stewards out, and that after a failed
   save the next round starts from that round's state and not an older one.
+- That a failed `stop-writes` calls a switchover off, and that its confirmed shut-out is saved at
+  once. Which refusal is given, and that it changes nothing.
+- How a request reaches a watching steward, that it's dropped if its command ends first, that the
+  command takes over from a steward that stops, and that none of this touches the saved state's
+  file.
 - That a promotion that stopped halfway is finished, and that a broken log doesn't stop a failover.
 - That a copy in an old era isn't set aside for being in contact with a sound server, in a poll in
   which some other server is or was a suspect.
@@ -162,11 +216,11 @@ its phase doesn't agree with whether the primary is shut out.
 
 The tests run the whole program against simulated servers, with kills, power cuts, a failing disk,
 hung commands and half-done promotions. Those servers keep every record, and judge each command by
-rules 1 to 5 and 7 as it arrives.
+rules 1 to 5 and 7 to 9 as it arrives.
 
 Random stories have two to five servers and a `--max-lag` from 0 to 4, and in them a person
-promotes, demotes, wipes, rebuilds and adopts servers. The built program is run against 100 pretend
-servers. It hasn't been run against a real database.
+promotes, demotes, wipes, rebuilds, adopts and switches over to servers. The built program is run
+against 100 pretend servers. It hasn't been run against a real database.
 
 ## Limits
 - With two copies, one of which is down, there's no failover until that one is back or is taken off
@@ -187,12 +241,23 @@ servers. It hasn't been run against a real database.
   records. On a first start, a stale primary is believed over it.
 - Of the silent servers, only former primaries are shut out before a promotion. So a copy can be
   promoted beside one that a person promoted out of the steward's sight.
+- A switchover shuts out earlier primaries again, as a failover does. That includes one that's still
+  under maintenance, unless it answers as a copy.
+- A failover that follows a call-off is an ordinary one, and may lose up to `--max-lag` records.
+- If the state can't be saved during a switchover, writes stay stopped until it can.
+- If the steward is killed between the driver's confirming a shut-out and the save that follows,
+  that shut-out counts as unconfirmed, so the switchover can still be called off. Nobody has been
+  promoted.
+- A `watch` from before there was `switchover` never answers a request, and can't open a state that
+  this one has saved.
 
 ## What it can't see
 The stories leave these out, or excuse them.
 - Whatever happens to a server between its answer and the next command, or while it's silent. A
   repointed copy is judged by what it really has, but for what it got since its answer from a server
   that was shut out or that a person tampered with, such as itself if a person promoted it.
+- A primary that takes writes again after a switchover has stopped them, if it's silent from then on
+  and no copy shows those records. That looks just like a shut-out that worked.
 - A primary that loses records and writes past the last known position, in the same era, between
   two answers. Or a copy that takes such records, and is never seen in contact meanwhile. That copy
   can still be promoted if the shut-out was already confirmed, or once a person has adopted another.

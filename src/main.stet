@@ -60,7 +60,7 @@ data Options {
   driver: cli.Setting,           // the program that reaches the servers
   servers: Servers,              // a server, whatever its role: give this once for each
   max_lag: history.Lag = 0,      // how many records a successor may be missing
-  patience: Period = 10s,        // how long the primary has to stay lost
+  patience: Period = 10s,        // how long the primary has to stay lost, or a switchover may wait
   interval: Period = 1s,         // the pause between polls
   poll_timeout: Period = 3s,     // how long a server has to answer
   command_timeout: Period = 1m,  // how long any other command may take
