@@ -92,6 +92,7 @@ const patient = "--patience 4s --poll-timeout 1s --command-timeout 2s --max-lag 
 
 test "wherever a switchover is interrupted, it loses no record and leaves one primary"
     with scenarios {
+  set_time_limit(120s)
   with_tool(() => {
     World.write(5)
     first = start_steward(patient)
@@ -105,6 +106,7 @@ test "wherever a switchover is interrupted, it loses no record and leaves one pr
       is_linked: false,
     })
 
+    World.allow_lost_exits()
     simulate(() => {
       wait(1500ms)
       change("db1", (edit server) => server.is_linked = true)
@@ -112,9 +114,21 @@ test "wherever a switchover is interrupted, it loses no record and leaves one pr
       for process in [command, first] { process.signal(:kill) }
     })
 
-    _ = start_steward(patient)
+    second = start_steward(patient)
     wait(10s)
+
+    // A fault can hide the driver's exit code, so only a steward's log shows what was confirmed to
+    // it.
+    for process in [first, command, second] {
+      expect not (log_of(process).cut_text("db1 is shut out").1 else "").contains("resuming writes")
+    }
+
     writers = World.servers().filter(server => server.accepts_writes())
-    expect writers.size == 1 and writers[0].name != "db2" and writers[0].records.size == 6
+    expect writers.size == 1 and writers[0].records.size == 6
+
+    // Only a failover, which needs a call-off first, may choose the other copy.
+    log = [first, command, second].map(process => log_of(process)).join("\n")
+    expect writers[0].name != "db2"
+      or (log.contains("calling off the switchover") and log.contains("failing over from db1"))
   })
 }

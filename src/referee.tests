@@ -30,6 +30,8 @@ pub type Referee {
   // all the records that the primary really had when a switchover shut it out
   owed: List<Int> = [],
   may_forget: Bool = false,  // whether a kill could have lost the primary's confirmed shut-out
+  // whether the steward may be told that a command that worked has failed
+  may_lose_exits: Bool = false,
 }
 
 pub fn Referee.new() -> Referee { Referee {} }
@@ -46,8 +48,10 @@ pub fn Referee.note_start(edit self) {
 pub fn Referee.note_shut_out(edit self, name: Text) {
   @shut_out.add(name)
   @absent.add(name)
-  if name == @primary.name { @may_forget = false }
+  if name == @primary.name { @may_forget = @may_lose_exits }
 }
+
+pub fn Referee.allow_lost_exits(edit self) { @may_lose_exits = true }
 
 pub fn Referee.note_request(edit self, name: Text) { @requested.add(name) }
 

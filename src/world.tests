@@ -40,6 +40,7 @@ pub shared port World = Servers {
   note_start,
   note_adoption,
   note_request,
+  allow_lost_exits,
 }
 
 pub type Servers {
@@ -77,6 +78,8 @@ fn Servers.note_start(edit self) { @referee.note_start() }
 fn Servers.note_adoption(edit self, name: Str) { @referee.note_adoption(@by_name[name]) }
 
 fn Servers.note_request(edit self, name: Str) { @referee.note_request(name) }
+
+fn Servers.allow_lost_exits(edit self) { @referee.allow_lost_exits() }
 
 // A change that the test makes, and not the steward.
 fn Servers.put(edit self, server: Server) {
