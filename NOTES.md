@@ -1,11 +1,11 @@
 # Notes
 
 ## Open questions about the spec
-1. What if a primary whose writes were stopped answers without all the known records, as after a
-   restore? The ticket would shut it out, or resume its writes. That clashes with rules 8 and 7, so
-   it isn't shut out, and its writes aren't resumed while it lacks more than `--max-lag`.
-2. Is a primary "already the working primary" if a switchover from it has begun, but hasn't stopped
-   its writes yet? It's about to be replaced, so for now that's `a change of primary is under way`.
+1. What if a steward starts on a saved failover or switchover whose successor is on its
+   `--never-promote` list? Rule 10 forbids promoting it, and rule 3 forbids choosing another. So for
+   now a switchover whose shut-out isn't confirmed is called off. Otherwise the steward says
+   `waiting: the successor is never to be promoted`, and **nobody accepts writes** until a person
+   takes it off the list or adopts a server.
 
 ## Rules that must always hold
 1. No copy is promoted until the old primary is confirmed shut out.
@@ -16,19 +16,20 @@
 5. A primary that is set aside, has just said that it accepts writes, or can still be reached by a
    copy, is never shut out for the first time. Only a switchover may shut out one that a copy can
    reach, once the successor has all its records.
-6. Of the copies that answer, one with the most records succeeds, and it has applied them all when
-   it's promoted.
+6. Of the copies that answer and aren't on the `--never-promote` list, one with the most records
+   succeeds, and it has applied them all when it's promoted.
 7. Only a person can make a primary of a server that lacks more of the known records than I allow.
 8. A switchover loses no record, even if it's interrupted.
 9. The steward never resumes writes on a server that's confirmed shut out, or beside a second
    primary.
+10. A steward never promotes a server that's on its `--never-promote` list.
 
 ## Other rules that a user would notice
 - The steward knows no particular database. It reaches every server through the operator's driver.
 - With no saved state, the primary is the only server that accepts writes, even if a copy shows a
   later era. Until there's exactly one, the steward does nothing.
 - The primary is lost if it's silent or says that it's a copy. A failover begins once the copies
-  have agreed in every poll for `--patience`, and only if some copy is fit.
+  have agreed in every poll for `--patience`, and only if some fit copy may be promoted.
 - More than half of the copies in service have to agree, and no copy may still be in contact.
 - A copy is in service unless it's set aside or shut out. Only one that follows the primary can
   agree.
@@ -38,6 +39,10 @@
   adopt a server. A failover whose shut-out is confirmed goes on.
 - The successor is chosen after the shut-out, from the copies that answer. If the best of them is
   missing records and another is silent, the choice waits for up to `--patience`.
+- A copy that's never to be promoted still has a vote, and its records count toward the last known
+  position. It's waited for as any silent copy is, since it may show that the best trails too far.
+- A successor on the `--never-promote` list whose promotion has already worked becomes the primary.
+- `status` prints that list only if it knows of a primary.
 - A tie goes to the later era, then to the copy that has applied more, and then to the first listed.
 - The successor's era is higher than any that another server has shown, or that an earlier failover
   was given. If a person uses that number before the promotion, the successor gets a higher one.
@@ -83,11 +88,16 @@
 - A switchover's shut-out that wasn't confirmed is run again even if the primary is silent, since it
   may have worked. That's not done while a copy is in contact with it, or if the successor has since
   answered without all the records applied. While the primary answers, so must the successor.
+- A stopped primary that answers without all the known records, as after a restore, isn't shut out
+  by the switchover. Its writes aren't resumed while it lacks more than `--max-lag`.
+- Once a switchover has begun, one to its old primary is refused as under way, even if that still
+  accepts writes.
 - No failover begins until a switchover has been called off, and its patience starts then. If that
   failover is called off too, the steward goes back to resuming writes.
 - `switchover` joins a switchover to the same server that's being called off, unless a failover has
   begun.
-- If the watching steward stops while `switchover` is waiting, the command takes over its work.
+- If the watching steward stops while `switchover` is waiting, the command takes over its work, and
+  goes by its own `--never-promote` list from then on.
 - A switchover has begun once that's saved. From then on, stopping the command doesn't call it off.
 - While the state can't be saved, the steward keeps polling and runs no other command.
 - It refuses to start on a state that's damaged or contradicts itself, or if its primary or
