@@ -59,6 +59,7 @@ data Options {
   state: cli.File,               // where the steward keeps what it knows
   driver: cli.Setting,           // the program that reaches the servers
   servers: Servers,              // a server, whatever its role: give this once for each
+  never_promote: List<Text>,     // a server that's never to be promoted
   max_lag: history.Lag = 0,      // how many records a successor may be missing
   patience: Period = 10s,        // how long the primary has to stay lost, or a switchover may wait
   interval: Period = 1s,         // the pause between polls
@@ -71,6 +72,7 @@ Options is cli.Cli {
   state as "--state FOLDER"
   driver as "--driver PROGRAM"
   servers as "-s --server NAME"
+  never_promote as "--never-promote NAME"
   max_lag as "--max-lag RECORDS"
   patience as "--patience DURATION"
   interval as "--interval DURATION"
@@ -123,6 +125,12 @@ fn print_cluster(cluster: Cluster) -> u8 {
 
 pub fn main() -> u8 {
   options = cli.read<Options>("steward") catch e { return cli.report(e) }
+  for name in options.never_promote {
+    if options.servers.all(server => server != name) {
+      return cli.report(cli.invalid("steward", "--never-promote {name} isn't one of the servers"))
+    }
+  }
+
   config = Config {
     folder: options.state.path(),
     driver: Driver {
@@ -131,6 +139,7 @@ pub fn main() -> u8 {
       command_timeout: options.command_timeout,
     },
     servers: options.servers,
+    never_promote: options.servers.filter(server => options.never_promote.has(server)),
     max_lag: options.max_lag,
     patience: options.patience,
     interval: options.interval,

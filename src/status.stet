@@ -19,6 +19,7 @@ pub fn print(config: Config) -> Bool {
 
   cluster.observe(poll, config.max_lag)
   for line in wording.describe_cluster(cluster) { print_line(line) }
+  for server in config.never_promote { print_line("{server} is never to be promoted") }
   print_line("the last known position is {cluster.known.position}")
   is_well = cluster.is_well(poll)
 

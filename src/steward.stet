@@ -17,6 +17,7 @@ pub data Config {
   folder: Path,
   driver: Driver,
   servers: List<Name>,
+  never_promote: List<Name>,  // some of the servers, in the same order
   max_lag: Lag,
   patience: Duration,
   interval: Duration,
