@@ -10,6 +10,7 @@ pub type Obstacle =
   | too_few_witnesses(agree: Int, needed: Int)
   | second_primary
   | no_fit_copy
+  | fit_copies_barred  // Each of them is never to be promoted.
   | too_soon
   | still_active(Name)  // It was shut out, but it accepts writes or feeds a copy.
   | silent_copy(Name)
@@ -89,10 +90,24 @@ pub fn doubt_about_failure(cluster: Cluster, poll: Poll) -> Obstacle? {
 }
 
 // Shutting the primary out does only harm if nobody could then be promoted.
-pub fn obstacle_to_replacing(cluster: Cluster, poll: Poll, max_lag: Lag) -> Obstacle? {
+pub fn obstacle_to_replacing(
+  cluster: Cluster,
+  poll: Poll,
+  max_lag: Lag,
+  never_promote: [Name],
+) -> Obstacle? {
   if cluster.has_second_primary() { return :second_primary }
-  if best_copy(cluster, poll, max_lag) is none { return :no_fit_copy }
+  if best_copy(cluster, poll, max_lag, never_promote) is none {
+    return why_no_candidate(cluster, poll, max_lag)
+  }
+
   if next_era(cluster) is none { :no_era_left } else { none }
+}
+
+// This is for when `best_copy` has found none.
+pub fn why_no_candidate(cluster: Cluster, poll: Poll, max_lag: Lag) -> Obstacle {
+  is_any_fit = best_copy(cluster, poll, max_lag, never_promote: []) is not none
+  if is_any_fit { :fit_copies_barred } else { :no_fit_copy }
 }
 
 // A number that no server has used, so that the new history can't be mistaken for another.
@@ -108,17 +123,30 @@ pub spec fn is_fit(standby: Standby, cluster: Cluster, poll: Poll, max_lag: Int)
     and standby.replica.history.position + max_lag >= cluster.known.position
 }
 
-// The sound copy with the most records, unless it trails too far. A tie goes to the later era, then
-// to the one that has applied more, and then to the first listed.
-pub fn best_copy(cluster: Cluster, poll: Poll, max_lag: Lag) -> Standby? {
-  claim if result is some(best) { is_fit(best, cluster, poll, max_lag) }
+// Whether it's fit, and may be promoted.
+pub spec fn is_candidate(
+  standby: Standby,
+  cluster: Cluster,
+  poll: Poll,
+  max_lag: Int,
+  never_promote: [Name],
+) -> Bool {
+  is_fit(standby, cluster, poll, max_lag) and not never_promote.has(standby.server)
+}
+
+// Of the sound copies that may be promoted, the one with the most records, unless it trails too
+// far. A tie goes to the later era, then to the one that has applied more, and then to the first
+// listed.
+pub fn best_copy(cluster: Cluster, poll: Poll, max_lag: Lag, never_promote: [Name]) -> Standby? {
+  claim if result is some(best) { is_candidate(best, cluster, poll, max_lag, never_promote) }
   claim every other in poll.copies() {
-    if is_fit(other, cluster, poll, max_lag) {
+    if is_candidate(other, cluster, poll, max_lag, never_promote) {
       result is some(best) and best.replica.history.position >= other.replica.history.position
     }
   }
 
-  best = try cluster.sound_copies(poll).max_by(each => {
+  allowed = cluster.sound_copies(poll).filter(each => not never_promote.has(each.server))
+  best = try allowed.max_by(each => {
     (each.replica.history.position, each.replica.history.era(), each.replica.applied)
   })
 

@@ -21,9 +21,9 @@ fn doubt(others: [Answer]) -> Obstacle? {
   doubt_about_failure(cluster, poll)
 }
 
-fn best(others: [Answer], max_lag: Lag) -> Name? {
+fn best(others: [Answer], max_lag: Lag, never_promote: List<Name> = []) -> Name? {
   (cluster, poll) = after_failure(others)
-  best_copy(cluster, poll, max_lag)?.server
+  best_copy(cluster, poll, max_lag, never_promote)?.server
 }
 
 test "one copy that's in contact outweighs any number that aren't" {
@@ -52,6 +52,12 @@ test "the copy with the most records is chosen, if it's within the limit" {
   expect best([silent(), diverged()], Int.max_value()) is none
 }
 
+test "a copy that's never to be promoted is passed over, though its records count" {
+  expect best([cut_off(100), cut_off(100)], 0, ["db2"]) == "db3"
+  expect best([cut_off(95), cut_off(103), cut_off(98)], 5, ["db1", "db3"]) == "db4"
+  expect best([cut_off(95), cut_off(103), cut_off(98)], 4, ["db3"]) is none
+}
+
 test "ties are broken by era, by what's applied, and by the order of the list" {
   expect best([copy_of("db1", first_era(90)), cut_off(90)], 10) == "db3"
   slow = Replica { history: second_era(100), applied: 0, source: "db1", in_contact: false }
@@ -62,16 +68,23 @@ test "ties are broken by era, by what's applied, and by the order of the list" {
 
 test "the primary can't be replaced beside a second one, or with nobody fit to follow it" {
   (cluster, poll) = after_failure([cut_off(99), writer(second_era(100))])
-  expect obstacle_to_replacing(cluster, poll, 1) == :second_primary
+  expect obstacle_to_replacing(cluster, poll, 1, []) == :second_primary
 
   (alone, answers) = after_failure([cut_off(99)])
-  expect obstacle_to_replacing(alone, answers, 0) == :no_fit_copy
-  expect obstacle_to_replacing(alone, answers, 1) is none
+  expect obstacle_to_replacing(alone, answers, 0, []) == :no_fit_copy
+  expect obstacle_to_replacing(alone, answers, 1, []) is none
+}
+
+test "the list is blamed only if a copy that's on it is fit" {
+  (cluster, poll) = after_failure([cut_off(99), each(cut_off(90), silent(), diverged())])
+  expect obstacle_to_replacing(cluster, poll, 1, ["db2"]) == :fit_copies_barred
+  expect obstacle_to_replacing(cluster, poll, 0, ["db2"]) == :no_fit_copy
+  expect obstacle_to_replacing(cluster, poll, 1, ["db3"]) is none
 }
 
 fn awaited(others: [Answer]) -> Name? {
   (cluster, poll) = after_failure(others)
-  copy_worth_waiting_for(try best_copy(cluster, poll, 5), cluster, poll)
+  copy_worth_waiting_for(try best_copy(cluster, poll, 5, []), cluster, poll)
 }
 
 test "a silent copy is waited for only if the best of the others is missing records" {

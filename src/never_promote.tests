@@ -1,7 +1,7 @@
 // The servers that are never to be promoted, from end to end.
-import server/scenarios { CommandResult, read_file, run_command }
-import ./scenes { options, start_steward, with_tool }
-import ./world { World }
+import server/scenarios { CommandResult, read_file, run_command, wait }
+import ./scenes { log_of, options, start_steward, with_tool }
+import ./world { World, change, crash, promote_by_hand }
 
 with World = world.Servers.new(3)
 
@@ -38,5 +38,65 @@ test "the list isn't saved" with scenarios {
     _ = start_steward("--never-promote db2")
     expect read_file("state/state.json") is some(saved) and not saved.contains("db2")
     expect not run_command("{options()} status").stdout.contains("never")
+  })
+}
+
+// db2 gets 3 more records than db3, and applies none of them.
+fn put_db2_ahead() {
+  change("db2", (edit server) => server.is_applying = false)
+  change("db3", (edit server) => server.is_linked = false)
+  World.write(3)
+}
+
+test "a failover passes over a listed copy that has more records" with scenarios {
+  with_tool(() => {
+    put_db2_ahead()
+    process = start_steward("--never-promote db1 --never-promote db2 --max-lag 3")
+    wait(20s)
+    expect World.commands().is_empty()
+
+    crash("db1")
+    wait(20s)
+    expect World.commands() == ["shut-out db1", "shut-out db1", "promote db3 2"]
+    expect log_of(process).ends_with("db2 is set aside: its history has diverged")
+  })
+}
+
+const only_listed = "waiting: the only fit copies are never to be promoted"
+
+test "no failover begins if only a listed copy is fit" with scenarios {
+  with_tool(() => {
+    put_db2_ahead()
+    process = start_steward("--never-promote db2 --max-lag 2")
+    crash("db1")
+    wait(30s)
+    expect World.commands().is_empty() and log_of(process).ends_with(only_listed)
+
+    result = run_command("{options()} --never-promote db2 --max-lag 2 status")
+    expect result.exit_code == 3 and result.stdout.ends_with("position is 3\n{only_listed}\n")
+  })
+}
+
+test "a listed copy has a vote, and is repointed" with scenarios {
+  with_tool(() => {
+    _ = start_steward("--never-promote db2")
+    change("db2", (edit server) => server.is_reachable = false)
+    crash("db1")
+    wait(30s)
+    expect World.commands().is_empty()
+
+    change("db2", (edit server) => server.is_reachable = true)
+    wait(20s)
+    expect World.commands() == ["shut-out db1", "shut-out db1", "promote db3 2", "repoint db2 db3"]
+  })
+}
+
+test "adopt ignores the list" with scenarios {
+  with_tool(() => {
+    start_steward().signal(:kill)
+    crash("db1")
+    promote_by_hand("db2", 2)
+    expect run_command("{options()} --never-promote db2 adopt db2")
+      == CommandResult { stdout: "the primary is db2, in era 2\n" }
   })
 }

@@ -43,7 +43,13 @@ pub spec fn is_free_to_go(cluster: Cluster, poll: Poll, has_waited: Bool) -> Boo
 // Moves the failover on, if there is one. The cluster has to have observed this poll, and has to be
 // saved before the plan is carried out. `has_waited` says that the patience has run out,
 // which is a switchover's own while that's being handed over.
-pub fn decide(edit cluster: Cluster, poll: Poll, max_lag: Lag, has_waited: Bool) -> Plan {
+pub fn decide(
+  edit cluster: Cluster,
+  poll: Poll,
+  max_lag: Lag,
+  never_promote: [Name],
+  has_waited: Bool,
+) -> Plan {
   // It changes nothing that was observed.
   claim cluster.differs_only_in_phase(old cluster)
 
@@ -59,7 +65,7 @@ pub fn decide(edit cluster: Cluster, poll: Poll, max_lag: Lag, has_waited: Bool)
   claim if result.promote is some(successor) { successor.era > cluster.newest_era }
 
   // One is chosen only after the shut-out. It's fit, and has every known record if it was asked
-  // for. Otherwise no fit copy has more.
+  // for. Otherwise no fit copy that may be promoted has more.
   claim if cluster.phase is :promoting(successor) and old cluster.phase is not :promoting(_) {
     old cluster.phase is :choosing and any chosen in poll.copies() {
       chosen.server == successor.server
@@ -68,7 +74,7 @@ pub fn decide(edit cluster: Cluster, poll: Poll, max_lag: Lag, has_waited: Bool)
           chosen.replica.history.position >= cluster.known.position
         } else {
           every other in poll.copies() {
-            if failover.is_fit(other, old cluster, poll, max_lag) {
+            if failover.is_candidate(other, old cluster, poll, max_lag, never_promote) {
               other.replica.history.position <= chosen.replica.history.position
             }
           }
@@ -129,14 +135,16 @@ pub fn decide(edit cluster: Cluster, poll: Poll, max_lag: Lag, has_waited: Bool)
   }
 
   // In a failover, it isn't set aside and doesn't accept writes. No copy can reach it, most have
-  // lost it, the patience has run out, and some copy is fit to succeed it.
+  // lost it, the patience has run out, and some fit copy may be promoted.
   claim if cluster.phase is :shutting_out {
     not cluster.set_aside.has(cluster.primary)
       and not poll.writers().has(cluster.primary)
       and not failover.is_primary_feeding(cluster, poll)
       and failover.most_have_lost_primary(old cluster, poll)
       and (has_waited or old cluster.phase is :shutting_out)
-      and any each in poll.copies() { failover.is_fit(each, old cluster, poll, max_lag) }
+      and any each in poll.copies() {
+        failover.is_candidate(each, old cluster, poll, max_lag, never_promote)
+      }
   }
 
   // Until it has been shut out, a primary that's set aside is the reason that's given for waiting.
@@ -154,7 +162,9 @@ pub fn decide(edit cluster: Cluster, poll: Poll, max_lag: Lag, has_waited: Bool)
       and not (old cluster).is_switching_over()
       and not cluster.set_aside.has(cluster.primary)
       and failover.most_have_lost_primary(old cluster, poll)
-      and any each in poll.copies() { failover.is_fit(each, old cluster, poll, max_lag) } {
+      and any each in poll.copies() {
+        failover.is_candidate(each, old cluster, poll, max_lag, never_promote)
+      } {
     result.shut_out.has(cluster.primary)
   }
 
@@ -164,7 +174,9 @@ pub fn decide(edit cluster: Cluster, poll: Poll, max_lag: Lag, has_waited: Bool)
       and if old cluster.switchover is some(switching) {
         poll.has_each_once() and switchover.has_every_record(switching.server, old cluster, poll)
       } else {
-        any each in poll.copies() { failover.is_fit(each, old cluster, poll, max_lag) }
+        any each in poll.copies() {
+          failover.is_candidate(each, old cluster, poll, max_lag, never_promote)
+        }
       } {
     cluster.phase is :promoting(_)
   }
@@ -264,11 +276,12 @@ pub fn decide(edit cluster: Cluster, poll: Poll, max_lag: Lag, has_waited: Bool)
   lag = cluster.allowed_lag(max_lag)
   match cluster.phase {
     :watching if cluster.is_switching_over() and cluster.switchover is some(switching) =>
-      hand_over(edit cluster, switching, poll, max_lag, has_waited)
-    :watching => keep_watch(edit cluster, poll, lag, has_waited)
+      hand_over(edit cluster, switching, poll, max_lag, never_promote, has_waited)
+    :watching => keep_watch(edit cluster, poll, lag, never_promote, has_waited)
     // Nothing is settled until the primary is shut out, so the failover can still be called off.
-    :shutting_out => keep_watch(edit cluster, poll, lag, has_waited: true)
-    :choosing => shut_out_again(cluster, poll) else choose(edit cluster, poll, lag, has_waited)
+    :shutting_out => keep_watch(edit cluster, poll, lag, never_promote, has_waited: true)
+    :choosing =>
+      shut_out_again(cluster, poll) else choose(edit cluster, poll, lag, never_promote, has_waited)
     :promoting(successor) =>
       shut_out_again(cluster, poll) else promote(edit cluster, successor, poll, lag)
   }
@@ -280,6 +293,7 @@ fn hand_over(
   switching: Switchover,
   poll: Poll,
   max_lag: Lag,
+  never_promote: [Name],
   has_waited: Bool,
 ) -> Plan {
   proved require cluster.phase is :watching and cluster.switchover == switching
@@ -288,7 +302,7 @@ fn hand_over(
     cluster.move_switchover_to(:called_off(setback))
 
     // The primary may only look lost because its writes were stopped, so it gets a new patience.
-    return keep_watch(edit cluster, poll, max_lag, has_waited: false)
+    return keep_watch(edit cluster, poll, max_lag, never_promote, has_waited: false)
   }
 
   if poll.writers().has(cluster.primary) {
@@ -306,10 +320,16 @@ fn hand_over(
 }
 
 // Judges the primary as usual. Unless that begins a failover, a called-off switchover is undone.
-fn keep_watch(edit cluster: Cluster, poll: Poll, max_lag: Lag, has_waited: Bool) -> Plan {
+fn keep_watch(
+  edit cluster: Cluster,
+  poll: Poll,
+  max_lag: Lag,
+  never_promote: [Name],
+  has_waited: Bool,
+) -> Plan {
   proved require cluster.phase is :watching | :shutting_out and not cluster.is_switching_over()
 
-  usual = judge_primary(edit cluster, poll, max_lag, has_waited)
+  usual = judge_primary(edit cluster, poll, max_lag, never_promote, has_waited)
   if not cluster.is_calling_off() or cluster.phase is :shutting_out { return usual }
   if poll.writers().has(cluster.primary) { return usual }
   if switchover.obstacle_to_resuming(cluster, poll, max_lag) is some(obstacle) {
@@ -321,7 +341,13 @@ fn keep_watch(edit cluster: Cluster, poll: Poll, max_lag: Lag, has_waited: Bool)
   Plan { ..usual, resume_writes: true, obstacle }
 }
 
-fn judge_primary(edit cluster: Cluster, poll: Poll, max_lag: Lag, has_waited: Bool) -> Plan {
+fn judge_primary(
+  edit cluster: Cluster,
+  poll: Poll,
+  max_lag: Lag,
+  never_promote: [Name],
+  has_waited: Bool,
+) -> Plan {
   proved require cluster.phase is :watching | :shutting_out and not cluster.is_switching_over()
 
   cluster.call_off_failover()
@@ -329,7 +355,7 @@ fn judge_primary(edit cluster: Cluster, poll: Poll, max_lag: Lag, has_waited: Bo
   if cluster.is_primary_working(poll) { return upkeep }
 
   obstacle = failover.doubt_about_failure(cluster, poll)
-    else failover.obstacle_to_replacing(cluster, poll, max_lag)
+    else failover.obstacle_to_replacing(cluster, poll, max_lag, never_promote)
   if obstacle is not none { return Plan { ..upkeep, obstacle } }
   if not has_waited { return Plan { ..upkeep, obstacle: :too_soon } }
 
@@ -345,7 +371,13 @@ fn shut_out_again(cluster: Cluster, poll: Poll) -> Plan? {
 }
 
 // The choice waits until the old primary is shut out, because until then the copies can still move.
-fn choose(edit cluster: Cluster, poll: Poll, max_lag: Lag, has_waited: Bool) -> Plan {
+fn choose(
+  edit cluster: Cluster,
+  poll: Poll,
+  max_lag: Lag,
+  never_promote: [Name],
+  has_waited: Bool,
+) -> Plan {
   proved require cluster.phase is :choosing
 
   if cluster.has_second_primary() { return Plan { obstacle: :second_primary } }
@@ -355,7 +387,8 @@ fn choose(edit cluster: Cluster, poll: Poll, max_lag: Lag, has_waited: Bool) -> 
     return appoint(edit cluster, switching.server, poll, max_lag)
   }
 
-  best = failover.best_copy(cluster, poll, max_lag) else return Plan { obstacle: :no_fit_copy }
+  best = failover.best_copy(cluster, poll, max_lag, never_promote)
+    else return Plan { obstacle: failover.why_no_candidate(cluster, poll, max_lag) }
   if not has_waited and failover.copy_worth_waiting_for(best, cluster, poll) is some(server) {
     return Plan { obstacle: :silent_copy(server) }
   }

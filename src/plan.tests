@@ -6,7 +6,7 @@ fn plan_for(answers: [Answer]) -> Plan {
   var cluster = Cluster.new("db1", first_era(100))
   poll = poll_of(answers)
   cluster.observe(poll, max_lag: 0)
-  decide(edit cluster, poll, max_lag: 0, has_waited: true)
+  decide(edit cluster, poll, max_lag: 0, never_promote: [], has_waited: true)
 }
 
 fn stray() -> Answer { copy_of("elsewhere", first_era(90)) }
@@ -30,10 +30,10 @@ test "a second primary stops the repointing only if the first is silent" {
 }
 
 // Plays one round in which db1 is silent, and confirms the shut-outs that it plans.
-fn play_round(edit cluster: Cluster, copies: [Answer]) -> Plan {
+fn play_round(edit cluster: Cluster, copies: [Answer], never_promote: List<Name> = []) -> Plan {
   poll = poll_of([silent()] + copies)
   cluster.observe(poll, max_lag: 0)
-  next = decide(edit cluster, poll, max_lag: 0, has_waited: true)
+  next = decide(edit cluster, poll, max_lag: 0, never_promote, has_waited: true)
   for server in next.shut_out { cluster.note_shut_out(server) }
   next
 }
@@ -64,4 +64,13 @@ test "a second primary holds up each phase of a failover, even once it has gone 
 
   _ = play_round(edit cluster, [cut_off(), cut_off()])
   expect play_round(edit cluster, [cut_off(), cut_off()]).promote?.server == "db2"
+}
+
+test "with only listed copies, a failover is called off, or chooses nobody if it's too late" {
+  var cluster = Cluster.new("db1", first_era(100))
+  is_shut_out = each(false, true)
+  if is_shut_out { cluster.note_shut_out("db1") } else { cluster.begin_failover() }
+  expect play_round(edit cluster, [cut_off(), cut_off()], never_promote: ["db2", "db3"])
+    == Plan { obstacle: :fit_copies_barred }
+  expect cluster.phase == if is_shut_out { :choosing } else { :watching }
 }

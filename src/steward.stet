@@ -186,7 +186,7 @@ fn Steward.run_round(edit self, poll: Poll, wanted: [Request]) {
     old @cluster is not some(was) or identical(cluster, was)
   }
 
-  claim every plan.decide(cluster, _, _, _) returned _ {
+  claim every plan.decide(cluster, _, _, _, _) returned _ {
     @cluster is some(now)
       and identical(now.set_aside, cluster.set_aside)
       and every server in cluster.shut_out { now.shut_out.has(server) }
@@ -194,8 +194,9 @@ fn Steward.run_round(edit self, poll: Poll, wanted: [Request]) {
 
   // There's one plan, made from the poll, which the cluster has observed.
   claim plan.decide.calls.size <= 1
-  claim before plan.decide(cluster, given, max_lag, _) {
+  claim before plan.decide(cluster, given, max_lag, never_promote, _) {
     max_lag == old @config.max_lag
+      and never_promote == old @config.never_promote
       and given == poll
       and any Cluster.observe(observer, observed, allowed) returned _ {
         observed == poll
@@ -207,39 +208,39 @@ fn Steward.run_round(edit self, poll: Poll, wanted: [Request]) {
 
   // Each command is in that plan, and runs only once the state behind the plan has been saved.
   claim before Driver.shut_out(_, server) {
-    any plan.decide(cluster, _, _, _) returned next {
+    any plan.decide(cluster, _, _, _, _) returned next {
       was_saved(cluster)
         and (next.shut_out.has(server) or (next.promote is not none and server == cluster.primary))
     }
   }
 
   claim before Driver.repoint(_, server, primary) {
-    any plan.decide(cluster, _, _, _) returned next {
+    any plan.decide(cluster, _, _, _, _) returned next {
       was_saved(cluster) and next.repoint.has(server) and primary == cluster.primary
     }
   }
 
   claim before Driver.stop_writes(_, server) {
-    any plan.decide(cluster, _, _, _) returned next {
+    any plan.decide(cluster, _, _, _, _) returned next {
       was_saved(cluster) and next.stop_writes and server == cluster.primary
     }
   }
 
   claim before Driver.resume_writes(_, server) {
-    any plan.decide(cluster, _, _, _) returned next {
+    any plan.decide(cluster, _, _, _, _) returned next {
       was_saved(cluster) and next.resume_writes and server == cluster.primary
     }
   }
 
   claim before Driver.promote(_, server, era) {
-    any plan.decide(cluster, _, _, _) returned next {
+    any plan.decide(cluster, _, _, _, _) returned next {
       was_saved(cluster) and next.promote == Successor { server, era }
     }
   }
 
   // A promotion waits until the driver has confirmed all of the plan's shut-outs.
   claim before Driver.promote(_, _, _) {
-    any plan.decide(_, _, _, _) returned next {
+    any plan.decide(_, _, _, _, _) returned next {
       every server in next.shut_out { Driver.shut_out(_, server) returned :done }
     }
   }
@@ -258,7 +259,7 @@ fn Steward.run_round(edit self, poll: Poll, wanted: [Request]) {
   }
 
   has_waited = @has_waited(cluster, poll)
-  next = plan.decide(edit cluster, poll, @config.max_lag, has_waited)
+  next = plan.decide(edit cluster, poll, @config.max_lag, @config.never_promote, has_waited)
   if cluster.phase is :shutting_out { @patient_since = none }
   @cluster = cluster
 

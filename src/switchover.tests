@@ -13,7 +13,7 @@ fn begun() -> Cluster {
 fn play(edit cluster: Cluster, answers: [Answer], has_waited: Bool = false) -> Plan {
   poll = poll_of(answers)
   cluster.observe(poll, max_lag: 50)
-  plan.decide(edit cluster, poll, max_lag: 50, has_waited)
+  plan.decide(edit cluster, poll, max_lag: 50, never_promote: [], has_waited)
 }
 
 fn follower(position: Int) -> Answer { copy_of("db1", first_era(position)) }

@@ -92,6 +92,7 @@ pub fn describe_obstacle(obstacle: Obstacle) -> Text {
       "only {agree} of the {needed} copies needed have lost the primary"
     :second_primary => "another server may be accepting writes"
     :no_fit_copy => "no sound copy is close enough to the last known position"
+    :fit_copies_barred => "the only fit copies are never to be promoted"
     :too_soon => "the primary is lost, but may yet come back"
     :still_active(server) => "{server} was shut out, but is still active"
     :silent_copy(server) => "{server} may have more records than the copies that answered"
