@@ -15,6 +15,7 @@ pub type Obstacle =
   | still_active(Name)  // It was shut out, but it accepts writes or feeds a copy.
   | silent_copy(Name)
   | no_era_left
+  | successor_barred
   | successor_unavailable
   | successor_trails
   | catching_up
@@ -168,10 +169,14 @@ pub fn obstacle_to_promoting(
   cluster: Cluster,
   poll: Poll,
   max_lag: Lag,
+  never_promote: [Name],
 ) -> Obstacle? {
   // If it has been promoted and the failover hasn't ended, then it lacks too many records.
   if successor.history_if_promoted(poll) is not none { return :successor_trails }
   if cluster.has_second_primary() or not poll.writers().is_empty() { return :second_primary }
+
+  // It was chosen under another list. It can't be replaced, since its promotion may have begun.
+  if never_promote.has(successor.server) { return :successor_barred }
   obstacle_to_taking_over(successor.server, cluster, poll, max_lag)
 }
 

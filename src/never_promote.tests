@@ -1,5 +1,5 @@
 // The servers that are never to be promoted, from end to end.
-import server/scenarios { CommandResult, read_file, run_command, wait }
+import server/scenarios { CommandResult, becomes_true, read_file, run_command, wait }
 import ./scenes { log_of, options, start_steward, with_tool }
 import ./world { World, change, crash, promote_by_hand }
 
@@ -74,6 +74,43 @@ test "no failover begins if only a listed copy is fit" with scenarios {
 
     result = run_command("{options()} --never-promote db2 --max-lag 2 status")
     expect result.exit_code == 3 and result.stdout.ends_with("position is 3\n{only_listed}\n")
+  })
+}
+
+const successor_listed = "waiting: the successor is never to be promoted"
+
+test "a successor that's listed after it was chosen is neither promoted nor replaced"
+    with scenarios {
+  with_tool(() => {
+    put_db2_ahead()
+    first = start_steward("--max-lag 3")
+    crash("db1")
+    wait(20s)
+    first.signal(:kill)
+
+    second = start_steward("--never-promote db2 --max-lag 3")
+    change("db2", (edit server) => server.is_applying = true)
+    wait(30s)
+    expect World.commands() == ["shut-out db1"] and log_of(second).ends_with(successor_listed)
+    expect run_command("{options()} --never-promote db2 status").stdout
+      .ends_with("{successor_listed}\n")
+
+    second.signal(:kill)
+    _ = start_steward("--max-lag 3")
+    expect World.server("db2").accepts_writes()
+  })
+}
+
+test "if its promotion has already worked, it's the primary" with scenarios {
+  with_tool(() => {
+    first = start_steward()
+    crash("db1")
+    expect becomes_true(20s, () => World.server("db2").is_primary)
+    first.signal(:kill)
+    expect not log_of(first).contains("the primary is db2")
+
+    expect log_of(start_steward("--never-promote db2")).contains("the primary is db2, in era 2")
+    expect World.commands() == ["shut-out db1", "shut-out db1", "promote db2 2", "repoint db3 db2"]
   })
 }
 

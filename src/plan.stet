@@ -64,12 +64,15 @@ pub fn decide(
   // Nobody is promoted into an era that has been seen.
   claim if result.promote is some(successor) { successor.era > cluster.newest_era }
 
-  // One is chosen only after the shut-out. It's fit, and has every known record if it was asked
-  // for. Otherwise no fit copy that may be promoted has more.
+  // Nobody on the list is promoted, whoever chose it.
+  claim if result.promote is some(successor) { not never_promote.has(successor.server) }
+
+  // One is chosen only after the shut-out. It's fit, isn't on the list, and has every known record
+  // if it was asked for. Otherwise no fit copy that may be promoted has more.
   claim if cluster.phase is :promoting(successor) and old cluster.phase is not :promoting(_) {
     old cluster.phase is :choosing and any chosen in poll.copies() {
       chosen.server == successor.server
-        and failover.is_fit(chosen, old cluster, poll, max_lag)
+        and failover.is_candidate(chosen, old cluster, poll, max_lag, never_promote)
         and if old cluster.switchover is not none {
           chosen.replica.history.position >= cluster.known.position
         } else {
@@ -172,7 +175,9 @@ pub fn decide(
   claim if is_free_to_go(old cluster, poll, has_waited)
       and old cluster.phase is :choosing
       and if old cluster.switchover is some(switching) {
-        poll.has_each_once() and switchover.has_every_record(switching.server, old cluster, poll)
+        poll.has_each_once()
+          and not never_promote.has(switching.server)
+          and switchover.has_every_record(switching.server, old cluster, poll)
       } else {
         any each in poll.copies() {
           failover.is_candidate(each, old cluster, poll, max_lag, never_promote)
@@ -187,6 +192,7 @@ pub fn decide(
         and poll.has_each_once()
         and old cluster.phase is :promoting(successor)
         and each.server == successor.server
+        and not never_promote.has(successor.server)
         and failover.is_fit(each, old cluster, poll, (old cluster).allowed_lag(max_lag))
         and each.replica.applied == each.replica.history.position {
       result.promote is not none
@@ -283,7 +289,7 @@ pub fn decide(
     :choosing =>
       shut_out_again(cluster, poll) else choose(edit cluster, poll, lag, never_promote, has_waited)
     :promoting(successor) =>
-      shut_out_again(cluster, poll) else promote(edit cluster, successor, poll, lag)
+      shut_out_again(cluster, poll) else promote(edit cluster, successor, poll, lag, never_promote)
   }
 }
 
@@ -382,9 +388,10 @@ fn choose(
 
   if cluster.has_second_primary() { return Plan { obstacle: :second_primary } }
   if cluster.switchover is some(switching) {
+    if never_promote.has(switching.server) { return Plan { obstacle: :successor_barred } }
     obstacle = failover.obstacle_to_taking_over(switching.server, cluster, poll, max_lag)
     if obstacle is not none { return Plan { obstacle } }
-    return appoint(edit cluster, switching.server, poll, max_lag)
+    return appoint(edit cluster, switching.server, poll, max_lag, never_promote)
   }
 
   best = failover.best_copy(cluster, poll, max_lag, never_promote)
@@ -393,23 +400,35 @@ fn choose(
     return Plan { obstacle: :silent_copy(server) }
   }
 
-  appoint(edit cluster, best.server, poll, max_lag)
+  appoint(edit cluster, best.server, poll, max_lag, never_promote)
 }
 
-fn appoint(edit cluster: Cluster, server: Name, poll: Poll, max_lag: Lag) -> Plan {
+fn appoint(
+  edit cluster: Cluster,
+  server: Name,
+  poll: Poll,
+  max_lag: Lag,
+  never_promote: [Name],
+) -> Plan {
   proved require cluster.phase is :choosing and server != cluster.primary
   proved require cluster.switchover is none or cluster.switchover?.server == server
 
   era = failover.next_era(cluster) else return Plan { obstacle: :no_era_left }
   successor = Successor { server, era }
   cluster.name_successor(successor)
-  promote(edit cluster, successor, poll, max_lag)
+  promote(edit cluster, successor, poll, max_lag, never_promote)
 }
 
-fn promote(edit cluster: Cluster, chosen: Successor, poll: Poll, max_lag: Lag) -> Plan {
+fn promote(
+  edit cluster: Cluster,
+  chosen: Successor,
+  poll: Poll,
+  max_lag: Lag,
+  never_promote: [Name],
+) -> Plan {
   proved require cluster.phase == :promoting(chosen)
 
-  obstacle = failover.obstacle_to_promoting(chosen, cluster, poll, max_lag)
+  obstacle = failover.obstacle_to_promoting(chosen, cluster, poll, max_lag, never_promote)
   if obstacle is not none { return Plan { obstacle } }
 
   // A person may have given its era to another server since it was chosen. It can safely take a new

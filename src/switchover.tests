@@ -10,10 +10,15 @@ fn begun() -> Cluster {
   cluster
 }
 
-fn play(edit cluster: Cluster, answers: [Answer], has_waited: Bool = false) -> Plan {
+fn play(
+  edit cluster: Cluster,
+  answers: [Answer],
+  has_waited: Bool = false,
+  never_promote: List<Name> = [],
+) -> Plan {
   poll = poll_of(answers)
   cluster.observe(poll, max_lag: 50)
-  plan.decide(edit cluster, poll, max_lag: 50, never_promote: [], has_waited)
+  plan.decide(edit cluster, poll, max_lag: 50, never_promote, has_waited)
 }
 
 fn follower(position: Int) -> Answer { copy_of("db1", first_era(position)) }
@@ -77,6 +82,17 @@ test "only the server that was asked for succeeds, and with no lag" {
   _ = play(edit cluster, [silent(), cut_off(100), promoted])
   expect (cluster.primary == "db3") == (inherited == 105)
   expect cluster.is_switching_over() == (inherited == 104)
+}
+
+test "a successor that's listed once the primary is shut out holds it up" {
+  var cluster = drained()
+  cluster.note_shut_out("db1")
+  if each(false, true) { cluster.name_successor(Successor { server: "db3", era: 2 }) }
+  before = cluster
+  ready = [silent(), cut_off(105), cut_off(105)]
+  expect play(edit cluster, ready, has_waited: true, never_promote: ["db3"])
+    == Plan { obstacle: :successor_barred }
+  expect cluster == before
 }
 
 fn resume_db1() -> Plan { Plan { resume_writes: true } }

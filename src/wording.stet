@@ -97,6 +97,7 @@ pub fn describe_obstacle(obstacle: Obstacle) -> Text {
     :still_active(server) => "{server} was shut out, but is still active"
     :silent_copy(server) => "{server} may have more records than the copies that answered"
     :no_era_left => "the era numbers have run out"
+    :successor_barred => "the successor is never to be promoted"
     :successor_unavailable => "the successor doesn't answer as a sound copy"
     :successor_trails => "the successor trails the last known position too far"
     :catching_up => "the successor is still applying its records"
