@@ -57,6 +57,15 @@ test "it goes by its own options, and gives each switchover a whole patience" wi
   })
 }
 
+test "it goes by its own list, and not by the command's" with scenarios {
+  with_tool(() => {
+    _ = start_steward("--never-promote db2")
+    expect result_of(ask_for_switchover("db2")) == refused("db2", "it's never to be promoted")
+    expect World.commands().is_empty()
+    expect result_of(ask_for_switchover("db3", "--never-promote db3")) == switched_to("db3")
+  })
+}
+
 test "it refuses even if it knows of no primary" with scenarios {
   with_tool(() => {
     crash("db1")

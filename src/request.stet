@@ -27,7 +27,7 @@ pub fn wanted(requests: [Request]) -> List<Request> {
 }
 
 // The cluster has to have observed this poll. It's none if no primary is known.
-pub fn Request.advance(edit self, cluster: Cluster?, poll: Poll) {
+pub fn Request.advance(edit self, cluster: Cluster?, poll: Poll, never_promote: [Name]) {
   // Success is reported only when the server is the working primary, and no change is under way.
   claim if old @progress is not :ended(_) and @progress is :ended(:switched(now)) {
     now.primary == @server and not now.is_changing_primary() and now.is_primary_working(poll)
@@ -45,7 +45,7 @@ pub fn Request.advance(edit self, cluster: Cluster?, poll: Poll) {
   }
 
   @progress = match @progress {
-    :asked => answer(@server, cluster, poll)
+    :asked => answer(@server, cluster, poll, never_promote)
     :begun(setback) => follow(@server, setback, cluster else return, poll)
     :ended(_) => return
   }
@@ -53,9 +53,15 @@ pub fn Request.advance(edit self, cluster: Cluster?, poll: Poll) {
 
 // Ends the request if this poll shows that it needs nothing of a steward. `saved` hasn't observed
 // it.
-pub fn Request.answer_at_once(edit self, saved: Cluster?, poll: Poll, max_lag: Lag) {
+pub fn Request.answer_at_once(
+  edit self,
+  saved: Cluster?,
+  poll: Poll,
+  max_lag: Lag,
+  never_promote: [Name],
+) {
   if @progress is not :asked { return }
-  var cluster = saved else Cluster.discover(poll) else return @advance(none, poll)
+  var cluster = saved else Cluster.discover(poll) else return @advance(none, poll, never_promote)
 
   // If only the last save of an interrupted switchover is missing, the copies still need
   // repointing.
@@ -65,10 +71,10 @@ pub fn Request.answer_at_once(edit self, saved: Cluster?, poll: Poll, max_lag: L
   }
 
   cluster.observe(poll, max_lag)
-  @advance(cluster, poll)
+  @advance(cluster, poll, never_promote)
 }
 
-fn answer(server: Name, known: Cluster?, poll: Poll) -> Progress {
+fn answer(server: Name, known: Cluster?, poll: Poll, never_promote: [Name]) -> Progress {
   if not poll.has(server) { return :ended(:refused(:unlisted)) }
   var cluster = known else return :ended(:refused(:primary_not_working))
   if cluster.switchover?.server == server and cluster.phase is not :shutting_out {
@@ -83,7 +89,7 @@ fn answer(server: Name, known: Cluster?, poll: Poll) -> Progress {
   }
 
   if server == cluster.primary and is_settled(cluster, poll) { return :ended(:switched(cluster)) }
-  if switchover.refusal(server, cluster, poll) is some(refusal) {
+  if switchover.refusal(server, cluster, poll, never_promote) is some(refusal) {
     :ended(:refused(refusal))
   } else {
     :asked

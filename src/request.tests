@@ -7,21 +7,26 @@ import ./world { Server, World, change, crash, promote_by_hand }
 
 with World = world.Servers.new(3)
 
+const everyone = "--never-promote db1 --never-promote db2 --never-promote db3"
+
 fn switch_to(name: Str, more_options: Str = "") -> CommandResult {
   result_of(launch_switchover(name, more_options))
 }
 
-fn expect_unchanged(name: Str, result: CommandResult) {
+fn expect_unchanged(name: Str, result: CommandResult, more_options: Str = "") {
   saved = read_file("state/state.json")
   commands = World.commands()
   World.note_start()
-  expect run_command("{options()} switchover {name}") == result
+  expect run_command("{options()} {more_options} switchover {name}") == result
   expect read_file("state/state.json") == saved and World.commands() == commands
 }
 
+// It's the same with and without the list, whose own refusal comes last.
 fn expect_refusal(name: Str, why: Str) {
   stderr = "steward: can't switch over to {name}: {why}\n"
-  expect_unchanged(name, CommandResult { exit_code: 1, stderr })
+  for list in ["", everyone] {
+    expect_unchanged(name, CommandResult { exit_code: 1, stderr }, list)
+  }
 }
 
 test "the command does a steward's work, and tries once to repoint the copies" with scenarios {
@@ -70,6 +75,16 @@ test "the first refusal that applies is given" with scenarios {
 
     expect_refusal(each("db1", "db3"), "the primary isn't working")
     expect_refusal("db4", "it isn't one of the servers")
+  })
+}
+
+test "it's refused for a copy that's never to be promoted, but not for the primary" with scenarios {
+  with_tool(() => {
+    if each(false, true) { start_steward().signal(:kill) }
+    stderr = "steward: can't switch over to db3: it's never to be promoted\n"
+    expect_unchanged("db3", CommandResult { exit_code: 1, stderr }, everyone)
+    expect_unchanged("db1", CommandResult { stdout: "the primary is db1, in era 1\n" }, everyone)
+    expect switch_to("db3", "--never-promote db1 --never-promote db2") == switched_to("db3")
   })
 }
 

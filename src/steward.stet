@@ -121,7 +121,7 @@ fn Steward.take_turn(edit self) {
 
   poll = @config.driver.poll(@config.servers)
   if edit @errand is some(errand) {
-    errand.answer_at_once(@cluster, poll, @config.max_lag)
+    errand.answer_at_once(@cluster, poll, @config.max_lag, @config.never_promote)
     if errand.progress is :ended(_) { return }
     requests.insert(0, errand)
   }
@@ -132,7 +132,7 @@ fn Steward.take_turn(edit self) {
 
 fn Steward.reply(edit self, asked: Request, poll: Poll) {
   var answered = asked
-  answered.advance(@cluster, poll)
+  answered.advance(@cluster, poll, @config.never_promote)
   if answered == asked { return }
   if asked.id is some(id) {
     mailbox.reply(@config.folder, id, answered) catch e {
@@ -162,11 +162,17 @@ spec fn was_saved(cluster: Cluster) -> Bool {
 }
 
 // Whether `now` is `was` with a new switchover to this server, which there was no reason to refuse.
-spec fn has_just_begun(server: Name, now: Cluster, was: Cluster, poll: Poll) -> Bool {
+spec fn has_just_begun(
+  server: Name,
+  now: Cluster,
+  was: Cluster,
+  poll: Poll,
+  never_promote: [Name],
+) -> Bool {
   now.differs_only_in_phase(was)
     and now.phase == was.phase
     and now.switchover == Switchover { server, step: :draining }
-    and switchover.refusal(server, was, poll) is none
+    and switchover.refusal(server, was, poll, never_promote) is none
 }
 
 fn Steward.run_round(edit self, poll: Poll, wanted: [Request]) {
@@ -201,8 +207,9 @@ fn Steward.run_round(edit self, poll: Poll, wanted: [Request]) {
       and any Cluster.observe(observer, observed, allowed) returned _ {
         observed == poll
           and allowed == max_lag
-          and (identical(observer, cluster)
-            or any asked in wanted { has_just_begun(asked.server, cluster, observer, poll) })
+          and (identical(observer, cluster) or any asked in wanted {
+            has_just_begun(asked.server, cluster, observer, poll, never_promote)
+          })
       }
   }
 
@@ -253,8 +260,9 @@ fn Steward.run_round(edit self, poll: Poll, wanted: [Request]) {
   if @cluster is none { @cluster = Cluster.discover(poll) }
   var cluster = @cluster else return @journal.say(wording.no_primary)
   cluster.observe(poll, @config.max_lag)
-  if wanted.first_where(each => switchover.refusal(each.server, cluster, poll) is none)
-      is some(asked) {
+  if wanted.first_where(
+    each => switchover.refusal(each.server, cluster, poll, @config.never_promote) is none
+  ) is some(asked) {
     @begin_switchover(edit cluster, asked)
   }
 

@@ -4,7 +4,7 @@ import ./failover { Obstacle }
 import ./history { Lag }
 import ./poll { Name, Poll }
 
-pub type Refusal = unlisted | under_way | primary_not_working | other_writer | unfit
+pub type Refusal = unlisted | under_way | primary_not_working | other_writer | unfit | barred
 
 pub spec fn has_other_writer(cluster: Cluster, poll: Poll) -> Bool {
   failover.knows_of_second_primary(cluster)
@@ -28,7 +28,7 @@ pub spec fn has_every_record(server: Name, cluster: Cluster, poll: Poll) -> Bool
 }
 
 // Why a new switchover to this server can't begin.
-pub fn refusal(server: Name, cluster: Cluster, poll: Poll) -> Refusal? {
+pub fn refusal(server: Name, cluster: Cluster, poll: Poll, never_promote: [Name]) -> Refusal? {
   claim (result is none)
     == (cluster.phase is :watching
       and cluster.switchover is none
@@ -36,6 +36,7 @@ pub fn refusal(server: Name, cluster: Cluster, poll: Poll) -> Refusal? {
       and not cluster.set_aside.has(cluster.primary)
       and not has_other_writer(cluster, poll)
       and cluster.is_in_service(server)
+      and not never_promote.has(server)
       and any each in poll.copies() {
         each.server == server
           and each.replica.in_contact
@@ -48,7 +49,8 @@ pub fn refusal(server: Name, cluster: Cluster, poll: Poll) -> Refusal? {
   if cluster.may_have_other_writer(poll) { return :other_writer }
   is_fit = cluster.sound_copies(poll)
     .any(each => each.server == server and each.replica.is_in_contact_with(cluster.primary))
-  if is_fit { none } else { :unfit }
+  if not is_fit { return :unfit }
+  if never_promote.has(server) { :barred } else { none }
 }
 
 pub fn setback(successor: Name, cluster: Cluster, poll: Poll, has_waited: Bool) -> Setback? {

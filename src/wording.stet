@@ -72,6 +72,7 @@ pub table describe_refusal(refusal: Refusal) -> Str {
   :primary_not_working => "the primary isn't working"
   :other_writer        => "another server may be accepting writes"
   :unfit               => "it isn't a sound copy in contact with the primary"
+  :barred              => "it's never to be promoted"
 }
 
 pub fn describe_setback(setback: Setback) -> Text {
