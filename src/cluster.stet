@@ -30,6 +30,7 @@ pub type Setback =
   | primary_set_aside
   | successor_set_aside
   | other_writer
+  | successor_barred  // It began under another list of servers that are never to be promoted.
 
 pub type Cluster {
   pub readonly primary: Name,

@@ -141,6 +141,19 @@ test "a command that takes over a call-off doesn't try again" with scenarios {
   })
 }
 
+test "a command that takes over goes by its own list, and calls the switchover off" with scenarios {
+  with_tool(() => {
+    steward = start_steward()
+    command = ask_for_switchover("db3", "--never-promote db3")
+    expect becomes_true(10s, () => World.commands() == ["stop-writes db1"])
+    wait(200ms)
+    steward.signal(:kill)
+    World.note_start()
+    expect result_of(command) == called_off("the successor is never to be promoted")
+    expect World.commands() == ["stop-writes db1", "resume-writes db1"]
+  })
+}
+
 test "of several commands at once, those for one server share a switchover" with scenarios {
   with_tool(() => {
     World.write(5)

@@ -210,10 +210,23 @@ pub fn decide(
         == (has_waited
           or cluster.set_aside.has(cluster.primary)
           or cluster.set_aside.has(switching.server)
+          or never_promote.has(switching.server)
           or switchover.has_other_writer(cluster, poll))
   }
 
   claim result.stop_writes == (cluster.is_handing_over() and poll.writers().has(cluster.primary))
+
+  // The primary is never stopped or shut out for the sake of a server that can't succeed it.
+  claim if result.stop_writes
+      or (result.shut_out.has(cluster.primary) and not cluster.shut_out.has(cluster.primary)) {
+    if cluster.successor() is some(successor) {
+      not never_promote.has(successor)
+    } else {
+      any each in poll.copies() {
+        each.server != cluster.primary and not never_promote.has(each.server)
+      }
+    }
+  }
 
   // Its shut-out leaves no record behind. It's repeated on a silent primary only if nothing has
   // been written since, and no copy is being fed.
@@ -304,7 +317,8 @@ fn hand_over(
 ) -> Plan {
   proved require cluster.phase is :watching and cluster.switchover == switching
 
-  if switchover.setback(switching.server, cluster, poll, has_waited) is some(setback) {
+  if switchover.setback(switching.server, cluster, poll, never_promote, has_waited)
+      is some(setback) {
     cluster.move_switchover_to(:called_off(setback))
 
     // The primary may only look lost because its writes were stopped, so it gets a new patience.

@@ -53,10 +53,17 @@ pub fn refusal(server: Name, cluster: Cluster, poll: Poll, never_promote: [Name]
   if never_promote.has(server) { :barred } else { none }
 }
 
-pub fn setback(successor: Name, cluster: Cluster, poll: Poll, has_waited: Bool) -> Setback? {
+pub fn setback(
+  successor: Name,
+  cluster: Cluster,
+  poll: Poll,
+  never_promote: [Name],
+  has_waited: Bool,
+) -> Setback? {
   if cluster.may_have_other_writer(poll) { return :other_writer }
   if cluster.set_aside.has(cluster.primary) { return :primary_set_aside }
   if cluster.set_aside.has(successor) { return :successor_set_aside }
+  if never_promote.has(successor) { return :successor_barred }
   if has_waited { :out_of_patience } else { none }
 }
 

@@ -127,6 +127,15 @@ test "a setback calls it off, and writes are resumed only if that's safe" {
   expect cluster.switchover?.step == :called_off(why)
 }
 
+test "so does a successor that has been listed since it began" {
+  var cluster = each(begun(), drained())
+  is_stopped = each(false, true)
+  db1 = if is_stopped { stopped(first_era(105)) } else { writer(first_era(105)) }
+  expect play(edit cluster, [db1, follower(105), follower(105)], never_promote: ["db1", "db3"])
+    == Plan { resume_writes: is_stopped }
+  expect cluster.switchover?.step == :called_off(:successor_barred)
+}
+
 test "writes are resumed until the primary says that it accepts them" {
   var cluster = called_off()
   for db1 in [stopped(first_era(105)), silent()] {

@@ -82,6 +82,7 @@ pub fn describe_setback(setback: Setback) -> Text {
     :primary_set_aside => "the primary was set aside"
     :successor_set_aside => "the successor was set aside"
     :other_writer => "another server accepted writes"
+    :successor_barred => "the successor is never to be promoted"
   }
 }
 
