@@ -10,6 +10,7 @@ data Entries { records: List<Int> = [], eras: List<(Int, Int)> = [] }
 
 pub type Referee {
   max_lag: Int = 0,
+  never_promote: List<Text> = [],
   primary: Server = Server { name: "db1" },  // as it was when it took over
   known: Server? = Server { name: "db1" },   // its log, as far as the steward has to know it
   has_lost_records: Bool = false,            // whether it has accepted writes with fewer than those
@@ -37,6 +38,8 @@ pub type Referee {
 pub fn Referee.new() -> Referee { Referee {} }
 
 pub fn Referee.set_max_lag(edit self, max_lag: Int) { @max_lag = max_lag }
+
+pub fn Referee.set_never_promote(edit self, names: [Text]) { @never_promote = names }
 
 // The program is started afresh, so its last run may have been killed before it saved a poll.
 pub fn Referee.note_start(edit self) {
@@ -237,6 +240,9 @@ pub fn Referee.judge_promotion(edit self, name: Text, era: Int) {
 
   // Rule 1: the old primary has been shut out.
   expect @shut_out.has(@primary.name)
+
+  // Rule 10: it isn't on this steward's list.
+  expect not @never_promote.has(name)
 
   // Rule 3: nobody else has been told to take over from it.
   expect @successor is none or @successor?.0 == name

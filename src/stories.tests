@@ -28,6 +28,7 @@ type Event =
   | by_hand(Deed, Machine)
   | switch_over(Machine)
   | toggle_botching(Handover, takes_effect: Bool)
+  | toggle_never_promoting(Machine)
 
 // What a person may do to a server.
 type Deed = promote | demote | wipe | rebuild | adopt
@@ -59,17 +60,21 @@ type Stage {
   max_lag: Lag,
   patience: Duration,
   steward: HostProcess,
+  never_promote: Set<Text> = Set(),
   last_era_by_hand: Int = 0,
   switchovers: List<HostProcess> = [],
 }
 
-fn launch(max_lag: Lag, patience: Duration) -> HostProcess {
-  launch_steward("--patience {patience} --poll-timeout 1s --command-timeout 2s --max-lag {max_lag}")
+fn launch(max_lag: Lag, patience: Duration, never_promote: Set<Text>) -> HostProcess {
+  list = never_promote.keys().map(name => " --never-promote {name}").join("")
+  launch_steward(
+    "--patience {patience} --poll-timeout 1s --command-timeout 2s --max-lag {max_lag}{list}"
+  )
 }
 
 fn Stage.new(setup: Setup, patience: Duration) -> Stage {
   World.grow_to(setup.server_count)
-  steward = launch(setup.max_lag, patience)
+  steward = launch(setup.max_lag, patience, never_promote: Set())
   wait(2s)
   Stage { max_lag: setup.max_lag, patience, steward }
 }
@@ -107,11 +112,11 @@ fn Stage.play(edit self, event: Event) {
     }
     :kill_steward => {
       scenarios.kill()
-      @steward = launch(@max_lag, @patience)
+      @steward = launch(@max_lag, @patience, @never_promote)
     }
     :cut_steward_power => {
       power_loss()
-      @steward = launch(@max_lag, @patience)
+      @steward = launch(@max_lag, @patience, @never_promote)
     }
     :switch_over(machine) => {
       wait(100ms)  // A steward that's just starting gets the lock first.
@@ -122,6 +127,10 @@ fn Stage.play(edit self, event: Event) {
         edit orders = if takes_effect { each.fails_after } else { each.refuses }
         orders = if orders.is_empty() { [order.word] } else { [] }
       })
+    }
+    :toggle_never_promoting(machine) => {
+      if not @never_promote.add(name_of(machine)) { @never_promote.swap_remove(name_of(machine)) }
+      @play(:kill_steward)
     }
     :by_hand(deed, machine) => match deed {
       :promote => @promote(name_of(machine))
@@ -157,7 +166,7 @@ fn Stage.adopt(edit self, name: Str) {
   for server in World.servers() { change(server.name, (edit each) => each.is_primary = false) }
   @promote(name)
   expect (adopt_by_hand(name).exit_code == 0) == World.server(name).is_reachable
-  @steward = launch(@max_lag, @patience)
+  @steward = launch(@max_lag, @patience, @never_promote)
 }
 
 // Whether the steward has tried to shut it out, and hasn't taken it back since.
@@ -185,7 +194,16 @@ fn heal() {
   wait(12s)
 }
 
-fn Stage.expect_recovery(self) {
+fn Stage.expect_recovery(edit self) {
+  // If it says that its list is what holds it up, it has to recover without one.
+  if log_of(@steward).lines().last_where(line => line.starts_with("waiting")) is some(line)
+      and line.ends_with("never to be promoted") {
+    expect not @never_promote.is_empty()
+    @never_promote.clear()
+    @play(:kill_steward)
+    wait(12s)
+  }
+
   servers = World.servers()
   writers = servers.count(server => server.accepts_writes())
 
@@ -200,6 +218,7 @@ fn Stage.expect_recovery(self) {
 
 // However bad things are, a person can put them right, and the steward then does its job again.
 fn Stage.expect_repair(edit self) {
+  @never_promote.clear()
   @adopt("db1")
   for server in World.servers()[1..] { rebuild(server.name) }
   wait(2s)
@@ -259,12 +278,19 @@ fn draw_switchover_event(edit rng: random.Rng, has_person: Bool) -> Event {
   }
 }
 
-fn tell_long_story(seed: Int, has_person: Bool, has_switchovers: Bool = false) {
+fn tell_long_story(
+  seed: Int,
+  has_person: Bool,
+  has_switchovers: Bool = false,
+  has_list: Bool = false,
+) {
   var rng = random.new(seed)
   setup = Setup { server_count: rng.below(4) + 2, max_lag: rng.below(5) }
   var story = List<(Event, Seconds)>()
   for _ in 0..24 {
-    event = if has_switchovers {
+    event = if has_list and rng.below(5) == 0 {
+      Event.toggle_never_promoting(Machine.all[rng.below(Machine.all.size)])
+    } else if has_switchovers {
       draw_switchover_event(edit rng, has_person)
     } else {
       draw_event(edit rng, has_person)
@@ -298,4 +324,16 @@ test "nor do those in which a person steps in too" with scenarios {
   set_time_limit(120s)
   run_as_written()
   tell_long_story(each(0..150), has_person: true, has_switchovers: true)
+}
+
+test "nor do those in which the list of servers that are never to be promoted keeps changing"
+    with scenarios {
+  set_time_limit(120s)
+  run_as_written()
+  tell_long_story(
+    each(0..40),
+    has_person: each(false, true),
+    has_switchovers: each(false, true),
+    has_list: true,
+  )
 }

@@ -37,6 +37,7 @@ pub shared port World = Servers {
   respond,
   commands,
   set_max_lag,
+  set_never_promote,
   note_start,
   note_adoption,
   note_request,
@@ -72,6 +73,8 @@ fn Servers.server(self, name: Str) -> Server { @by_name[name] }
 fn Servers.commands(self) -> List<Text> { @log }
 
 fn Servers.set_max_lag(edit self, max_lag: Int) { @referee.set_max_lag(max_lag) }
+
+fn Servers.set_never_promote(edit self, names: [Text]) { @referee.set_never_promote(names) }
 
 fn Servers.note_start(edit self) { @referee.note_start() }
 
