@@ -107,6 +107,10 @@ pub fn obstacle_to_replacing(
 
 // This is for when `best_copy` has found none.
 pub fn why_no_candidate(cluster: Cluster, poll: Poll, max_lag: Lag) -> Obstacle {
+  claim result is :fit_copies_barred | :no_fit_copy
+  claim (result is :fit_copies_barred)
+    == any each in poll.copies() { is_fit(each, cluster, poll, max_lag) }
+
   is_any_fit = best_copy(cluster, poll, max_lag, never_promote: []) is not none
   if is_any_fit { :fit_copies_barred } else { :no_fit_copy }
 }

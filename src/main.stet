@@ -124,6 +124,11 @@ fn print_cluster(cluster: Cluster) -> u8 {
 }
 
 pub fn main() -> u8 {
+  // No server that --never-promote names is ever promoted.
+  claim before Driver.promote(_, server, _) {
+    any cli.read<Options> returned options { not options.never_promote.has(server) }
+  }
+
   options = cli.read<Options>("steward") catch e { return cli.report(e) }
   for name in options.never_promote {
     if options.servers.all(server => server != name) {

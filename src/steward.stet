@@ -72,6 +72,9 @@ pub fn switch_over(config: Config, server: Name) -> Ending? {
 // Does a steward's work until its errand has ended, or the task is canceled. The caller has the
 // lock.
 fn serve(config: Config, errand: Request?) -> Ending? {
+  // A steward never promotes a server that's on its list.
+  claim before Driver.promote(_, server, _) { not config.never_promote.has(server) }
+
   // The first round starts from what was loaded, and each later one from what an earlier one left.
   claim before Steward.take_turn(steward) {
     identical(steward.config, config)
@@ -108,6 +111,7 @@ fn Steward.take_turn(edit self) {
       and Driver.poll(_, old @config.servers) returned poll
   }
 
+  claim before Driver.promote(_, server, _) { not (old @config.never_promote).has(server) }
   claim identical(@config, old @config)
   claim if not Steward.run_round called { identical(@cluster, old @cluster) }
   claim every Steward.run_round(left) returned _ { identical(@cluster, left.cluster) }
@@ -244,6 +248,8 @@ fn Steward.run_round(edit self, poll: Poll, wanted: [Request]) {
       was_saved(cluster) and next.promote == Successor { server, era }
     }
   }
+
+  claim before Driver.promote(_, server, _) { not (old @config.never_promote).has(server) }
 
   // A promotion waits until the driver has confirmed all of the plan's shut-outs.
   claim before Driver.promote(_, _, _) {
