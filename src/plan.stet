@@ -405,6 +405,11 @@ fn choose(
     if never_promote.has(switching.server) { return Plan { obstacle: :successor_barred } }
     obstacle = failover.obstacle_to_taking_over(switching.server, cluster, poll, max_lag)
     if obstacle is not none { return Plan { obstacle } }
+    prove any each in poll.copies() {
+      each.server == switching.server
+        and failover.is_candidate(each, cluster, poll, max_lag, never_promote)
+    }
+
     return appoint(edit cluster, switching.server, poll, max_lag, never_promote)
   }
 
