@@ -33,10 +33,29 @@ To change the primary by hand, or to end a failover or a switchover that can't f
 steward and any `switchover` command, make sure that only the server you want can accept writes,
 `adopt` it, and start the steward again.
 
+## Copies that are never to be promoted
+Give `--never-promote NAME` once for each server that mustn't become the primary, such as a copy
+that applies its records late. A failover chooses the best of the others, and a switchover to it is
+refused. If only listed copies are fit, no failover begins, and `status` and the log say:
+
+    waiting: the only fit copies are never to be promoted
+
+The list isn't saved, and a watching steward goes by its own, so restart `watch` to change it. It
+may name the present primary, which stays the primary, and `adopt` ignores it. In every other way a
+listed copy is a copy. So its records count toward `--max-lag`, and it's set aside as diverged if it
+has more than the copy that's promoted.
+
+Listing a successor that has already been chosen doesn't replace it. A switchover is then called
+off, unless its shut-out is confirmed. Otherwise **nobody accepts writes** until you take that
+server off the list or `adopt` one, and the steward says:
+
+    waiting: the successor is never to be promoted
+
 ## Switching over
 `switchover SERVER` needs a working primary, no other server that may be accepting writes, and no
-other change of primary under way. SERVER has to be a sound copy in contact with the primary.
-Otherwise it says which is wrong, and changes nothing. The steps are:
+other change of primary under way. SERVER has to be a sound copy in contact with the primary, and
+not on the `--never-promote` list. Otherwise it says which is wrong, and changes nothing. The steps
+are:
 
 1. Stop the primary's writes.
 2. Wait until it answers as a copy, and SERVER has applied every record, whatever `--max-lag` is.
@@ -44,9 +63,9 @@ Otherwise it says which is wrong, and changes nothing. The steps are:
 4. Promote SERVER and repoint the copies, as in a failover.
 
 Until the shut-out is confirmed, it's called off if `stop-writes` fails, `--patience` runs out,
-either server is set aside, or another accepts writes. The primary's writes are then resumed, or
-it's failed over if it's lost. Each step takes a round, so make `--patience` several times
-`--interval`.
+either server is set aside, another accepts writes, or a steward that has SERVER on its list takes
+over. The primary's writes are then resumed, or it's failed over if it's lost. Each step takes a
+round, so make `--patience` several times `--interval`.
 
 The command waits until it's over and a primary is working, and exits with 0 if that's SERVER. A
 steward that's watching does the work, by its own options. If there's none, or it stops, the command
@@ -116,10 +135,16 @@ The numbers are those of the rules in NOTES.md. All of it takes the driver's ans
 is about what the servers said in the last poll. Some of it relies on each server's being listed
 once, which is checked as the command line is read.
 
+**Never promoting (10)**
+- The program never has the driver promote a server that its `--never-promote` options name, even
+  one that an earlier steward chose.
+- No plan chooses such a server. None stops the primary's writes, or shuts it out for the first
+  time, for a switchover to one.
+
 **Shutting out (5)**
 - Nobody is shut out for the first time but the primary. Then it isn't set aside, and doesn't say
   that it accepts writes. In a failover, no copy is in contact with it, more than half of the copies
-  in service say that they've lost it, and some copy is fit to succeed it.
+  in service say that they've lost it, and some copy that may be promoted is fit to succeed it.
 - While it's set aside and not yet shut out, there's no failover, and each plan gives that reason.
 - The primary is set aside just when it has diverged, or accepts writes without all the known
   records. No poll clears it while it's the primary.
@@ -130,7 +155,8 @@ once, which is checked as the command line is read.
 **Choosing (2, 4, 6)**
 - A successor is chosen only after the shut-out. It hasn't diverged, isn't set aside, and trails the
   last known position by no more than `--max-lag`, both then and whenever its promotion is planned.
-  When it's chosen, no fit copy that answered has more records, or in a switchover, it has them all.
+  When it's chosen, no fit copy that answered and may be promoted has more records, or in a
+  switchover, it has them all.
 - Until a failover ends, no poll lowers the last known position. It's at least as far as the
   primary and each other copy have just said, apart from those that have diverged.
 
@@ -157,7 +183,8 @@ once, which is checked as the command line is read.
   saved, and it starts afresh only if there's no file.
 
 **Switching over (3, 8, 9)**
-- One begins only for a request that none of the refusals about the servers' state applies to.
+- One begins only for a request that none of the refusals about the servers' state applies to, and
+  whose server may be promoted.
 - Its shut-out is first planned when the primary has just answered as a copy with every known
   record, and the successor as a sound copy that has applied them all. It's then planned at once,
   unless it's called off or no era number is left. It's repeated without those answers only if the
@@ -165,8 +192,8 @@ once, which is checked as the command line is read.
 - Its successor is promoted, and becomes the primary, only with every known record, whatever
   `--max-lag` is.
 - No round changes its successor, or calls it off once its shut-out is confirmed. Before that, a
-  plan calls it off just if the patience has run out, the primary or the successor is set aside, or
-  another server may be accepting writes.
+  plan calls it off just if the patience has run out, the primary or the successor is set aside, the
+  successor is never to be promoted, or another server may be accepting writes.
 - A plan resumes writes just when a switchover is being called off, and none of these holds: a
   failover is under way, the primary is set aside or says that it lacks more than `--max-lag` of the
   known records, some server says that it accepts writes, or there's a second primary, even a silent
@@ -211,16 +238,18 @@ its phase doesn't agree with its switchover, or with whether the primary is shut
 - That a promotion that stopped halfway is finished, and that a broken log doesn't stop a failover.
 - That a copy in an old era isn't set aside for being in contact with a sound server, in a poll in
   which some other server is or was a suspect.
+- That `--never-promote` holds back no other server, and that a wrong name is refused.
 - Reading the command line and the driver's answers, and starting the driver with the right words.
 - Finding the first primary, the rest of `adopt`, all of `status`, and all that's reported.
 
 The tests run the whole program against simulated servers, with kills, power cuts, a failing disk,
 hung commands and half-done promotions. Those servers keep every record, and judge each command by
-rules 1 to 5 and 7 to 9 as it arrives.
+rules 1 to 5 and 7 to 10 as it arrives.
 
 Random stories have two to five servers and a `--max-lag` from 0 to 4, and in them a person
-promotes, demotes, wipes, rebuilds, adopts and switches over to servers. The built program is run
-against 100 pretend servers. It hasn't been run against a real database.
+promotes, demotes, wipes, rebuilds, adopts and switches over to servers, and changes the
+`--never-promote` list. The built program is run against 100 pretend servers. It hasn't been run
+against a real database.
 
 ## Limits
 - With two copies, one of which is down, there's no failover until that one is back or is taken off
@@ -250,6 +279,8 @@ against 100 pretend servers. It hasn't been run against a real database.
   promoted.
 - A `watch` from before there was `switchover` never answers a request, and can't open a state that
   this one has saved.
+- A build from before `--never-promote` can't open the state while a switchover is being called off
+  because of that list.
 
 ## What it can't see
 The stories leave these out, or excuse them.
