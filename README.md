@@ -136,8 +136,8 @@ is about what the servers said in the last poll. Some of it relies on each serve
 once, which is checked as the command line is read.
 
 **Never promoting (10)**
-- The program never has the driver promote a server that its `--never-promote` options name, even
-  one that an earlier steward chose.
+- No steward has the driver promote a server that its own `--never-promote` options name, even one
+  that an earlier steward chose.
 - No plan chooses such a server. None stops the primary's writes, or shuts it out for the first
   time, for a switchover to one.
 

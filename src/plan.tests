@@ -74,3 +74,11 @@ test "with only listed copies, a failover is called off, or chooses nobody if it
     == Plan { obstacle: :fit_copies_barred }
   expect cluster.phase == if is_shut_out { :choosing } else { :watching }
 }
+
+test "a listed copy that's silent is waited for, since it may show that the best trails too far" {
+  var cluster = Cluster.new("db1", first_era(101))
+  cluster.note_shut_out("db1")
+  poll = poll_of([silent(), cut_off(), silent()])
+  expect decide(edit cluster, poll, max_lag: 1, never_promote: ["db3"], has_waited: false)
+    == Plan { obstacle: :silent_copy("db3") }
+}
