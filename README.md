@@ -135,6 +135,14 @@ The numbers are those of the rules in NOTES.md. All of it takes the driver's ans
 is about what the servers said in the last poll. Some of it relies on each server's being listed
 once, which is checked as the command line is read.
 
+In each round, the steward polls the servers, makes a plan of commands, and runs it. The known
+records are those up to the last known position. A copy is fit if it isn't set aside, shut out or
+diverged, and lacks no more than `--max-lag` of them.
+
+The state is proved to be saved before each command that changes a server. Saving it at other times
+is only tested. A restart relies on those saves too, to remember the last known position and who is
+set aside or shut out.
+
 **Never promoting (10)**
 - No steward has the driver promote a server that its own `--never-promote` options name, even one
   that an earlier steward chose.
@@ -157,18 +165,21 @@ once, which is checked as the command line is read.
   last known position by no more than `--max-lag`, both then and whenever its promotion is planned.
   When it's chosen, no fit copy that answered and may be promoted has more records, or in a
   switchover, it has them all.
-- Until a failover ends, no poll lowers the last known position. It's at least as far as the
-  primary and each other copy have just said, apart from those that have diverged.
+- Until a failover ends, no poll lowers the last known position. It's at least as far as a sound
+  primary that accepts writes has just said, and as each other server that answered as a copy and
+  hasn't diverged. Counting the records of a primary that answers as a copy is only tested.
 
 **Promoting (1, 6, 7)**
 - A copy is promoted only after the state that names it as the successor has been saved. After that,
-  the driver has to confirm that the old primary is shut out, and so is each earlier one that didn't
-  answer as a copy. Then the successor is asked again, and has to give the same answer.
+  the driver has to confirm that the old primary is shut out. So it does for each earlier primary
+  that still counts as shut out and didn't answer as a copy, which leaves out one that only `adopt`
+  replaced. Then the successor is asked again, and has to give the same answer.
 - No promotion is planned while any server says that it accepts writes, any copy is in contact with
   the old primary, or the successor has records to apply.
-- Its era is higher than any that a server has shown, unless that's the successor itself, with the
-  era still empty. Empty eras aren't held against a successor. The failover ends just when it says
-  that it accepts writes, in that era or a later one, and has enough of the known records.
+- The successor's era is higher than any that a server has shown, apart from its own empty era from
+  a promotion that stopped halfway.
+- The failover ends just when the successor says that it accepts writes, in that era or a later one,
+  and has enough of the known records.
 - No round makes a primary of a successor that lacks more than `--max-lag` of the records known
   before its poll, either in memory or in what it saves. Those of its new era don't count. Until
   it's the primary, a successor that accepts writes is a second primary, and no known record is
@@ -183,14 +194,16 @@ once, which is checked as the command line is read.
   saved, and it starts afresh only if there's no file.
 
 **Switching over (3, 8, 9)**
-- One begins only for a request that none of the refusals about the servers' state applies to, and
-  whose server may be promoted.
+- One begins only on request, with a working primary, no other server that may be accepting writes,
+  and no other change under way. Its server is a sound copy in contact with the primary, and may be
+  promoted.
 - Its shut-out is first planned when the primary has just answered as a copy with every known
   record, and the successor as a sound copy that has applied them all. It's then planned at once,
   unless it's called off or no era number is left. It's repeated without those answers only if the
   primary is silent and feeds no copy, and the last known position hasn't moved.
 - Its successor is promoted, and becomes the primary, only with every known record, whatever
-  `--max-lag` is.
+  `--max-lag` is. That these include the primary's last records before its writes stopped is only
+  tested, so **"a switchover loses no record" is only partly proved.**
 - No round changes its successor, or calls it off once its shut-out is confirmed. Before that, a
   plan calls it off just if the patience has run out, the primary or the successor is set aside, the
   successor is never to be promoted, or another server may be accepting writes.
@@ -199,7 +212,7 @@ once, which is checked as the command line is read.
   known records, some server says that it accepts writes, or there's a second primary, even a silent
   one. So it's never on a server that counts as shut out.
 - A request succeeds only when its server is the working primary and no change is under way. One
-  that has begun ends just when that's so of some server.
+  that has begun ends just when some primary is working and no change is under way.
 
 **Diverged servers (4)**
 - A copy that has diverged is set aside. So is one that's a suspect (see NOTES.md), or in contact
@@ -209,11 +222,12 @@ once, which is checked as the command line is read.
 - No plan repoints a server that's set aside, or that's still shut out by a failover. None repoints
   anyone during a failover, or a switchover that's going ahead.
 - If a history isn't judged to have diverged, each record that it shares with the primary's was
-  written in the same era. One that the primary's went through is never judged to have diverged.
+  written in the same era. A history that's merely behind is never judged to have diverged.
 - `adopt` keeps the present era only for the same primary, if that isn't set aside, and without
-  lowering the last known position. It never gives the successor's era to another server.
-- If it takes a primary that was set aside, or a server whose records were in doubt, every other
-  server is out of service unless it has just answered in the new era.
+  lowering the last known position. It never gives the successor's era to another server. It isn't
+  proved that an earlier primary that it takes back has lost no records (see REVIEWS.md).
+- If `adopt` takes a primary that was set aside, or a server whose records were in doubt, every
+  other server is out of service unless it has just answered in the new era.
 
 **The loop**
 - Each command that changes a server is called for by that round's plan, which was made from that
