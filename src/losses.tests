@@ -1,6 +1,6 @@
 // What the steward does when records seem to have been lost, from end to end.
 import server/scenarios { HostProcess, becomes_true, run_command, wait }
-import ./scenes { adopt_by_hand, log_of, options, start_steward, with_tool }
+import ./scenes { adopt_by_hand, ask_for_switchover, log_of, options, start_steward, with_tool }
 import ./world { Server, World, change, crash, promote_by_hand }
 
 with World = world.Servers.new(3)
@@ -163,5 +163,52 @@ test "it stays the successor, and is promoted in a fresh era once it has the rec
     World.put(Server { ..World.server("db3"), name: "db2" })
     wait(5s)
     expect World.server("db2").eras == [(1, 0), (3, 100)] and World.server("db3").source == "db2"
+  })
+}
+
+const primary_trails = "waiting: the primary answers without all the known records"
+
+// A switchover to db2 has stopped db1, which is then seen with 60 of the 100 records. db3 is down,
+// so there are too few copies for a failover.
+fn restore_stopped_primary() -> HostProcess {
+  process = start_at_100()
+  _ = ask_for_switchover("db2")
+  expect becomes_true(5s, () => World.server("db1").is_stopped)
+  restore("db1", 60)
+  crash("db3")
+  wait(2s)
+  process
+}
+
+test "a stopped primary that lacks records stays stopped until it answers with them"
+    with scenarios {
+  with_tool(() => {
+    var process = restore_stopped_primary()
+    wait(each(0s, 15s))  // It goes silent before the switchover is called off, or after.
+    change("db1", (edit server) => server.refuses = ["status"])
+    if each(false, true) {
+      scenarios.kill()
+      process = start_steward()
+    }
+
+    wait(30s)
+    expect World.commands() == ["stop-writes db1"]
+    expect log_of(process).lines().filter(line => line.starts_with("waiting")) == [primary_trails]
+    expect run_command("{options()} status").stdout.ends_with("{primary_trails}\n")
+
+    World.put(Server { ..World.server("db1"), records: World.server("db2").records, refuses: [] })
+    wait(2s)
+    expect World.commands() == ["stop-writes db1", "resume-writes db1"]
+  })
+}
+
+test "it can still be failed over" with scenarios {
+  with_tool(() => {
+    _ = restore_stopped_primary()
+    if each(false, true) { change("db1", (edit server) => server.refuses = ["status"]) }
+    change("db3", (edit server) => server.is_up = true)
+    wait(30s)
+    expect World.commands()
+      == ["stop-writes db1", "shut-out db1", "shut-out db1", "promote db2 2", "repoint db3 db2"]
   })
 }
