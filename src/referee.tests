@@ -14,6 +14,7 @@ pub type Referee {
   primary: Server = Server { name: "db1" },  // as it was when it took over
   known: Server? = Server { name: "db1" },   // its log, as far as the steward has to know it
   has_lost_records: Bool = false,            // whether it has accepted writes with fewer than those
+  is_short: Bool = false,                    // whether its last answer lacked more than is allowed
   successor: (Text, Int)? = none,            // who was told to take over, and in which era
   shut_out: Set<Text> = Set(),
   absent: Set<Text> = Set(),  // those of them that haven't answered in a later primary's era since
@@ -72,6 +73,7 @@ pub fn Referee.note_answer(edit self, name: Text, sighting: Sighting?) {
   @unsaved.push(server)
   @excused.swap_remove(name)
   @shown.push_unique(server)
+  if name == @primary.name and not @shows_too_few(server) { @is_short = false }
   if server.is_primary and (@known is not some(known) or @has_enough_of(known, server)) {
     @heirs.add(name)
   }
@@ -89,6 +91,10 @@ pub fn Referee.note_receipt(edit self, before: Server, after: Server, sender: Se
 
 fn Referee.has_enough_of(self, log: Server, server: Server) -> Bool {
   log.records.count(record => not server.records.has(record)) <= @max_lag
+}
+
+fn Referee.shows_too_few(self, server: Server) -> Bool {
+  @known is some(known) and server.records.size + @max_lag < known.records.size
 }
 
 // The steward may know of more records than it has to, and hold those against a successor too.
@@ -120,6 +126,10 @@ fn Referee.end_poll(edit self) {
     @has_lost_records = true
   }
 
+  if answers.any(server => server.name == @primary.name and @shows_too_few(server)) {
+    @is_short = true
+  }
+
   for server in answers {
     known = @known else return
     if server.name != @primary.name {
@@ -139,6 +149,7 @@ fn Referee.install(edit self, server: Server, known: Server?) {
   @primary = server
   @known = known
   @has_lost_records = false
+  @is_short = false
   @successor = none
   @owed.clear()
   @heirs.clear()
@@ -233,6 +244,9 @@ pub fn Referee.judge_resuming(edit self, target: Server) {
   @shut_out.swap_remove(target.name)
   expect not @has_lost_records and @sightings().all(seen => not seen.server.is_primary)
   expect @rivals.is_empty()
+
+  // Rule 7: it had enough of the records when it last answered, however long ago that was.
+  expect not @is_short
 }
 
 pub fn Referee.judge_promotion(edit self, name: Text, era: Int) {

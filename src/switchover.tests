@@ -1,4 +1,5 @@
 // A switchover from db1 to db3, a round at a time. --max-lag is 50.
+import json
 import ./cluster { Successor }
 import ./plan { Plan }
 import ./poll { Answer, Replica }
@@ -161,6 +162,27 @@ test "nor on a primary that lacks more records than --max-lag" {
   expect play(edit cluster, [stopped(first_era(54)), follower(105), follower(105)])
     == Plan { obstacle: :primary_trails }
   expect play(edit cluster, [stopped(first_era(55)), follower(105), follower(105)]) == resume_db1()
+}
+
+// What the next steward would start from.
+fn restarted(cluster: Cluster) -> Cluster { json.decode_saved<Cluster>(json.encode(cluster)) }
+
+// Either side of the 50 records that the primary needs. It's none if the primary is silent.
+type Held = Int where 48 <= it <= 51
+
+test "through silence and restarts, they're resumed just if its last answer had enough records" (
+  rounds: List<(Held?, Bool)>,
+) {
+  var cluster = begun(), is_short = false, is_called_off = false
+  for (held, has_waited) in rounds {
+    if held is some(position) { is_short = position < 50 }
+    is_called_off = is_called_off or has_waited
+    db1 = if held is some(position) { stopped(first_era(position)) } else { silent() }
+    next = play(edit cluster, [db1, follower(40), follower(100)], has_waited)
+    expect next.resume_writes == (is_called_off and not is_short)
+    expect next.obstacle == :primary_trails or not is_short
+    cluster = restarted(cluster)
+  }
 }
 
 test "a primary that its copies have lost gets a new patience once it's called off" {
