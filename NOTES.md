@@ -23,6 +23,7 @@
 9. The steward never resumes writes on a server that's confirmed shut out, or beside a second
    primary.
 10. A steward never promotes a server that's on its `--never-promote` list.
+11. Silence never frees writes that the steward was holding back for lost records or another writer.
 
 ## Other rules that a user would notice
 - The steward knows no particular database. It reaches every server through the operator's driver.
@@ -89,7 +90,9 @@
   may have worked. That's not done while a copy is in contact with it, or if the successor has since
   answered without all the records applied. While the primary answers, so must the successor.
 - A stopped primary that answers without all the known records, as after a restore, isn't shut out
-  by the switchover. Its writes aren't resumed while it lacks more than `--max-lag`.
+  by the switchover. Once it has answered lacking more than `--max-lag`, its writes stay stopped and
+  the waiting line stays the same until it answers with enough, even if the steward restarts with a
+  higher `--max-lag`. It can still be failed over.
 - Once a switchover has begun, one to its old primary is refused as under way, even if that still
   accepts writes.
 - No failover begins until a switchover has been called off, and its patience starts then. If that

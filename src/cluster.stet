@@ -45,6 +45,8 @@ pub type Cluster {
   // those of them that a switchover shut out, which may be repointed
   pub readonly retired: Set<Name> = Set(),
   pub readonly switchover: Switchover? = none,
+  // whether the primary's last answer was as a copy that lacked more than --max-lag of the records
+  pub readonly is_primary_short: Bool = false,
 }
   // A state that's read from the disk is tested against these too.
   claim @shut_out.has(@primary) == (@phase is :choosing | :promoting(_))
@@ -138,6 +140,14 @@ pub fn Cluster.observe(edit self, poll: Poll, max_lag: Lag) {
     history.position <= @known.position
   }
 
+  // Only an answer changes whether it's short of records.
+  claim @is_primary_short
+    == if poll.history_as_copy(@primary) is some(history) {
+      history.position + max_lag < @known.position
+    } else {
+      old @is_primary_short and not poll.writers().has(@primary)
+    }
+
   // Each other server is set aside, or not, as its report calls for.
   claim every report in poll.reports {
     if poll.has_each_once() and report.server != @primary {
@@ -187,6 +197,7 @@ pub fn Cluster.observe(edit self, poll: Poll, max_lag: Lag) {
   // The primary comes first, since the others are judged by its history.
   @observe_primary(poll)
   @observe_positions(poll)
+  @observe_shortfall(poll, max_lag)
   prove if (old self).has_no_suspect() and not @set_aside.has(@primary) { @has_no_suspect() }
   @judge_others(poll)
   prove if poll.has_each_once() and (old self).has_no_suspect() and @has_no_new_suspect(poll) {
@@ -466,6 +477,15 @@ fn Cluster.observe_positions(edit self, poll: Poll) {
   }
 }
 
+// A primary that accepts writes has all the known records, or else it's set aside.
+fn Cluster.observe_shortfall(edit self, poll: Poll, max_lag: Lag) {
+  if poll.history_as_copy(@primary) is some(history) {
+    @is_primary_short = @known.position - history.position > max_lag
+  } else if poll.writers().has(@primary) {
+    @is_primary_short = false
+  }
+}
+
 // Sets aside or clears each server but the primary.
 fn Cluster.judge_others(edit self, poll: Poll) {
   claim @set_aside.get(@primary) == (old @set_aside).get(@primary)
@@ -689,6 +709,7 @@ pub spec fn Cluster.differs_only_in_phase(self, other: Cluster) -> Bool {
     and identical(@set_aside, other.set_aside)
     and identical(@shut_out, other.shut_out)
     and identical(@retired, other.retired)
+    and @is_primary_short == other.is_primary_short
 }
 
 // The servers that were shut out, and yet say that they accept writes.

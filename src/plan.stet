@@ -269,8 +269,7 @@ pub fn decide(
       and not cluster.set_aside.has(cluster.primary)
       and poll.writers().is_empty()
       and not failover.knows_of_second_primary(cluster)
-      and (poll.history_as_copy(cluster.primary) is not some(history)
-        or history.position + max_lag >= cluster.known.position))
+      and not cluster.is_primary_short)
 
   // So that's never on a server that is shut out, or is about to be.
   claim if result.resume_writes {
@@ -352,7 +351,7 @@ fn keep_watch(
   usual = judge_primary(edit cluster, poll, max_lag, never_promote, has_waited)
   if not cluster.is_calling_off() or cluster.phase is :shutting_out { return usual }
   if poll.writers().has(cluster.primary) { return usual }
-  if switchover.obstacle_to_resuming(cluster, poll, max_lag) is some(obstacle) {
+  if switchover.obstacle_to_resuming(cluster, poll) is some(obstacle) {
     return Plan { ..usual, obstacle }
   }
 

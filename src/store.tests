@@ -16,7 +16,8 @@ test "a failover is read back, and saved again with all that it had" {
   cluster = load("state") else panic("it was saved")
   expect cluster.phase == :promoting(Successor { server: "db3", era: 3 })
   save("state", cluster)
-  expect io.read_text("state/state.json") == mid_failover.trim_suffix("}") + `,"retired":[]}` + "\n"
+  added = `,"retired":[],"is_primary_short":false}`
+  expect io.read_text("state/state.json") == mid_failover.trim_suffix("}") + added + "\n"
 }
 
 test "so is a switchover, at each step" {
@@ -37,11 +38,11 @@ test "so is a switchover, at each step" {
     + out
     + `,"switchover":{"server":"db3","step":`
     + step
-    + "}}\n"
+    + "}"
   io.make_folders("state")
-  io.save("state/state.json", saved)
+  io.save("state/state.json", saved + "}\n")
   save("state", load("state") else panic("it was saved"))
-  expect io.read_text("state/state.json") == saved
+  expect io.read_text("state/state.json") == saved + `,"is_primary_short":false}` + "\n"
 }
 
 test "a state that can't be read isn't taken for none" {

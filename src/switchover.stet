@@ -1,7 +1,6 @@
 // When a switchover may begin, when it may shut the primary out, and when it's called off.
 import ./cluster { Cluster, Setback, Switchover }
 import ./failover { Obstacle }
-import ./history { Lag }
 import ./poll { Name, Poll }
 
 pub type Refusal = unlisted | under_way | primary_not_working | other_writer | unfit | barred
@@ -72,6 +71,7 @@ pub fn obstacle_to_shutting_out(switching: Switchover, cluster: Cluster, poll: P
   if poll.history_as_copy(cluster.primary) is some(history) {
     if history.position < cluster.known.position { return :primary_trails }
   } else {
+    if cluster.is_primary_short { return :primary_trails }
     if not may_have_been_shut_out(switching, cluster, poll) { return :primary_silent }
 
     // The successor had every record then. Calling off now could leave a few of them behind.
@@ -89,11 +89,10 @@ fn may_have_been_shut_out(switching: Switchover, cluster: Cluster, poll: Poll) -
 }
 
 // Why the primary's writes can't be resumed.
-pub fn obstacle_to_resuming(cluster: Cluster, poll: Poll, max_lag: Lag) -> Obstacle? {
+pub fn obstacle_to_resuming(cluster: Cluster, poll: Poll) -> Obstacle? {
   if cluster.set_aside.has(cluster.primary) { return :primary_set_aside }
   if cluster.may_have_other_writer(poll) { return :second_primary }
 
   // Only a person may make a primary of a server that has lost records.
-  history = try poll.history_as_copy(cluster.primary)
-  if cluster.known.position - history.position > max_lag { :primary_trails } else { none }
+  if cluster.is_primary_short { :primary_trails } else { none }
 }
