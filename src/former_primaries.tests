@@ -1,0 +1,68 @@
+// What the steward does about primaries that it has replaced, from end to end.
+import server/scenarios { HostProcess, becomes_true, run_command, wait }
+import ./scenes {
+  ask_for_switchover, called_off, log_of, options, result_of, start_steward, with_tool,
+}
+import ./world { Server, World, change, crash }
+
+with World = world.Servers.new(3)
+
+// Every server has 100 records, and db1 has been failed over to db2.
+fn fail_over_to_db2() -> HostProcess {
+  World.write(100)
+  process = start_steward()
+  crash("db1")
+  wait(20s)
+  expect World.server("db2").accepts_writes()
+  process
+}
+
+fn status_has(line: Str) -> Bool { run_command("{options()} status").stdout.lines().has(line) }
+
+fn count_of(command: Str) -> Int { World.commands().count(each => each == command) }
+
+// db1 is seen to accept writes and can't be shut out, and then goes silent.
+fn revive_db1() {
+  World.put(Server { ..World.server("db1"), is_up: true, refuses: ["shut-out"] })
+  wait(2s)
+  change("db1", (edit server) => server.refuses = ["shut-out", "status"])
+}
+
+fn mend_db1s_switch() { change("db1", (edit server) => server.refuses = ["status"]) }
+
+test "writes aren't resumed beside a former primary that came back, until it's shut out again"
+    with scenarios {
+  with_tool(() => {
+    var process = fail_over_to_db2()
+    var command = ask_for_switchover("db3")
+    expect becomes_true(5s, () => World.server("db2").is_stopped)
+    revive_db1()
+    if each(false, true) {
+      scenarios.kill()
+      process = start_steward()
+      command = ask_for_switchover("db3")
+    }
+
+    tries = count_of("shut-out db1")
+    wait(20s)
+    expect count_of("shut-out db1") >= tries + 15 and count_of("resume-writes db2") == 0
+    expect status_has("db1 has to be shut out again") and not status_has("db1 is shut out")
+    expect log_of(process).contains("db1 has to be shut out again")
+
+    mend_db1s_switch()
+    expect result_of(command) == called_off("another server accepted writes")
+    expect status_has("db1 is shut out") and not World.server("db1").is_up
+  })
+}
+
+test "nor does a switchover begin, unless it has since answered as a copy" with scenarios {
+  with_tool(() => {
+    _ = fail_over_to_db2()
+    revive_db1()
+    expect result_of(ask_for_switchover("db3")).stderr
+      == "steward: can't switch over to db3: another server may be accepting writes"
+
+    World.put(Server { ..World.server("db1"), is_primary: false, refuses: ["shut-out"] })
+    expect result_of(ask_for_switchover("db3")).exit_code == 0
+  })
+}
