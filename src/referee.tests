@@ -28,6 +28,8 @@ pub type Referee {
   excused: Map<Text, Entries> = Map(),  // what each has got since it answered: see `note_receipt`
   // those that accepted writes beside the primary when they last answered
   rivals: Set<Text> = Set(),
+  // and the earlier primaries that did, if they haven't been shut out since
+  revived: Set<Text> = Set(),
   requested: Set<Text> = Set(),  // the servers that a person has asked to switch over to
   // all the records that the primary really had when a switchover shut it out
   owed: List<Int> = [],
@@ -52,6 +54,7 @@ pub fn Referee.note_start(edit self) {
 pub fn Referee.note_shut_out(edit self, name: Text) {
   @shut_out.add(name)
   @absent.add(name)
+  @revived.swap_remove(name)
   if name == @primary.name { @may_forget = @may_lose_exits }
 }
 
@@ -73,6 +76,7 @@ pub fn Referee.note_answer(edit self, name: Text, sighting: Sighting?) {
   @unsaved.push(server)
   @excused.swap_remove(name)
   @shown.push_unique(server)
+  if not server.is_primary { @revived.swap_remove(name) }
   if name == @primary.name and not @shows_too_few(server) { @is_short = false }
   if server.is_primary and (@known is not some(known) or @has_enough_of(known, server)) {
     @heirs.add(name)
@@ -112,6 +116,10 @@ fn Referee.end_poll(edit self) {
     @saved[server.name] = server
     is_rival = server.is_primary and server.name != @primary.name and not @shut_out.has(server.name)
     if is_rival { @rivals.add(server.name) } else { @rivals.swap_remove(server.name) }
+    if server.is_primary and server.name != @primary.name and not is_rival {
+      @revived.add(server.name)
+    }
+
     is_half_promoted = not server.is_primary and @successor == (server.name, server.era())
     if not is_half_promoted { @newest_era = max(@newest_era, server.era()) }
     if @successor is some((name, era)) and server.name == name and server.is_primary {
@@ -154,6 +162,7 @@ fn Referee.install(edit self, server: Server, known: Server?) {
   @owed.clear()
   @heirs.clear()
   @rivals.swap_remove(server.name)
+  @revived.swap_remove(server.name)
   @shut_out.swap_remove(server.name)
 }
 
@@ -234,6 +243,7 @@ pub fn Referee.judge_stopping(edit self, target: Server) {
   @end_poll()
   @expect_primary(target)
   expect @requested.any(name => name != target.name) and not @has_lost_records
+  expect @revived.is_empty()
 }
 
 // Rule 9: it isn't confirmed shut out, and no other server may be accepting writes.
@@ -243,7 +253,7 @@ pub fn Referee.judge_resuming(edit self, target: Server) {
   expect not @shut_out.has(target.name) or (@may_forget and @successor is none)
   @shut_out.swap_remove(target.name)
   expect not @has_lost_records and @sightings().all(seen => not seen.server.is_primary)
-  expect @rivals.is_empty()
+  expect @rivals.is_empty() and @revived.is_empty()
 
   // Rule 7: it had enough of the records when it last answered, however long ago that was.
   expect not @is_short

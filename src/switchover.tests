@@ -185,6 +185,46 @@ test "through silence and restarts, they're resumed just if its last answer had 
   }
 }
 
+type Says = nothing | it_writes | it_is_a_copy
+
+test "a former primary holds them back from when it accepts writes until it's known not to" (
+  rounds: List<(Says, Bool)>,
+) {
+  present = history_of([(1, 0), (2, 100)], 100)
+  var idle = Cluster.new("db1", present), may_be_writing = false
+  idle.note_shut_out("db2")
+  var undoing = copy idle
+  undoing.begin_switchover("db3")
+  undoing.move_switchover_to(:called_off(:out_of_patience))
+  for (says, is_confirmed) in rounds {
+    if says is not :nothing { may_be_writing = says is :it_writes }
+    db2 = match says {
+      :nothing => silent()
+      :it_writes => writer(first_era(100))
+      :it_is_a_copy => stopped(first_era(100))
+    }
+
+    shut_out: List<Name> = if may_be_writing { ["db2"] } else { [] }
+    next = play(edit undoing, [stopped(present), db2, copy_of("db1", present)])
+    expect next.shut_out == shut_out and next.resume_writes == not may_be_writing
+
+    // Nor can a switchover begin meanwhile.
+    working = [writer(present), db2, copy_of("db1", present)]
+    expect play(edit idle, working) == Plan { shut_out }
+    expect refusal("db3", idle, poll_of(working), never_promote: [])
+      == if may_be_writing { :other_writer } else { none }
+
+    if may_be_writing and is_confirmed {
+      idle.note_shut_out("db2")
+      undoing.note_shut_out("db2")
+      may_be_writing = false
+    }
+
+    idle = restarted(idle)
+    undoing = restarted(undoing)
+  }
+}
+
 test "a primary that its copies have lost gets a new patience once it's called off" {
   var cluster = begun()
   lost = [each(silent(), stopped(first_era(100))), cut_off(100), cut_off(100)]
