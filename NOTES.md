@@ -20,8 +20,8 @@
    succeeds, and it has applied them all when it's promoted.
 7. Only a person can make a primary of a server that lacks more of the known records than I allow.
 8. A switchover loses no record, even if it's interrupted.
-9. The steward never resumes writes on a server that's confirmed shut out, or beside a second
-   primary.
+9. The steward never resumes writes on a server that's confirmed shut out, or beside another that
+   may be accepting writes.
 10. A steward never promotes a server that's on its `--never-promote` list.
 11. Silence never frees writes that the steward was holding back for lost records or another writer.
 
@@ -62,9 +62,13 @@
   doesn't answer as a copy. All have to be confirmed, so take a server that's gone for good off the
   list. No other silent server is shut out. If the successor's answer has changed by then, the
   promotion waits for the next poll.
-- A server that was shut out is shut out again whenever it says that it accepts writes. It rejoins
-  once it answers as a copy in the present era. If a failover shut it out, it's never repointed. If
-  a switchover did, even one that was then given up, it's repointed as any sound copy is.
+- A shut-out server that has since said that it accepts writes may still be doing so, until another
+  shut-out is confirmed, or it answers as a copy, is adopted or leaves the list. Meanwhile, even if
+  it's silent, the shut-out is tried in each round, no writes are resumed, no switchover begins, and
+  nobody is chosen or promoted.
+- A shut-out server rejoins once it answers as a copy in the present era. If a failover shut it out,
+  it's never repointed. If a switchover did, even one that was then given up, it's repointed as any
+  sound copy is.
 - Any other second primary is set aside, and not shut out. No failover goes ahead until it answers
   as a copy, is adopted or is taken off the list.
 - A server that took writes in the primary's own era rejoins once it's a copy again, and can then be

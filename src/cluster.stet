@@ -44,12 +44,15 @@ pub type Cluster {
   pub readonly shut_out: Set<Name> = Set(),
   // those of them that a switchover shut out, which may be repointed
   pub readonly retired: Set<Name> = Set(),
+  // those of them that have since said that they accept writes, and may still be doing so
+  pub readonly revived: Set<Name> = Set(),
   pub readonly switchover: Switchover? = none,
   // whether the primary's last answer was as a copy that lacked more than --max-lag of the records
   pub readonly is_primary_short: Bool = false,
 }
   // A state that's read from the disk is tested against these too.
   claim @shut_out.has(@primary) == (@phase is :choosing | :promoting(_))
+  claim every server in @revived { @shut_out.has(server) }
   claim if @phase is :promoting(successor) { successor.server != @primary }
   claim if @switchover is some(switching) {
     switching.server != @primary and match @phase {
@@ -122,6 +125,15 @@ pub fn Cluster.observe(edit self, poll: Poll, max_lag: Lag) {
     }
   }
 
+  // One that says that it accepts writes may be doing so until it answers as a copy or isn't
+  // listed.
+  claim every server: Name {
+    @revived.has(server)
+      == (@shut_out.has(server)
+        and (poll.writers().has(server)
+          or ((old @revived).has(server) and poll.has(server) and not poll.is_copy(server))))
+  }
+
   // The last known position never goes back while the primary is the same, and no era is dropped.
   claim if @phase == old @phase { @known.position >= old @known.position }
   claim if @phase == old @phase { not (old @known).has_diverged_from(@known) }
@@ -174,6 +186,7 @@ pub fn Cluster.observe(edit self, poll: Poll, max_lag: Lag) {
   }
 
   @set_aside.retain((server, _) => poll.has(server))
+  @revived.retain(server => poll.has(server) and not poll.is_copy(server))
   @shut_out.retain(server => server == @primary or poll.has(server))
   @observe_eras(poll)
   @observe_promotion(poll, max_lag)
@@ -206,6 +219,7 @@ pub fn Cluster.observe(edit self, poll: Poll, max_lag: Lag) {
 
   @readmit(poll)
   @retired.retain(server => @shut_out.has(server))
+  @revived.extend(poll.writers().filter(server => @shut_out.has(server)))
   if @is_calling_off() and poll.writers().has(@primary) { @switchover = none }
 }
 
@@ -421,6 +435,7 @@ fn Cluster.install_primary(edit self, server: Name, history: History) {
   @switchover = none
   @set_aside.swap_remove(server)
   @shut_out.swap_remove(server)
+  @revived.swap_remove(server)
 }
 
 // A primary that lacks records that were seen in an earlier poll has been wiped or restored. It
@@ -601,6 +616,7 @@ fn Cluster.fault_of(self, report: Report, exposed: Set<Name>) -> Fault? {
 
 // An old primary rejoins only once a person has brought it up to the present era.
 fn Cluster.readmit(edit self, poll: Poll) {
+  proved require every each in poll.copies() { not @revived.has(each.server) }
   claim every server in @shut_out { (old @shut_out).has(server) }
   claim every server in old @shut_out {
     @shut_out.has(server)
@@ -630,6 +646,10 @@ pub fn Cluster.note_shut_out(edit self, server: Name) {
     @shut_out.has(other) == (other == server or (old @shut_out).has(other))
   }
 
+  claim every other: Name {
+    @revived.has(other) == (other != server and (old @revived).has(other))
+  }
+
   // A primary may be repointed later just if it's a switchover that shuts it out.
   claim every other: Name {
     @retired.has(other)
@@ -641,6 +661,7 @@ pub fn Cluster.note_shut_out(edit self, server: Name) {
   }
 
   @shut_out.add(server)
+  @revived.swap_remove(server)
   if server != @primary or @phase is :choosing | :promoting(_) { return }
   @phase = :choosing
   if @switchover?.step is some(:drained(_)) {
@@ -709,12 +730,8 @@ pub spec fn Cluster.differs_only_in_phase(self, other: Cluster) -> Bool {
     and identical(@set_aside, other.set_aside)
     and identical(@shut_out, other.shut_out)
     and identical(@retired, other.retired)
+    and identical(@revived, other.revived)
     and @is_primary_short == other.is_primary_short
-}
-
-// The servers that were shut out, and yet say that they accept writes.
-pub fn Cluster.revived(self, poll: Poll) -> List<Name> {
-  poll.writers().filter(server => @shut_out.has(server))
 }
 
 // Whether the primary accepts writes, and every other server is a sound copy in contact with it.
@@ -779,7 +796,9 @@ pub fn Cluster.has_second_primary(self) -> Bool {
 }
 
 pub fn Cluster.may_have_other_writer(self, poll: Poll) -> Bool {
-  @has_second_primary() or poll.writers().any(server => server != @primary)
+  @has_second_primary()
+    or not @revived.is_empty()
+    or poll.writers().any(server => server != @primary)
 }
 
 // Whether there's a sign that the primary shouldn't be followed, as when a person has replaced it.

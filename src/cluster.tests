@@ -230,3 +230,22 @@ test "any one thing that's amiss needs attention" {
   expect not Cluster { ..cluster, shut_out: Set.of(["db1"]) }.is_well(well)
   expect not Cluster { ..cluster, set_aside: Map.of_pairs([("db1", :misled)]) }.is_well(well)
 }
+
+test "a revived primary is forgotten once it's adopted or taken off the list, and not before" {
+  present = history_of([(1, 0), (3, 5)], 5)
+  var cluster = promoting_db2()
+  cluster.observe(poll_of([writer(first_era(5)), silent(), silent()]), max_lag: 0)
+  cluster.observe(poll_of([silent(), writer(present), silent()]), max_lag: 0)
+  by_hand = history_of([(1, 0), (4, 5)], 5)
+  cluster.adopt("db3", by_hand, poll_of([silent(), silent(), writer(by_hand)]))
+  expect cluster.revived.keys() == ["db1"]
+
+  if each(false, true) {
+    later = history_of([(1, 0), (5, 5)], 5)
+    cluster.adopt("db1", later, poll_of([writer(later), silent(), silent()]))
+  } else {
+    cluster.observe(Poll { reports: [Report { server: "db3", answer: silent() }] }, max_lag: 0)
+  }
+
+  expect cluster.revived.is_empty()
+}

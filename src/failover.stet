@@ -12,7 +12,7 @@ pub type Obstacle =
   | no_fit_copy
   | fit_copies_barred  // Each of them is never to be promoted.
   | too_soon
-  | still_active(Name)  // It was shut out, but it accepts writes or feeds a copy.
+  | still_active(Name)  // It was shut out, but it may be accepting writes, or feeds a copy.
   | silent_copy(Name)
   | no_era_left
   | successor_barred

@@ -1,7 +1,8 @@
 // What the steward does about primaries that it has replaced, from end to end.
 import server/scenarios { HostProcess, becomes_true, run_command, wait }
 import ./scenes {
-  ask_for_switchover, called_off, log_of, options, result_of, start_steward, with_tool,
+  ask_for_switchover, called_off, launch_switchover, log_of, options, result_of, start_steward,
+  with_tool,
 }
 import ./world { Server, World, change, crash }
 
@@ -64,5 +65,16 @@ test "nor does a switchover begin, unless it has since answered as a copy" with 
 
     World.put(Server { ..World.server("db1"), is_primary: false, refuses: ["shut-out"] })
     expect result_of(ask_for_switchover("db3")).exit_code == 0
+  })
+}
+
+test "a shut-out that's confirmed in a command's last round is saved" with scenarios {
+  with_tool(() => {
+    fail_over_to_db2().signal(:kill)
+    command = launch_switchover("db3")
+    expect becomes_true(10s, () => World.server("db3").accepts_writes())
+    change("db1", (edit server) => server.is_up = true)
+    expect result_of(command).exit_code == 0 and not World.server("db1").is_up
+    expect status_has("db1 is shut out")
   })
 }

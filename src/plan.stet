@@ -154,10 +154,9 @@ pub fn decide(
   claim (result.obstacle == :primary_set_aside)
     == (cluster.set_aside.has(cluster.primary) and not cluster.shut_out.has(cluster.primary))
 
-  // A server that was shut out, and says that it accepts writes, is always shut out again.
-  claim every server in poll.writers() {
-    if cluster.shut_out.has(server) { result.shut_out.has(server) }
-  }
+  // A server that was shut out, and may be accepting writes, is always shut out again. Nobody is
+  // promoted in that round.
+  claim every server in cluster.revived { result.shut_out.has(server) and result.promote is none }
 
   // A failover that nothing holds up does go ahead. The primary is shut out,
   claim if is_free_to_go(old cluster, poll, has_waited)
@@ -173,6 +172,7 @@ pub fn decide(
 
   // a successor is chosen,
   claim if is_free_to_go(old cluster, poll, has_waited)
+      and cluster.revived.is_empty()
       and old cluster.phase is :choosing
       and if old cluster.switchover is some(switching) {
         poll.has_each_once()
@@ -189,6 +189,7 @@ pub fn decide(
   // and it's promoted.
   claim every each in poll.copies() {
     if is_free_to_go(old cluster, poll, has_waited)
+        and cluster.revived.is_empty()
         and poll.has_each_once()
         and old cluster.phase is :promoting(successor)
         and each.server == successor.server
@@ -269,6 +270,7 @@ pub fn decide(
       and not cluster.set_aside.has(cluster.primary)
       and poll.writers().is_empty()
       and not failover.knows_of_second_primary(cluster)
+      and cluster.revived.is_empty()
       and not cluster.is_primary_short)
 
   // So that's never on a server that is shut out, or is about to be.
@@ -370,7 +372,7 @@ fn judge_primary(
   proved require cluster.phase is :watching | :shutting_out and not cluster.is_switching_over()
 
   cluster.call_off_failover()
-  upkeep = Plan { shut_out: cluster.revived(poll), repoint: strays(cluster, poll) }
+  upkeep = Plan { shut_out: cluster.revived.keys(), repoint: strays(cluster, poll) }
   if cluster.is_primary_working(poll) { return upkeep }
 
   obstacle = failover.doubt_about_failure(cluster, poll)
@@ -384,7 +386,7 @@ fn judge_primary(
 
 // The driver's word isn't enough. Returns none unless a server that was shut out is still active.
 fn shut_out_again(cluster: Cluster, poll: Poll) -> Plan? {
-  var active = cluster.revived(poll)
+  var active = cluster.revived.keys()
   if poll.copy_in_contact_with(cluster.primary) is not none { active.push_unique(cluster.primary) }
   Plan { obstacle: :still_active(try active.first()), shut_out: active }
 }

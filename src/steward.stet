@@ -199,7 +199,15 @@ fn Steward.run_round(edit self, poll: Poll, wanted: [Request]) {
   claim every plan.decide(cluster, _, _, _, _) returned _ {
     @cluster is some(now)
       and identical(now.set_aside, cluster.set_aside)
+      and now.is_primary_short == cluster.is_primary_short
       and every server in cluster.shut_out { now.shut_out.has(server) }
+  }
+
+  // A server that may be accepting writes is forgotten only once its shut-out is confirmed.
+  claim every server: Name {
+    Driver.shut_out(_, server) returned :done or every plan.decide(cluster, _, _, _, _) returned _ {
+      not cluster.revived.has(server) or (@cluster is some(now) and now.revived.has(server))
+    }
   }
 
   // There's one plan, made from the poll, which the cluster has observed.
@@ -289,9 +297,10 @@ fn Steward.run_round(edit self, poll: Poll, wanted: [Request]) {
   @repoint(next.repoint, cluster.primary)
   if are_all_out and next.promote is some(successor) { @promote(successor, cluster, poll) }
 
-  // This can't wait for the next round, or a restart could resume writes on a shut-out server.
-  if cluster.switchover is not none and copy @cluster is some(now) and now != cluster {
-    @report(now)
+  // This can't wait for the next round, or a restart could resume writes on a shut-out server. And
+  // a `switchover` command may have no next round in which to save a repeated shut-out.
+  if copy @cluster is some(now) and now != cluster {
+    if cluster.switchover is not none { @report(now) }
     as_cleanup(() => @save(now))
   }
 }
@@ -347,7 +356,11 @@ fn Steward.shut_out(edit self, servers: [Name]) -> Bool {
       and (now.switchover == was.switchover
         or (servers.has(was.primary) and was.switchover?.step is not some(:drained(_))))
       and identical(now.set_aside, was.set_aside)
-      and every server in was.shut_out { now.shut_out.has(server) }
+      and now.is_primary_short == was.is_primary_short
+      and (every server in was.shut_out { now.shut_out.has(server) })
+      and every server in was.revived {
+        now.revived.has(server) or Driver.shut_out(_, server) returned :done
+      }
   }
 
   claim before Driver.shut_out(_, server) { servers.has(server) }

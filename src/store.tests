@@ -16,7 +16,7 @@ test "a failover is read back, and saved again with all that it had" {
   cluster = load("state") else panic("it was saved")
   expect cluster.phase == :promoting(Successor { server: "db3", era: 3 })
   save("state", cluster)
-  added = `,"retired":[],"is_primary_short":false}`
+  added = `,"retired":[],"revived":[],"is_primary_short":false}`
   expect io.read_text("state/state.json") == mid_failover.trim_suffix("}") + added + "\n"
 }
 
@@ -35,6 +35,8 @@ test "so is a switchover, at each step" {
     + `,"set_aside":{},"shut_out":`
     + out
     + `,"retired":`
+    + out
+    + `,"revived":`
     + out
     + `,"switchover":{"server":"db3","step":`
     + step

@@ -7,6 +7,7 @@ pub type Refusal = unlisted | under_way | primary_not_working | other_writer | u
 
 pub spec fn has_other_writer(cluster: Cluster, poll: Poll) -> Bool {
   failover.knows_of_second_primary(cluster)
+    or not cluster.revived.is_empty()
     or any server in poll.writers() { server != cluster.primary }
 }
 
