@@ -10,7 +10,7 @@ with World = world.Servers.new(3)
 
 // Every server has 100 records, and db1 has been failed over to db2.
 fn fail_over_to_db2() -> HostProcess {
-  World.write(100)
+  World.write(100 - World.server("db1").records.size)
   process = start_steward()
   crash("db1")
   wait(20s)
@@ -76,5 +76,58 @@ test "a shut-out that's confirmed in a command's last round is saved" with scena
     change("db1", (edit server) => server.is_up = true)
     expect result_of(command).exit_code == 0 and not World.server("db1").is_up
     expect status_has("db1 is shut out")
+  })
+}
+
+fn is_suspect(name: Str) -> Bool {
+  status_has("{name} is set aside: its records may not be the primary's")
+}
+
+// db1 is restored to 60 records, is seen to accept writes, and takes 10 before it's shut out.
+fn let_db1_overwrite() {
+  records = World.server("db1").records[..60]
+  World.put(Server { name: "db1", is_primary: true, records, refuses: ["shut-out"] })
+  wait(2s)
+  World.write(10)
+  wait(2s)
+  change("db1", (edit server) => server.refuses = [])
+  wait(2s)
+  expect not World.server("db1").is_up
+}
+
+test "a former primary that wrote over lost records is set aside until it's rebuilt"
+    with scenarios {
+  with_tool(() => {
+    World.write(100)
+    _ = start_steward()
+    expect result_of(ask_for_switchover("db2")).exit_code == 0
+    let_db1_overwrite()
+    World.put(Server { ..World.server("db1"), is_up: true, is_primary: false })
+    wait(2s)
+    expect is_suspect("db1") and count_of("repoint db1 db2") == 0
+
+    // It holds up no failover.
+    crash("db2")
+    wait(20s)
+    expect World.server("db3").accepts_writes() and count_of("repoint db1 db3") == 0
+
+    World.put(Server { name: "db1", source: "db3" })
+    wait(2s)
+    expect not is_suspect("db1") and not status_has("db1 is shut out")
+  })
+}
+
+test "so is a copy that it fed" with scenarios {
+  with_tool(() => {
+    World.grow_to(4)
+    World.write(60)
+    crash("db4")
+    _ = fail_over_to_db2()
+    change("db4", (edit server) => server.is_up = true)
+    let_db1_overwrite()
+    expect is_suspect("db4") and count_of("repoint db4 db2") == 0
+
+    World.put(Server { name: "db4", source: "db2" })
+    expect not is_suspect("db4")
   })
 }
