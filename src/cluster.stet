@@ -167,6 +167,17 @@ pub fn Cluster.observe(edit self, poll: Poll, max_lag: Lag) {
     }
   }
 
+  // A former primary whose next record would pass for one of an era that has ended is a suspect.
+  claim every report in poll.reports {
+    if poll.has_each_once()
+        and report.server != @primary
+        and @shut_out.has(report.server)
+        and report.answer is :answered(:primary(said))
+        and said.history.would_overwrite(@known) {
+      @set_aside.get(report.server) == :misled
+    }
+  }
+
   // No copy in service is taking records from a suspect, unless its era vouches for it.
   claim every report in poll.reports {
     if poll.has_each_once() and @is_in_service(report.server) { not @is_being_misled(report) }

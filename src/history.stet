@@ -44,6 +44,14 @@ pub spec fn History.inherits(self, count: Int, line: History) -> Bool {
   }
 }
 
+// Whether the next record of this history would have the same era and position as one that `line`
+// had before its latest era.
+pub spec fn History.would_overwrite(self, line: History) -> Bool {
+  any index in 0..line.eras.size - 1 {
+    line.eras[index].number == @era() and line.wrote(index, @position + 1)
+  }
+}
+
 // Whether this history has diverged from `line`: it has an era that `line` doesn't, or it stayed in
 // an era after `line` had left it. Being further along in the latest era of `line` isn't diverging,
 // since two servers are never asked at quite the same moment.
