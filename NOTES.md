@@ -24,6 +24,7 @@
    may be accepting writes.
 10. A steward never promotes a server that's on its `--never-promote` list.
 11. Silence never frees writes that the steward was holding back for lost records or another writer.
+12. A former primary seen writing over lost records is never repointed or promoted until it rejoins.
 
 ## Other rules that a user would notice
 - The steward knows no particular database. It reaches every server through the operator's driver.
@@ -78,9 +79,11 @@
 - A diverged copy rejoins once its history fits again. A primary that has lost records stays set
   aside while it's the primary, unless it's adopted.
 - A suspect is a server whose records may be wrong though its numbers fit: a primary that is or was
-  set aside, a second primary, or a copy in contact with a suspect, even through other copies. It's
-  set aside until it answers as a copy in the era of a sound primary. A suspect copy's records still
-  count toward the last known position. If no fit copy is left, the steward waits for a person.
+  set aside, a second primary, a shut-out server that's seen accepting writes short of the position
+  at which the era that it shows ended, or a copy in contact with a suspect, even through other
+  copies. It's set aside until it answers as a copy in the era of a sound primary. A suspect copy's
+  records still count toward the last known position. If no fit copy is left, the steward waits for
+  a person. A shut-out suspect holds up no failover once it's shut out again.
 - `adopt` refuses a server whose era is known to be another's, or that has lost records in its era,
   and says which era to give it. An earlier primary that lost nothing can be taken back as it is.
 - Adopting a suspect, other than a second primary, makes suspects of all the other servers.

@@ -223,6 +223,7 @@ pub fn Cluster.observe(edit self, poll: Poll, max_lag: Lag) {
   @observe_positions(poll)
   @observe_shortfall(poll, max_lag)
   prove if (old self).has_no_suspect() and not @set_aside.has(@primary) { @has_no_suspect() }
+  @suspect_overwriters(poll)
   @judge_others(poll)
   prove if poll.has_each_once() and (old self).has_no_suspect() and @has_no_new_suspect(poll) {
     @has_judged_by_history_alone(poll)
@@ -252,10 +253,12 @@ pub spec fn Cluster.has_no_suspect(self) -> Bool {
   every server: Name { not @is_suspect(server) }
 }
 
-// Whether the primary is sound, and any other server that accepts writes has been shut out.
+// Whether the primary is sound, and any other server that accepts writes has been shut out, and
+// isn't short of the end of its era.
 pub spec fn Cluster.has_no_new_suspect(self, poll: Poll) -> Bool {
   not @set_aside.has(@primary)
-    and every server in poll.writers() { server == @primary or @shut_out.has(server) }
+    and (every server in poll.writers() { server == @primary or @shut_out.has(server) })
+    and every report in poll.reports { not @is_overwriting(report) }
 }
 
 pub spec fn Cluster.has_judged_by_history_alone(self, poll: Poll) -> Bool {
@@ -512,6 +515,20 @@ fn Cluster.observe_shortfall(edit self, poll: Poll, max_lag: Lag) {
   }
 }
 
+// Whether this is a former primary that's writing other records in place of some that it has lost.
+pub fn Cluster.is_overwriting(self, report: Report) -> Bool {
+  report.server != @primary
+    and @shut_out.has(report.server)
+    and report.answer is :answered(:primary(said))
+    and said.history.ends_early_in(@known)
+}
+
+fn Cluster.suspect_overwriters(edit self, poll: Poll) {
+  for report in poll.reports {
+    if @is_overwriting(report) { @set_aside[report.server] = :misled }
+  }
+}
+
 // Sets aside or clears each server but the primary.
 fn Cluster.judge_others(edit self, poll: Poll) {
   claim @set_aside.get(@primary) == (old @set_aside).get(@primary)
@@ -618,7 +635,10 @@ fn Cluster.fault_of(self, report: Report, exposed: Set<Name>) -> Fault? {
       // The wrong records have the right numbers, so only a sound primary's era can clear a copy.
       is_cleared = not @set_aside.has(@primary) and replica.history.era() == @known.era()
       is_misled = exposed.has(report.server) and not is_cleared
-      if is_misled and (earlier == :misled or @set_aside.has(@primary)) { return :misled }
+
+      // After a loss of records, the numbers can't show where a history has diverged.
+      follows_loss = @set_aside.has(@primary) or replica.is_fed_by_any(@shut_out)
+      if is_misled and (earlier == :misled or follows_loss) { return :misled }
       if @has_diverged(report.server, replica.history) { return :diverged }
       if is_misled { :misled } else { none }
     }

@@ -249,3 +249,40 @@ test "a revived primary is forgotten once it's adopted or taken off the list, an
 
   expect cluster.revived.is_empty()
 }
+
+// db1 was shut out, and its era ended at position 5. The primary is db2.
+fn after_failover() -> Cluster {
+  known = history_of([(1, 0), (3, 5)], 8)
+  Cluster { primary: "db2", known, newest_era: 3, shut_out: Set.of(["db1"]) }
+}
+
+test "a former primary is a suspect just if it accepts writes short of the end of its era" {
+  (db1, is_short) = each(
+    (writer(first_era(0)), true),
+    (writer(first_era(4)), true),
+    (writer(first_era(5)), false),
+    (writer(first_era(6)), false),
+    (writer(history_of([(1, 0), (each(2, 4), 4)], 4)), false),
+    (copy_of("db2", first_era(4)), false),
+  )
+
+  var cluster = after_failover()
+  cluster.observe(poll_of([db1, silent(), copy_of("db1", first_era(0))]), max_lag: 50)
+  expect cluster.set_aside.keys().join(" ") == if is_short { "db1 db3" } else { "" }
+}
+
+test "it stays one however much it writes, and so does a copy that it has fed past that end" {
+  var cluster = after_failover()
+  rest = [silent(), silent()]
+  cluster.observe(poll_of([each(silent(), copy_of("db2", first_era(9)))] + rest), max_lag: 0)
+  cluster.observe(poll_of([writer(first_era(4))] + rest), max_lag: 0)
+  cluster.observe(
+    poll_of([writer(first_era(9)), silent(), copy_of("db1", first_era(9))]),
+    max_lag: 0,
+  )
+  for position in [9, 5] {
+    fallen_back = copy_of("db2", first_era(position), in_contact: false)
+    cluster.observe(poll_of([fallen_back, silent(), fallen_back]), max_lag: 0)
+    expect cluster.set_aside == Map.of_pairs([("db1", :misled), ("db3", :misled)])
+  }
+}

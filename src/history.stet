@@ -86,6 +86,16 @@ pub fn History.continues(self, earlier: History) -> Bool {
   not earlier.has_diverged_from(self) and earlier.position <= @position
 }
 
+// Whether this history stops short of the position at which its latest era ended in `line`.
+pub fn History.ends_early_in(self, line: History) -> Bool {
+  claim if @would_overwrite(line) { result }
+
+  era = @era()
+  any i in 1..line.eras.size {
+    line.eras[i - 1].number == era and @position < line.eras[i].after
+  }
+}
+
 // How many of the records of `line` this history had when its latest era began. From the first era
 // in which the two differ, their records do too.
 pub fn History.inherited_from(self, line: History) -> Position {
