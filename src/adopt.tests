@@ -124,6 +124,39 @@ test "a primary that lost records stays set aside once it's replaced, until it's
   })
 }
 
+test "it isn't cleared by being rewound, once it has shown a history that has diverged"
+    with scenarios {
+  with_tool(() => {
+    restore_db1()
+    crash("db1")
+    promote_by_hand("db2", 2)
+    expect adopt_by_hand("db2").exit_code == 0
+    _ = start_steward()
+
+    // It writes past the end of its era, as a second primary or in an era with the present number.
+    if each(false, true) {
+      change("db1", (edit server) => server.is_up = true)
+      World.write(2)
+      wait(2s)
+    } else {
+      World.put(Server { ..World.server("db1"), eras: [(1, 0), (2, 4)] })
+    }
+
+    World.put(Server { ..World.server("db1"), is_up: true, is_primary: false })
+    wait(2s)
+    expect run_command("{options()} status").stdout.contains("db1 is set aside: its history has")
+
+    records = World.server("db1").records[..4]
+    World.put(Server { name: "db1", records })
+    wait(2s)
+    expect World.commands() == ["repoint db3 db2"]
+    expect run_command("{options()} status").stdout.contains("db1 is set aside: its records may")
+
+    World.put(Server { name: "db1", source: "db2" })
+    expect run_command("{options()} status").exit_code == 0
+  })
+}
+
 fn needs_era_above(era: Int, name: Str) -> CommandResult {
   refusal("can't adopt {name}: its era isn't its own, so give it one above {era} first")
 }
