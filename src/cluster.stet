@@ -289,19 +289,20 @@ pub spec fn Cluster.is_being_misled(self, report: Report) -> Bool {
 }
 
 // Whether a server other than the primary stands as its report calls for. `earlier` is why it was
-// set aside until then.
+// set aside until then. A suspect stays one until it's a sound copy in a sound primary's era.
 pub spec fn Cluster.has_judged(self, report: Report, earlier: Fault?) -> Bool {
   fault = @set_aside.get(report.server)
+  was_suspect = earlier is not none and earlier != :diverged
   match report.answer {
     :silent(_) => fault == earlier
-    :answered(:primary(_)) => @shut_out.has(report.server) or fault == :second_primary
+    :answered(:primary(_)) => (@shut_out.has(report.server) or fault == :second_primary)
+      and (not was_suspect or @is_suspect(report.server))
     :answered(:replica(replica)) => {
-      was_suspect = earlier is some(:misled | :second_primary)
       is_misled = (was_suspect and not @vouches_for(replica))
         or (@set_aside.has(@primary) and replica.in_contact and replica.source == @primary)
       may_be_misled = replica.in_contact and not @vouches_for(replica)
       if @has_diverged(report.server, replica.history) {
-        fault is not none
+        fault is not none and (not was_suspect or @is_suspect(report.server))
       } else if is_misled {
         fault == :misled
       } else {
