@@ -76,8 +76,8 @@
   promoted.
 - A copy that shows a later era than the primary has counts as diverged. A diverged copy's records
   don't count toward the last known position.
-- A diverged copy rejoins once its history fits again. A primary that has lost records stays set
-  aside while it's the primary, unless it's adopted.
+- A diverged copy rejoins once its history fits again, unless it was already a suspect. A primary
+  that has lost records stays set aside while it's the primary, unless it's adopted.
 - A suspect is a server whose records may be wrong though its numbers fit: a primary that is or was
   set aside, a second primary, a shut-out server that's seen accepting writes short of the position
   at which the era that it shows ended, or a copy in contact with a suspect, even through other
@@ -86,7 +86,8 @@
   a person. A shut-out suspect holds up no failover once it's shut out again.
 - `adopt` refuses a server whose era is known to be another's, or that has lost records in its era,
   and says which era to give it. An earlier primary that lost nothing can be taken back as it is.
-- Adopting a suspect, other than a second primary, makes suspects of all the other servers.
+- Adopting a suspect makes suspects of all the other servers, unless it's set aside as a second
+  primary or as a diverged copy.
 - Every sound copy is pointed straight at the primary, so a chain of copies isn't kept. Nobody is
   repointed during a failover or a switchover that's going ahead, or to a primary that is set aside,
   says that it's a copy, or is silent while there's a second one.

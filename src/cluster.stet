@@ -7,7 +7,8 @@ import ./poll { Name, Poll, Replica, Report, Standby }
 pub type Fault =
   | diverged
   | second_primary
-  | misled  // It may have the wrong records, though its numbers fit.
+  | misled            // It may have the wrong records, though its numbers fit.
+  | diverged_suspect  // It may have wrong records from before the point where its numbers differ.
 
 // How far a failover has got. Until it ends, `Cluster.primary` is the old primary.
 pub type Phase = watching | shutting_out | choosing | promoting(Successor)
@@ -604,6 +605,7 @@ fn Cluster.faults_after(self, poll: Poll, exposed: Set<Name>) -> Map<Name, Fault
       :diverged => true
       :second_primary => poll.writers().has(server) and not @shut_out.has(server)
       :misled => exposed.has(server)
+      :diverged_suspect => @is_suspect(server)
     }
   }
 
@@ -640,7 +642,10 @@ fn Cluster.fault_of(self, report: Report, exposed: Set<Name>) -> Fault? {
       // After a loss of records, the numbers can't show where a history has diverged.
       follows_loss = @set_aside.has(@primary) or replica.is_fed_by_any(@shut_out)
       if is_misled and (earlier == :misled or follows_loss) { return :misled }
-      if @has_diverged(report.server, replica.history) { return :diverged }
+      if @has_diverged(report.server, replica.history) {
+        return if earlier is none or earlier == :diverged { :diverged } else { :diverged_suspect }
+      }
+
       if is_misled { :misled } else { none }
     }
   }
