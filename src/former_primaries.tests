@@ -131,3 +131,32 @@ test "so is a copy that it fed" with scenarios {
     expect not is_suspect("db4")
   })
 }
+
+test "a switchover is called off before it stops writes, if a former primary can't be shut out"
+    with scenarios {
+  with_tool(() => {
+    process = fail_over_to_db2()
+    if each(false, true) { process.signal(:kill) }
+    hangs = each(false, true)
+    change("db1", (edit server) => {
+      if hangs { server.hangs_on = ["shut-out"] } else { server.refuses = ["shut-out"] }
+    })
+
+    before = World.commands()
+    why = if hangs { "the driver timed out" } else { "the driver exited with 1" }
+    expect result_of(ask_for_switchover("db3")) == called_off("db1 couldn't be shut out: {why}")
+    expect World.commands() == before + ["shut-out db1"]
+    expect World.server("db2").accepts_writes() and status_has("db1 is shut out")
+  })
+}
+
+test "otherwise that's shut out both then and just before the promotion" with scenarios {
+  with_tool(() => {
+    _ = fail_over_to_db2()
+    before = World.commands()
+    expect result_of(ask_for_switchover("db1")).stderr.ends_with("in contact with the primary")
+    expect result_of(ask_for_switchover("db3")).exit_code == 0
+    expect World.commands()[before.size..].join(", ")
+      == "shut-out db1, stop-writes db2, shut-out db2, shut-out db1, shut-out db2, promote db3 3"
+  })
+}
