@@ -100,9 +100,10 @@ pub fn decide(
       and not failover.is_primary_feeding(cluster, poll)
   }
 
-  // Each earlier primary is shut out again first, unless it has just answered as a copy.
+  // Each earlier primary is shut out again first, unless it has just answered as a copy. So it is
+  // before writes are stopped, or a switchover could find out too late that it can't be.
   claim every server in cluster.shut_out {
-    if result.promote is not none and server != cluster.primary {
+    if (result.promote is not none or result.stop_writes) and server != cluster.primary {
       result.shut_out.has(server) or any each in poll.copies() { each.server == server }
     }
   }

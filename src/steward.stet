@@ -266,6 +266,13 @@ fn Steward.run_round(edit self, poll: Poll, wanted: [Request]) {
     }
   }
 
+  // So does stopping the primary's writes.
+  claim before Driver.stop_writes(_, _) {
+    any plan.decide(_, _, _, _, _) returned next {
+      every server in next.shut_out { Driver.shut_out(_, server) returned :done }
+    }
+  }
+
   // And nothing but such a confirmation marks a server as shut out.
   claim before Cluster.note_shut_out(_, server) { Driver.shut_out(_, server) returned :done }
 
