@@ -94,6 +94,8 @@
 - A switchover runs `stop-writes` in each round in which the primary says that it accepts writes.
   If the primary says so again before it's shut out, or more records turn up, the wait starts over,
   with what's left of the patience.
+- Before each `stop-writes`, every earlier primary that doesn't answer as a copy is shut out again.
+  That doesn't use up the patience. If any fails, the switchover is called off, and names the first.
 - A switchover's shut-out that wasn't confirmed is run again even if the primary is silent, since it
   may have worked. That's not done while a copy is in contact with it, or if the successor has since
   answered without all the records applied. While the primary answers, so must the successor.

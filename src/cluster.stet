@@ -32,6 +32,7 @@ pub type Setback =
   | successor_set_aside
   | other_writer
   | successor_barred  // It began under another list of servers that are never to be promoted.
+  | shut_out_failed(server: Name, why: Text)  // on an earlier primary
 
 pub type Cluster {
   pub readonly primary: Name,

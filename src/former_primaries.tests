@@ -160,3 +160,15 @@ test "otherwise that's shut out both then and just before the promotion" with sc
       == "shut-out db1, stop-writes db2, shut-out db2, shut-out db1, shut-out db2, promote db3 3"
   })
 }
+
+test "a signal during the first of those only interrupts the switchover" with scenarios {
+  with_tool(() => {
+    fail_over_to_db2().signal(:kill)
+    change("db1", (edit server) => server.hangs_on = ["shut-out"])
+    command = launch_switchover("db3")
+    wait(5s)
+    command.signal(:term)
+    expect command.wait_for_exit(10s) == 143 and status_has("switching over from db2 to db3")
+    expect count_of("stop-writes db2") == 0
+  })
+}

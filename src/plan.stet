@@ -9,7 +9,7 @@ pub data Plan {
   shut_out: List<Name> = [],
   repoint: List<Name> = [],    // the copies to point at the primary
   promote: Successor? = none,  // only once all of `shut_out` has succeeded
-  stop_writes: Bool = false,   // on the primary
+  stop_writes: Bool = false,   // on the primary, and likewise
   resume_writes: Bool = false,
   obstacle: Obstacle? = none,
 }
@@ -329,7 +329,7 @@ fn hand_over(
 
   if poll.writers().has(cluster.primary) {
     cluster.move_switchover_to(:draining)
-    return Plan { stop_writes: true }
+    return Plan { shut_out: earlier_primaries(cluster, poll), stop_writes: true }
   }
 
   if switchover.obstacle_to_shutting_out(switching, cluster, poll) is some(obstacle) {
@@ -457,11 +457,12 @@ fn promote(
   era = failover.next_era(cluster) else return Plan { obstacle: :no_era_left }
   successor = Successor { ..chosen, era: max(chosen.era, era) }
   cluster.name_successor(successor)
+  Plan { shut_out: earlier_primaries(cluster, poll), promote: successor }
+}
 
-  // The primary of an earlier failover may have been switched on where the steward can't see it.
-  earlier =
-    cluster.shut_out.keys().filter(server => server != cluster.primary and not poll.is_copy(server))
-  Plan { shut_out: earlier, promote: successor }
+// Those that may have been switched on where the steward can't see them.
+fn earlier_primaries(cluster: Cluster, poll: Poll) -> List<Name> {
+  cluster.shut_out.keys().filter(server => server != cluster.primary and not poll.is_copy(server))
 }
 
 // The copies that should follow the primary and don't. They're repointed even if the steward can't

@@ -1,7 +1,7 @@
 // The loop. Each round polls the servers, decides what to do, saves that, and then does it.
 import error
 import tasks
-import ./cluster { Cluster, Successor, Switchover }
+import ./cluster { Cluster, Setback, Successor, Switchover }
 import ./driver { Driver, Outcome, max_commands_at_once }
 import ./history { Lag }
 import ./journal { Journal }
@@ -292,17 +292,22 @@ fn Steward.run_round(edit self, poll: Poll, wanted: [Request]) {
   if cluster.phase is :shutting_out { @patient_since = none }
   @cluster = cluster
 
-  // From here on, only a confirmed shut-out or a failure to stop writes changes it.
+  // From here on, only a confirmed shut-out or a call-off changes it.
   prove if old @cluster is some(was) { cluster.carries_on_from(was, @config.max_lag) }
   @report(cluster)
   if next.obstacle is some(obstacle) { @journal.say(wording.describe_obstacle(obstacle)) }
 
   if next.has_commands() or @saved != cluster { @save(cluster) }
-  are_all_out = @shut_out(next.shut_out)
-  if next.stop_writes { @stop_writes(cluster.primary) }
+  began = Clock.monotonic()
+  failure = @shut_out(next.shut_out)
+  if next.stop_writes {
+    @extend_patience(Clock.monotonic() - began)
+    if failure is some(setback) { @call_off(setback) } else { @stop_writes(cluster.primary) }
+  }
+
   if next.resume_writes { @resume_writes(cluster.primary) }
   @repoint(next.repoint, cluster.primary)
-  if are_all_out and next.promote is some(successor) { @promote(successor, cluster, poll) }
+  if failure is none and next.promote is some(successor) { @promote(successor, cluster, poll) }
 
   // This can't wait for the next round, or a restart could resume writes on a shut-out server. And
   // a `switchover` command may have no next round in which to save a repeated shut-out.
@@ -346,14 +351,19 @@ fn Steward.has_waited(edit self, cluster: Cluster, poll: Poll) -> Bool {
   (@handing_over_since else @patient_since) is some(since) and now - since >= @config.patience
 }
 
+// Otherwise a slow shut-out of an earlier primary would leave a switchover no time for its wait.
+fn Steward.extend_patience(edit self, extra: Duration) {
+  if edit @handing_over_since is some(since) { since += extra }
+}
+
 fn Steward.save(edit self, cluster: Cluster) {
   @saved = none  // A save that fails may still have replaced the file.
   store.save(@config.folder, cluster)
   @saved = cluster
 }
 
-// Returns whether that was confirmed for all of them.
-fn Steward.shut_out(edit self, servers: [Name]) -> Bool {
+// Returns the first failure, or none if that was confirmed for all of them.
+fn Steward.shut_out(edit self, servers: [Name]) -> Setback? {
   claim if old @cluster is some(was) {
     @cluster is some(now)
       and now.primary == was.primary
@@ -372,7 +382,7 @@ fn Steward.shut_out(edit self, servers: [Name]) -> Bool {
 
   claim before Driver.shut_out(_, server) { servers.has(server) }
   claim before Cluster.note_shut_out(_, server) { Driver.shut_out(_, server) returned :done }
-  claim if result {
+  claim if result is none {
     every server in servers { Driver.shut_out(_, server) returned :done }
   }
 
@@ -388,7 +398,11 @@ fn Steward.shut_out(edit self, servers: [Name]) -> Bool {
     if outcome is :done and edit @cluster is some(cluster) { cluster.note_shut_out(servers[index]) }
   }
 
-  outcomes.all(outcome => outcome is :done)
+  for index, outcome in outcomes {
+    if outcome is :failed(why) { return :shut_out_failed(servers[index], why) }
+  }
+
+  none
 }
 
 // The old primary is shut out once more first. The earlier confirmation may be hours old, or from
@@ -433,11 +447,13 @@ fn Steward.stop_writes(edit self, primary: Name) {
   }
 
   @journal.say("stopping writes on {primary}")
-  :failed(why) = @config.driver.stop_writes(primary) else return
+  if @config.driver.stop_writes(primary) is :failed(why) { @call_off(:stop_failed(why)) }
+}
 
+fn Steward.call_off(edit self, setback: Setback) {
   // A signal only interrupts the switchover.
   if not tasks.is_canceled() and edit @cluster is some(cluster) and cluster.is_handing_over() {
-    cluster.move_switchover_to(:called_off(:stop_failed(why)))
+    cluster.move_switchover_to(:called_off(setback))
   }
 }
 

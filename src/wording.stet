@@ -82,6 +82,7 @@ pub table describe_refusal(refusal: Refusal) -> Str {
 pub fn describe_setback(setback: Setback) -> Text {
   match setback {
     :stop_failed(why) => "the primary's writes couldn't be stopped: {why}"
+    :shut_out_failed(server, why) => "{server} couldn't be shut out: {why}"
     :out_of_patience => "the patience ran out"
     :primary_set_aside => "the primary was set aside"
     :successor_set_aside => "the successor was set aside"
