@@ -208,6 +208,31 @@ test "nobody is adopted in an era that a successor was given" with scenarios {
   })
 }
 
+test "nor in an era before the present primary's, even an earlier primary that lost nothing"
+    with scenarios {
+  with_tool(() => {
+    World.write(100)
+    process = start_steward()
+    for name in ["db1", "db2"] {
+      crash(name)
+      wait(20s)
+      World.write(50)
+    }
+
+    process.signal(:kill)
+    crash("db3")
+    change("db1", (edit server) => server.is_up = true)
+    if each(true, false) { promote_by_hand("db1", 2) }
+    World.write(60)
+    saved = read_file("state/state.json")
+    expect adopt_by_hand("db1") == needs_era_above(3, "db1")
+    expect read_file("state/state.json") == saved
+
+    promote_by_hand("db1", 4)
+    expect adopt_by_hand("db1").exit_code == 0
+  })
+}
+
 test "only the one server that accepts writes can be adopted" with scenarios {
   with_tool(() => {
     expect adopt_by_hand("db4") == refusal("can't adopt db4: it isn't one of the servers")
