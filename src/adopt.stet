@@ -6,8 +6,9 @@ import ./poll { Name }
 import ./steward { Config }
 import ./store
 
-// Whether the present era keeps its writer and its records, and a successor's era stays its own.
-// Otherwise different records could have the same numbers, and a diverged copy would look sound.
+// Whether no era that has ended gets more records, the present one keeps its writer and its
+// records, and a successor's era stays its own. Otherwise different records could have the same
+// numbers, and a diverged copy would look sound.
 pub spec fn keeps_eras_apart(now: Cluster, was: Cluster) -> Bool {
   is_same_line = now.primary == was.primary
     and not was.set_aside.has(was.primary)
@@ -15,7 +16,9 @@ pub spec fn keeps_eras_apart(now: Cluster, was: Cluster) -> Bool {
   takes_successors_era = was.phase is :promoting(successor)
     and now.known.era() == successor.era
     and now.primary != successor.server
-  (now.known.era() != was.known.era() or is_same_line) and not takes_successors_era
+  now.known.era() >= was.known.era()
+    and (now.known.era() != was.known.era() or is_same_line)
+    and not takes_successors_era
 }
 
 // Takes the server's history as the true one, and gives up any change of primary that's under way.
