@@ -84,8 +84,9 @@
   copies. It's set aside until it answers as a copy in the era of a sound primary. A suspect copy's
   records still count toward the last known position. If no fit copy is left, the steward waits for
   a person. A shut-out suspect holds up no failover once it's shut out again.
-- `adopt` refuses a server whose era is known to be another's, or that has lost records in its era,
-  and says which era to give it. An earlier primary that lost nothing can be taken back as it is.
+- `adopt` refuses a server whose era is before the present primary's or known to be another's, or
+  that has lost records in its era, and says which era to give it. Until a failover ends, its old
+  primary is still the present one, and can be taken back as it is if it lost nothing.
 - Adopting a suspect makes suspects of all the other servers, unless it's set aside as a second
   primary or as a diverged copy.
 - Every sound copy is pointed straight at the primary, so a chain of copies isn't kept. Nobody is

@@ -386,9 +386,10 @@ pub fn Cluster.last_era_in_use(self) -> EraNumber {
 }
 
 // Whether this server, which accepts writes, may have all the records of its era. It doesn't if it
-// has lost some, or if another server was given that number.
+// has lost some, or if another server was given that number. Who had an earlier era isn't kept.
 pub fn Cluster.may_own_era(self, server: Name, history: History) -> Bool {
   era = history.era()
+  if era < @known.era() { return false }
   if @phase is :promoting(successor) and era == successor.era {
     return server == successor.server and era != @known.era()
   }
@@ -398,12 +399,7 @@ pub fn Cluster.may_own_era(self, server: Name, history: History) -> Bool {
     return era > @newest_era or @set_aside.has(server) or @shut_out.has(server)
   }
 
-  if @set_aside.has(server) { return false }
-  if era == @known.era() { return server == @primary and history.continues(@known) }
-
-  // An earlier primary can be taken back, if it still has all that it passed on.
-  @shut_out.has(server)
-    and @known.eras.any(later => later.number > era and later.after <= history.position)
+  server == @primary and not @set_aside.has(server) and history.continues(@known)
 }
 
 // Takes this server's history as the true one. If its records were in doubt, the others' now are.

@@ -205,14 +205,19 @@ test "an era belongs to the server that began it, while that has its records" {
   expect not cluster.may_own_era(each("db1", "db3"), present)
   expect not cluster.may_own_era("db2", history_of([(1, 0), (3, 5)], 7))
 
-  expect cluster.may_own_era("db1", first_era(each(5, 6)))
-  expect not cluster.may_own_era("db1", first_era(4))
+  expect not cluster.may_own_era("db1", first_era(each(4, 5, 6)))
   expect not cluster.may_own_era(each("db2", "db3"), first_era(5))
 
   by_hand = history_of([(1, 0), (4, 5)], 5)
   expect cluster.may_own_era(each("db1", "db2", "db3"), by_hand)
   cluster.observe(poll_of([silent(), silent(), writer(by_hand)]), max_lag: 0)
   expect cluster.may_own_era("db3", by_hand) and not cluster.may_own_era("db2", by_hand)
+}
+
+test "a successor's era isn't its own once the old primary has begun a later one" {
+  var cluster = promoting_db2()
+  cluster.observe(poll_of([writer(history_of([(1, 0), (4, 5)], 5)), silent()]), max_lag: 0)
+  expect not cluster.may_own_era("db2", history_of([(1, 0), (3, 5)], 5))
 }
 
 test "any one thing that's amiss needs attention" {
