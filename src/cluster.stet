@@ -131,9 +131,7 @@ pub fn Cluster.observe(edit self, poll: Poll, max_lag: Lag) {
   // listed.
   claim every server: Name {
     @revived.has(server)
-      == (@shut_out.has(server)
-        and (poll.writers().has(server)
-          or ((old @revived).has(server) and poll.has(server) and not poll.is_copy(server))))
+      == (@shut_out.has(server) and may_be_writing(server, poll, (old @revived).has(server)))
   }
 
   // The last known position never goes back while the primary is the same, and no era is dropped.
@@ -169,17 +167,6 @@ pub fn Cluster.observe(edit self, poll: Poll, max_lag: Lag) {
     }
   }
 
-  // A former primary whose next record would pass for one of an era that has ended is a suspect.
-  claim every report in poll.reports {
-    if poll.has_each_once()
-        and report.server != @primary
-        and @shut_out.has(report.server)
-        and report.answer is :answered(:primary(said))
-        and said.history.would_overwrite(@known) {
-      @set_aside.get(report.server) == :misled
-    }
-  }
-
   // No copy in service is taking records from a suspect, unless its era vouches for it.
   claim every report in poll.reports {
     if poll.has_each_once() and @is_in_service(report.server) { not @is_being_misled(report) }
@@ -198,9 +185,7 @@ pub fn Cluster.observe(edit self, poll: Poll, max_lag: Lag) {
     }
   }
 
-  @set_aside.retain((server, _) => poll.has(server))
-  @revived.retain(server => poll.has(server) and not poll.is_copy(server))
-  @shut_out.retain(server => server == @primary or poll.has(server))
+  @forget_unlisted(poll)
   @observe_eras(poll)
   @observe_promotion(poll, max_lag)
   prove every report in poll.reports {
@@ -225,16 +210,20 @@ pub fn Cluster.observe(edit self, poll: Poll, max_lag: Lag) {
   @observe_positions(poll)
   @observe_shortfall(poll, max_lag)
   prove if (old self).has_no_suspect() and not @set_aside.has(@primary) { @has_no_suspect() }
-  @suspect_overwriters(poll)
   @judge_others(poll)
   prove if poll.has_each_once() and (old self).has_no_suspect() and @has_no_new_suspect(poll) {
     @has_judged_by_history_alone(poll)
   }
 
+  @observe_revivals(poll)
   @readmit(poll)
   @retired.retain(server => @shut_out.has(server))
-  @revived.extend(poll.writers().filter(server => @shut_out.has(server)))
   if @is_calling_off() and poll.writers().has(@primary) { @switchover = none }
+}
+
+// `was_writing` says whether it may have been before this poll.
+pub spec fn may_be_writing(server: Name, poll: Poll, was_writing: Bool) -> Bool {
+  (poll.writers().has(server) or (was_writing and poll.has(server))) and not poll.is_copy(server)
 }
 
 // Whether the primary's own report shows that it has lost records or diverged.
@@ -297,8 +286,13 @@ pub spec fn Cluster.has_judged(self, report: Report, earlier: Fault?) -> Bool {
   was_suspect = earlier is not none and earlier != :diverged
   match report.answer {
     :silent(_) => fault == earlier
-    :answered(:primary(_)) => (@shut_out.has(report.server) or fault == :second_primary)
-      and (not was_suspect or @is_suspect(report.server))
+    :answered(:primary(said)) => if not @shut_out.has(report.server) {
+      fault == :second_primary
+    } else if said.history.would_overwrite(@known) {
+      fault == :misled
+    } else {
+      not was_suspect or @is_suspect(report.server)
+    }
     :answered(:replica(replica)) => {
       is_misled = (was_suspect and not @vouches_for(replica))
         or (@set_aside.has(@primary) and replica.in_contact and replica.source == @primary)
@@ -312,6 +306,26 @@ pub spec fn Cluster.has_judged(self, report: Report, earlier: Fault?) -> Bool {
       }
     }
   }
+}
+
+fn Cluster.forget_unlisted(edit self, poll: Poll) {
+  claim every report in poll.reports {
+    @set_aside.get(report.server) == (old @set_aside).get(report.server)
+  }
+
+  claim if (old self).has_no_suspect() { @has_no_suspect() }
+  claim every server: Name {
+    @shut_out.has(server)
+      == ((old @shut_out).has(server) and (server == @primary or poll.has(server)))
+  }
+
+  claim every server: Name {
+    @revived.has(server) == ((old @revived).has(server) and poll.has(server))
+  }
+
+  @set_aside.retain((server, _) => poll.has(server))
+  @revived.retain(server => poll.has(server))
+  @shut_out.retain(server => server == @primary or poll.has(server))
 }
 
 // As a copy, the successor doesn't use up its own era, so a promotion that stopped halfway is
@@ -522,10 +536,19 @@ pub fn Cluster.is_overwriting(self, report: Report) -> Bool {
     and said.history.ends_early_in(@known)
 }
 
-fn Cluster.suspect_overwriters(edit self, poll: Poll) {
-  for report in poll.reports {
-    if @is_overwriting(report) { @set_aside[report.server] = :misled }
+// The servers that are suspects because of the writes that they accept in this poll.
+fn Cluster.new_suspects(self, poll: Poll) -> Set<Name> {
+  claim every server in result { poll.writers().has(server) }
+  claim every server in poll.writers() {
+    server == @primary or @shut_out.has(server) or result.has(server)
   }
+
+  claim every report in poll.reports { not @is_overwriting(report) or result.has(report.server) }
+  claim if @has_no_new_suspect(poll) { result.is_empty() }
+
+  rivals = poll.writers().filter(server => server != @primary and not @shut_out.has(server))
+  overwriters = poll.reports.filter(report => @is_overwriting(report)).map(report => report.server)
+  Set.of(rivals + overwriters)
 }
 
 // Sets aside or clears each server but the primary.
@@ -547,8 +570,9 @@ fn Cluster.judge_others(edit self, poll: Poll) {
     @has_judged_by_history_alone(poll)
   }
 
-  rivals = poll.writers().filter(server => server != @primary and not @shut_out.has(server))
-  exposed = poll.with_followers(@suspects().union(Set.of(rivals)))
+  newcomers = @new_suspects(poll)
+  exposed = poll.with_followers(@suspects().union(newcomers))
+  prove every each in poll.copies() { not (poll.has_each_once() and newcomers.has(each.server)) }
   prove every report in poll.reports {
     if poll.has_each_once() and report.answer is :answered(:replica(replica)) {
       exposed.has(report.server) == (@is_suspect(report.server) or replica.is_fed_by_any(exposed))
@@ -556,7 +580,7 @@ fn Cluster.judge_others(edit self, poll: Poll) {
   }
 
   prove if @has_no_suspect() and @has_no_new_suspect(poll) { exposed.is_empty() } by {
-    prove rivals.is_empty()
+    prove newcomers.is_empty()
   }
 
   spec start = self
@@ -596,6 +620,10 @@ proof fn fault_is_right(start: Cluster, end: Cluster, report: Report, exposed: S
 }
 
 fn Cluster.faults_after(self, poll: Poll, exposed: Set<Name>) -> Map<Name, Fault> {
+  proved require every report in poll.reports {
+    not @is_overwriting(report) or exposed.has(report.server)
+  }
+
   claim result.get(@primary) == @set_aside.get(@primary)
   claim every server, fault in result {
     @set_aside.get(server) == fault or match fault {
@@ -630,6 +658,7 @@ fn Cluster.fault_of(self, report: Report, exposed: Set<Name>) -> Fault? {
   earlier = @set_aside.get(report.server)
   match report.answer {
     :silent(_) => earlier
+    :answered(:primary(_)) if @is_overwriting(report) => :misled
     :answered(:primary(_)) => if @shut_out.has(report.server) { earlier } else { :second_primary }
     :answered(:replica(replica)) => {
       // The wrong records have the right numbers, so only a sound primary's era can clear a copy.
@@ -646,6 +675,19 @@ fn Cluster.fault_of(self, report: Report, exposed: Set<Name>) -> Fault? {
       if is_misled { :misled } else { none }
     }
   }
+}
+
+fn Cluster.observe_revivals(edit self, poll: Poll) {
+  claim every server: Name {
+    @revived.has(server)
+      == (((old @revived).has(server) or (@shut_out.has(server) and poll.writers().has(server)))
+        and not poll.is_copy(server))
+  }
+
+  claim every each in poll.copies() { not @revived.has(each.server) }
+
+  @revived.extend(poll.writers().filter(server => @shut_out.has(server)))
+  @revived.retain(server => not poll.is_copy(server))
 }
 
 // An old primary rejoins only once a person has brought it up to the present era.

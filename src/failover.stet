@@ -191,6 +191,14 @@ pub fn obstacle_to_taking_over(
   poll: Poll,
   max_lag: Lag,
 ) -> Obstacle? {
+  claim if result is none {
+    any each in poll.copies() {
+      each.server == server
+        and is_fit(each, cluster, poll, max_lag)
+        and each.replica.applied == each.replica.history.position
+    }
+  }
+
   standby = cluster.sound_copies(poll).first_where(each => each.server == server)
     else return :successor_unavailable
 

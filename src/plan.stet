@@ -462,6 +462,13 @@ fn promote(
 
 // Those that may have been switched on where the steward can't see them.
 fn earlier_primaries(cluster: Cluster, poll: Poll) -> List<Name> {
+  claim not result.has(cluster.primary) and every server in result { cluster.shut_out.has(server) }
+  claim every server in cluster.shut_out {
+    server == cluster.primary
+      or result.has(server)
+      or any each in poll.copies() { each.server == server }
+  }
+
   cluster.shut_out.keys().filter(server => server != cluster.primary and not poll.is_copy(server))
 }
 

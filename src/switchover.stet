@@ -69,6 +69,12 @@ pub fn setback(
 
 // Why the primary, which doesn't say that it accepts writes, can't be shut out yet.
 pub fn obstacle_to_shutting_out(switching: Switchover, cluster: Cluster, poll: Poll) -> Obstacle? {
+  claim if result is none and not is_drained(switching.server, cluster, poll) {
+    switching.step == :drained(cluster.known.position)
+      and not poll.is_copy(cluster.primary)
+      and not failover.is_primary_feeding(cluster, poll)
+  }
+
   if poll.history_as_copy(cluster.primary) is some(history) {
     if history.position < cluster.known.position { return :primary_trails }
   } else {
