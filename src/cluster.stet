@@ -361,6 +361,10 @@ pub fn Successor.history_if_promoted(self, poll: Poll) -> History? {
 // A failover ends when the successor has been promoted, unless it lacks too many of the known
 // records. Then it's judged as any second primary is.
 fn Cluster.observe_promotion(edit self, poll: Poll, max_lag: Lag) {
+  claim every server in old @shut_out {
+    @shut_out.has(server) or (server == @primary and @phase != old @phase)
+  }
+
   :promoting(successor) = @phase else return
   history = successor.history_if_promoted(poll) else return
   if @known.position - history.inherited_from(@known) <= @allowed_lag(max_lag) {
@@ -687,7 +691,7 @@ fn Cluster.observe_revivals(edit self, poll: Poll) {
   claim every each in poll.copies() { not @revived.has(each.server) }
 
   @revived.extend(poll.writers().filter(server => @shut_out.has(server)))
-  @revived.retain(server => not poll.is_copy(server))
+  for each in poll.copies() { @revived.swap_remove(each.server) }
 }
 
 // An old primary rejoins only once a person has brought it up to the present era.

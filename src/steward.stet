@@ -300,6 +300,10 @@ fn Steward.run_round(edit self, poll: Poll, wanted: [Request]) {
   if next.has_commands() or @saved != cluster { @save(cluster) }
   began = Clock.monotonic()
   failure = @shut_out(next.shut_out)
+  prove if old @cluster is some(was) {
+    @cluster is some(now) and now.carries_on_from(was, @config.max_lag)
+  }
+
   if next.stop_writes {
     @extend_patience(Clock.monotonic() - began)
     if failure is some(setback) { @call_off(setback) } else { @stop_writes(cluster.primary) }
@@ -451,6 +455,16 @@ fn Steward.stop_writes(edit self, primary: Name) {
 }
 
 fn Steward.call_off(edit self, setback: Setback) {
+  claim if old @cluster is some(was) {
+    @cluster is some(now)
+      and now.differs_only_in_phase(was)
+      and now.phase == was.phase
+      and (now.switchover == was.switchover
+        or (was.is_handing_over()
+          and now.is_calling_off()
+          and now.switchover?.server == was.switchover?.server))
+  }
+
   // A signal only interrupts the switchover.
   if not tasks.is_canceled() and edit @cluster is some(cluster) and cluster.is_handing_over() {
     cluster.move_switchover_to(:called_off(setback))
