@@ -1,11 +1,7 @@
 # Notes
 
 ## Open questions about the spec
-1. What if a steward starts on a saved failover or switchover whose successor is on its
-   `--never-promote` list? Rule 10 forbids promoting it, and rule 3 forbids choosing another. So for
-   now a switchover whose shut-out isn't confirmed is called off. Otherwise the steward says
-   `waiting: the successor is never to be promoted`, and **nobody accepts writes** until a person
-   takes it off the list or adopts a server.
+None.
 
 ## Rules that must always hold
 1. No copy is promoted until the old primary is confirmed shut out.

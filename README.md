@@ -23,7 +23,7 @@ over to another:
 | `watch` | Polls all the servers at once, acts, and logs each change on standard error, until a signal stops it. |
 | `status` | Polls once, prints what it finds, and changes nothing. It exits with 3 if anything needs attention. Give it the same options as `watch`. |
 | `switchover SERVER` | Makes that copy the primary, without losing a record. It works with or without `watch`. |
-| `adopt SERVER` | Takes that server as the primary, and gives up any failover or switchover. It has to be the only one that accepts writes, in an era of its own. |
+| `adopt SERVER` | Takes that server as the primary, and gives up any failover or switchover. It has to be the only one that accepts writes, in an era of its own that isn't before the present primary's. |
 
 `--max-lag` is how many records a successor may be missing, and is 0 unless you set it. `--help` has
 the other options. A wrong command line exits with 2, lost output with 101, and any other failure
@@ -57,15 +57,22 @@ other change of primary under way. SERVER has to be a sound copy in contact with
 not on the `--never-promote` list. Otherwise it says which is wrong, and changes nothing. The steps
 are:
 
-1. Stop the primary's writes.
+1. Shut out again each earlier primary that doesn't answer as a copy, and then stop the primary's
+   writes.
 2. Wait until it answers as a copy, and SERVER has applied every record, whatever `--max-lag` is.
 3. Shut the primary out.
 4. Promote SERVER and repoint the copies, as in a failover.
 
-Until the shut-out is confirmed, it's called off if `stop-writes` fails, `--patience` runs out,
-either server is set aside, another accepts writes, or a steward that has SERVER on its list takes
-over. The primary's writes are then resumed, or it's failed over if it's lost. Each step takes a
-round, so make `--patience` several times `--interval`.
+Until the primary's shut-out is confirmed, it's called off if a command of step 1 fails,
+`--patience` runs out, either server is set aside, another accepts writes, or a steward that has
+SERVER on its list takes over. The primary's writes are then resumed, or it's failed over if it's
+lost. Each step takes a round, so make `--patience` several times `--interval`.
+
+If the stopped primary answers lacking more than `--max-lag` of the known records, its writes stay
+stopped until it answers with enough of them, even if it goes silent or the steward restarts. It can
+still be failed over. Meanwhile the steward says:
+
+    waiting: the primary answers without all the known records
 
 The command waits until it's over and a primary is working, and exits with 0 if that's SERVER. A
 steward that's watching does the work, by its own options. If there's none, or it stops, the command
@@ -76,6 +83,18 @@ no steward is left, nobody may accept writes until you run `watch` or the same c
 
 The old primary stays shut out, for its maintenance. Bring it back as a copy, and `watch` repoints
 it.
+
+## When a former primary comes back
+A shut-out server that says that it accepts writes is shut out again, in each round until that's
+confirmed, even if it goes silent or the steward restarts. That also ends if it answers as a copy,
+is adopted or is taken off the list. Meanwhile no writes are resumed, no switchover begins and
+nobody is promoted, and `status` and the log say:
+
+    db1 has to be shut out again
+
+If it accepts writes short of the position at which its era ended, it's writing over records that it
+has lost. It's then set aside, and so are the copies in contact with it. Rebuild them from the
+primary, since each rejoins only as a copy in the present era.
 
 ## When records seem to have been lost
 A primary that accepts writes without all the known records is set aside. It may have been wiped or
@@ -140,8 +159,8 @@ records are those up to the last known position. A copy is fit if it isn't set a
 diverged, and lacks no more than `--max-lag` of them.
 
 The state is proved to be saved before each command that changes a server. Saving it at other times
-is only tested. A restart relies on those saves too, to remember the last known position and who is
-set aside or shut out.
+is only tested. A restart relies on those saves too, to remember the last known position, who is set
+aside or shut out, who has to be shut out again, and whether the primary lacked records.
 
 **Never promoting (10)**
 - No steward has the driver promote a server that its own `--never-promote` options name, even one
@@ -157,8 +176,10 @@ set aside or shut out.
 - The primary is set aside just when it has diverged, or accepts writes without all the known
   records. No poll clears it while it's the primary.
 - A server counts as shut out only once the driver's `shut-out` has exited with 0. While it's
-  listed, it stays so until it answers as a copy in the present era, or becomes the primary. Until
-  then, each plan shuts it out again if it says that it accepts writes.
+  listed, it stays so until it answers as a copy in the present era, or becomes the primary.
+- If it says meanwhile that it accepts writes, each plan shuts it out again and promotes nobody. No
+  round forgets that until the driver confirms a shut-out, or it answers as a copy, becomes the
+  primary or isn't listed. That `adopt` forgets no other such server is only tested.
 
 **Choosing (2, 4, 6)**
 - A successor is chosen only after the shut-out. It hasn't diverged, isn't set aside, and trails the
@@ -193,10 +214,12 @@ set aside or shut out.
 - `watch` starts from what it loads. If the file is as a save left it, that's the state that was
   saved, and it starts afresh only if there's no file.
 
-**Switching over (3, 8, 9)**
+**Switching over (3, 8, 9, 11)**
 - One begins only on request, with a working primary, no other server that may be accepting writes,
   and no other change under way. Its server is a sound copy in contact with the primary, and may be
   promoted.
+- Writes are stopped only once the driver has confirmed, in that round, the shut-out of each earlier
+  primary that still counts as shut out and didn't answer as a copy.
 - Its shut-out is first planned when the primary has just answered as a copy with every known
   record, and the successor as a sound copy that has applied them all. It's then planned at once,
   unless it's called off or no era number is left. It's repeated without those answers only if the
@@ -208,26 +231,33 @@ set aside or shut out.
   plan calls it off just if the patience has run out, the primary or the successor is set aside, the
   successor is never to be promoted, or another server may be accepting writes.
 - A plan resumes writes just when a switchover is being called off, and none of these holds: a
-  failover is under way, the primary is set aside or says that it lacks more than `--max-lag` of the
-  known records, some server says that it accepts writes, or there's a second primary, even a silent
-  one. So it's never on a server that counts as shut out.
+  failover is under way, the primary is set aside, its last answer lacked more than `--max-lag` of
+  the records known then, some server says that it accepts writes, or there's a second primary or a
+  server that has to be shut out again, even a silent one. So it's never on a server that counts as
+  shut out.
 - A request succeeds only when its server is the working primary and no change is under way. One
   that has begun ends just when some primary is working and no change is under way.
 
-**Diverged servers (4)**
+**Diverged servers (4, 12)**
 - A copy that has diverged is set aside. So is one that's a suspect (see NOTES.md), or in contact
   with one, unless it's in a sound primary's era. A change of primary clears no other suspect.
-- If there was no suspect before a poll, and it shows no unsound primary and no second one, then no
-  copy becomes a suspect, and only those that have diverged are set aside.
+- A former primary that counts as shut out becomes a suspect if it accepts writes where its next
+  record would have the numbers of a known one, in an era that has ended.
+- No poll clears a listed suspect, other than a successor that takes over, unless it answers as a
+  copy that hasn't diverged, in a sound primary's era.
+- If there was no suspect before a poll, and it shows no unsound primary, no second one and no
+  former one that's writing short of its era's end, then no copy becomes a suspect, and only those
+  that have diverged are set aside.
 - No plan repoints a server that's set aside, or that's still shut out by a failover. None repoints
   anyone during a failover, or a switchover that's going ahead.
 - If a history isn't judged to have diverged, each record that it shares with the primary's was
   written in the same era. A history that's merely behind is never judged to have diverged.
 - `adopt` keeps the present era only for the same primary, if that isn't set aside, and without
-  lowering the last known position. It never gives the successor's era to another server. It isn't
-  proved that an earlier primary that it takes back has lost no records (see REVIEWS.md).
-- If `adopt` takes a primary that was set aside, or a server whose records were in doubt, every
-  other server is out of service unless it has just answered in the new era.
+  lowering the last known position. It never goes back to an earlier era, or gives the successor's
+  era to another server.
+- If `adopt` takes a primary that was set aside, or a server that's set aside because its records
+  may not be the primary's, every other server is out of service unless it has just answered in the
+  new era.
 
 **The loop**
 - Each command that changes a server is called for by that round's plan, which was made from that
@@ -237,15 +267,17 @@ set aside or shut out.
 
 ## What's checked as it runs
 A status that makes no sense counts as no answer. A saved state is refused if it's damaged, or if
-its phase doesn't agree with its switchover, or with whether the primary is shut out.
+its phase doesn't agree with its switchover, or with whether the primary is shut out. So is one that
+would have a server shut out again that isn't shut out.
 
 ## What's only tested
 - That the loop does run all that a plan has, so that a failover finishes and the copies are
   repointed. The timing of `--patience`, the wait for a silent copy, and how ties are broken.
 - That a save outlasts a power cut, that the lock keeps other stewards out, and that after a failed
   save the next round starts from that round's state and not an older one.
-- That a failed `stop-writes` calls a switchover off, and that its confirmed shut-out is saved at
-  once. Which refusal is given, and that it changes nothing.
+- That a switchover is called off if `stop-writes` or an earlier primary's shut-out before it fails,
+  and that a confirmed shut-out is saved at once. Which refusal is given, and that it changes
+  nothing.
 - How a request reaches a watching steward, that it's dropped if its command ends first, that the
   command takes over from a steward that stops, and that none of this touches the saved state's
   file.
@@ -258,7 +290,7 @@ its phase doesn't agree with its switchover, or with whether the primary is shut
 
 The tests run the whole program against simulated servers, with kills, power cuts, a failing disk,
 hung commands and half-done promotions. Those servers keep every record, and judge each command by
-rules 1 to 5 and 7 to 10 as it arrives.
+rules 1 to 5 and 7 to 12 as it arrives.
 
 Random stories have two to five servers and a `--max-lag` from 0 to 4, and in them a person
 promotes, demotes, wipes, rebuilds, adopts and switches over to servers, and changes the
@@ -286,6 +318,12 @@ against a real database.
   promoted beside one that a person promoted out of the steward's sight.
 - A switchover shuts out earlier primaries again, as a failover does. That includes one that's still
   under maintenance, unless it answers as a copy.
+- If such a shut-out fails only just before the promotion, the switchover can't be called off any
+  more. **Nobody accepts writes** until it works, that server answers as a copy or is taken off the
+  list, or a person adopts a server. The same goes for an earlier primary that answered as a copy
+  when writes were stopped, and so wasn't tried then.
+- Only a steward remembers what it sees. An answer that just `status` or a refused command got holds
+  nothing back later.
 - A failover that follows a call-off is an ordinary one, and may lose up to `--max-lag` records.
 - If the state can't be saved during a switchover, writes stay stopped until it can.
 - If the steward is killed between the driver's confirming a shut-out and the save that follows,
@@ -295,6 +333,9 @@ against a real database.
   this one has saved.
 - A build from before `--never-promote` can't open the state while a switchover is being called off
   because of that list.
+- A build that never says `has to be shut out again` forgets which servers have to be, and that a
+  stopped primary lacked records. It can't open the state while a failed shut-out is calling a
+  switchover off, or while a suspect is set aside as diverged.
 
 ## What it can't see
 The stories leave these out, or excuse them.
@@ -309,5 +350,14 @@ The stories leave these out, or excuse them.
 - A server that has other records under the primary's era number, such as one from another cluster,
   or one that took writes without a new era. It passes for sound, and can be promoted unless the
   primary is set aside first.
+- A former primary that writes over lost records, and isn't seen accepting writes until it has
+  reached the position at which its era ended, or at all. As a copy that's no further than that, it
+  passes for sound.
 - Which of two servers that a person promoted into the same era owns it. And once a suspect copy has
   been seen as a second primary, adopting it no longer sets the others aside.
+- An era number that was used twice, where `adopt` can't tell. It looks only at a server's latest
+  era, so one that it refused is accepted once it has a higher era, with the reused one still in its
+  history. It also accepts a number above the present primary's that another server has had, if the
+  steward never saw that, or if the server to be adopted is set aside or shut out. If both eras
+  began at the same position, a copy with the other's records can then pass for sound. **So after
+  reusing a number, rebuild every other server from the one that you adopt.**
