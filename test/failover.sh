@@ -3,19 +3,7 @@
 # stopped twice in the middle of the promotion. It runs in an empty folder.
 set -eu
 
-DEMO=$(dirname "$0")/../demo/driver
-export DEMO
-
-# wait_for TEST...: waits up to a minute for the test to pass.
-wait_for() {
-  for _ in $(seq 600); do
-    if "$@"; then return; fi
-    sleep 0.1
-  done
-  echo "still not true: $*"
-  cat log
-  exit 1
-}
+. "$(dirname "$0")/helpers"
 
 # While the file `hang` exists, a promotion starts a process that never ends.
 cat > driver <<'END'
@@ -31,17 +19,12 @@ exec "$DEMO" "$@"
 END
 chmod +x driver
 
-names=$(seq -f 'db%g' 100)
-options="--state state --driver ./driver --patience 500ms --interval 100ms --poll-timeout 30s"
-options="$options $(printf -- '-s %s ' $names)"
-start() { "$PROGRAM" $options watch 2>> log & steward=$!; }
 has_ended() { ! grep -qs '^State:.[^Z]' "/proc/$1/status"; }
 
-"$DEMO" create $names
+create_100_servers 500ms
 "$DEMO" write db1 42
 touch hang
-start
-trap 'kill $steward 2> /dev/null || true' EXIT
+start_steward
 wait_for test -e state/state.json
 "$PROGRAM" $options status > out
 "$DEMO" crash db1
@@ -54,11 +37,10 @@ for signal in KILL TERM; do
   wait_for has_ended "$(cat hung)"
   rm hung
   if [ $signal = TERM ]; then rm hang; fi
-  start
+  start_steward
 done
 
-all_follow() { test "$(cat servers/*/source | grep -cx db2)" = 98; }
-wait_for all_follow
+wait_for all_follow db2
 test "$(head -n 1 commands)" = "shut-out db1"
 test "$(grep promote commands | sort -u)" = "promote db2 2"
 grep -q 'the primary is db2, in era 2' log

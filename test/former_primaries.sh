@@ -5,29 +5,21 @@ set -eu
 
 . "$(dirname "$0")/three_servers"
 
-era2="$era1,{\"number\":2,\"after\":100}"
 mkdir plain
 cp status stop-writes resume-writes shut-out plain
 
 # hook COMMAND: what's on standard input runs before that command of the driver's.
 hook() { cat - "plain/$1" > "$1"; }
 
-# save_state PRIMARY ERAS POSITION NEWEST_ERA SHUT_OUT [RETIRED]
-save_state() {
-  echo "{\"primary\":\"$1\",\"known\":{\"eras\":[$2],\"position\":$3},\"newest_era\":$4," \
-    "\"phase\":\"watching\",\"set_aside\":{},\"shut_out\":[$5],\"retired\":[${6-}]}" \
-    > state/state.json
-}
-
-# db1 has been failed over to db2.
+# begin_after_failover [NAME=VALUE]...: db1 has been failed over to db2. Any settings are those of
+# save_state.
 begin_after_failover() {
   cp plain/* .
   begin
   put db1 up=no
   put db2 "role=primary source= eras='$era2'"
   put db3 "source=db2 eras='$era2'"
-  mkdir state
-  save_state db2 "$era2" 100 2 '"db1"'
+  save_state primary=db2 eras="$era2" newest_era=2 shut_out='"db1"' more='"retired":[]' "$@"
 }
 
 # expect_db2_at POSITION
@@ -43,7 +35,8 @@ END
 }
 
 # Once stopped, db1 answers 20 times with 60 records, is silent 3 times, and then has all 100 again.
-begin 1 '"watching"' '{}' '[]'
+begin
+save_state
 echo ': >> stopped; echo role=copy position=60 applied=60 >> db1' > stop-writes
 hook status <<'END'
 [ $1 = db1 ] || exec cat follower
@@ -84,8 +77,7 @@ cp plain/status .
 expect_db2_at 105
 
 # db1 has been restored, and feeds db3.
-begin_after_failover
-save_state db2 "$era2" 100 2 '"db1"' '"db1"'
+begin_after_failover more='"retired":["db1"]'
 put db1 up=yes position=70
 put db3 source=db1 position=70 applied=70
 expect 3 status <<'END'
@@ -121,7 +113,8 @@ put db1 up=yes
 put db2 up=no
 put db3 up=no
 expect_failure "can't adopt db1: its era isn't its own, so give it one above 2 first" adopt db1
-save_state db3 "$era2,{\"number\":3,\"after\":150}" 150 3 '"db1","db2"'
+save_state primary=db3 eras="$era2,{\"number\":3,\"after\":150}" position=150 newest_era=3 \
+  shut_out='"db1","db2"'
 put db1 "position=160 eras='$era2'"
 expect_failure "can't adopt db1: its era isn't its own, so give it one above 3 first" adopt db1
 
@@ -132,7 +125,7 @@ for n in $(seq 4 100); do
   cp db1 "db$n"
   former="$former,\"db$n\"" servers="$servers -s db$n"
 done
-save_state db2 "$era2" 100 2 "$former"
+save_state primary=db2 eras="$era2" newest_era=2 shut_out="$former"
 echo '[ $1 != db100 ] || exit 1' | hook shut-out
 expect_failure "the switchover was called off: db100 couldn't be shut out: the driver exited with 1" \
   $servers --interval 50ms switchover db3

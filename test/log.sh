@@ -3,8 +3,7 @@
 # has become of the steward's log. It runs in an empty folder.
 set -eu
 
-DEMO=$(cd "$(dirname "$0")/../demo" && pwd)/driver
-export DEMO
+. "$(dirname "$0")/helpers"
 
 cat > driver <<'END'
 #!/bin/sh -e
@@ -14,24 +13,14 @@ exec "$DEMO" "$@"
 END
 chmod +x driver
 
-# wait_for TEST...: waits up to half a minute for the test to pass.
-wait_for() {
-  for _ in $(seq 300); do
-    if "$@"; then return; fi
-    sleep 0.1
-  done
-  echo "with the log in $log, still not true: $*"
-  exit 1
-}
+wait_seconds=30
+options="--state state --driver ./driver -s db1 -s db2 -s db3 --patience 500ms --interval 100ms"
 
 fail_over() {
   log=$1
   rm -rf servers state
   "$DEMO" create db1 db2 db3
-  "$PROGRAM" --state state --driver ./driver -s db1 -s db2 -s db3 --patience 500ms \
-    --interval 100ms watch 2> "$log" &
-  steward=$!
-  trap 'kill $steward 2> /dev/null || true' EXIT
+  start_steward
   wait_for test -e state/state.json
   "$DEMO" crash db1
   wait_for grep -qx db2 servers/db3/source

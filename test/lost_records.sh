@@ -1,48 +1,14 @@
 #!/bin/sh
-# What the built program, $PROGRAM, says when records seem to have been lost. The driver is sh, so
-# `status` is a script. It runs in an empty folder.
+# What the built program, $PROGRAM, says when records seem to have been lost. It runs in an empty
+# folder.
 set -eu
 
-echo 'cat "$1.json" 2>/dev/null' > status
-mkdir state
-
-# history POSITION [AFTER]: it's in era 1, or in an era 2 that began after that position.
-history() {
-  eras='{"number":1,"after":0}'
-  [ -z "${2-}" ] || eras="$eras,{\"number\":2,\"after\":$2}"
-  echo "{\"eras\":[$eras],\"position\":$1}"
-}
-
-# begin POSITION NEWEST_ERA PHASE SET_ASIDE SHUT_OUT: db1 is the primary, and nobody answers.
-begin() {
-  rm -f db*.json
-  echo "{\"primary\":\"db1\",\"known\":$(history "$1"),\"newest_era\":$2,\"phase\":$3," \
-    "\"set_aside\":$4,\"shut_out\":$5}" > state/state.json
-}
-
-# writer SERVER POSITION [AFTER]
-writer() { echo "{\"role\":\"primary\",\"history\":$(history "$2" "${3-}")}" > "$1.json"; }
-
-# copy SERVER POSITION APPLIED IN_CONTACT
-copy() {
-  echo "{\"role\":\"copy\",\"history\":$(history "$2"),\"applied\":$3,\"source\":\"db1\"," \
-    "\"in_contact\":$4}" > "$1.json"
-}
-
-# expect CODE ARGUMENT...: the output has to be what's on standard input.
-expect() {
-  wanted=$1
-  shift
-  code=0
-  "$PROGRAM" --state state --driver sh -s db1 -s db2 -s db3 "$@" > out < /dev/null || code=$?
-  diff - out
-  test $code = "$wanted"
-}
+. "$(dirname "$0")/fixed_answers"
 
 promoting='{"promoting":{"server":"db2","era":2}}'
 
 # db3 is from another cluster.
-begin 5000 1 '"watching"' '{}' '[]'
+begin position=5000
 writer db1 100
 copy db2 100 100 false
 copy db3 5000 5000 false
@@ -57,7 +23,7 @@ waiting: the primary is set aside, so a person has to adopt a server
 END
 
 # db1 was restored and has gone silent, and db3 has gained records unseen.
-begin 100 1 '"watching"' '{"db1":"diverged"}' '[]'
+begin set_aside='"db1":"diverged"'
 copy db2 100 100 false
 copy db3 120 120 false
 expect 3 status <<'END'
@@ -71,7 +37,7 @@ waiting: the primary is set aside, so a person has to adopt a server
 END
 
 # That line takes the place of the one about a copy in contact.
-begin 100 1 '"watching"' '{}' '[]'
+begin
 writer db1 60
 copy db2 100 100 true
 copy db3 100 100 false
@@ -87,7 +53,7 @@ waiting: the primary is set aside, so a person has to adopt a server
 END
 
 # Once the shut-out is confirmed, the failover goes on.
-begin 100 1 "$promoting" '{"db1":"diverged"}' '["db1"]'
+begin phase="$promoting" set_aside='"db1":"diverged"' shut_out='"db1"'
 copy db2 100 90 false
 copy db3 100 100 false
 expect 3 status <<'END'
@@ -102,7 +68,7 @@ waiting: the successor is still applying its records
 END
 
 # The successor began its era after 40 of the 100 records, and has written 90 more.
-begin 100 1 "$promoting" '{}' '["db1"]'
+begin phase="$promoting" shut_out='"db1"'
 writer db2 130 40
 copy db3 100 100 false
 expect 3 --max-lag 59 status <<'END'
@@ -127,7 +93,7 @@ the last known position is 130
 END
 
 # A person can take it all the same.
-begin 100 2 "$promoting" '{"db2":"second_primary"}' '["db1"]'
+begin newest_era=2 phase="$promoting" set_aside='"db2":"second_primary"' shut_out='"db1"'
 writer db2 130 40
 copy db3 100 100 false
 expect 0 adopt db2 <<'END'

@@ -39,7 +39,8 @@ the primary is db3, in era 2
 db1 is shut out
 END
 
-begin 1 '"watching"' '{}' '[]'
+begin
+save_state
 put db1 up=no
 expect 3 --never-promote db2 --never-promote db3 status <<'END'
 db1 doesn't answer: the driver exited with 1
@@ -53,7 +54,8 @@ waiting: the only fit copies are never to be promoted
 END
 
 # The primary crashes as its writes are stopped, so there's a failover, and db2 is ahead.
-begin 1 '"watching"' '{}' '[]'
+begin
+save_state
 put db3 position=40 applied=40
 { cat shut-out; echo 'exit 1'; } > stop-writes
 expect 0 --never-promote db2 --max-lag 100 --patience 500ms --interval 50ms switchover db3 <<'END'
@@ -63,30 +65,14 @@ db2 is set aside: its history has diverged
 END
 
 # Of 100 servers, only the last may be promoted.
-cp "$(dirname "$0")/../demo/driver" driver
-names=$(seq -f 'db%g' 100)
-options="--state large --driver ./driver --patience 500ms --interval 100ms --poll-timeout 30s"
-options="$options $(printf -- '-s %s ' $names) $(seq -f '--never-promote db%g' 99)"
-
-# wait_for TEST...: waits up to a minute for the test to pass.
-wait_for() {
-  for _ in $(seq 600); do
-    if "$@"; then return; fi
-    sleep 0.1
-  done
-  echo "still not true: $*"
-  cat log
-  exit 1
-}
-
-./driver create $names
-"$PROGRAM" $options watch 2> log &
-steward=$!
-trap 'kill $steward 2> /dev/null || true' EXIT
-wait_for test -e large/state.json
+rm -rf state
+cp "$DEMO" driver
+create_100_servers 500ms
+options="$options $(seq -f '--never-promote db%g' 99)"
+start_steward
+wait_for test -e state/state.json
 "$PROGRAM" $options status > out
 test "$(grep -c 'is never to be promoted$' out)" = 99
 ./driver crash db1
-all_follow() { test "$(cat servers/*/source | grep -cx db100)" = 98; }
-wait_for all_follow
+wait_for all_follow db100
 grep -q 'the primary is db100, in era 2' log

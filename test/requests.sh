@@ -3,19 +3,7 @@
 # processes, locks and signals. It runs in an empty folder.
 set -eu
 
-DEMO=$(dirname "$0")/../demo/driver
-export DEMO
-
-# wait_for TEST...: waits up to a minute for the test to pass.
-wait_for() {
-  for _ in $(seq 600); do
-    if "$@"; then return; fi
-    sleep 0.1
-  done
-  echo "still not true: $*"
-  cat log
-  exit 1
-}
+. "$(dirname "$0")/helpers"
 
 # While the file `hang` exists, a shut-out waits.
 cat > driver <<'END'
@@ -26,18 +14,14 @@ exec "$DEMO" "$@"
 END
 chmod +x driver
 
-names=$(seq -f 'db%g' 100)
-options="--state state --driver ./driver --patience 1m --interval 100ms --poll-timeout 30s"
-options="$options $(printf -- '-s %s ' $names)"
 has_request() { ls state | grep -q '^re'; }
 has_no_request() { ! has_request; }
 is_well() { "$PROGRAM" $options status > out; }
 was_run() { grep -qx "$1" commands; }
 
-"$DEMO" create $names
+create_100_servers 1m
 "$DEMO" write db1 42
-"$PROGRAM" $options watch 2> log &
-steward=$!
+start_steward
 command=
 trap 'kill -KILL $steward $command 2> /dev/null || true' EXIT
 wait_for test -e state/state.json
@@ -72,5 +56,5 @@ rm hang
 wait $command
 printf 'the primary is db1, in era 3\ndb100 is shut out\n' | diff - result
 test "$(cat servers/db1/position)" = 43
-test "$(cat servers/*/source | grep -cx db1)" = 98
+all_follow db1
 has_no_request

@@ -28,7 +28,8 @@ the last known position is 105
 END
 
 # db2 never applies the last records.
-begin 1 '"watching"' '{}' '[]'
+begin
+save_state
 put db2 applies=no
 expect_failure 'the switchover was called off: the patience ran out' \
   --max-lag 50 --interval 50ms --patience 1s switchover db2
@@ -40,20 +41,24 @@ the primary is db1, in era 1
 the last known position is 105
 END
 
-begin 1 '{"promoting":{"server":"db2","era":2}}' '{}' '["db1"]'
+begin
+save_state phase='{"promoting":{"server":"db2","era":2}}' shut_out='"db1"'
 put db1 up=no
 expect_refusal 'a change of primary is under way'
 
-begin 2 '"watching"' '{"db2":"second_primary"}' '[]'
-put db2 "up=no role=primary source= eras='$era1,{\"number\":2,\"after\":100}'"
+begin
+save_state newest_era=2 set_aside='"db2":"second_primary"'
+put db2 "up=no role=primary source= eras='$era2'"
 expect_refusal 'another server may be accepting writes'
 
-begin 1 '"watching"' '{}' '[]'
+begin
+save_state
 put db3 source=db2
 expect_refusal "it isn't a sound copy in contact with the primary"
 
 # The driver is from before there were switchovers.
-begin 1 '"watching"' '{}' '[]'
+begin
+save_state
 rm stop-writes resume-writes
 expect 1 --interval 50ms --patience 60s switchover db2 < /dev/null
 grep -q "the switchover was called off: the primary's writes couldn't be stopped" errors

@@ -1,6 +1,7 @@
-# Three pretend servers, for the scripts that read this file. The driver is sh, so each of its
-# commands is a script. The primary takes 5 last writes as it's stopped, and a copy gains 5 records
-# each time it's asked.
+# Three pretend servers, for the scripts that read this file. The primary takes 5 last writes as
+# it's stopped, and a copy gains 5 records each time it's asked.
+
+. "$(dirname "$0")/helpers"
 
 cat > common <<'END'
 name=$1
@@ -63,39 +64,14 @@ source=$2
 save
 END
 
-era1='{"number":1,"after":0}'
-
 # put SERVER SETTING...
 put() { name=$1; shift; echo "$*" >> "$name"; }
 
-# begin [NEWEST_ERA PHASE SET_ASIDE SHUT_OUT]: db1 is the primary, and all three have 100 records.
+# begin: db1 is the primary, all three have 100 records, and nothing has been saved.
 begin() {
   rm -rf state db1 db2 db3
   for each in db1 db2 db3; do
     put $each "up=yes role=copy position=100 applied=100 applies=yes source=db1 eras='$era1'"
   done
   put db1 role=primary source=
-  [ $# != 0 ] || return 0
-  mkdir state
-  echo "{\"primary\":\"db1\",\"known\":{\"eras\":[$era1],\"position\":100},\"newest_era\":$1," \
-    "\"phase\":$2,\"set_aside\":$3,\"shut_out\":$4}" > state/state.json
-}
-
-# expect CODE ARGUMENT...: the output has to be what's on standard input.
-expect() {
-  wanted=$1
-  shift
-  code=0
-  "$PROGRAM" --state state --driver sh -s db1 -s db2 -s db3 "$@" > out 2> errors < /dev/null ||
-    code=$?
-  diff - out
-  test $code = "$wanted"
-}
-
-# expect_failure MESSAGE ARGUMENT...
-expect_failure() {
-  message=$1
-  shift
-  expect 1 "$@" < /dev/null
-  test "$(tail -n 1 errors)" = "steward: $message"
 }
