@@ -47,6 +47,17 @@ test "so is a switchover, at each step" {
   expect io.read_text("state/state.json") == saved + `,"is_primary_short":false}` + "\n"
 }
 
+test "so is each fault and each former primary, in the same order" {
+  saved = `{"primary":"db1","known":{"eras":[{"number":1,"after":0}],"position":9},"newest_era":1,`
+    + `"phase":"watching","set_aside":{"db5":"misled","db1":"diverged","db4":"diverged_suspect",`
+    + `"db2":"diverged","db3":"second_primary"},"shut_out":["db7","db8","db6"],`
+    + `"retired":["db6","db7"],"revived":["db8","db7"],"is_primary_short":true}`
+  io.make_folders("state")
+  io.save("state/state.json", saved + "\n")
+  save("state", load("state") else panic("it was saved"))
+  expect io.read_text("state/state.json") == saved + "\n"
+}
+
 test "a state that can't be read isn't taken for none" {
   io.make_folders("state/state.json")
   expect load("state") fails io.Error { reason: :is_folder, .. }

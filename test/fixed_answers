@@ -20,8 +20,9 @@ history() {
 # writer SERVER POSITION [AFTER]
 writer() { echo "{\"role\":\"primary\",\"history\":$(history "$2" "${3-}")}" > "$1.json"; }
 
-# copy SERVER POSITION APPLIED IN_CONTACT
+# copy SERVER POSITION APPLIED IN_CONTACT [SOURCE [AFTER]]: it follows db1 unless SOURCE, which is
+# JSON, says otherwise.
 copy() {
-  echo "{\"role\":\"copy\",\"history\":$(history "$2"),\"applied\":$3,\"source\":\"db1\"," \
-    "\"in_contact\":$4}" > "$1.json"
+  echo "{\"role\":\"copy\",\"history\":$(history "$2" "${6-}"),\"applied\":$3," \
+    "\"source\":${5-\"db1\"},\"in_contact\":$4}" > "$1.json"
 }
