@@ -1,12 +1,8 @@
 import server/scenarios { CommandResult, read_file, run_command, wait }
-import ./scenes { adopt_by_hand, log_of, options, start_steward, with_tool }
-import ./world { Server, World, change, crash, promote_by_hand }
+import ./scenes { adopt_by_hand, failed_with, log_of, options, start_steward, with_tool }
+import ./world { Server, World, change, crash, promote_by_hand, restore }
 
 with World = world.Servers.new(3)
-
-fn refusal(message: Str) -> CommandResult {
-  CommandResult { exit_code: 1, stderr: "steward: {message}\n" }
-}
 
 test "a person ends a failover whose successor is gone for good" with scenarios {
   with_tool(() => {
@@ -17,7 +13,7 @@ test "a person ends a failover whose successor is gone for good" with scenarios 
     crash("db2")
     process.signal(:kill)
     expect run_command("--state state --driver ./driver -s db1 -s db3 watch")
-      == refusal("the successor, db2, has to be one of the servers")
+      == failed_with("the successor, db2, has to be one of the servers")
 
     promote_by_hand("db3", 3)
     expect adopt_by_hand("db3")
@@ -37,7 +33,7 @@ test "a switch by hand is left alone until it's adopted" with scenarios {
     wait(30s)
     expect World.commands().is_empty()
     expect log_of(process).ends_with("another server may be accepting writes")
-    expect adopt_by_hand("db2") == refusal("another steward is using state")
+    expect adopt_by_hand("db2") == failed_with("another steward is using state")
 
     process.signal(:kill)
     expect adopt_by_hand("db2").exit_code == 0
@@ -91,12 +87,10 @@ test "adopting reports the copies that have diverged from the new primary" with 
 }
 
 // db1 is seen to go back to 3 of its 5 records, and writes 2 others. Then the steward is stopped.
-fn restore_db1() {
-  World.write(3)
-  backup = World.server("db1")
-  World.write(2)
+fn let_db1_lose_records() {
+  World.write(5)
   process = start_steward()
-  World.put(backup)
+  restore("db1", 3)
   wait(2s)
   World.write(2)
   process.signal(:kill)
@@ -105,7 +99,7 @@ fn restore_db1() {
 test "a primary that lost records stays set aside once it's replaced, until it's rebuilt"
     with scenarios {
   with_tool(() => {
-    restore_db1()
+    let_db1_lose_records()
     crash("db1")
     promote_by_hand("db2", 2)
     expect adopt_by_hand("db2").exit_code == 0
@@ -127,7 +121,7 @@ test "a primary that lost records stays set aside once it's replaced, until it's
 test "it isn't cleared by being rewound, once it has shown a history that has diverged"
     with scenarios {
   with_tool(() => {
-    restore_db1()
+    let_db1_lose_records()
     crash("db1")
     promote_by_hand("db2", 2)
     expect adopt_by_hand("db2").exit_code == 0
@@ -146,8 +140,7 @@ test "it isn't cleared by being rewound, once it has shown a history that has di
     wait(2s)
     expect run_command("{options()} status").stdout.contains("db1 is set aside: its history has")
 
-    records = World.server("db1").records[..4]
-    World.put(Server { name: "db1", records })
+    restore("db1", 4)
     wait(2s)
     expect World.commands() == ["repoint db3 db2"]
     expect run_command("{options()} status").stdout.contains("db1 is set aside: its records may")
@@ -158,12 +151,12 @@ test "it isn't cleared by being rewound, once it has shown a history that has di
 }
 
 fn needs_era_above(era: Int, name: Str) -> CommandResult {
-  refusal("can't adopt {name}: its era isn't its own, so give it one above {era} first")
+  failed_with("can't adopt {name}: its era isn't its own, so give it one above {era} first")
 }
 
 test "a primary that lost records is adopted only in a new era" with scenarios {
   with_tool(() => {
-    restore_db1()
+    let_db1_lose_records()
     saved = read_file("state/state.json")
     expect adopt_by_hand("db1") == needs_era_above(1, "db1")
     expect read_file("state/state.json") == saved
@@ -176,7 +169,7 @@ test "a primary that lost records is adopted only in a new era" with scenarios {
 test "once a restored primary is adopted, its copies are set aside until they reach its era"
     with scenarios {
   with_tool(() => {
-    restore_db1()
+    let_db1_lose_records()
     promote_by_hand("db1", 2)
     crash("db3")
     expect adopt_by_hand("db1").stdout.contains("db2 is set aside")
@@ -235,11 +228,12 @@ test "nor in an era before the present primary's, even an earlier primary that l
 
 test "only the one server that accepts writes can be adopted" with scenarios {
   with_tool(() => {
-    expect adopt_by_hand("db4") == refusal("can't adopt db4: it isn't one of the servers")
-    expect adopt_by_hand("db2") == refusal("can't adopt db2: it doesn't say that it accepts writes")
+    expect adopt_by_hand("db4") == failed_with("can't adopt db4: it isn't one of the servers")
+    expect adopt_by_hand("db2")
+      == failed_with("can't adopt db2: it doesn't say that it accepts writes")
     promote_by_hand("db2", 2)
     expect adopt_by_hand("db2")
-      == refusal("can't adopt db2: db1 accepts writes too, so shut it out first")
+      == failed_with("can't adopt db2: db1 accepts writes too, so shut it out first")
     expect read_file("state/state.json") is none
   })
 }

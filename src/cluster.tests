@@ -1,4 +1,4 @@
-import ./samples { copy_of, first_era, history_of, poll_of, silent, writer }
+import ./samples { copy_of, cut_off, first_era, history_of, poll_of, silent, writer }
 
 fn cluster_at(known: History) -> Cluster {
   Cluster { primary: "db1", known, newest_era: known.era() }
@@ -52,20 +52,17 @@ test "a primary that has lost records stays set aside, however much it then writ
 
 test "a copy in contact with a primary that has lost records is set aside until the next era" {
   var cluster = cluster_at(first_era(5))
-  cut_off = copy_of("db1", first_era(4), in_contact: false)
-  cluster.observe(
-    poll_of([writer(first_era(4)), copy_of("db1", first_era(4)), cut_off]),
-    max_lag: 0,
-  )
-  cluster.observe(poll_of([silent(), cut_off, cut_off]), max_lag: 0)
+  lost = cut_off(first_era(4))
+  cluster.observe(poll_of([writer(first_era(4)), copy_of("db1", first_era(4)), lost]), max_lag: 0)
+  cluster.observe(poll_of([silent(), lost, lost]), max_lag: 0)
   expect cluster.set_aside.get("db2") == :misled and not cluster.set_aside.has("db3")
 
   adopted = history_of([(1, 0), (2, 4)], 4)
   cluster.install_primary("db1", adopted)
-  cluster.observe(poll_of([writer(adopted), cut_off, cut_off]), max_lag: 0)
+  cluster.observe(poll_of([writer(adopted), lost, lost]), max_lag: 0)
   expect cluster.set_aside.get("db2") == :misled
 
-  cluster.observe(poll_of([writer(adopted), copy_of("db1", adopted), cut_off]), max_lag: 0)
+  cluster.observe(poll_of([writer(adopted), copy_of("db1", adopted), lost]), max_lag: 0)
   expect cluster == cluster_at(adopted)
 }
 
@@ -130,7 +127,7 @@ test "but not if it lacks more of the records known before that poll than is all
   )
   max_lag = each(0..=5)
   var cluster = promoting_db2()
-  further_on = copy_of("db1", first_era(20), in_contact: false)
+  further_on = cut_off(first_era(20))
   cluster.observe(poll_of([silent(), writer(history_of(eras, 30)), further_on]), max_lag)
   if lacking <= max_lag {
     expect cluster.primary == "db2" and cluster.set_aside.keys() == ["db3"]
@@ -157,7 +154,7 @@ test "a successor that accepts writes in an earlier era is a second primary" {
 
 test "only the successor may have an era of its own, and only an empty one" {
   (after, position) = each((5, 5), (4, 4), (4, 5), (5, 6))
-  halfway = copy_of("db1", history_of([(1, 0), (each(3, 4), after)], position), in_contact: false)
+  halfway = cut_off(history_of([(1, 0), (each(3, 4), after)], position))
   var cluster = promoting_db2()
   cluster.observe(poll_of([silent(), halfway, halfway]), max_lag: 0)
   expect cluster.set_aside.has("db2") == (position > after) and cluster.set_aside.has("db3")

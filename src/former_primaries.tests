@@ -1,10 +1,10 @@
 // What the steward does about primaries that it has replaced, from end to end.
 import server/scenarios { HostProcess, becomes_true, run_command, wait }
 import ./scenes {
-  ask_for_switchover, called_off, launch_switchover, log_of, options, result_of, start_steward,
-  with_tool,
+  ask_for_switchover, called_off, launch_switchover, log_of, options, refused, result_of,
+  start_steward, status_prints, with_tool,
 }
-import ./world { Server, World, change, crash }
+import ./world { Server, World, change, crash, restore }
 
 with World = world.Servers.new(3)
 
@@ -17,8 +17,6 @@ fn fail_over_to_db2() -> HostProcess {
   expect World.server("db2").accepts_writes()
   process
 }
-
-fn status_has(line: Str) -> Bool { run_command("{options()} status").stdout.lines().has(line) }
 
 fn count_of(command: Str) -> Int { World.commands().count(each => each == command) }
 
@@ -47,12 +45,12 @@ test "writes aren't resumed beside a former primary that came back, until it's s
     tries = count_of("shut-out db1")
     wait(20s)
     expect count_of("shut-out db1") >= tries + 15 and count_of("resume-writes db2") == 0
-    expect status_has("db1 has to be shut out again") and not status_has("db1 is shut out")
+    expect status_prints("db1 has to be shut out again") and not status_prints("db1 is shut out")
     expect log_of(process).contains("db1 has to be shut out again")
 
     mend_db1s_switch()
     expect result_of(command) == called_off("another server accepted writes")
-    expect status_has("db1 is shut out") and not World.server("db1").is_up
+    expect status_prints("db1 is shut out") and not World.server("db1").is_up
   })
 }
 
@@ -60,8 +58,8 @@ test "nor does a switchover begin, unless it has since answered as a copy" with 
   with_tool(() => {
     _ = fail_over_to_db2()
     revive_db1()
-    expect result_of(ask_for_switchover("db3")).stderr
-      == "steward: can't switch over to db3: another server may be accepting writes"
+    expect result_of(ask_for_switchover("db3"))
+      == refused("db3", "another server may be accepting writes")
 
     World.put(Server { ..World.server("db1"), is_primary: false, refuses: ["shut-out"] })
     expect result_of(ask_for_switchover("db3")).exit_code == 0
@@ -75,18 +73,24 @@ test "a shut-out that's confirmed in a command's last round is saved" with scena
     expect becomes_true(10s, () => World.server("db3").accepts_writes())
     change("db1", (edit server) => server.is_up = true)
     expect result_of(command).exit_code == 0 and not World.server("db1").is_up
-    expect status_has("db1 is shut out")
+    expect status_prints("db1 is shut out")
   })
 }
 
 fn is_suspect(name: Str) -> Bool {
-  status_has("{name} is set aside: its records may not be the primary's")
+  status_prints("{name} is set aside: its records may not be the primary's")
 }
 
 // db1 is restored to 60 records, is seen to accept writes, and takes 10 before it's shut out.
 fn let_db1_overwrite() {
-  records = World.server("db1").records[..60]
-  World.put(Server { name: "db1", is_primary: true, records, refuses: ["shut-out"] })
+  World.put(Server {
+    ..World.server("db1"),
+    is_primary: true,
+    is_stopped: false,
+    refuses: ["shut-out"],
+  })
+
+  restore("db1", 60)
   wait(2s)
   World.write(10)
   wait(2s)
@@ -113,7 +117,7 @@ test "a former primary that wrote over lost records is set aside until it's rebu
 
     World.put(Server { name: "db1", source: "db3" })
     wait(2s)
-    expect not is_suspect("db1") and not status_has("db1 is shut out")
+    expect not is_suspect("db1") and not status_prints("db1 is shut out")
   })
 }
 
@@ -146,7 +150,7 @@ test "a switchover is called off before it stops writes, if a former primary can
     why = if hangs { "the driver timed out" } else { "the driver exited with 1" }
     expect result_of(ask_for_switchover("db3")) == called_off("db1 couldn't be shut out: {why}")
     expect World.commands() == before + ["shut-out db1"]
-    expect World.server("db2").accepts_writes() and status_has("db1 is shut out")
+    expect World.server("db2").accepts_writes() and status_prints("db1 is shut out")
   })
 }
 
@@ -154,7 +158,8 @@ test "otherwise that's shut out both then and just before the promotion" with sc
   with_tool(() => {
     _ = fail_over_to_db2()
     before = World.commands()
-    expect result_of(ask_for_switchover("db1")).stderr.ends_with("in contact with the primary")
+    expect result_of(ask_for_switchover("db1"))
+      == refused("db1", "it isn't a sound copy in contact with the primary")
     expect result_of(ask_for_switchover("db3")).exit_code == 0
     expect World.commands()[before.size..].join(", ")
       == "shut-out db1, stop-writes db2, shut-out db2, shut-out db1, shut-out db2, promote db3 3"
@@ -168,7 +173,7 @@ test "a signal during the first of those only interrupts the switchover" with sc
     command = launch_switchover("db3")
     wait(5s)
     command.signal(:term)
-    expect command.wait_for_exit(10s) == 143 and status_has("switching over from db2 to db3")
+    expect command.wait_for_exit(10s) == 143 and status_prints("switching over from db2 to db3")
     expect count_of("stop-writes db2") == 0
   })
 }

@@ -1,7 +1,7 @@
 // What the steward does when records seem to have been lost, from end to end.
 import server/scenarios { HostProcess, becomes_true, run_command, wait }
 import ./scenes { adopt_by_hand, ask_for_switchover, log_of, options, start_steward, with_tool }
-import ./world { Server, World, change, crash, promote_by_hand }
+import ./world { Server, World, change, crash, promote_by_hand, restore }
 
 with World = world.Servers.new(3)
 
@@ -11,15 +11,6 @@ const needs_a_person = "waiting: the primary is set aside, so a person has to ad
 fn start_at_100(more_options: Str = "") -> HostProcess {
   World.write(100)
   start_steward(more_options)
-}
-
-// The server comes back from a backup that has this many records.
-fn restore(name: Str, position: Int) {
-  change(name, (edit server) => {
-    server.records.truncate(position)
-    server.applied = position
-    server.is_up = true
-  })
 }
 
 // db3 shows records that no other server has had.

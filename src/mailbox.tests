@@ -4,16 +4,12 @@ import server/scenarios {
 }
 import sim
 import ./scenes {
-  ask_for_switchover, called_off, launch_steward, log_of, options, result_of, start_steward,
-  switched_to, with_tool,
+  ask_for_switchover, called_off, launch_steward, log_of, options, refused, result_of,
+  start_steward, switched_to, with_tool,
 }
 import ./world { World, change, crash }
 
 with World = world.Servers.new(3)
-
-fn refused(name: Str, why: Str) -> CommandResult {
-  CommandResult { exit_code: 1, stderr: "steward: can't switch over to {name}: {why}" }
-}
 
 fn set_applying(name: Str, is_applying: Bool) {
   change(name, (edit server) => server.is_applying = is_applying)

@@ -3,7 +3,7 @@ import server/scenarios {
   CommandResult, HostProcess, checkpoint, read_file, run_command, set_disk_fault, start_command,
   wait, write_file,
 }
-import ./scenes { log_of, options, start_steward, with_tool }
+import ./scenes { failed_with, log_of, options, start_steward, with_tool }
 import ./world { World, change, crash }
 
 with World = world.Servers.new(3)
@@ -122,18 +122,15 @@ test "nothing is concluded from a poll that a signal cuts short" with scenarios 
 test "a second steward refuses to start" with scenarios {
   with_tool(() => {
     _ = start_steward()
-    expect run_command("{options()} watch")
-      == CommandResult { exit_code: 1, stderr: "steward: another steward is using state\n" }
+    expect run_command("{options()} watch") == failed_with("another steward is using state")
   })
 }
 
 test "a steward refuses to start on a damaged state, or without its primary" with scenarios {
   with_tool(() => {
     start_steward().signal(:kill)
-    expect run_command("--state state --driver ./driver -s db2 -s db3 watch") == CommandResult {
-      exit_code: 1,
-      stderr: "steward: the primary, db1, has to be one of the servers\n",
-    }
+    expect run_command("--state state --driver ./driver -s db2 -s db3 watch")
+      == failed_with("the primary, db1, has to be one of the servers")
 
     write_file("state/state.json", "\{")
     result = run_command("{options()} watch")

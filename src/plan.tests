@@ -1,5 +1,5 @@
 import ./poll { Answer }
-import ./samples { copy_of, first_era, history_of, poll_of, silent, writer }
+import ./samples { copy_of, cut_off, first_era, history_of, poll_of, silent, writer }
 
 // The plan for a cluster whose primary, db1, was last seen at position 100.
 fn plan_for(answers: [Answer]) -> Plan {
@@ -38,13 +38,12 @@ fn play_round(edit cluster: Cluster, copies: [Answer], never_promote: List<Name>
   next
 }
 
-fn cut_off() -> Answer { copy_of("db1", first_era(100), in_contact: false) }
-
 test "a successor that accepts writes is said to trail only if that's why it isn't the primary" {
+  lost = cut_off(first_era(100))
   var cluster = Cluster.new("db1", first_era(100))
-  for _ in 0..2 { _ = play_round(edit cluster, [cut_off(), cut_off()]) }
+  for _ in 0..2 { _ = play_round(edit cluster, [lost, lost]) }
 
-  db3 = each(cut_off(), writer(first_era(100)))
+  db3 = each(lost, writer(first_era(100)))
   trailing = writer(history_of([(1, 0), (each(2, 3), 99)], 130))
   expect play_round(edit cluster, [trailing, db3]) == Plan { obstacle: :successor_trails }
 
@@ -53,24 +52,26 @@ test "a successor that accepts writes is said to trail only if that's why it isn
 }
 
 test "a second primary holds up each phase of a failover, even once it has gone silent" {
+  lost = cut_off(first_era(100))
   var cluster = Cluster.new("db1", first_era(100))
-  for _ in 0..each(0..=2) { _ = play_round(edit cluster, [cut_off(), cut_off()]) }
+  for _ in 0..each(0..=2) { _ = play_round(edit cluster, [lost, lost]) }
   phase = cluster.phase
 
   for db3 in [writer(history_of([(1, 0), (7, 100)], 100)), silent()] {
-    expect play_round(edit cluster, [cut_off(), db3]) == Plan { obstacle: :second_primary }
+    expect play_round(edit cluster, [lost, db3]) == Plan { obstacle: :second_primary }
     expect cluster.phase == phase
   }
 
-  _ = play_round(edit cluster, [cut_off(), cut_off()])
-  expect play_round(edit cluster, [cut_off(), cut_off()]).promote?.server == "db2"
+  _ = play_round(edit cluster, [lost, lost])
+  expect play_round(edit cluster, [lost, lost]).promote?.server == "db2"
 }
 
 test "with only listed copies, a failover is called off, or chooses nobody if it's too late" {
+  lost = cut_off(first_era(100))
   var cluster = Cluster.new("db1", first_era(100))
   is_shut_out = each(false, true)
   if is_shut_out { cluster.note_shut_out("db1") } else { cluster.begin_failover() }
-  expect play_round(edit cluster, [cut_off(), cut_off()], never_promote: ["db2", "db3"])
+  expect play_round(edit cluster, [lost, lost], never_promote: ["db2", "db3"])
     == Plan { obstacle: :fit_copies_barred }
   expect cluster.phase == if is_shut_out { :choosing } else { :watching }
 }
@@ -78,7 +79,7 @@ test "with only listed copies, a failover is called off, or chooses nobody if it
 test "a listed copy that's silent is waited for, since it may show that the best trails too far" {
   var cluster = Cluster.new("db1", first_era(101))
   cluster.note_shut_out("db1")
-  poll = poll_of([silent(), cut_off(), silent()])
+  poll = poll_of([silent(), cut_off(first_era(100)), silent()])
   expect decide(edit cluster, poll, max_lag: 1, never_promote: ["db3"], has_waited: false)
     == Plan { obstacle: :silent_copy("db3") }
 }

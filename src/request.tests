@@ -1,7 +1,8 @@
 // The switchover command, when no steward is watching.
 import server/scenarios { CommandResult, becomes_true, read_file, run_command, wait }
 import ./scenes {
-  called_off, launch_switchover, log_of, options, result_of, start_steward, switched_to, with_tool,
+  called_off, launch_switchover, log_of, options, refused, result_of, start_steward, switched_to,
+  with_tool,
 }
 import ./world { Server, World, change, crash, promote_by_hand }
 
@@ -23,10 +24,7 @@ fn expect_unchanged(name: Str, result: CommandResult, more_options: Str = "") {
 
 // It's the same with and without the list, whose own refusal comes last.
 fn expect_refusal(name: Str, why: Str) {
-  stderr = "steward: can't switch over to {name}: {why}\n"
-  for list in ["", everyone] {
-    expect_unchanged(name, CommandResult { exit_code: 1, stderr }, list)
-  }
+  for list in ["", everyone] { expect_unchanged(name, refused(name, why), list) }
 }
 
 test "the command does a steward's work, and tries once to repoint the copies" with scenarios {
@@ -81,8 +79,7 @@ test "the first refusal that applies is given" with scenarios {
 test "it's refused for a copy that's never to be promoted, but not for the primary" with scenarios {
   with_tool(() => {
     if each(false, true) { start_steward().signal(:kill) }
-    stderr = "steward: can't switch over to db3: it's never to be promoted\n"
-    expect_unchanged("db3", CommandResult { exit_code: 1, stderr }, everyone)
+    expect_unchanged("db3", refused("db3", "it's never to be promoted"), everyone)
     expect_unchanged("db1", CommandResult { stdout: "the primary is db1, in era 1\n" }, everyone)
     expect switch_to("db3", "--never-promote db1 --never-promote db2") == switched_to("db3")
   })

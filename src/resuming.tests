@@ -1,6 +1,8 @@
 // How `watch` carries on with a switchover from db1 to db3 that it finds in the saved state.
 import server/scenarios { HostProcess, becomes_true, run_command, wait, write_file }
-import ./scenes { adopt_by_hand, launch_steward, log_of, options, with_tool }
+import ./scenes {
+  adopt_by_hand, failed_with, launch_steward, log_of, options, status_warns, with_tool,
+}
 import ./world { Server, World, change, crash, promote_by_hand }
 
 with World = world.Servers.new(3)
@@ -23,17 +25,13 @@ fn hold_db3_back() {
 
 fn let_db3_catch_up() { change("db3", (edit server) => server.is_linked = true) }
 
-fn status_has(line: Str) -> Bool {
-  result = run_command("{options()} status")
-  result.exit_code == 3 and result.stdout.lines().has(line)
-}
-
 test "the primary is shut out once the successor has every record" with scenarios {
   with_tool(() => {
     hold_db3_back()
     process = resume()
     wait(5s)
-    expect World.commands() == ["stop-writes db1"] and status_has("switching over from db1 to db3")
+    expect World.commands() == ["stop-writes db1"]
+      and status_warns("switching over from db1 to db3")
 
     let_db3_catch_up()
     wait(5s)
@@ -72,7 +70,7 @@ test "a restart gives it a fresh patience, and then the call-off outlasts anothe
     expect World.commands() == ["stop-writes db1"]
 
     wait(5s)
-    expect status_has("calling off the switchover from db1 to db3")
+    expect status_warns("calling off the switchover from db1 to db3")
     second.signal(:kill)
     let_db3_catch_up()
     change("db1", (edit server) => server.refuses = [])
@@ -111,7 +109,7 @@ test "a signal during stop-writes only interrupts it" with scenarios {
     process = resume()
     wait(5s)
     process.signal(:term)
-    expect process.wait_for_exit(10s) == 143 and status_has("switching over from db1 to db3")
+    expect process.wait_for_exit(10s) == 143 and status_warns("switching over from db1 to db3")
   })
 }
 
@@ -137,7 +135,7 @@ test "a confirmed shut-out is saved at once, and is never called off" with scena
     _ = launch_steward("")
     wait(30s)
     expect not World.commands().has("resume-writes db1")
-    expect status_has("switching over from db1 to db3")
+    expect status_warns("switching over from db1 to db3")
   })
 }
 
@@ -161,8 +159,8 @@ test "its successor has to be listed, and adopt gives it up" with scenarios {
     process = resume()
     wait(2s)
     process.signal(:kill)
-    expect run_command("--state state --driver ./driver -s db1 -s db2 watch").stderr
-      == "steward: the successor, db3, has to be one of the servers\n"
+    expect run_command("--state state --driver ./driver -s db1 -s db2 watch")
+      == failed_with("the successor, db3, has to be one of the servers")
 
     promote_by_hand("db2", 2)
     expect adopt_by_hand("db2").stdout == "the primary is db2, in era 2\n"
@@ -185,7 +183,7 @@ test "the old primary stays shut out, and rejoins unaided once it's back as a co
     World.write(3)
     first.signal(:kill)
     _ = launch_steward("")
-    expect status_has("db1 is shut out")
+    expect status_warns("db1 is shut out")
 
     bring_db1_back()
     expect World.commands().last() == "repoint db1 db3"
@@ -204,7 +202,7 @@ test "it isn't repointed if it has taken writes since" with scenarios {
 
     change("db1", (edit server) => server.is_primary = false)
     bring_db1_back()
-    expect status_has("db1 is set aside: its history has diverged")
+    expect status_warns("db1 is set aside: its history has diverged")
     expect not World.commands().has("repoint db1 db3")
   })
 }
@@ -218,7 +216,7 @@ test "nor if it was a failover that shut it out, once the switchover was called 
     crash("db1")
     wait(30s)
     bring_db1_back()
-    expect status_has("db1 is shut out") and status_has("the primary is db2, in era 2")
+    expect status_warns("db1 is shut out") and status_warns("the primary is db2, in era 2")
     expect not World.commands().has("repoint db1 db2")
   })
 }

@@ -19,6 +19,9 @@ pub fn copy_of(source: Str, history: History, in_contact: Bool = true) -> Answer
   :answered(:replica(Replica { history, applied: history.position, source, in_contact }))
 }
 
+// A copy that follows db1, and has lost contact with it.
+pub fn cut_off(history: History) -> Answer { copy_of("db1", history, in_contact: false) }
+
 // A primary whose writes have been stopped.
 pub fn stopped(history: History) -> Answer {
   :answered(:replica(Replica {

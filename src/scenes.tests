@@ -41,15 +41,21 @@ pub fn switched_to(name: Str) -> CommandResult {
   CommandResult { stdout: "the primary is {name}, in era 2\ndb1 is shut out\n" }
 }
 
-pub fn called_off(why: Str) -> CommandResult {
-  CommandResult { exit_code: 1, stderr: "steward: the switchover was called off: {why}" }
+pub fn failed_with(message: Str) -> CommandResult {
+  CommandResult { exit_code: 1, stderr: "steward: {message}\n" }
 }
+
+pub fn refused(name: Str, why: Str) -> CommandResult {
+  failed_with("can't switch over to {name}: {why}")
+}
+
+pub fn called_off(why: Str) -> CommandResult { failed_with("the switchover was called off: {why}") }
 
 // Waits for the command to end. Only the last line of its standard error is kept, if it fails.
 pub fn result_of(process: HostProcess) -> CommandResult {
   exit_code = process.wait_for_exit(2m) else panic("it's still running: {process.stderr()}")
   errors = process.stderr()
-  stderr = if exit_code == 0 { "" } else { errors.lines().last() else "" }
+  stderr = if exit_code != 0 and errors.lines().last() is some(line) { "{line}\n" } else { "" }
   CommandResult { exit_code, stdout: process.stdout(), stderr }
 }
 
@@ -65,6 +71,16 @@ pub fn adopt_by_hand(name: Str) -> CommandResult {
   result = run_command("{options()} adopt {name}")
   if result.exit_code == 0 { World.note_adoption(name) }
   result
+}
+
+pub fn status_prints(line: Str) -> Bool {
+  run_command("{options()} status").stdout.lines().has(line)
+}
+
+// Whether `status` prints this line, and also exits as it does when something needs attention.
+pub fn status_warns(line: Str) -> Bool {
+  result = run_command("{options()} status")
+  result.exit_code == 3 and result.stdout.lines().has(line)
 }
 
 // Its log, without the times.

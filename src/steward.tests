@@ -1,7 +1,7 @@
 // Failovers, from end to end.
 import server/scenarios { HostProcess, becomes_true, run_command, wait }
 import ./scenes { adopt_by_hand, log_of, options, start_steward, with_tool }
-import ./world { Server, World, change, crash, promote_by_hand }
+import ./world { Server, World, change, crash, promote_by_hand, restore }
 
 with World = world.Servers.new(3)
 
@@ -360,11 +360,10 @@ test "a primary that comes back empty keeps running until a person replaces it" 
 // those 3, so it carries on from there, and its numbers don't show what it has missed.
 fn mislead_db2(new_records: Int) -> HostProcess {
   World.write(3)
-  backup = World.server("db1")
   change("db2", (edit server) => server.is_linked = false)
   World.write(2)
   process = start_steward("--max-lag 1")
-  World.put(backup)
+  restore("db1", 3)
   change("db2", (edit server) => server.is_linked = true)
   wait(2s)
   World.write(new_records)
@@ -405,14 +404,14 @@ test "nor is either of them chosen, if the primary is restored after its shut-ou
   with_tool(() => {
     World.grow_to(5)
     World.write(3)
-    backup = World.server("db1")
     change("db2", (edit server) => server.is_linked = false)
     World.write(2)
     _ = start_steward("--max-lag 1")
     crash("db1")
     expect becomes_true(30s, () => World.commands() == ["shut-out db1"])
 
-    World.put(Server { ..backup, has_broken_switch: true })
+    change("db1", (edit server) => server.has_broken_switch = true)
+    restore("db1", 3)
     change("db2", (edit server) => server.is_linked = true)
     World.put(Server { name: "db3", source: "db2" })
     wait(2s)

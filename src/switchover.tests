@@ -3,7 +3,7 @@ import json
 import ./cluster { Successor }
 import ./plan { Plan }
 import ./poll { Answer, Replica }
-import ./samples { copy_of, first_era, history_of, poll_of, silent, stopped, writer }
+import ./samples { copy_of, cut_off, first_era, history_of, poll_of, silent, stopped, writer }
 
 fn begun() -> Cluster {
   var cluster = Cluster.new("db1", first_era(100))
@@ -24,8 +24,6 @@ fn play(
 
 fn follower(position: Int) -> Answer { copy_of("db1", first_era(position)) }
 
-fn cut_off(position: Int) -> Answer { copy_of("db1", first_era(position), in_contact: false) }
-
 fn shut_out_db1() -> Plan { Plan { shut_out: ["db1"] } }
 
 // The shut-out has been planned, at position 105, but not confirmed.
@@ -41,7 +39,7 @@ test "writes are stopped whenever the primary says that it accepts them" {
     == Plan { stop_writes: true }
 
   // It may have taken more before it went silent.
-  expect play(edit cluster, [silent(), cut_off(105), cut_off(105)])
+  expect play(edit cluster, [silent(), cut_off(first_era(105)), cut_off(first_era(105))])
     == Plan { obstacle: :primary_silent }
 }
 
@@ -61,26 +59,33 @@ test "the shut-out waits until the primary and the successor both have every rec
 
 test "a shut-out that may have worked is run again, unless the primary has been active since" {
   var cluster = drained()
-  expect play(edit cluster, [silent(), cut_off(99), each(cut_off(105), silent())]) == shut_out_db1()
-  expect play(edit cluster, [silent(), cut_off(99), cut_off(0)])
+  expect play(edit cluster, [
+    silent(),
+    cut_off(first_era(99)),
+    each(cut_off(first_era(105)), silent()),
+  ]) == shut_out_db1()
+  expect play(edit cluster, [silent(), cut_off(first_era(99)), cut_off(first_era(0))])
     == Plan { obstacle: :successor_trails }
-  expect play(edit cluster, [silent(), each(follower(105), cut_off(106)), cut_off(105)])
-    == Plan { obstacle: :primary_silent }
+  expect play(edit cluster, [
+    silent(),
+    each(follower(105), cut_off(first_era(106))),
+    cut_off(first_era(105)),
+  ]) == Plan { obstacle: :primary_silent }
 }
 
 test "only the server that was asked for succeeds, and with no lag" {
   var cluster = drained()
   cluster.note_shut_out("db1")
-  expect play(edit cluster, [silent(), cut_off(105), cut_off(104)])
+  expect play(edit cluster, [silent(), cut_off(first_era(105)), cut_off(first_era(104))])
     == Plan { obstacle: :successor_trails }
-  expect play(edit cluster, [silent(), cut_off(105), cut_off(105)])
+  expect play(edit cluster, [silent(), cut_off(first_era(105)), cut_off(first_era(105))])
     == Plan { promote: Successor { server: "db3", era: 2 } }
-  expect play(edit cluster, [silent(), cut_off(105), cut_off(104)])
+  expect play(edit cluster, [silent(), cut_off(first_era(105)), cut_off(first_era(104))])
     == Plan { obstacle: :successor_trails }
 
   inherited = each(104, 105)
   promoted = writer(history_of([(1, 0), (2, inherited)], 130))
-  _ = play(edit cluster, [silent(), cut_off(100), promoted])
+  _ = play(edit cluster, [silent(), cut_off(first_era(100)), promoted])
   expect (cluster.primary == "db3") == (inherited == 105)
   expect cluster.is_switching_over() == (inherited == 104)
 }
@@ -90,7 +95,7 @@ test "a successor that's listed once the primary is shut out holds it up" {
   cluster.note_shut_out("db1")
   if each(false, true) { cluster.name_successor(Successor { server: "db3", era: 2 }) }
   before = cluster
-  ready = [silent(), cut_off(105), cut_off(105)]
+  ready = [silent(), cut_off(first_era(105)), cut_off(first_era(105))]
   expect play(edit cluster, ready, has_waited: true, never_promote: ["db3"])
     == Plan { obstacle: :successor_barred }
   expect cluster == before
@@ -113,7 +118,7 @@ test "a setback calls it off, and writes are resumed only if that's safe" {
   (answers, why, next) = each(
     ([db1, follower(105), copy_of("db1", forked)], Setback.successor_set_aside, resume_db1()),
     (
-      [stopped(forked), cut_off(105), cut_off(105)],
+      [stopped(forked), cut_off(first_era(105)), cut_off(first_era(105))],
       Setback.primary_set_aside,
       Plan { obstacle: :primary_set_aside },
     ),
@@ -227,7 +232,7 @@ test "a former primary holds them back from when it accepts writes until it's kn
 
 test "a primary that its copies have lost gets a new patience once it's called off" {
   var cluster = begun()
-  lost = [each(silent(), stopped(first_era(100))), cut_off(100), cut_off(100)]
+  lost = [each(silent(), stopped(first_era(100))), cut_off(first_era(100)), cut_off(first_era(100))]
   expect not plan.is_being_patient(cluster, poll_of(lost))
   expect play(edit cluster, lost, has_waited: true) == Plan { ..resume_db1(), obstacle: :too_soon }
   expect plan.is_being_patient(cluster, poll_of(lost))
@@ -235,9 +240,10 @@ test "a primary that its copies have lost gets a new patience once it's called o
 
 test "it's then failed over by the usual rules, and is resumed only if that's called off too" {
   var cluster = called_off()
-  lost = [silent(), cut_off(100), cut_off(90)]
+  lost = [silent(), cut_off(first_era(100)), cut_off(first_era(90))]
   expect play(edit cluster, lost, has_waited: true) == shut_out_db1()
-  expect play(edit cluster, [stopped(first_era(105)), follower(100), cut_off(90)]) == resume_db1()
+  expect play(edit cluster, [stopped(first_era(105)), follower(100), cut_off(first_era(90))])
+    == resume_db1()
   expect play(edit cluster, lost, has_waited: true) == shut_out_db1()
 
   cluster.note_shut_out("db1")

@@ -247,6 +247,16 @@ pub fn change(name: Str, how: fn(edit Server)) {
 
 pub fn crash(name: Str) { change(name, (edit server) => server.is_up = false) }
 
+// The server comes back from a backup that was taken just after this many records.
+pub fn restore(name: Str, position: Int) {
+  change(name, (edit server) => {
+    server.records.truncate(position)
+    server.eras.retain(((number, after)) => number == 1 or after < position)
+    server.applied = position
+    server.is_up = true
+  })
+}
+
 pub fn promote_by_hand(name: Str, era: Int) {
   server = World.server(name)
   eras = server.eras + [(era, server.records.size)]
