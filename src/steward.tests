@@ -1,7 +1,7 @@
 // Failovers, from end to end.
 import server/scenarios { HostProcess, becomes_true, run_command, wait }
-import ./scenes { adopt_by_hand, log_of, options, start_steward, with_tool }
-import ./world { Server, World, change, crash, promote_by_hand, restore }
+import ./scenes { log_of, options, start_steward, with_tool }
+import ./world { Server, World, change, crash, promote_by_hand }
 
 with World = world.Servers.new(3)
 
@@ -328,99 +328,6 @@ test "the successor gets another era if a person has used its own meanwhile" wit
     wait(5s)
     expect World.commands() == ["shut-out db1", "shut-out db1", "promote db2 3"]
     expect log_of(process).contains("db3 is set aside: its history has diverged")
-  })
-}
-
-// These are the README's steps for replacing db1, once it's set aside. Returns the new steward.
-fn replace_db1_by_hand(process: HostProcess, name: Str) -> HostProcess {
-  process.signal(:kill)
-  crash("db1")
-  promote_by_hand(name, 2)
-  expect adopt_by_hand(name).exit_code == 0
-  start_steward()
-}
-
-test "a primary that comes back empty keeps running until a person replaces it" with scenarios {
-  with_tool(() => {
-    World.write(5)
-    process = start_steward()
-    World.put(Server { name: "db1", is_primary: true })
-    wait(2s)
-    World.write(20)
-    wait(20s)
-    expect World.commands().is_empty()
-
-    _ = replace_db1_by_hand(process, "db2")
-    expect World.server("db2").is_primary and World.server("db2").records.size == 5
-    expect World.commands() == ["repoint db3 db2"]
-  })
-}
-
-// The primary is restored to its first 3 records, of 5, and writes this many others. db2 had only
-// those 3, so it carries on from there, and its numbers don't show what it has missed.
-fn mislead_db2(new_records: Int) -> HostProcess {
-  World.write(3)
-  change("db2", (edit server) => server.is_linked = false)
-  World.write(2)
-  process = start_steward("--max-lag 1")
-  restore("db1", 3)
-  change("db2", (edit server) => server.is_linked = true)
-  wait(2s)
-  World.write(new_records)
-  wait(2s)
-  process
-}
-
-test "a copy that has followed a restored primary is neither promoted nor repointed"
-    with scenarios {
-  with_tool(() => {
-    process = mislead_db2(new_records: each(1..=3))
-    crash("db1")
-    wait(20s)
-    again = replace_db1_by_hand(process, "db3")
-    expect World.commands().is_empty()
-    expect log_of(again).contains("db2 is set aside: its records may not be the primary's")
-
-    World.put(Server { name: "db2", source: "db3" })
-    wait(2s)
-    expect not run_command("{options()} status").stdout.contains("db2 is set aside")
-  })
-}
-
-test "nor is a copy that has taken its records through another copy" with scenarios {
-  with_tool(() => {
-    World.grow_to(5)
-    process = mislead_db2(new_records: 2)
-    World.put(Server { name: "db3", source: "db2" })
-    wait(2s)
-    _ = replace_db1_by_hand(process, "db4")
-    crash("db4")
-    wait(20s)
-    expect World.commands() == ["repoint db5 db4", "shut-out db4", "shut-out db4", "promote db5 3"]
-  })
-}
-
-test "nor is either of them chosen, if the primary is restored after its shut-out" with scenarios {
-  with_tool(() => {
-    World.grow_to(5)
-    World.write(3)
-    change("db2", (edit server) => server.is_linked = false)
-    World.write(2)
-    _ = start_steward("--max-lag 1")
-    crash("db1")
-    expect becomes_true(30s, () => World.commands() == ["shut-out db1"])
-
-    change("db1", (edit server) => server.has_broken_switch = true)
-    restore("db1", 3)
-    change("db2", (edit server) => server.is_linked = true)
-    World.put(Server { name: "db3", source: "db2" })
-    wait(2s)
-    World.write(each(1..=3))
-    wait(2s)
-    change("db1", (edit server) => server.has_broken_switch = false)
-    wait(10s)
-    expect World.commands().filter(command => command != "shut-out db1")
-      == ["promote db4 2", "repoint db5 db4"]
   })
 }
 

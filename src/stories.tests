@@ -149,7 +149,7 @@ fn Stage.promote(edit self, name: Str) {
 }
 
 // If a wiped primary wrote on in the same era, out of sight, no steward could tell. So it gets no
-// writes here, and steward.tests has the cases in which it's seen to lose records and then writes.
+// writes here, and losses.tests has the cases in which it's seen to lose records and then writes.
 fn wipe(name: Str) {
   server = World.server(name)
   World.put(Server { ..server, records: [], eras: [(1, 0)], applied: 0, has_clients: false })
