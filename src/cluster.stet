@@ -31,8 +31,11 @@ pub type Setback =
   | primary_set_aside
   | successor_set_aside
   | other_writer
-  | successor_barred  // It began under another list of servers that are never to be promoted.
+  | never_promote_successor  // It began under a steward with other --never-promote options.
   | shut_out_failed(server: Name, why: Text)  // on an earlier primary
+
+// This is the spelling in the states that have been saved.
+pub Setback is Json { never_promote_successor as "successor_barred" }
 
 pub type Cluster {
   pub readonly primary: Name,
@@ -114,8 +117,8 @@ pub fn Cluster.observe(edit self, poll: Poll, max_lag: Lag) {
     }
   }
 
-  // No poll marks a server as shut out. An old primary that's still listed rejoins only as a copy
-  // in the present era.
+  // No poll marks a server as shut out. An old primary that's still one of the servers rejoins
+  // only as a copy in the present era.
   claim every server in @shut_out { (old @shut_out).has(server) }
   claim every server in old @shut_out {
     if not @shut_out.has(server) and poll.has(server) {
@@ -127,8 +130,8 @@ pub fn Cluster.observe(edit self, poll: Poll, max_lag: Lag) {
     }
   }
 
-  // One that says that it accepts writes may be doing so until it answers as a copy or isn't
-  // listed.
+  // One that says that it accepts writes may be doing so until it answers as a copy or isn't one
+  // of the servers.
   claim every server: Name {
     @revived.has(server)
       == (@shut_out.has(server) and may_be_writing(server, poll, (old @revived).has(server)))
@@ -185,7 +188,7 @@ pub fn Cluster.observe(edit self, poll: Poll, max_lag: Lag) {
     }
   }
 
-  @forget_unlisted(poll)
+  @forget_removed_servers(poll)
   @observe_eras(poll)
   @observe_promotion(poll, max_lag)
   prove every report in poll.reports {
@@ -308,7 +311,8 @@ pub spec fn Cluster.has_judged(self, report: Report, earlier: Fault?) -> Bool {
   }
 }
 
-fn Cluster.forget_unlisted(edit self, poll: Poll) {
+// These are the ones that no --server option names any more.
+fn Cluster.forget_removed_servers(edit self, poll: Poll) {
   claim every report in poll.reports {
     @set_aside.get(report.server) == (old @set_aside).get(report.server)
   }
@@ -395,8 +399,10 @@ pub fn Cluster.is_calling_off(self) -> Bool { @setback() is not none }
 
 pub fn Cluster.is_switching_over(self) -> Bool { @switchover is not none and not @is_calling_off() }
 
-// Whether a switchover is going ahead, and could still be called off.
-pub fn Cluster.is_handing_over(self) -> Bool { @is_switching_over() and @phase is :watching }
+// Whether a switchover is going ahead, and its shut-out isn't confirmed yet.
+pub fn Cluster.can_call_off_switchover(self) -> Bool {
+  @is_switching_over() and @phase is :watching
+}
 
 // A successor may have begun its era unseen.
 pub fn Cluster.last_era_in_use(self) -> EraNumber {

@@ -34,7 +34,7 @@ test "a copy that has diverged is set aside until it's rebuilt, and its position
   expect cluster == cluster_at(known)
 }
 
-test "a second primary is set aside until it's taken off the list" {
+test "a second primary is set aside until it's removed from the servers" {
   var cluster = cluster_at(first_era(5))
   cluster.observe(poll_of([silent(), silent(), writer(first_era(9))]), max_lag: 0)
   expect cluster.set_aside.get("db3") == :second_primary and cluster.known == first_era(5)
@@ -66,7 +66,7 @@ test "a copy in contact with a primary that has lost records is set aside until 
   expect cluster == cluster_at(adopted)
 }
 
-test "so is a whole chain of copies, in whatever order it's listed, and no other chain" {
+test "so is a whole chain of copies, in whatever order it's polled, and no other chain" {
   forked = copy_of("elsewhere", history_of([(1, 0), (2, 4)], 4))
   var poll = poll_of([
     each(writer(first_era(4)), forked),
@@ -233,7 +233,7 @@ test "any one thing that's amiss needs attention" {
   expect not Cluster { ..cluster, set_aside: Map.of_pairs([("db1", :misled)]) }.is_well(well)
 }
 
-test "a revived primary is forgotten once it's adopted or taken off the list, and not before" {
+test "a revived primary is forgotten only once it's adopted or removed from the servers" {
   present = history_of([(1, 0), (3, 5)], 5)
   var cluster = promoting_db2()
   cluster.observe(poll_of([writer(first_era(5)), silent(), silent()]), max_lag: 0)

@@ -8,14 +8,14 @@ pub type Obstacle =
   | primary_set_aside
   | copy_in_contact(Name)
   | too_few_witnesses(agree: Int, needed: Int)
-  | second_primary
+  | other_writer  // a second primary, or a former one that has come back
   | no_fit_copy
-  | fit_copies_barred  // Each of them is never to be promoted.
+  | only_never_promote_copies  // There are fit copies, but --never-promote names them all.
   | too_soon
   | still_active(Name)  // It was shut out, but it may be accepting writes, or feeds a copy.
   | silent_copy(Name)
   | no_era_left
-  | successor_barred
+  | never_promote_successor
   | successor_unavailable
   | successor_trails
   | catching_up
@@ -97,7 +97,7 @@ pub fn obstacle_to_replacing(
   max_lag: Lag,
   never_promote: [Name],
 ) -> Obstacle? {
-  if cluster.has_second_primary() { return :second_primary }
+  if cluster.has_second_primary() { return :other_writer }
   if best_copy(cluster, poll, max_lag, never_promote) is none {
     return why_no_candidate(cluster, poll, max_lag)
   }
@@ -107,12 +107,12 @@ pub fn obstacle_to_replacing(
 
 // This is for when `best_copy` has found none.
 pub fn why_no_candidate(cluster: Cluster, poll: Poll, max_lag: Lag) -> Obstacle {
-  claim result is :fit_copies_barred | :no_fit_copy
-  claim (result is :fit_copies_barred)
+  claim result is :only_never_promote_copies | :no_fit_copy
+  claim (result is :only_never_promote_copies)
     == any each in poll.copies() { is_fit(each, cluster, poll, max_lag) }
 
   is_any_fit = best_copy(cluster, poll, max_lag, never_promote: []) is not none
-  if is_any_fit { :fit_copies_barred } else { :no_fit_copy }
+  if is_any_fit { :only_never_promote_copies } else { :no_fit_copy }
 }
 
 // A number that no server has used, so that the new history can't be mistaken for another.
@@ -140,8 +140,8 @@ pub spec fn is_candidate(
 }
 
 // Of the sound copies that may be promoted, the one with the most records, unless it trails too
-// far. A tie goes to the later era, then to the one that has applied more, and then to the first
-// listed.
+// far. A tie goes to the later era, then to the one that has applied more, and then to the first in
+// the order of --server.
 pub fn best_copy(cluster: Cluster, poll: Poll, max_lag: Lag, never_promote: [Name]) -> Standby? {
   claim if result is some(best) { is_candidate(best, cluster, poll, max_lag, never_promote) }
   claim every other in poll.copies() {
@@ -177,10 +177,10 @@ pub fn obstacle_to_promoting(
 ) -> Obstacle? {
   // If it has been promoted and the failover hasn't ended, then it lacks too many records.
   if successor.history_if_promoted(poll) is not none { return :successor_trails }
-  if cluster.has_second_primary() or not poll.writers().is_empty() { return :second_primary }
+  if cluster.has_second_primary() or not poll.writers().is_empty() { return :other_writer }
 
-  // It was chosen under another list. It can't be replaced, since its promotion may have begun.
-  if never_promote.has(successor.server) { return :successor_barred }
+  // It was chosen under other options. It can't be replaced, since its promotion may have begun.
+  if never_promote.has(successor.server) { return :never_promote_successor }
   obstacle_to_taking_over(successor.server, cluster, poll, max_lag)
 }
 

@@ -58,7 +58,7 @@ test "a copy that's never to be promoted is passed over, though its records coun
   expect best([cut_off(at(95)), cut_off(at(103)), cut_off(at(98))], 4, ["db3"]) is none
 }
 
-test "ties are broken by era, by what's applied, and by the order of the list" {
+test "ties are broken by era, by what's applied, and by the order of --server" {
   expect best([copy_of("db1", first_era(90)), cut_off(at(90))], 10) == "db3"
   slow = Replica { history: at(100), applied: 0, source: "db1", in_contact: false }
   expect best([:answered(:replica(slow)), cut_off(at(100))], 0) == "db3"
@@ -68,16 +68,16 @@ test "ties are broken by era, by what's applied, and by the order of the list" {
 
 test "the primary can't be replaced beside a second one, or with nobody fit to follow it" {
   (cluster, poll) = after_failure([cut_off(at(99)), writer(at(100))])
-  expect obstacle_to_replacing(cluster, poll, 1, []) == :second_primary
+  expect obstacle_to_replacing(cluster, poll, 1, []) == :other_writer
 
   (alone, answers) = after_failure([cut_off(at(99))])
   expect obstacle_to_replacing(alone, answers, 0, []) == :no_fit_copy
   expect obstacle_to_replacing(alone, answers, 1, []) is none
 }
 
-test "the list is blamed only if a copy that's on it is fit" {
+test "--never-promote is blamed only if a copy that it names is fit" {
   (cluster, poll) = after_failure([cut_off(at(99)), each(cut_off(at(90)), silent(), diverged())])
-  expect obstacle_to_replacing(cluster, poll, 1, ["db2"]) == :fit_copies_barred
+  expect obstacle_to_replacing(cluster, poll, 1, ["db2"]) == :only_never_promote_copies
   expect obstacle_to_replacing(cluster, poll, 0, ["db2"]) == :no_fit_copy
   expect obstacle_to_replacing(cluster, poll, 1, ["db3"]) is none
 }

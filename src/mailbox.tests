@@ -7,6 +7,7 @@ import ./scenes {
   ask_for_switchover, called_off, launch_steward, log_of, options, refused, result_of,
   start_steward, switched_to, with_tool,
 }
+import ./switchover { Refusal }
 import ./world { World, change, crash }
 
 with World = world.Servers.new(3)
@@ -53,7 +54,7 @@ test "it goes by its own options, and gives each switchover a whole patience" wi
   })
 }
 
-test "it goes by its own list, and not by the command's" with scenarios {
+test "it goes by its own --never-promote, and not by the command's" with scenarios {
   with_tool(() => {
     _ = start_steward("--never-promote db2")
     expect result_of(ask_for_switchover("db2")) == refused("db2", "it's never to be promoted")
@@ -137,7 +138,8 @@ test "a command that takes over a call-off doesn't try again" with scenarios {
   })
 }
 
-test "a command that takes over goes by its own list, and calls the switchover off" with scenarios {
+test "a command that takes over goes by its own --never-promote, and calls the switchover off"
+    with scenarios {
   with_tool(() => {
     steward = start_steward()
     command = ask_for_switchover("db3", "--never-promote db3")
@@ -175,4 +177,9 @@ test "of several commands at once, those for one server share a switchover" with
 
     expect World.commands().count(command => command.starts_with("promote")) == 1
   })
+}
+
+test "a refusal is spelled as earlier builds read it" {
+  expect json.encode(Refusal.unknown_server) == `"unlisted"`
+  expect json.encode(Refusal.never_promote) == `"barred"`
 }

@@ -5,10 +5,10 @@ import ./world { World, change, crash, promote_by_hand }
 
 with World = world.Servers.new(3)
 
-test "status names each listed server once, in the order of --server" with scenarios {
+test "status names each never-promote server once, in the order of --server" with scenarios {
   with_tool(() => {
-    list = "--never-promote db3 --never-promote db1 --never-promote db3"
-    expect run_command("{options()} {list} status") == CommandResult {
+    never_promote = "--never-promote db3 --never-promote db1 --never-promote db3"
+    expect run_command("{options()} {never_promote} status") == CommandResult {
       stdout: """
         db1 accepts writes (era 1, position 0)
         db2 follows db1 (era 1, position 0, applied 0)
@@ -23,7 +23,7 @@ test "status names each listed server once, in the order of --server" with scena
   })
 }
 
-test "a listed name that isn't one of the servers is a wrong command line" with scenarios {
+test "a never-promote name that isn't one of the servers is a wrong command line" with scenarios {
   with_tool(() => {
     name = each("db9", "DB2", "db2,db3")
     command = each("watch", "status", "adopt db1", "switchover db3")
@@ -33,7 +33,7 @@ test "a listed name that isn't one of the servers is a wrong command line" with 
   })
 }
 
-test "the list isn't saved" with scenarios {
+test "--never-promote isn't saved" with scenarios {
   with_tool(() => {
     _ = start_steward("--never-promote db2")
     expect read_file("state/state.json") is some(saved) and not saved.contains("db2")
@@ -48,7 +48,7 @@ fn put_db2_ahead() {
   World.write(3)
 }
 
-test "a failover passes over a listed copy that has more records" with scenarios {
+test "a failover passes over a never-promote copy that has more records" with scenarios {
   with_tool(() => {
     put_db2_ahead()
     process = start_steward("--never-promote db1 --never-promote db2 --max-lag 3")
@@ -62,24 +62,24 @@ test "a failover passes over a listed copy that has more records" with scenarios
   })
 }
 
-const only_listed = "waiting: the only fit copies are never to be promoted"
+const no_copy_allowed = "waiting: the only fit copies are never to be promoted"
 
-test "no failover begins if only a listed copy is fit" with scenarios {
+test "no failover begins if only a never-promote copy is fit" with scenarios {
   with_tool(() => {
     put_db2_ahead()
     process = start_steward("--never-promote db2 --max-lag 2")
     crash("db1")
     wait(30s)
-    expect World.commands().is_empty() and log_of(process).ends_with(only_listed)
+    expect World.commands().is_empty() and log_of(process).ends_with(no_copy_allowed)
 
     result = run_command("{options()} --never-promote db2 --max-lag 2 status")
-    expect result.exit_code == 3 and result.stdout.ends_with("position is 3\n{only_listed}\n")
+    expect result.exit_code == 3 and result.stdout.ends_with("position is 3\n{no_copy_allowed}\n")
   })
 }
 
-const successor_listed = "waiting: the successor is never to be promoted"
+const successor_not_allowed = "waiting: the successor is never to be promoted"
 
-test "a successor that's listed after it was chosen is neither promoted nor replaced"
+test "a successor that --never-promote names after it was chosen is neither promoted nor replaced"
     with scenarios {
   with_tool(() => {
     put_db2_ahead()
@@ -91,9 +91,9 @@ test "a successor that's listed after it was chosen is neither promoted nor repl
     second = start_steward("--never-promote db2 --max-lag 3")
     change("db2", (edit server) => server.is_applying = true)
     wait(30s)
-    expect World.commands() == ["shut-out db1"] and log_of(second).ends_with(successor_listed)
+    expect World.commands() == ["shut-out db1"] and log_of(second).ends_with(successor_not_allowed)
     expect run_command("{options()} --never-promote db2 status").stdout
-      .ends_with("{successor_listed}\n")
+      .ends_with("{successor_not_allowed}\n")
 
     second.signal(:kill)
     _ = start_steward("--max-lag 3")
@@ -114,7 +114,7 @@ test "if its promotion has already worked, it's the primary" with scenarios {
   })
 }
 
-test "a listed copy has a vote, and is repointed" with scenarios {
+test "a never-promote copy has a vote, and is repointed" with scenarios {
   with_tool(() => {
     _ = start_steward("--never-promote db2")
     change("db2", (edit server) => server.is_reachable = false)
@@ -128,7 +128,7 @@ test "a listed copy has a vote, and is repointed" with scenarios {
   })
 }
 
-test "adopt ignores the list" with scenarios {
+test "adopt ignores --never-promote" with scenarios {
   with_tool(() => {
     start_steward().signal(:kill)
     crash("db1")

@@ -42,7 +42,7 @@ pub spec fn is_free_to_go(cluster: Cluster, poll: Poll, has_waited: Bool) -> Boo
 
 // Moves the failover on, if there is one. The cluster has to have observed this poll, and has to be
 // saved before the plan is carried out. `has_waited` says that the patience has run out,
-// which is a switchover's own while that's being handed over.
+// which is a switchover's own while that can be called off.
 pub fn decide(
   edit cluster: Cluster,
   poll: Poll,
@@ -64,10 +64,10 @@ pub fn decide(
   // Nobody is promoted into an era that has been seen.
   claim if result.promote is some(successor) { successor.era > cluster.newest_era }
 
-  // Nobody on the list is promoted, whoever chose it.
+  // No never-promote server is promoted, whoever chose it.
   claim if result.promote is some(successor) { not never_promote.has(successor.server) }
 
-  // One is chosen only after the shut-out. It's fit, isn't on the list, and has every known record
+  // One is chosen only after the shut-out. It's fit, may be promoted, and has every known record
   // if it was asked for. Otherwise no fit copy that may be promoted has more.
   claim if cluster.phase is :promoting(successor) and old cluster.phase is not :promoting(_) {
     old cluster.phase is :choosing and any chosen in poll.copies() {
@@ -135,7 +135,7 @@ pub fn decide(
   claim every server in result.shut_out {
     cluster.shut_out.has(server)
       or (server == cluster.primary
-        and (cluster.phase is :shutting_out or cluster.is_handing_over()))
+        and (cluster.phase is :shutting_out or cluster.can_call_off_switchover()))
   }
 
   // In a failover, it isn't set aside and doesn't accept writes. No copy can reach it, most have
@@ -203,10 +203,10 @@ pub fn decide(
 
   // A switchover keeps its successor. Nothing changes it once it's called off or past its shut-out.
   claim cluster.switchover?.server == old cluster.switchover?.server
-  claim (old cluster).is_handing_over() or cluster.switchover == old cluster.switchover
+  claim (old cluster).can_call_off_switchover() or cluster.switchover == old cluster.switchover
 
   // It's called off just for these reasons, and no failover begins in that round.
-  claim if (old cluster).is_handing_over() and old cluster.switchover is some(switching) {
+  claim if (old cluster).can_call_off_switchover() and old cluster.switchover is some(switching) {
     cluster.phase is :watching
       and cluster.is_calling_off()
         == (has_waited
@@ -216,7 +216,8 @@ pub fn decide(
           or switchover.has_other_writer(cluster, poll))
   }
 
-  claim result.stop_writes == (cluster.is_handing_over() and poll.writers().has(cluster.primary))
+  claim result.stop_writes
+    == (cluster.can_call_off_switchover() and poll.writers().has(cluster.primary))
 
   // The primary is never stopped or shut out for the sake of a server that can't succeed it.
   claim if result.stop_writes
@@ -232,7 +233,7 @@ pub fn decide(
 
   // Its shut-out leaves no record behind. It's repeated on a silent primary only if nothing has
   // been written since, and no copy is being fed.
-  claim if cluster.is_handing_over() and cluster.switchover is some(switching) {
+  claim if cluster.can_call_off_switchover() and cluster.switchover is some(switching) {
     is_drained = switchover.is_drained(switching.server, cluster, poll)
     is_unchanged =
       cluster.switchover == old cluster.switchover and not poll.is_copy(cluster.primary)
@@ -249,7 +250,7 @@ pub fn decide(
   }
 
   // And it does go ahead.
-  claim if cluster.is_handing_over()
+  claim if cluster.can_call_off_switchover()
       and cluster.switchover is some(switching)
       and poll.has_each_once()
       and cluster.newest_era < Int.max_value()
@@ -297,7 +298,7 @@ pub fn decide(
   lag = cluster.allowed_lag(max_lag)
   match cluster.phase {
     :watching if cluster.is_switching_over() and cluster.switchover is some(switching) =>
-      hand_over(edit cluster, switching, poll, max_lag, never_promote, has_waited)
+      drain_primary(edit cluster, switching, poll, max_lag, never_promote, has_waited)
     :watching => keep_watch(edit cluster, poll, lag, never_promote, has_waited)
     // Nothing is settled until the primary is shut out, so the failover can still be called off.
     :shutting_out => keep_watch(edit cluster, poll, lag, never_promote, has_waited: true)
@@ -309,7 +310,7 @@ pub fn decide(
 }
 
 // Takes a switchover as far as its shut-out.
-fn hand_over(
+fn drain_primary(
   edit cluster: Cluster,
   switching: Switchover,
   poll: Poll,
@@ -402,9 +403,9 @@ fn choose(
 ) -> Plan {
   proved require cluster.phase is :choosing
 
-  if cluster.has_second_primary() { return Plan { obstacle: :second_primary } }
+  if cluster.has_second_primary() { return Plan { obstacle: :other_writer } }
   if cluster.switchover is some(switching) {
-    if never_promote.has(switching.server) { return Plan { obstacle: :successor_barred } }
+    if never_promote.has(switching.server) { return Plan { obstacle: :never_promote_successor } }
     obstacle = failover.obstacle_to_taking_over(switching.server, cluster, poll, max_lag)
     if obstacle is not none { return Plan { obstacle } }
     prove any each in poll.copies() {

@@ -48,7 +48,7 @@ test "a successor that accepts writes is said to trail only if that's why it isn
   expect play_round(edit cluster, [trailing, db3]) == Plan { obstacle: :successor_trails }
 
   db2 = each(silent(), writer(first_era(99)), writer(first_era(100)))
-  expect play_round(edit cluster, [db2, db3]) == Plan { obstacle: :second_primary }
+  expect play_round(edit cluster, [db2, db3]) == Plan { obstacle: :other_writer }
 }
 
 test "a second primary holds up each phase of a failover, even once it has gone silent" {
@@ -58,7 +58,7 @@ test "a second primary holds up each phase of a failover, even once it has gone 
   phase = cluster.phase
 
   for db3 in [writer(history_of([(1, 0), (7, 100)], 100)), silent()] {
-    expect play_round(edit cluster, [lost, db3]) == Plan { obstacle: :second_primary }
+    expect play_round(edit cluster, [lost, db3]) == Plan { obstacle: :other_writer }
     expect cluster.phase == phase
   }
 
@@ -66,17 +66,17 @@ test "a second primary holds up each phase of a failover, even once it has gone 
   expect play_round(edit cluster, [lost, lost]).promote?.server == "db2"
 }
 
-test "with only listed copies, a failover is called off, or chooses nobody if it's too late" {
+test "with only never-promote copies, a failover is called off, or else chooses nobody" {
   lost = cut_off(first_era(100))
   var cluster = Cluster.new("db1", first_era(100))
   is_shut_out = each(false, true)
   if is_shut_out { cluster.note_shut_out("db1") } else { cluster.begin_failover() }
   expect play_round(edit cluster, [lost, lost], never_promote: ["db2", "db3"])
-    == Plan { obstacle: :fit_copies_barred }
+    == Plan { obstacle: :only_never_promote_copies }
   expect cluster.phase == if is_shut_out { :choosing } else { :watching }
 }
 
-test "a listed copy that's silent is waited for, since it may show that the best trails too far" {
+test "a silent never-promote copy is waited for, since it may show that the best trails too far" {
   var cluster = Cluster.new("db1", first_era(101))
   cluster.note_shut_out("db1")
   poll = poll_of([silent(), cut_off(first_era(100)), silent()])

@@ -49,7 +49,7 @@ pub type Answer = answered(Status) | silent(why: Text)
 
 pub data Report { server: Name, answer: Answer }
 
-// It has one report for each server, in the order that the operator listed them.
+// It has one report for each server, in the order of --server.
 pub data Poll { reports: List<Report> }
 
 pub fn Poll.has(self, server: Str) -> Bool { @reports.any(report => report.server == server) }

@@ -221,12 +221,12 @@ pub fn Referee.judge_shut_out(edit self, target: Server, servers: [Server]) {
   )
   is_agreed = followers.size * 2 > copies or servers.any(server => server.tamperings > 0)
   @owed.clear()
-  if not (is_cut_off and is_agreed) { @judge_handing_over(target) }
+  if not (is_cut_off and is_agreed) { @judge_switchover_shut_out(target) }
 }
 
 // What isn't a failover has to be a switchover. The primary has answered as a copy, and a server
 // that was asked for has applied all of its records.
-fn Referee.judge_handing_over(edit self, target: Server) {
+fn Referee.judge_switchover_shut_out(edit self, target: Server) {
   stopped = @saved.get(target.name) else panic("{target.name} has never answered")
   expect not stopped.is_primary
   expect @requested.any(name => {
@@ -265,7 +265,7 @@ pub fn Referee.judge_promotion(edit self, name: Text, era: Int) {
   // Rule 1: the old primary has been shut out.
   expect @shut_out.has(@primary.name)
 
-  // Rule 10: it isn't on this steward's list.
+  // Rule 10: this steward's --never-promote doesn't name it.
   expect not @never_promote.has(name)
 
   // Rule 3: nobody else has been told to take over from it.

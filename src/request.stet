@@ -75,7 +75,7 @@ pub fn Request.answer_at_once(
 }
 
 fn answer(server: Name, known: Cluster?, poll: Poll, never_promote: [Name]) -> Progress {
-  if not poll.has(server) { return :ended(:refused(:unlisted)) }
+  if not poll.has(server) { return :ended(:refused(:unknown_server)) }
   var cluster = known else return :ended(:refused(:primary_not_working))
   if cluster.switchover?.server == server and cluster.phase is not :shutting_out {
     return :begun(cluster.setback())

@@ -22,9 +22,9 @@ fn expect_unchanged(name: Str, result: CommandResult, more_options: Str = "") {
   expect read_file("state/state.json") == saved and World.commands() == commands
 }
 
-// It's the same with and without the list, whose own refusal comes last.
+// It's the same with and without --never-promote, whose own refusal comes last.
 fn expect_refusal(name: Str, why: Str) {
-  for list in ["", everyone] { expect_unchanged(name, refused(name, why), list) }
+  for more_options in ["", everyone] { expect_unchanged(name, refused(name, why), more_options) }
 }
 
 test "the command does a steward's work, and tries once to repoint the copies" with scenarios {
@@ -123,7 +123,7 @@ test "a primary that's back before its shut-out is the working primary" with sce
   })
 }
 
-test "the same command resumes it after any of the driver's commands, and no other may"
+test "the same command finishes it after any of the driver's commands, and no other may"
     with scenarios {
   with_tool(() => {
     World.write(5)

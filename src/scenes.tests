@@ -13,7 +13,7 @@ pub fn with_tool(scene: fn()) {
   scenarios.run(main.main, autostart: false, other_programs: _ => world.drive(), scene)
 }
 
-// Starts a command that does a steward's work, and tells the referee its --max-lag and its list.
+// Starts a command that acts as a steward, and tells the referee its --max-lag and --never-promote.
 fn launch(more_options: Str, command: Str) -> HostProcess {
   max_lag = more_options.cut_text("--max-lag ").1 else "0"
   World.set_max_lag(max_lag.cut(' ').0.to_int() else panic("a lag is a number"))

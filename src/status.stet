@@ -25,7 +25,7 @@ pub fn print(config: Config) -> Bool {
 
   // This plan is neither saved nor carried out. Only the steward knows how long a switchover has
   // left.
-  has_waited = not cluster.is_handing_over()
+  has_waited = not cluster.can_call_off_switchover()
   next = plan.decide(edit cluster, poll, config.max_lag, config.never_promote, has_waited)
   if next.obstacle is some(obstacle) { print_line(wording.describe_obstacle(obstacle)) }
   is_well

@@ -29,7 +29,7 @@ type Steward {
   errand: Request?,        // what it was started for, unless that's to watch
   saved: Cluster? = none,  // what this run last saved
   patient_since: MonotonicTime? = none,
-  handing_over_since: MonotonicTime? = none,
+  switching_since: MonotonicTime? = none,
   journal: Journal = Journal.new(),
 }
 
@@ -52,7 +52,7 @@ pub fn switch_over(config: Config, server: Name) -> Ending? {
       and any store.try_lock(locked) returned lock { locked == folder and lock is not none }
   }
 
-  if not config.servers.has(server) { return :refused(:unlisted) }
+  if not config.servers.has(server) { return :refused(:unknown_server) }
   if store.try_lock(config.folder) is some(_lock) { return serve(config, Request { server }) }
 
   posted = mailbox.post(config.folder, server)
@@ -72,7 +72,7 @@ pub fn switch_over(config: Config, server: Name) -> Ending? {
 // Does a steward's work until its errand has ended, or the task is canceled. The caller has the
 // lock.
 fn serve(config: Config, errand: Request?) -> Ending? {
-  // A steward never promotes a server that's on its list.
+  // A steward never promotes a server that its --never-promote names.
   claim before Driver.promote(_, server, _) { not config.never_promote.has(server) }
 
   // The first round starts from what was loaded, and each later one from what an earlier one left.
@@ -147,7 +147,7 @@ fn Steward.reply(edit self, asked: Request, poll: Poll) {
   }
 }
 
-// A primary or a successor that isn't listed would never be asked, and would be taken for dead.
+// A primary or a successor that no --server names would never be asked, and would seem dead.
 pub fn load(config: Config) -> Cluster? {
   cluster = try store.load(config.folder)
   if not config.servers.has(cluster.primary) {
@@ -333,7 +333,7 @@ fn Steward.begin_switchover(edit self, edit cluster: Cluster, asked: Request) {
   @save(begun)
   if not @is_awaited(asked) { return }
   cluster = begun
-  @handing_over_since = none
+  @switching_since = none
 }
 
 fn Steward.is_awaited(self, asked: Request) -> Bool {
@@ -351,13 +351,18 @@ fn Steward.report(edit self, cluster: Cluster) {
 fn Steward.has_waited(edit self, cluster: Cluster, poll: Poll) -> Bool {
   now = Clock.monotonic()
   @patient_since = if plan.is_being_patient(cluster, poll) { @patient_since else now } else { none }
-  @handing_over_since = if cluster.is_handing_over() { @handing_over_since else now } else { none }
-  (@handing_over_since else @patient_since) is some(since) and now - since >= @config.patience
+  @switching_since = if cluster.can_call_off_switchover() {
+    @switching_since else now
+  } else {
+    none
+  }
+
+  (@switching_since else @patient_since) is some(since) and now - since >= @config.patience
 }
 
 // Otherwise a slow shut-out of an earlier primary would leave a switchover no time for its wait.
 fn Steward.extend_patience(edit self, extra: Duration) {
-  if edit @handing_over_since is some(since) { since += extra }
+  if edit @switching_since is some(since) { since += extra }
 }
 
 fn Steward.save(edit self, cluster: Cluster) {
@@ -460,13 +465,15 @@ fn Steward.call_off(edit self, setback: Setback) {
       and now.differs_only_in_phase(was)
       and now.phase == was.phase
       and (now.switchover == was.switchover
-        or (was.is_handing_over()
+        or (was.can_call_off_switchover()
           and now.is_calling_off()
           and now.switchover?.server == was.switchover?.server))
   }
 
   // A signal only interrupts the switchover.
-  if not tasks.is_canceled() and edit @cluster is some(cluster) and cluster.is_handing_over() {
+  if not tasks.is_canceled()
+      and edit @cluster is some(cluster)
+      and cluster.can_call_off_switchover() {
     cluster.move_switchover_to(:called_off(setback))
   }
 }

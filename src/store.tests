@@ -3,7 +3,7 @@ import ./cluster { Successor }
 
 with Fs, Disk, FileInfo, FileControl = FakeDisk.new()
 
-// The format is spelled out, since a later build has to resume what this one began.
+// The format is spelled out, since a later build has to finish what this one began.
 const mid_failover = `{"primary":"db1","known":{"eras":[{"number":1,"after":0}],"position":9},`
   + `"newest_era":2,"phase":{"promoting":{"server":"db3","era":3}},`
   + `"set_aside":{"db2":"diverged","db4":"second_primary","db5":"misled"},"shut_out":["db1"]}`
@@ -26,6 +26,7 @@ test "so is a switchover, at each step" {
     (`"watching"`, `[]`, `{"drained":9}`),
     (`"choosing"`, `["db1"]`, `{"drained":9}`),
     (`"watching"`, `[]`, `{"called_off":"out_of_patience"}`),
+    (`"watching"`, `[]`, `{"called_off":"successor_barred"}`),
     (`"shutting_out"`, `[]`, `{"called_off":{"stop_failed":"the driver timed out"}}`),
   )
 

@@ -27,7 +27,7 @@ type Event =
   | cut_steward_power
   | by_hand(Deed, Machine)
   | switch_over(Machine)
-  | toggle_botching(Handover, takes_effect: Bool)
+  | toggle_botching(SwitchoverOrder, takes_effect: Bool)
   | toggle_never_promoting(Machine)
 
 // What a person may do to a server.
@@ -40,10 +40,10 @@ table Order | word: Str {
 }
 
 // The commands that take a switchover as far as its shut-out, or undo it.
-table Handover  | word: Str {
-  stop_writes   | "stop-writes"
-  resume_writes | "resume-writes"
-  shut_out      | "shut-out"
+table SwitchoverOrder | word: Str {
+  stop_writes         | "stop-writes"
+  resume_writes       | "resume-writes"
+  shut_out            | "shut-out"
 }
 
 type Few = Int where 1 <= it <= 4
@@ -66,9 +66,9 @@ type Stage {
 }
 
 fn launch(max_lag: Lag, patience: Duration, never_promote: Set<Text>) -> HostProcess {
-  list = never_promote.keys().map(name => " --never-promote {name}").join("")
+  names = never_promote.keys().map(name => " --never-promote {name}").join("")
   launch_steward(
-    "--patience {patience} --poll-timeout 1s --command-timeout 2s --max-lag {max_lag}{list}"
+    "--patience {patience} --poll-timeout 1s --command-timeout 2s --max-lag {max_lag}{names}"
   )
 }
 
@@ -195,7 +195,7 @@ fn heal() {
 }
 
 fn Stage.expect_recovery(edit self) {
-  // If it says that its list is what holds it up, it has to recover without one.
+  // If it says that --never-promote is what holds it up, it has to recover without that.
   if log_of(@steward).lines().last_where(line => line.starts_with("waiting")) is some(line)
       and line.ends_with("never to be promoted") {
     expect not @never_promote.is_empty()
@@ -272,7 +272,10 @@ fn draw_event(edit rng: random.Rng, has_person: Bool) -> Event {
 fn draw_switchover_event(edit rng: random.Rng, has_person: Bool) -> Event {
   match rng.below(12) {
     0..=3 => :switch_over(Machine.all[rng.below(Machine.all.size)])
-    4 => :toggle_botching(Handover.all[rng.below(Handover.all.size)], rng.below(2) == 0)
+    4 => :toggle_botching(
+      SwitchoverOrder.all[rng.below(SwitchoverOrder.all.size)],
+      rng.below(2) == 0,
+    )
     5 => :write(rng.below(4) + 1)
     else => draw_event(edit rng, has_person)
   }
@@ -282,13 +285,13 @@ fn tell_long_story(
   seed: Int,
   has_person: Bool,
   has_switchovers: Bool = false,
-  has_list: Bool = false,
+  has_never_promote: Bool = false,
 ) {
   var rng = random.new(seed)
   setup = Setup { server_count: rng.below(4) + 2, max_lag: rng.below(5) }
   var story = List<(Event, Seconds)>()
   for _ in 0..24 {
-    event = if has_list and rng.below(5) == 0 {
+    event = if has_never_promote and rng.below(5) == 0 {
       Event.toggle_never_promoting(Machine.all[rng.below(Machine.all.size)])
     } else if has_switchovers {
       draw_switchover_event(edit rng, has_person)
@@ -326,14 +329,13 @@ test "nor do those in which a person steps in too" with scenarios {
   tell_long_story(each(0..150), has_person: true, has_switchovers: true)
 }
 
-test "nor do those in which the list of servers that are never to be promoted keeps changing"
-    with scenarios {
+test "nor do those in which --never-promote keeps changing" with scenarios {
   set_time_limit(120s)
   run_as_written()
   tell_long_story(
     each(0..40),
     has_person: each(false, true),
     has_switchovers: each(false, true),
-    has_list: true,
+    has_never_promote: true,
   )
 }

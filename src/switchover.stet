@@ -1,9 +1,22 @@
 // When a switchover may begin, when it may shut the primary out, and when it's called off.
+import json { Json }
 import ./cluster { Cluster, Setback, Switchover }
 import ./failover { Obstacle }
 import ./poll { Name, Poll }
 
-pub type Refusal = unlisted | under_way | primary_not_working | other_writer | unfit | barred
+pub type Refusal =
+  | unknown_server  // No --server option names it.
+  | under_way
+  | primary_not_working
+  | other_writer
+  | unfit
+  | never_promote
+
+// A command and the steward that replies to it may be different builds, so these spellings stay.
+pub Refusal is Json {
+  unknown_server as "unlisted"
+  never_promote as "barred"
+}
 
 pub spec fn has_other_writer(cluster: Cluster, poll: Poll) -> Bool {
   failover.knows_of_second_primary(cluster)
@@ -50,7 +63,7 @@ pub fn refusal(server: Name, cluster: Cluster, poll: Poll, never_promote: [Name]
   is_fit = cluster.sound_copies(poll)
     .any(each => each.server == server and each.replica.is_in_contact_with(cluster.primary))
   if not is_fit { return :unfit }
-  if never_promote.has(server) { :barred } else { none }
+  if never_promote.has(server) { :never_promote } else { none }
 }
 
 pub fn setback(
@@ -63,7 +76,7 @@ pub fn setback(
   if cluster.may_have_other_writer(poll) { return :other_writer }
   if cluster.set_aside.has(cluster.primary) { return :primary_set_aside }
   if cluster.set_aside.has(successor) { return :successor_set_aside }
-  if never_promote.has(successor) { return :successor_barred }
+  if never_promote.has(successor) { return :never_promote_successor }
   if has_waited { :out_of_patience } else { none }
 }
 
@@ -98,7 +111,7 @@ fn may_have_been_shut_out(switching: Switchover, cluster: Cluster, poll: Poll) -
 // Why the primary's writes can't be resumed.
 pub fn obstacle_to_resuming(cluster: Cluster, poll: Poll) -> Obstacle? {
   if cluster.set_aside.has(cluster.primary) { return :primary_set_aside }
-  if cluster.may_have_other_writer(poll) { return :second_primary }
+  if cluster.may_have_other_writer(poll) { return :other_writer }
 
   // Only a person may make a primary of a server that has lost records.
   if cluster.is_primary_short { :primary_trails } else { none }

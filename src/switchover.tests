@@ -90,14 +90,14 @@ test "only the server that was asked for succeeds, and with no lag" {
   expect cluster.is_switching_over() == (inherited == 104)
 }
 
-test "a successor that's listed once the primary is shut out holds it up" {
+test "a successor that --never-promote names once the primary is shut out holds it up" {
   var cluster = drained()
   cluster.note_shut_out("db1")
   if each(false, true) { cluster.name_successor(Successor { server: "db3", era: 2 }) }
   before = cluster
   ready = [silent(), cut_off(first_era(105)), cut_off(first_era(105))]
   expect play(edit cluster, ready, has_waited: true, never_promote: ["db3"])
-    == Plan { obstacle: :successor_barred }
+    == Plan { obstacle: :never_promote_successor }
   expect cluster == before
 }
 
@@ -122,24 +122,20 @@ test "a setback calls it off, and writes are resumed only if that's safe" {
       Setback.primary_set_aside,
       Plan { obstacle: :primary_set_aside },
     ),
-    (
-      [db1, writer(forked), follower(105)],
-      Setback.other_writer,
-      Plan { obstacle: :second_primary },
-    ),
+    ([db1, writer(forked), follower(105)], Setback.other_writer, Plan { obstacle: :other_writer }),
   )
 
   expect play(edit cluster, answers) == next
   expect cluster.switchover?.step == :called_off(why)
 }
 
-test "so does a successor that has been listed since it began" {
+test "so does a successor that --never-promote has named since it began" {
   var cluster = each(begun(), drained())
   is_stopped = each(false, true)
   db1 = if is_stopped { stopped(first_era(105)) } else { writer(first_era(105)) }
   expect play(edit cluster, [db1, follower(105), follower(105)], never_promote: ["db1", "db3"])
     == Plan { resume_writes: is_stopped }
-  expect cluster.switchover?.step == :called_off(:successor_barred)
+  expect cluster.switchover?.step == :called_off(:never_promote_successor)
 }
 
 test "writes are resumed until the primary says that it accepts them" {
@@ -156,7 +152,7 @@ test "they aren't resumed beside a second primary that has gone silent" {
   var cluster = called_off()
   for db2 in [writer(first_era(105)), silent()] {
     expect play(edit cluster, [stopped(first_era(105)), db2, follower(105)])
-      == Plan { obstacle: :second_primary }
+      == Plan { obstacle: :other_writer }
   }
 
   expect play(edit cluster, [stopped(first_era(105)), follower(105), follower(105)]) == resume_db1()

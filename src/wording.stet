@@ -71,12 +71,12 @@ table describe_fault(fault: Fault) -> Str {
 }
 
 pub table describe_refusal(refusal: Refusal) -> Str {
-  :unlisted            => "it isn't one of the servers"
+  :unknown_server      => "it isn't one of the servers"
   :under_way           => "a change of primary is under way"
   :primary_not_working => "the primary isn't working"
   :other_writer        => "another server may be accepting writes"
   :unfit               => "it isn't a sound copy in contact with the primary"
-  :barred              => "it's never to be promoted"
+  :never_promote       => "it's never to be promoted"
 }
 
 pub fn describe_setback(setback: Setback) -> Text {
@@ -87,7 +87,7 @@ pub fn describe_setback(setback: Setback) -> Text {
     :primary_set_aside => "the primary was set aside"
     :successor_set_aside => "the successor was set aside"
     :other_writer => "another server accepted writes"
-    :successor_barred => "the successor is never to be promoted"
+    :never_promote_successor => "the successor is never to be promoted"
   }
 }
 
@@ -97,14 +97,14 @@ pub fn describe_obstacle(obstacle: Obstacle) -> Text {
     :copy_in_contact(server) => "{server} is still in contact with the primary"
     :too_few_witnesses(agree, needed) =>
       "only {agree} of the {needed} copies needed have lost the primary"
-    :second_primary => "another server may be accepting writes"
+    :other_writer => "another server may be accepting writes"
     :no_fit_copy => "no sound copy is close enough to the last known position"
-    :fit_copies_barred => "the only fit copies are never to be promoted"
+    :only_never_promote_copies => "the only fit copies are never to be promoted"
     :too_soon => "the primary is lost, but may yet come back"
     :still_active(server) => "{server} was shut out, but is still active"
     :silent_copy(server) => "{server} may have more records than the copies that answered"
     :no_era_left => "the era numbers have run out"
-    :successor_barred => "the successor is never to be promoted"
+    :never_promote_successor => "the successor is never to be promoted"
     :successor_unavailable => "the successor doesn't answer as a sound copy"
     :successor_trails => "the successor trails the last known position too far"
     :catching_up => "the successor is still applying its records"

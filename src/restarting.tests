@@ -7,11 +7,11 @@ import ./world { Server, World, change, crash, promote_by_hand }
 
 with World = world.Servers.new(3)
 
-// The format is spelled out, since a later build has to resume what this one began.
+// The format is spelled out, since a later build has to finish what this one began.
 const begun = `{"primary":"db1","known":{"eras":[{"number":1,"after":0}],"position":0},`
   + `"switchover":{"server":"db3","step":"draining"}}`
 
-fn resume(more_options: Str = "--max-lag 50") -> HostProcess {
+fn restart(more_options: Str = "--max-lag 50") -> HostProcess {
   write_file("state/state.json", begun)
   World.note_request("db3")
   launch_steward(more_options)
@@ -28,7 +28,7 @@ fn let_db3_catch_up() { change("db3", (edit server) => server.is_linked = true) 
 test "the primary is shut out once the successor has every record" with scenarios {
   with_tool(() => {
     hold_db3_back()
-    process = resume()
+    process = restart()
     wait(5s)
     expect World.commands() == ["stop-writes db1"]
       and status_warns("switching over from db1 to db3")
@@ -62,7 +62,7 @@ test "a restart gives it a fresh patience, and then the call-off outlasts anothe
   with_tool(() => {
     hold_db3_back()
     change("db1", (edit server) => server.refuses = ["resume-writes"])
-    first = resume()
+    first = restart()
     wait(8s)
     first.signal(:kill)
     second = launch_steward("")
@@ -92,7 +92,7 @@ test "it's called off if stop-writes fails, whether or not that took effect" wit
       }
     })
 
-    process = resume()
+    process = restart()
     wait(5s)
     expect World.commands().size == (if took_effect { 2 } else { 1 })
     expect World.server("db1").accepts_writes()
@@ -106,7 +106,7 @@ test "it's called off if stop-writes fails, whether or not that took effect" wit
 test "a signal during stop-writes only interrupts it" with scenarios {
   with_tool(() => {
     change("db1", (edit server) => server.hangs_on = ["stop-writes"])
-    process = resume()
+    process = restart()
     wait(5s)
     process.signal(:term)
     expect process.wait_for_exit(10s) == 143 and status_warns("switching over from db1 to db3")
@@ -116,7 +116,7 @@ test "a signal during stop-writes only interrupts it" with scenarios {
 test "a shut-out that worked and then failed is repeated" with scenarios {
   with_tool(() => {
     change("db1", (edit server) => server.fails_after = ["shut-out"])
-    _ = resume()
+    _ = restart()
     wait(4s)
     change("db1", (edit server) => server.fails_after = [])
     wait(4s)
@@ -126,7 +126,7 @@ test "a shut-out that worked and then failed is repeated" with scenarios {
 
 test "a confirmed shut-out is saved at once, and is never called off" with scenarios {
   with_tool(() => {
-    first = resume()
+    first = restart()
     expect becomes_true(5s, () => World.commands().has("shut-out db1"))
     wait(100ms)
     first.signal(:kill)
@@ -143,7 +143,7 @@ test "a primary that dies meanwhile is failed over, a whole patience after the c
     with scenarios {
   with_tool(() => {
     hold_db3_back()
-    _ = resume()
+    _ = restart()
     wait(2s)
     crash("db1")
     wait(16s)
@@ -153,10 +153,10 @@ test "a primary that dies meanwhile is failed over, a whole patience after the c
   })
 }
 
-test "its successor has to be listed, and adopt gives it up" with scenarios {
+test "its successor has to be one of the servers, and adopt gives it up" with scenarios {
   with_tool(() => {
     hold_db3_back()
-    process = resume()
+    process = restart()
     wait(2s)
     process.signal(:kill)
     expect run_command("--state state --driver ./driver -s db1 -s db2 watch")
@@ -178,7 +178,7 @@ fn bring_db1_back() {
 
 test "the old primary stays shut out, and rejoins unaided once it's back as a copy" with scenarios {
   with_tool(() => {
-    first = resume()
+    first = restart()
     wait(10s)
     World.write(3)
     first.signal(:kill)
@@ -193,7 +193,7 @@ test "the old primary stays shut out, and rejoins unaided once it's back as a co
 
 test "it isn't repointed if it has taken writes since" with scenarios {
   with_tool(() => {
-    _ = resume()
+    _ = restart()
     wait(10s)
     World.put(Server { ..World.server("db1"), is_up: true, is_primary: true })
     World.write(1)
@@ -211,7 +211,7 @@ test "nor if it was a failover that shut it out, once the switchover was called 
     with scenarios {
   with_tool(() => {
     hold_db3_back()
-    _ = resume()
+    _ = restart()
     wait(2s)
     crash("db1")
     wait(30s)
