@@ -4,6 +4,7 @@ import ./history { EraNumber, History, Lag, Position }
 import ./poll { Name, Poll, Replica, Report, Standby }
 
 part cluster/observing, cluster/judging, cluster/adopting, cluster/phases, cluster/queries
+part cluster/saved
 
 // Why a server is set aside.
 pub type Fault =
@@ -20,6 +21,15 @@ pub data Successor { server: Name, era: EraNumber }
 
 // A change of primary that a person asked for. Its shut-out leads to the phases of a failover.
 pub data Switchover { server: Name, step: Step }
+
+fn Switchover.fits(self, primary: Name, phase: Phase) -> Bool {
+  @server != primary and match phase {
+    :watching => true
+    :shutting_out => @step is :called_off(_)
+    :choosing => @step is :drained(_)
+    :promoting(successor) => @step is :drained(_) and successor.server == @server
+  }
+}
 
 pub type Step =
   | draining
@@ -57,21 +67,11 @@ pub type Cluster {
   // whether the primary's last answer was as a copy that lacked more than --max-lag of the records
   pub readonly is_primary_short: Bool = false,
 }
-  // A state that's read from the disk is tested against these too.
   claim @shut_out.has(@primary) == (@phase is :choosing | :promoting(_))
   claim every server in @revived { @shut_out.has(server) }
   claim if @phase is :promoting(successor) { successor.server != @primary }
-  claim if @switchover is some(switching) {
-    switching.server != @primary and match @phase {
-      :watching => true
-      :shutting_out => switching.step is :called_off(_)
-      :choosing => switching.step is :drained(_)
-      :promoting(successor) =>
-        switching.step is :drained(_) and successor.server == switching.server
-    }
-  }
+  claim if @switchover is some(switching) { switching.fits(@primary, @phase) }
 
-pub Cluster is Json { is_saved = true }
 pub Cluster is Equal
 
 pub fn Cluster.new(primary: Name, known: History) -> Cluster { Cluster { primary, known } }

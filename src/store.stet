@@ -2,7 +2,7 @@
 import error
 import io
 import json
-import ./cluster { Cluster }
+import ./cluster { Cluster, SavedCluster }
 
 // Keeps other stewards out until the result is dropped. The system releases it however the process
 // ends, so it's never left stale.
@@ -18,7 +18,8 @@ pub fn try_lock(folder: Path) -> io.Lock? {
 
 // Whether these bytes are a line of JSON that says just this.
 pub spec fn records(contents: [u8], cluster: Cluster) -> Bool {
-  contents.strip_suffix("\n") is some(line) and json.spells(line, cluster)
+  contents.strip_suffix("\n") is some(line)
+    and any saved: SavedCluster { json.spells(line, saved) and saved.describes(cluster) }
 }
 
 // Returns none if nothing has been saved yet. A damaged file is a failure, since starting afresh
@@ -28,14 +29,20 @@ pub fn load(folder: Path) -> Cluster? {
   claim if succeeds and result is none { io.read failed io.Error { reason: :missing, .. } }
   claim every cluster: Cluster {
     every io.read(_, _) returned contents {
-      if records(contents, cluster) { succeeds and json.is_copy(result, cluster) }
+      if records(contents, cluster) {
+        succeeds and result is some(loaded) and loaded.is_copy_of(cluster)
+      }
     }
   }
 
   file = state_file(folder)
-  saved = io.read(file) catch io.Error { reason: :missing, .. } { return none }
-  line = saved.strip_suffix("\n") else saved
-  json.decode_saved<Cluster>(line) catch e { fail error.other("{file.display()} is damaged: {e}") }
+  contents = io.read(file) catch io.Error { reason: :missing, .. } { return none }
+  line = contents.strip_suffix("\n") else contents
+  saved = json.decode_saved<SavedCluster>(line) catch e {
+    fail error.other("{file.display()} is damaged: {e}")
+  }
+
+  Cluster.from_saved(saved)
 }
 
 pub fn save(folder: Path, cluster: Cluster) {
@@ -45,7 +52,7 @@ pub fn save(folder: Path, cluster: Cluster) {
     }
   }
 
-  io.save(state_file(folder), json.encode(cluster) + "\n")
+  io.save(state_file(folder), json.encode(cluster.to_saved()) + "\n")
 }
 
 fn state_file(folder: Path) -> Path { "{folder}/state.json" }

@@ -1,6 +1,6 @@
 // A switchover from db1 to db3, a round at a time. --max-lag is 50.
 import json
-import ./cluster { Successor }
+import ./cluster { SavedCluster, Successor }
 import ./plan { Plan }
 import ./poll { Answer, Replica }
 import ./samples { copy_of, cut_off, first_era, history_of, poll_of, silent, stopped, writer }
@@ -166,7 +166,9 @@ test "nor on a primary that lacks more records than --max-lag" {
 }
 
 // What the next steward would start from.
-fn restarted(cluster: Cluster) -> Cluster { json.decode_saved<Cluster>(json.encode(cluster)) }
+fn restarted(cluster: Cluster) -> Cluster {
+  Cluster.from_saved(json.decode_saved<SavedCluster>(json.encode(cluster.to_saved())))
+}
 
 // Either side of the 50 records that the primary needs. It's none if the primary is silent.
 type Held = Int where 48 <= it <= 51

@@ -1,0 +1,86 @@
+// The form in which a cluster is saved, which other builds have to go on reading.
+part of cluster
+
+pub type SavedCluster {
+  primary: Name,
+  known: History,
+  newest_era: EraNumber = 1,
+  phase: Phase = :watching,
+  set_aside: Map<Name, Fault> = Map(),
+  shut_out: Set<Name> = Set(),
+  retired: Set<Name> = Set(),
+  revived: Set<Name> = Set(),
+  switchover: Switchover? = none,
+  is_primary_short: Bool = false,
+}
+  // A state that breaks one of these is refused as damaged.
+  claim @shut_out.has(@primary) == (@phase is :choosing | :promoting(_))
+  claim every server in @revived { @shut_out.has(server) }
+  claim if @phase is :promoting(successor) { successor.server != @primary }
+  claim if @switchover is some(switching) { switching.fits(@primary, @phase) }
+
+pub SavedCluster is Json { is_saved = true }
+
+// A reply to a request has the same form. The store converts for itself, since a proof can't see
+// through a stand-in.
+pub Cluster is StandIn {
+  fn stand_in(self) -> SavedCluster { @to_saved() }
+  fn from_stand_in(take saved: SavedCluster) -> Cluster? { Cluster.from_saved(saved) }
+}
+
+pub fn Cluster.to_saved(self) -> SavedCluster {
+  claim result.describes(self)
+
+  SavedCluster {
+    primary: @primary,
+    known: @known,
+    newest_era: @newest_era,
+    phase: @phase,
+    set_aside: @set_aside,
+    shut_out: @shut_out,
+    retired: @retired,
+    revived: @revived,
+    switchover: @switchover,
+    is_primary_short: @is_primary_short,
+  }
+}
+
+pub fn Cluster.from_saved(take saved: SavedCluster) -> Cluster {
+  claim saved.describes(result)
+
+  Cluster {
+    primary: saved.primary,
+    known: saved.known,
+    newest_era: saved.newest_era,
+    phase: saved.phase,
+    set_aside: saved.set_aside,
+    shut_out: saved.shut_out,
+    retired: saved.retired,
+    revived: saved.revived,
+    switchover: saved.switchover,
+    is_primary_short: saved.is_primary_short,
+  }
+}
+
+pub spec fn SavedCluster.describes(self, cluster: Cluster) -> Bool {
+  @primary == cluster.primary
+    and @known == cluster.known
+    and @newest_era == cluster.newest_era
+    and @phase == cluster.phase
+    and @set_aside.keys() == cluster.set_aside.keys()
+    and @set_aside == cluster.set_aside
+    and @shut_out.keys() == cluster.shut_out.keys()
+    and @retired.keys() == cluster.retired.keys()
+    and @revived.keys() == cluster.revived.keys()
+    and @switchover == cluster.switchover
+    and @is_primary_short == cluster.is_primary_short
+}
+
+// Whether they're equal, and have their servers in the same order too.
+pub spec fn Cluster.is_copy_of(self, other: Cluster) -> Bool {
+  self == other
+    and @set_aside.keys() == other.set_aside.keys()
+    and @shut_out.keys() == other.shut_out.keys()
+    and @retired.keys() == other.retired.keys()
+    and @revived.keys() == other.revived.keys()
+}
