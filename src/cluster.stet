@@ -1,5 +1,6 @@
 // What the steward knows about the servers. The parts in cluster/ change it and ask about it.
 import json { Json }
+import ./former_primaries { FormerPrimaries }
 import ./history { EraNumber, History, Lag, Position }
 import ./poll { Name, Poll, Replica, Report, Standby }
 
@@ -57,18 +58,13 @@ pub type Cluster {
   pub readonly newest_era: EraNumber = 1,
   pub readonly phase: Phase = :watching,
   pub readonly set_aside: Map<Name, Fault> = Map(),
-  // the primaries that were shut out, and haven't rejoined
-  pub readonly shut_out: Set<Name> = Set(),
-  // those of them that a switchover shut out, which may be repointed
-  pub readonly retired: Set<Name> = Set(),
-  // those of them that have since said that they accept writes, and may still be doing so
-  pub readonly revived: Set<Name> = Set(),
+  // It includes `primary` from its shut-out until the failover ends.
+  pub readonly former: FormerPrimaries = FormerPrimaries.new(),
   pub readonly switchover: Switchover? = none,
   // whether the primary's last answer was as a copy that lacked more than --max-lag of the records
   pub readonly is_primary_short: Bool = false,
 }
-  claim @shut_out.has(@primary) == (@phase is :choosing | :promoting(_))
-  claim every server in @revived { @shut_out.has(server) }
+  claim @former.shut_out.has(@primary) == (@phase is :choosing | :promoting(_))
   claim if @phase is :promoting(successor) { successor.server != @primary }
   claim if @switchover is some(switching) { switching.fits(@primary, @phase) }
 

@@ -98,13 +98,19 @@ test "the primary may begin a new era by itself" {
   expect cluster == Cluster { primary: "db2", known: later, newest_era: 2 }
 }
 
+fn db1_shut_out() -> FormerPrimaries {
+  var former = FormerPrimaries.new()
+  former.note_shut_out("db1")
+  former
+}
+
 // db1 has been shut out at position 5, and db2 is to begin era 3.
 fn promoting_db2() -> Cluster {
   Cluster {
     ..cluster_at(first_era(5)),
     newest_era: 3,
     phase: :promoting(Successor { server: "db2", era: 3 }),
-    shut_out: Set.of(["db1"]),
+    former: db1_shut_out(),
   }
 }
 
@@ -186,7 +192,7 @@ test "an old primary rejoins only as a copy in the present era" {
   var cluster = promoting_db2()
   answer = each(silent(), writer(present), copy_of("db2", first_era(5)))
   cluster.observe(poll_of([answer, writer(present)]), max_lag: 0)
-  expect cluster.shut_out.has("db1")
+  expect cluster.former.shut_out.has("db1")
 
   cluster.observe(poll_of([copy_of("db2", present), writer(present)]), max_lag: 0)
   expect cluster == Cluster { primary: "db2", known: present, newest_era: 3 }
@@ -229,7 +235,7 @@ test "any one thing that's amiss needs attention" {
   expect not cluster.is_well(poll_of([follower, writer(present), db3]))
   expect not cluster.is_well(poll_of([follower, follower, follower]))
   expect not Cluster { ..cluster, phase: :shutting_out }.is_well(well)
-  expect not Cluster { ..cluster, shut_out: Set.of(["db1"]) }.is_well(well)
+  expect not Cluster { ..cluster, former: db1_shut_out() }.is_well(well)
   expect not Cluster { ..cluster, set_aside: Map.of_pairs([("db1", :misled)]) }.is_well(well)
 }
 
@@ -240,7 +246,7 @@ test "a revived primary is forgotten only once it's adopted or removed from the 
   cluster.observe(poll_of([silent(), writer(present), silent()]), max_lag: 0)
   by_hand = history_of([(1, 0), (4, 5)], 5)
   cluster.adopt("db3", by_hand, poll_of([silent(), silent(), writer(by_hand)]))
-  expect cluster.revived.keys() == ["db1"]
+  expect cluster.former.revived.keys() == ["db1"]
 
   if each(false, true) {
     later = history_of([(1, 0), (5, 5)], 5)
@@ -249,13 +255,13 @@ test "a revived primary is forgotten only once it's adopted or removed from the 
     cluster.observe(Poll { reports: [Report { server: "db3", answer: silent() }] }, max_lag: 0)
   }
 
-  expect cluster.revived.is_empty()
+  expect cluster.former.revived.is_empty()
 }
 
 // db1 was shut out, and its era ended at position 5. The primary is db2.
 fn after_failover() -> Cluster {
   known = history_of([(1, 0), (3, 5)], 8)
-  Cluster { primary: "db2", known, newest_era: 3, shut_out: Set.of(["db1"]) }
+  Cluster { primary: "db2", known, newest_era: 3, former: db1_shut_out() }
 }
 
 test "a former primary is a suspect just if it accepts writes short of the end of its era" {

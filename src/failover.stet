@@ -30,7 +30,7 @@ pub fn is_primary_lost(cluster: Cluster, poll: Poll) -> Bool {
 pub spec fn has_vote(report: Report, cluster: Cluster) -> Bool {
   report.server != cluster.primary
     and not cluster.set_aside.has(report.server)
-    and not cluster.shut_out.has(report.server)
+    and not cluster.former.shut_out.has(report.server)
 }
 
 // Whether it's from one that is sound, follows the primary, and says that it has lost contact.
@@ -123,7 +123,7 @@ pub spec fn is_fit(standby: Standby, cluster: Cluster, poll: Poll, max_lag: Int)
   poll.copies().has(standby)
     and standby.server != cluster.primary
     and not cluster.set_aside.has(standby.server)
-    and not cluster.shut_out.has(standby.server)
+    and not cluster.former.shut_out.has(standby.server)
     and not cluster.has_diverged(standby.server, standby.replica.history)
     and standby.replica.history.position + max_lag >= cluster.known.position
 }

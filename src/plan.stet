@@ -102,7 +102,7 @@ pub fn decide(
 
   // Each earlier primary is shut out again first, unless it has just answered as a copy. So it is
   // before writes are stopped, or a switchover could find out too late that it can't be.
-  claim every server in cluster.shut_out {
+  claim every server in cluster.former.shut_out {
     if (result.promote is not none or result.stop_writes) and server != cluster.primary {
       result.shut_out.has(server) or any each in poll.copies() { each.server == server }
     }
@@ -118,7 +118,7 @@ pub fn decide(
   // A server that has diverged is never repointed, nor one that a failover shut out.
   claim every server in result.repoint {
     not cluster.set_aside.has(server)
-      and (not cluster.shut_out.has(server) or cluster.retired.has(server))
+      and (not cluster.former.shut_out.has(server) or cluster.former.retired.has(server))
       and any each in poll.copies() {
         each.server == server and not each.replica.history.has_diverged_from(cluster.known)
       }
@@ -133,7 +133,7 @@ pub fn decide(
 
   // Nobody is shut out for the first time but the primary, and only by a failover or a switchover.
   claim every server in result.shut_out {
-    cluster.shut_out.has(server)
+    cluster.former.shut_out.has(server)
       or (server == cluster.primary
         and (cluster.phase is :shutting_out or cluster.can_call_off_switchover()))
   }
@@ -153,11 +153,13 @@ pub fn decide(
 
   // Until it has been shut out, a primary that's set aside is the reason that's given for waiting.
   claim (result.obstacle == :primary_set_aside)
-    == (cluster.set_aside.has(cluster.primary) and not cluster.shut_out.has(cluster.primary))
+    == (cluster.set_aside.has(cluster.primary) and not cluster.former.shut_out.has(cluster.primary))
 
   // A server that was shut out, and may be accepting writes, is always shut out again. Nobody is
   // promoted in that round.
-  claim every server in cluster.revived { result.shut_out.has(server) and result.promote is none }
+  claim every server in cluster.former.revived {
+    result.shut_out.has(server) and result.promote is none
+  }
 
   // A failover that nothing holds up does go ahead. The primary is shut out,
   claim if is_free_to_go(old cluster, poll, has_waited)
@@ -173,7 +175,7 @@ pub fn decide(
 
   // a successor is chosen,
   claim if is_free_to_go(old cluster, poll, has_waited)
-      and cluster.revived.is_empty()
+      and cluster.former.revived.is_empty()
       and old cluster.phase is :choosing
       and if old cluster.switchover is some(switching) {
         poll.has_each_once()
@@ -190,7 +192,7 @@ pub fn decide(
   // and it's promoted.
   claim every each in poll.copies() {
     if is_free_to_go(old cluster, poll, has_waited)
-        and cluster.revived.is_empty()
+        and cluster.former.revived.is_empty()
         and poll.has_each_once()
         and old cluster.phase is :promoting(successor)
         and each.server == successor.server
@@ -221,7 +223,8 @@ pub fn decide(
 
   // The primary is never stopped or shut out for the sake of a server that can't succeed it.
   claim if result.stop_writes
-      or (result.shut_out.has(cluster.primary) and not cluster.shut_out.has(cluster.primary)) {
+      or (result.shut_out.has(cluster.primary)
+        and not cluster.former.shut_out.has(cluster.primary)) {
     if cluster.successor() is some(successor) {
       not never_promote.has(successor)
     } else {
@@ -272,12 +275,12 @@ pub fn decide(
       and not cluster.set_aside.has(cluster.primary)
       and poll.writers().is_empty()
       and not failover.knows_of_second_primary(cluster)
-      and cluster.revived.is_empty()
+      and cluster.former.revived.is_empty()
       and not cluster.is_primary_short)
 
   // So that's never on a server that is shut out, or is about to be.
   claim if result.resume_writes {
-    not cluster.shut_out.has(cluster.primary)
+    not cluster.former.shut_out.has(cluster.primary)
       and result.shut_out.is_empty()
       and result.promote is none
   }
@@ -286,7 +289,7 @@ pub fn decide(
   claim every each in poll.copies() {
     if not (old cluster).is_changing_primary()
         and cluster.is_primary_working(poll)
-        and cluster.retired.has(each.server)
+        and cluster.former.retired.has(each.server)
         and each.server != cluster.primary
         and not cluster.set_aside.has(each.server)
         and not each.replica.history.has_diverged_from(cluster.known)
@@ -374,7 +377,7 @@ fn judge_primary(
   proved require cluster.phase is :watching | :shutting_out and not cluster.is_switching_over()
 
   cluster.call_off_failover()
-  upkeep = Plan { shut_out: cluster.revived.keys(), repoint: strays(cluster, poll) }
+  upkeep = Plan { shut_out: cluster.former.revived.keys(), repoint: strays(cluster, poll) }
   if cluster.is_primary_working(poll) { return upkeep }
 
   obstacle = failover.doubt_about_failure(cluster, poll)
@@ -388,7 +391,7 @@ fn judge_primary(
 
 // The driver's word isn't enough. Returns none unless a server that was shut out is still active.
 fn shut_out_again(cluster: Cluster, poll: Poll) -> Plan? {
-  var active = cluster.revived.keys()
+  var active = cluster.former.revived.keys()
   if poll.copy_in_contact_with(cluster.primary) is not none { active.push_unique(cluster.primary) }
   Plan { obstacle: :still_active(try active.first()), shut_out: active }
 }
@@ -463,14 +466,16 @@ fn promote(
 
 // Those that may have been switched on where the steward can't see them.
 fn earlier_primaries(cluster: Cluster, poll: Poll) -> List<Name> {
-  claim not result.has(cluster.primary) and every server in result { cluster.shut_out.has(server) }
-  claim every server in cluster.shut_out {
+  claim not result.has(cluster.primary)
+    and every server in result { cluster.former.shut_out.has(server) }
+  claim every server in cluster.former.shut_out {
     server == cluster.primary
       or result.has(server)
       or any each in poll.copies() { each.server == server }
   }
 
-  cluster.shut_out.keys().filter(server => server != cluster.primary and not poll.is_copy(server))
+  cluster.former.shut_out.keys()
+    .filter(server => server != cluster.primary and not poll.is_copy(server))
 }
 
 // The copies that should follow the primary and don't. They're repointed even if the steward can't

@@ -200,13 +200,14 @@ fn Steward.run_round(edit self, poll: Poll, wanted: [Request]) {
     @cluster is some(now)
       and identical(now.set_aside, cluster.set_aside)
       and now.is_primary_short == cluster.is_primary_short
-      and every server in cluster.shut_out { now.shut_out.has(server) }
+      and every server in cluster.former.shut_out { now.former.shut_out.has(server) }
   }
 
   // A server that may be accepting writes is forgotten only once its shut-out is confirmed.
   claim every server: Name {
     Driver.shut_out(_, server) returned :done or every plan.decide(cluster, _, _, _, _) returned _ {
-      not cluster.revived.has(server) or (@cluster is some(now) and now.revived.has(server))
+      not cluster.former.revived.has(server)
+        or (@cluster is some(now) and now.former.revived.has(server))
     }
   }
 
@@ -383,9 +384,9 @@ fn Steward.shut_out(edit self, servers: [Name]) -> Setback? {
         or (servers.has(was.primary) and was.switchover?.step is not some(:drained(_))))
       and identical(now.set_aside, was.set_aside)
       and now.is_primary_short == was.is_primary_short
-      and (every server in was.shut_out { now.shut_out.has(server) })
-      and every server in was.revived {
-        now.revived.has(server) or Driver.shut_out(_, server) returned :done
+      and (every server in was.former.shut_out { now.former.shut_out.has(server) })
+      and every server in was.former.revived {
+        now.former.revived.has(server) or Driver.shut_out(_, server) returned :done
       }
   }
 

@@ -59,6 +59,13 @@ test "so is each fault and each former primary, in the same order" {
   expect io.read_text("state/state.json") == saved + "\n"
 }
 
+test "a server counts as retired only if it's shut out" {
+  io.make_folders("state")
+  io.save("state/state.json", mid_failover.trim_suffix("}") + `,"retired":["db2","db1"]}`)
+  cluster = load("state") else panic("it was saved")
+  expect cluster.former.retired.keys() == ["db1"]
+}
+
 test "a state that can't be read isn't taken for none" {
   io.make_folders("state/state.json")
   expect load("state") fails io.Error { reason: :is_folder, .. }

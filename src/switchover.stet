@@ -20,7 +20,7 @@ pub Refusal is Json {
 
 pub spec fn has_other_writer(cluster: Cluster, poll: Poll) -> Bool {
   failover.knows_of_second_primary(cluster)
-    or not cluster.revived.is_empty()
+    or not cluster.former.revived.is_empty()
     or any server in poll.writers() { server != cluster.primary }
 }
 

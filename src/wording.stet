@@ -39,8 +39,13 @@ pub const no_primary = "no primary is known, until exactly one server accepts wr
 
 pub fn describe_cluster(cluster: Cluster) -> List<Text> {
   var lines: List<Text> = [describe_phase(cluster)]
-  for server in cluster.shut_out {
-    standing = if cluster.revived.has(server) { "has to be shut out again" } else { "is shut out" }
+  for server in cluster.former.shut_out {
+    standing = if cluster.former.revived.has(server) {
+      "has to be shut out again"
+    } else {
+      "is shut out"
+    }
+
     lines.push("{server} {standing}")
   }
 

@@ -12,7 +12,7 @@ pub fn Cluster.may_own_era(self, server: Name, history: History) -> Bool {
 
   // Who showed a later era isn't kept, but that server was taken out of service for it.
   if era > @known.era() {
-    return era > @newest_era or @set_aside.has(server) or @shut_out.has(server)
+    return era > @newest_era or @set_aside.has(server) or @former.shut_out.has(server)
   }
 
   server == @primary and not @set_aside.has(server) and history.continues(@known)

@@ -62,13 +62,13 @@ fn Cluster.suspects(self) -> Set<Name> {
 fn Cluster.new_suspects(self, poll: Poll) -> Set<Name> {
   claim every server in result { poll.writers().has(server) }
   claim every server in poll.writers() {
-    server == @primary or @shut_out.has(server) or result.has(server)
+    server == @primary or @former.shut_out.has(server) or result.has(server)
   }
 
   claim every report in poll.reports { not @is_overwriting(report) or result.has(report.server) }
   claim if @has_no_new_suspect(poll) { result.is_empty() }
 
-  rivals = poll.writers().filter(server => server != @primary and not @shut_out.has(server))
+  rivals = poll.writers().filter(server => server != @primary and not @former.shut_out.has(server))
   overwriters = poll.reports.filter(report => @is_overwriting(report)).map(report => report.server)
   Set.of(rivals + overwriters)
 }
@@ -76,7 +76,7 @@ fn Cluster.new_suspects(self, poll: Poll) -> Set<Name> {
 // Whether this is a former primary that's writing other records in place of some that it has lost.
 pub fn Cluster.is_overwriting(self, report: Report) -> Bool {
   report.server != @primary
-    and @shut_out.has(report.server)
+    and @former.shut_out.has(report.server)
     and report.answer is :answered(:primary(said))
     and said.history.ends_early_in(@known)
 }
@@ -90,7 +90,7 @@ fn Cluster.faults_after(self, poll: Poll, exposed: Set<Name>) -> Map<Name, Fault
   claim every server, fault in result {
     @set_aside.get(server) == fault or match fault {
       :diverged => true
-      :second_primary => poll.writers().has(server) and not @shut_out.has(server)
+      :second_primary => poll.writers().has(server) and not @former.shut_out.has(server)
       :misled => exposed.has(server)
       :diverged_suspect => @is_suspect(server)
     }
@@ -121,14 +121,18 @@ fn Cluster.fault_of(self, report: Report, exposed: Set<Name>) -> Fault? {
   match report.answer {
     :silent(_) => earlier
     :answered(:primary(_)) if @is_overwriting(report) => :misled
-    :answered(:primary(_)) => if @shut_out.has(report.server) { earlier } else { :second_primary }
+    :answered(:primary(_)) => if @former.shut_out.has(report.server) {
+      earlier
+    } else {
+      :second_primary
+    }
     :answered(:replica(replica)) => {
       // The wrong records have the right numbers, so only a sound primary's era can clear a copy.
       is_cleared = not @set_aside.has(@primary) and replica.history.era() == @known.era()
       is_misled = exposed.has(report.server) and not is_cleared
 
       // After a loss of records, the numbers can't show where a history has diverged.
-      follows_loss = @set_aside.has(@primary) or replica.is_fed_by_any(@shut_out)
+      follows_loss = @set_aside.has(@primary) or replica.is_fed_by_any(@former.shut_out)
       if is_misled and (earlier == :misled or follows_loss) { return :misled }
       if @has_diverged(report.server, replica.history) {
         return if earlier is none or earlier == :diverged { :diverged } else { :diverged_suspect }
@@ -157,7 +161,7 @@ pub spec fn Cluster.has_no_suspect(self) -> Bool {
 // isn't short of the end of its era.
 pub spec fn Cluster.has_no_new_suspect(self, poll: Poll) -> Bool {
   not @set_aside.has(@primary)
-    and (every server in poll.writers() { server == @primary or @shut_out.has(server) })
+    and (every server in poll.writers() { server == @primary or @former.shut_out.has(server) })
     and every report in poll.reports { not @is_overwriting(report) }
 }
 
@@ -190,7 +194,7 @@ pub spec fn Cluster.has_judged(self, report: Report, earlier: Fault?) -> Bool {
   was_suspect = earlier is not none and earlier != :diverged
   match report.answer {
     :silent(_) => fault == earlier
-    :answered(:primary(said)) => if not @shut_out.has(report.server) {
+    :answered(:primary(said)) => if not @former.shut_out.has(report.server) {
       fault == :second_primary
     } else if said.history.would_overwrite(@known) {
       fault == :misled
@@ -216,7 +220,7 @@ proof fn fault_is_right(start: Cluster, end: Cluster, report: Report, exposed: S
   require end.primary == start.primary and report.server != start.primary
   require end.phase == start.phase
     and end.known == start.known
-    and identical(end.shut_out, start.shut_out)
+    and identical(end.former.shut_out, start.former.shut_out)
   require end.set_aside.has(end.primary) == start.set_aside.has(start.primary)
   require end.set_aside.get(report.server) == start.fault_of(report, exposed)
   require every server, _ in end.set_aside {

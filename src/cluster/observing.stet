@@ -34,7 +34,7 @@ pub fn Cluster.observe(edit self, poll: Poll, max_lag: Lag) {
     @switchover == old @switchover
   }
 
-  claim every server in @retired { (old @retired).has(server) }
+  claim every server in @former.retired { (old @former.retired).has(server) }
 
   // No era that a server has shown is ever forgotten. The phase holds the successor's own.
   claim @newest_era >= old @newest_era
@@ -46,9 +46,9 @@ pub fn Cluster.observe(edit self, poll: Poll, max_lag: Lag) {
 
   // No poll marks a server as shut out. An old primary that's still one of the servers rejoins
   // only as a copy in the present era.
-  claim every server in @shut_out { (old @shut_out).has(server) }
-  claim every server in old @shut_out {
-    if not @shut_out.has(server) and poll.has(server) {
+  claim every server in @former.shut_out { (old @former.shut_out).has(server) }
+  claim every server in old @former.shut_out {
+    if not @former.shut_out.has(server) and poll.has(server) {
       (server == @primary and @phase != old @phase) or any report in poll.reports {
         report.server == server
           and report.answer is :answered(:replica(replica))
@@ -60,8 +60,9 @@ pub fn Cluster.observe(edit self, poll: Poll, max_lag: Lag) {
   // One that says that it accepts writes may be doing so until it answers as a copy or isn't one
   // of the servers.
   claim every server: Name {
-    @revived.has(server)
-      == (@shut_out.has(server) and may_be_writing(server, poll, (old @revived).has(server)))
+    @former.revived.has(server)
+      == (@former.shut_out.has(server)
+        and may_be_writing(server, poll, (old @former.revived).has(server)))
   }
 
   // The last known position never goes back while the primary is the same, and no era is dropped.
@@ -126,10 +127,10 @@ pub fn Cluster.observe(edit self, poll: Poll, max_lag: Lag) {
     }
   }
 
-  prove every server in @shut_out { (old @shut_out).has(server) }
-  prove every server in old @shut_out {
+  prove every server in @former.shut_out { (old @former.shut_out).has(server) }
+  prove every server in old @former.shut_out {
     if poll.has(server) {
-      @shut_out.has(server) or (server == @primary and @phase != old @phase)
+      @former.shut_out.has(server) or (server == @primary and @phase != old @phase)
     }
   }
 
@@ -145,9 +146,8 @@ pub fn Cluster.observe(edit self, poll: Poll, max_lag: Lag) {
     @has_judged_by_history_alone(poll)
   }
 
-  @observe_revivals(poll)
+  @former.observe_revivals(poll)
   @readmit(poll)
-  @retired.retain(server => @shut_out.has(server))
   if @is_calling_off() and poll.writers().has(@primary) { @switchover = none }
 }
 
@@ -173,17 +173,16 @@ fn Cluster.forget_removed_servers(edit self, poll: Poll) {
 
   claim if (old self).has_no_suspect() { @has_no_suspect() }
   claim every server: Name {
-    @shut_out.has(server)
-      == ((old @shut_out).has(server) and (server == @primary or poll.has(server)))
+    @former.shut_out.has(server)
+      == ((old @former.shut_out).has(server) and (server == @primary or poll.has(server)))
   }
 
   claim every server: Name {
-    @revived.has(server) == ((old @revived).has(server) and poll.has(server))
+    @former.revived.has(server) == ((old @former.revived).has(server) and poll.has(server))
   }
 
   @set_aside.retain((server, _) => poll.has(server))
-  @revived.retain(server => poll.has(server))
-  @shut_out.retain(server => server == @primary or poll.has(server))
+  @former.forget_removed(poll, @primary)
 }
 
 // As a copy, the successor doesn't use up its own era, so a promotion that stopped halfway is
@@ -213,8 +212,8 @@ pub fn Cluster.has_begun_own_era(self, server: Name, history: History) -> Bool {
 // A failover ends when the successor has been promoted, unless it lacks too many of the known
 // records. Then it's judged as any second primary is.
 fn Cluster.observe_promotion(edit self, poll: Poll, max_lag: Lag) {
-  claim every server in old @shut_out {
-    @shut_out.has(server) or (server == @primary and @phase != old @phase)
+  claim every server in old @former.shut_out {
+    @former.shut_out.has(server) or (server == @primary and @phase != old @phase)
   }
 
   :promoting(successor) = @phase else return
@@ -278,25 +277,17 @@ fn Cluster.observe_shortfall(edit self, poll: Poll, max_lag: Lag) {
   }
 }
 
-fn Cluster.observe_revivals(edit self, poll: Poll) {
-  claim every server: Name {
-    @revived.has(server)
-      == (((old @revived).has(server) or (@shut_out.has(server) and poll.writers().has(server)))
-        and not poll.is_copy(server))
-  }
-
-  claim every each in poll.copies() { not @revived.has(each.server) }
-
-  @revived.extend(poll.writers().filter(server => @shut_out.has(server)))
-  for each in poll.copies() { @revived.swap_remove(each.server) }
-}
-
 // An old primary rejoins only once a person has brought it up to the present era.
 fn Cluster.readmit(edit self, poll: Poll) {
-  proved require every each in poll.copies() { not @revived.has(each.server) }
-  claim every server in @shut_out { (old @shut_out).has(server) }
-  claim every server in old @shut_out {
-    @shut_out.has(server)
+  proved require every each in poll.copies() { not @former.revived.has(each.server) }
+  claim every server: Name {
+    @former.revived.has(server) == (old @former.revived).has(server)
+  }
+
+  claim every server in @former.retired { (old @former.retired).has(server) }
+  claim every server in @former.shut_out { (old @former.shut_out).has(server) }
+  claim every server in old @former.shut_out {
+    @former.shut_out.has(server)
       or (server != @primary and any report in poll.reports {
         report.server == server
           and report.answer is :answered(:replica(replica))
@@ -306,14 +297,14 @@ fn Cluster.readmit(edit self, poll: Poll) {
 
   claim every report in poll.reports {
     if poll.has_each_once() and report.answer is :answered(:primary(_)) {
-      @shut_out.has(report.server) == (old @shut_out).has(report.server)
+      @former.shut_out.has(report.server) == (old @former.shut_out).has(report.server)
     }
   }
 
   for report in poll.reports {
     if report.server == @primary or @set_aside.has(report.server) { continue }
     if report.answer is :answered(:replica(replica)) and replica.history.era() == @known.era() {
-      @shut_out.swap_remove(report.server)
+      @former.release(report.server)
     }
   }
 }

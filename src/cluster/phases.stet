@@ -27,37 +27,31 @@ pub fn Cluster.call_off_failover(edit self) {
 
 pub fn Cluster.note_shut_out(edit self, server: Name) {
   claim every other: Name {
-    @shut_out.has(other) == (other == server or (old @shut_out).has(other))
+    @former.shut_out.has(other) == (other == server or (old @former.shut_out).has(other))
   }
 
   claim every other: Name {
-    @revived.has(other) == (other != server and (old @revived).has(other))
+    @former.revived.has(other) == (other != server and (old @former.revived).has(other))
   }
 
   // A primary may be repointed later just if it's a switchover that shuts it out.
   claim every other: Name {
-    @retired.has(other)
-      == if other == server and server == @primary and not (old @shut_out).has(server) {
+    @former.retired.has(other)
+      == if other == server and server == @primary and not (old @former.shut_out).has(server) {
         old @switchover?.step is some(:drained(_))
       } else {
-        (old @retired).has(other)
+        (old @former.retired).has(other)
       }
   }
 
-  @shut_out.add(server)
-  @revived.swap_remove(server)
+  @former.note_shut_out(server)
   if server != @primary or @phase is :choosing | :promoting(_) { return }
   @phase = :choosing
-  if @switchover?.step is some(:drained(_)) {
-    @retired.add(server)
-  } else {
-    @retired.swap_remove(server)
-    @switchover = none
-  }
+  if @switchover?.step is some(:drained(_)) { @former.retire(server) } else { @switchover = none }
 }
 
 pub fn Cluster.name_successor(edit self, successor: Successor) {
-  proved require @shut_out.has(@primary) and successor.server != @primary
+  proved require @former.shut_out.has(@primary) and successor.server != @primary
   proved require @switchover is none or @switchover?.server == successor.server
 
   @phase = :promoting(successor)
@@ -78,8 +72,7 @@ fn Cluster.install_primary(edit self, server: Name, history: History) {
   @phase = :watching
   @switchover = none
   @set_aside.swap_remove(server)
-  @shut_out.swap_remove(server)
-  @revived.swap_remove(server)
+  @former.release(server)
 }
 
 // Whether this has the same primary and any successor, and has forgotten no records, or else that
@@ -107,8 +100,6 @@ pub spec fn Cluster.differs_only_in_phase(self, other: Cluster) -> Bool {
     and @known == other.known
     and @newest_era == other.newest_era
     and identical(@set_aside, other.set_aside)
-    and identical(@shut_out, other.shut_out)
-    and identical(@retired, other.retired)
-    and identical(@revived, other.revived)
+    and identical(@former, other.former)
     and @is_primary_short == other.is_primary_short
 }

@@ -44,7 +44,7 @@ pub fn Cluster.last_era_in_use(self) -> EraNumber {
 pub fn Cluster.is_well(self, poll: Poll) -> Bool {
   not @is_changing_primary()
     and @set_aside.is_empty()
-    and @shut_out.is_empty()
+    and @former.shut_out.is_empty()
     and poll.reports.all(report => match report.answer {
       :silent(_) => false
       :answered(:primary(_)) => report.server == @primary
@@ -55,7 +55,7 @@ pub fn Cluster.is_well(self, poll: Poll) -> Bool {
 
 // Whether this server counts as one of the primary's copies, even if it doesn't answer.
 pub fn Cluster.is_in_service(self, server: Name) -> Bool {
-  server != @primary and not @set_aside.has(server) and not @shut_out.has(server)
+  server != @primary and not @set_aside.has(server) and not @former.shut_out.has(server)
 }
 
 // A promotion that stops halfway leaves the successor in an empty era, which isn't held against it.
@@ -82,7 +82,7 @@ pub fn Cluster.is_sound(self, server: Name, replica: Replica) -> Bool {
 // An old primary that a switchover shut out has no records of its own, so it can follow the new
 // one.
 pub fn Cluster.may_rejoin(self, server: Name, replica: Replica) -> Bool {
-  @retired.has(server)
+  @former.retired.has(server)
     and server != @primary
     and not @set_aside.has(server)
     and not @has_diverged(server, replica.history)
@@ -103,7 +103,7 @@ pub fn Cluster.has_second_primary(self) -> Bool {
 
 pub fn Cluster.may_have_other_writer(self, poll: Poll) -> Bool {
   @has_second_primary()
-    or not @revived.is_empty()
+    or not @former.revived.is_empty()
     or poll.writers().any(server => server != @primary)
 }
 

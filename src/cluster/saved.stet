@@ -37,9 +37,9 @@ pub fn Cluster.to_saved(self) -> SavedCluster {
     newest_era: @newest_era,
     phase: @phase,
     set_aside: @set_aside,
-    shut_out: @shut_out,
-    retired: @retired,
-    revived: @revived,
+    shut_out: @former.shut_out,
+    retired: @former.retired,
+    revived: @former.revived,
     switchover: @switchover,
     is_primary_short: @is_primary_short,
   }
@@ -54,9 +54,7 @@ pub fn Cluster.from_saved(take saved: SavedCluster) -> Cluster {
     newest_era: saved.newest_era,
     phase: saved.phase,
     set_aside: saved.set_aside,
-    shut_out: saved.shut_out,
-    retired: saved.retired,
-    revived: saved.revived,
+    former: FormerPrimaries.from_saved(saved.shut_out, saved.retired, saved.revived),
     switchover: saved.switchover,
     is_primary_short: saved.is_primary_short,
   }
@@ -69,9 +67,9 @@ pub spec fn SavedCluster.describes(self, cluster: Cluster) -> Bool {
     and @phase == cluster.phase
     and @set_aside.keys() == cluster.set_aside.keys()
     and @set_aside == cluster.set_aside
-    and @shut_out.keys() == cluster.shut_out.keys()
-    and @retired.keys() == cluster.retired.keys()
-    and @revived.keys() == cluster.revived.keys()
+    and @shut_out.keys() == cluster.former.shut_out.keys()
+    and @retired.keys().filter(server => @shut_out.has(server)) == cluster.former.retired.keys()
+    and @revived.keys() == cluster.former.revived.keys()
     and @switchover == cluster.switchover
     and @is_primary_short == cluster.is_primary_short
 }
@@ -80,7 +78,7 @@ pub spec fn SavedCluster.describes(self, cluster: Cluster) -> Bool {
 pub spec fn Cluster.is_copy_of(self, other: Cluster) -> Bool {
   self == other
     and @set_aside.keys() == other.set_aside.keys()
-    and @shut_out.keys() == other.shut_out.keys()
-    and @retired.keys() == other.retired.keys()
-    and @revived.keys() == other.revived.keys()
+    and @former.shut_out.keys() == other.former.shut_out.keys()
+    and @former.retired.keys() == other.former.retired.keys()
+    and @former.revived.keys() == other.former.revived.keys()
 }
