@@ -31,7 +31,7 @@ pub fn adopt(config: Config, server: Name) -> Cluster {
   claim before store.save(_, adopted) {
     any store.load(_) returned loaded {
       any Driver.poll(_, _) returned answers {
-        if loaded is some(was) and was.fault_unless_primary(server) == :misled {
+        if loaded is some(was) and was.fault_unless_primary(server) == :suspect(:misled) {
           every report in answers.reports {
             if answers.has_each_once() and adopted.is_in_service(report.server) {
               report.answer is :answered(:replica(replica)) and adopted.vouches_for(replica)

@@ -9,10 +9,14 @@ part cluster/saved
 
 // Why a server is set aside.
 pub type Fault =
-  | diverged
-  | second_primary
-  | misled            // It may have the wrong records, though its numbers fit.
-  | diverged_suspect  // It may have wrong records from before the point where its numbers differ.
+  | diverged          // It rejoins as soon as its history fits again.
+  | suspect(Grounds)  // It rejoins only as a copy in the era of a sound primary.
+
+// Why a server's records may be wrong even where its numbers fit.
+pub type Grounds =
+  | diverged        // It's the primary, or was a suspect already, and its history doesn't fit.
+  | second_primary  // It has accepted writes, and is neither the primary nor shut out.
+  | misled          // It may have written over lost records, or taken records from a suspect.
 
 // How far a failover has got. Until it ends, `Cluster.primary` is the old primary.
 pub type Phase = watching | shutting_out | choosing | promoting(Successor)
@@ -65,6 +69,7 @@ pub type Cluster {
   pub readonly is_primary_short: Bool = false,
 }
   claim @former.shut_out.has(@primary) == (@phase is :choosing | :promoting(_))
+  claim if @set_aside.get(@primary) is some(fault) { fault is :suspect(_) }
   claim if @phase is :promoting(successor) { successor.server != @primary }
   claim if @switchover is some(switching) { switching.fits(@primary, @phase) }
 

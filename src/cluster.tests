@@ -37,7 +37,7 @@ test "a copy that has diverged is set aside until it's rebuilt, and its position
 test "a second primary is set aside until it's removed from the servers" {
   var cluster = cluster_at(first_era(5))
   cluster.observe(poll_of([silent(), silent(), writer(first_era(9))]), max_lag: 0)
-  expect cluster.set_aside.get("db3") == :second_primary and cluster.known == first_era(5)
+  expect cluster.set_aside.get("db3") == :suspect(:second_primary) and cluster.known == first_era(5)
 
   cluster.observe(poll_of([silent(), silent()]), max_lag: 0)
   expect cluster == cluster_at(first_era(5))
@@ -47,7 +47,7 @@ test "a primary that has lost records stays set aside, however much it then writ
   var cluster = cluster_at(first_era(5))
   cluster.observe(poll_of([writer(first_era(4))]), max_lag: 0)
   cluster.observe(poll_of([each(writer(first_era(50)), copy_of("db2", first_era(50)))]), max_lag: 0)
-  expect cluster.set_aside.get("db1") == :diverged and cluster.known == first_era(5)
+  expect cluster.set_aside.get("db1") == :suspect(:diverged) and cluster.known == first_era(5)
 }
 
 test "a copy in contact with a primary that has lost records is set aside until the next era" {
@@ -55,12 +55,12 @@ test "a copy in contact with a primary that has lost records is set aside until 
   lost = cut_off(first_era(4))
   cluster.observe(poll_of([writer(first_era(4)), copy_of("db1", first_era(4)), lost]), max_lag: 0)
   cluster.observe(poll_of([silent(), lost, lost]), max_lag: 0)
-  expect cluster.set_aside.get("db2") == :misled and not cluster.set_aside.has("db3")
+  expect cluster.set_aside.get("db2") == :suspect(:misled) and not cluster.set_aside.has("db3")
 
   adopted = history_of([(1, 0), (2, 4)], 4)
-  cluster.install_primary("db1", adopted)
+  _ = cluster.install_primary("db1", adopted)
   cluster.observe(poll_of([writer(adopted), lost, lost]), max_lag: 0)
-  expect cluster.set_aside.get("db2") == :misled
+  expect cluster.set_aside.get("db2") == :suspect(:misled)
 
   cluster.observe(poll_of([writer(adopted), copy_of("db1", adopted), lost]), max_lag: 0)
   expect cluster == cluster_at(adopted)
@@ -139,7 +139,7 @@ test "but not if it lacks more of the records known before that poll than is all
     expect cluster.primary == "db2" and cluster.set_aside.keys() == ["db3"]
   } else {
     expect cluster.phase == promoting_db2().phase and cluster.known == first_era(20)
-    expect cluster.set_aside == Map.of_pairs([("db2", :second_primary)])
+    expect cluster.set_aside == Map.of_pairs([("db2", :suspect(:second_primary))])
   }
 }
 
@@ -147,7 +147,7 @@ test "its own records don't pass for those that the old primary wrote under the 
   var cluster = promoting_db2()
   cluster.observe(poll_of([writer(history_of([(1, 0), (3, 5)], 8)), silent()]), max_lag: 2)
   cluster.observe(poll_of([silent(), writer(history_of([(1, 0), (3, 5)], 9))]), max_lag: 2)
-  expect cluster.set_aside.get("db2") == :second_primary and cluster.known.position == 8
+  expect cluster.set_aside.get("db2") == :suspect(:second_primary) and cluster.known.position == 8
 }
 
 test "a successor that accepts writes in an earlier era is a second primary" {
@@ -155,7 +155,7 @@ test "a successor that accepts writes in an earlier era is a second primary" {
   var cluster = promoting_db2()
   cluster.observe(poll_of([silent(), writer(history)]), max_lag: 0)
   expect cluster.phase == promoting_db2().phase and cluster.primary == "db1"
-  expect cluster.set_aside.get("db2") == :second_primary
+  expect cluster.set_aside.get("db2") == :suspect(:second_primary)
 }
 
 test "only the successor may have an era of its own, and only an empty one" {
@@ -236,7 +236,9 @@ test "any one thing that's amiss needs attention" {
   expect not cluster.is_well(poll_of([follower, follower, follower]))
   expect not Cluster { ..cluster, phase: :shutting_out }.is_well(well)
   expect not Cluster { ..cluster, former: db1_shut_out() }.is_well(well)
-  expect not Cluster { ..cluster, set_aside: Map.of_pairs([("db1", :misled)]) }.is_well(well)
+  expect not Cluster { ..cluster, set_aside: Map.of_pairs([("db1", :suspect(:misled))]) }.is_well(
+    well
+  )
 }
 
 test "a revived primary is forgotten only once it's adopted or removed from the servers" {
@@ -291,6 +293,7 @@ test "it stays one however much it writes, and so does a copy that it has fed pa
   for position in [9, 5] {
     fallen_back = copy_of("db2", first_era(position), in_contact: false)
     cluster.observe(poll_of([fallen_back, silent(), fallen_back]), max_lag: 0)
-    expect cluster.set_aside == Map.of_pairs([("db1", :misled), ("db3", :misled)])
+    expect cluster.set_aside
+      == Map.of_pairs([("db1", :suspect(:misled)), ("db3", :suspect(:misled))])
   }
 }

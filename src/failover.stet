@@ -55,7 +55,7 @@ pub spec fn is_primary_feeding(cluster: Cluster, poll: Poll) -> Bool {
 }
 
 pub spec fn knows_of_second_primary(cluster: Cluster) -> Bool {
-  any _, fault in cluster.set_aside { fault is :second_primary }
+  any _, fault in cluster.set_aside { fault is :suspect(:second_primary) }
 }
 
 // What's wrong with the case against a primary that the steward has lost. It may only be the

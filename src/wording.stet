@@ -70,9 +70,9 @@ fn describe_phase(cluster: Cluster) -> Text {
 }
 
 table describe_fault(fault: Fault) -> Str {
-  :diverged or :diverged_suspect => "its history has diverged"
-  :second_primary                => "it has accepted writes, and isn't the primary"
-  :misled                        => "its records may not be the primary's"
+  :diverged or :suspect(:diverged) => "its history has diverged"
+  :suspect(:second_primary)        => "it has accepted writes, and isn't the primary"
+  :suspect(:misled)                => "its records may not be the primary's"
 }
 
 pub table describe_refusal(refusal: Refusal) -> Str {

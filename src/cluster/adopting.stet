@@ -24,16 +24,14 @@ pub fn Cluster.adopt(edit self, server: Name, history: History, poll: Poll) {
   claim not @is_changing_primary()
   claim @primary == server and @known.era() == history.era() and @known.position >= history.position
   claim every report in poll.reports {
-    if (old self).fault_unless_primary(server) == :misled
+    if (old self).fault_unless_primary(server) == :suspect(:misled)
         and poll.has_each_once()
         and @is_in_service(report.server) {
       report.answer is :answered(:replica(replica)) and @vouches_for(replica)
     }
   }
 
-  was_misled = @fault_unless_primary(server) == :misled
-  @install_primary(server, history)
-  if was_misled { @suspect_others(poll) }
+  if @install_primary(server, history) == :suspect(:misled) { @suspect_others(poll) }
   @observe(poll, max_lag: 0)  // No successor is left for the lag to apply to.
 }
 
@@ -42,8 +40,8 @@ fn Cluster.suspect_others(edit self, poll: Poll) {
   claim every report in poll.reports { report.server == @primary or @is_suspect(report.server) }
 
   for report in poll.reports {
-    if report.server != @primary and @set_aside.get(report.server) != :second_primary {
-      @set_aside[report.server] = :misled
+    if report.server != @primary and @set_aside.get(report.server) != :suspect(:second_primary) {
+      @set_aside[report.server] = :suspect(:misled)
     }
   }
 }

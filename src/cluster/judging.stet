@@ -49,13 +49,10 @@ fn Cluster.judge_others(edit self, poll: Poll) {
   }
 }
 
-// A primary that has lost records writes others at the same positions, and so may a second one.
 fn Cluster.suspects(self) -> Set<Name> {
   claim every server: Name { result.has(server) == @is_suspect(server) }
 
-  Set.of(
-    @set_aside.keys().filter(server => server == @primary or @set_aside[server] is not :diverged)
-  )
+  Set.of(@set_aside.keys().filter(server => @set_aside[server] is :suspect(_)))
 }
 
 // The servers that are suspects because of the writes that they accept in this poll.
@@ -90,9 +87,9 @@ fn Cluster.faults_after(self, poll: Poll, exposed: Set<Name>) -> Map<Name, Fault
   claim every server, fault in result {
     @set_aside.get(server) == fault or match fault {
       :diverged => true
-      :second_primary => poll.writers().has(server) and not @former.shut_out.has(server)
-      :misled => exposed.has(server)
-      :diverged_suspect => @is_suspect(server)
+      :suspect(:diverged) => @is_suspect(server)
+      :suspect(:second_primary) => poll.writers().has(server) and not @former.shut_out.has(server)
+      :suspect(:misled) => exposed.has(server)
     }
   }
 
@@ -117,40 +114,57 @@ fn Cluster.faults_after(self, poll: Poll, exposed: Set<Name>) -> Map<Name, Fault
 
 // `exposed` has the suspects, and the copies that are taking records from them.
 fn Cluster.fault_of(self, report: Report, exposed: Set<Name>) -> Fault? {
-  earlier = @set_aside.get(report.server)
+  server = report.server
+  earlier = @set_aside.get(server)
   match report.answer {
     :silent(_) => earlier
-    :answered(:primary(_)) if @is_overwriting(report) => :misled
-    :answered(:primary(_)) => if @former.shut_out.has(report.server) {
-      earlier
-    } else {
-      :second_primary
-    }
-    :answered(:replica(replica)) => {
-      // The wrong records have the right numbers, so only a sound primary's era can clear a copy.
-      is_cleared = not @set_aside.has(@primary) and replica.history.era() == @known.era()
-      is_misled = exposed.has(report.server) and not is_cleared
-
-      // After a loss of records, the numbers can't show where a history has diverged.
-      follows_loss = @set_aside.has(@primary) or replica.is_fed_by_any(@former.shut_out)
-      if is_misled and (earlier == :misled or follows_loss) { return :misled }
-      if @has_diverged(report.server, replica.history) {
-        return if earlier is none or earlier == :diverged { :diverged } else { :diverged_suspect }
-      }
-
-      if is_misled { :misled } else { none }
-    }
+    :answered(:primary(_)) if not @former.shut_out.has(server) => :suspect(:second_primary)
+    :answered(:primary(_)) => if @is_overwriting(report) { :suspect(:misled) } else { earlier }
+    :answered(:replica(replica)) => fault_of_copy(
+      @exposure_of(server, replica, exposed),
+      has_diverged: @has_diverged(server, replica.history),
+      was_suspect: earlier is some(:suspect(_)),
+    )
   }
 }
 
+// What wrong records a copy may have.
+type Exposure =
+  | clear         // It isn't exposed, or it has reached the era of a sound primary.
+  | to_suspect    // any that a suspect has
+  | to_overwrite  // some that replaced lost ones, so its numbers can't show where it has diverged
+
+fn Cluster.exposure_of(self, server: Name, replica: Replica, exposed: Set<Name>) -> Exposure {
+  // The wrong records have the right numbers, so only a sound primary's era can clear a copy.
+  is_cleared = not @set_aside.has(@primary) and replica.history.era() == @known.era()
+  if is_cleared or not exposed.has(server) { return :clear }
+
+  follows_loss = @set_aside.has(@primary)
+    or replica.is_fed_by_any(@former.shut_out)
+    or @set_aside.get(server) == :suspect(:misled)
+  if follows_loss { :to_overwrite } else { :to_suspect }
+}
+
+table fault_of_copy(exposure: Exposure, has_diverged: Bool, was_suspect: Bool) -> Fault? {
+  :to_overwrite | _     | _     => :suspect(:misled)
+  _             | true  | true  => :suspect(:diverged)
+  _             | true  | false => :diverged
+  :to_suspect   | false | _     => :suspect(:misled)
+  :clear        | false | _     => none
+}
+
 // Why this server is set aside, once it isn't the primary.
-pub fn Cluster.fault_unless_primary(self, server: Name) -> Fault? {
-  if server == @primary and @set_aside.has(server) { :misled } else { @set_aside.get(server) }
+pub spec fn Cluster.fault_unless_primary(self, server: Name) -> Fault? {
+  if server == @primary and @set_aside.has(server) {
+    :suspect(:misled)
+  } else {
+    @set_aside.get(server)
+  }
 }
 
 // Whether this server may have the wrong records, however right its numbers look.
 pub spec fn Cluster.is_suspect(self, server: Str) -> Bool {
-  @set_aside.get(server) is some(fault) and (server == @primary or fault is not :diverged)
+  @set_aside.get(server) is some(:suspect(_))
 }
 
 pub spec fn Cluster.has_no_suspect(self) -> Bool {
@@ -191,13 +205,13 @@ pub spec fn Cluster.is_being_misled(self, report: Report) -> Bool {
 // set aside until then. A suspect stays one until it's a sound copy in a sound primary's era.
 pub spec fn Cluster.has_judged(self, report: Report, earlier: Fault?) -> Bool {
   fault = @set_aside.get(report.server)
-  was_suspect = earlier is not none and earlier != :diverged
+  was_suspect = earlier is some(:suspect(_))
   match report.answer {
     :silent(_) => fault == earlier
     :answered(:primary(said)) => if not @former.shut_out.has(report.server) {
-      fault == :second_primary
+      fault == :suspect(:second_primary)
     } else if said.history.would_overwrite(@known) {
-      fault == :misled
+      fault == :suspect(:misled)
     } else {
       not was_suspect or @is_suspect(report.server)
     }
@@ -208,7 +222,7 @@ pub spec fn Cluster.has_judged(self, report: Report, earlier: Fault?) -> Bool {
       if @has_diverged(report.server, replica.history) {
         fault is not none and (not was_suspect or @is_suspect(report.server))
       } else if is_misled {
-        fault == :misled
+        fault == :suspect(:misled)
       } else {
         fault is none or may_be_misled
       }

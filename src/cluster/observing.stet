@@ -219,7 +219,7 @@ fn Cluster.observe_promotion(edit self, poll: Poll, max_lag: Lag) {
   :promoting(successor) = @phase else return
   history = successor.history_if_promoted(poll) else return
   if @known.position - history.inherited_from(@known) <= @allowed_lag(max_lag) {
-    @install_primary(successor.server, history)
+    _ = @install_primary(successor.server, history)
   }
 }
 
@@ -244,12 +244,16 @@ fn Cluster.observe_primary(edit self, poll: Poll) {
 
   if @set_aside.has(@primary) { return }
   if poll.history_as_primary(@primary) is some(history) {
-    if history.continues(@known) { @known = history } else { @set_aside[@primary] = :diverged }
+    if history.continues(@known) {
+      @known = history
+    } else {
+      @set_aside[@primary] = :suspect(:diverged)
+    }
   }
 
   has_diverged_as_copy = poll.copies()
     .any(each => each.server == @primary and each.replica.history.has_diverged_from(@known))
-  if has_diverged_as_copy { @set_aside[@primary] = :diverged }
+  if has_diverged_as_copy { @set_aside[@primary] = :suspect(:diverged) }
 }
 
 // A misled copy's records count too, since they may be true ones.

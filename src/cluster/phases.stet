@@ -57,7 +57,10 @@ pub fn Cluster.name_successor(edit self, successor: Successor) {
   @phase = :promoting(successor)
 }
 
-fn Cluster.install_primary(edit self, server: Name, history: History) {
+// Returns the fault that this clears the server of.
+fn Cluster.install_primary(edit self, server: Name, history: History) -> Fault? {
+  claim result == (old self).fault_unless_primary(server)
+
   // A change of primary clears no other suspect.
   claim every other: Name {
     if other != server and (old self).is_suspect(other) { @is_suspect(other) }
@@ -66,13 +69,13 @@ fn Cluster.install_primary(edit self, server: Name, history: History) {
   @newest_era = @last_era_in_use()
 
   // An old primary that lost records may have written others in their place.
-  if @set_aside.has(@primary) { @set_aside[@primary] = :misled }
+  if @set_aside.has(@primary) { @set_aside[@primary] = :suspect(:misled) }
   @primary = server
   @known = history
   @phase = :watching
   @switchover = none
-  @set_aside.swap_remove(server)
   @former.release(server)
+  @set_aside.swap_remove(server)
 }
 
 // Whether this has the same primary and any successor, and has forgotten no records, or else that

@@ -98,7 +98,7 @@ pub fn Cluster.is_primary_working(self, poll: Poll) -> Bool {
 }
 
 pub fn Cluster.has_second_primary(self) -> Bool {
-  @set_aside.any((_, fault) => fault is :second_primary)
+  @set_aside.any((_, fault) => fault is :suspect(:second_primary))
 }
 
 pub fn Cluster.may_have_other_writer(self, poll: Poll) -> Bool {

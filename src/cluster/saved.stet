@@ -6,7 +6,7 @@ pub type SavedCluster {
   known: History,
   newest_era: EraNumber = 1,
   phase: Phase = :watching,
-  set_aside: Map<Name, Fault> = Map(),
+  set_aside: Map<Name, SavedFault> = Map(),
   shut_out: Set<Name> = Set(),
   retired: Set<Name> = Set(),
   revived: Set<Name> = Set(),
@@ -21,6 +21,25 @@ pub type SavedCluster {
 
 pub SavedCluster is Json { is_saved = true }
 
+type SavedFault = diverged | second_primary | misled | diverged_suspect
+
+// The primary is a suspect whenever it's set aside, so the saved state doesn't say so.
+table saved_fault(fault: Fault, is_primary: Bool) -> SavedFault {
+  :diverged                 | _     => :diverged
+  :suspect(:diverged)       | true  => :diverged
+  :suspect(:diverged)       | false => :diverged_suspect
+  :suspect(:second_primary) | _     => :second_primary
+  :suspect(:misled)         | _     => :misled
+}
+
+table loaded_fault(fault: SavedFault, is_primary: Bool) -> Fault {
+  :diverged         | false => :diverged
+  :diverged         | true  => :suspect(:diverged)
+  :diverged_suspect | _     => :suspect(:diverged)
+  :second_primary   | _     => :suspect(:second_primary)
+  :misled           | _     => :suspect(:misled)
+}
+
 // A reply to a request has the same form. The store converts for itself, since a proof can't see
 // through a stand-in.
 pub Cluster is StandIn {
@@ -31,12 +50,15 @@ pub Cluster is StandIn {
 pub fn Cluster.to_saved(self) -> SavedCluster {
   claim result.describes(self)
 
+  var set_aside = Map<Name, SavedFault>()
+  for server, fault in @set_aside { set_aside[server] = saved_fault(fault, server == @primary) }
+
   SavedCluster {
     primary: @primary,
     known: @known,
     newest_era: @newest_era,
     phase: @phase,
-    set_aside: @set_aside,
+    set_aside,
     shut_out: @former.shut_out,
     retired: @former.retired,
     revived: @former.revived,
@@ -48,12 +70,17 @@ pub fn Cluster.to_saved(self) -> SavedCluster {
 pub fn Cluster.from_saved(take saved: SavedCluster) -> Cluster {
   claim saved.describes(result)
 
+  var set_aside = Map<Name, Fault>()
+  for server, fault in saved.set_aside {
+    set_aside[server] = loaded_fault(fault, server == saved.primary)
+  }
+
   Cluster {
     primary: saved.primary,
     known: saved.known,
     newest_era: saved.newest_era,
     phase: saved.phase,
-    set_aside: saved.set_aside,
+    set_aside,
     former: FormerPrimaries.from_saved(saved.shut_out, saved.retired, saved.revived),
     switchover: saved.switchover,
     is_primary_short: saved.is_primary_short,
@@ -66,7 +93,9 @@ pub spec fn SavedCluster.describes(self, cluster: Cluster) -> Bool {
     and @newest_era == cluster.newest_era
     and @phase == cluster.phase
     and @set_aside.keys() == cluster.set_aside.keys()
-    and @set_aside == cluster.set_aside
+    and (every server, fault in cluster.set_aside {
+      @set_aside.get(server) is some(saved) and loaded_fault(saved, server == @primary) == fault
+    })
     and @shut_out.keys() == cluster.former.shut_out.keys()
     and @retired.keys().filter(server => @shut_out.has(server)) == cluster.former.retired.keys()
     and @revived.keys() == cluster.former.revived.keys()
