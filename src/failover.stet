@@ -1,6 +1,7 @@
 // When a failover may begin, who succeeds the primary, and when that copy may be promoted.
 import ./cluster { Cluster, Successor }
 import ./history { EraNumber, Lag }
+import ./policy { Policy }
 import ./poll { Name, Poll, Report, Standby }
 
 // Why a failover or a switchover can't begin, or can't go on.
@@ -91,27 +92,20 @@ pub fn doubt_about_failure(cluster: Cluster, poll: Poll) -> Obstacle? {
 }
 
 // Shutting the primary out does only harm if nobody could then be promoted.
-pub fn obstacle_to_replacing(
-  cluster: Cluster,
-  poll: Poll,
-  max_lag: Lag,
-  never_promote: [Name],
-) -> Obstacle? {
+pub fn obstacle_to_replacing(cluster: Cluster, poll: Poll, policy: Policy) -> Obstacle? {
   if cluster.has_second_primary() { return :other_writer }
-  if best_copy(cluster, poll, max_lag, never_promote) is none {
-    return why_no_candidate(cluster, poll, max_lag)
-  }
+  if best_copy(cluster, poll, policy) is none { return why_no_candidate(cluster, poll, policy) }
 
   if next_era(cluster) is none { :no_era_left } else { none }
 }
 
 // This is for when `best_copy` has found none.
-pub fn why_no_candidate(cluster: Cluster, poll: Poll, max_lag: Lag) -> Obstacle {
+pub fn why_no_candidate(cluster: Cluster, poll: Poll, policy: Policy) -> Obstacle {
   claim result is :only_never_promote_copies | :no_fit_copy
   claim (result is :only_never_promote_copies)
-    == any each in poll.copies() { is_fit(each, cluster, poll, max_lag) }
+    == any each in poll.copies() { is_fit(each, cluster, poll, policy.max_lag) }
 
-  is_any_fit = best_copy(cluster, poll, max_lag, never_promote: []) is not none
+  is_any_fit = best_copy(cluster, poll, Policy { ..policy, never_promote: [] }) is not none
   if is_any_fit { :only_never_promote_copies } else { :no_fit_copy }
 }
 
@@ -119,43 +113,37 @@ pub fn why_no_candidate(cluster: Cluster, poll: Poll, max_lag: Lag) -> Obstacle 
 pub fn next_era(cluster: Cluster) -> EraNumber? { try cluster.newest_era.checked_add(1) }
 
 // Whether this is what a copy has just said, and it shows that the copy could succeed the primary.
-pub spec fn is_fit(standby: Standby, cluster: Cluster, poll: Poll, max_lag: Int) -> Bool {
+pub spec fn is_fit(standby: Standby, cluster: Cluster, poll: Poll, allowed_lag: Int) -> Bool {
   poll.copies().has(standby)
     and standby.server != cluster.primary
     and not cluster.set_aside.has(standby.server)
     and not cluster.former.shut_out.has(standby.server)
     and not cluster.has_diverged(standby.server, standby.replica.history)
-    and standby.replica.history.position + max_lag >= cluster.known.position
+    and standby.replica.history.position + allowed_lag >= cluster.known.position
 }
 
 // Whether it's fit, and may be promoted.
-pub spec fn is_candidate(
-  standby: Standby,
-  cluster: Cluster,
-  poll: Poll,
-  max_lag: Int,
-  never_promote: [Name],
-) -> Bool {
-  is_fit(standby, cluster, poll, max_lag) and not never_promote.has(standby.server)
+pub spec fn is_candidate(standby: Standby, cluster: Cluster, poll: Poll, policy: Policy) -> Bool {
+  is_fit(standby, cluster, poll, policy.max_lag) and not policy.never_promote.has(standby.server)
 }
 
 // Of the sound copies that may be promoted, the one with the most records, unless it trails too
 // far. A tie goes to the later era, then to the one that has applied more, and then to the first in
 // the order of --server.
-pub fn best_copy(cluster: Cluster, poll: Poll, max_lag: Lag, never_promote: [Name]) -> Standby? {
-  claim if result is some(best) { is_candidate(best, cluster, poll, max_lag, never_promote) }
+pub fn best_copy(cluster: Cluster, poll: Poll, policy: Policy) -> Standby? {
+  claim if result is some(best) { is_candidate(best, cluster, poll, policy) }
   claim every other in poll.copies() {
-    if is_candidate(other, cluster, poll, max_lag, never_promote) {
+    if is_candidate(other, cluster, poll, policy) {
       result is some(best) and best.replica.history.position >= other.replica.history.position
     }
   }
 
-  allowed = cluster.sound_copies(poll).filter(each => not never_promote.has(each.server))
+  allowed = cluster.sound_copies(poll).filter(each => not policy.never_promote.has(each.server))
   best = try allowed.max_by(each => {
     (each.replica.history.position, each.replica.history.era(), each.replica.applied)
   })
 
-  if trails_too_far(best, cluster, max_lag) { none } else { best }
+  if trails_too_far(best, cluster, policy.max_lag) { none } else { best }
 }
 
 // A copy that didn't answer, if the best of those that did is missing records that it might have.
@@ -172,16 +160,15 @@ pub fn obstacle_to_promoting(
   successor: Successor,
   cluster: Cluster,
   poll: Poll,
-  max_lag: Lag,
-  never_promote: [Name],
+  policy: Policy,
 ) -> Obstacle? {
   // If it has been promoted and the failover hasn't ended, then it lacks too many records.
   if successor.history_if_promoted(poll) is not none { return :successor_trails }
   if cluster.has_second_primary() or not poll.writers().is_empty() { return :other_writer }
 
   // It was chosen under other options. It can't be replaced, since its promotion may have begun.
-  if never_promote.has(successor.server) { return :never_promote_successor }
-  obstacle_to_taking_over(successor.server, cluster, poll, max_lag)
+  if policy.never_promote.has(successor.server) { return :never_promote_successor }
+  obstacle_to_taking_over(successor.server, cluster, poll, cluster.allowed_lag(policy.max_lag))
 }
 
 // Returns none if this server is a sound copy with enough of the records, and has applied them.
@@ -189,12 +176,12 @@ pub fn obstacle_to_taking_over(
   server: Name,
   cluster: Cluster,
   poll: Poll,
-  max_lag: Lag,
+  allowed_lag: Lag,
 ) -> Obstacle? {
   claim if result is none {
     any each in poll.copies() {
       each.server == server
-        and is_fit(each, cluster, poll, max_lag)
+        and is_fit(each, cluster, poll, allowed_lag)
         and each.replica.applied == each.replica.history.position
     }
   }
@@ -202,10 +189,10 @@ pub fn obstacle_to_taking_over(
   standby = cluster.sound_copies(poll).first_where(each => each.server == server)
     else return :successor_unavailable
 
-  if trails_too_far(standby, cluster, max_lag) { return :successor_trails }
+  if trails_too_far(standby, cluster, allowed_lag) { return :successor_trails }
   if standby.replica.applied < standby.replica.history.position { :catching_up } else { none }
 }
 
-fn trails_too_far(standby: Standby, cluster: Cluster, max_lag: Lag) -> Bool {
-  cluster.known.position - standby.replica.history.position > max_lag
+fn trails_too_far(standby: Standby, cluster: Cluster, allowed_lag: Lag) -> Bool {
+  cluster.known.position - standby.replica.history.position > allowed_lag
 }

@@ -22,7 +22,7 @@ fn doubt(others: [Answer]) -> Obstacle? {
 
 fn best(others: [Answer], max_lag: Lag, never_promote: List<Name> = []) -> Name? {
   (cluster, poll) = after_failure(others)
-  best_copy(cluster, poll, max_lag, never_promote)?.server
+  best_copy(cluster, poll, Policy { max_lag, never_promote })?.server
 }
 
 test "one copy that's in contact outweighs any number that aren't" {
@@ -68,23 +68,25 @@ test "ties are broken by era, by what's applied, and by the order of --server" {
 
 test "the primary can't be replaced beside a second one, or with nobody fit to follow it" {
   (cluster, poll) = after_failure([cut_off(at(99)), writer(at(100))])
-  expect obstacle_to_replacing(cluster, poll, 1, []) == :other_writer
+  expect obstacle_to_replacing(cluster, poll, Policy { max_lag: 1 }) == :other_writer
 
   (alone, answers) = after_failure([cut_off(at(99))])
-  expect obstacle_to_replacing(alone, answers, 0, []) == :no_fit_copy
-  expect obstacle_to_replacing(alone, answers, 1, []) is none
+  expect obstacle_to_replacing(alone, answers, Policy { max_lag: 0 }) == :no_fit_copy
+  expect obstacle_to_replacing(alone, answers, Policy { max_lag: 1 }) is none
 }
 
 test "--never-promote is blamed only if a copy that it names is fit" {
   (cluster, poll) = after_failure([cut_off(at(99)), each(cut_off(at(90)), silent(), diverged())])
-  expect obstacle_to_replacing(cluster, poll, 1, ["db2"]) == :only_never_promote_copies
-  expect obstacle_to_replacing(cluster, poll, 0, ["db2"]) == :no_fit_copy
-  expect obstacle_to_replacing(cluster, poll, 1, ["db3"]) is none
+  expect obstacle_to_replacing(cluster, poll, Policy { max_lag: 1, never_promote: ["db2"] })
+    == :only_never_promote_copies
+  expect obstacle_to_replacing(cluster, poll, Policy { max_lag: 0, never_promote: ["db2"] })
+    == :no_fit_copy
+  expect obstacle_to_replacing(cluster, poll, Policy { max_lag: 1, never_promote: ["db3"] }) is none
 }
 
 fn awaited(others: [Answer]) -> Name? {
   (cluster, poll) = after_failure(others)
-  copy_worth_waiting_for(try best_copy(cluster, poll, 5, []), cluster, poll)
+  copy_worth_waiting_for(try best_copy(cluster, poll, Policy { max_lag: 5 }), cluster, poll)
 }
 
 test "a silent copy is waited for only if the best of the others is missing records" {

@@ -9,6 +9,7 @@ import ./cluster { Cluster }
 import ./driver { Driver }
 import ./history
 import ./mailbox
+import ./policy { Policy }
 import ./poll { Name }
 import ./status
 import ./steward { Config }
@@ -144,8 +145,10 @@ pub fn main() -> u8 {
       command_timeout: options.command_timeout,
     },
     servers: options.servers,
-    never_promote: options.servers.filter(server => options.never_promote.has(server)),
-    max_lag: options.max_lag,
+    policy: Policy {
+      max_lag: options.max_lag,
+      never_promote: options.servers.filter(server => options.never_promote.has(server)),
+    },
     patience: options.patience,
     interval: options.interval,
   }

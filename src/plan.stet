@@ -1,7 +1,7 @@
 // Decides what to do after each poll. Nothing here touches the outside world.
 import ./cluster { Cluster, Successor, Switchover }
 import ./failover { Obstacle }
-import ./history { Lag }
+import ./policy { Policy }
 import ./poll { Name, Poll }
 import ./switchover
 
@@ -43,13 +43,7 @@ pub spec fn is_free_to_go(cluster: Cluster, poll: Poll, has_waited: Bool) -> Boo
 // Moves the failover on, if there is one. The cluster has to have observed this poll, and has to be
 // saved before the plan is carried out. `has_waited` says that the patience has run out,
 // which is a switchover's own while that can be called off.
-pub fn decide(
-  edit cluster: Cluster,
-  poll: Poll,
-  max_lag: Lag,
-  never_promote: [Name],
-  has_waited: Bool,
-) -> Plan {
+pub fn decide(edit cluster: Cluster, poll: Poll, policy: Policy, has_waited: Bool) -> Plan {
   // It changes nothing that was observed.
   claim cluster.differs_only_in_phase(old cluster)
 
@@ -65,19 +59,19 @@ pub fn decide(
   claim if result.promote is some(successor) { successor.era > cluster.newest_era }
 
   // No never-promote server is promoted, whoever chose it.
-  claim if result.promote is some(successor) { not never_promote.has(successor.server) }
+  claim if result.promote is some(successor) { not policy.never_promote.has(successor.server) }
 
   // One is chosen only after the shut-out. It's fit, may be promoted, and has every known record
   // if it was asked for. Otherwise no fit copy that may be promoted has more.
   claim if cluster.phase is :promoting(successor) and old cluster.phase is not :promoting(_) {
     old cluster.phase is :choosing and any chosen in poll.copies() {
       chosen.server == successor.server
-        and failover.is_candidate(chosen, old cluster, poll, max_lag, never_promote)
+        and failover.is_candidate(chosen, old cluster, poll, policy)
         and if old cluster.switchover is not none {
           chosen.replica.history.position >= cluster.known.position
         } else {
           every other in poll.copies() {
-            if failover.is_candidate(other, old cluster, poll, max_lag, never_promote) {
+            if failover.is_candidate(other, old cluster, poll, policy) {
               other.replica.history.position <= chosen.replica.history.position
             }
           }
@@ -89,7 +83,7 @@ pub fn decide(
   claim if result.promote is some(successor) {
     cluster.phase == :promoting(successor) and any chosen in poll.copies() {
       chosen.server == successor.server
-        and failover.is_fit(chosen, cluster, poll, max_lag)
+        and failover.is_fit(chosen, cluster, poll, policy.max_lag)
         and chosen.replica.applied == chosen.replica.history.position
     }
   }
@@ -146,9 +140,7 @@ pub fn decide(
       and not failover.is_primary_feeding(cluster, poll)
       and failover.most_have_lost_primary(old cluster, poll)
       and (has_waited or old cluster.phase is :shutting_out)
-      and any each in poll.copies() {
-        failover.is_candidate(each, old cluster, poll, max_lag, never_promote)
-      }
+      and any each in poll.copies() { failover.is_candidate(each, old cluster, poll, policy) }
   }
 
   // Until it has been shut out, a primary that's set aside is the reason that's given for waiting.
@@ -167,9 +159,7 @@ pub fn decide(
       and not (old cluster).is_switching_over()
       and not cluster.set_aside.has(cluster.primary)
       and failover.most_have_lost_primary(old cluster, poll)
-      and any each in poll.copies() {
-        failover.is_candidate(each, old cluster, poll, max_lag, never_promote)
-      } {
+      and any each in poll.copies() { failover.is_candidate(each, old cluster, poll, policy) } {
     result.shut_out.has(cluster.primary)
   }
 
@@ -179,12 +169,10 @@ pub fn decide(
       and old cluster.phase is :choosing
       and if old cluster.switchover is some(switching) {
         poll.has_each_once()
-          and not never_promote.has(switching.server)
+          and not policy.never_promote.has(switching.server)
           and switchover.has_every_record(switching.server, old cluster, poll)
       } else {
-        any each in poll.copies() {
-          failover.is_candidate(each, old cluster, poll, max_lag, never_promote)
-        }
+        any each in poll.copies() { failover.is_candidate(each, old cluster, poll, policy) }
       } {
     cluster.phase is :promoting(_)
   }
@@ -196,8 +184,8 @@ pub fn decide(
         and poll.has_each_once()
         and old cluster.phase is :promoting(successor)
         and each.server == successor.server
-        and not never_promote.has(successor.server)
-        and failover.is_fit(each, old cluster, poll, (old cluster).allowed_lag(max_lag))
+        and not policy.never_promote.has(successor.server)
+        and failover.is_fit(each, old cluster, poll, (old cluster).allowed_lag(policy.max_lag))
         and each.replica.applied == each.replica.history.position {
       result.promote is not none
     }
@@ -214,7 +202,7 @@ pub fn decide(
         == (has_waited
           or cluster.set_aside.has(cluster.primary)
           or cluster.set_aside.has(switching.server)
-          or never_promote.has(switching.server)
+          or policy.never_promote.has(switching.server)
           or switchover.has_other_writer(cluster, poll))
   }
 
@@ -226,10 +214,10 @@ pub fn decide(
       or (result.shut_out.has(cluster.primary)
         and not cluster.former.shut_out.has(cluster.primary)) {
     if cluster.successor() is some(successor) {
-      not never_promote.has(successor)
+      not policy.never_promote.has(successor)
     } else {
       any each in poll.copies() {
-        each.server != cluster.primary and not never_promote.has(each.server)
+        each.server != cluster.primary and not policy.never_promote.has(each.server)
       }
     }
   }
@@ -298,17 +286,15 @@ pub fn decide(
     }
   }
 
-  lag = cluster.allowed_lag(max_lag)
   match cluster.phase {
     :watching if cluster.is_switching_over() and cluster.switchover is some(switching) =>
-      drain_primary(edit cluster, switching, poll, max_lag, never_promote, has_waited)
-    :watching => keep_watch(edit cluster, poll, lag, never_promote, has_waited)
+      drain_primary(edit cluster, switching, poll, policy, has_waited)
+    :watching => keep_watch(edit cluster, poll, policy, has_waited)
     // Nothing is settled until the primary is shut out, so the failover can still be called off.
-    :shutting_out => keep_watch(edit cluster, poll, lag, never_promote, has_waited: true)
-    :choosing =>
-      shut_out_again(cluster, poll) else choose(edit cluster, poll, lag, never_promote, has_waited)
+    :shutting_out => keep_watch(edit cluster, poll, policy, has_waited: true)
+    :choosing => shut_out_again(cluster, poll) else choose(edit cluster, poll, policy, has_waited)
     :promoting(successor) =>
-      shut_out_again(cluster, poll) else promote(edit cluster, successor, poll, lag, never_promote)
+      shut_out_again(cluster, poll) else promote(edit cluster, successor, poll, policy)
   }
 }
 
@@ -317,18 +303,16 @@ fn drain_primary(
   edit cluster: Cluster,
   switching: Switchover,
   poll: Poll,
-  max_lag: Lag,
-  never_promote: [Name],
+  policy: Policy,
   has_waited: Bool,
 ) -> Plan {
   proved require cluster.phase is :watching and cluster.switchover == switching
 
-  if switchover.setback(switching.server, cluster, poll, never_promote, has_waited)
-      is some(setback) {
+  if switchover.setback(switching.server, cluster, poll, policy, has_waited) is some(setback) {
     cluster.move_switchover_to(:called_off(setback))
 
     // The primary may only look lost because its writes were stopped, so it gets a new patience.
-    return keep_watch(edit cluster, poll, max_lag, never_promote, has_waited: false)
+    return keep_watch(edit cluster, poll, policy, has_waited: false)
   }
 
   if poll.writers().has(cluster.primary) {
@@ -346,16 +330,10 @@ fn drain_primary(
 }
 
 // Judges the primary as usual. Unless that begins a failover, a called-off switchover is undone.
-fn keep_watch(
-  edit cluster: Cluster,
-  poll: Poll,
-  max_lag: Lag,
-  never_promote: [Name],
-  has_waited: Bool,
-) -> Plan {
+fn keep_watch(edit cluster: Cluster, poll: Poll, policy: Policy, has_waited: Bool) -> Plan {
   proved require cluster.phase is :watching | :shutting_out and not cluster.is_switching_over()
 
-  usual = judge_primary(edit cluster, poll, max_lag, never_promote, has_waited)
+  usual = judge_primary(edit cluster, poll, policy, has_waited)
   if not cluster.is_calling_off() or cluster.phase is :shutting_out { return usual }
   if poll.writers().has(cluster.primary) { return usual }
   if switchover.obstacle_to_resuming(cluster, poll) is some(obstacle) {
@@ -367,13 +345,7 @@ fn keep_watch(
   Plan { ..usual, resume_writes: true, obstacle }
 }
 
-fn judge_primary(
-  edit cluster: Cluster,
-  poll: Poll,
-  max_lag: Lag,
-  never_promote: [Name],
-  has_waited: Bool,
-) -> Plan {
+fn judge_primary(edit cluster: Cluster, poll: Poll, policy: Policy, has_waited: Bool) -> Plan {
   proved require cluster.phase is :watching | :shutting_out and not cluster.is_switching_over()
 
   cluster.call_off_failover()
@@ -381,7 +353,7 @@ fn judge_primary(
   if cluster.is_primary_working(poll) { return upkeep }
 
   obstacle = failover.doubt_about_failure(cluster, poll)
-    else failover.obstacle_to_replacing(cluster, poll, max_lag, never_promote)
+    else failover.obstacle_to_replacing(cluster, poll, policy)
   if obstacle is not none { return Plan { ..upkeep, obstacle } }
   if not has_waited { return Plan { ..upkeep, obstacle: :too_soon } }
 
@@ -397,63 +369,47 @@ fn shut_out_again(cluster: Cluster, poll: Poll) -> Plan? {
 }
 
 // The choice waits until the old primary is shut out, because until then the copies can still move.
-fn choose(
-  edit cluster: Cluster,
-  poll: Poll,
-  max_lag: Lag,
-  never_promote: [Name],
-  has_waited: Bool,
-) -> Plan {
+fn choose(edit cluster: Cluster, poll: Poll, policy: Policy, has_waited: Bool) -> Plan {
   proved require cluster.phase is :choosing
 
   if cluster.has_second_primary() { return Plan { obstacle: :other_writer } }
   if cluster.switchover is some(switching) {
-    if never_promote.has(switching.server) { return Plan { obstacle: :never_promote_successor } }
-    obstacle = failover.obstacle_to_taking_over(switching.server, cluster, poll, max_lag)
-    if obstacle is not none { return Plan { obstacle } }
-    prove any each in poll.copies() {
-      each.server == switching.server
-        and failover.is_candidate(each, cluster, poll, max_lag, never_promote)
+    if policy.never_promote.has(switching.server) {
+      return Plan { obstacle: :never_promote_successor }
     }
 
-    return appoint(edit cluster, switching.server, poll, max_lag, never_promote)
+    obstacle = failover.obstacle_to_taking_over(switching.server, cluster, poll, allowed_lag: 0)
+    if obstacle is not none { return Plan { obstacle } }
+    prove any each in poll.copies() {
+      each.server == switching.server and failover.is_candidate(each, cluster, poll, policy)
+    }
+
+    return appoint(edit cluster, switching.server, poll, policy)
   }
 
-  best = failover.best_copy(cluster, poll, max_lag, never_promote)
-    else return Plan { obstacle: failover.why_no_candidate(cluster, poll, max_lag) }
+  best = failover.best_copy(cluster, poll, policy)
+    else return Plan { obstacle: failover.why_no_candidate(cluster, poll, policy) }
   if not has_waited and failover.copy_worth_waiting_for(best, cluster, poll) is some(server) {
     return Plan { obstacle: :silent_copy(server) }
   }
 
-  appoint(edit cluster, best.server, poll, max_lag, never_promote)
+  appoint(edit cluster, best.server, poll, policy)
 }
 
-fn appoint(
-  edit cluster: Cluster,
-  server: Name,
-  poll: Poll,
-  max_lag: Lag,
-  never_promote: [Name],
-) -> Plan {
+fn appoint(edit cluster: Cluster, server: Name, poll: Poll, policy: Policy) -> Plan {
   proved require cluster.phase is :choosing and server != cluster.primary
   proved require cluster.switchover is none or cluster.switchover?.server == server
 
   era = failover.next_era(cluster) else return Plan { obstacle: :no_era_left }
   successor = Successor { server, era }
   cluster.name_successor(successor)
-  promote(edit cluster, successor, poll, max_lag, never_promote)
+  promote(edit cluster, successor, poll, policy)
 }
 
-fn promote(
-  edit cluster: Cluster,
-  chosen: Successor,
-  poll: Poll,
-  max_lag: Lag,
-  never_promote: [Name],
-) -> Plan {
+fn promote(edit cluster: Cluster, chosen: Successor, poll: Poll, policy: Policy) -> Plan {
   proved require cluster.phase == :promoting(chosen)
 
-  obstacle = failover.obstacle_to_promoting(chosen, cluster, poll, max_lag, never_promote)
+  obstacle = failover.obstacle_to_promoting(chosen, cluster, poll, policy)
   if obstacle is not none { return Plan { obstacle } }
 
   // A person may have given its era to another server since it was chosen. It can safely take a new

@@ -6,7 +6,7 @@ fn plan_for(answers: [Answer]) -> Plan {
   var cluster = Cluster.new("db1", first_era(100))
   poll = poll_of(answers)
   cluster.observe(poll, max_lag: 0)
-  decide(edit cluster, poll, max_lag: 0, never_promote: [], has_waited: true)
+  decide(edit cluster, poll, Policy { max_lag: 0 }, has_waited: true)
 }
 
 fn stray() -> Answer { copy_of("elsewhere", first_era(90)) }
@@ -33,7 +33,7 @@ test "a second primary stops the repointing only if the first is silent" {
 fn play_round(edit cluster: Cluster, copies: [Answer], never_promote: List<Name> = []) -> Plan {
   poll = poll_of([silent()] + copies)
   cluster.observe(poll, max_lag: 0)
-  next = decide(edit cluster, poll, max_lag: 0, never_promote, has_waited: true)
+  next = decide(edit cluster, poll, Policy { max_lag: 0, never_promote }, has_waited: true)
   for server in next.shut_out { cluster.note_shut_out(server) }
   next
 }
@@ -80,6 +80,7 @@ test "a silent never-promote copy is waited for, since it may show that the best
   var cluster = Cluster.new("db1", first_era(101))
   cluster.note_shut_out("db1")
   poll = poll_of([silent(), cut_off(first_era(100)), silent()])
-  expect decide(edit cluster, poll, max_lag: 1, never_promote: ["db3"], has_waited: false)
+  policy = Policy { max_lag: 1, never_promote: ["db3"] }
+  expect decide(edit cluster, poll, policy, has_waited: false)
     == Plan { obstacle: :silent_copy("db3") }
 }

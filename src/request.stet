@@ -2,7 +2,7 @@
 // world.
 import json { Json }
 import ./cluster { Cluster, Setback }
-import ./history { Lag }
+import ./policy { Policy }
 import ./poll { Name, Poll }
 import ./switchover { Refusal }
 
@@ -27,7 +27,7 @@ pub fn wanted(requests: [Request]) -> List<Request> {
 }
 
 // The cluster has to have observed this poll. It's none if no primary is known.
-pub fn Request.advance(edit self, cluster: Cluster?, poll: Poll, never_promote: [Name]) {
+pub fn Request.advance(edit self, cluster: Cluster?, poll: Poll, policy: Policy) {
   // Success is reported only when the server is the working primary, and no change is under way.
   claim if old @progress is not :ended(_) and @progress is :ended(:switched(now)) {
     now.primary == @server and not now.is_changing_primary() and now.is_primary_working(poll)
@@ -45,7 +45,7 @@ pub fn Request.advance(edit self, cluster: Cluster?, poll: Poll, never_promote: 
   }
 
   @progress = match @progress {
-    :asked => answer(@server, cluster, poll, never_promote)
+    :asked => answer(@server, cluster, poll, policy)
     :begun(setback) => follow(@server, setback, cluster else return, poll)
     :ended(_) => return
   }
@@ -53,15 +53,9 @@ pub fn Request.advance(edit self, cluster: Cluster?, poll: Poll, never_promote: 
 
 // Ends the request if this poll shows that it needs nothing of a steward. `saved` hasn't observed
 // it.
-pub fn Request.answer_at_once(
-  edit self,
-  saved: Cluster?,
-  poll: Poll,
-  max_lag: Lag,
-  never_promote: [Name],
-) {
+pub fn Request.answer_at_once(edit self, saved: Cluster?, poll: Poll, policy: Policy) {
   if @progress is not :asked { return }
-  var cluster = saved else Cluster.discover(poll) else return @advance(none, poll, never_promote)
+  var cluster = saved else Cluster.discover(poll) else return @advance(none, poll, policy)
 
   // If only the last save of an interrupted switchover is missing, the copies still need
   // repointing.
@@ -70,11 +64,11 @@ pub fn Request.answer_at_once(
     return
   }
 
-  cluster.observe(poll, max_lag)
-  @advance(cluster, poll, never_promote)
+  cluster.observe(poll, policy.max_lag)
+  @advance(cluster, poll, policy)
 }
 
-fn answer(server: Name, known: Cluster?, poll: Poll, never_promote: [Name]) -> Progress {
+fn answer(server: Name, known: Cluster?, poll: Poll, policy: Policy) -> Progress {
   if not poll.has(server) { return :ended(:refused(:unknown_server)) }
   var cluster = known else return :ended(:refused(:primary_not_working))
   if cluster.switchover?.server == server and cluster.phase is not :shutting_out {
@@ -89,7 +83,7 @@ fn answer(server: Name, known: Cluster?, poll: Poll, never_promote: [Name]) -> P
   }
 
   if server == cluster.primary and is_settled(cluster, poll) { return :ended(:switched(cluster)) }
-  if switchover.refusal(server, cluster, poll, never_promote) is some(refusal) {
+  if switchover.refusal(server, cluster, poll, policy) is some(refusal) {
     :ended(:refused(refusal))
   } else {
     :asked

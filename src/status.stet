@@ -17,16 +17,16 @@ pub fn print(config: Config) -> Bool {
     return false
   }
 
-  cluster.observe(poll, config.max_lag)
+  cluster.observe(poll, config.policy.max_lag)
   for line in wording.describe_cluster(cluster) { print_line(line) }
-  for server in config.never_promote { print_line("{server} is never to be promoted") }
+  for server in config.policy.never_promote { print_line("{server} is never to be promoted") }
   print_line("the last known position is {cluster.known.position}")
   is_well = cluster.is_well(poll)
 
   // This plan is neither saved nor carried out. Only the steward knows how long a switchover has
   // left.
   has_waited = not cluster.can_call_off_switchover()
-  next = plan.decide(edit cluster, poll, config.max_lag, config.never_promote, has_waited)
+  next = plan.decide(edit cluster, poll, config.policy, has_waited)
   if next.obstacle is some(obstacle) { print_line(wording.describe_obstacle(obstacle)) }
   is_well
 }

@@ -3,10 +3,10 @@ import error
 import tasks
 import ./cluster { Cluster, Setback, Successor, Switchover }
 import ./driver { Driver, Outcome, max_commands_at_once }
-import ./history { Lag }
 import ./journal { Journal }
 import ./mailbox
 import ./plan { Plan }
+import ./policy { Policy }
 import ./poll { Name, Poll }
 import ./request { Ending, Request }
 import ./store
@@ -17,8 +17,7 @@ pub data Config {
   folder: Path,
   driver: Driver,
   servers: List<Name>,
-  never_promote: List<Name>,  // some of the servers, in the same order
-  max_lag: Lag,
+  policy: Policy,
   patience: Duration,
   interval: Duration,
 }
@@ -73,7 +72,7 @@ pub fn switch_over(config: Config, server: Name) -> Ending? {
 // lock.
 fn serve(config: Config, errand: Request?) -> Ending? {
   // A steward never promotes a server that its --never-promote names.
-  claim before Driver.promote(_, server, _) { not config.never_promote.has(server) }
+  claim before Driver.promote(_, server, _) { not config.policy.never_promote.has(server) }
 
   // The first round starts from what was loaded, and each later one from what an earlier one left.
   claim before Steward.take_turn(steward) {
@@ -111,7 +110,7 @@ fn Steward.take_turn(edit self) {
       and Driver.poll(_, old @config.servers) returned poll
   }
 
-  claim before Driver.promote(_, server, _) { not (old @config.never_promote).has(server) }
+  claim before Driver.promote(_, server, _) { not (old @config.policy.never_promote).has(server) }
   claim identical(@config, old @config)
   claim if not Steward.run_round called { identical(@cluster, old @cluster) }
   claim every Steward.run_round(left) returned _ { identical(@cluster, left.cluster) }
@@ -125,7 +124,7 @@ fn Steward.take_turn(edit self) {
 
   poll = @config.driver.poll(@config.servers)
   if edit @errand is some(errand) {
-    errand.answer_at_once(@cluster, poll, @config.max_lag, @config.never_promote)
+    errand.answer_at_once(@cluster, poll, @config.policy)
     if errand.progress is :ended(_) { return }
     requests.insert(0, errand)
   }
@@ -136,7 +135,7 @@ fn Steward.take_turn(edit self) {
 
 fn Steward.reply(edit self, asked: Request, poll: Poll) {
   var answered = asked
-  answered.advance(@cluster, poll, @config.never_promote)
+  answered.advance(@cluster, poll, @config.policy)
   if answered == asked { return }
   if asked.id is some(id) {
     mailbox.reply(@config.folder, id, answered) catch e {
@@ -171,24 +170,24 @@ spec fn has_just_begun(
   now: Cluster,
   was: Cluster,
   poll: Poll,
-  never_promote: [Name],
+  policy: Policy,
 ) -> Bool {
   now.differs_only_in_phase(was)
     and now.phase == was.phase
     and now.switchover == Switchover { server, step: :draining }
-    and switchover.refusal(server, was, poll, never_promote) is none
+    and switchover.refusal(server, was, poll, policy) is none
 }
 
 fn Steward.run_round(edit self, poll: Poll, wanted: [Request]) {
   // What it keeps and what it saves carry on from the last round, even if this one fails.
   claim identical(@config, old @config)
   claim if old @cluster is some(was) {
-    @cluster is some(now) and now.carries_on_from(was, old @config.max_lag)
+    @cluster is some(now) and now.carries_on_from(was, old @config.policy.max_lag)
   }
 
   claim before store.save(folder, saved) {
     folder == old @config.folder
-      and (old @cluster is not some(was) or saved.carries_on_from(was, old @config.max_lag))
+      and (old @cluster is not some(was) or saved.carries_on_from(was, old @config.policy.max_lag))
   }
 
   // Nobody who is set aside or shut out is forgotten between one round and the next.
@@ -196,7 +195,7 @@ fn Steward.run_round(edit self, poll: Poll, wanted: [Request]) {
     old @cluster is not some(was) or identical(cluster, was)
   }
 
-  claim every plan.decide(cluster, _, _, _, _) returned _ {
+  claim every plan.decide(cluster, _, _, _) returned _ {
     @cluster is some(now)
       and identical(now.set_aside, cluster.set_aside)
       and now.is_primary_short == cluster.is_primary_short
@@ -205,7 +204,7 @@ fn Steward.run_round(edit self, poll: Poll, wanted: [Request]) {
 
   // A server that may be accepting writes is forgotten only once its shut-out is confirmed.
   claim every server: Name {
-    Driver.shut_out(_, server) returned :done or every plan.decide(cluster, _, _, _, _) returned _ {
+    Driver.shut_out(_, server) returned :done or every plan.decide(cluster, _, _, _) returned _ {
       not cluster.former.revived.has(server)
         or (@cluster is some(now) and now.former.revived.has(server))
     }
@@ -213,63 +212,62 @@ fn Steward.run_round(edit self, poll: Poll, wanted: [Request]) {
 
   // There's one plan, made from the poll, which the cluster has observed.
   claim plan.decide.calls.size <= 1
-  claim before plan.decide(cluster, given, max_lag, never_promote, _) {
-    max_lag == old @config.max_lag
-      and never_promote == old @config.never_promote
+  claim before plan.decide(cluster, given, policy, _) {
+    policy == old @config.policy
       and given == poll
       and any Cluster.observe(observer, observed, allowed) returned _ {
         observed == poll
-          and allowed == max_lag
+          and allowed == policy.max_lag
           and (identical(observer, cluster) or any asked in wanted {
-            has_just_begun(asked.server, cluster, observer, poll, never_promote)
+            has_just_begun(asked.server, cluster, observer, poll, policy)
           })
       }
   }
 
   // Each command is in that plan, and runs only once the state behind the plan has been saved.
   claim before Driver.shut_out(_, server) {
-    any plan.decide(cluster, _, _, _, _) returned next {
+    any plan.decide(cluster, _, _, _) returned next {
       was_saved(cluster)
         and (next.shut_out.has(server) or (next.promote is not none and server == cluster.primary))
     }
   }
 
   claim before Driver.repoint(_, server, primary) {
-    any plan.decide(cluster, _, _, _, _) returned next {
+    any plan.decide(cluster, _, _, _) returned next {
       was_saved(cluster) and next.repoint.has(server) and primary == cluster.primary
     }
   }
 
   claim before Driver.stop_writes(_, server) {
-    any plan.decide(cluster, _, _, _, _) returned next {
+    any plan.decide(cluster, _, _, _) returned next {
       was_saved(cluster) and next.stop_writes and server == cluster.primary
     }
   }
 
   claim before Driver.resume_writes(_, server) {
-    any plan.decide(cluster, _, _, _, _) returned next {
+    any plan.decide(cluster, _, _, _) returned next {
       was_saved(cluster) and next.resume_writes and server == cluster.primary
     }
   }
 
   claim before Driver.promote(_, server, era) {
-    any plan.decide(cluster, _, _, _, _) returned next {
+    any plan.decide(cluster, _, _, _) returned next {
       was_saved(cluster) and next.promote == Successor { server, era }
     }
   }
 
-  claim before Driver.promote(_, server, _) { not (old @config.never_promote).has(server) }
+  claim before Driver.promote(_, server, _) { not (old @config.policy.never_promote).has(server) }
 
   // A promotion waits until the driver has confirmed all of the plan's shut-outs.
   claim before Driver.promote(_, _, _) {
-    any plan.decide(_, _, _, _, _) returned next {
+    any plan.decide(_, _, _, _) returned next {
       every server in next.shut_out { Driver.shut_out(_, server) returned :done }
     }
   }
 
   // So does stopping the primary's writes.
   claim before Driver.stop_writes(_, _) {
-    any plan.decide(_, _, _, _, _) returned next {
+    any plan.decide(_, _, _, _) returned next {
       every server in next.shut_out { Driver.shut_out(_, server) returned :done }
     }
   }
@@ -281,20 +279,20 @@ fn Steward.run_round(edit self, poll: Poll, wanted: [Request]) {
 
   if @cluster is none { @cluster = Cluster.discover(poll) }
   var cluster = @cluster else return @journal.say(wording.no_primary)
-  cluster.observe(poll, @config.max_lag)
+  cluster.observe(poll, @config.policy.max_lag)
   if wanted.first_where(
-    each => switchover.refusal(each.server, cluster, poll, @config.never_promote) is none
+    each => switchover.refusal(each.server, cluster, poll, @config.policy) is none
   ) is some(asked) {
     @begin_switchover(edit cluster, asked)
   }
 
   has_waited = @has_waited(cluster, poll)
-  next = plan.decide(edit cluster, poll, @config.max_lag, @config.never_promote, has_waited)
+  next = plan.decide(edit cluster, poll, @config.policy, has_waited)
   if cluster.phase is :shutting_out { @patient_since = none }
   @cluster = cluster
 
   // From here on, only a confirmed shut-out or a call-off changes it.
-  prove if old @cluster is some(was) { cluster.carries_on_from(was, @config.max_lag) }
+  prove if old @cluster is some(was) { cluster.carries_on_from(was, @config.policy.max_lag) }
   @report(cluster)
   if next.obstacle is some(obstacle) { @journal.say(wording.describe_obstacle(obstacle)) }
 
@@ -302,7 +300,7 @@ fn Steward.run_round(edit self, poll: Poll, wanted: [Request]) {
   began = Clock.monotonic()
   failure = @shut_out(next.shut_out)
   prove if old @cluster is some(was) {
-    @cluster is some(now) and now.carries_on_from(was, @config.max_lag)
+    @cluster is some(now) and now.carries_on_from(was, @config.policy.max_lag)
   }
 
   if next.stop_writes {

@@ -2,6 +2,7 @@
 import json { Json }
 import ./cluster { Cluster, Setback, Switchover }
 import ./failover { Obstacle }
+import ./policy { Policy }
 import ./poll { Name, Poll }
 
 pub type Refusal =
@@ -35,13 +36,13 @@ pub spec fn is_drained(successor: Name, cluster: Cluster, poll: Poll) -> Bool {
 pub spec fn has_every_record(server: Name, cluster: Cluster, poll: Poll) -> Bool {
   any each in poll.copies() {
     each.server == server
-      and failover.is_fit(each, cluster, poll, max_lag: 0)
+      and failover.is_fit(each, cluster, poll, allowed_lag: 0)
       and each.replica.applied == each.replica.history.position
   }
 }
 
 // Why a new switchover to this server can't begin.
-pub fn refusal(server: Name, cluster: Cluster, poll: Poll, never_promote: [Name]) -> Refusal? {
+pub fn refusal(server: Name, cluster: Cluster, poll: Poll, policy: Policy) -> Refusal? {
   claim (result is none)
     == (cluster.phase is :watching
       and cluster.switchover is none
@@ -49,7 +50,7 @@ pub fn refusal(server: Name, cluster: Cluster, poll: Poll, never_promote: [Name]
       and not cluster.set_aside.has(cluster.primary)
       and not has_other_writer(cluster, poll)
       and cluster.is_in_service(server)
-      and not never_promote.has(server)
+      and not policy.never_promote.has(server)
       and any each in poll.copies() {
         each.server == server
           and each.replica.in_contact
@@ -63,20 +64,20 @@ pub fn refusal(server: Name, cluster: Cluster, poll: Poll, never_promote: [Name]
   is_fit = cluster.sound_copies(poll)
     .any(each => each.server == server and each.replica.is_in_contact_with(cluster.primary))
   if not is_fit { return :unfit }
-  if never_promote.has(server) { :never_promote } else { none }
+  if policy.never_promote.has(server) { :never_promote } else { none }
 }
 
 pub fn setback(
   successor: Name,
   cluster: Cluster,
   poll: Poll,
-  never_promote: [Name],
+  policy: Policy,
   has_waited: Bool,
 ) -> Setback? {
   if cluster.may_have_other_writer(poll) { return :other_writer }
   if cluster.set_aside.has(cluster.primary) { return :primary_set_aside }
   if cluster.set_aside.has(successor) { return :successor_set_aside }
-  if never_promote.has(successor) { return :never_promote_successor }
+  if policy.never_promote.has(successor) { return :never_promote_successor }
   if has_waited { :out_of_patience } else { none }
 }
 
@@ -99,7 +100,7 @@ pub fn obstacle_to_shutting_out(switching: Switchover, cluster: Cluster, poll: P
   }
 
   if failover.next_era(cluster) is none { return :no_era_left }
-  failover.obstacle_to_taking_over(switching.server, cluster, poll, max_lag: 0)
+  failover.obstacle_to_taking_over(switching.server, cluster, poll, allowed_lag: 0)
 }
 
 // Whether a shut-out was begun, and there's no sign that the primary has been active since.

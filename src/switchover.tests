@@ -19,7 +19,7 @@ fn play(
 ) -> Plan {
   poll = poll_of(answers)
   cluster.observe(poll, max_lag: 50)
-  plan.decide(edit cluster, poll, max_lag: 50, never_promote, has_waited)
+  plan.decide(edit cluster, poll, Policy { max_lag: 50, never_promote }, has_waited)
 }
 
 fn follower(position: Int) -> Answer { copy_of("db1", first_era(position)) }
@@ -214,7 +214,7 @@ test "a former primary holds them back from when it accepts writes until it's kn
     // Nor can a switchover begin meanwhile.
     working = [writer(present), db2, copy_of("db1", present)]
     expect play(edit idle, working) == Plan { shut_out }
-    expect refusal("db3", idle, poll_of(working), never_promote: [])
+    expect refusal("db3", idle, poll_of(working), Policy { max_lag: 50 })
       == if may_be_writing { :other_writer } else { none }
 
     if may_be_writing and is_confirmed {
