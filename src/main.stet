@@ -25,11 +25,13 @@ claim before steward.Steward.promote(_, successor, cluster, _) inside steward.St
 
 claim never uses Driver.promote except [steward.Steward.promote]
 
-// So the claims of `run_round` cover every command that changes a server.
-claim never uses Driver.shut_out except [steward.Steward.run_round]
-claim never uses Driver.repoint except [steward.Steward.run_round]
-claim never uses Driver.stop_writes except [steward.Steward.run_round]
-claim never uses Driver.resume_writes except [steward.Steward.run_round]
+// So the claims of `run_round` and `carry_out` cover every command that changes a server.
+claim never uses steward.Steward.carry_out except [steward.Steward.run_round]
+claim never uses steward.Steward.promote except [steward.Steward.carry_out]
+claim never uses Driver.shut_out except [steward.Steward.carry_out]
+claim never uses Driver.repoint except [steward.Steward.carry_out]
+claim never uses Driver.stop_writes except [steward.Steward.carry_out]
+claim never uses Driver.resume_writes except [steward.Steward.carry_out]
 
 claim never uses programs except [
   Driver.poll,
