@@ -55,13 +55,13 @@ None.
   copies. That has no time limit. One that turns out to trail too far holds up the failover.
 - If the successor dies, the steward waits and reports, since a promotion that got no answer may
   have worked. Only a person can name another primary.
-- Just before a promotion, the old primary is shut out again, and so is each earlier one that
-  doesn't answer as a copy. All have to be confirmed, so take a server that's gone for good off the
+- Just before a promotion, the old primary is shut out again, and so is each earlier one that the
+  steward shut out, unless it answers as a copy. All have to be confirmed, so take a server that's gone for good off the
   list. No other silent server is shut out. If the successor's answer has changed by then, the
   promotion waits for the next poll.
 - A shut-out server that has since said that it accepts writes may still be doing so, until another
   shut-out is confirmed, or it answers as a copy, is adopted or leaves the list. Meanwhile, even if
-  it's silent, the shut-out is tried in each round, no writes are resumed, no switchover begins, and
+  it's silent, the shut-out is tried in each round that can save, no writes are resumed, no switchover begins, and
   nobody is chosen or promoted.
 - A shut-out server rejoins once it answers as a copy in the present era. If a failover shut it out,
   it's never repointed. If a switchover did, even one that was then given up, it's repointed as any
@@ -81,7 +81,7 @@ None.
   records still count toward the last known position. If no fit copy is left, the steward waits for
   a person. A shut-out suspect holds up no failover once it's shut out again.
 - `adopt` refuses a server whose era is before the present primary's or known to be another's, or
-  that has lost records in its era, and says which era to give it. Until a failover ends, its old
+  the present primary if it has lost records in its era, and says which era to give it. Until a failover ends, its old
   primary is still the present one, and can be taken back as it is if it lost nothing.
 - Adopting a suspect makes suspects of all the other servers, unless it's set aside as a second
   primary or as a diverged copy.
@@ -91,7 +91,8 @@ None.
 - A switchover runs `stop-writes` in each round in which the primary says that it accepts writes.
   If the primary says so again before it's shut out, or more records turn up, the wait starts over,
   with what's left of the patience.
-- Before each `stop-writes`, every earlier primary that doesn't answer as a copy is shut out again.
+- Before each `stop-writes`, every earlier primary that the steward shut out is shut out again,
+  unless it answers as a copy.
   That doesn't use up the patience. If any fails, the switchover is called off, and names the first.
 - A switchover's shut-out that wasn't confirmed is run again even if the primary is silent, since it
   may have worked. That's not done while a copy is in contact with it, or if the successor has since

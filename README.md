@@ -20,7 +20,7 @@ over to another:
 
 | Command | What it does |
 |-|-|
-| `watch` | Polls all the servers at once, acts, and logs each change on standard error, until a signal stops it. |
+| `watch` | Polls all the servers at once, acts, and logs what it finds and does on standard error, until a signal stops it. |
 | `status` | Polls once, prints what it finds, and changes nothing. It exits with 3 if anything needs attention. Give it the same options as `watch`. |
 | `switchover SERVER` | Makes that copy the primary, without losing a record. It works with or without `watch`. |
 | `adopt SERVER` | Takes that server as the primary, and gives up any failover or switchover. It has to be the only one that accepts writes, in an era of its own that isn't before the present primary's. |
@@ -57,8 +57,8 @@ other change of primary under way. SERVER has to be a sound copy in contact with
 not on the `--never-promote` list. Otherwise it says which is wrong, and changes nothing. The steps
 are:
 
-1. Shut out again each earlier primary that doesn't answer as a copy, and then stop the primary's
-   writes.
+1. Shut out again each earlier primary that the steward shut out, unless it answers as a copy, and
+   then stop the primary's writes.
 2. Wait until it answers as a copy, and SERVER has applied every record, whatever `--max-lag` is.
 3. Shut the primary out.
 4. Promote SERVER and repoint the copies, as in a failover.
@@ -281,7 +281,8 @@ would have a server shut out again that isn't shut out.
 - How a request reaches a watching steward, that it's dropped if its command ends first, that the
   command takes over from a steward that stops, and that none of this touches the saved state's
   file.
-- That a promotion that stopped halfway is finished, and that a broken log doesn't stop a failover.
+- That a promotion that stopped halfway is finished, and that a log that's closed or on a full disk
+  doesn't stop a failover.
 - That a copy in an old era isn't set aside for being in contact with a sound server, in a poll in
   which some other server is or was a suspect.
 - That `--never-promote` holds back no other server, and that a wrong name is refused.
@@ -298,9 +299,33 @@ promotes, demotes, wipes, rebuilds, adopts and switches over to servers, and cha
 against a real database.
 
 ## Limits
+- **The state folder has to be the steward's alone.** `watch` and `switchover` delete any file in it
+  whose name begins with `request-` or `reply-`. A folder with such a name can keep `watch` from
+  reading any request.
+- Removing the state folder under `watch` defeats the lock, so that a second steward can start.
+- **A log that isn't being read stops the steward,** even in the middle of a failover, until it's
+  read again. So don't send it to a pager, or to a collector that can get stuck.
+- The log has no line for a server that has rejoined. `status` shows that.
+- **A former primary that only `adopt` replaced isn't shut out before a promotion.** If it comes back
+  where the steward can't see it, two servers can accept writes.
+- **`switchover` can exit with 0 when records were lost.** If it's called off and the primary is
+  lost, an ordinary failover follows, which may lose up to `--max-lag` records. If that chooses the
+  same server, the command prints just what it does after a clean switchover.
+- If `switchover` is stopped while it repoints the copies, running it again doesn't finish that.
+  `watch` does.
+- While the state can't be saved, the steward only polls. A stopped primary stays stopped, and a
+  former primary that comes back isn't shut out again.
+- One command that hangs, such as a `repoint`, slows every round by `--command-timeout`.
+- A steward that starts on a failover whose shut-out wasn't confirmed doesn't wait for `--patience`
+  again, however old that state is.
+- With the default `--max-lag 0`, a never-promote copy that's one record ahead of the others blocks
+  a failover.
+- `adopt` accepts a server that was promoted by hand and has since lost records of its new era. A
+  copy that has those records can then pass for sound.
 - With two copies, one of which is down, there's no failover until that one is back or is taken off
   the list.
-- If the successor dies for good, nobody accepts writes until a person adopts another server.
+- If the successor dies for good, or never finishes applying its records, nobody accepts writes
+  until a person adopts another server.
 - The successor fetches nothing from the other copies, so records that only they have are lost, up
   to `--max-lag`.
 - A successor is judged by what was known before the poll in which it accepts writes. A copy that
@@ -314,8 +339,8 @@ against a real database.
   a copy again, and can be promoted. So rebuild it before you make it a copy.
 - A copy in a later era than the primary's counts as diverged, so `--max-lag` doesn't protect its
   records. On a first start, a stale primary is believed over it.
-- Of the silent servers, only former primaries are shut out before a promotion. So a copy can be
-  promoted beside one that a person promoted out of the steward's sight.
+- Of the silent servers, only those that the steward has shut out before are shut out ahead of a
+  promotion. So a copy can be promoted beside one that a person promoted out of the steward's sight.
 - A switchover shuts out earlier primaries again, as a failover does. That includes one that's still
   under maintenance, unless it answers as a copy.
 - If such a shut-out fails only just before the promotion, the switchover can't be called off any
@@ -324,8 +349,6 @@ against a real database.
   when writes were stopped, and so wasn't tried then.
 - Only a steward remembers what it sees. An answer that just `status` or a refused command got holds
   nothing back later.
-- A failover that follows a call-off is an ordinary one, and may lose up to `--max-lag` records.
-- If the state can't be saved during a switchover, writes stay stopped until it can.
 - If the steward is killed between the driver's confirming a shut-out and the save that follows,
   that shut-out counts as unconfirmed, so the switchover can still be called off. Nobody has been
   promoted.
