@@ -186,6 +186,15 @@ pub fn obstacle_to_taking_over(
     }
   }
 
+  claim every each in poll.copies() {
+    if poll.has_each_once()
+        and each.server == server
+        and is_fit(each, cluster, poll, allowed_lag)
+        and each.replica.applied == each.replica.history.position {
+      result is none
+    }
+  }
+
   standby = cluster.sound_copies(poll).first_where(each => each.server == server)
     else return :successor_unavailable
 

@@ -24,6 +24,10 @@ pub fn FormerPrimaries.from_saved(
   take revived: Set<Name>,
 ) -> FormerPrimaries {
   proved require every server in revived { shut_out.has(server) }
+  claim identical(result.shut_out, shut_out) and identical(result.revived, revived)
+  claim if every server in retired { shut_out.has(server) } {
+    result.retired.keys() == retired.keys()
+  }
 
   retired.retain(server => shut_out.has(server))
   FormerPrimaries { shut_out, retired, revived }
@@ -57,6 +61,12 @@ pub fn FormerPrimaries.observe_revivals(edit self, poll: Poll) {
 
 // It has rejoined as a copy, or has become the primary.
 pub fn FormerPrimaries.release(edit self, server: Name) {
+  claim every other: Name {
+    @shut_out.has(other) == (other != server and (old @shut_out).has(other))
+      and @retired.has(other) == (other != server and (old @retired).has(other))
+      and @revived.has(other) == (other != server and (old @revived).has(other))
+  }
+
   if not @shut_out.has(server) { return }
   @shut_out.swap_remove(server)
   @retired.retain(other => other != server)

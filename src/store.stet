@@ -42,6 +42,10 @@ pub fn load(folder: Path) -> Cluster? {
     fail error.other("{file.display()} is damaged: {e}")
   }
 
+  prove every cluster: Cluster {
+    if records(contents, cluster) { saved.describes(cluster) }
+  }
+
   Cluster.from_saved(saved)
 }
 

@@ -172,6 +172,7 @@ fn Cluster.forget_removed_servers(edit self, poll: Poll) {
   }
 
   claim if (old self).has_no_suspect() { @has_no_suspect() }
+  claim every server in @former.retired { (old @former.retired).has(server) }
   claim every server: Name {
     @former.shut_out.has(server)
       == ((old @former.shut_out).has(server) and (server == @primary or poll.has(server)))
@@ -214,6 +215,17 @@ pub fn Cluster.has_begun_own_era(self, server: Name, history: History) -> Bool {
 fn Cluster.observe_promotion(edit self, poll: Poll, max_lag: Lag) {
   claim every server in old @former.shut_out {
     @former.shut_out.has(server) or (server == @primary and @phase != old @phase)
+  }
+
+  claim every server in @former.retired { (old @former.retired).has(server) }
+  claim every server: Name {
+    @former.revived.has(server)
+      == ((old @former.revived).has(server) and @former.shut_out.has(server))
+  }
+
+  claim if @phase == old @phase { identical(self, old self) }
+  claim every server: Name {
+    server == @primary or @set_aside.get(server) == (old self).fault_unless_primary(server)
   }
 
   :promoting(successor) = @phase else return

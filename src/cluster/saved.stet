@@ -50,15 +50,12 @@ pub Cluster is StandIn {
 pub fn Cluster.to_saved(self) -> SavedCluster {
   claim result.describes(self)
 
-  var set_aside = Map<Name, SavedFault>()
-  for server, fault in @set_aside { set_aside[server] = saved_fault(fault, server == @primary) }
-
   SavedCluster {
     primary: @primary,
     known: @known,
     newest_era: @newest_era,
     phase: @phase,
-    set_aside,
+    set_aside: saved_faults(@set_aside, @primary),
     shut_out: @former.shut_out,
     retired: @former.retired,
     revived: @former.revived,
@@ -67,12 +64,18 @@ pub fn Cluster.to_saved(self) -> SavedCluster {
   }
 }
 
-pub fn Cluster.from_saved(take saved: SavedCluster) -> Cluster {
-  claim saved.describes(result)
+fn saved_faults(faults: Map<Name, Fault>, primary: Name) -> Map<Name, SavedFault> {
+  proved require faults.get(primary) != :diverged
+  claim describes_faults(result, faults, primary)
 
-  var set_aside = Map<Name, Fault>()
-  for server, fault in saved.set_aside {
-    set_aside[server] = loaded_fault(fault, server == saved.primary)
+  var saved = Map<Name, SavedFault>()
+  for server, fault in faults { saved[server] = saved_fault(fault, server == primary) }
+  saved
+}
+
+pub fn Cluster.from_saved(take saved: SavedCluster) -> Cluster {
+  claim every other: Cluster {
+    if saved.describes(other) { result.is_copy_of(other) }
   }
 
   Cluster {
@@ -80,11 +83,19 @@ pub fn Cluster.from_saved(take saved: SavedCluster) -> Cluster {
     known: saved.known,
     newest_era: saved.newest_era,
     phase: saved.phase,
-    set_aside,
+    set_aside: loaded_faults(saved.set_aside, saved.primary),
     former: FormerPrimaries.from_saved(saved.shut_out, saved.retired, saved.revived),
     switchover: saved.switchover,
     is_primary_short: saved.is_primary_short,
   }
+}
+
+fn loaded_faults(saved: Map<Name, SavedFault>, primary: Name) -> Map<Name, Fault> {
+  claim describes_faults(saved, result, primary)
+
+  var faults = Map<Name, Fault>()
+  for server, fault in saved { faults[server] = loaded_fault(fault, server == primary) }
+  faults
 }
 
 pub spec fn SavedCluster.describes(self, cluster: Cluster) -> Bool {
@@ -92,15 +103,22 @@ pub spec fn SavedCluster.describes(self, cluster: Cluster) -> Bool {
     and @known == cluster.known
     and @newest_era == cluster.newest_era
     and @phase == cluster.phase
-    and @set_aside.keys() == cluster.set_aside.keys()
-    and (every server, fault in cluster.set_aside {
-      @set_aside.get(server) is some(saved) and loaded_fault(saved, server == @primary) == fault
-    })
+    and describes_faults(@set_aside, cluster.set_aside, @primary)
     and @shut_out.keys() == cluster.former.shut_out.keys()
-    and @retired.keys().filter(server => @shut_out.has(server)) == cluster.former.retired.keys()
+    and @retired.keys() == cluster.former.retired.keys()
     and @revived.keys() == cluster.former.revived.keys()
     and @switchover == cluster.switchover
     and @is_primary_short == cluster.is_primary_short
+}
+
+spec fn describes_faults(
+  saved: Map<Name, SavedFault>,
+  faults: Map<Name, Fault>,
+  primary: Name,
+) -> Bool {
+  saved.keys() == faults.keys() and every server, fault in faults {
+    saved.get(server) is some(word) and loaded_fault(word, server == primary) == fault
+  }
 }
 
 // Whether they're equal, and have their servers in the same order too.

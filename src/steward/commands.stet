@@ -21,6 +21,14 @@ fn Steward.carry_out(edit self, next: Plan, cluster: Cluster, poll: Poll) {
   claim before Driver.stop_writes(_, _) { are_confirmed(next.shut_out) }
   claim before Driver.promote(_, _, _) { are_confirmed(next.shut_out) }
 
+  // Only a confirmed shut-out or a call-off changes the cluster.
+  claim identical(@config, old @config)
+  claim if old @cluster is some(was) { @cluster is some(now) and keeps_findings(now, was) }
+  claim if old @cluster is some(was) and @cluster is some(now) {
+    keeps_switchover(now, was, next.shut_out)
+      or (was.phase is :watching and now.switchover?.server == was.switchover?.server)
+  }
+
   began = Clock.monotonic()
   failure = @shut_out(next.shut_out)
   if next.stop_writes {
@@ -40,24 +48,31 @@ spec fn are_confirmed(servers: [Name]) -> Bool {
   every server in servers { Driver.shut_out(_, server) returned :done }
 }
 
+// Whether `now` has the same primary, records and successor, and holds as much against each server.
+// One that may be accepting writes is forgotten only once its shut-out is confirmed.
+spec fn keeps_findings(now: Cluster, was: Cluster) -> Bool {
+  now.primary == was.primary
+    and now.known == was.known
+    and now.newest_era == was.newest_era
+    and (was.phase is not :promoting(_) or now.phase == was.phase)
+    and remembers(now, was)
+    and every server in was.former.revived {
+      now.former.revived.has(server) or Driver.shut_out(_, server) returned :done
+    }
+}
+
+// A switchover ends here only if it isn't drained, and the primary is among those to be shut out.
+spec fn keeps_switchover(now: Cluster, was: Cluster, shut_out: [Name]) -> Bool {
+  now.switchover == was.switchover
+    or (shut_out.has(was.primary) and was.switchover?.step is not some(:drained(_)))
+}
+
 data FailedShutOut { server: Name, why: Text }
 
 // Returns the first failure, or none if that was confirmed for all of them.
 fn Steward.shut_out(edit self, servers: [Name]) -> FailedShutOut? {
   claim if old @cluster is some(was) {
-    @cluster is some(now)
-      and now.primary == was.primary
-      and now.known == was.known
-      and now.newest_era == was.newest_era
-      and (was.phase is not :promoting(_) or now.phase == was.phase)
-      and (now.switchover == was.switchover
-        or (servers.has(was.primary) and was.switchover?.step is not some(:drained(_))))
-      and identical(now.set_aside, was.set_aside)
-      and now.is_primary_short == was.is_primary_short
-      and (every server in was.former.shut_out { now.former.shut_out.has(server) })
-      and every server in was.former.revived {
-        now.former.revived.has(server) or Driver.shut_out(_, server) returned :done
-      }
+    @cluster is some(now) and keeps_findings(now, was) and keeps_switchover(now, was, servers)
   }
 
   claim before Driver.shut_out(_, server) { servers.has(server) }
@@ -89,6 +104,8 @@ fn Steward.extend_patience(edit self, extra: Duration) {
 }
 
 fn Steward.stop_writes(edit self, primary: Name) {
+  claim if old @cluster is some(was) { @cluster is some(now) and is_same_or_called_off(now, was) }
+
   // This never moves the switchover on, and only a failure calls it off.
   claim if old @cluster is some(was) and @cluster is some(now) {
     now.switchover == was.switchover
@@ -100,15 +117,7 @@ fn Steward.stop_writes(edit self, primary: Name) {
 }
 
 fn Steward.call_off(edit self, setback: Setback) {
-  claim if old @cluster is some(was) {
-    @cluster is some(now)
-      and now.differs_only_in_phase(was)
-      and now.phase == was.phase
-      and (now.switchover == was.switchover
-        or (was.can_call_off_switchover()
-          and now.is_calling_off()
-          and now.switchover?.server == was.switchover?.server))
-  }
+  claim if old @cluster is some(was) { @cluster is some(now) and is_same_or_called_off(now, was) }
 
   // A signal only interrupts the switchover.
   if not tasks.is_canceled()
@@ -116,6 +125,15 @@ fn Steward.call_off(edit self, setback: Setback) {
       and cluster.can_call_off_switchover() {
     cluster.move_switchover_to(:called_off(setback))
   }
+}
+
+spec fn is_same_or_called_off(now: Cluster, was: Cluster) -> Bool {
+  now.differs_only_in_phase(was)
+    and now.phase == was.phase
+    and (now.switchover == was.switchover
+      or (was.can_call_off_switchover()
+        and now.is_calling_off()
+        and now.switchover?.server == was.switchover?.server))
 }
 
 fn Steward.resume_writes(edit self, primary: Name) {

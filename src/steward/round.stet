@@ -119,7 +119,7 @@ fn Steward.save_changes_since(edit self, planned: Cluster) {
   }
 }
 
-// Whether `kept` holds all that `planned` did against any server.
+// Whether `kept` still has each server that's set aside or shut out, and any shortfall of records.
 spec fn remembers(kept: Cluster?, planned: Cluster) -> Bool {
   kept is some(now)
     and identical(now.set_aside, planned.set_aside)
