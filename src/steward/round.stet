@@ -37,9 +37,6 @@ fn Steward.run_round(edit self, poll: Poll, wanted: [Request]) {
   var cluster = @cluster else return @journal.say(wording.no_primary)
   next = @make_plan(edit cluster, poll, wanted)
   @cluster = cluster
-
-  // From here on, only a confirmed shut-out or a call-off changes it.
-  prove if old @cluster is some(was) { cluster.carries_on_from(was, @config.policy.max_lag) }
   @report_plan(next, cluster)
   if next.has_commands() or @saved != cluster { @save(cluster) }
   @carry_out(next, cluster, poll)
@@ -47,7 +44,11 @@ fn Steward.run_round(edit self, poll: Poll, wanted: [Request]) {
 }
 
 fn Steward.make_plan(edit self, edit cluster: Cluster, poll: Poll, wanted: [Request]) -> Plan {
+  claim identical(@config, old @config)
+  claim cluster.carries_on_from(old cluster, @config.policy.max_lag)
+
   cluster.observe(poll, @config.policy.max_lag)
+  prove cluster.carries_on_from(old cluster, @config.policy.max_lag)
   if wanted.first_where(
     each => switchover.refusal(each.server, cluster, poll, @config.policy) is none
   ) is some(asked) {
